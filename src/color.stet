@@ -1,0 +1,80 @@
+// Colors as a frame gives them, and as a light shows them.
+
+// What a frame asks of one light. Each channel is linear, from 0 for off to 65,535 for full.
+pub data Color { red: u16 = 0, green: u16 = 0, blue: u16 = 0 }
+
+// What a light shows, which has only 256 levels for each channel.
+pub data Levels { red: u8 = 0, green: u8 = 0, blue: u8 = 0 }
+
+// The factor by which a section is dimmed, in 65,536ths.
+pub type Scale = Int where 0 <= it <= full_scale
+
+pub const full_scale = 65_536
+
+// 255 levels of this size make 65,535.
+const level_size = 257
+
+type Remainder = u16 where it < level_size
+
+// The part of a level that a light is still owed, for each channel.
+pub data Carry { red: Remainder = 0, green: Remainder = 0, blue: Remainder = 0 }
+
+// Returns the color that a light shows as exactly these levels.
+pub fn Color.from_levels(red: u8, green: u8, blue: u8) -> Color {
+  Color { red: u16(red) * level_size, green: u16(green) * level_size, blue: u16(blue) * level_size }
+}
+
+// Dims a color and rounds it to levels, carrying what's left over to the light's next frame.
+pub inline fn Color.dither(self, scale: Scale, edit carry: Carry) -> Levels {
+  claim result.is_at_most(@peak(scale))
+
+  Levels {
+    red: dither_channel(dimmed(@red, scale), edit carry.red),
+    green: dither_channel(dimmed(@green, scale), edit carry.green),
+    blue: dither_channel(dimmed(@blue, scale), edit carry.blue),
+  }
+}
+
+// Returns the highest levels that `dither` can give, whatever is carried.
+pub inline fn Color.peak(self, scale: Scale) -> Levels {
+  Levels {
+    red: rounded_up(dimmed(@red, scale)),
+    green: rounded_up(dimmed(@green, scale)),
+    blue: rounded_up(dimmed(@blue, scale)),
+  }
+}
+
+pub spec fn Levels.is_at_most(self, other: Levels) -> Bool {
+  @red <= other.red and @green <= other.green and @blue <= other.blue
+}
+
+inline fn dimmed(value: u16, scale: Scale) -> u16 {
+  claim result == Int(value) * scale / 65_536
+  claim if scale == full_scale { result == value }
+
+  u16((u32(value) * u32(scale)) >> 16)
+}
+
+inline fn dither_channel(value: u16, edit carry: Remainder) -> u8 {
+  // All that was asked for is either shown or still owed.
+  claim Int(result) * 257 + carry == Int(value) + old carry
+
+  owed = u32(value) + carry
+  level = whole_levels(owed)
+  carry = u16(owed - u32(level) * level_size)
+  level
+}
+
+inline fn rounded_up(value: u16) -> u8 {
+  claim result == Int(value).ceil_div(257)
+
+  whole_levels(u32(value) + (level_size - 1))
+}
+
+// Divides by 257 with shifts, which is faster in vector code.
+inline fn whole_levels(amount: u32) -> u8 {
+  require amount < 256 * level_size
+  claim result == amount / 257
+
+  u8((amount - (amount >> 8)) >> 8)
+}
