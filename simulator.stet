@@ -1,0 +1,180 @@
+// Simulates a transfer engine and the sixteen strings on its wires, in simulated time.
+//
+// The engine protects nobody: it plays an old buffer again if a link tells it to. It only notes
+// that as a fault.
+
+pub module
+
+import ./dma { Buffer, Dma }
+import ./src/chain { Chain }
+import ./src/color
+import ./src/waveform { string_count }
+
+pub type Levels = color.Levels
+
+const ns_per_second = 1_000_000_000
+
+pub type SignalFault = chain.SignalFault
+
+// Something that a driver must never cause.
+pub type Fault =
+  | stale_buffer(Buffer)  // It was played again without a refill.
+  | filled_while_playing(Buffer)
+  | started_while_playing
+  | never_stops  // The driver waited for an engine whose buffers are linked in a ring.
+  | bad_signal(Int, SignalFault)  // On the string with this number.
+
+// What the lights show at one moment, as a list for each string.
+pub type Picture = List<List<Levels>>
+
+type BufferState { slots: List<u16> = [], is_linked: Bool = false, is_fresh: Bool = false }
+
+pub type Simulator {
+  // If `keeps_history` is set, a picture is added each time that any string takes in a frame.
+  pub keeps_history: Bool = false,
+  pub history: List<Picture> = [],
+
+  // How long the processor takes to refill a buffer.
+  pub refill_time: Duration = 20us,
+  chains: List<Chain>,
+  buffers: [BufferState; 2] = [BufferState {}, BufferState {}],
+  playing: Buffer? = none,
+  next_slot: Size = 0,
+  buffers_played: Size = 0,
+  slots_elapsed: Size = 0,
+  call_count: Size = 0,
+  stalls: Map<Int, Duration> = Map(),
+  engine_fault: Fault? = none,
+}
+
+// Takes the number of lights on each string. They all start out dark.
+pub fn Simulator.new(lengths: [Size; string_count]) -> Simulator {
+  Simulator { chains: lengths.map(length => Chain.new(length)) }
+}
+
+// Takes the processor away for a while, as an interrupt would, once the driver has made this many
+// more calls. It makes four calls for each refill. The engine plays on meanwhile.
+pub fn Simulator.stall(edit self, after_calls: Size, duration: Duration) {
+  @stalls.get_or_insert(@call_count + after_calls, 0us) += duration
+}
+
+pub fn Simulator.picture(self) -> Picture { @chains.map(string => copy string.shown) }
+
+// Returns the engine's first fault, or else a string's, or none if all has gone well.
+pub fn Simulator.fault(self) -> Fault? {
+  if @engine_fault is not none { return @engine_fault }
+  for number, string in @chains {
+    if string.first_fault is some(fault) { return :bad_signal(number, fault) }
+  }
+
+  none
+}
+
+pub fn Simulator.elapsed(self) -> Duration { 1us * (ns_after(@slots_elapsed) / 1000) }
+
+pub Simulator is Dma {
+  fn fill(edit self, buffer: Buffer, slots: [u16]) {
+    @begin_call()
+    if @playing == buffer { @note(:filled_while_playing(buffer)) }
+
+    // Until the refill ends, the buffer is part old and part new.
+    @buffers[Int(buffer)].is_fresh = false
+    @run_for(@refill_time)
+    @buffers[Int(buffer)].slots = copy slots
+    @buffers[Int(buffer)].is_fresh = true
+  }
+
+  fn link(edit self, buffer: Buffer) {
+    @begin_call()
+    @buffers[Int(buffer)].is_linked = true
+  }
+
+  fn unlink(edit self, buffer: Buffer) {
+    @begin_call()
+    @buffers[Int(buffer)].is_linked = false
+  }
+
+  fn start(edit self) {
+    @begin_call()
+    if @playing is not none { @note(:started_while_playing) }
+    @buffers_played = 0
+    @begin_buffer(:ping)
+  }
+
+  fn wait_for(edit self, buffer: Buffer) -> Dma.wait_for {
+    @begin_call()
+    while @playing == buffer { @tick() }
+    if @playing is none { :stopped } else { :playing_other }
+  }
+
+  fn wait_for_stop(edit self) -> Size {
+    @begin_call()
+    if @playing is not none and @buffers.all(buffer => buffer.is_linked) {
+      @note(:never_stops)
+      @playing = none
+    }
+
+    while @playing is not none { @tick() }
+    @buffers_played
+  }
+
+  fn pause(edit self, duration: Duration) {
+    @begin_call()
+    @run_for(duration)
+  }
+}
+
+fn Simulator.begin_call(edit self) {
+  if @stalls.swap_remove(@call_count) is some(duration) { @run_for(duration) }
+  @call_count += 1
+}
+
+fn Simulator.run_for(edit self, duration: Duration) {
+  for _ in 0..(duration.micros() * dma.slots_per_second).ceil_div(1_000_000) { @tick() }
+}
+
+// Lets one slot's time pass.
+fn Simulator.tick(edit self) {
+  wires = @play_slot()
+  ns = ns_after(@slots_elapsed + 1) - ns_after(@slots_elapsed)
+  @slots_elapsed += 1
+  var has_latched = false
+  for string in 0..string_count {
+    if @chains[string].hold((wires >> string) & 1 == 1, ns) { has_latched = true }
+  }
+
+  if has_latched and @keeps_history { @history.push(@picture()) }
+}
+
+// Moves the engine on by one slot, and returns the wires' levels during it.
+fn Simulator.play_slot(edit self) -> u16 {
+  buffer = @playing else return 0
+  state = @buffers[Int(buffer)]
+
+  // The slot is only missing if the buffer was shortened as it played, which has been noted.
+  wires = state.slots.get(@next_slot) else 0
+  @next_slot += 1
+  if @next_slot >= state.slots.size {
+    @buffers_played += 1
+    if state.is_linked { @begin_buffer(buffer.other()) } else { @playing = none }
+  }
+
+  wires
+}
+
+fn Simulator.begin_buffer(edit self, buffer: Buffer) {
+  if not @buffers[Int(buffer)].is_fresh { @note(:stale_buffer(buffer)) }
+  @buffers[Int(buffer)].is_fresh = false
+  @playing = buffer
+  @next_slot = 0
+}
+
+fn Simulator.note(edit self, fault: Fault) {
+  if @engine_fault is none { @engine_fault = fault }
+}
+
+// Whole seconds are taken out first, or the product would overflow after an hour.
+fn ns_after(slots: Size) -> Int {
+  (seconds, rest) = (slots / dma.slots_per_second, slots % dma.slots_per_second)
+  seconds * ns_per_second + rest * ns_per_second / dma.slots_per_second
+}
