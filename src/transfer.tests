@@ -1,0 +1,58 @@
+import arrays
+import ../simulator { Simulator }
+import ./color { Levels }
+
+// No two lights have the same color, so one that went to the wrong place would show.
+fn numbered_rows(count: Size) -> List<Row> {
+  strings: [u8; 16] = arrays.filled_by(string => u8(string))
+  List.filled_by(count, position => [[u8(position); 16], strings, [255; 16]])
+}
+
+// Sends rows, checks that the lights show just those that were reported, and returns that number.
+fn rows_sent(edit engine: Simulator, count: Size) -> Size {
+  sent = with Dma = edit engine { send(numbered_rows(count)) }
+  expect engine.fault() is none
+  for string, lights in engine.picture() {
+    for position, light in lights {
+      numbered = Levels { green: u8(position), red: u8(string), blue: 255 }
+      expect light == if position < sent { numbered } else { Levels {} }
+    }
+  }
+
+  sent
+}
+
+test "any number of rows arrives whole" {
+  count = each(0, 1, 7, 8, 9, 16, 17, 24, 25, 41)
+  var engine = Simulator.new([50; 16])
+  expect rows_sent(edit engine, count) == count
+}
+
+test "a refill has the 240 us that the other buffer plays for" {
+  var engine = Simulator.new([50; 16])
+  (refill_time, expected) = each((239us, 41), (240us, 16))
+  engine.refill_time = refill_time
+  expect rows_sent(edit engine, 41) == expected
+}
+
+// The strings are longer than the frame, so a buffer that was repeated at the end would show too.
+test "nothing stale is sent, wherever the processor stalls and for however long" {
+  duration = each(219us, 220us, 240us, 459us, 460us, 480us, 1ms)
+  var outcomes = Set<Int>()
+  for calls in 0..21 {
+    var engine = Simulator.new([50; 16])
+    engine.stall(calls, duration)
+    outcomes.add(rows_sent(edit engine, 35))
+
+    // The links and contents that a broken transfer leaves don't harm the next one.
+    expect rows_sent(edit engine, 35) == 35
+  }
+
+  expect outcomes.keys().sorted() == if duration < 220us { [35] } else { [16, 24, 32, 35] }
+}
+
+test "nothing stale is sent under many stalls" (stalls: List<(u8, u8)>, count: u8) {
+  var engine = Simulator.new([50; 16])
+  for (calls, length) in stalls { engine.stall(calls % 24, 3us * Int(length)) }
+  _ = rows_sent(edit engine, 41 - count % 42)
+}
