@@ -10,10 +10,9 @@ import ./src/chain { Chain }
 import ./src/color
 import ./src/waveform { string_count }
 
-pub type Levels = color.Levels
-
 const ns_per_second = 1_000_000_000
 
+pub type Levels = color.Levels
 pub type SignalFault = chain.SignalFault
 
 // Something that a driver must never cause.
@@ -42,6 +41,7 @@ pub type Simulator {
   next_slot: Size = 0,
   buffers_played: Size = 0,
   slots_elapsed: Size = 0,
+  has_just_latched: Bool = false,
   call_count: Size = 0,
   stalls: Map<Int, Duration> = Map(),
   engine_fault: Fault? = none,
@@ -143,7 +143,10 @@ fn Simulator.tick(edit self) {
     if @chains[string].hold((wires >> string) & 1 == 1, ns) { has_latched = true }
   }
 
-  if has_latched and @keeps_history { @history.push(@picture()) }
+  // A string whose last bit was a 1 falls silent a slot after the others, so it latches 0.4 us
+  // later. That's far less than real lights differ by, and counts as the same moment.
+  if @keeps_history and @has_just_latched and not has_latched { @history.push(@picture()) }
+  @has_just_latched = has_latched
 }
 
 // Moves the engine on by one slot, and returns the wires' levels during it.

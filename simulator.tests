@@ -33,6 +33,24 @@ test "a linked buffer is followed by the other one, and the lights change togeth
   expect simulator.fault() is none
 }
 
+test "strings that end on different bits change together, but a shorter one changes first" {
+  var simulator = Simulator.new([3; 16]), second = blue_light(1)
+  simulator.keeps_history = true
+
+  // String 0 either ends on a 0 where the others end on a 1, or has no second light at all.
+  (first_silent_slot, pictures) = each((70, 1), (0, 2))
+  for edit slot in second[first_silent_slot..] { slot &= 0xfffe }
+  with Dma = edit simulator {
+    Dma.fill(:ping, blue_light(1))
+    Dma.fill(:pong, second)
+    Dma.link(:ping)
+    Dma.start()
+    Dma.pause(400us)
+  }
+
+  expect simulator.history.size == pictures and simulator.fault() is none
+}
+
 test "a link that's set too late doesn't restart the engine" {
   var simulator = Simulator.new([3; 16])
   simulator.stall(3, 30us)

@@ -25,7 +25,7 @@ pub fn Color.from_levels(red: u8, green: u8, blue: u8) -> Color {
 }
 
 // Dims a color and rounds it to levels, carrying what's left over to the light's next frame.
-pub inline fn Color.dither(self, scale: Scale, edit carry: Carry) -> Levels {
+internal inline fn Color.dither(self, scale: Scale, edit carry: Carry) -> Levels {
   claim result.is_at_most(@peak(scale))
 
   Levels {
@@ -36,7 +36,7 @@ pub inline fn Color.dither(self, scale: Scale, edit carry: Carry) -> Levels {
 }
 
 // Returns the highest levels that `dither` can give, whatever is carried.
-pub inline fn Color.peak(self, scale: Scale) -> Levels {
+internal inline fn Color.peak(self, scale: Scale) -> Levels {
   Levels {
     red: rounded_up(dimmed(@red, scale)),
     green: rounded_up(dimmed(@green, scale)),

@@ -123,6 +123,6 @@ pub fn Wiring.current_ua(self, circuit: Circuit, lights: [Levels]) -> Int {
 }
 
 // Returns what a light draws on top of its idle current.
-pub inline fn Draw.lit_ua(self, levels: Levels) -> u32 {
+internal inline fn Draw.lit_ua(self, levels: Levels) -> u32 {
   u32(@red_ua) * levels.red + u32(@green_ua) * levels.green + u32(@blue_ua) * levels.blue
 }

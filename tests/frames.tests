@@ -1,0 +1,82 @@
+// What the strings show when every refill is on time.
+import random
+import ../floatlights { Branch, Color, Levels, Section }
+import ./rig { Plan, Rig, random_plan }
+
+fn rounded_up(color: Color, scale: Int) -> Levels {
+  Levels {
+    red: u8((scale * color.red / 65_536).ceil_div(257)),
+    green: u8((scale * color.green / 65_536).ceil_div(257)),
+    blue: u8((scale * color.blue / 65_536).ceil_div(257)),
+  }
+}
+
+// Whether these scales could overload a branch that this section draws through.
+fn is_at_risk(plan: Plan, section: Section, frame: [Color], scales: [Int]) -> Bool {
+  numbers = plan.section_of_each_light()
+  peaks = List.filled_by(frame.size, light => rounded_up(frame[light], scales[numbers[light]]))
+  plan.overloaded(peaks).any(branch => plan.draws_through(section.branch, branch))
+}
+
+test "sixteen strings of different lengths show just what was asked" {
+  sections =
+    List.filled_by(16, string => Section { string, lights: u32(2 * string), branch: "all" })
+  var float = Rig.new(Plan { branches: [Branch { name: "all", limit_ma: 20_000 }], sections })
+  asked = List.filled_by(240, n => Levels { red: u8(n), green: u8(255 - n), blue: u8(n % 7) })
+  report = float.show(asked.map(light => Color.from_levels(light.red, light.green, light.blue)))
+  expect float.lights() == asked and float.engine.fault() is none
+  expect report.dimmed_sections == 0 and report.resends == 0
+}
+
+test "a float with no lights shows an empty frame" {
+  var float = Rig.new(Plan { branches: [], sections: [] })
+  expect float.show([]).resends == 0 and float.engine.fault() is none
+}
+
+test "any float shows the calculated colors, within its limits, and loses no light" (seed: u32) {
+  var rng = random.new(seed)
+  plan = random_plan(edit rng)
+  var float = Rig.new(plan), owed = plan.section_of_each_light().map(_ => [0, 0, 0])
+  for _ in 0..4 {
+    frame = plan.random_frame(edit rng)
+    _ = float.show(frame)
+    lights = float.lights()
+    expect lights == float.driver.levels and float.engine.fault() is none
+    expect plan.overloaded(lights).is_empty()
+
+    // One factor for the whole section has to account for every channel of every light.
+    for light, number in plan.section_of_each_light() {
+      scale = float.driver.scales[number]
+      owed[light][0] += scale * frame[light].red / 65_536 - 257 * Int(lights[light].red)
+      owed[light][1] += scale * frame[light].green / 65_536 - 257 * Int(lights[light].green)
+      owed[light][2] += scale * frame[light].blue / 65_536 - 257 * Int(lights[light].blue)
+      expect owed[light].all(amount => 0 <= amount < 257)
+    }
+  }
+}
+
+test "a section is only dimmed if it has to be, and no more than its fair share" (seed: u32) {
+  var rng = random.new(seed)
+  plan = random_plan(edit rng)
+  frame = plan.random_frame(edit rng)
+  var float = Rig.new(plan)
+  report = float.show(frame)
+  scales = float.driver.scales.map(scale => Int(scale))
+  expect report.dimmed_sections == scales.count(scale => scale < 65_536)
+  for number, section in plan.sections {
+    own = scales[number]
+    if own == 65_536 { continue }
+    expect is_at_risk(plan, section, frame, scales.map(_ => 65_536))
+
+    // It couldn't be brighter even if every brighter section came down to meet it.
+    expect is_at_risk(plan, section, frame, scales.map(scale => if scale < own {
+      scale
+    } else {
+      own + 1
+    }))
+  }
+
+  // The errors that are now carried don't change the dimming.
+  _ = float.show(frame)
+  expect float.driver.scales.map(scale => Int(scale)) == scales
+}

@@ -1,0 +1,123 @@
+// A driver on simulated strings, with a plain model of the wiring to judge it by. The model works
+// from the branches and sections as they were given, and calls none of the package's code.
+import random
+import ../dma { Dma }
+import ../floatlights { Branch, Color, Draw, Driver, Levels, Report, Section, Wiring }
+import ../simulator { Picture, Simulator }
+
+pub data Plan { branches: List<Branch>, sections: List<Section>, draw: Draw = Draw {} }
+pub data Rig { plan: Plan, driver: Driver, engine: Simulator }
+
+pub fn Rig.new(take plan: Plan, max_resends: Size = 8) -> Rig {
+  var lengths: [Size; 16] = [0; 16]
+  for section in plan.sections { lengths[section.string] += section.lights }
+  var engine = Simulator.new(lengths)
+  engine.keeps_history = true
+  driver = Driver.new(Wiring.new(plan.branches, plan.sections, plan.draw), max_resends)
+  Rig { plan, driver, engine }
+}
+
+pub fn Rig.show(edit self, frame: [Color]) -> Report {
+  with Dma = edit @engine { @driver.show(frame) }
+}
+
+// What the strings show, in a frame's order.
+pub fn Rig.lights(self) -> List<Levels> { @plan.in_frame_order(@engine.picture()) }
+
+pub fn Plan.in_frame_order(self, picture: Picture) -> List<Levels> {
+  var lights = List<Levels>(), next = [0; 16]
+  for number in @section_of_each_light() {
+    string = @sections[number].string
+    lights.push(picture[string][next[string]])
+    next[string] += 1
+  }
+
+  lights
+}
+
+pub fn Plan.section_of_each_light(self) -> List<Int> {
+  var numbers = List<Int>()
+  for number, section in @sections { numbers.grow_by(section.lights, number) }
+  numbers
+}
+
+// Whether the current of the branch with this name passes through `upstream`.
+pub fn Plan.draws_through(self, name: Str, upstream: Branch) -> Bool {
+  name == upstream.name or @branches.any(branch => {
+    branch.name == name and branch.fed_by is some(feeder) and @draws_through(feeder, upstream)
+  })
+}
+
+pub fn Plan.current_ua(self, branch: Branch, lights: [Levels]) -> Int {
+  var total = 0
+  for light, number in @section_of_each_light() {
+    if not @draws_through(@sections[number].branch, branch) { continue }
+    total += @draw.idle_ua
+    total += Int(@draw.red_ua) * lights[light].red
+    total += Int(@draw.green_ua) * lights[light].green
+    total += Int(@draw.blue_ua) * lights[light].blue
+  }
+
+  total
+}
+
+pub fn Plan.overloaded(self, lights: [Levels]) -> List<Branch> {
+  @branches.filter(branch => @current_ua(branch, lights) > 1000 * Int(branch.limit_ma))
+}
+
+// Returns a forest of branches whose limits run from barely enough for dark lights to ample.
+pub fn random_plan(edit rng: random.Rng) -> Plan {
+  draw = Draw {
+    idle_ua: u16(rng.below(1500)),
+    red_ua: u16(rng.below(100)),
+    green_ua: u16(rng.below(100)),
+    blue_ua: u16(rng.below(100)),
+  }
+
+  var plan = Plan { branches: [], sections: [], draw }
+  for number in 0..1 + rng.below(5) {
+    feeder = rng.below(number + 1)
+    fed_by: Text? = if feeder < number { "branch {feeder}" } else { none }
+    plan.branches.push(Branch { name: "branch {number}", limit_ma: 0, fed_by })
+  }
+
+  // With only three strings in use, sections often share one.
+  strings = [rng.below(16), rng.below(16), rng.below(16)]
+  for _ in 0..1 + rng.below(7) {
+    branch = "branch {rng.below(plan.branches.size)}"
+    plan.sections.push(Section {
+      string: strings[rng.below(3)],
+      lights: u32(rng.below(22)),
+      branch,
+    })
+  }
+
+  count = plan.section_of_each_light().size
+  white = Levels { red: 255, green: 255, blue: 255 }
+  for number in 0..plan.branches.size {
+    least = plan.current_ua(plan.branches[number], List.filled(count, Levels {}))
+    most = plan.current_ua(plan.branches[number], List.filled(count, white))
+    limit_ua = least + (most - least) * [0, 5, 15, 25, 50, 100][rng.below(6)] / 100
+    plan.branches[number].limit_ma = u32(limit_ua.ceil_div(1000))
+  }
+
+  rng.shuffle(edit plan.branches)
+  plan
+}
+
+// Returns a frame in which each section is dark, faint, or full of bright colors.
+pub fn Plan.random_frame(self, edit rng: random.Rng) -> List<Color> {
+  var frame = List<Color>()
+  for section in @sections {
+    top = [1, 600, 65_536, 65_536][rng.below(4)]
+    for _ in 0..section.lights {
+      frame.push(Color {
+        red: u16(rng.below(top)),
+        green: u16(rng.below(top)),
+        blue: u16(rng.below(top)),
+      })
+    }
+  }
+
+  frame
+}
