@@ -7,11 +7,11 @@
 pub module
 
 import ./dma { Dma }
+import ./src/bridge { Bridge }
 import ./src/color { Carry }
 import ./src/limiter
+import ./src/output { Output }
 import ./src/render
-import ./src/transfer
-import ./src/waveform { Row }
 import ./src/wiring
 
 pub type Color = color.Color
@@ -25,44 +25,39 @@ pub type WiringError = wiring.WiringError
 pub type StringNumber = wiring.StringNumber
 pub type Span = wiring.Span
 pub type Circuit = wiring.Circuit
+pub type TooLate = output.TooLate
 
 // The scale of a section that isn't dimmed.
 pub const full_scale = color.full_scale
 
 // What it took to show a frame.
-pub data Report { dimmed_sections: Size, resends: Size }
+pub data Report {
+  dimmed_sections: Size,
+  resends: Size,
 
-// Refills kept coming late, so some lights may still have their earlier colors.
-pub data TooLate { max_resends: Size }
-
-TooLate is Shown {
-  fn text(self) -> Text {
-    "a refill was still late after max_resends ({@max_resends}) resends"
-  }
+  // Whether the frame went out in two passes, so that a late refill couldn't overload a branch.
+  was_bridged: Bool,
 }
 
 pub type Driver {
   pub readonly wiring: Wiring,
-  max_resends: Size,
 
   // What was calculated for the latest frame: each section's scale, and each light's levels.
   pub readonly scales: List<Scale>,
   pub readonly levels: List<Levels>,
   carries: List<Carry>,
-
-  // The levels again, in the order that they're sent.
-  rows: List<Row>,
+  bridge: Bridge,
+  output: Output,
 }
 
 // Allocates all the memory that the driver will need. `max_resends` is for each frame.
 pub fn Driver.new(take float: Wiring, max_resends: Size = 8) -> Driver {
-  longest = float.string_lengths.max() else panic("there are sixteen strings")
   Driver {
-    max_resends,
     scales: List.filled(float.spans.size, full_scale),
     levels: List.filled(float.light_count, Levels {}),
     carries: List.filled(float.light_count, Carry {}),
-    rows: List.filled(longest, waveform.dark_row),
+    bridge: Bridge.new(float),
+    output: Output.new(float, max_resends),
     wiring: float,
   }
 }
@@ -73,18 +68,10 @@ pub fn Driver.show(edit self, frame: [Color]) -> Report fails TooLate uses Dma {
 
   limiter.choose_scales(@wiring, frame, edit @scales)
   render.dither(@wiring, frame, @scales, edit @carries, edit @levels)
-  var report = Report { dimmed_sections: @scales.count(scale => scale < full_scale), resends: 0 }
-  render.arrange(@wiring, @levels, edit @rows)
-  @deliver(edit report)
-  report
-}
 
-// Sends the rows until they all get through in one piece.
-fn Driver.deliver(self, edit report: Report) fails TooLate {
-  while transfer.send(@rows) < @rows.size {
-    decreases @max_resends - report.resends
-
-    if report.resends >= @max_resends { fail TooLate { max_resends: @max_resends } }
-    report.resends += 1
-  }
+  var resends: Size = 0
+  was_bridged = @bridge.plan(@wiring, @output.shown, @levels)
+  if was_bridged { @output.deliver(@wiring, @bridge.levels, edit resends) }
+  @output.deliver(@wiring, @levels, edit resends)
+  Report { dimmed_sections: @scales.count(scale => scale < full_scale), resends, was_bridged }
 }

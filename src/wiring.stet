@@ -112,6 +112,10 @@ fn routes_to_supply(branches: [Branch]) -> Map<Text, List<Size>> fails WiringErr
   routes
 }
 
+pub fn Wiring.longest_string(self) -> Size {
+  @string_lengths.max() else panic("there are sixteen strings")
+}
+
 // Estimates the current through one of this wiring's circuits, given the levels of every light.
 pub fn Wiring.current_ua(self, circuit: Circuit, lights: [Levels]) -> Int {
   require lights.size == @light_count

@@ -1,4 +1,5 @@
 // What the strings show when refills are late.
+import random
 import ../floatlights { Branch, Color, Levels, Section, TooLate }
 import ./rig { Plan, Rig }
 
@@ -34,4 +35,54 @@ test "a processor that's always too slow is reported, and can recover" {
   float.engine.refill_time = 20us
   expect float.show(frame).resends == 0
   expect float.lights() == [Levels { blue: 9 }; 32] and float.engine.fault() is none
+}
+
+fn white_half(first: Int) -> List<Color> {
+  white = Color.from_levels(255, 255, 255)
+  List.filled_by(32, light => if first <= light < first + 16 { white } else { Color {} })
+}
+
+// Checks every picture that the lights have shown, and not only the finished frames.
+fn expect_no_overload(float: Rig) {
+  expect float.engine.fault() is none
+  for picture in float.engine.history {
+    expect float.plan.overloaded(float.plan.in_frame_order(picture)).is_empty()
+  }
+}
+
+test "half of one frame beside half of the next doesn't overload a fuse" {
+  // The fuse can carry either half, but not both.
+  var float = garland(1000)
+  expect float.show(white_half(16)).dimmed_sections == 0
+  float.engine.stall(each(0..32), 500us)
+  expect float.show(white_half(0)).dimmed_sections == 0
+  expect float.lights() == float.driver.levels
+  expect_no_overload(float)
+}
+
+test "any float stays within its limits through stalls and abandoned frames" (seed: u32) {
+  var rng = random.new(seed)
+  plan = rig.random_plan(edit rng)
+  var float = Rig.new(plan, rng.below(3))
+  for _ in 0..6 {
+    for _ in 0..rng.below(6) { float.engine.stall(rng.below(40), 1us * rng.below(700)) }
+    before = float.lights()
+    float.engine.history.clear()
+    is_complete = {
+      _ = float.show(plan.random_frame(edit rng))
+      true
+    } catch TooLate(_) {
+      false
+    }
+
+    if is_complete { expect float.lights() == float.driver.levels }
+    expect_no_overload(float)
+
+    // On its way, no light shows anything but its old color or its new one.
+    for picture in float.engine.history {
+      for number, light in plan.in_frame_order(picture) {
+        expect light == before[number] or light == float.driver.levels[number]
+      }
+    }
+  }
 }

@@ -1,0 +1,40 @@
+import ./wiring { Branch, Draw, Section }
+
+// Strings 0 and 1 have a fuse each, and two buffers' worth of lights. Each red level draws 1 mA.
+fn two_fuses(first_limit_ma: u32) -> Wiring {
+  Wiring.new(
+    [Branch { name: "thin", limit_ma: first_limit_ma }, Branch { name: "thick", limit_ma: 999 }],
+    [
+      Section { string: 0, lights: 16, branch: "thin" },
+      Section { string: 1, lights: 16, branch: "thick" },
+    ],
+    Draw { idle_ua: 0, red_ua: 1000 },
+  )
+}
+
+// One light of each string draws 100 mA.
+fn spark_at(position: Int) -> List<Levels> {
+  List.filled_by(32, light => Levels { red: if light % 16 == position { 100 } else { 0 } })
+}
+
+fn needs_bridge(limit_ma: u32, from: Int, to: Int) -> Bool {
+  float = two_fuses(limit_ma)
+  var bridge = Bridge.new(float)
+  bridge.plan(float, spark_at(from), spark_at(to))
+}
+
+// Only a spark that moves back into an earlier buffer can be lit twice.
+test needs_bridge {
+  199, 8, 7 => true
+  200, 8, 7 => false
+  100, 7, 8 => false
+  100, 7, 0 => false
+  100, 8, 8 => false
+}
+
+test "only the endangered branch waits to brighten" {
+  float = two_fuses(100)
+  var bridge = Bridge.new(float)
+  expect bridge.plan(float, spark_at(8), spark_at(7))
+  expect bridge.levels[..16] == [Levels {}; 16] and bridge.levels[16..] == spark_at(7)[16..]
+}
