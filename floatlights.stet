@@ -12,6 +12,7 @@ import ./src/color { Carry }
 import ./src/limiter
 import ./src/output { Output }
 import ./src/render
+import ./src/transfer
 import ./src/wiring
 
 pub type Color = color.Color
@@ -39,7 +40,8 @@ pub data Report {
   was_bridged: Bool,
 }
 
-pub type Driver {
+// It can't be copied, since a copy would lose track of what the lights show.
+pub unique type Driver {
   pub readonly wiring: Wiring,
 
   // What was calculated for the latest frame: each section's scale, and each light's levels.
@@ -48,6 +50,7 @@ pub type Driver {
   carries: List<Carry>,
   bridge: Bridge,
   output: Output,
+  has_blanked: Bool = false,
 }
 
 // Allocates all the memory that the driver will need. `max_resends` is for each frame.
@@ -66,10 +69,17 @@ pub fn Driver.new(take float: Wiring, max_resends: Size = 8) -> Driver {
 pub fn Driver.show(edit self, frame: [Color]) -> Report fails TooLate uses Dma {
   require frame.size == @wiring.light_count
 
+  // An earlier program may have left any lights on, and only darkness is safe beside all of them.
+  // Until this is done, nothing has been calculated, so `levels` is still dark.
+  var resends: Size = 0
+  if not @has_blanked {
+    transfer.settle()
+    @output.deliver(@wiring, @levels, edit resends)
+    @has_blanked = true
+  }
+
   limiter.choose_scales(@wiring, frame, edit @scales)
   render.dither(@wiring, frame, @scales, edit @carries, edit @levels)
-
-  var resends: Size = 0
   was_bridged = @bridge.plan(@wiring, @output.shown, @levels)
   if was_bridged { @output.deliver(@wiring, @bridge.levels, edit resends) }
   @output.deliver(@wiring, @levels, edit resends)

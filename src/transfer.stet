@@ -44,6 +44,12 @@ pub fn send(rows: [Row]) -> Size {
   if played == pieces { rows.size } else { played * lights_per_buffer }
 }
 
+// Lets a transfer that an earlier program began come to its end.
+pub fn settle() {
+  _ = Dma.wait_for_stop()
+  reset()
+}
+
 // Leaves the wires low until the lights have shown what they have, and expect a new frame.
 fn reset() { Dma.pause(reset_time) }
 

@@ -1,6 +1,6 @@
 // What the strings show when refills are late.
 import random
-import ../floatlights { Branch, Color, Levels, Section, TooLate }
+import ../floatlights { Branch, Color, Driver, Levels, Section, TooLate }
 import ./rig { Plan, Rig }
 
 // One string of 32 lights, which takes four buffers.
@@ -56,6 +56,16 @@ test "half of one frame beside half of the next doesn't overload a fuse" {
   expect float.show(white_half(16)).dimmed_sections == 0
   float.engine.stall(each(0..32), 500us)
   expect float.show(white_half(0)).dimmed_sections == 0
+  expect float.lights() == float.driver.levels
+  expect_no_overload(float)
+}
+
+test "a new driver is safe with the lights that the last one left on" {
+  var float = garland(1000)
+  _ = float.show(white_half(16))
+  float.driver = Driver.new(float.driver.wiring)
+  float.engine.stall(each(0..36), 500us)
+  _ = float.show(white_half(0))
   expect float.lights() == float.driver.levels
   expect_no_overload(float)
 }
