@@ -37,12 +37,18 @@ internal inline fn Color.dither(self, scale: Scale, edit carry: Carry) -> Levels
 
 // Returns the highest levels that `dither` can give, whatever is carried.
 internal inline fn Color.peak(self, scale: Scale) -> Levels {
+  claim result.red == peak_level(@red, scale)
+  claim result.green == peak_level(@green, scale)
+  claim result.blue == peak_level(@blue, scale)
+
   Levels {
     red: rounded_up(dimmed(@red, scale)),
     green: rounded_up(dimmed(@green, scale)),
     blue: rounded_up(dimmed(@blue, scale)),
   }
 }
+
+pub spec fn peak_level(value: Int, scale: Int) -> Int { (value * scale / 65_536).ceil_div(257) }
 
 pub spec fn Levels.is_at_most(self, other: Levels) -> Bool {
   @red <= other.red and @green <= other.green and @blue <= other.blue

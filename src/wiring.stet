@@ -130,3 +130,9 @@ pub fn Wiring.current_ua(self, circuit: Circuit, lights: [Levels]) -> Int {
 internal inline fn Draw.lit_ua(self, levels: Levels) -> u32 {
   u32(@red_ua) * levels.red + u32(@green_ua) * levels.green + u32(@blue_ua) * levels.blue
 }
+
+// A section's part of a frame.
+pub spec fn Wiring.lights_of<T: Exact>(self, section: Int, frame: [T]) -> [T] {
+  span = @spans.get(section) else return []
+  if span.end <= frame.size { frame[span.first..span.end] } else { [] }
+}
