@@ -69,6 +69,33 @@ pub fn Driver.new(take float: Wiring, max_resends: Size = 8) -> Driver {
 pub fn Driver.show(edit self, frame: [Color]) -> Report fails TooLate uses Dma {
   require frame.size == @wiring.light_count
 
+  // No branch's estimated current is over its limit.
+  claim if succeeds {
+    every circuit in @wiring.circuits { @wiring.estimate(circuit, @levels) <= circuit.limit_ua }
+  }
+
+  // A section that's within all its limits isn't dimmed.
+  claim if succeeds {
+    every section, scale in @scales {
+      if limiter.is_within_limits(@wiring, section, frame) { scale == full_scale }
+    }
+  }
+
+  // All of a section is dimmed by one scale, and what rounding leaves over is carried.
+  claim if succeeds {
+    every section, span in @wiring.spans {
+      every light in span.first..span.end {
+        color.is_dithered(
+          frame[light],
+          @scales[section],
+          (old @carries)[light],
+          @levels[light],
+          @carries[light],
+        )
+      }
+    }
+  }
+
   // An earlier program may have left any lights on, and only darkness is safe beside all of them.
   // Until this is done, nothing has been calculated, so `levels` is still dark.
   var resends: Size = 0
@@ -80,6 +107,12 @@ pub fn Driver.show(edit self, frame: [Color]) -> Report fails TooLate uses Dma {
 
   limiter.choose_scales(@wiring, frame, edit @scales)
   render.dither(@wiring, frame, @scales, edit @carries, edit @levels)
+  prove every circuit in @wiring.circuits {
+    @wiring.estimate(circuit, @levels) <= circuit.limit_ua
+  } by {
+    limiter.dithered_draws_less(@wiring, circuit, frame, @scales, old @carries, @levels, @carries)
+  }
+
   was_bridged = @bridge.plan(@wiring, @output.shown, @levels)
   if was_bridged { @output.deliver(@wiring, @bridge.levels, edit resends) }
   @output.deliver(@wiring, @levels, edit resends)

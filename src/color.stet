@@ -27,6 +27,7 @@ pub fn Color.from_levels(red: u8, green: u8, blue: u8) -> Color {
 // Dims a color and rounds it to levels, carrying what's left over to the light's next frame.
 internal inline fn Color.dither(self, scale: Scale, edit carry: Carry) -> Levels {
   claim result.is_at_most(@peak(scale))
+  claim is_dithered(self, scale, old carry, result, carry)
 
   Levels {
     red: dither_channel(dimmed(@red, scale), edit carry.red),
@@ -49,6 +50,19 @@ internal inline fn Color.peak(self, scale: Scale) -> Levels {
 }
 
 pub spec fn peak_level(value: Int, scale: Int) -> Int { (value * scale / 65_536).ceil_div(257) }
+
+// Whether the dimmed color and the old carry add up to just what's shown and the new carry.
+pub spec fn is_dithered(
+  light: Color,
+  scale: Int,
+  before: Carry,
+  shown: Levels,
+  after: Carry,
+) -> Bool {
+  light.red * scale / 65_536 + before.red == 257 * Int(shown.red) + after.red
+    and light.green * scale / 65_536 + before.green == 257 * Int(shown.green) + after.green
+    and light.blue * scale / 65_536 + before.blue == 257 * Int(shown.blue) + after.blue
+}
 
 pub spec fn Levels.is_at_most(self, other: Levels) -> Bool {
   @red <= other.red and @green <= other.green and @blue <= other.blue

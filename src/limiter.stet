@@ -2,7 +2,7 @@
 //
 // Each light counts at its peak, with its levels rounded up. So no carried error can push a branch
 // over its limit, and a still picture gets the same scales in every frame, and doesn't flicker.
-import ./color { Color, Scale, full_scale }
+import ./color { Carry, Color, Levels, Scale, full_scale, is_dithered }
 import ./wiring { Circuit, Draw, Wiring }
 
 // Sets each section's scale for a frame.
@@ -196,4 +196,73 @@ proof fn peak_bounds(float: Wiring, circuit: Circuit, frame: [Color], scales: [S
   } by {
     section_peak_rises(float, section, frame, capped(scales, section, full_scale), full_scale)
   }
+}
+
+// Whatever was carried, a dithered frame draws no more than its peak.
+pub proof fn dithered_draws_less(
+  float: Wiring,
+  circuit: Circuit,
+  frame: [Color],
+  scales: [Scale],
+  before: [Carry],
+  levels: [Levels],
+  after: [Carry],
+) {
+  require frame.size == float.light_count, scales.size == float.spans.size
+  require before.size == frame.size, levels.size == frame.size, after.size == frame.size
+  require every section in circuit.sections { section < float.spans.size }
+  require every section, span in float.spans {
+    every light in span.first..span.end {
+      is_dithered(frame[light], scales[section], before[light], levels[light], after[light])
+    }
+  }
+
+  claim float.estimate(circuit, levels) <= circuit_peak(float, circuit, frame, scales, full_scale)
+
+  prove every section in circuit.sections {
+    float.section_estimate(section, levels)
+      <= section_peak(float, section, frame, capped(scales, section, full_scale))
+  } by {
+    span = float.spans[section]
+    prove every light in span.first..span.end {
+      float.draw.estimate(levels[light]) <= light_peak(frame[light], scales[section], float.draw)
+    } by {
+      dithered_light_draws_less(
+        frame[light],
+        scales[section],
+        before[light],
+        levels[light],
+        after[light],
+        float.draw,
+      )
+    }
+
+    lights_draw_less(
+      float.lights_of(section, frame),
+      scales[section],
+      float.lights_of(section, levels),
+      float.draw,
+    )
+  }
+}
+
+proof fn dithered_light_draws_less(
+  light: Color,
+  scale: Scale,
+  before: Carry,
+  shown: Levels,
+  after: Carry,
+  draw: Draw,
+) {
+  require is_dithered(light, scale, before, shown, after)
+  claim draw.estimate(shown) <= light_peak(light, scale, draw)
+}
+
+proof fn lights_draw_less(colors: [Color], scale: Scale, levels: [Levels], draw: Draw) {
+  require levels.size == colors.size
+  require every at, light in colors { draw.estimate(levels[at]) <= light_peak(light, scale, draw) }
+  claim levels.sum(shown => draw.estimate(shown))
+    <= colors.sum(light => light_peak(light, scale, draw))
+
+  if colors.size > 0 { lights_draw_less(colors[1..], scale, levels[1..], draw) }
 }

@@ -54,6 +54,10 @@ pub type Wiring {
   where (every span in spans { span.end <= light_count }) and every circuit in circuits {
     every section in circuit.sections { section < spans.size }
   }
+  // No light is in two sections.
+  claim every later in 0..@spans.size {
+    every earlier in 0..later { @spans[earlier].end <= @spans[later].first }
+  }
 
 // A frame has the sections' lights in the order given here. Sections that share a string follow
 // each other along it in that order too.
@@ -120,6 +124,7 @@ pub fn Wiring.longest_string(self) -> Size {
 pub fn Wiring.current_ua(self, circuit: Circuit, lights: [Levels]) -> Int {
   require lights.size == @light_count
   require every section in circuit.sections { section < @spans.size }
+  claim result == @estimate(circuit, lights)
 
   circuit.idle_ua + circuit.sections.sum(section => {
     lights[@spans[section].first..@spans[section].end].sum(levels => Int(@draw.lit_ua(levels)))
@@ -135,4 +140,17 @@ internal inline fn Draw.lit_ua(self, levels: Levels) -> u32 {
 pub spec fn Wiring.lights_of<T: Exact>(self, section: Int, frame: [T]) -> [T] {
   span = @spans.get(section) else return []
   if span.end <= frame.size { frame[span.first..span.end] } else { [] }
+}
+
+// What `current_ua` returns, for use in claims.
+pub spec fn Wiring.estimate(self, circuit: Circuit, lights: [Levels]) -> Int {
+  circuit.idle_ua + circuit.sections.sum(section => @section_estimate(section, lights))
+}
+
+pub spec fn Wiring.section_estimate(self, section: Int, lights: [Levels]) -> Int {
+  @lights_of(section, lights).sum(levels => @draw.estimate(levels))
+}
+
+pub spec fn Draw.estimate(self, levels: Levels) -> Int {
+  Int(@red_ua) * levels.red + Int(@green_ua) * levels.green + Int(@blue_ua) * levels.blue
 }
