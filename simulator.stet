@@ -103,7 +103,7 @@ pub Simulator is Dma {
 
   fn wait_for(edit self, buffer: Buffer) -> Dma.wait_for {
     @begin_call()
-    while @playing == buffer { @tick() }
+    if @playing == buffer { @finish_buffer() }
     if @playing is none { :stopped } else { :playing_other }
   }
 
@@ -114,7 +114,9 @@ pub Simulator is Dma {
       @playing = none
     }
 
-    while @playing is not none { @tick() }
+    // They aren't in a ring, so at most two are left to play.
+    @finish_buffer()
+    @finish_buffer()
     @buffers_played
   }
 
@@ -131,6 +133,14 @@ fn Simulator.begin_call(edit self) {
 
 fn Simulator.run_for(edit self, duration: Duration) {
   for _ in 0..(duration.micros() * dma.slots_per_second).ceil_div(1_000_000) { @tick() }
+}
+
+fn Simulator.finish_buffer(edit self) {
+  buffer = @playing else return
+  slots_left = @buffers[Int(buffer)].slots.size - @next_slot
+
+  // Even a buffer that was never filled takes a slot to end.
+  for _ in 0..max(slots_left, 1) { @tick() }
 }
 
 // Lets one slot's time pass.

@@ -104,7 +104,10 @@ fn routes_to_supply(branches: [Branch]) -> Map<Text, List<Size>> fails WiringErr
   var routes = Map<Text, List<Size>>()
   for number, branch in branches {
     var route: List<Size> = [number], at: Size = number
-    while branches[at].fed_by is some(feeder) {
+
+    // With one step for each branch, a route has either ended or met itself.
+    for _ in branches {
+      feeder = branches[at].fed_by else break
       at = numbers.get(feeder) else fail :unknown_branch(feeder)
       if route.has(at) { fail :feeds_itself(feeder) }
       route.push(at)
