@@ -24,6 +24,8 @@ pub fn Bridge.new(float: Wiring) -> Bridge {
 
 // Returns true if `levels` has to be sent on the way from `shown` to `next`.
 pub fn Bridge.plan(edit self, float: Wiring, shown: [Levels], next: [Levels]) -> Bool {
+  claim never allocates
+
   @levels.copy_from(next)
   var is_needed = false
   for circuit in float.circuits {

@@ -8,6 +8,7 @@ import ./wiring { Circuit, Draw, Wiring }
 // Sets each section's scale for a frame.
 pub fn choose_scales(float: Wiring, frame: [Color], edit scales: [Scale]) {
   require frame.size == float.light_count, scales.size == float.spans.size
+  claim never allocates
 
   // No branch is overloaded.
   claim every circuit in float.circuits {

@@ -13,6 +13,7 @@ pub fn dither(
 ) {
   require frame.size == float.light_count, scales.size == float.spans.size
   require carries.size == frame.size, levels.size == frame.size
+  claim never allocates
   claim every section, span in float.spans {
     every light in span.first..span.end {
       is_dithered(
@@ -65,6 +66,8 @@ simd fn dither_section(
 // Puts each light's levels in its row. A short string is left padded with dark lights, so that all
 // the strings end together, and their lights change at the same moment.
 pub fn arrange(float: Wiring, lights: [Levels], edit rows: [Row]) {
+  claim never allocates
+
   for span in float.spans {
     for offset, levels in lights[span.first..span.end] {
       edit row = rows[span.position + offset]

@@ -20,6 +20,7 @@ pub const dark_row: Row = [[0; string_count]; 3]
 // Writes the waveform of some rows.
 pub simd fn encode(rows: [Row], edit slots: [u16]) {
   require slots.size == rows.size * slots_per_row
+  claim never allocates
   claim every position, row in rows { is_row_at(slots, 72 * position, row) }
 
   for position, row in rows {
