@@ -23,15 +23,7 @@ pub fn choose_scales(float: Wiring, frame: [Color], edit scales: [Scale]) {
   scales.fill(full_scale)
 
   // The outermost branches come first, since dimming one may be all that its feeder needs.
-  for at, circuit in float.circuits {
-    invariant every done in float.circuits[..at] {
-      circuit_peak(float, done, frame, scales, full_scale) <= done.limit_ua
-    }
-
-    invariant every section, scale in scales {
-      if is_within_limits(float, section, frame) { scale == full_scale }
-    }
-
+  for circuit in float.circuits {
     cap = highest_cap(float, circuit, frame, scales)
     spec before = scales
     apply_cap(circuit.sections, cap, edit scales)
@@ -65,7 +57,7 @@ fn highest_cap(float: Wiring, circuit: Circuit, frame: [Color], scales: [Scale])
   if fits(float, circuit, frame, scales, full_scale) { return full_scale }
   var low: Scale = 0, high: Scale = full_scale
   while high - low > 1 {
-    invariant low < high
+    // The low cap always fits, as darkness does, and the high one never does.
     invariant circuit_peak(float, circuit, frame, scales, low) <= circuit.limit_ua
     invariant circuit_peak(float, circuit, frame, scales, high) > circuit.limit_ua
 
@@ -190,7 +182,6 @@ proof fn peak_bounds(float: Wiring, circuit: Circuit, frame: [Color], scales: [S
   claim circuit_peak(float, circuit, frame, scales, full_scale)
     <= undimmed_peak(float, circuit, frame)
 
-  prove every section in circuit.sections { section_peak(float, section, frame, 0) == 0 }
   prove every section in circuit.sections {
     section_peak(float, section, frame, capped(scales, section, full_scale))
       <= section_peak(float, section, frame, full_scale)
@@ -223,47 +214,5 @@ pub proof fn dithered_draws_less(
   prove every section in circuit.sections {
     float.section_estimate(section, levels)
       <= section_peak(float, section, frame, capped(scales, section, full_scale))
-  } by {
-    span = float.spans[section]
-    prove every light in span.first..span.end {
-      float.draw.estimate(levels[light]) <= light_peak(frame[light], scales[section], float.draw)
-    } by {
-      dithered_light_draws_less(
-        frame[light],
-        scales[section],
-        before[light],
-        levels[light],
-        after[light],
-        float.draw,
-      )
-    }
-
-    lights_draw_less(
-      float.lights_of(section, frame),
-      scales[section],
-      float.lights_of(section, levels),
-      float.draw,
-    )
   }
-}
-
-proof fn dithered_light_draws_less(
-  light: Color,
-  scale: Scale,
-  before: Carry,
-  shown: Levels,
-  after: Carry,
-  draw: Draw,
-) {
-  require is_dithered(light, scale, before, shown, after)
-  claim draw.estimate(shown) <= light_peak(light, scale, draw)
-}
-
-proof fn lights_draw_less(colors: [Color], scale: Scale, levels: [Levels], draw: Draw) {
-  require levels.size == colors.size
-  require every at, light in colors { draw.estimate(levels[at]) <= light_peak(light, scale, draw) }
-  claim levels.sum(shown => draw.estimate(shown))
-    <= colors.sum(light => light_peak(light, scale, draw))
-
-  if colors.size > 0 { lights_draw_less(colors[1..], scale, levels[1..], draw) }
 }

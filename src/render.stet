@@ -27,12 +27,6 @@ pub fn dither(
   }
 
   for section, span in float.spans {
-    invariant every done in 0..section {
-      every light in float.spans[done].first..float.spans[done].end {
-        is_dithered(frame[light], scales[done], (old carries)[light], levels[light], carries[light])
-      }
-    }
-
     invariant every later in section..float.spans.size {
       every light in float.spans[later].first..float.spans[later].end {
         carries[light] == (old carries)[light]

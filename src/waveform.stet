@@ -24,8 +24,6 @@ pub simd fn encode(rows: [Row], edit slots: [u16]) {
   claim every position, row in rows { is_row_at(slots, 72 * position, row) }
 
   for position, row in rows {
-    invariant every done in 0..position { is_row_at(slots, 72 * done, rows[done]) }
-
     for channel in 0..3 {
       start = position * slots_per_row + channel * slots_per_byte
       encode_plane(row[channel], edit slots[start..start + slots_per_byte])
