@@ -1,10 +1,9 @@
-import arrays
 import ../simulator { Simulator }
 import ./color { Levels }
 
 // No two lights have the same color, so one that went to the wrong place would show.
 fn numbered_rows(count: Size) -> List<Row> {
-  strings: [u8; 16] = arrays.filled_by(string => u8(string))
+  strings: [u8; 16] = [0, 1, 2, 3, 4, 5, 6, 7, 8, 9, 10, 11, 12, 13, 14, 15]
   List.filled_by(count, position => [[u8(position); 16], strings, [255; 16]])
 }
 

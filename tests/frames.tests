@@ -1,6 +1,7 @@
 // What the strings show when every refill is on time.
 import random
-import ../floatlights { Branch, Color, Levels, Section }
+import ../dma { Dma }
+import ../floatlights { Branch, Color, Draw, Levels, Section }
 import ./rig { Plan, Rig, random_plan }
 
 fn rounded_up(color: Color, scale: Int) -> Levels {
@@ -31,6 +32,29 @@ test "sixteen strings of different lengths show just what was asked" {
 test "a float with no lights shows an empty frame" {
   var float = Rig.new(Plan { branches: [], sections: [] })
   expect float.show([]).resends == 0 and float.engine.fault() is none
+}
+
+test "the hungriest possible lights are held to the tightest and the loosest limits" {
+  draw = Draw { idle_ua: 65_000, red_ua: 65_535, green_ua: 65_535, blue_ua: 65_535 }
+  (limit_ma, level) = each((u32(6500), u8(0)), (u32.max_value(), u8(255)))
+  sections = [Section { string: 15, lights: 100, branch: "all" }]
+  var float = Rig.new(Plan { branches: [Branch { name: "all", limit_ma }], sections, draw })
+  for _ in 0..3 {
+    _ = float.show([Color.from_levels(255, 255, 255); 100])
+    expect float.lights() == [Levels { red: level, green: level, blue: level }; 100]
+  }
+}
+
+test "a new driver lets a transfer that's under way end first" {
+  sections = [Section { string: 0, lights: 2, branch: "all" }]
+  var float = Rig.new(Plan { branches: [Branch { name: "all", limit_ma: 500 }], sections })
+  with Dma = edit float.engine {
+    Dma.fill(:ping, List.filled_by(576, slot => if slot % 3 < 2 { u16(0xffff) } else { 0 }))
+    Dma.start()
+  }
+
+  _ = float.show([Color.from_levels(0, 7, 0); 2])
+  expect float.lights() == [Levels { green: 7 }; 2] and float.engine.fault() is none
 }
 
 test "any float shows the calculated colors, within its limits, and loses no light" (seed: u32) {
