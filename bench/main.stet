@@ -1,23 +1,8 @@
-// Times the driver's own work for a frame, on an engine that never makes it wait.
-import floatlights { Branch, Color, Driver, Section, Wiring }
+// Times the driver's own work for a frame, on floats from the tiny to the huge.
+import floatlights { Branch, Color, Draw, Driver, Section, Wiring, WiringError }
 import random
-import ../dma { Buffer, Dma }
-
-type InstantEngine { slots: [u16; dma.slots_per_buffer], filled: Size = 0 }
-
-InstantEngine is Dma {
-  fn fill(edit self, _buffer: Buffer, slots: [u16]) {
-    @slots[..slots.size].copy_from(slots)
-    @filled += 1
-  }
-
-  fn link(self, _buffer: Buffer) {}
-  fn unlink(self, _buffer: Buffer) {}
-  fn start(self) {}
-  fn wait_for(self, _buffer: Buffer) -> Dma.wait_for { :playing_other }
-  fn wait_for_stop(edit self) -> Size { replace(edit @filled, 0) }
-  fn pause(self, _duration: Duration) {}
-}
+import ../dma { Dma }
+import ./engine { InstantEngine }
 
 // Each string has a fuse, and their supply can carry three quarters of their total.
 fn wiring(length: u32, ma_per_light: u32) -> Wiring {
@@ -32,28 +17,54 @@ fn wiring(length: u32, ma_per_light: u32) -> Wiring {
   Wiring.new(branches, sections)
 }
 
-fn time_per_frame(float: Wiring) -> Duration {
-  var rng = random.new(1), driver = Driver.new(float)
+// Each section has a fuse, and each fuse but every 64th is fed by the one before it.
+fn daisy_chains(section_count: Size, lights: u32, ma_per_light: u32) -> Wiring {
+  var branches = List<Branch>(), sections = List<Section>()
+  for number in 0..section_count {
+    fed_by: Text? = if number % 64 == 0 { none } else { "{number - 1}" }
+    limit_ma = u32(64 - number % 64) * lights * ma_per_light
+    branches.push(Branch { name: "{number}", limit_ma, fed_by })
+    sections.push(Section { string: number % 16, lights, branch: "{number}" })
+  }
+
+  Wiring.new(branches, sections, Draw { red_ua: 61, green_ua: 83, blue_ua: 97 })
+}
+
+fn single_string(lights: u32, ma_per_light: u32) -> Wiring {
+  fuse = Branch { name: "fuse", limit_ma: lights * ma_per_light }
+  Wiring.new([fuse], [Section { string: 5, lights, branch: "fuse" }])
+}
+
+// Shows two frames of random colors in turn.
+fn time_per_frame(float: Wiring) -> Text {
+  var rng = random.new(1), driver = Driver.new(float), instant = InstantEngine.new()
   frames = List.filled_by(2, _ => List.filled_by(float.light_count, _ => Color {
     red: u16(rng.below(65_536)),
     green: u16(rng.below(65_536)),
     blue: u16(rng.below(65_536)),
   }))
 
-  rounds = 20_000_000 / float.light_count
+  rounds = 2_000_000 / float.light_count + 10
   start = Clock.monotonic()
-  with Dma = InstantEngine { slots: [0; dma.slots_per_buffer] } {
+  with Dma = edit instant {
     for round in 0..rounds { _ = driver.show(frames[round % 2]) }
   }
 
-  (Clock.monotonic() - start) / rounds
+  took = Clock.monotonic() - start
+  if instant.checksum() == 0 { panic("nothing was sent") }
+  "{(F64(took.micros()) / F64(rounds)).to_fixed(2)} us"
+}
+
+fn report(name: Str, float: fn(u32) -> Wiring fails WiringError) {
+  (ample, overloaded) = (time_per_frame(float(99)), time_per_frame(float(10)))
+  Console.print("{name}: {ample} a frame, or {overloaded} with every branch overloaded")
 }
 
 fn main() {
-  for length in [u32(300), 62_500] {
-    (ample, overloaded) = (time_per_frame(wiring(length, 99)), time_per_frame(wiring(length, 10)))
-    Console.print(
-      "{16 * length} lights: {ample} a frame, or {overloaded} with every branch overloaded"
-    )
-  }
+  report("1 light", ma => single_string(1, ma))
+  report("16 strings of 3", ma => wiring(3, ma))
+  report("1 string of 1,000", ma => single_string(1000, ma))
+  report("16 strings of 300", ma => wiring(300, ma))
+  report("16 strings of 62,500", ma => wiring(62_500, ma))
+  report("1,024 sections of 3, on fuses 64 deep", ma => daisy_chains(1024, 3, ma))
 }
