@@ -1,0 +1,177 @@
+// The driver as it would be written with no thought for speed. The real one has to give the same
+// answers, and make the same calls of the engine. They share no code but `Wiring.new`.
+import ../dma { Buffer, Dma }
+import ../floatlights { Circuit, Color, Levels, Report, Scale, TooLate, Wiring }
+
+pub data PlainDriver {
+  wiring: Wiring,
+  max_resends: Size,
+  scales: List<Scale>,
+  levels: List<Levels>,
+  carries: List<[Int; 3]>,
+  shown: List<Levels>,
+  has_blanked: Bool = false,
+}
+
+pub fn PlainDriver.new(take float: Wiring, max_resends: Size) -> PlainDriver {
+  PlainDriver {
+    max_resends,
+    scales: List.filled(float.spans.size, 65_536),
+    levels: List.filled(float.light_count, Levels {}),
+    carries: List.filled(float.light_count, [0; 3]),
+    shown: List.filled(float.light_count, Levels {}),
+    wiring: float,
+  }
+}
+
+pub fn PlainDriver.show(edit self, frame: [Color]) -> Report {
+  var resends: Size = 0
+  if not @has_blanked {
+    _ = Dma.wait_for_stop()
+    Dma.pause(300us)
+    @deliver(@levels, edit resends)
+    @has_blanked = true
+  }
+
+  @choose_scales(frame)
+  @dither(frame)
+  bridge = @bridge()
+  if bridge is some(levels) { @deliver(levels, edit resends) }
+  @deliver(@levels, edit resends)
+  dimmed_sections = @scales.count(scale => scale < 65_536)
+  Report { dimmed_sections, resends, was_bridged: bridge is not none }
+}
+
+fn PlainDriver.choose_scales(edit self, frame: [Color]) {
+  @scales.fill(65_536)
+  for circuit in @wiring.circuits {
+    if @fits(circuit, frame, 65_536) { continue }
+    var low = 0, high = 65_536
+    while high - low > 1 {
+      middle = (low + high) / 2
+      if @fits(circuit, frame, middle) { low = middle } else { high = middle }
+    }
+
+    for section in circuit.sections { @scales[section] = min(@scales[section], low) }
+  }
+}
+
+fn PlainDriver.fits(self, circuit: Circuit, frame: [Color], cap: Int) -> Bool {
+  var total: Int = circuit.idle_ua
+  for section in circuit.sections {
+    (span, scale) = (@wiring.spans[section], min(@scales[section], cap))
+    for light in frame[span.first..span.end] {
+      total += (scale * light.red / 65_536 + 256) / 257 * @wiring.draw.red_ua
+      total += (scale * light.green / 65_536 + 256) / 257 * @wiring.draw.green_ua
+      total += (scale * light.blue / 65_536 + 256) / 257 * @wiring.draw.blue_ua
+    }
+  }
+
+  total <= circuit.limit_ua
+}
+
+fn PlainDriver.dither(edit self, frame: [Color]) {
+  for section, span in @wiring.spans {
+    scale = @scales[section]
+    for light in span.first..span.end {
+      red = scale * frame[light].red / 65_536 + @carries[light][0]
+      green = scale * frame[light].green / 65_536 + @carries[light][1]
+      blue = scale * frame[light].blue / 65_536 + @carries[light][2]
+      @levels[light] = Levels { red: u8(red / 257), green: u8(green / 257), blue: u8(blue / 257) }
+      @carries[light] = [red % 257, green % 257, blue % 257]
+    }
+  }
+}
+
+// Returns the levels to send first, if a cut at the end of some buffer would overload a branch.
+fn PlainDriver.bridge(self) -> List<Levels>? {
+  var bridge = @levels, is_needed = false
+  for circuit in @wiring.circuits {
+    if @worst_cut_ua(circuit) <= circuit.limit_ua { continue }
+    is_needed = true
+    for section in circuit.sections {
+      for light in @wiring.spans[section].first..@wiring.spans[section].end {
+        if @lit_ua(@shown[light]) < @lit_ua(@levels[light]) { bridge[light] = @shown[light] }
+      }
+    }
+  }
+
+  if is_needed { bridge } else { none }
+}
+
+fn PlainDriver.worst_cut_ua(self, circuit: Circuit) -> Int {
+  var current: Int = circuit.idle_ua, rises = List.filled(@buffer_count(), 0)
+  for section in circuit.sections {
+    span = @wiring.spans[section]
+    for light in span.first..span.end {
+      before = @lit_ua(@shown[light])
+      current += before
+      rises[(span.position + light - span.first) / 8] += @lit_ua(@levels[light]) - before
+    }
+  }
+
+  var worst = current
+  for rise in rises {
+    current += rise
+    worst = max(worst, current)
+  }
+
+  worst
+}
+
+fn PlainDriver.lit_ua(self, light: Levels) -> Int {
+  draw = @wiring.draw
+  Int(light.red) * draw.red_ua + Int(light.green) * draw.green_ua + Int(light.blue) * draw.blue_ua
+}
+
+fn PlainDriver.buffer_count(self) -> Size { @wiring.longest_string().ceil_div(8) }
+
+fn PlainDriver.deliver(edit self, levels: [Levels], edit resends: Size) {
+  slots = @waveform(levels)
+  loop {
+    played = send(slots)
+    for span in @wiring.spans {
+      for light in span.first..span.end {
+        if span.position + light - span.first < 8 * played { @shown[light] = levels[light] }
+      }
+    }
+
+    if played == @buffer_count() { return }
+    if resends >= @max_resends { fail TooLate { max_resends: @max_resends } }
+    resends += 1
+  }
+}
+
+// Sets each wire's bits one at a time, with no transposition.
+fn PlainDriver.waveform(self, levels: [Levels]) -> List<u16> {
+  var slots = [u16(0xffff), 0, 0].repeat(24 * @wiring.longest_string())
+  for span in @wiring.spans {
+    for offset, light in levels[span.first..span.end] {
+      bits = (Int(light.green) << 16) | (Int(light.red) << 8) | Int(light.blue)
+      for bit in 0..24 {
+        slot = 72 * (span.position + offset) + 3 * bit + 1
+        slots[slot] |= u16((bits >> (23 - bit)) & 1) << span.string
+      }
+    }
+  }
+
+  slots
+}
+
+// Returns how many buffers the engine played.
+fn send(slots: [u16]) -> Size {
+  pieces = slots.size.ceil_div(576)
+  if pieces == 0 { return 0 }
+  for piece in 0..pieces {
+    buffer = Buffer.all[piece % 2]
+    if piece >= 2 and Dma.wait_for(buffer) is :stopped { break }
+    Dma.unlink(buffer)
+    Dma.fill(buffer, slots[576 * piece..].first_items(576))
+    if piece > 0 { Dma.link(buffer.other()) }
+    if piece == min(pieces - 1, 1) { Dma.start() }
+  }
+
+  played = Dma.wait_for_stop()
+  Dma.pause(300us)
+  played
+}
