@@ -7,8 +7,8 @@
 pub module
 
 import ./dma { Dma }
-import ./src/bridge { Bridge }
 import ./src/color { Carry }
+import ./src/layout { Layout }
 import ./src/limiter
 import ./src/output { Output }
 import ./src/render
@@ -48,19 +48,20 @@ pub unique type Driver {
   pub readonly scales: List<Scale>,
   pub readonly levels: List<Levels>,
   carries: List<Carry>,
-  bridge: Bridge,
+  layout: Layout,
   output: Output,
   has_blanked: Bool = false,
 }
 
 // Allocates all the memory that the driver will need. `max_resends` is for each frame.
 pub fn Driver.new(take float: Wiring, max_resends: Size = 8) -> Driver {
+  plan = Layout.new(float)
   Driver {
     scales: List.filled(float.spans.size, full_scale),
     levels: List.filled(float.light_count, Levels {}),
     carries: List.filled(float.light_count, Carry {}),
-    bridge: Bridge.new(float),
-    output: Output.new(float, max_resends),
+    output: Output.new(plan, max_resends),
+    layout: plan,
     wiring: float,
   }
 }
@@ -101,11 +102,12 @@ pub fn Driver.show(edit self, frame: [Color]) -> Report fails TooLate uses Dma {
   var resends: Size = 0
   if not @has_blanked {
     transfer.settle()
-    @output.deliver(@wiring, @levels, edit resends)
+    _ = @output.deliver(@layout, @levels, edit resends)
     @has_blanked = true
   }
 
   limiter.choose_scales(@wiring, frame, edit @scales)
+  @output.remember(edit @levels)
   render.dither(@wiring, frame, @scales, edit @carries, edit @levels)
   prove every circuit in @wiring.circuits {
     @wiring.estimate(circuit, @levels) <= circuit.limit_ua
@@ -113,8 +115,6 @@ pub fn Driver.show(edit self, frame: [Color]) -> Report fails TooLate uses Dma {
     limiter.dithered_draws_less(@wiring, circuit, frame, @scales, old @carries, @levels, @carries)
   }
 
-  was_bridged = @bridge.plan(@wiring, @output.shown, @levels)
-  if was_bridged { @output.deliver(@wiring, @bridge.levels, edit resends) }
-  @output.deliver(@wiring, @levels, edit resends)
+  was_bridged = @output.deliver(@layout, @levels, edit resends)
   Report { dimmed_sections: @scales.count(scale => scale < full_scale), resends, was_bridged }
 }

@@ -4,67 +4,173 @@
 // brightness has moved toward the start of the strings, that can draw more than either frame does.
 // Then a bridge is sent first, in which the endangered branch's lights only change if that lowers
 // their current. No cut of the bridge, or of the frame that follows it, overloads anything.
+import cpu/simd512
 import ../dma { lights_per_buffer }
 import ./color { Levels }
-import ./wiring { Circuit, Wiring }
+import ./layout { Layout, Stretch }
+import ./waveform { rows_per_batch }
+import ./wiring { Draw }
+
+// What a stretch's lights draw in each of its batch's eight buffers, on top of their idle current.
+type Load { before_ua: [u32; 8] = [0; 8], after_ua: [u32; 8] = [0; 8] }
 
 pub type Bridge {
-  pub readonly levels: List<Levels>,
+  // For each node, whether it's endangered, or is beyond one that is.
+  pub readonly is_held: List<Bool>,
+  loads: List<Load>,
 
-  // Working space: how much each buffer's lights add to one branch's current.
-  rises_ua: List<Int>,
+  // Working space: a bound on each node's current, and how much each buffer adds to one node's.
+  bounds_ua: List<Int>,
+  rises_ua: List<[Int; 8]>,
 }
 
-pub fn Bridge.new(float: Wiring) -> Bridge {
+// Returns a bridge that starts from darkness.
+pub fn Bridge.new(float: Layout) -> Bridge {
   Bridge {
-    levels: List.filled(float.light_count, Levels {}),
-    rises_ua: List.filled(float.longest_string().ceil_div(lights_per_buffer), 0),
+    is_held: List.filled(float.nodes.size, false),
+    loads: List.filled(float.stretches.size, Load {}),
+    bounds_ua: List.filled(float.nodes.size, 0),
+    rises_ua: List.filled(float.batch_count(), [0; 8]),
   }
 }
 
-// Returns true if `levels` has to be sent on the way from `shown` to `next`.
-pub fn Bridge.plan(edit self, float: Wiring, shown: [Levels], next: [Levels]) -> Bool {
+// Returns true if a bridge has to be sent on the way from the last call's levels to these.
+pub simd fn Bridge.plan(edit self, float: Layout, next: [Levels]) -> Bool {
   claim never allocates
 
-  @levels.copy_from(next)
-  var is_needed = false
-  for circuit in float.circuits {
-    if @worst_cut_ua(float, circuit, shown, next) <= circuit.limit_ua { continue }
-    is_needed = true
-    for section in circuit.sections {
-      for light in float.spans[section].first..float.spans[section].end {
-        if float.draw.lit_ua(shown[light]) < float.draw.lit_ua(next[light]) {
-          @levels[light] = shown[light]
-        }
-      }
-    }
+  simd512.enable()
+  for number, node in float.nodes {
+    (first, end) = (node.stretches.first, node.stretches.end)
+    @bounds_ua[number] =
+      measure(float.stretches[first..end], next, float.draw, edit @loads[first..end])
   }
 
-  is_needed
+  for number, node in reverse float.nodes {
+    if node.feeder is some(feeder) { @bounds_ua[feeder] += @bounds_ua[number] }
+  }
+
+  for number, node in float.nodes {
+    @is_held[number] = (node.feeder is some(feeder) and @is_held[feeder])
+      or (@bounds_ua[number] > node.room_ua and @worst_cut_ua(float, number) > node.room_ua)
+  }
+
+  @is_held.has(true)
 }
 
-// Returns the most that a circuit would draw if `next` stopped at the end of any buffer.
-fn Bridge.worst_cut_ua(
-  edit self,
-  float: Wiring,
-  circuit: Circuit,
-  shown: [Levels],
-  next: [Levels],
-) -> Int {
-  @rises_ua.fill(0)
-  for section in circuit.sections {
-    span = float.spans[section]
-    for light in span.first..span.end {
-      piece = (span.position + light - span.first) / lights_per_buffer
-      @rises_ua[piece] += Int(float.draw.lit_ua(next[light])) - float.draw.lit_ua(shown[light])
+// Returns the most that a node's lights would draw if the frame stopped at the end of any buffer.
+simd fn Bridge.worst_cut_ua(edit self, float: Layout, node: Size) -> Int {
+  simd512.enable()
+  through = float.stretches_through(node)
+  var shown_ua = [0; 8], first_batch = @rises_ua.size, end_batch = 0
+  for index in through.first..through.end {
+    batch = float.stretches[index].batch
+    (first_batch, end_batch) = (min(first_batch, batch), max(end_batch, batch + 1))
+    (before, after) = (@loads[index].before_ua, @loads[index].after_ua)
+    var rises = @rises_ua[batch]
+    for k in 0..8 {
+      shown_ua[k] += before[k]
+      rises[k] += Int(after[k]) - before[k]
     }
+
+    @rises_ua[batch] = rises
   }
 
-  var current = float.current_ua(circuit, shown), worst = current
-  for rise in @rises_ua {
-    current += rise
-    worst = max(worst, current)
+  var current = shown_ua.sum(), worst = current
+  for batch in first_batch..end_batch {
+    for rise in @rises_ua[batch] {
+      current += rise
+      worst = max(worst, current)
+    }
+
+    @rises_ua[batch] = [0; 8]
   }
 
   worst
+}
+
+// Turns some lights of the next frame into those of the bridge.
+pub simd fn hold_back(shown: [Levels], draw: Draw, edit next: [Levels]) {
+  require shown.size == next.size
+  claim never allocates
+
+  simd512.enable()
+  for at, before in shown {
+    after = next[at]
+    waits = draw.lit_ua(before) < draw.lit_ua(after)
+    next[at] = Levels {
+      red: if waits { before.red } else { after.red },
+      green: if waits { before.green } else { after.green },
+      blue: if waits { before.blue } else { after.blue },
+    }
+  }
+}
+
+// Moves some stretches' loads on to the next frame. Returns what they'd draw if each buffer of each
+// showed the brighter of the two frames, which no cut can exceed.
+inline fn measure(stretches: [Stretch], next: [Levels], draw: Draw, edit loads: [Load]) -> Int {
+  require loads.size == stretches.size
+
+  var bounds = [0; 8]
+  for at, stretch in stretches {
+    (before, after) = (loads[at].after_ua, buffer_currents(stretch, next, draw))
+    loads[at] = Load { before_ua: before, after_ua: after }
+    for k in 0..8 { bounds[k] += max(before[k], after[k]) }
+  }
+
+  bounds.sum()
+}
+
+inline fn buffer_currents(stretch: Stretch, levels: [Levels], draw: Draw) -> [u32; 8] {
+  row = u8(stretch.place % rows_per_batch)
+  start = stretch.first - row
+  if start < 0 or start + rows_per_batch > levels.size {
+    return buffer_currents_at_edge(levels[stretch.first..stretch.first + stretch.count], row, draw)
+  }
+
+  // A whole batch's worth of lights is read, and those outside the stretch count 0 times.
+  lights = levels[start..start + rows_per_batch]
+  var channels = [[u8(0); 64]; 3], times = [i8(0); 64]
+  end = row + stretch.count
+  for k in 0..64 {
+    times[k] = if (row <= u8(k)) & (u8(k) < end) { 1 } else { 0 }
+  }
+
+  for k in 0..64 {
+    channels[0][k] = lights[k].red
+    channels[1][k] = lights[k].green
+    channels[2][k] = lights[k].blue
+  }
+
+  red = sums_of_four(channels[0], times)
+  green = sums_of_four(channels[1], times)
+  blue = sums_of_four(channels[2], times)
+  var halves = [i32(0); 16], currents = [u32(0); 8]
+  for k in 0..16 {
+    halves[k] = red[k] * draw.red_ua + green[k] * draw.green_ua + blue[k] * draw.blue_ua
+  }
+
+  for k in 0..8 { currents[k] = u32(halves[2 * k] + halves[2 * k + 1]) }
+  currents
+}
+
+inline fn sums_of_four(levels: [u8; 64], times: [i8; 64]) -> [i32; 16] {
+  var sums = [i32(0); 16]
+  for k in 0..16 {
+    sums[k] = i32(levels[4 * k]) * times[4 * k]
+      + i32(levels[4 * k + 1]) * times[4 * k + 1]
+      + i32(levels[4 * k + 2]) * times[4 * k + 2]
+      + i32(levels[4 * k + 3]) * times[4 * k + 3]
+  }
+
+  sums
+}
+
+// For lights so near an end of the frame that a vector would reach past it.
+fn buffer_currents_at_edge(lights: [Levels], first_row: Int, draw: Draw) -> [u32; 8] {
+  var currents = [u32(0); 8]
+  for at, light in lights {
+    currents[(first_row + at) / lights_per_buffer] += draw.lit_ua(light)
+  }
+
+  currents
 }

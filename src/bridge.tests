@@ -1,14 +1,16 @@
-import ./wiring { Branch, Draw, Section }
+import ./wiring { Branch, Section, Wiring }
 
 // Strings 0 and 1 have a fuse each, and two buffers' worth of lights. Each red level draws 1 mA.
-fn two_fuses(first_limit_ma: u32) -> Wiring {
-  Wiring.new(
-    [Branch { name: "thin", limit_ma: first_limit_ma }, Branch { name: "thick", limit_ma: 999 }],
-    [
-      Section { string: 0, lights: 16, branch: "thin" },
-      Section { string: 1, lights: 16, branch: "thick" },
-    ],
-    Draw { idle_ua: 0, red_ua: 1000 },
+fn two_fuses(first_limit_ma: u32) -> Layout {
+  Layout.new(
+    Wiring.new(
+      [Branch { name: "thin", limit_ma: first_limit_ma }, Branch { name: "thick", limit_ma: 999 }],
+      [
+        Section { string: 0, lights: 16, branch: "thin" },
+        Section { string: 1, lights: 16, branch: "thick" },
+      ],
+      Draw { idle_ua: 0, red_ua: 1000 },
+    )
   )
 }
 
@@ -20,7 +22,8 @@ fn spark_at(position: Int) -> List<Levels> {
 fn needs_bridge(limit_ma: u32, from: Int, to: Int) -> Bool {
   float = two_fuses(limit_ma)
   var bridge = Bridge.new(float)
-  bridge.plan(float, spark_at(from), spark_at(to))
+  _ = bridge.plan(float, spark_at(from))
+  bridge.plan(float, spark_at(to))
 }
 
 // Only a spark that moves back into an earlier buffer can be lit twice.
@@ -35,6 +38,10 @@ test needs_bridge {
 test "only the endangered branch waits to brighten" {
   float = two_fuses(100)
   var bridge = Bridge.new(float)
-  expect bridge.plan(float, spark_at(8), spark_at(7))
-  expect bridge.levels[..16] == [Levels {}; 16] and bridge.levels[16..] == spark_at(7)[16..]
+  _ = bridge.plan(float, spark_at(8))
+  expect bridge.plan(float, spark_at(7))
+  expect bridge.is_held == [true, false]
+  var levels = spark_at(7)
+  hold_back(spark_at(8), float.draw, edit levels)
+  expect levels == [Levels {}; 32]
 }

@@ -1,6 +1,5 @@
-// The passes over all of a frame's lights, which turn its colors into rows to send.
+// Turns a frame's colors into levels.
 import ./color { Carry, Color, Levels, Scale, is_dithered }
-import ./waveform { Row }
 import ./wiring { Wiring }
 
 // Dims each light by its section's scale, and rounds it to levels.
@@ -55,19 +54,4 @@ simd fn dither_section(
   }
 
   for at, light in colors { levels[at] = light.dither(scale, edit carries[at]) }
-}
-
-// Puts each light's levels in its row. A short string is left padded with dark lights, so that all
-// the strings end together, and their lights change at the same moment.
-pub fn arrange(float: Wiring, lights: [Levels], edit rows: [Row]) {
-  claim never allocates
-
-  for span in float.spans {
-    for offset, levels in lights[span.first..span.end] {
-      edit row = rows[span.position + offset]
-      row[0][span.string] = levels.green
-      row[1][span.string] = levels.red
-      row[2][span.string] = levels.blue
-    }
-  }
 }

@@ -1,20 +1,23 @@
 import ../simulator { Simulator }
-import ./color { Levels }
 
 // No two lights have the same color, so one that went to the wrong place would show.
-fn numbered_rows(count: Size) -> List<Row> {
-  strings: [u8; 16] = [0, 1, 2, 3, 4, 5, 6, 7, 8, 9, 10, 11, 12, 13, 14, 15]
-  List.filled_by(count, position => [[u8(position); 16], strings, [255; 16]])
+fn numbered(string: Int, position: Int) -> Levels {
+  Levels { green: u8(position), red: u8(string), blue: 255 }
+}
+
+fn number_batch(number: Size, edit batch: [Levels]) {
+  for place in 0..batch.size {
+    batch[place] = numbered(place / 64, 64 * number + place % 64)
+  }
 }
 
 // Sends rows, checks that the lights show just those that were reported, and returns that number.
 fn rows_sent(edit engine: Simulator, count: Size) -> Size {
-  sent = with Dma = edit engine { send(numbered_rows(count)) }
+  sent = with Dma = edit engine { send(count, number_batch) }
   expect engine.fault() is none
   for string, lights in engine.picture() {
     for position, light in lights {
-      numbered = Levels { green: u8(position), red: u8(string), blue: 255 }
-      expect light == if position < sent { numbered } else { Levels {} }
+      expect light == if position < sent { numbered(string, position) } else { Levels {} }
     }
   }
 
@@ -22,8 +25,8 @@ fn rows_sent(edit engine: Simulator, count: Size) -> Size {
 }
 
 test "any number of rows arrives whole" {
-  count = each(0, 1, 7, 8, 9, 16, 17, 24, 25, 41)
-  var engine = Simulator.new([50; 16])
+  count = each(0, 1, 7, 8, 9, 16, 17, 24, 25, 41, 63, 64, 65, 150)
+  var engine = Simulator.new([160; 16])
   expect rows_sent(edit engine, count) == count
 }
 

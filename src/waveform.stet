@@ -1,85 +1,179 @@
-// Turns the bytes of sixteen strings into one parallel waveform.
+// Turns the levels of sixteen strings into one parallel waveform.
 //
 // A waveform is a list of slots, each a third of a bit's 1.25 us. Bit n of a slot is the level of
-// string n's wire. A 0 is sent as high, low, low, and a 1 as high, high, low.
+// string n's wire. A 0 is sent as high, low, low, and a 1 as high, high, low. A row is the lights
+// at one position of all the strings, and a word is the middle slot of one of their bits.
+import cpu/simd512
+import ./color { Levels }
 
 pub const string_count = 16
-pub const slots_per_row = 3 * slots_per_byte
+pub const words_per_row = 24
+pub const slots_per_row = 3 * words_per_row
 
-const slots_per_bit = 3
-const slots_per_byte = 8 * slots_per_bit
+// Rows are transposed a batch at a time. A string's part of a batch fills three vectors.
+pub const rows_per_batch = 64
+pub const lights_per_batch = string_count * rows_per_batch
+pub const words_per_batch = words_per_row * rows_per_batch
 
-// One byte for each string.
-pub type Plane = [u8; string_count]
+type Vector = [u16; 32]
+type Matrix = [Vector; 16]
 
-// The lights at one position of all the strings, as three planes in the order that they're sent.
-pub type Row = [Plane; 3]
-
-pub const dark_row: Row = [[0; string_count]; 3]
-
-// Writes the waveform of some rows.
-pub simd fn encode(rows: [Row], edit slots: [u16]) {
-  require slots.size == rows.size * slots_per_row
+// Takes a batch's lights, string by string, and writes the words of its first `rows` rows. Each row
+// gets 8 for red, 8 for green and 8 for blue, with the highest bits first.
+pub simd fn transpose(batch: [Levels], rows: Size, edit words: [u16]) {
+  require batch.size == lights_per_batch, words.size == words_per_batch, rows <= rows_per_batch
   claim never allocates
-  claim every position, row in rows { is_row_at(slots, 72 * position, row) }
+  tested claim every row in 0..rows {
+    every string in 0..16 {
+      is_light_at(words, 24 * row, string, batch[64 * string + row])
+    }
+  }
 
-  for position, row in rows {
-    for channel in 0..3 {
-      start = position * slots_per_row + channel * slots_per_byte
-      encode_plane(row[channel], edit slots[start..start + slots_per_byte])
+  simd512.enable()
+  transpose_third(batch, 0, edit words[..512])
+  if 3 * rows > 64 { transpose_third(batch, 1, edit words[512..1024]) }
+  if 3 * rows > 128 { transpose_third(batch, 2, edit words[1024..]) }
+}
+
+// Transposes a matrix of 16 by 512 bits, which is 64 bytes of each string.
+inline fn transpose_third(batch: [Levels], third: Int, edit words: [u16]) {
+  require batch.size == lights_per_batch, 0 <= third < 3, words.size == 512
+
+  // Each lane starts with a byte of one string, below the same byte of the string 8 further on.
+  var matrix: Matrix = [[0; 32]; 16]
+  for n in 0..8 {
+    (low, high) = (bytes_of(batch, 7 - n, third), bytes_of(batch, 15 - n, third))
+    for half in 0..2 {
+      for k in 0..32 {
+        from = k / 8 * 16 + 8 * half + k % 8
+        matrix[n + 8 * half][k] = u16(low[from]) | (u16(high[from]) << 8)
+      }
+    }
+  }
+
+  // The first shuffles are cheaper for staying within 16 bytes, but leave the vectors out of order.
+  exchange(edit matrix, 1, 0x5555, 8)
+  exchange(edit matrix, 2, 0x3333, 32)
+  exchange(edit matrix, 4, 0x0f0f, 32)
+  for n in 0..16 {
+    place = n % 2 + n / 8 * 2 + n / 4 % 2 * 4 + n / 2 % 2 * 8
+    for k in 0..32 { words[32 * place + k] = matrix[n][k] }
+  }
+}
+
+inline fn bytes_of(batch: [Levels], string: Int, third: Int) -> [u8; 64] {
+  lights = batch[rows_per_batch * string..rows_per_batch * (string + 1)]
+  var all = [u8(0); 192], wanted = [u8(0); 64]
+  for k in 0..64 {
+    all[3 * k] = lights[k].red
+    all[3 * k + 1] = lights[k].green
+    all[3 * k + 2] = lights[k].blue
+  }
+
+  for k in 0..64 { wanted[k] = all[64 * third + k] }
+  wanted
+}
+
+// One round of the transposition, in which vectors trade groups of `width` bits and `width` lanes.
+// Doing the two together keeps both the processor's shifter and its shuffler busy.
+inline fn exchange(edit matrix: Matrix, width: Int, low_bits: u16, reach: Int) {
+  for pair in 0..8 {
+    n = pair / width * 2 * width + pair % width
+    swapped = swap_bits(matrix[n], matrix[n + width], width, low_bits)
+    (matrix[n], matrix[n + width]) = zip(swapped, width, reach)
+  }
+}
+
+// Returns the high groups of bits from both vectors, and then the low ones.
+inline fn swap_bits(first: Vector, second: Vector, width: Int, low_bits: u16) -> (Vector, Vector) {
+  var highs: Vector = [0; 32], lows: Vector = [0; 32]
+  for k in 0..32 {
+    highs[k] = (first[k] & ~low_bits) | ((second[k] >> width) & low_bits)
+    lows[k] = ((first[k] <<% width) & ~low_bits) | (second[k] & low_bits)
+  }
+
+  (highs, lows)
+}
+
+// Takes `width` lanes from each vector in turn. Of every `reach` lanes, the front half goes to the
+// first result, and the back half to the second.
+inline fn zip(pair: (Vector, Vector), width: Int, reach: Int) -> (Vector, Vector) {
+  var fronts: Vector = [0; 32], backs: Vector = [0; 32]
+  for k in 0..32 {
+    front = k / reach * reach + k % reach / (2 * width) * width + k % width
+    back = front + reach / 2
+    fronts[k] = if k / width % 2 == 0 { pair.0[front] } else { pair.1[front] }
+    backs[k] = if k / width % 2 == 0 { pair.0[back] } else { pair.1[back] }
+  }
+
+  (fronts, backs)
+}
+
+// Puts each word between a high and a low slot, and each row's green before its red. It works on
+// four rows at a time.
+pub simd fn make_pulses(words: [u16], edit slots: [u16]) {
+  require words.size % 96 == 0, slots.size == 3 * words.size
+  claim never allocates
+  tested claim every row in 0..words.size / 24 {
+    are_pulses_at(slots, 72 * row, words[24 * row + 8..24 * row + 16])
+      and are_pulses_at(slots, 72 * row + 24, words[24 * row..24 * row + 8])
+      and are_pulses_at(slots, 72 * row + 48, words[24 * row + 16..24 * row + 24])
+  }
+
+  simd512.enable()
+  for at in 0..words.size by 96 {
+    pulse_four_rows(words[at..at + 96], edit slots[3 * at..3 * at + 288])
+  }
+}
+
+inline fn pulse_four_rows(words: [u16], edit slots: [u16]) {
+  require words.size == 96, slots.size == 288
+
+  var given = [u16(0); 96], sent: [Vector; 3] = [[0; 32]; 3], pulses: [Vector; 3] = [[0; 32]; 3]
+  for k in 0..96 { given[k] = words[k] }
+  for n in 0..3 {
+    for k in 0..32 {
+      (row, channel) = ((4 * n + k / 8) / 3, (4 * n + k / 8) % 3)
+      sent[n][k] = given[24 * row + 8 * ((4 - channel) % 3) + k % 8]
+    }
+
+    for third in 0..3 {
+      for k in 0..32 { pulses[third][k] = sent[n][(32 * third + k) / 3] }
+      for k in 0..32 {
+        phase = (32 * third + k) % 3
+        pulses[third][k] = if phase == 0 {
+          0xffff
+        } else if phase == 2 {
+          0
+        } else {
+          pulses[third][k]
+        }
+      }
+
+      for k in 0..32 { slots[96 * n + 32 * third + k] = pulses[third][k] }
     }
   }
 }
 
-// Transposes a matrix of 16 by 8 bits, and puts each of the 8 words between a high and a low slot.
-inline fn encode_plane(plane: Plane, edit slots: [u16]) {
-  require slots.size == slots_per_byte
-  claim is_plane_at(slots, 0, plane)
-
-  var bytes = plane
-  for bit in 0..8 {
-    slots[bit * slots_per_bit] = 0xffff
-    slots[bit * slots_per_bit + 1] = top_bits(bytes)
-    slots[bit * slots_per_bit + 2] = 0
-    for string in 0..string_count { bytes[string] = bytes[string] +% bytes[string] }
-  }
-}
-
-// Gathers the highest bit of each byte, which is one vector instruction on x86-64.
-inline fn top_bits(bytes: Plane) -> u16 {
-  claim every string in 0..16 { is_high(result, string) == (bytes[string] >= 0x80) }
-
-  var word: u16 = 0
-  for string in 0..string_count {
-    word |= if bytes[string] >= 0x80 { u16(1) << string } else { 0 }
-  }
-
-  word
-}
-
 // The claims above are written in terms of these definitions.
 
-spec fn is_row_at(slots: [u16], start: Int, row: Row) -> Bool {
-  every channel in 0..3 { is_plane_at(slots, start + 24 * channel, row[channel]) }
+spec fn is_light_at(words: [u16], start: Int, string: Int, light: Levels) -> Bool {
+  is_byte_at(words, start, string, light.red)
+    and is_byte_at(words, start + 8, string, light.green)
+    and is_byte_at(words, start + 16, string, light.blue)
 }
 
-// Whether each wire has a pulse for each bit of its own byte, highest first, and long for a 1.
-spec fn is_plane_at(slots: [u16], start: Int, plane: Plane) -> Bool {
-  0 <= start <= slots.size - 24 and every bit in 0..8 {
-    is_pulse(
-      slots[start + 3 * bit],
-      slots[start + 3 * bit + 1],
-      slots[start + 3 * bit + 2],
-      plane,
-      bit,
-    )
+// Whether a string's wire has each bit of a byte, highest first.
+spec fn is_byte_at(words: [u16], start: Int, string: Int, byte: u8) -> Bool {
+  0 <= start <= words.size - 8 and 0 <= string < 16 and every bit in 0..8 {
+    (words[start + bit] >> string) & 1 == (byte >> (7 - bit)) & 1
   }
 }
 
-spec fn is_pulse(first: u16, middle: u16, last: u16, plane: Plane, bit: Int) -> Bool {
-  0 <= bit < 8 and first == 0xffff and last == 0 and every string in 0..16 {
-    is_high(middle, string) == ((plane[string] >> (7 - bit)) & 1 == 1)
+spec fn are_pulses_at(slots: [u16], start: Int, words: [u16]) -> Bool {
+  0 <= start <= slots.size - 3 * words.size and every bit, word in words {
+    slots[start + 3 * bit] == 0xffff
+      and slots[start + 3 * bit + 1] == word
+      and slots[start + 3 * bit + 2] == 0
   }
 }
-
-spec fn is_high(slot: u16, string: Int) -> Bool { 0 <= string < 16 and (slot >> string) & 1 == 1 }

@@ -1,0 +1,44 @@
+import ./wiring { Branch, Section }
+
+fn bird() -> Layout {
+  Layout.new(
+    Wiring.new(
+      [
+        Branch { name: "tail", limit_ma: 400, fed_by: "battery" },
+        Branch { name: "spare", limit_ma: 1, fed_by: "battery" },
+        Branch { name: "battery", limit_ma: 900 },
+        Branch { name: "wing", limit_ma: 500, fed_by: "battery" },
+        Branch { name: "plume", limit_ma: 100, fed_by: "tail" },
+        Branch { name: "torch", limit_ma: 50 },
+      ],
+      [
+        Section { string: 2, lights: 30, branch: "wing" },
+        Section { string: 7, lights: 0, branch: "torch" },
+        Section { string: 2, lights: 40, branch: "wing" },
+        Section { string: 3, lights: 5, branch: "wing" },
+        Section { string: 2, lights: 10, branch: "plume" },
+      ],
+    )
+  )
+}
+
+test "each branch in use comes just before those that it feeds" {
+  nodes = bird().nodes
+  expect nodes.map(node => node.room_ua / 1000) == [815, 390, 90, 425, 50]
+  expect nodes.map(node => node.feeder) == [none, 0, 1, 0, none]
+  expect nodes.map(node => node.end) == [4, 3, 3, 4, 5]
+}
+
+test "sections are joined into runs, and cut where a batch ends" {
+  layout = bird()
+  expect layout.runs.map(run => (run.first, run.end)) == [(75, 85), (0, 70), (70, 75)]
+  expect layout.stretches == [
+    Stretch { first: 75, node: 2, batch: 1, place: 2 * 64 + 6, count: 10 },
+    Stretch { first: 0, node: 3, batch: 0, place: 2 * 64, count: 64 },
+    Stretch { first: 64, node: 3, batch: 1, place: 2 * 64, count: 6 },
+    Stretch { first: 70, node: 3, batch: 0, place: 3 * 64, count: 5 },
+  ]
+
+  expect layout.stretches_through(0) == Indexes { first: 0, end: 4 }
+  expect layout.stretches_through(1) == Indexes { first: 0, end: 1 }
+}
