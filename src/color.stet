@@ -14,7 +14,7 @@ pub const full_scale = 65_536
 // 255 levels of this size make 65,535.
 const level_size = 257
 
-type Remainder = u16 where it < level_size
+internal type Remainder = u16 where it < level_size
 
 // The part of a level that a light is still owed, for each channel.
 pub data Carry { red: Remainder = 0, green: Remainder = 0, blue: Remainder = 0 }
@@ -49,6 +49,36 @@ internal inline fn Color.peak(self, scale: Scale) -> Levels {
   }
 }
 
+// Vector code takes this many lights at a time, whose channels fill three vectors.
+internal const lights_per_block = 32
+
+// A number for each channel of a block's lights, in the order that they're in memory.
+internal type Block = [u16; 96]
+
+internal inline fn block_of(colors: [Color]) -> Block {
+  require colors.size == lights_per_block
+
+  var block: Block = [0; 96]
+  for k in 0..lights_per_block {
+    block[3 * k] = colors[k].red
+    block[3 * k + 1] = colors[k].green
+    block[3 * k + 2] = colors[k].blue
+  }
+
+  block
+}
+
+// Fits a scale in a vector's lane. Scales of 0 and 1 both give darkness, so 0 is free to mean full.
+internal inline fn packed(scale: Scale) -> u16 {
+  if scale == full_scale { 0 } else { u16(max(scale, 1)) }
+}
+
+internal inline fn dimmed_by_packed(value: u16, factor: u16) -> u16 {
+  if factor == 0 { value } else { high_product(value, factor) }
+}
+
+internal inline fn high_product(a: u16, b: u16) -> u16 { u16((u32(a) * b) >> 16) }
+
 pub spec fn peak_level(value: Int, scale: Int) -> Int { (value * scale / 65_536).ceil_div(257) }
 
 // Whether the dimmed color and the old carry add up to just what's shown and the new carry.
@@ -75,14 +105,15 @@ inline fn dimmed(value: u16, scale: Scale) -> u16 {
   u16((u32(value) * u32(scale)) >> 16)
 }
 
-inline fn dither_channel(value: u16, edit carry: Remainder) -> u8 {
+internal inline fn dither_channel(value: u16, edit carry: Remainder) -> u8 {
   // All that was asked for is either shown or still owed.
   claim Int(result) * 257 + carry == Int(value) + old carry
 
-  owed = u32(value) + carry
-  level = whole_levels(owed)
-  carry = u16(owed - u32(level) * level_size)
-  level
+  // This stays within 16 bits. Any sum too large for them is level 255, as 65,535 is, and what's
+  // left over is small, so the bit that wraps away cancels out.
+  level = value.saturating_add(carry) / level_size
+  carry = value +% carry -% level * level_size
+  u8(level)
 }
 
 inline fn rounded_up(value: u16) -> u8 {
