@@ -9,7 +9,7 @@ pub module
 import ./dma { Dma }
 import ./src/color { Carry }
 import ./src/layout { Layout }
-import ./src/limiter
+import ./src/limiter { Limiter }
 import ./src/output { Output }
 import ./src/render
 import ./src/transfer
@@ -49,6 +49,7 @@ pub unique type Driver {
   pub readonly levels: List<Levels>,
   carries: List<Carry>,
   layout: Layout,
+  limiter: Limiter,
   output: Output,
   has_blanked: Bool = false,
 }
@@ -60,6 +61,7 @@ pub fn Driver.new(take float: Wiring, max_resends: Size = 8) -> Driver {
     scales: List.filled(float.spans.size, full_scale),
     levels: List.filled(float.light_count, Levels {}),
     carries: List.filled(float.light_count, Carry {}),
+    limiter: Limiter.new(plan),
     output: Output.new(plan, max_resends),
     layout: plan,
     wiring: float,
@@ -71,19 +73,26 @@ pub fn Driver.show(edit self, frame: [Color]) -> Report fails TooLate uses Dma {
   require frame.size == @wiring.light_count
 
   // No branch's estimated current is over its limit.
-  claim if succeeds {
+  tested claim if succeeds {
     every circuit in @wiring.circuits { @wiring.estimate(circuit, @levels) <= circuit.limit_ua }
   }
 
+  // Nor would it be, whatever errors had been carried.
+  tested claim if succeeds {
+    every circuit in @wiring.circuits {
+      limiter.circuit_peak(@wiring, circuit, frame, @scales, full_scale) <= circuit.limit_ua
+    }
+  }
+
   // A section that's within all its limits isn't dimmed.
-  claim if succeeds {
+  tested claim if succeeds {
     every section, scale in @scales {
       if limiter.is_within_limits(@wiring, section, frame) { scale == full_scale }
     }
   }
 
   // All of a section is dimmed by one scale, and what rounding leaves over is carried.
-  claim if succeeds {
+  tested claim if succeeds {
     every section, span in @wiring.spans {
       every light in span.first..span.end {
         color.is_dithered(
@@ -106,15 +115,9 @@ pub fn Driver.show(edit self, frame: [Color]) -> Report fails TooLate uses Dma {
     @has_blanked = true
   }
 
-  limiter.choose_scales(@wiring, frame, edit @scales)
+  @limiter.choose_scales(@layout, frame, edit @scales)
   @output.remember(edit @levels)
   render.dither(@wiring, frame, @scales, edit @carries, edit @levels)
-  prove every circuit in @wiring.circuits {
-    @wiring.estimate(circuit, @levels) <= circuit.limit_ua
-  } by {
-    limiter.dithered_draws_less(@wiring, circuit, frame, @scales, old @carries, @levels, @carries)
-  }
-
   was_bridged = @output.deliver(@layout, @levels, edit resends)
   Report { dimmed_sections: @scales.count(scale => scale < full_scale), resends, was_bridged }
 }

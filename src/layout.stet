@@ -5,6 +5,8 @@ import ./wiring { Draw, Span, Wiring }
 // Some neighboring items of a list.
 pub data Indexes { first: Size, end: Size } where first <= end
 
+pub fn Indexes.size(self) -> Size { @end - @first }
+
 // A branch that has sections on it or beyond it.
 pub data Node {
   // What's left of its limit once its idle current is taken off.
@@ -30,10 +32,11 @@ pub type Layout {
   pub readonly string_lengths: [Size; string_count],
   pub readonly row_count: Size,
   pub readonly nodes: List<Node> = [],
+  pub readonly section_nodes: List<Size>,
 
   // A run is made of sections on one branch that follow each other, both in a frame and along a
   // string. Nothing tells their lights apart. Runs and stretches are listed node by node.
-  pub readonly runs: List<Span> = [],
+  pub readonly runs: List<Indexes> = [],
   pub readonly stretches: List<Stretch> = [],
 }
 
@@ -42,7 +45,7 @@ pub fn Layout.new(float: Wiring) -> Layout {
   var runs = List.filled(float.circuits.size, List<Span>())
   for section, span in float.spans {
     if span.first == span.end { continue }
-    edit own = runs[owners[section] else panic("every section is on a branch")]
+    edit own = runs[owners[section]]
     if edit own.last() is some(run) and run.end == span.first and run.string == span.string {
       run.end = span.end
     } else {
@@ -50,14 +53,15 @@ pub fn Layout.new(float: Wiring) -> Layout {
     }
   }
 
+  places = place_depth_first(float, feeders)
   var layout = Layout {
     draw: float.draw,
     light_count: float.light_count,
     string_lengths: float.string_lengths,
     row_count: float.longest_string(),
+    section_nodes: owners.map(owner => places[owner].first),
   }
 
-  places = place_depth_first(float, feeders)
   circuits =
     List.filled_by(places.size, number => number).filter(number => places[number].size() > 0)
   for number in circuits.sorted_by(circuit => places[circuit].first) {
@@ -83,11 +87,9 @@ pub fn Layout.stretches_through(self, node: Size) -> Indexes {
   Indexes { first: @nodes[node].stretches.first, end: @nodes[@nodes[node].end - 1].stretches.end }
 }
 
-fn Indexes.size(self) -> Size { @end - @first }
-
 // Gives a run to the node that's about to be added.
 fn Layout.add_run(edit self, run: Span) {
-  @runs.push(run)
+  @runs.push(Indexes { first: run.first, end: run.end })
   var first = run.first
   while first < run.end {
     decreases run.end - first
@@ -102,14 +104,14 @@ fn Layout.add_run(edit self, run: Span) {
 }
 
 // Returns the circuit that each section is on, and the one that feeds each circuit that has any.
-fn find_parents(float: Wiring) -> (List<Size?>, List<Size?>) {
+fn find_parents(float: Wiring) -> (List<Size>, List<Size?>) {
   var owners: List<Size?> = List.filled(float.spans.size, none)
   var feeders: List<Size?> = List.filled(float.circuits.size, none)
   for number, circuit in reverse float.circuits {
     for section in circuit.sections { feeders[number] = replace(edit owners[section], number) }
   }
 
-  (owners, feeders)
+  (owners.map(owner => owner else panic("every section is on a branch")), feeders)
 }
 
 // Returns the nodes that each circuit and those beyond it will be. One with no sections gets none.

@@ -2,92 +2,210 @@
 //
 // Each light counts at its peak, with its levels rounded up. So no carried error can push a branch
 // over its limit, and a still picture gets the same scales in every frame, and doesn't flicker.
-import ./color { Carry, Color, Levels, Scale, full_scale, is_dithered }
+//
+// Adding up peaks is the slow part. So a model that ignores rounding goes first, and shows that
+// most branches are within their limits, or will be once a feeder has been dimmed.
+import cpu/simd512
+import ./color { Carry, Color, Levels, Scale, full_scale, is_dithered, lights_per_block }
+import ./layout { Indexes, Layout }
+import ./meter
+import ./search { Clues, Reading }
 import ./wiring { Circuit, Draw, Wiring }
 
+// The model of a node's current near some cap. Nodes beyond it that are at their own limits draw
+// `fixed_ua`, and the other lights would draw `scalable_ua` if they weren't dimmed.
+type Line { fixed_ua: Int = 0, scalable_ua: Int = 0 }
+
+// What's known about a node and those beyond it.
+type Estimate {
+  // The most that the model can be wrong by, which is about a level for each channel.
+  margin_ua: Int = 0,
+  own_ua: Int = 0,
+  total_ua: Int = 0,
+  line: Line = Line {},
+
+  // A cap that none of its scales will be above. If that was searched for, this has its current.
+  cap: Scale = full_scale,
+  capped_ua: Int? = none,
+  needs_search: Bool = false,
+}
+
+// This is only working space. Nothing in it lasts from one frame to the next but the margins.
+pub type Limiter { branches: List<Estimate>, ranges: List<Indexes> }
+
+pub fn Limiter.new(float: Layout) -> Limiter {
+  margin_per_light = Int(float.draw.red_ua) + float.draw.green_ua + float.draw.blue_ua + 1
+  var branches = List.filled(float.nodes.size, Estimate {})
+  for number, node in reverse float.nodes {
+    lights = float.runs[node.runs.first..node.runs.end].sum(run => Int(run.size()))
+    branches[number].margin_ua += lights * margin_per_light
+    if node.feeder is some(feeder) { branches[feeder].margin_ua += branches[number].margin_ua }
+  }
+
+  Limiter { branches, ranges: float.runs }
+}
+
 // Sets each section's scale for a frame.
-pub fn choose_scales(float: Wiring, frame: [Color], edit scales: [Scale]) {
-  require frame.size == float.light_count, scales.size == float.spans.size
+pub fn Limiter.choose_scales(edit self, float: Layout, frame: [Color], edit scales: [Scale]) {
+  require frame.size == float.light_count, scales.size == float.section_nodes.size
   claim never allocates
 
-  // No branch is overloaded.
-  claim every circuit in float.circuits {
-    circuit_peak(float, circuit, frame, scales, full_scale) <= circuit.limit_ua
+  if frame.size >= lights_per_block {
+    @choose_caps(float, frame)
+  } else {
+    // The meter reads whole blocks.
+    var padded = [Color {}; lights_per_block]
+    padded[..frame.size].copy_from(frame)
+    @choose_caps(float, padded)
   }
 
-  // A section that's within all its limits isn't dimmed.
-  claim every section, scale in scales {
-    if is_within_limits(float, section, frame) { scale == full_scale }
-  }
+  for section, node in float.section_nodes { scales[section] = @branches[node].cap }
+}
 
-  scales.fill(full_scale)
+fn Limiter.choose_caps(edit self, float: Layout, frame: [Color]) {
+  @measure(float, frame)
+  for number in 0..float.nodes.size { @set_ceiling(float, number) }
 
   // The outermost branches come first, since dimming one may be all that its feeder needs.
-  for circuit in float.circuits {
-    cap = highest_cap(float, circuit, frame, scales)
-    spec before = scales
-    apply_cap(circuit.sections, cap, edit scales)
-    proof lower_scales_draw_less(float, circuit, frame, scales, before, cap)
-    prove every other in float.circuits {
-      circuit_peak(float, other, frame, scales, full_scale)
-        <= circuit_peak(float, other, frame, before, full_scale)
-    } by {
-      lower_scales_draw_less(float, other, frame, scales, before, full_scale)
+  for number in reverse 0..float.nodes.size {
+    if @branches[number].needs_search { @find_cap(float, frame, number) }
+  }
+
+  for number, node in float.nodes {
+    if node.feeder is some(feeder) {
+      @branches[number].cap = min(@branches[number].cap, @branches[feeder].cap)
     }
   }
 }
 
-fn apply_cap(sections: [Size], cap: Scale, edit scales: [Scale]) {
-  claim every section, scale in old scales {
-    scales[section] == if sections.has(section) { min(scale, cap) } else { scale }
+simd fn Limiter.measure(edit self, float: Layout, frame: [Color]) {
+  simd512.enable()
+  for number, node in float.nodes {
+    edit branch = @branches[number]
+    branch.own_ua =
+      meter.unrounded_ua(frame, float.runs[node.runs.first..node.runs.end], float.draw)
+    branch.total_ua = branch.own_ua
   }
 
-  for section in sections { scales[section] = min(scales[section], cap) }
+  for number, node in reverse float.nodes {
+    if node.feeder is some(feeder) { @branches[feeder].total_ua += @branches[number].total_ua }
+  }
 }
 
-// Returns the highest cap on its sections' scales that keeps a circuit within its limit. Rounding
-// makes the current rise in steps, so that takes a search, and not a division.
-fn highest_cap(float: Wiring, circuit: Circuit, frame: [Color], scales: [Scale]) -> Scale {
-  claim circuit_peak(float, circuit, frame, scales, result) <= circuit.limit_ua
-  claim result == full_scale
-    or circuit_peak(float, circuit, frame, scales, result + 1) > circuit.limit_ua
-  claim if undimmed_peak(float, circuit, frame) <= circuit.limit_ua { result == full_scale }
+// Gives a node its feeder's cap, or a lower one at which it's still sure to be overloaded, and says
+// whether it needs a search.
+inline fn Limiter.set_ceiling(edit self, float: Layout, number: Size) {
+  node = float.nodes[number]
+  ceiling: Scale = if node.feeder is some(feeder) { @branches[feeder].cap } else { full_scale }
+  edit branch = @branches[number]
+  (branch.cap, branch.capped_ua, branch.needs_search) = (ceiling, none, false)
+  (safe_ua, unsafe_ua) = (node.room_ua - branch.margin_ua, node.room_ua + branch.margin_ua + 1)
+  if Line { scalable_ua: branch.total_ua }.ua_at(ceiling) <= safe_ua { return }
+  var line = @model(float, number, ceiling)
+  if line.ua_at(ceiling) <= safe_ua { return }
+  @branches[number].needs_search = true
 
-  proof peak_bounds(float, circuit, frame, scales)
-  if fits(float, circuit, frame, scales, full_scale) { return full_scale }
-  var low: Scale = 0, high: Scale = full_scale
-  while high - low > 1 {
-    // The low cap always fits, as darkness does, and the high one never does.
-    invariant circuit_peak(float, circuit, frame, scales, low) <= circuit.limit_ua
-    invariant circuit_peak(float, circuit, frame, scales, high) > circuit.limit_ua
+  // This is Newton's method. If it hasn't arrived in a few steps, the feeder's cap will do.
+  for _ in 0..4 {
+    cap = min(line.cap_for(unsafe_ua) + 1, ceiling)
+    if cap == ceiling { return }
+    line = @model(float, number, cap)
+    if line.ua_at(cap) >= unsafe_ua {
+      @branches[number].cap = cap
+      return
+    }
+  }
+}
 
-    middle = (low + high) / 2
-    if fits(float, circuit, frame, scales, middle) { low = middle } else { high = middle }
+// Works out the lines of a node and those beyond it, and returns the node's.
+inline fn Limiter.model(edit self, float: Layout, top: Size, cap: Scale) -> Line {
+  end = float.nodes[top].end
+  for edit branch in @branches[top..end] { branch.line = Line { scalable_ua: branch.own_ua } }
+  for number in reverse top + 1..end {
+    (node, line) = (float.nodes[number], @branches[number].line)
+    edit fed = @branches[node.feeder else panic("it's beyond the top one")].line
+    if line.ua_at(cap) > node.room_ua {
+      fed.fixed_ua += node.room_ua
+    } else {
+      fed.fixed_ua += line.fixed_ua
+      fed.scalable_ua += line.scalable_ua
+    }
   }
 
-  low
+  @branches[top].line
 }
 
-fn fits(float: Wiring, circuit: Circuit, frame: [Color], scales: [Scale], cap: Scale) -> Bool {
-  claim result == (circuit_peak(float, circuit, frame, scales, cap) <= circuit.limit_ua)
+inline fn Line.ua_at(self, cap: Scale) -> Int { @fixed_ua + Int((i128(@scalable_ua) * cap) >> 16) }
 
-  var total: Int = circuit.idle_ua
-  for section in circuit.sections {
-    span = float.spans[section]
-    total += peak_ua(frame[span.first..span.end], min(scales[section], cap), float.draw)
+inline fn Line.cap_per_ua(self) -> F64 { F64(full_scale) / F64(max(@scalable_ua, 1)) }
+
+inline fn Line.cap_for(self, ua: Int) -> Scale {
+  (F64(ua - @fixed_ua) * @cap_per_ua()).to_int_clamped(0, full_scale)
+}
+
+// Lowers a node's cap until it's within its limit. Those beyond it have had theirs found.
+fn Limiter.find_cap(edit self, float: Layout, frame: [Color], number: Size) {
+  (room_ua, ceiling) = (float.nodes[number].room_ua, @branches[number].cap)
+  clues = @clues(float, frame, number)
+  found = search.highest_fit(room_ua, ceiling, clues, cap => {
+    (count, fixed_ua) = @list_scalable(float, number, cap)
+    fixed_ua + meter.peak_ua(frame, @ranges[..count], cap, float.draw)
+  })
+
+  (@branches[number].cap, @branches[number].capped_ua) = (found.cap, found.ua)
+}
+
+inline fn Limiter.clues(edit self, float: Layout, frame: [Color], number: Size) -> Clues {
+  (room_ua, line) = (float.nodes[number].room_ua, @branches[number].line)
+  (count, _) = @list_scalable(float, number, line.cap_for(room_ua))
+  var common_values = [u16(0); 3], rounding_ua = 0
+  if count > 0 {
+    (front, back) = (@ranges[0], @ranges[count - 1])
+    (one, other) = (frame[front.first], frame[(back.first + back.end) / 2])
+    for channel, value in [one.red, one.green, one.blue] {
+      if (value == other.red) | (value == other.green) | (value == other.blue) {
+        common_values[channel] = value
+      }
+    }
+
+    // On average, a channel that's lit is rounded up by half a level.
+    lit = Levels {
+      red: u8(min(one.red, 1)),
+      green: u8(min(one.green, 1)),
+      blue: u8(min(one.blue, 1)),
+    }
+
+    rounding_ua = @ranges[..count].sum(range => Int(range.size())) * float.draw.lit_ua(lit) / 2
   }
 
-  total <= circuit.limit_ua
+  Clues { guess: line.cap_for(room_ua - rounding_ua), cap_per_ua: line.cap_per_ua(), common_values }
 }
 
-simd fn peak_ua(colors: [Color], scale: Scale, draw: Draw) -> Int {
-  // A section has no more lights than this, so the sum needs no overflow check.
-  require colors.size <= u32.max_value()
-  claim result == colors.sum(light => light_peak(light, scale, draw))
+// Lists in `ranges` the lights that a cap on a node would set the scale of. Returns the number of
+// ranges, and the current of its other lights, which have lower caps already.
+inline fn Limiter.list_scalable(edit self, float: Layout, top: Size, cap: Scale) -> (Size, Int) {
+  var count: Size = 0, fixed_ua = 0, number = top
+  while number < float.nodes[top].end {
+    (node, branch) = (float.nodes[number], @branches[number])
+    if branch.capped_ua is some(ua) and branch.cap <= cap {
+      fixed_ua += ua
+      number = node.end
+      continue
+    }
 
-  var total = 0
-  for light in colors { total += draw.lit_ua(light.peak(scale)) }
-  total
+    for run in float.runs[node.runs.first..node.runs.end] {
+      if count > 0 and @ranges[count - 1].end == run.first {
+        @ranges[count - 1].end = run.end
+      } else {
+        @ranges[count] = run
+        count += 1
+      }
+    }
+
+    number += 1
+  }
+
+  (count, fixed_ua)
 }
 
 // The claims above are written in terms of these definitions. Each peak is in microamps.
