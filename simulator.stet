@@ -8,9 +8,16 @@ pub module
 import ./dma { Buffer, Dma }
 import ./src/chain { Chain }
 import ./src/color
+import ./src/pulses
 import ./src/waveform { string_count }
 
 const ns_per_second = 1_000_000_000
+const shortest_slot_ns = ns_per_second / dma.slots_per_second
+const longest_slot_ns = ns_per_second.ceil_div(dma.slots_per_second)
+
+// If the engine's timing didn't suit the lights, every pulse would be measured, and show its fault.
+const can_skip_measuring =
+  chain.accepts_slots(shortest_slot_ns) and chain.accepts_slots(longest_slot_ns)
 
 pub type Levels = color.Levels
 pub type SignalFault = chain.SignalFault
@@ -39,6 +46,11 @@ pub type Simulator {
   buffers: [BufferState; 2] = [BufferState {}, BufferState {}],
   playing: Buffer? = none,
   next_slot: Size = 0,
+
+  // A buffer of whole lights in regular pulses changes nothing that can be seen while it plays. So
+  // the strings aren't given its slots, but only its bytes, once it ends.
+  is_deferred: Bool = false,
+  deferred_bytes: pulses.Decoded = [[0; 24]; string_count],
   buffers_played: Size = 0,
   slots_elapsed: Size = 0,
   has_just_latched: Bool = false,
@@ -80,7 +92,9 @@ pub Simulator is Dma {
     // Until the refill ends, the buffer is part old and part new.
     @buffers[Int(buffer)].is_fresh = false
     @run_for(@refill_time)
-    @buffers[Int(buffer)].slots = copy slots
+    if @playing == buffer { @catch_up() }
+    @buffers[Int(buffer)].slots.clear()
+    @buffers[Int(buffer)].slots.extend(slots)
     @buffers[Int(buffer)].is_fresh = true
   }
 
@@ -97,6 +111,7 @@ pub Simulator is Dma {
   fn start(edit self) {
     @begin_call()
     if @playing is not none { @note(:started_while_playing) }
+    @catch_up()
     @buffers_played = 0
     @begin_buffer(:ping)
   }
@@ -111,6 +126,7 @@ pub Simulator is Dma {
     @begin_call()
     if @playing is not none and @buffers.all(buffer => buffer.is_linked) {
       @note(:never_stops)
+      @catch_up()
       @playing = none
     }
 
@@ -132,7 +148,7 @@ fn Simulator.begin_call(edit self) {
 }
 
 fn Simulator.run_for(edit self, duration: Duration) {
-  for _ in 0..(duration.micros() * dma.slots_per_second).ceil_div(1_000_000) { @tick() }
+  @run((duration.micros() * dma.slots_per_second).ceil_div(1_000_000))
 }
 
 fn Simulator.finish_buffer(edit self) {
@@ -140,14 +156,83 @@ fn Simulator.finish_buffer(edit self) {
   slots_left = @buffers[Int(buffer)].slots.size - @next_slot
 
   // Even a buffer that was never filled takes a slot to end.
-  for _ in 0..max(slots_left, 1) { @tick() }
+  @run(max(slots_left, 1))
+}
+
+fn Simulator.run(edit self, slots: Int) {
+  var left = slots
+  while left > 0 {
+    decreases left
+
+    skipped = if @playing is some(buffer) {
+      @skip_pulses(buffer, left)
+    } else {
+      @skip_silence(left)
+    }
+
+    if skipped == 0 { @tick() }
+    left -= max(skipped, 1)
+  }
+}
+
+// Lets up to `most` slots pass at once if the buffer can be deferred, and returns how many did.
+fn Simulator.skip_pulses(edit self, buffer: Buffer, most: Size) -> Size {
+  if @next_slot == 0 { @try_deferring(buffer) }
+  if not @is_deferred { return 0 }
+  size = @buffers[Int(buffer)].slots.size
+  count = min(most, size - @next_slot)
+  @next_slot += count
+  @slots_elapsed += count
+  if @next_slot < size { return count }
+
+  now = ns_after(@slots_elapsed)
+  last_gap_ns = [now - ns_after(@slots_elapsed - 2), now - ns_after(@slots_elapsed - 1)]
+  for number, edit string in @chains {
+    string.take_lights(@deferred_bytes[number], size / pulses.slots_per_light, last_gap_ns)
+  }
+
+  @is_deferred = false
+  @end_buffer(buffer)
+  count
+}
+
+fn Simulator.try_deferring(edit self, buffer: Buffer) {
+  @is_deferred = can_skip_measuring
+    and not @has_just_latched
+    and @chains.all(string => string.is_between_lights())
+    and pulses.decode(@buffers[Int(buffer)].slots, edit @deferred_bytes)
+
+  // The low before its first pulse may still have been wrong.
+  if @is_deferred {
+    for edit string in @chains { string.end_gap() }
+  }
+}
+
+// Gives the strings the slots that a deferred buffer has played, before a misuse cuts it short.
+fn Simulator.catch_up(edit self) {
+  buffer = @playing else return
+  if not replace(edit @is_deferred, false) { return }
+  @slots_elapsed -= @next_slot
+  for slot in 0..@next_slot { @hold(@buffers[Int(buffer)].slots[slot], 1) }
+}
+
+// Lets up to `most` slots pass at once, as long as no string would react, and returns how many did.
+fn Simulator.skip_silence(edit self, most: Size) -> Size {
+  var count = most
+  for string in @chains {
+    if string.quiet_ns() is some(ns) { count = min(count, ns / longest_slot_ns) }
+  }
+
+  if count > 0 { @hold(0, count) }
+  count
 }
 
 // Lets one slot's time pass.
-fn Simulator.tick(edit self) {
-  wires = @play_slot()
-  ns = ns_after(@slots_elapsed + 1) - ns_after(@slots_elapsed)
-  @slots_elapsed += 1
+fn Simulator.tick(edit self) { @hold(@play_slot(), 1) }
+
+fn Simulator.hold(edit self, wires: u16, slots: Size) {
+  ns = ns_after(@slots_elapsed + slots) - ns_after(@slots_elapsed)
+  @slots_elapsed += slots
   var has_latched = false
   for string in 0..string_count {
     if @chains[string].hold((wires >> string) & 1 == 1, ns) { has_latched = true }
@@ -167,12 +252,13 @@ fn Simulator.play_slot(edit self) -> u16 {
   // The slot is only missing if the buffer was shortened as it played, which has been noted.
   wires = state.slots.get(@next_slot) else 0
   @next_slot += 1
-  if @next_slot >= state.slots.size {
-    @buffers_played += 1
-    if state.is_linked { @begin_buffer(buffer.other()) } else { @playing = none }
-  }
-
+  if @next_slot >= state.slots.size { @end_buffer(buffer) }
   wires
+}
+
+fn Simulator.end_buffer(edit self, buffer: Buffer) {
+  @buffers_played += 1
+  if @buffers[Int(buffer)].is_linked { @begin_buffer(buffer.other()) } else { @playing = none }
 }
 
 fn Simulator.begin_buffer(edit self, buffer: Buffer) {
