@@ -4,6 +4,8 @@
 // brightness has moved toward the start of the strings, that can draw more than either frame does.
 // Then a bridge is sent first, in which the endangered branch's lights only change if that lowers
 // their current. No cut of the bridge, or of the frame that follows it, overloads anything.
+import arrays
+import hint
 import cpu/simd512
 import ../dma { lights_per_buffer }
 import ./color { Levels }
@@ -11,13 +13,19 @@ import ./layout { Layout, Stretch }
 import ./waveform { rows_per_batch }
 import ./wiring { Draw }
 
+// A vector that's read from this is 1 from some lane onward, or up to some lane.
+const window: [i8; 192] = arrays.filled_by(at => if 64 <= at < 128 { i8(1) } else { 0 })
+
 // What a stretch's lights draw in each of its batch's eight buffers, on top of their idle current.
-type Load { before_ua: [u32; 8] = [0; 8], after_ua: [u32; 8] = [0; 8] }
+type Load = [u32; 8]
 
 pub type Bridge {
   // For each node, whether it's endangered, or is beyond one that is.
   pub readonly is_held: List<Bool>,
-  loads: List<Load>,
+
+  // Each stretch's load, before and after the latest frame.
+  before: List<Load>,
+  after: List<Load>,
 
   // Working space: a bound on each node's current, and how much each buffer adds to one node's.
   bounds_ua: List<Int>,
@@ -28,7 +36,8 @@ pub type Bridge {
 pub fn Bridge.new(float: Layout) -> Bridge {
   Bridge {
     is_held: List.filled(float.nodes.size, false),
-    loads: List.filled(float.stretches.size, Load {}),
+    before: List.filled(float.stretches.size, [0; 8]),
+    after: List.filled(float.stretches.size, [0; 8]),
     bounds_ua: List.filled(float.nodes.size, 0),
     rises_ua: List.filled(float.batch_count(), [0; 8]),
   }
@@ -39,10 +48,11 @@ pub simd fn Bridge.plan(edit self, float: Layout, next: [Levels]) -> Bool {
   claim never allocates
 
   simd512.enable()
+  swap(edit @before, edit @after)
+  measure(float.stretches, next, float.draw, edit @after)
   for number, node in float.nodes {
     (first, end) = (node.stretches.first, node.stretches.end)
-    @bounds_ua[number] =
-      measure(float.stretches[first..end], next, float.draw, edit @loads[first..end])
+    @bounds_ua[number] = brighter_total(@before[first..end], @after[first..end])
   }
 
   for number, node in reverse float.nodes {
@@ -61,21 +71,18 @@ pub simd fn Bridge.plan(edit self, float: Layout, next: [Levels]) -> Bool {
 simd fn Bridge.worst_cut_ua(edit self, float: Layout, node: Size) -> Int {
   simd512.enable()
   through = float.stretches_through(node)
-  var shown_ua = [0; 8], first_batch = @rises_ua.size, end_batch = 0
+  var first_batch = @rises_ua.size, end_batch = 0
   for index in through.first..through.end {
     batch = float.stretches[index].batch
     (first_batch, end_batch) = (min(first_batch, batch), max(end_batch, batch + 1))
-    (before, after) = (@loads[index].before_ua, @loads[index].after_ua)
+    (before, after) = (@before[index], @after[index])
     var rises = @rises_ua[batch]
-    for k in 0..8 {
-      shown_ua[k] += before[k]
-      rises[k] += Int(after[k]) - before[k]
-    }
-
+    for k in 0..8 { rises[k] += Int(after[k]) - before[k] }
     @rises_ua[batch] = rises
   }
 
-  var current = shown_ua.sum(), worst = current
+  shown = @before[through.first..through.end]
+  var current = brighter_total(shown, shown), worst = current
   for batch in first_batch..end_batch {
     for rise in @rises_ua[batch] {
       current += rise
@@ -105,23 +112,36 @@ pub simd fn hold_back(shown: [Levels], draw: Draw, edit next: [Levels]) {
   }
 }
 
-// Moves some stretches' loads on to the next frame. Returns what they'd draw if each buffer of each
-// showed the brighter of the two frames, which no cut can exceed.
-inline fn measure(stretches: [Stretch], next: [Levels], draw: Draw, edit loads: [Load]) -> Int {
-  require loads.size == stretches.size
+// Returns what some stretches would draw if each buffer of each showed the brighter of two frames.
+inline fn brighter_total(before: [Load], after: [Load]) -> Int {
+  require after.size == before.size
 
-  var bounds = [0; 8]
-  for at, stretch in stretches {
-    (before, after) = (loads[at].after_ua, buffer_currents(stretch, next, draw))
-    loads[at] = Load { before_ua: before, after_ua: after }
-    for k in 0..8 { bounds[k] += max(before[k], after[k]) }
+  // Taking a million at a time keeps the inner loop clear of overflow.
+  var total = 0
+  for first in 0..before.size by 1 << 20 {
+    var sums = [0; 8]
+    for at in first..min(first + (1 << 20), before.size) {
+      invariant every sum in sums { 0 <= sum <= (at - first) << 32 }
+
+      for k in 0..8 { sums[k] += Int(max(before[at][k], after[at][k])) }
+    }
+
+    total += sums.sum()
   }
 
-  bounds.sum()
+  total
 }
 
-inline fn buffer_currents(stretch: Stretch, levels: [Levels], draw: Draw) -> [u32; 8] {
-  row = u8(stretch.place % rows_per_batch)
+simd fn measure(stretches: [Stretch], levels: [Levels], draw: Draw, edit loads: [Load]) {
+  require loads.size == stretches.size
+
+  simd512.enable()
+  hint.no_inline()
+  for at, stretch in stretches { loads[at] = buffer_currents(stretch, levels, draw) }
+}
+
+inline fn buffer_currents(stretch: Stretch, levels: [Levels], draw: Draw) -> Load {
+  row = Int(stretch.place % rows_per_batch)
   start = stretch.first - row
   if start < 0 or start + rows_per_batch > levels.size {
     return buffer_currents_at_edge(levels[stretch.first..stretch.first + stretch.count], row, draw)
@@ -130,11 +150,8 @@ inline fn buffer_currents(stretch: Stretch, levels: [Levels], draw: Draw) -> [u3
   // A whole batch's worth of lights is read, and those outside the stretch count 0 times.
   lights = levels[start..start + rows_per_batch]
   var channels = [[u8(0); 64]; 3], times = [i8(0); 64]
-  end = row + stretch.count
-  for k in 0..64 {
-    times[k] = if (row <= u8(k)) & (u8(k) < end) { 1 } else { 0 }
-  }
-
+  (from_first, to_end) = (window[64 - row..], window[128 - row - stretch.count..])
+  for k in 0..64 { times[k] = from_first[k] & to_end[k] }
   for k in 0..64 {
     channels[0][k] = lights[k].red
     channels[1][k] = lights[k].green
@@ -166,7 +183,7 @@ inline fn sums_of_four(levels: [u8; 64], times: [i8; 64]) -> [i32; 16] {
 }
 
 // For lights so near an end of the frame that a vector would reach past it.
-fn buffer_currents_at_edge(lights: [Levels], first_row: Int, draw: Draw) -> [u32; 8] {
+fn buffer_currents_at_edge(lights: [Levels], first_row: Int, draw: Draw) -> Load {
   var currents = [u32(0); 8]
   for at, light in lights {
     currents[(first_row + at) / lights_per_buffer] += draw.lit_ua(light)

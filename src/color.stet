@@ -110,9 +110,10 @@ internal inline fn dither_channel(value: u16, edit carry: Remainder) -> u8 {
   claim Int(result) * 257 + carry == Int(value) + old carry
 
   // This stays within 16 bits. Any sum too large for them is level 255, as 65,535 is, and what's
-  // left over is small, so the bit that wraps away cancels out.
+  // left over is small, so the bit that wraps away cancels out. A byte that's repeated is 257
+  // times itself, which is quicker than multiplying.
   level = value.saturating_add(carry) / level_size
-  carry = value +% carry -% level * level_size
+  carry = value +% carry -% (level | (level << 8))
   u8(level)
 }
 

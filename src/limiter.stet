@@ -79,8 +79,9 @@ fn Limiter.choose_caps(edit self, float: Layout, frame: [Color]) {
 }
 
 simd fn Limiter.measure(edit self, float: Layout, frame: [Color]) {
+  // The end of a frame was probably painted last, and is the likeliest to be in the cache.
   simd512.enable()
-  for number, node in float.nodes {
+  for number, node in reverse float.nodes {
     edit branch = @branches[number]
     branch.own_ua =
       meter.unrounded_ua(frame, float.runs[node.runs.first..node.runs.end], float.draw)

@@ -5,28 +5,30 @@ import ./color { Block, Color, Scale, block_of, high_product, lights_per_block }
 import ./layout { Indexes }
 import ./wiring { Draw }
 
-// A lane of 16 bits can add up this many bytes. The sums are taken out before they get more, so the
-// additions of levels and high bytes below never wrap.
+// A lane of 16 bits can add up this many bytes.
 const max_blocks = 256
 
 // Up to this scale, adding a level to a dimmed value keeps it within 16 bits.
 const max_quick_scale = 65_279
 
+type WideByte = u16 where it <= 255
+
+// For each lane, the sum of a byte that's taken from each value, and the values' own sum mod
+// 65,536.
+type Sums { bytes: Block, wrapped: Block }
+
 // Returns what some lights would draw if they were neither dimmed nor rounded to levels. The answer
 // may be low, by less than 1 uA for each light.
 pub inline fn unrounded_ua(frame: [Color], ranges: [Indexes], draw: Draw) -> Int {
-  add_up<2>(
+  add_up(
     frame,
     ranges,
-    (edit sums, block) => {
-      for k in 0..96 { sums[0][k] = sums[0][k] +% (block[k] >> 8) }
-      for k in 0..96 { sums[1][k] = sums[1][k] +% block[k] }
-    },
+    value => value >> 8,
     sums => {
       // The sum of whole values has wrapped, but still tells what their low bytes came to.
       var low_bytes: Block = [0; 96], values = [u32(0); 48]
-      for k in 0..96 { low_bytes[k] = sums[1][k] -% (sums[0][k] <<% 8) }
-      (highs, lows) = (fold(sums[0]), fold(low_bytes))
+      for k in 0..96 { low_bytes[k] = sums.wrapped[k] -% (sums.bytes[k] <<% 8) }
+      (highs, lows) = (fold(sums.bytes), fold(low_bytes))
       for k in 0..48 { values[k] = 256 * highs[k] + lows[k] }
       weigh(values, draw) / 257
     },
@@ -39,67 +41,83 @@ pub inline fn unrounded_ua(frame: [Color], ranges: [Indexes], draw: Draw) -> Int
 pub simd fn peak_ua(frame: [Color], ranges: [Indexes], scale: Scale, draw: Draw) -> Int {
   simd512.enable()
   factor = color.packed(scale)
-  if scale <= max_quick_scale {
-    return add_levels(
+  if 0 < factor <= max_quick_scale {
+    return add_up(
       frame,
       ranges,
-      draw,
-      value => high_product(high_product(value, factor) +% 257, 255),
+      value => high_product(high_product(value, factor) + 257, 255),
+      sums => weigh(fold(sums.bytes), draw),
     )
   }
 
-  add_levels(frame, ranges, draw, value => {
-    dimmed = color.dimmed_by_packed(value, factor)
-    high_product(dimmed, 255) + min(dimmed, 1)
-  })
-}
-
-inline fn add_levels(
-  frame: [Color],
-  ranges: [Indexes],
-  draw: Draw,
-  level_of: fn(u16) -> u16,
-) -> Int {
-  add_up<1>(
+  add_up(
     frame,
     ranges,
-    (edit sums, block) => {
-      for k in 0..96 { sums[0][k] = sums[0][k] +% level_of(block[k]) }
+    value => {
+      dimmed = color.dimmed_by_packed(value, factor)
+      high_product(dimmed, 255) + min(dimmed, 1)
     },
-    sums => weigh(fold(sums[0]), draw),
+    sums => weigh(fold(sums.bytes), draw),
   )
 }
 
-// Adds blocks of lights to `n` sums for each lane, and adds up the currents that those stand for.
-inline fn add_up<n>(
+// Adds up blocks of lights lane by lane, and adds up the currents that those sums stand for.
+inline fn add_up(
   frame: [Color],
   ranges: [Indexes],
-  add: fn(edit [Block; n], Block),
-  current_of: fn([Block; n]) -> Int,
+  byte_of: fn(u16) -> WideByte,
+  current_of: fn(Sums) -> Int,
 ) -> Int {
-  var total = 0, sums: [Block; n] = [[0; 96]; n], blocks = 0
+  var total = 0, bytes: Block = [0; 96], wrapped: Block = [0; 96], blocks = 0
   for range in ranges {
+    invariant 0 <= blocks <= max_blocks and every sum in bytes { sum <= 255 * blocks }
+
     for first in range.first..range.end by max_blocks * lights_per_block {
-      end = min(first + max_blocks * lights_per_block, range.end)
-      needed = (end - first).ceil_div(lights_per_block)
-      if blocks + needed > max_blocks {
-        total += current_of(sums)
-        (sums, blocks) = ([[0; 96]; n], 0)
+      invariant 0 <= blocks <= max_blocks and every sum in bytes { sum <= 255 * blocks }
+
+      lights = frame[first..min(first + max_blocks * lights_per_block, range.end)]
+      whole = (lights.size - 1) / lights_per_block
+      if blocks + whole >= max_blocks {
+        total += current_of(Sums { bytes, wrapped })
+        (bytes, wrapped, blocks) = ([0; 96], [0; 96], 0)
       }
 
-      blocks += needed
-      lights = frame[first..end]
-      var at: Size = 0
-      while at + lights_per_block < lights.size {
-        add(edit sums, block_of(lights[at..at + lights_per_block]))
-        at += lights_per_block
+      for n in 0..whole {
+        invariant every sum in bytes { sum <= 255 * (blocks + n) }
+
+        block = block_of(lights[lights_per_block * n..lights_per_block * (n + 1)])
+        add_block(block, byte_of, blocks + n, edit bytes, edit wrapped)
       }
 
-      add(edit sums, partial_block(frame, first + at, lights.size - at))
+      done = lights_per_block * whole
+      add_block(
+        partial_block(frame, first + done, lights.size - done),
+        byte_of,
+        blocks + whole,
+        edit bytes,
+        edit wrapped,
+      )
+      blocks += whole + 1
     }
   }
 
-  total + current_of(sums)
+  total + current_of(Sums { bytes, wrapped })
+}
+
+inline fn add_block(
+  block: Block,
+  byte_of: fn(u16) -> WideByte,
+  earlier: Int,
+  edit bytes: Block,
+  edit wrapped: Block,
+) {
+  require 0 <= earlier < max_blocks, every sum in bytes { sum <= 255 * earlier }
+  claim every sum in bytes { sum <= 255 * (earlier + 1) }
+
+  var added: [WideByte; 96] = [0; 96]
+  for k in 0..96 { added[k] = byte_of(block[k]) }
+  for k in 0..96 { bytes[k] += added[k] }
+  for k in 0..96 { wrapped[k] = wrapped[k] +% block[k] }
 }
 
 // Returns a block that has just these lights, somewhere in it, and is otherwise dark.

@@ -26,39 +26,74 @@ pub simd fn dither(
     }
   }
 
-  // Blocks ignore where sections end. Each section sets the factors from its first light onward,
-  // and the one that reaches a block's end does the block.
+  // Neighbors with the same scale are done as one, and blocks ignore where they end. Each sets the
+  // factors from its first light onward, and the one that reaches a block's end does the block.
   simd512.enable()
-  var factors: Block = [0; 96], at: Size = 0
+  var factors: Block = [0; 96], first: Size = 0
   for section, span in float.spans {
-    (factor, first_lane) = (color.packed(scales[section]), u16(3 * (span.first - at)))
+    scale = scales[section]
+    if scales.get(section + 1) == scale { continue }
+    (start, end) = (first.round_down(lights_per_block), span.end.round_down(lights_per_block))
+    (factor, first_lane) = (color.packed(scale), u16(3 * (first - start)))
     for k in 0..96 {
       factors[k] = if u16(k) >= first_lane { factor } else { factors[k] }
     }
 
-    while at + lights_per_block <= span.end {
-      end = at + lights_per_block
-      dither_block(frame[at..end], factors, edit carries[at..end], edit levels[at..end])
-      (factors, at) = ([factor; 96], end)
+    if start < end {
+      rest = start + lights_per_block
+      var values = color.block_of(frame[start..rest])
+      for k in 0..96 { values[k] = color.dimmed_by_packed(values[k], factors[k]) }
+      round_block(values, edit carries[start..rest], edit levels[start..rest])
+      dither_blocks(frame[rest..end], factor, edit carries[rest..end], edit levels[rest..end])
+      factors = [factor; 96]
     }
 
-    if at + lights_per_block > frame.size {
-      for light in max(at, span.first)..span.end {
-        levels[light] = frame[light].dither(scales[section], edit carries[light])
-      }
+    // The frame's last few lights don't fill a block.
+    if end + lights_per_block > frame.size {
+      (from, to) = (max(end, first), span.end)
+      dither_lights(frame[from..to], scale, edit carries[from..to], edit levels[from..to])
     }
+
+    first = span.end
   }
 }
 
-inline fn dither_block(
+fn dither_lights(colors: [Color], scale: Scale, edit carries: [Carry], edit levels: [Levels]) {
+  require carries.size == colors.size, levels.size == colors.size
+  claim every at, light in colors {
+    is_dithered(light, scale, (old carries)[at], levels[at], carries[at])
+  }
+
+  for at, light in colors { levels[at] = light.dither(scale, edit carries[at]) }
+}
+
+inline fn dither_blocks(
   colors: [Color],
-  factors: Block,
+  factor: u16,
   edit carries: [Carry],
   edit levels: [Levels],
 ) {
-  require colors.size == 32, carries.size == 32, levels.size == 32
+  require carries.size == colors.size, levels.size == colors.size
 
-  values = color.block_of(colors)
+  for block in 0..colors.size / lights_per_block {
+    (first, end) = (lights_per_block * block, lights_per_block * (block + 1))
+
+    // This loop waits mostly for the cache, so it asks for each line of a later block.
+    for ahead in [128, 139, 150] { colors.prefetch(first + ahead) }
+    for ahead in [128, 139, 150] { carries.prefetch(first + ahead) }
+    for ahead in [128, 144] { levels.prefetch(first + ahead) }
+    var values = color.block_of(colors[first..end])
+    if factor != 0 {
+      for k in 0..96 { values[k] = color.high_product(values[k], factor) }
+    }
+
+    round_block(values, edit carries[first..end], edit levels[first..end])
+  }
+}
+
+inline fn round_block(values: Block, edit carries: [Carry], edit levels: [Levels]) {
+  require carries.size == 32, levels.size == 32
+
   var owed: [Remainder; 96] = [0; 96], shown = [u8(0); 96]
   for k in 0..32 {
     owed[3 * k] = carries[k].red
@@ -66,9 +101,7 @@ inline fn dither_block(
     owed[3 * k + 2] = carries[k].blue
   }
 
-  for k in 0..96 {
-    shown[k] = color.dither_channel(color.dimmed_by_packed(values[k], factors[k]), edit owed[k])
-  }
+  for k in 0..96 { shown[k] = color.dither_channel(values[k], edit owed[k]) }
 
   for k in 0..32 {
     carries[k] = Carry { red: owed[3 * k], green: owed[3 * k + 1], blue: owed[3 * k + 2] }
