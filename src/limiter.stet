@@ -9,7 +9,7 @@ import cpu/simd512
 import ./color { Carry, Color, Levels, Scale, full_scale, is_dithered, lights_per_block }
 import ./layout { Indexes, Layout }
 import ./meter
-import ./search { Clues, Reading }
+import ./search { Clues }
 import ./wiring { Circuit, Draw, Wiring }
 
 // The model of a node's current near some cap. Nodes beyond it that are at their own limits draw
@@ -187,6 +187,8 @@ inline fn Limiter.clues(edit self, float: Layout, frame: [Color], number: Size) 
 inline fn Limiter.list_scalable(edit self, float: Layout, top: Size, cap: Scale) -> (Size, Int) {
   var count: Size = 0, fixed_ua = 0, number = top
   while number < float.nodes[top].end {
+    decreases float.nodes[top].end - number
+
     (node, branch) = (float.nodes[number], @branches[number])
     if branch.capped_ua is some(ua) and branch.cap <= cap {
       fixed_ua += ua
@@ -209,7 +211,7 @@ inline fn Limiter.list_scalable(edit self, float: Layout, top: Size, cap: Scale)
   (count, fixed_ua)
 }
 
-// The claims above are written in terms of these definitions. Each peak is in microamps.
+// Driver.show's claims are written in terms of these definitions. Each peak is in microamps.
 
 pub spec fn light_peak(light: Color, scale: Int, draw: Draw) -> Int {
   draw.red_ua * color.peak_level(light.red, scale)
@@ -267,7 +269,8 @@ proof fn section_peak_rises(float: Wiring, section: Int, frame: [Color], low: In
   }
 }
 
-proof fn lower_scales_draw_less(
+// The search relies on this: a branch's peak never falls as its scales rise.
+pub proof fn lower_scales_draw_less(
   float: Wiring,
   circuit: Circuit,
   frame: [Color],
@@ -296,7 +299,8 @@ proof fn lower_scales_draw_less(
   }
 }
 
-proof fn peak_bounds(float: Wiring, circuit: Circuit, frame: [Color], scales: [Scale]) {
+// Darkness always fits, and dimming never adds to a branch's peak.
+pub proof fn peak_bounds(float: Wiring, circuit: Circuit, frame: [Color], scales: [Scale]) {
   claim circuit_peak(float, circuit, frame, scales, 0) == circuit.idle_ua
   claim circuit_peak(float, circuit, frame, scales, full_scale)
     <= undimmed_peak(float, circuit, frame)

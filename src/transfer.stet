@@ -18,31 +18,32 @@ const reset_time = 300us
 // `gather` is given the number of each batch in turn, and puts its lights in the list that it left
 // the one before in. That starts out dark.
 pub simd fn send(rows: Size, gather: pure fn(Size, edit [Levels])) -> Size {
-  tested claim result <= rows
+  claim result <= rows
 
   // The buffers take turns. Each is unlinked before it's filled, and the engine is done with it.
-  tested claim before Dma.fill(buffer, _) { buffer == buffer_for(Dma.fill.calls.size) }
-  tested claim before Dma.fill(buffer, _) {
-    last Dma.unlink(unlinked) returned _ and unlinked == buffer
-  }
+  claim before Dma.fill(buffer, _) { buffer == buffer_for(Dma.fill.calls.size) }
+  claim before Dma.fill(buffer, _) { last Dma.unlink(unlinked) returned _ and unlinked == buffer }
 
-  tested claim before Dma.fill(buffer, _) {
+  claim before Dma.fill(buffer, _) {
     Dma.start.calls.size == 0
       or (last Dma.wait_for(awaited) returned :playing_other and awaited == buffer)
   }
 
   // The engine is only sent to a buffer that has been filled, and just once for each fill.
-  tested claim before Dma.start() { Dma.start.calls.size == 0 and Dma.fill.calls.size >= 1 }
-  tested claim before Dma.link(buffer) {
+  claim before Dma.start() { Dma.start.calls.size == 0 and Dma.fill.calls.size >= 1 }
+  claim before Dma.link(buffer) {
     Dma.fill.calls.size == Dma.link.calls.size + 2 and buffer == buffer_for(Dma.link.calls.size)
   }
 
+  // Being vector code itself, this keeps its arrays on whole cache lines.
   simd512.enable()
   pieces = rows.ceil_div(lights_per_buffer)
   if pieces == 0 { return 0 }
   var batch = [Levels {}; lights_per_batch]
   var words = [u16(0); words_per_batch], slots = [u16(0); slots_per_buffer]
   for piece in 0..pieces {
+    invariant Dma.fill.calls.size == piece and Dma.link.calls.size == max(piece - 1, 0)
+
     buffer = buffer_for(piece)
     if piece >= 2 and Dma.wait_for(buffer) is :stopped { break }
     first = piece * lights_per_buffer
