@@ -4,9 +4,6 @@
 // brightness has moved toward the start of the strings, that can draw more than either frame does.
 // Then a bridge is sent first, in which the endangered branch's lights only change if that lowers
 // their current. No cut of the bridge, or of the frame that follows it, overloads anything.
-import arrays
-import hint
-import cpu/simd512
 import ../dma { lights_per_buffer }
 import ./color { Levels }
 import ./layout { Layout, Stretch }
@@ -14,7 +11,13 @@ import ./waveform { rows_per_batch }
 import ./wiring { Draw }
 
 // A vector that's read from this is 1 from some lane onward, or up to some lane.
-const window: [i8; 192] = arrays.filled_by(at => if 64 <= at < 128 { i8(1) } else { 0 })
+const window = ones_between_zeros()
+
+fn ones_between_zeros() -> [i8; 192] {
+  var lanes = [i8(0); 192]
+  lanes[64..128].fill(1)
+  lanes
+}
 
 // What a stretch's lights draw in each of its batch's eight buffers, on top of their idle current.
 type Load = [u32; 8]
@@ -47,7 +50,6 @@ pub fn Bridge.new(float: Layout) -> Bridge {
 pub simd fn Bridge.plan(edit self, float: Layout, next: [Levels]) -> Bool {
   claim never allocates
 
-  simd512.enable()
   swap(edit @before, edit @after)
   measure(float.stretches, next, float.draw, edit @after)
   for number, node in float.nodes {
@@ -69,7 +71,6 @@ pub simd fn Bridge.plan(edit self, float: Layout, next: [Levels]) -> Bool {
 
 // Returns the most that a node's lights would draw if the frame stopped at the end of any buffer.
 simd fn Bridge.worst_cut_ua(edit self, float: Layout, node: Size) -> Int {
-  simd512.enable()
   through = float.stretches_through(node)
   var first_batch = @rises_ua.size, end_batch = 0
   for index in through.first..through.end {
@@ -100,7 +101,6 @@ pub simd fn hold_back(shown: [Levels], draw: Draw, edit next: [Levels]) {
   require shown.size == next.size
   claim never allocates
 
-  simd512.enable()
   for at, before in shown {
     after = next[at]
     waits = draw.lit_ua(before) < draw.lit_ua(after)
@@ -135,8 +135,6 @@ inline fn brighter_total(before: [Load], after: [Load]) -> Int {
 simd fn measure(stretches: [Stretch], levels: [Levels], draw: Draw, edit loads: [Load]) {
   require loads.size == stretches.size
 
-  simd512.enable()
-  hint.no_inline()
   for at, stretch in stretches { loads[at] = buffer_currents(stretch, levels, draw) }
 }
 

@@ -5,7 +5,6 @@
 //
 // Adding up peaks is the slow part. So a model that ignores rounding goes first, and shows that
 // most branches are within their limits, or will be once a feeder has been dimmed.
-import cpu/simd512
 import ./color { Carry, Color, Levels, Scale, full_scale, is_dithered, lights_per_block }
 import ./layout { Indexes, Layout }
 import ./meter
@@ -80,7 +79,6 @@ fn Limiter.choose_caps(edit self, float: Layout, frame: [Color]) {
 
 simd fn Limiter.measure(edit self, float: Layout, frame: [Color]) {
   // The end of a frame was probably painted last, and is the likeliest to be in the cache.
-  simd512.enable()
   for number, node in reverse float.nodes {
     edit branch = @branches[number]
     branch.own_ua =

@@ -1,6 +1,5 @@
 // Adds up the current that some of a frame's lights ask for, on top of their idle current.
 // The frame has to have at least a block of lights.
-import cpu/simd512
 import ./color { Block, Color, Scale, block_of, high_product, lights_per_block }
 import ./layout { Indexes }
 import ./wiring { Draw }
@@ -39,7 +38,6 @@ pub inline fn unrounded_ua(frame: [Color], ranges: [Indexes], draw: Draw) -> Int
 //
 // For any value but 0, `high_product(value, 255)` is one less than its level rounded up.
 pub simd fn peak_ua(frame: [Color], ranges: [Indexes], scale: Scale, draw: Draw) -> Int {
-  simd512.enable()
   factor = color.packed(scale)
   if 0 < factor <= max_quick_scale {
     return add_up(

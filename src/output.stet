@@ -1,5 +1,4 @@
 // Gets levels onto the strings, and keeps track of what the lights show.
-import cpu/simd512
 import ./bridge { Bridge }
 import ./color { Levels }
 import ./layout { Layout }
@@ -109,7 +108,6 @@ simd fn Output.gather(
   require batch.size == lights_per_batch
   claim never allocates
 
-  simd512.enable()
   for string, length in float.string_lengths {
     if (length - rows_per_batch * number).abs() < rows_per_batch {
       batch.chunk(string, rows_per_batch).copy_from(darkness)

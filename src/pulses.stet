@@ -1,7 +1,6 @@
 // Reads a whole buffer's pulses at once, for the simulator. It shares no code with the encoder, so
 // that one can't hide a mistake in the other.
 import masks
-import cpu/simd512
 
 pub const slots_per_light = 72
 
@@ -13,7 +12,6 @@ pub type Decoded = [[u8; 24]; 16]
 pub simd fn decode(slots: [u16], edit bytes: Decoded) -> Bool {
   require slots.size <= 8 * slots_per_light
 
-  simd512.enable()
   if slots.is_empty() or slots.size % slots_per_light != 0 { return false }
   var middles = [u16(0); 192], irregular: u16 = 0
   for bit in 0..slots.size / 3 {

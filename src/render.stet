@@ -1,5 +1,4 @@
 // Turns a frame's colors into levels.
-import cpu/simd512
 import ./color { Block, Carry, Color, Levels, Remainder, Scale, is_dithered, lights_per_block }
 import ./wiring { Wiring }
 
@@ -28,7 +27,6 @@ pub simd fn dither(
 
   // Neighbors with the same scale are done as one, and blocks ignore where they end. Each sets the
   // factors from its first light onward, and the one that reaches a block's end does the block.
-  simd512.enable()
   var factors: Block = [0; 96], first: Size = 0
   for section, span in float.spans {
     scale = scales[section]

@@ -2,7 +2,6 @@
 //
 // A processor that's late can't stop the engine in time, so nothing here relies on that. Instead,
 // the newest buffer is never linked. If the next refill is late, the engine stops there by itself.
-import cpu/simd512
 import ../dma { Buffer, Dma, lights_per_buffer, slots_per_buffer }
 import ./color { Levels }
 import ./waveform { lights_per_batch, rows_per_batch, slots_per_row, words_per_batch }
@@ -35,10 +34,10 @@ pub simd fn send(rows: Size, gather: pure fn(Size, edit [Levels])) -> Size {
     Dma.fill.calls.size == Dma.link.calls.size + 2 and buffer == buffer_for(Dma.link.calls.size)
   }
 
-  // Being vector code itself, this keeps its arrays on whole cache lines.
-  simd512.enable()
   pieces = rows.ceil_div(lights_per_buffer)
   if pieces == 0 { return 0 }
+
+  // These are locals of a `simd fn` so that they start on cache lines.
   var batch = [Levels {}; lights_per_batch]
   var words = [u16(0); words_per_batch], slots = [u16(0); slots_per_buffer]
   for piece in 0..pieces {

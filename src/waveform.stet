@@ -3,7 +3,6 @@
 // A waveform is a list of slots, each a third of a bit's 1.25 us. Bit n of a slot is the level of
 // string n's wire. A 0 is sent as high, low, low, and a 1 as high, high, low. A row is the lights
 // at one position of all the strings, and a word is the middle slot of one of their bits.
-import cpu/simd512
 import ./color { Levels }
 
 pub const string_count = 16
@@ -29,7 +28,6 @@ pub simd fn transpose(batch: [Levels], rows: Size, edit words: [u16]) {
     }
   }
 
-  simd512.enable()
   transpose_third(batch, 0, edit words[..512])
   if 3 * rows > 64 { transpose_third(batch, 1, edit words[512..1024]) }
   if 3 * rows > 128 { transpose_third(batch, 2, edit words[1024..]) }
@@ -120,7 +118,6 @@ pub simd fn make_pulses(words: [u16], edit slots: [u16]) {
       and are_pulses_at(slots, 72 * row + 48, words[24 * row + 16..24 * row + 24])
   }
 
-  simd512.enable()
   for at in 0..words.size by 96 {
     pulse_four_rows(words[at..at + 96], edit slots[3 * at..3 * at + 288])
   }
