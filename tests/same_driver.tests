@@ -136,6 +136,28 @@ test "the drivers agree on any float, through resends and abandoned frames" (see
   }
 }
 
+// Here rounding is a large part of the current, so the limiter's model is as wrong as it can be.
+test "the drivers agree on limits of a few levels, with colors on the edge of one" (seed: u32) {
+  var rng = random.new(seed), branches = List<Branch>(), sections = List<Section>()
+  for number in 0..1 + rng.below(4) {
+    fed_by: Text? = if number > 0 { "{rng.below(number)}" } else { none }
+    branches.push(Branch { name: "{number}", limit_ma: u32(rng.below(40 / (number + 1))), fed_by })
+    sections.push(Section { string: number, lights: u32(rng.below(4)), branch: "{number}" })
+  }
+
+  draw = Draw { idle_ua: 0, red_ua: 1000, green_ua: 1000, blue_ua: 1000 }
+  float = Wiring.new(branches, sections, draw)
+  var pair = Pair.new(float), frame = List.filled(float.light_count, Color {})
+  for _ in 0..10 {
+    for span in float.spans {
+      value = u16(257 * rng.below(6) + one_of(edit rng, [0, 1, 256]))
+      frame[span.first..span.end].fill(Color { red: value, green: value, blue: value })
+    }
+
+    _ = pair.show(frame)
+  }
+}
+
 test "the drivers agree on each scene of the parade" {
   set_time_limit(120s)
   float = show.wiring()

@@ -67,6 +67,16 @@ fn random_transfer(edit rng: random.Rng, odds: Int) -> List<Call> {
   calls
 }
 
+fn expect_same_answers(edit fast: Simulator, edit plain: PlainSimulator, calls: [Call]) {
+  for call in calls {
+    answer = with Dma = edit fast { call.make() }
+    plain_answer = with Dma = edit plain { call.make() }
+    expect answer == plain_answer and fast.elapsed() == plain.elapsed()
+    expect fast.fault() == plain.fault()
+    expect fast.picture() == plain.picture() and fast.history == plain.history
+  }
+}
+
 fn expect_agreement(seed: u32) {
   var rng = random.new(seed), lengths: [Size; 16] = [0; 16]
   for edit length in lengths { length = rng.below(36) }
@@ -82,16 +92,25 @@ fn expect_agreement(seed: u32) {
 
   odds = [4, 20, 1000][rng.below(3)]
   for _ in 0..4 {
-    for call in random_transfer(edit rng, odds) {
-      answer = with Dma = edit fast { call.make() }
-      plain_answer = with Dma = edit plain { call.make() }
-      expect answer == plain_answer and fast.elapsed() == plain.elapsed()
-      expect fast.fault() == plain.fault()
-      expect fast.picture() == plain.picture() and fast.history == plain.history
-    }
+    expect_same_answers(edit fast, edit plain, random_transfer(edit rng, odds))
   }
 }
 
 test "the simulators agree after every call, right or wrong" (seed: u32) { expect_agreement(seed) }
 
 test "the simulators agree when the engine is restarted inside a buffer" { expect_agreement(15) }
+
+test "the simulators agree when a buffer starts just as the lights latch" {
+  var rng = random.new(1), fast = Simulator.new([9; 16]), plain = PlainSimulator.new([9; 16])
+  (fast.keeps_history, plain.keeps_history) = (true, true)
+  gap = 1us * each(257..263)
+  for _ in 0..3 {
+    slots = random_slots(edit rng, false)
+    expect_same_answers(edit fast, edit plain, [
+      :fill(:ping, slots),
+      :start,
+      :wait_for_stop,
+      :pause(gap),
+    ])
+  }
+}

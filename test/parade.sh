@@ -1,0 +1,13 @@
+#!/bin/sh
+# Plays the whole parade through real vector instructions, which the other tests don't use. The
+# checksums are those that the package gave before it was tuned.
+set -eu
+folder=$(mktemp -d)
+trap 'rm -r "$folder"' EXIT
+
+for option in "" --no-avx512; do
+  stet build bench/parade/main.stet -o "$folder/parade" $option
+  "$folder/parade" | tee "$folder/printed"
+  grep -q '14504 dimmed, 684 bridged, 303 resent, checksum 058e4c2889124324' "$folder/printed"
+  grep -q '139 dimmed, 18 bridged, 3 resent, checksum 1f6ebc68a652c77a' "$folder/printed"
+done
