@@ -1,5 +1,6 @@
 // Times a parade's show: all of it on an engine that never waits, and some on simulated strings.
 // Only the calls of `show` are timed. The checksums tell whether two builds agree.
+// For a longer show, pass a number of frames.
 import floatlights { Color, Driver, Report, Wiring }
 import random
 import ../../dma { Dma }
@@ -45,10 +46,10 @@ fn Tally.print(self, name: Str) {
   )
 }
 
-fn perform(float: Wiring) -> Tally {
+fn perform(float: Wiring, frames: Int) -> Tally {
   var driver = Driver.new(float), instant = InstantEngine.new()
   var frame = List.filled(float.light_count, Color {}), rng = random.new(2), tally = Tally {}
-  for time in 0..show_frames {
+  for time in 0..frames {
     show.paint(float, time, edit frame)
     if rng.below(100) == 0 { instant.run_dry(2 + rng.below(97)) }
     with Dma = edit instant { tally.show(edit driver, frame) }
@@ -79,10 +80,16 @@ fn rehearse(float: Wiring) -> Tally {
 }
 
 fn main() {
+  frames = if Env.args().first() is some(count) {
+    count.to_int() else panic("the argument is a number of frames")
+  } else {
+    show_frames
+  }
+
   float = show.wiring()
   Console.print(
     "{float.light_count} lights, {float.spans.size} sections, {float.circuits.size} branches"
   )
-  perform(float).print("show")
+  perform(float, frames).print("show")
   rehearse(float).print("rehearsal")
 }
