@@ -50,30 +50,37 @@ For other hardware, provide the `Dma` port in dma.stet.
 1. **Limit.** Starting from the outermost branches, the sections on an overloaded one are dimmed by one factor, and no further than it needs.
 2. **Round.** Each color is rounded to a light's levels, and what's left over is carried to the next frame.
 3. **Bridge.** A late refill would leave half of the old frame beside half of the new. If that could overload a branch, the frame takes two passes, and that branch's lights don't brighten until the second.
-4. **Send.** Bits are transposed into two buffers of 1,152 bytes, and each is refilled in the 240 µs that the other plays. The engine isn't linked to a buffer until its refill is done. So after a late one it stops by itself, and the driver resets the strings and starts again.
+4. **Send.** Bits are transposed for 64 lights of each string at a time, and go out through two buffers of 1,152 bytes. Each is refilled in the 240 µs that the other plays. The engine isn't linked to a buffer until its refill is done. So after a late one it stops by itself, and the driver resets the strings and starts again.
 
 ## Demo and speed
-The demo fades an eagle of 4,800 lights up past its limits, with one late refill, and prints each branch's current.
+The demo fades an eagle of 4,800 lights up past its limits, with one late refill, and prints each branch's current. One benchmark plays a parade's show on 9,600 lights, with half of its frames overloaded, and the other times floats from 1 light to a million.
 
     stet build demo/main.stet -o tmp/demo && tmp/demo
+    stet build bench/parade/main.stet -o tmp/parade && tmp/parade
     stet build bench/main.stet -o tmp/bench && tmp/bench
 
-A frame of 4,800 lights is on the wires for 9.3 ms, or twice that if it's bridged. On a recent Xeon, the driver's own work for it takes about 0.04 ms, or 0.15 ms with every branch overloaded.
+A frame of the parade is on the wires for 24 ms, or twice that if it's bridged. On a recent Xeon, the driver's own work for it takes about 11 µs, or 16 µs without AVX-512. Rehearsing it on the simulated strings takes about 30 µs. The driver keeps 12 bytes for each light, and about 30 KB of tables for that float.
 
 ## What's proved
-- The levels that are calculated for a completed frame keep every branch's estimated current within its limit.
-- A section isn't dimmed if all of its branches could carry the undimmed frame, with its levels rounded up.
-- All of a section's lights and channels are dimmed by one factor. What's lost in rounding a dimmed 16-bit color to a level is carried, exactly.
-- The encoder puts each string's bits on its own wire, highest first, as short and long pulses.
 - The buffers take turns, and the engine is only started or linked once the buffer that it would play has been filled. After it starts, a buffer is only refilled once the engine has left it and its link is cleared.
-- Calculating and encoding a frame never allocate.
+- Rounding one channel to a level carries exactly what's lost. Doing that to a whole frame is only tested.
+- `current_ua` adds up the currents of a circuit's sections exactly.
+- Choosing a frame's scales, rounding it, planning its bridge and encoding it never allocate.
 
 ## What's only tested
-These are tested on simulated strings that measure each pulse against the data sheet, with random floats and a plain model of their wiring.
-- `Wiring.new` works out rightly where each section is, which branches it draws through, and their limits and idle currents. The proofs above rely on its answer.
-- A completed frame decodes to exactly the calculated colors. Putting levels in the encoder's order, and cutting them into buffers, aren't proved.
+These are written as `tested claim`s, which are checked as the tests run. They were proved before the driver was tuned for speed, and haven't been proved again yet.
+- The levels that are calculated for a completed frame keep every branch's estimated current within its limit.
+- A section isn't dimmed if all of its branches could carry the undimmed frame, with its levels rounded up.
+- All of a section's lights and channels are dimmed by one factor, and each one's rounding error is carried.
+- The encoder puts each string's bits on its own wire, highest first, as short and long pulses.
+
+These are tested on simulated strings that hold each pulse to the data sheet, with random floats and a plain model of their wiring.
+- `Wiring.new` works out rightly where each section is, which branches it draws through, and their limits and idle currents.
+- A completed frame decodes to exactly the calculated colors.
 - A late refill sends nothing stale, and leads to a resend. A stall is tried before every call of a transfer.
 - No branch is overloaded by a frame that's cut short, resent or given up on.
 - No section is dimmed by more than its fair share.
+
+The driver and the simulator are also compared, call for call, with plain versions of themselves in tests/.
 
 A frame's size and some indexes are checked at run time, and a wrong one panics. Nothing has been run on real lights.
