@@ -116,7 +116,7 @@ pub simd fn hold_back(shown: [Levels], draw: Draw, edit next: [Levels]) {
 inline fn brighter_total(before: [Load], after: [Load]) -> Int {
   require after.size == before.size
 
-  // Taking a million at a time keeps the inner loop clear of overflow.
+  // Taking a million at a time lets the invariant show that the lanes need no overflow guard.
   var total = 0
   for first in 0..before.size by 1 << 20 {
     var sums = [0; 8]

@@ -66,6 +66,7 @@ inline fn add_up(
   byte_of: fn(u16) -> WideByte,
   current_of: fn(Sums) -> Int,
 ) -> Int {
+  // No claim needs these invariants. They show that no lane overflows, so none needs a guard.
   var total = 0, bytes: Block = [0; 96], wrapped: Block = [0; 96], blocks = 0
   for range in ranges {
     invariant 0 <= blocks <= max_blocks and every sum in bytes { sum <= 255 * blocks }
