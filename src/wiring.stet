@@ -1,4 +1,7 @@
 // Describes where a float's lights are and what powers them, and estimates their current.
+
+part proofs/wiring
+
 import ./color { Levels }
 import ./waveform { string_count }
 
@@ -58,18 +61,54 @@ pub type Wiring {
   claim every later in 0..@spans.size {
     every earlier in 0..later { @spans[earlier].end <= @spans[later].first }
   }
+  // The sections leave no gaps, either in a frame or along a string.
+  claim follow_each_other(@spans) and @light_count == end_of(@spans)
+  claim every string in 0..string_count { @string_lengths[string] == length_of(@spans, string) }
 
 // A frame has the sections' lights in the order given here. Sections that share a string follow
 // each other along it in that order too.
 pub fn Wiring.new(branches: [Branch], sections: [Section], draw: Draw = Draw {}) -> Wiring
     fails WiringError {
+  claim if succeeds { result.draw == draw and are_spans_of(result.spans, sections) }
+
+  // Each branch gets a circuit, and there are no others.
+  claim if succeeds {
+    result.circuits.size == branches.size
+      and (every branch in branches {
+        any circuit in result.circuits { is_circuit_of(circuit, branch, branches, sections, draw) }
+      })
+      and every circuit in result.circuits {
+        any branch in branches { is_circuit_of(circuit, branch, branches, sections, draw) }
+      }
+  }
+
   routes = routes_to_supply(branches)
   var carried = List.filled(branches.size, List<Size>())
   var spans = List<Span>(), light_count: Size = 0
   var string_lengths: [Size; string_count] = [0; string_count]
   for number, section in sections {
+    invariant are_spans_of(spans, sections[..number])
+    invariant follow_each_other(spans) and light_count == end_of(spans)
+    invariant every string in 0..string_count { string_lengths[string] == length_of(spans, string) }
+    invariant every span in spans { span.end <= light_count }
+    invariant every later in 0..spans.size {
+      every earlier in 0..later { spans[earlier].end <= spans[later].first }
+    }
+
+    invariant carried.size == branches.size and every at, branch in branches {
+      carried[at] == sections_through(branch.name, branches, sections, number)
+    }
+
     route = routes.get(section.branch) else fail :unknown_branch(section.branch)
-    for branch in route { carried[branch].push(number) }
+    spec earlier = carried
+    for done, branch in route {
+      invariant carried.size == branches.size and every at in 0..branches.size {
+        carried[at] == if route[..done].has(at) { earlier[at] + [number] } else { earlier[at] }
+      }
+
+      carried[branch].push(number)
+    }
+
     spans.push(Span {
       first: light_count,
       end: light_count + section.lights,
@@ -83,6 +122,10 @@ pub fn Wiring.new(branches: [Branch], sections: [Section], draw: Draw = Draw {})
 
   var circuits = List<Circuit>()
   for number, branch in branches {
+    invariant circuits.size == number and every at, circuit in circuits {
+      is_circuit_of(circuit, branches[at], branches, sections, draw)
+    }
+
     limit_ua = 1000 * Int(branch.limit_ma)
     idle_ua = carried[number].sum(section => Int(sections[section].lights)) * draw.idle_ua
     if idle_ua > limit_ua { fail :overloaded_when_dark(branch.name) }
@@ -95,24 +138,38 @@ pub fn Wiring.new(branches: [Branch], sections: [Section], draw: Draw = Draw {})
 
 // Returns, for each branch's name, the numbers of the branches that its current passes through.
 fn routes_to_supply(branches: [Branch]) -> Map<Text, List<Size>> fails WiringError {
+  claim if succeeds {
+    every name, route in result { is_route(route, name, branches) }
+  }
+
   var numbers = Map<Text, Size>()
   for number, branch in branches {
+    invariant every at in 0..number { numbers.get(branches[at].name) == at }
+    invariant every name, at in numbers { at < number and branches[at].name == name }
+
     if numbers.has(branch.name) { fail :duplicate_branch(branch.name) }
     numbers[branch.name] = number
   }
 
   var routes = Map<Text, List<Size>>()
   for number, branch in branches {
+    invariant every name, route in routes { is_route(route, name, branches) }
+
     var route: List<Size> = [number], at: Size = number
 
     // With one step for each branch, a route has either ended or met itself.
-    for _ in branches {
+    for step in 0..branches.size {
+      invariant route.size == step + 1 and route[0] == number and route[step] == at
+      invariant is_path(route, branches)
+
       feeder = branches[at].fed_by else break
       at = numbers.get(feeder) else fail :unknown_branch(feeder)
       if route.has(at) { fail :feeds_itself(feeder) }
       route.push(at)
     }
 
+    proof pigeonhole_in_range(route, place => place, 0, branches.size)
+    proof whole_path_is_route(route, branches)
     routes[branch.name] = route
   }
 
@@ -137,6 +194,66 @@ pub fn Wiring.current_ua(self, circuit: Circuit, lights: [Levels]) -> Int {
 // Returns what a light draws on top of its idle current.
 internal inline fn Draw.lit_ua(self, levels: Levels) -> u32 {
   u32(@red_ua) * levels.red + u32(@green_ua) * levels.green + u32(@blue_ua) * levels.blue
+}
+
+// Whether each span has its section's string and number of lights.
+pub spec fn are_spans_of(spans: [Span], sections: [Section]) -> Bool {
+  spans.size == sections.size and every number, span in spans {
+    span.string == sections[number].string and span.end - span.first == sections[number].lights
+  }
+}
+
+// Whether each span starts where the one before it ends, and along its string, where the earlier
+// ones on that string end.
+pub spec fn follow_each_other(spans: [Span]) -> Bool {
+  every number, span in spans {
+    span.first == end_of(spans[..number])
+      and span.position == length_of(spans[..number], span.string)
+  }
+}
+
+pub spec fn end_of(spans: [Span]) -> Int {
+  if spans.size == 0 { 0 } else { spans[spans.size - 1].end }
+}
+
+pub spec fn length_of(spans: [Span], string: Int) -> Int {
+  spans.sum(span => if span.string == string { span.end - span.first } else { 0 })
+}
+
+pub spec fn is_circuit_of(
+  circuit: Circuit,
+  branch: Branch,
+  branches: [Branch],
+  sections: [Section],
+  draw: Draw,
+) -> Bool {
+  circuit.name == branch.name
+    and circuit.limit_ua == 1000 * branch.limit_ma
+    and circuit.sections == sections_through(branch.name, branches, sections, sections.size)
+    and circuit.idle_ua
+      == circuit.sections.sum(number => lights_in(sections, number)) * draw.idle_ua
+}
+
+spec fn lights_in(sections: [Section], number: Int) -> Int {
+  if 0 <= number < sections.size { sections[number].lights } else { 0 }
+}
+
+// The numbers of those of the first `count` sections whose current passes through a branch.
+spec fn sections_through(name: Text, branches: [Branch], sections: [Section], count: Int) -> [Int] {
+  if not (0 < count <= sections.size) { return [] }
+  earlier = sections_through(name, branches, sections, count - 1)
+  is_through = draws_through(sections[count - 1].branch, name, branches, branches.size)
+  if is_through { earlier + [count - 1] } else { earlier }
+}
+
+// Whether following `fed_by` leads from one branch to another, within some number of steps.
+spec fn draws_through(name: Text, upstream: Text, branches: [Branch], steps: Int) -> Bool {
+  decreases max(steps, 0)
+
+  if name == upstream { return true }
+  if steps <= 0 { return false }
+  branch = branches.first_where(each => each.name == name) else return false
+  branch.fed_by is some(feeder) and draws_through(feeder, upstream, branches, steps - 1)
 }
 
 // A section's part of a frame.
