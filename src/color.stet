@@ -57,6 +57,11 @@ internal type Block = [u16; 96]
 
 internal inline fn block_of(colors: [Color]) -> Block {
   require colors.size == lights_per_block
+  claim every k in 0..32 {
+    result[3 * k] == colors[k].red
+      and result[3 * k + 1] == colors[k].green
+      and result[3 * k + 2] == colors[k].blue
+  }
 
   var block: Block = [0; 96]
   for k in 0..lights_per_block {
@@ -78,6 +83,12 @@ internal inline fn dimmed_by_packed(value: u16, factor: u16) -> u16 {
 }
 
 internal inline fn high_product(a: u16, b: u16) -> u16 { u16((u32(a) * b) >> 16) }
+
+pub spec fn scaled(value: Int, scale: Int) -> Int { value * scale / 65_536 }
+
+pub proof fn packing_keeps_scale(value: u16, scale: Scale) {
+  claim dimmed_by_packed(value, packed(scale)) == scaled(value, scale)
+}
 
 pub spec fn peak_level(value: Int, scale: Int) -> Int { (value * scale / 65_536).ceil_div(257) }
 

@@ -256,6 +256,21 @@ spec fn draws_through(name: Text, upstream: Text, branches: [Branch], steps: Int
   branch.fed_by is some(feeder) and draws_through(feeder, upstream, branches, steps - 1)
 }
 
+// The section that a light is in.
+pub spec fn Wiring.section_of(self, light: Int) -> Int {
+  opaque
+
+  claim if 0 <= light < @light_count {
+    0 <= result < @spans.size and @spans[result].first <= light < @spans[result].end
+  }
+
+  claim every section, span in @spans {
+    if span.first <= light < span.end { result == section }
+  }
+
+  @spans.find_where(span => light < span.end) else 0
+}
+
 // A section's part of a frame.
 pub spec fn Wiring.lights_of<T: Exact>(self, section: Int, frame: [T]) -> [T] {
   span = @spans.get(section) else return []
