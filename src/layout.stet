@@ -7,6 +7,10 @@ pub data Indexes { first: Size, end: Size } where first <= end
 
 pub fn Indexes.size(self) -> Size { @end - @first }
 
+pub spec fn Indexes.of<T: Exact>(self, items: [T]) -> [T] {
+  if @end <= items.size { items[@first..@end] } else { [] }
+}
+
 // A branch that has sections on it or beyond it.
 pub data Node {
   // What's left of its limit once its idle current is taken off.

@@ -7,7 +7,7 @@
 // most branches are within their limits, or will be once a feeder has been dimmed.
 import ./color { Carry, Color, Levels, Scale, full_scale, is_dithered, lights_per_block }
 import ./layout { Indexes, Layout }
-import ./meter
+import ./meter { light_peak }
 import ./search { Clues }
 import ./wiring { Circuit, Draw, Wiring }
 
@@ -210,12 +210,6 @@ inline fn Limiter.list_scalable(edit self, float: Layout, top: Size, cap: Scale)
 }
 
 // Driver.show's claims are written in terms of these definitions. Each peak is in microamps.
-
-pub spec fn light_peak(light: Color, scale: Int, draw: Draw) -> Int {
-  draw.red_ua * color.peak_level(light.red, scale)
-    + draw.green_ua * color.peak_level(light.green, scale)
-    + draw.blue_ua * color.peak_level(light.blue, scale)
-}
 
 pub spec fn section_peak(float: Wiring, section: Int, frame: [Color], scale: Int) -> Int {
   float.lights_of(section, frame).sum(light => light_peak(light, scale, float.draw))
