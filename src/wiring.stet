@@ -177,6 +177,9 @@ fn routes_to_supply(branches: [Branch]) -> Map<Text, List<Size>> fails WiringErr
 }
 
 pub fn Wiring.longest_string(self) -> Size {
+  claim every length in @string_lengths { length <= result }
+  claim any length in @string_lengths { length == result }
+
   @string_lengths.max() else panic("there are sixteen strings")
 }
 
@@ -269,6 +272,18 @@ pub spec fn Wiring.section_of(self, light: Int) -> Int {
   }
 
   @spans.find_where(span => light < span.end) else 0
+}
+
+// The string that a light is on.
+pub spec fn Wiring.string_of(self, light: Int) -> Int {
+  span = @spans.get(@section_of(light)) else return 0
+  span.string
+}
+
+// How far a light is along its string.
+pub spec fn Wiring.position_of(self, light: Int) -> Int {
+  span = @spans.get(@section_of(light)) else return 0
+  span.position + light - span.first
 }
 
 // A section's part of a frame.
