@@ -1,6 +1,6 @@
 // A float's wiring, rearranged once into the lists that each frame's passes go through.
 
-part proofs/layout
+part proofs/layout, proofs/totals
 
 import ./waveform { rows_per_batch, string_count }
 import ./wiring { Circuit, Draw, Span, Wiring }
@@ -58,6 +58,7 @@ pub type Layout {
   // A node's runs have just the lights of its own sections, once each, and so do its stretches.
   claim have_lights(@nodes, @section_nodes, @runs, @stretches, @wiring)
   claim are_listed_in_turn(@nodes, @runs.size, @stretches.size)
+  claim every run in @runs { run.end <= @light_count }
   // Each stretch's place is where its lights are on the strings.
   claim every stretch in @stretches { stretch.is_placed(@wiring, @section_nodes) }
 
@@ -74,6 +75,7 @@ pub fn Layout.new(float: Wiring) -> Layout {
   for node, number in circuits {
     invariant nodes.size == node and are_listed_in_turn(nodes, runs.size, stretches.size)
     invariant have_lights(nodes, section_nodes, runs, stretches, float)
+    invariant every run in runs { run.end <= float.light_count }
     invariant every stretch in stretches { stretch.is_placed(float, section_nodes) }
 
     circuit = float.circuits[number]
@@ -163,6 +165,10 @@ fn join_sections(float: Wiring, section_nodes: [Size], node_count: Size) -> List
 fn add_runs(own: [Span], node: Size, edit runs: List<Indexes>, edit stretches: List<Stretch>) {
   claim (old runs).is_prefix_of(runs) and (old stretches).is_prefix_of(stretches)
   claim lights_of_runs(runs[(old runs).size..]) == lights_of_spans(own)
+  claim every run in runs[(old runs).size..] {
+    any each in own { run.end == each.end }
+  }
+
   claim lights_of_stretches(stretches[(old stretches).size..]) == lights_of_spans(own)
   claim every stretch in stretches[(old stretches).size..] {
     stretch.node == node and any run in own { stretch.is_piece_of(run) }
@@ -171,6 +177,10 @@ fn add_runs(own: [Span], node: Size, edit runs: List<Indexes>, edit stretches: L
   for done, run in own {
     invariant (old runs).is_prefix_of(runs) and (old stretches).is_prefix_of(stretches)
     invariant lights_of_runs(runs[(old runs).size..]) == lights_of_spans(own[..done])
+    invariant every added in runs[(old runs).size..] {
+      any each in own { added.end == each.end }
+    }
+
     invariant lights_of_stretches(stretches[(old stretches).size..]) == lights_of_spans(own[..done])
     invariant every stretch in stretches[(old stretches).size..] {
       stretch.node == node and any each in own { stretch.is_piece_of(each) }
@@ -424,4 +434,17 @@ pub spec fn Stretch.is_placed(self, float: Wiring, section_nodes: [Size]) -> Boo
       and float.string_of(light) == @place / 64
       and float.position_of(light) == 64 * @batch + @place % 64 + light - @first
   }
+}
+
+// Takes an amount for each light, and adds up those of the lights on the nodes `first..end`.
+pub spec fn Layout.total(self, first: Int, end: Int, amounts: [Int]) -> Int {
+  opaque
+  amount = amounts.last() else return 0
+  light = amounts.size - 1
+  is_counted = first <= node_of(light, @wiring, @section_nodes) < end
+  @total(first, end, amounts[..light]) + if is_counted { amount } else { 0 }
+}
+
+pub spec fn Layout.light_total(self, first: Int, end: Int) -> Int {
+  @total(first, end, range_list(0, @light_count).map(_ => 1))
 }
