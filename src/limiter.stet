@@ -8,7 +8,7 @@
 import ./color { Carry, Color, Levels, Scale, full_scale, is_dithered, lights_per_block }
 import ./layout { Indexes, Layout }
 import ./meter { light_peak }
-import ./search { Clues }
+import ./search { Clues, Search }
 import ./wiring { Circuit, Draw, Wiring }
 
 // The model of a node's current near some cap. Nodes beyond it that are at their own limits draw
@@ -144,14 +144,17 @@ inline fn Line.cap_for(self, ua: Int) -> Scale {
 
 // Lowers a node's cap until it's within its limit. Those beyond it have had theirs found.
 fn Limiter.find_cap(edit self, float: Layout, frame: [Color], number: Size) {
-  (room_ua, ceiling) = (float.nodes[number].room_ua, @branches[number].cap)
   clues = @clues(float, frame, number)
-  found = search.highest_fit(room_ua, ceiling, clues, cap => {
-    (count, fixed_ua) = @list_scalable(float, number, cap)
-    fixed_ua + meter.peak_ua(frame, @ranges[..count], cap, float.draw)
-  })
+  var caps = Search.new(float.nodes[number].room_ua, @branches[number].cap, clues)
+  while not caps.is_done() {
+    decreases caps.high - caps.low.cap
 
-  (@branches[number].cap, @branches[number].capped_ua) = (found.cap, found.ua)
+    cap = caps.next_cap()
+    (count, fixed_ua) = @list_scalable(float, number, cap)
+    caps.record(cap, fixed_ua + meter.peak_ua(frame, @ranges[..count], cap, float.draw))
+  }
+
+  (@branches[number].cap, @branches[number].capped_ua) = (caps.low.cap, caps.low.ua)
 }
 
 inline fn Limiter.clues(edit self, float: Layout, frame: [Color], number: Size) -> Clues {

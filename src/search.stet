@@ -21,41 +21,66 @@ pub data Clues {
   common_values: [u16; 3],
 }
 
-// `current_at` has to be 0 at 0, and never fall as the cap rises.
-pub inline fn highest_fit(
-  room_ua: Size,
-  ceiling: Scale,
-  clues: Clues,
-  current_at: fn(Scale) -> Int,
-) -> Reading {
+// The caller measures the current at each cap that `next_cap` gives, and passes it to `record`. The
+// current has to be 0 at 0, and never fall as the cap rises.
+pub type Search {
+  pub readonly room_ua: Size,
+
   // The low cap always fits, as darkness does. The high one doesn't, or is above the ceiling.
-  var low = Reading { cap: 0, ua: 0 }, high: Int = ceiling + 1, high_ua: Int? = none
-  var guess: Int = clues.guess, tries = 0, stride = 1
-  while high - low.cap > 1 {
-    decreases high - low.cap
+  pub readonly low: Reading = Reading { cap: 0, ua: 0 },
+  pub readonly high: Int,
+  high_ua: Int? = none,
+  clues: Clues,
+  guess: Int,
+  step: Int? = none,
+  stride: Int = 1,
+  tries: Int = 0,
+}
+  claim @low.cap < @high <= full_scale + 1
 
-    middle = (low.cap + high) / 2
-    guess = guess.clamp(low.cap + 1, high - 1)
-    step = clues.nearest_step(guess, low.cap, high)
-    if step is some(at) { guess = max(at - 1, low.cap + 1) }
-    cap: Scale = if tries < max_guesses { guess } else { middle }
-    tries += 1
+pub inline fn Search.new(room_ua: Size, ceiling: Scale, clues: Clues) -> Search {
+  claim result.room_ua == room_ua and result.high == ceiling + 1
+  claim result.low.cap == 0 and result.low.ua == 0
 
-    ua = current_at(cap)
-    is_flat = ua == low.ua or ua == high_ua
-    if ua <= room_ua { low = Reading { cap, ua } } else { (high, high_ua) = (cap, ua) }
-    if step == low.cap + 1 {
-      guess = low.cap + 1
-    } else if low.cap > 0 and high_ua is some(top_ua) {
-      share = if is_flat { 0.5 } else { F64(room_ua - low.ua) / F64(top_ua - low.ua) }
-      guess = low.cap + (F64(high - low.cap) * share + 0.5).to_int_clamped(0, full_scale)
-    } else {
-      stride = max(clues.stride((room_ua - ua).abs()), if is_flat { 2 * stride } else { 1 })
-      guess = if ua <= room_ua { cap + stride } else { cap - stride }
-    }
+  Search { room_ua, high: ceiling + 1, clues, guess: clues.guess }
+}
+
+// Once this is true, `low` is the answer.
+pub inline fn Search.is_done(self) -> Bool { @high - @low.cap <= 1 }
+
+pub inline fn Search.next_cap(edit self) -> Scale {
+  proved require not @is_done()
+  claim @low.cap < result < @high
+  claim @room_ua == old @room_ua and @low == old @low and @high == old @high
+
+  @guess = @guess.clamp(@low.cap + 1, @high - 1)
+  @step = @clues.nearest_step(@guess, @low.cap, @high)
+  if @step is some(at) { @guess = max(at - 1, @low.cap + 1) }
+  cap: Scale = if @tries < max_guesses { @guess } else { (@low.cap + @high) / 2 }
+  @tries += 1
+  cap
+}
+
+pub inline fn Search.record(edit self, cap: Scale, ua: Int) {
+  proved require @low.cap < cap < @high
+  claim @room_ua == old @room_ua
+  claim if ua <= @room_ua {
+    @low == Reading { cap, ua } and @high == old @high
+  } else {
+    @low == old @low and @high == cap
   }
 
-  low
+  is_flat = ua == @low.ua or ua == @high_ua
+  if ua <= @room_ua { @low = Reading { cap, ua } } else { (@high, @high_ua) = (cap, ua) }
+  if @step == @low.cap + 1 {
+    @guess = @low.cap + 1
+  } else if @low.cap > 0 and @high_ua is some(top_ua) {
+    share = if is_flat { 0.5 } else { F64(@room_ua - @low.ua) / F64(top_ua - @low.ua) }
+    @guess = @low.cap + (F64(@high - @low.cap) * share + 0.5).to_int_clamped(0, full_scale)
+  } else {
+    @stride = max(@clues.stride((@room_ua - ua).abs()), if is_flat { 2 * @stride } else { 1 })
+    @guess = if ua <= @room_ua { cap + @stride } else { cap - @stride }
+  }
 }
 
 // Returns a cap near the guess, above `low` and up to `high`, at which a common value steps up.

@@ -2,6 +2,21 @@ fn staircase(values: [u16], cap: Int) -> Int {
   values.sum(value => (cap * value / 65_536).ceil_div(257))
 }
 
+fn highest_fit(
+  room_ua: Size,
+  ceiling: Scale,
+  clues: Clues,
+  current_at: fn(Scale) -> Int,
+) -> Reading {
+  var search = Search.new(room_ua, ceiling, clues)
+  while not search.is_done() {
+    cap = search.next_cap()
+    search.record(cap, current_at(cap))
+  }
+
+  search.low
+}
+
 test "any clues lead to the highest cap that fits" (
   values: List<u16>,
   room: u8,
