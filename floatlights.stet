@@ -53,6 +53,7 @@ pub unique type Driver {
   output: Output,
   has_blanked: Bool = false,
 }
+  claim identical(@layout.wiring, @wiring) and @limiter.suits(@layout)
 
 // Allocates all the memory that the driver will need. `max_resends` is for each frame.
 pub fn Driver.new(take float: Wiring, max_resends: Size = 8) -> Driver {

@@ -5,10 +5,14 @@
 //
 // Adding up peaks is the slow part. So a model that ignores rounding goes first, and shows that
 // most branches are within their limits, or will be once a feeder has been dimmed.
+
+part proofs/limiter
+
 import ./color { Carry, Color, Levels, Scale, full_scale, is_dithered, lights_per_block }
 import ./layout { Indexes, Layout }
 import ./meter { light_peak }
 import ./search { Clues, Search }
+import ./shares { best_cap, fed, margin, peak, scale_of, through }
 import ./wiring { Circuit, Draw, Wiring }
 
 // The model of a node's current near some cap. Nodes beyond it that are at their own limits draw
@@ -30,13 +34,37 @@ type Estimate {
 }
 
 // This is only working space. Nothing in it lasts from one frame to the next but the margins.
-pub type Limiter { branches: List<Estimate>, ranges: List<Indexes> }
+pub type Limiter {
+  branches: List<Estimate>,
+  ranges: List<Indexes>,
+
+  // Each node's cap before any search.
+  ceilings: ProofOnly<List<Scale>> = proof_only([]),
+}
 
 pub fn Limiter.new(float: Layout) -> Limiter {
+  claim result.suits(float)
+
   margin_per_light = Int(float.draw.red_ua) + float.draw.green_ua + float.draw.blue_ua + 1
   var branches = List.filled(float.nodes.size, Estimate {})
+  proof layout.ends_of_a_pass(float)
+  proof no_nodes_have_no_margin(float)
   for number, node in reverse float.nodes {
+    invariant branches.size == float.nodes.size and every at, each in float.nodes {
+      branches[at].margin_ua
+        == margin(float, if at >= number { at } else { float.added_from(at, number) }, each.end)
+    }
+
     lights = float.runs[node.runs.first..node.runs.end].sum(run => Int(run.size()))
+    proof {
+      layout.step_of_a_pass(float, number)
+      runs_count_lights(float, number)
+      shares.margins_join(float, number, number + 1, node.end)
+      if node.feeder is some(feeder) {
+        shares.margins_join(float, number, node.end, float.nodes[feeder].end)
+      }
+    }
+
     branches[number].margin_ua += lights * margin_per_light
     if node.feeder is some(feeder) { branches[feeder].margin_ua += branches[number].margin_ua }
   }
@@ -47,7 +75,9 @@ pub fn Limiter.new(float: Layout) -> Limiter {
 // Sets each section's scale for a frame.
 pub fn Limiter.choose_scales(edit self, float: Layout, frame: [Color], edit scales: [Scale]) {
   require frame.size == float.light_count, scales.size == float.section_nodes.size
+  proved require @suits(float)
   claim never allocates
+  claim @suits(float)
 
   if frame.size >= lights_per_block {
     @choose_caps(float, frame)
@@ -62,15 +92,53 @@ pub fn Limiter.choose_scales(edit self, float: Layout, frame: [Color], edit scal
 }
 
 fn Limiter.choose_caps(edit self, float: Layout, frame: [Color]) {
+  proved require @suits(float) and frame.size >= float.light_count
+  claim @suits(float)
+  claim every number, branch in @branches { branch.cap == scale_of(float, frame, number) }
+
   @measure(float, frame)
-  for number in 0..float.nodes.size { @set_ceiling(float, number) }
+  for number in 0..float.nodes.size {
+    invariant is_measured(@branches, float, frame)
+    invariant every at in 0..number {
+      has_ceiling(@branches[at], cap_above(@branches, float, at), best_cap(float, frame, at))
+    }
+
+    @set_ceiling(float, proof_only(frame), number)
+  }
+
+  @ceilings = proof_only(@branches.map(branch => branch.cap))
+  spec start = @branches
+  prove every at in 0..float.nodes.size {
+    cap_above(start, float, at) == above(@ceilings, float, at)
+  }
 
   // The outermost branches come first, since dimming one may be all that its feeder needs.
   for number in reverse 0..float.nodes.size {
+    invariant @suits(float) and @ceilings == start.map(branch => branch.cap)
+    invariant every at in 0..number {
+      @branches[at].cap == start[at].cap
+        and @branches[at].capped_ua is none
+        and @branches[at].needs_search == start[at].needs_search
+    }
+
+    invariant every at in number..float.nodes.size {
+      is_settled(@branches[at], @ceilings, float, frame, at)
+    }
+
     if @branches[number].needs_search { @find_cap(float, frame, number) }
   }
 
   for number, node in float.nodes {
+    invariant @suits(float)
+    invariant every at in 0..number {
+      @branches[at].cap == scale_of(float, frame, at) and @branches[at].cap <= @ceilings[at]
+    }
+
+    invariant every at in number..float.nodes.size {
+      @branches[at].cap == min(best_cap(float, frame, at), above(@ceilings, float, at))
+    }
+
+    proof unfold scale_of(float, frame, number)
     if node.feeder is some(feeder) {
       @branches[number].cap = min(@branches[number].cap, @branches[feeder].cap)
     }
@@ -78,37 +146,126 @@ fn Limiter.choose_caps(edit self, float: Layout, frame: [Color]) {
 }
 
 simd fn Limiter.measure(edit self, float: Layout, frame: [Color]) {
+  proved require @suits(float) and frame.size >= float.light_count
+  claim is_measured(@branches, float, frame)
+
   // The end of a frame was probably painted last, and is the likeliest to be in the cache.
   for number, node in reverse float.nodes {
+    invariant @suits(float) and every at in number..float.nodes.size {
+      is_close(float, frame, at, at + 1, @branches[at].own_ua)
+        and @branches[at].total_ua == @branches[at].own_ua
+    }
+
     edit branch = @branches[number]
     branch.own_ua =
       meter.unrounded_ua(frame, float.runs[node.runs.first..node.runs.end], float.draw)
     branch.total_ua = branch.own_ua
+    proof runs_are_close(float, frame, number, branch.own_ua)
   }
 
+  proof layout.ends_of_a_pass(float)
+  proof no_nodes_ask_nothing(float, frame)
   for number, node in reverse float.nodes {
+    invariant @suits(float) and every at, each in float.nodes {
+      is_close(float, frame, at, at + 1, @branches[at].own_ua)
+        and is_close(
+          float,
+          frame,
+          float.added_from(at, number),
+          each.end,
+          @branches[at].total_ua - @branches[at].own_ua,
+        )
+    }
+
+    proof {
+      layout.step_of_a_pass(float, number)
+      branch = @branches[number]
+      closeness_joins(
+        float,
+        frame,
+        number,
+        number + 1,
+        node.end,
+        branch.own_ua,
+        branch.total_ua - branch.own_ua,
+      )
+      if node.feeder is some(feeder) {
+        so_far = @branches[feeder].total_ua - @branches[feeder].own_ua
+        closeness_joins(
+          float,
+          frame,
+          number,
+          node.end,
+          float.nodes[feeder].end,
+          branch.total_ua,
+          so_far,
+        )
+      }
+    }
+
     if node.feeder is some(feeder) { @branches[feeder].total_ua += @branches[number].total_ua }
+  }
+
+  prove every at, branch in @branches {
+    is_close(float, frame, at, float.nodes[at].end, branch.total_ua)
+  } by {
+    closeness_joins(
+      float,
+      frame,
+      at,
+      at + 1,
+      float.nodes[at].end,
+      branch.own_ua,
+      branch.total_ua - branch.own_ua,
+    )
   }
 }
 
 // Gives a node its feeder's cap, or a lower one at which it's still sure to be overloaded, and says
 // whether it needs a search.
-inline fn Limiter.set_ceiling(edit self, float: Layout, number: Size) {
+inline fn Limiter.set_ceiling(
+  edit self,
+  float: Layout,
+  frame: ProofOnly<List<Color>>,
+  number: Size,
+) {
+  proved require number < float.nodes.size and is_measured(@branches, float, frame)
+  claim is_measured(@branches, float, frame)
+  claim has_ceiling(
+    @branches[number],
+    cap_above(old @branches, float, number),
+    best_cap(float, frame, number),
+  )
+  claim every at in 0..number { @branches[at] == (old @branches)[at] }
+
   node = float.nodes[number]
   ceiling: Scale = if node.feeder is some(feeder) { @branches[feeder].cap } else { full_scale }
   edit branch = @branches[number]
   (branch.cap, branch.capped_ua, branch.needs_search) = (ceiling, none, false)
   (safe_ua, unsafe_ua) = (node.room_ua - branch.margin_ua, node.room_ua + branch.margin_ua + 1)
+  proof {
+    shares.what_fits(float, frame, number, ceiling)
+    shares.through_is_at_most_peak(float, frame, number, ceiling)
+    close_is_near(float, frame, number, node.end, branch.total_ua, ceiling)
+  }
+
   if Line { scalable_ua: branch.total_ua }.ua_at(ceiling) <= safe_ua { return }
-  var line = @model(float, number, ceiling)
+  var line = @model(float, frame, number, ceiling)
   if line.ua_at(ceiling) <= safe_ua { return }
   @branches[number].needs_search = true
 
   // This is Newton's method. If it hasn't arrived in a few steps, the feeder's cap will do.
   for _ in 0..4 {
+    invariant is_measured(@branches, float, frame)
+    invariant @branches[number].cap == ceiling
+      and @branches[number].capped_ua is none
+      and @branches[number].needs_search
+    invariant every at in 0..number { @branches[at] == (old @branches)[at] }
+
     cap = min(line.cap_for(unsafe_ua) + 1, ceiling)
     if cap == ceiling { return }
-    line = @model(float, number, cap)
+    line = @model(float, frame, number, cap)
+    proof shares.what_fits(float, frame, number, cap)
     if line.ua_at(cap) >= unsafe_ua {
       @branches[number].cap = cap
       return
@@ -117,24 +274,67 @@ inline fn Limiter.set_ceiling(edit self, float: Layout, number: Size) {
 }
 
 // Works out the lines of a node and those beyond it, and returns the node's.
-inline fn Limiter.model(edit self, float: Layout, top: Size, cap: Scale) -> Line {
+inline fn Limiter.model(
+  edit self,
+  float: Layout,
+  frame: ProofOnly<List<Color>>,
+  top: Size,
+  cap: Scale,
+) -> Line {
+  proved require top < float.nodes.size and is_measured(@branches, float, frame)
+  claim differ_only_in_lines(old @branches, @branches, top)
+
+  // The model is never wrong by more than the margin.
+  claim (through(float, frame, top, cap) - result.exact_ua_at(cap)).abs()
+    <= @branches[top].margin_ua
+
   end = float.nodes[top].end
-  for edit branch in @branches[top..end] { branch.line = Line { scalable_ua: branch.own_ua } }
-  for number in reverse top + 1..end {
-    (node, line) = (float.nodes[number], @branches[number].line)
-    edit fed = @branches[node.feeder else panic("it's beyond the top one")].line
-    if line.ua_at(cap) > node.room_ua {
-      fed.fixed_ua += node.room_ua
-    } else {
-      fed.fixed_ua += line.fixed_ua
-      fed.scalable_ua += line.scalable_ua
+  for done, edit branch in @branches[top..end] {
+    invariant differ_only_in_lines(old @branches, @branches, top)
+    invariant every at in top..top + done {
+      @branches[at].line == Line { scalable_ua: @branches[at].own_ua }
     }
+
+    branch.line = Line { scalable_ua: branch.own_ua }
   }
 
+  prove every at in top..end {
+    is_partly_modeled(float, frame, at, float.added_from(at, end), @branches[at].line, cap)
+  } by {
+    unfold float.added_from(at, end)
+    own_line_is_a_start(float, frame, at, @branches[at].own_ua, cap)
+  }
+
+  for number in reverse top + 1..end {
+    invariant differ_only_in_lines(old @branches, @branches, top)
+    invariant every at in top..end {
+      is_partly_modeled(float, frame, at, float.added_from(at, number), @branches[at].line, cap)
+    }
+
+    (node, line) = (float.nodes[number], @branches[number].line)
+    proof layout.step_of_a_pass(float, number)
+    edit sum = @branches[node.feeder else panic("it's beyond the top one")].line
+    spec before = sum
+    if line.ua_at(cap) > node.room_ua {
+      sum.fixed_ua += node.room_ua
+    } else {
+      sum.fixed_ua += line.fixed_ua
+      sum.scalable_ua += line.scalable_ua
+    }
+
+    proof adding_to_a_feeder(float, frame, number, line, before, sum, cap)
+  }
+
+  proof layout.step_of_a_pass(float, top)
+  proof whole_model_is_near(float, frame, top, @branches[top].line, cap)
   @branches[top].line
 }
 
-inline fn Line.ua_at(self, cap: Scale) -> Int { @fixed_ua + Int((i128(@scalable_ua) * cap) >> 16) }
+inline fn Line.ua_at(self, cap: Scale) -> Int {
+  claim result == @exact_ua_at(cap)
+
+  @fixed_ua + Int((i128(@scalable_ua) * cap) >> 16)
+}
 
 inline fn Line.cap_per_ua(self) -> F64 { F64(full_scale) / F64(max(@scalable_ua, 1)) }
 
@@ -144,13 +344,32 @@ inline fn Line.cap_for(self, ua: Int) -> Scale {
 
 // Lowers a node's cap until it's within its limit. Those beyond it have had theirs found.
 fn Limiter.find_cap(edit self, float: Layout, frame: [Color], number: Size) {
+  spec ceiling = (old @branches)[number].cap
+  proved require @is_ready_to_search(float, frame, number)
+  claim @branches.size == (old @branches).size and every at, branch in @branches {
+    if at == number {
+      branch.margin_ua == (old @branches)[at].margin_ua
+    } else {
+      branch == (old @branches)[at]
+    }
+  }
+
+  // It's the highest cap that fits, up to the ceiling.
+  claim @branches[number].cap == min(best_cap(float, frame, number), ceiling)
+  claim @branches[number].capped_ua == through(float, frame, number, @branches[number].cap)
+
   clues = @clues(float, frame, number)
+  proof shares.darkness_draws_nothing(float, frame, number)
   var caps = Search.new(float.nodes[number].room_ua, @branches[number].cap, clues)
   while not caps.is_done() {
+    invariant caps.room_ua == float.nodes[number].room_ua and caps.high <= ceiling + 1
+    invariant caps.low.cap <= min(best_cap(float, frame, number), ceiling) < caps.high
+    invariant caps.low.ua == through(float, frame, number, caps.low.cap)
     decreases caps.high - caps.low.cap
 
     cap = caps.next_cap()
-    (count, fixed_ua) = @list_scalable(float, number, cap)
+    (count, fixed_ua) = @list_scalable(float, proof_only(frame), number, cap)
+    proof shares.what_fits(float, frame, number, cap)
     caps.record(cap, fixed_ua + meter.peak_ua(frame, @ranges[..count], cap, float.draw))
   }
 
@@ -158,8 +377,10 @@ fn Limiter.find_cap(edit self, float: Layout, frame: [Color], number: Size) {
 }
 
 inline fn Limiter.clues(edit self, float: Layout, frame: [Color], number: Size) -> Clues {
+  proved require @is_ready_to_search(float, frame, number)
+
   (room_ua, line) = (float.nodes[number].room_ua, @branches[number].line)
-  (count, _) = @list_scalable(float, number, line.cap_for(room_ua))
+  (count, _) = @list_scalable(float, proof_only(frame), number, line.cap_for(room_ua))
   var common_values = [u16(0); 3], rounding_ua = 0
   if count > 0 {
     (front, back) = (@ranges[0], @ranges[count - 1])
@@ -185,31 +406,105 @@ inline fn Limiter.clues(edit self, float: Layout, frame: [Color], number: Size) 
 
 // Lists in `ranges` the lights that a cap on a node would set the scale of. Returns the number of
 // ranges, and the current of its other lights, which have lower caps already.
-inline fn Limiter.list_scalable(edit self, float: Layout, top: Size, cap: Scale) -> (Size, Int) {
+inline fn Limiter.list_scalable(
+  edit self,
+  float: Layout,
+  frame: ProofOnly<List<Color>>,
+  top: Size,
+  cap: Scale,
+) -> (Size, Int) {
+  spec is_allowed = cap <= (old @branches)[top].cap
+  proved require @is_ready_to_search(float, frame, top)
+  claim result.0 <= @ranges.size
+  claim if is_allowed {
+    result.1 + meter.ranges_peak(frame, @ranges[..result.0], cap, float.draw)
+      == through(float, frame, top, cap)
+  }
+
   var count: Size = 0, fixed_ua = 0, number = top
   while number < float.nodes[top].end {
+    spec end = float.nodes[top].end
+    spec left = if number == top {
+      through(float, frame, top, cap)
+    } else {
+      fed(float, frame, number, end, cap)
+    }
+
+    invariant top <= number <= end and are_in_frame(@ranges, count, frame.size)
+    invariant if is_allowed {
+      fixed_ua + meter.ranges_peak(frame, @ranges[..count], cap, float.draw) + left
+        == through(float, frame, top, cap)
+    }
+
+    invariant every at in top..number {
+      not is_allowed or float.nodes[at].end <= number or cap <= @ceilings[at]
+    }
+
     decreases float.nodes[top].end - number
 
     (node, branch) = (float.nodes[number], @branches[number])
+    prove number == top or not is_allowed or cap <= above(@ceilings, float, number)
+    proof {
+      unfold fed(float, frame, number, end, cap)
+      unfold through(float, frame, number, cap)
+      shares.fed_joins(float, frame, number + 1, node.end, end, cap)
+      unfold fed(float, frame, end, end, cap)
+    }
+
     if branch.capped_ua is some(ua) and branch.cap <= cap {
       fixed_ua += ua
       number = node.end
       continue
     }
 
-    for run in float.runs[node.runs.first..node.runs.end] {
-      if count > 0 and @ranges[count - 1].end == run.first {
-        @ranges[count - 1].end = run.end
-      } else {
-        @ranges[count] = run
-        count += 1
-      }
-    }
-
+    count = list_runs(
+      float.runs[node.runs.first..node.runs.end],
+      frame,
+      proof_only(cap),
+      proof_only(float.draw),
+      count,
+      edit @ranges,
+    )
+    proof runs_have_peak(float, frame, number, cap)
     number += 1
   }
 
+  proof unfold fed(float, frame, number, number, cap)
   (count, fixed_ua)
+}
+
+// Adds runs to the first `listed` ranges, joining any that touch, and returns how many there are.
+inline fn list_runs(
+  runs: [Indexes],
+  frame: ProofOnly<List<Color>>,
+  cap: ProofOnly<Scale>,
+  draw: ProofOnly<Draw>,
+  listed: Size,
+  edit ranges: [Indexes],
+) -> Size {
+  spec before = meter.ranges_peak(frame, (old ranges)[..listed], cap, draw)
+  proved require are_in_frame(ranges, listed, frame.size)
+    and are_in_frame(runs, runs.size, frame.size)
+  claim are_in_frame(ranges, result, frame.size)
+  claim meter.ranges_peak(frame, ranges[..result], cap, draw)
+    == before + meter.ranges_peak(frame, runs, cap, draw)
+
+  var count = listed
+  for done, run in runs {
+    invariant are_in_frame(ranges, count, frame.size)
+    invariant meter.ranges_peak(frame, ranges[..count], cap, draw)
+      == before + meter.ranges_peak(frame, runs[..done], cap, draw)
+
+    if count > 0 and ranges[count - 1].end == run.first {
+      proof touching_ranges_join(frame, ranges[count - 1].first, run.first, run.end, cap, draw)
+      ranges[count - 1].end = run.end
+    } else {
+      ranges[count] = run
+      count += 1
+    }
+  }
+
+  count
 }
 
 // Driver.show's claims are written in terms of these definitions. Each peak is in microamps.
@@ -248,11 +543,6 @@ pub spec fn is_within_limits(float: Wiring, section: Int, frame: [Color]) -> Boo
   }
 }
 
-proof fn light_peak_rises(light: Color, low: Int, high: Int, draw: Draw) {
-  require 0 <= low <= high
-  claim light_peak(light, low, draw) <= light_peak(light, high, draw)
-}
-
 proof fn section_peak_rises(float: Wiring, section: Int, frame: [Color], low: Int, high: Int) {
   require 0 <= low <= high
   claim section_peak(float, section, frame, low) <= section_peak(float, section, frame, high)
@@ -260,7 +550,7 @@ proof fn section_peak_rises(float: Wiring, section: Int, frame: [Color], low: In
   prove every light in float.lights_of(section, frame) {
     light_peak(light, low, float.draw) <= light_peak(light, high, float.draw)
   } by {
-    light_peak_rises(light, low, high, float.draw)
+    shares.light_peak_rises(light, low, high, float.draw)
   }
 }
 

@@ -1,0 +1,308 @@
+part of limiter
+
+// Whether the limiter was made for this layout.
+pub spec fn Limiter.suits(self, float: Layout) -> Bool { have_margins(@branches, float) }
+
+spec fn have_margins(branches: [Estimate], float: Layout) -> Bool {
+  branches.size == float.nodes.size
+    and every at, branch in branches { branch.margin_ua == margin(float, at, float.nodes[at].end) }
+}
+
+spec fn asks(float: Layout, frame: [Color]) -> [Int] {
+  range_list(0, float.light_count)
+    .map(light => meter.light_asks(shares.color_at(frame, light), float.draw))
+}
+
+// Whether this is what the meter may give for the unrounded current of the nodes `first..end`.
+spec fn is_close(float: Layout, frame: [Color], first: Int, end: Int, ua: Int) -> Bool {
+  opaque
+  0 <= float.total(first, end, asks(float, frame)) - 257 * ua <= 256 * float.light_total(first, end)
+}
+
+spec fn is_measured(branches: [Estimate], float: Layout, frame: [Color]) -> Bool {
+  have_margins(branches, float) and every at, branch in branches {
+    is_close(float, frame, at, at + 1, branch.own_ua)
+      and is_close(float, frame, at, float.nodes[at].end, branch.total_ua)
+  }
+}
+
+spec fn cap_above(branches: [Estimate], float: Layout, node: Int) -> Int {
+  feeder = float.nodes.get(node)?.feeder else return full_scale
+  branches.get(feeder)?.cap else full_scale
+}
+
+spec fn above(ceilings: [Scale], float: Layout, node: Int) -> Int {
+  feeder = float.nodes.get(node)?.feeder else return full_scale
+  ceilings.get(feeder) else full_scale
+}
+
+// Whether a ceiling only rules out caps that don't fit, and the search is only skipped if it fits.
+spec fn has_ceiling(branch: Estimate, feeder_cap: Int, best: Int) -> Bool {
+  branch.capped_ua is none
+    and min(best, feeder_cap) <= branch.cap <= feeder_cap
+    and (branch.needs_search or feeder_cap <= best)
+}
+
+// Whether a node has the highest cap that fits under its feeder's ceiling.
+spec fn is_settled(
+  branch: Estimate,
+  ceilings: [Scale],
+  float: Layout,
+  frame: [Color],
+  node: Int,
+) -> Bool {
+  branch.cap == min(best_cap(float, frame, node), above(ceilings, float, node))
+    and branch.cap <= (ceilings.get(node) else 0)
+    and if branch.capped_ua is some(ua) {
+      ua == through(float, frame, node, branch.cap)
+    } else {
+      branch.cap == above(ceilings, float, node)
+    }
+}
+
+spec fn Limiter.is_ready_to_search(self, float: Layout, frame: [Color], node: Int) -> Bool {
+  frame.size >= float.light_count
+    and @branches.size == float.nodes.size
+    and @ceilings.size == float.nodes.size
+    and 0 <= node < float.nodes.size
+    and @branches[node].cap == @ceilings[node]
+    and @branches[node].capped_ua is none
+    and every at in node + 1..float.nodes.size {
+      is_settled(@branches[at], @ceilings, float, frame, at)
+    }
+}
+
+spec fn are_in_frame(ranges: [Indexes], count: Int, size: Int) -> Bool {
+  0 <= count <= ranges.size and every at in 0..count { ranges[at].end <= size }
+}
+
+spec fn differ_only_in_lines(before: [Estimate], after: [Estimate], from: Int) -> Bool {
+  after.size == before.size and every at, branch in after {
+    branch == if at < from { before[at] } else { Estimate { ..before[at], line: branch.line } }
+  }
+}
+
+spec fn Line.exact_ua_at(self, cap: Int) -> Int {
+  @fixed_ua + (@scalable_ua * cap).floor_div(65_536)
+}
+
+spec fn Line.is_near(self, cap: Int, ua: Int, margin_ua: Int) -> Bool {
+  -65_536 * margin_ua <= 65_536 * (ua - @fixed_ua) - @scalable_ua * cap <= 65_536 * margin_ua
+}
+
+// Whether a line models a node's own lights, and the nodes beyond it from some one onward.
+spec fn is_partly_modeled(
+  float: Layout,
+  frame: [Color],
+  node: Int,
+  from: Int,
+  line: Line,
+  cap: Int,
+) -> Bool {
+  opaque
+  end = float.nodes.get(node)?.end else return false
+  line.is_near(
+    cap,
+    peak(float, frame, node, node + 1, cap) + fed(float, frame, from, end, cap),
+    margin(float, node, node + 1) + margin(float, from, end),
+  )
+}
+
+proof fn no_nodes_have_no_margin(float: Layout) {
+  claim every node in float.nodes { margin(float, node.end, node.end) == 0 } by {
+    shares.margins_join(float, node.end, node.end, node.end)
+  }
+}
+
+proof fn no_nodes_ask_nothing(float: Layout, frame: [Color]) {
+  claim every node in float.nodes { is_close(float, frame, node.end, node.end, 0) } by {
+    unfold is_close(float, frame, node.end, node.end, 0)
+    layout.no_nodes_total_nothing(float, node.end, asks(float, frame))
+    layout.no_nodes_total_nothing(float, node.end, range_list(0, float.light_count).map(_ => 1))
+  }
+}
+
+proof fn closeness_joins(
+  float: Layout,
+  frame: [Color],
+  first: Int,
+  middle: Int,
+  end: Int,
+  front_ua: Int,
+  back_ua: Int,
+) {
+  require first <= middle <= end
+  require is_close(float, frame, first, middle, front_ua),
+    is_close(float, frame, middle, end, back_ua)
+  claim is_close(float, frame, first, end, front_ua + back_ua)
+
+  unfold is_close(float, frame, first, middle, front_ua)
+  unfold is_close(float, frame, middle, end, back_ua)
+  unfold is_close(float, frame, first, end, front_ua + back_ua)
+  layout.totals_join(float, first, middle, end, asks(float, frame))
+  layout.totals_join(float, first, middle, end, range_list(0, float.light_count).map(_ => 1))
+}
+
+proof fn runs_count_lights(float: Layout, node: Int) {
+  require 0 <= node < float.nodes.size
+
+  spec runs = float.nodes[node].runs.of(float.runs)
+  claim runs.sum(run => run.end - run.first) == float.light_total(node, node + 1)
+
+  ones = range_list(0, float.light_count).map(_ => 1)
+  layout.runs_add_up(float, node, ones)
+  prove every run in runs { run.of(ones).sum() == run.end - run.first }
+}
+
+proof fn runs_are_close(float: Layout, frame: [Color], node: Int, ua: Int) {
+  require 0 <= node < float.nodes.size, frame.size >= float.light_count
+
+  spec runs = float.nodes[node].runs.of(float.runs)
+  spec asked = runs.sum(run => run.of(frame).sum(light => meter.light_asks(light, float.draw)))
+
+  require 0 <= asked - 257 * ua <= 256 * runs.sum(run => run.end - run.first)
+
+  claim is_close(float, frame, node, node + 1, ua)
+
+  unfold is_close(float, frame, node, node + 1, ua)
+  runs_count_lights(float, node)
+  layout.runs_add_up(float, node, asks(float, frame))
+  prove every run in runs {
+    run.of(asks(float, frame)).sum()
+      == run.of(frame).sum(light => meter.light_asks(light, float.draw))
+  }
+}
+
+proof fn runs_have_peak(float: Layout, frame: [Color], node: Int, cap: Int) {
+  require 0 <= node < float.nodes.size, frame.size >= float.light_count
+
+  spec runs = float.nodes[node].runs.of(float.runs)
+  claim meter.ranges_peak(frame, runs, cap, float.draw) == peak(float, frame, node, node + 1, cap)
+
+  amounts = shares.peaks(float, frame, cap)
+  shares.peaks_are(float, frame, cap)
+  layout.runs_add_up(float, node, amounts)
+  prove every run in runs {
+    run.of(amounts).sum() == run.of(frame).sum(light => light_peak(light, cap, float.draw))
+  }
+}
+
+proof fn touching_ranges_join(
+  frame: [Color],
+  first: Int,
+  middle: Int,
+  end: Int,
+  cap: Int,
+  draw: Draw,
+) {
+  require 0 <= first <= middle <= end <= frame.size
+  claim frame[first..end].sum(light => light_peak(light, cap, draw))
+    == frame[first..middle].sum(light => light_peak(light, cap, draw))
+      + frame[middle..end].sum(light => light_peak(light, cap, draw))
+}
+
+proof fn channel_is_near(value: u16, cap: Scale, ua: u16) {
+  spec rounded = 257 * 65_536 * (ua * color.peak_level(value, cap))
+  claim rounded <= cap * (ua * value) + 256 * 65_536 * ua
+  claim cap * (ua * value) <= rounded + 65_536 * ua
+
+  level = color.peak_level(value, cap)
+  mul_monotonic(257 * 65_536 * level, value * cap + 256 * 65_536, ua)
+  mul_monotonic(value * cap, 257 * 65_536 * level + 65_536, ua)
+}
+
+// An unrounded current, scaled down, is within the margin of the peak current.
+proof fn close_is_near(float: Layout, frame: [Color], first: Int, end: Int, ua: Int, cap: Scale) {
+  require first <= end, is_close(float, frame, first, end, ua)
+  claim -65_536 * margin(float, first, end)
+    <= 65_536 * peak(float, frame, first, end, cap) - ua * cap
+    <= 65_536 * margin(float, first, end)
+
+  (draw, asked, peaks) = (float.draw, asks(float, frame), shares.peaks(float, frame, cap))
+  step = draw.red_ua + draw.green_ua + draw.blue_ua
+  shares.peaks_are(float, frame, cap)
+  prove every light in 0..float.light_count {
+    257 * 65_536 * peaks[light] <= cap * asked[light] + 256 * 65_536 * step
+      and cap * asked[light] <= 257 * 65_536 * peaks[light] + 65_536 * step
+  } by {
+    wanted = shares.color_at(frame, light)
+    channel_is_near(wanted.red, cap, draw.red_ua)
+    channel_is_near(wanted.green, cap, draw.green_ua)
+    channel_is_near(wanted.blue, cap, draw.blue_ua)
+  }
+
+  layout.totals_compare(float, first, end, 257 * 65_536, peaks, cap, asked, 256 * 65_536 * step)
+  layout.totals_compare(float, first, end, cap, asked, 257 * 65_536, peaks, 65_536 * step)
+  unfold is_close(float, frame, first, end, ua)
+  (total, lights) = (float.total(first, end, asked), float.light_total(first, end))
+  mul_monotonic(257 * ua, total, cap)
+  mul_monotonic(total, 257 * ua + 256 * lights, cap)
+  mul_monotonic(cap, 65_536, lights)
+  mul_nonnegative(lights, step)
+}
+
+proof fn own_line_is_a_start(float: Layout, frame: [Color], node: Int, own_ua: Int, cap: Scale) {
+  require 0 <= node < float.nodes.size, is_close(float, frame, node, node + 1, own_ua)
+
+  spec end = float.nodes[node].end
+  claim is_partly_modeled(float, frame, node, end, Line { scalable_ua: own_ua }, cap)
+
+  unfold is_partly_modeled(float, frame, node, end, Line { scalable_ua: own_ua }, cap)
+  unfold fed(float, frame, end, end, cap)
+  no_nodes_have_no_margin(float)
+  close_is_near(float, frame, node, node + 1, own_ua, cap)
+}
+
+proof fn whole_model_is_near(float: Layout, frame: [Color], node: Int, line: Line, cap: Scale) {
+  require 0 <= node < float.nodes.size, is_partly_modeled(float, frame, node, node + 1, line, cap)
+
+  spec (ua, margin_ua) =
+    (through(float, frame, node, cap), margin(float, node, float.nodes[node].end))
+  claim line.is_near(cap, ua, margin_ua) and (ua - line.exact_ua_at(cap)).abs() <= margin_ua
+
+  unfold is_partly_modeled(float, frame, node, node + 1, line, cap)
+  unfold through(float, frame, node, cap)
+  shares.margins_join(float, node, node + 1, float.nodes[node].end)
+}
+
+// A node that's held to its limit draws within a step of that limit.
+proof fn adding_to_a_feeder(
+  float: Layout,
+  frame: [Color],
+  number: Int,
+  line: Line,
+  before: Line,
+  after: Line,
+  cap: Scale,
+) {
+  require 0 <= number < float.nodes.size, float.nodes[number].feeder is not none
+
+  spec node = float.nodes[number]
+  spec feeder = node.feeder else 0
+
+  require is_partly_modeled(float, frame, number, number + 1, line, cap)
+  require is_partly_modeled(float, frame, feeder, node.end, before, cap)
+  require if line.exact_ua_at(cap) > node.room_ua {
+    after.fixed_ua == before.fixed_ua + node.room_ua and after.scalable_ua == before.scalable_ua
+  } else {
+    after.fixed_ua == before.fixed_ua + line.fixed_ua
+      and after.scalable_ua == before.scalable_ua + line.scalable_ua
+  }
+
+  claim is_partly_modeled(float, frame, feeder, number, after, cap)
+
+  (best, end) = (best_cap(float, frame, number), float.nodes[feeder].end)
+  whole_model_is_near(float, frame, number, line, cap)
+  shares.what_fits(float, frame, number, cap)
+  if best < cap {
+    shares.what_fits(float, frame, number, best)
+    shares.what_fits(float, frame, number, best + 1)
+    shares.through_rises(float, frame, number, best, best + 1)
+    shares.through_rises(float, frame, number, best, cap)
+  }
+
+  shares.margins_join(float, number, node.end, end)
+  unfold fed(float, frame, number, end, cap)
+  unfold is_partly_modeled(float, frame, feeder, node.end, before, cap)
+  unfold is_partly_modeled(float, frame, feeder, number, after, cap)
+}
