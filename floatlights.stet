@@ -74,26 +74,33 @@ pub fn Driver.show(edit self, frame: [Color]) -> Report fails TooLate uses Dma {
   require frame.size == @wiring.light_count
 
   // No branch's estimated current is over its limit.
-  tested claim if succeeds {
+  claim if succeeds {
     every circuit in @wiring.circuits { @wiring.estimate(circuit, @levels) <= circuit.limit_ua }
   }
 
   // Nor would it be, whatever errors had been carried.
-  tested claim if succeeds {
+  claim if succeeds {
     every circuit in @wiring.circuits {
       limiter.circuit_peak(@wiring, circuit, frame, @scales, full_scale) <= circuit.limit_ua
     }
   }
 
   // A section that's within all its limits isn't dimmed.
-  tested claim if succeeds {
+  claim if succeeds {
     every section, scale in @scales {
       if limiter.is_within_limits(@wiring, section, frame) { scale == full_scale }
     }
   }
 
+  // One that is dimmed is held back by a branch that has no room for more.
+  claim if succeeds {
+    every section, scale in @scales {
+      scale == full_scale or limiter.has_fair_share(@wiring, section, frame, @scales)
+    }
+  }
+
   // All of a section is dimmed by one scale, and what rounding leaves over is carried.
-  tested claim if succeeds {
+  claim if succeeds {
     every section, span in @wiring.spans {
       every light in span.first..span.end {
         color.is_dithered(
@@ -119,6 +126,12 @@ pub fn Driver.show(edit self, frame: [Color]) -> Report fails TooLate uses Dma {
   @limiter.choose_scales(@layout, frame, edit @scales)
   @output.remember(edit @levels)
   render.dither(@wiring, frame, @scales, edit @carries, edit @levels)
+  prove every circuit in @wiring.circuits {
+    @wiring.estimate(circuit, @levels) <= circuit.limit_ua
+  } by {
+    limiter.dithered_draws_less(@wiring, circuit, frame, @scales, old @carries, @levels, @carries)
+  }
+
   was_bridged = @output.deliver(@layout, @levels, edit resends)
   Report { dimmed_sections: @scales.count(scale => scale < full_scale), resends, was_bridged }
 }

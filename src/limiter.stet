@@ -6,7 +6,7 @@
 // Adding up peaks is the slow part. So a model that ignores rounding goes first, and shows that
 // most branches are within their limits, or will be once a feeder has been dimmed.
 
-part proofs/limiter
+part proofs/limiter, proofs/fairness
 
 import ./color { Carry, Color, Levels, Scale, full_scale, is_dithered, lights_per_block }
 import ./layout { Indexes, Layout }
@@ -79,6 +79,19 @@ pub fn Limiter.choose_scales(edit self, float: Layout, frame: [Color], edit scal
   claim never allocates
   claim @suits(float)
 
+  // No branch is overloaded.
+  claim every circuit in float.wiring.circuits {
+    circuit_peak(float.wiring, circuit, frame, scales, full_scale) <= circuit.limit_ua
+  }
+
+  // A section that's within all its limits isn't dimmed, and any other gets its fair share.
+  claim every section, scale in scales {
+    scale == full_scale
+      or (has_fair_share(float.wiring, section, frame, scales)
+        and not is_within_limits(float.wiring, section, frame))
+  }
+
+  spec var metered: [Color] = frame
   if frame.size >= lights_per_block {
     @choose_caps(float, frame)
   } else {
@@ -86,9 +99,12 @@ pub fn Limiter.choose_scales(edit self, float: Layout, frame: [Color], edit scal
     var padded = [Color {}; lights_per_block]
     padded[..frame.size].copy_from(frame)
     @choose_caps(float, padded)
+    spec metered = padded
   }
 
   for section, node in float.section_nodes { scales[section] = @branches[node].cap }
+  prove are_shares(float, frame, metered, scales)
+  proof shares_are_safe_and_fair(float, frame, metered, scales)
 }
 
 fn Limiter.choose_caps(edit self, float: Layout, frame: [Color]) {
@@ -543,84 +559,17 @@ pub spec fn is_within_limits(float: Wiring, section: Int, frame: [Color]) -> Boo
   }
 }
 
-proof fn section_peak_rises(float: Wiring, section: Int, frame: [Color], low: Int, high: Int) {
-  require 0 <= low <= high
-  claim section_peak(float, section, frame, low) <= section_peak(float, section, frame, high)
-
-  prove every light in float.lights_of(section, frame) {
-    light_peak(light, low, float.draw) <= light_peak(light, high, float.draw)
-  } by {
-    shares.light_peak_rises(light, low, high, float.draw)
+// Whether a section is among the brightest on some branch, which would be overloaded if those were
+// the least bit brighter. So it could only gain at the expense of one that's no brighter than it.
+pub spec fn has_fair_share(float: Wiring, section: Int, frame: [Color], scales: [Scale]) -> Bool {
+  own = scales.get(section) else return false
+  any circuit in float.circuits {
+    circuit.sections.has(section)
+      and (every other in circuit.sections { capped(scales, other, full_scale) <= own })
+      and circuit_peak(float, circuit, frame, raised(scales, own), full_scale) > circuit.limit_ua
   }
 }
 
-// The search relies on this: a branch's peak never falls as its scales rise.
-pub proof fn lower_scales_draw_less(
-  float: Wiring,
-  circuit: Circuit,
-  frame: [Color],
-  lower: [Scale],
-  higher: [Scale],
-  cap: Scale,
-) {
-  require every section in circuit.sections {
-    capped(lower, section, full_scale) <= capped(higher, section, cap)
-  }
-
-  claim circuit_peak(float, circuit, frame, lower, full_scale)
-    <= circuit_peak(float, circuit, frame, higher, cap)
-
-  prove every section in circuit.sections {
-    section_peak(float, section, frame, capped(lower, section, full_scale))
-      <= section_peak(float, section, frame, capped(higher, section, cap))
-  } by {
-    section_peak_rises(
-      float,
-      section,
-      frame,
-      capped(lower, section, full_scale),
-      capped(higher, section, cap),
-    )
-  }
-}
-
-// Darkness always fits, and dimming never adds to a branch's peak.
-pub proof fn peak_bounds(float: Wiring, circuit: Circuit, frame: [Color], scales: [Scale]) {
-  claim circuit_peak(float, circuit, frame, scales, 0) == circuit.idle_ua
-  claim circuit_peak(float, circuit, frame, scales, full_scale)
-    <= undimmed_peak(float, circuit, frame)
-
-  prove every section in circuit.sections {
-    section_peak(float, section, frame, capped(scales, section, full_scale))
-      <= section_peak(float, section, frame, full_scale)
-  } by {
-    section_peak_rises(float, section, frame, capped(scales, section, full_scale), full_scale)
-  }
-}
-
-// Whatever was carried, a dithered frame draws no more than its peak.
-pub proof fn dithered_draws_less(
-  float: Wiring,
-  circuit: Circuit,
-  frame: [Color],
-  scales: [Scale],
-  before: [Carry],
-  levels: [Levels],
-  after: [Carry],
-) {
-  require frame.size == float.light_count, scales.size == float.spans.size
-  require before.size == frame.size, levels.size == frame.size, after.size == frame.size
-  require every section in circuit.sections { section < float.spans.size }
-  require every section, span in float.spans {
-    every light in span.first..span.end {
-      is_dithered(frame[light], scales[section], before[light], levels[light], after[light])
-    }
-  }
-
-  claim float.estimate(circuit, levels) <= circuit_peak(float, circuit, frame, scales, full_scale)
-
-  prove every section in circuit.sections {
-    float.section_estimate(section, levels)
-      <= section_peak(float, section, frame, capped(scales, section, full_scale))
-  }
+spec fn raised(scales: [Scale], from: Scale) -> [Scale] {
+  scales.map(scale => if scale == from { min(scale + 1, full_scale) } else { scale })
 }
