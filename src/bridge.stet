@@ -100,6 +100,7 @@ simd fn Bridge.worst_cut_ua(edit self, float: Layout, node: Size) -> Int {
 pub simd fn hold_back(shown: [Levels], draw: Draw, edit next: [Levels]) {
   require shown.size == next.size
   claim never allocates
+  claim every at, before in shown { next[at] == dimmer(before, (old next)[at], draw) }
 
   for at, before in shown {
     after = next[at]
@@ -188,4 +189,9 @@ fn buffer_currents_at_edge(lights: [Levels], first_row: Int, draw: Draw) -> Load
   }
 
   currents
+}
+
+// A light's next levels, unless they draw more than those that it shows.
+pub spec fn dimmer(shown: Levels, next: Levels, draw: Draw) -> Levels {
+  if draw.estimate(shown) < draw.estimate(next) { shown } else { next }
 }

@@ -47,6 +47,9 @@ pub type Layout {
   // string. Nothing tells their lights apart. Runs and stretches are listed node by node.
   pub readonly runs: List<Indexes>,
   pub readonly stretches: List<Stretch>,
+
+  // The numbers of each batch's stretches.
+  pub readonly batches: List<List<Size>>,
 }
   claim @draw == @wiring.draw and @light_count == @wiring.light_count
   claim @string_lengths == @wiring.string_lengths and @row_count == @wiring.longest_string()
@@ -61,6 +64,7 @@ pub type Layout {
   claim every run in @runs { run.end <= @light_count }
   // Each stretch's place is where its lights are on the strings.
   claim every stretch in @stretches { stretch.is_placed(@wiring, @section_nodes) }
+  claim @batches.size == @row_count.ceil_div(64) and are_batches_of(@batches, @stretches)
 
 pub fn Layout.new(float: Wiring) -> Layout {
   claim identical(result.wiring, float)
@@ -113,6 +117,7 @@ pub fn Layout.new(float: Wiring) -> Layout {
     row_count: float.longest_string(),
     nodes,
     section_nodes,
+    batches: list_batches(stretches, float.longest_string().ceil_div(rows_per_batch)),
     runs,
     stretches,
   }
@@ -217,6 +222,19 @@ fn cut_into_stretches(run: Span, node: Size) -> List<Stretch> {
   }
 
   stretches
+}
+
+fn list_batches(stretches: [Stretch], count: Size) -> List<List<Size>> {
+  claim result.size == count and are_batches_of(result, stretches)
+
+  var batches = List.filled(count, List<Size>())
+  for number, stretch in stretches {
+    invariant batches.size == count and are_batches_of(batches, stretches[..number])
+
+    batches[stretch.batch].push(number)
+  }
+
+  batches
 }
 
 fn is_depth_first(nodes: [Node]) -> Bool {
@@ -426,6 +444,15 @@ pub spec fn are_listed_in_turn(nodes: [Node], run_count: Int, stretch_count: Int
 
 pub spec fn stretches_before(nodes: [Node], number: Int) -> Int {
   if 0 < number <= nodes.size { nodes[number - 1].stretches.end } else { 0 }
+}
+
+pub spec fn are_batches_of(batches: [List<Size>], stretches: [Stretch]) -> Bool {
+  (every number, batch in batches {
+    every index in batch { index < stretches.size and stretches[index].batch == number }
+  })
+    and every index, stretch in stretches {
+      stretch.batch < batches.size and batches[stretch.batch].has(index)
+    }
 }
 
 pub spec fn Stretch.is_placed(self, float: Wiring, section_nodes: [Size]) -> Bool {

@@ -1,11 +1,14 @@
 // Gets levels onto the strings, and keeps track of what the lights show.
+
+part proofs/output
+
 import ./bridge { Bridge }
 import ./color { Levels }
 import ./layout { Layout }
+import ./picture { Pass, Picture }
 import ./transfer
 import ./waveform { lights_per_batch, rows_per_batch }
-
-const darkness = [Levels {}; rows_per_batch]
+import ./wiring
 
 // Refills kept coming late, so some lights may still have their earlier colors.
 pub data TooLate { max_resends: Size }
@@ -21,19 +24,12 @@ pub type Output {
   is_up_to_date: Bool = false,
   shown: List<Levels>,
   bridge: Bridge,
-
-  // The numbers of each batch's stretches.
-  batches: List<List<Size>>,
   max_resends: Size,
 }
 
-type Pass = bridge | frame
-
 pub fn Output.new(float: Layout, max_resends: Size) -> Output {
-  var batches = List.filled(float.batch_count(), List<Size>())
-  for number, stretch in float.stretches { batches[stretch.batch].push(number) }
   shown = List.filled(float.light_count, Levels {})
-  Output { shown, bridge: Bridge.new(float), batches, max_resends }
+  Output { shown, bridge: Bridge.new(float), max_resends }
 }
 
 // Call this before the latest levels are replaced. To save a copy, it may take their list, and
@@ -47,6 +43,8 @@ pub fn Output.remember(edit self, edit levels: List<Levels>) {
 // Returns whether they needed a bridge.
 pub fn Output.deliver(edit self, float: Layout, levels: [Levels], edit resends: Size) -> Bool
     fails TooLate {
+  require levels.size == float.light_count, @shown.size == float.light_count
+
   needs_bridge = @bridge.plan(float, levels)
   for pass in Pass.all {
     if pass is :bridge and not needs_bridge { continue }
@@ -67,14 +65,14 @@ pub fn Output.deliver(edit self, float: Layout, levels: [Levels], edit resends: 
 // Sends a pass until it's complete, or there are no resends left. Returns the most rows that any
 // try reached.
 fn Output.send(self, float: Layout, levels: [Levels], pass: Pass, edit resends: Size) -> Size {
+  proved require levels.size == float.light_count
+  claim result <= float.row_count
+
   var reached: Size = 0
   loop {
     decreases @max_resends - resends
 
-    sent = transfer.send(float.row_count, (number, edit batch) => {
-      @gather(float, levels, pass, number, edit batch)
-    })
-
+    sent = transfer.send(float, @picture(levels, pass))
     reached = max(reached, sent)
     if reached == float.row_count or resends >= @max_resends { return reached }
     resends += 1
@@ -83,54 +81,43 @@ fn Output.send(self, float: Layout, levels: [Levels], pass: Pass, edit resends: 
 
 // Notes that the lights show a pass's first rows.
 fn Output.record(edit self, float: Layout, levels: [Levels], pass: Pass, rows: Size) {
+  spec sent = (old self).picture(levels, pass).lights(float)
+  proved require levels.size == float.light_count and @shown.size == levels.size
+  proved require rows <= float.row_count
+  claim @shown == float.wiring.cut(sent, old @shown, rows)
+
+  proof lights_are_on_rows(float)
   var batch = [Levels {}; lights_per_batch]
   for number in 0..rows.ceil_div(rows_per_batch) {
-    @gather(float, levels, pass, number, edit batch)
-    for index in @batches[number] {
+    invariant @shown.size == levels.size and every light in 0..levels.size {
+      is_sent = float.wiring.position_of(light) < min(rows, 64 * number)
+      @shown[light] == if is_sent { sent[light] } else { (old @shown)[light] }
+    }
+
+    invariant number == 0 or batch == picture.batch_of(float, sent, number - 1)
+
+    // Holding a light back a second time changes nothing.
+    prove @picture(levels, pass).lights(float) == sent
+    @picture(levels, pass).gather(float, number, edit batch)
+    spec before = @shown
+    for done, index in float.batches[number] {
+      invariant @shown.size == levels.size and every light in 0..levels.size {
+        is_sent = float.wiring.position_of(light) < rows and is_done(float, number, done, light)
+        @shown[light] == if is_sent { sent[light] } else { before[light] }
+      }
+
       stretch = float.stretches[index]
       (first, place) = (stretch.first, Int(stretch.place))
       count = (rows - rows_per_batch * number - place % rows_per_batch).clamp(0, stretch.count)
       @shown[first..first + count].copy_from(batch[place..place + count])
+      proof picture.stretch_is_in_its_batch(float, sent, index)
+      prove every light in first..first + count { @shown[light] == sent[light] }
     }
+
+    proof whole_batch_is_done(float, number)
   }
 }
 
-// Puts a batch's lights in place of those of the one before. A short string is padded with dark
-// lights, so that all the strings end together, and their lights change at the same moment.
-simd fn Output.gather(
-  self,
-  float: Layout,
-  levels: [Levels],
-  pass: Pass,
-  number: Size,
-  edit batch: [Levels],
-) {
-  require batch.size == lights_per_batch
-  claim never allocates
-
-  for string, length in float.string_lengths {
-    if (length - rows_per_batch * number).abs() < rows_per_batch {
-      batch.chunk(string, rows_per_batch).copy_from(darkness)
-    }
-  }
-
-  for index in @batches[number] {
-    stretch = float.stretches[index]
-    (first, place) = (stretch.first, Int(stretch.place))
-
-    // Most stretches are whole, and a copy of a known size needs no call.
-    if stretch.count == rows_per_batch {
-      batch[place..place + rows_per_batch].copy_from(levels[first..first + rows_per_batch])
-    } else {
-      batch[place..place + stretch.count].copy_from(levels[first..first + stretch.count])
-    }
-
-    if pass is :bridge and @bridge.is_held[stretch.node] {
-      bridge.hold_back(
-        @shown[first..first + stretch.count],
-        float.draw,
-        edit batch[place..place + stretch.count],
-      )
-    }
-  }
+fn Output.picture(self, levels: [Levels], pass: Pass) -> Picture {
+  Picture { pass, levels, shown: @shown, is_held: @bridge.is_held }
 }

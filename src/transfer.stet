@@ -4,6 +4,8 @@
 // the newest buffer is never linked. If the next refill is late, the engine stops there by itself.
 import ../dma { Buffer, Dma, lights_per_buffer, slots_per_buffer }
 import ./color { Levels }
+import ./layout { Layout }
+import ./picture { Picture }
 import ./waveform { lights_per_batch, rows_per_batch, slots_per_row, words_per_batch }
 
 const words_per_buffer = lights_per_buffer * waveform.words_per_row
@@ -11,13 +13,11 @@ const words_per_buffer = lights_per_buffer * waveform.words_per_row
 // Lights show what they've received after 280 us of silence. The rest is a margin.
 const reset_time = 300us
 
-// Sends rows from the first, and waits for the lights to show them. Returns how many went out,
-// which is all of them unless a refill was late.
-//
-// `gather` is given the number of each batch in turn, and puts its lights in the list that it left
-// the one before in. That starts out dark.
-pub simd fn send(rows: Size, gather: pure fn(Size, edit [Levels])) -> Size {
-  claim result <= rows
+// Sends a picture's rows from the first, and waits for the lights to show them. Returns how many
+// went out, which is all of them unless a refill was late.
+pub simd fn send(float: Layout, source: Picture) -> Size {
+  proved require source.levels.size == float.light_count
+  claim result <= float.row_count
 
   // The buffers take turns. Each is unlinked before it's filled, and the engine is done with it.
   claim before Dma.fill(buffer, _) { buffer == buffer_for(Dma.fill.calls.size) }
@@ -34,6 +34,7 @@ pub simd fn send(rows: Size, gather: pure fn(Size, edit [Levels])) -> Size {
     Dma.fill.calls.size == Dma.link.calls.size + 2 and buffer == buffer_for(Dma.link.calls.size)
   }
 
+  rows = float.row_count
   pieces = rows.ceil_div(lights_per_buffer)
   if pieces == 0 { return 0 }
 
@@ -42,12 +43,14 @@ pub simd fn send(rows: Size, gather: pure fn(Size, edit [Levels])) -> Size {
   var words = [u16(0); words_per_batch], slots = [u16(0); slots_per_buffer]
   for piece in 0..pieces {
     invariant Dma.fill.calls.size == piece and Dma.link.calls.size == max(piece - 1, 0)
+    invariant piece == 0 or batch == picture.batch_of(float, source.lights(float), (piece - 1) / 8)
+    invariant Dma.start.calls.size == if piece > min(pieces - 1, 1) { 1 } else { 0 }
 
     buffer = buffer_for(piece)
     if piece >= 2 and Dma.wait_for(buffer) is :stopped { break }
     first = piece * lights_per_buffer
     if first % rows_per_batch == 0 {
-      gather(first / rows_per_batch, edit batch)
+      source.gather(float, first / rows_per_batch, edit batch)
       waveform.transpose(batch, min(rows - first, rows_per_batch), edit words)
     }
 

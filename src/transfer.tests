@@ -1,19 +1,21 @@
 import ../simulator { Simulator }
+import ./wiring { Branch, Section, Wiring }
 
 // No two lights have the same color, so one that went to the wrong place would show.
 fn numbered(string: Int, position: Int) -> Levels {
   Levels { green: u8(position), red: u8(string), blue: 255 }
 }
 
-fn number_batch(number: Size, edit batch: [Levels]) {
-  for place in 0..batch.size {
-    batch[place] = numbered(place / 64, 64 * number + place % 64)
-  }
+// Sixteen strings of this length.
+fn curtain(length: Size) -> Layout {
+  sections = List.filled_by(16, string => Section { string, lights: u32(length), branch: "all" })
+  Layout.new(Wiring.new([Branch { name: "all", limit_ma: 999_999 }], sections))
 }
 
 // Sends rows, checks that the lights show just those that were reported, and returns that number.
 fn rows_sent(edit engine: Simulator, count: Size) -> Size {
-  sent = with Dma = edit engine { send(count, number_batch) }
+  levels = List.filled_by(16 * count, light => numbered(light / count, light % count))
+  sent = with Dma = edit engine { send(curtain(count), Picture { levels }) }
   expect engine.fault() is none
   for string, lights in engine.picture() {
     for position, light in lights {

@@ -286,6 +286,37 @@ pub spec fn Wiring.position_of(self, light: Int) -> Int {
   span.position + light - span.first
 }
 
+// The light that's at some position along a string, or none if the string ends before it.
+pub spec fn Wiring.light_at(self, string: Int, position: Int) -> Int? {
+  opaque
+  span = try @spans.first_where(each => each.covers(string, position))
+  span.first + position - span.position
+}
+
+spec fn Span.covers(self, string: Int, position: Int) -> Bool {
+  @string == string and @position <= position < @position + @end - @first
+}
+
+// What's sent to some position along a string, which is darkness if it has no light.
+pub spec fn Wiring.levels_at(self, levels: [Levels], string: Int, position: Int) -> Levels {
+  light = @light_at(string, position) else return Levels {}
+  levels.get(light) else Levels {}
+}
+
+// What the lights show once the first rows of some new levels have reached them.
+pub spec fn Wiring.cut(self, new: [Levels], shown: [Levels], rows: Int) -> [Levels] {
+  opaque
+
+  claim result.size == @light_count
+  claim every light, levels in result {
+    levels == ((if @position_of(light) < rows { new } else { shown }).get(light) else Levels {})
+  }
+
+  range_list(0, @light_count).map(light => {
+    (if @position_of(light) < rows { new } else { shown }).get(light) else Levels {}
+  })
+}
+
 // A section's part of a frame.
 pub spec fn Wiring.lights_of<T: Exact>(self, section: Int, frame: [T]) -> [T] {
   span = @spans.get(section) else return []

@@ -119,3 +119,34 @@ proof fn adding_a_node(
       and earlier.stretches.of(stretches) == earlier.stretches.of(old_stretches)
   }
 }
+
+// The number of the stretch that a light is in.
+pub spec fn Layout.stretch_of(self, light: Int) -> Int {
+  opaque
+
+  claim if 0 <= light < @light_count {
+    0 <= result < @stretches.size and @stretches[result].has(light)
+  } by {
+    light_is_in_a_stretch(self, light)
+  }
+
+  @stretches.find_where(stretch => stretch.has(light)) else 0
+}
+
+pub spec fn Stretch.has(self, light: Int) -> Bool { @first <= light < @first + @count }
+
+proof fn light_is_in_a_stretch(float: Layout, light: Int) {
+  require 0 <= light < float.light_count
+  claim any stretch in float.stretches { stretch.has(light) }
+
+  node = node_of(light, float.wiring, float.section_nodes)
+  own = float.nodes[node].stretches.of(float.stretches)
+  unfold have_lights(float.nodes, float.section_nodes, float.runs, float.stretches, float.wiring)
+  prove lights_on(node, float.light_count, float.wiring, float.section_nodes).has(light)
+  listed_light_has_a_stretch(own, light)
+}
+
+proof fn listed_light_has_a_stretch(stretches: [Stretch], light: Int) {
+  require lights_of_stretches(stretches).has(light)
+  claim any stretch in stretches { stretch.has(light) }
+}

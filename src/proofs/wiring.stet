@@ -50,3 +50,68 @@ proof fn rest_of_path(path: [Size], branches: [Branch], from: Int, at: Int, step
   prove branches.first_where(each => each.name == name) == branches[path[from]]
   if from + 1 < path.size { rest_of_path(path, branches, from + 1, at, steps - 1) }
 }
+
+proof fn later_spans_are_further_on(spans: [Span], number: Int, count: Int) {
+  require follow_each_other(spans), 0 <= number < count <= spans.size
+  decreases count
+
+  spec span = spans[number]
+  claim 0 <= span.position
+    and span.position + span.end - span.first <= length_of(spans[..count], span.string)
+
+  if number + 1 < count { later_spans_are_further_on(spans, number, count - 1) }
+}
+
+proof fn strings_have_no_gaps(spans: [Span], count: Int, string: Int, position: Int) {
+  require follow_each_other(spans), 0 <= count <= spans.size
+  require 0 <= position < length_of(spans[..count], string)
+  decreases count
+  claim any span in spans { span.covers(string, position) }
+
+  if position < length_of(spans[..count - 1], string) {
+    strings_have_no_gaps(spans, count - 1, string, position)
+  } else {
+    prove spans[count - 1].covers(string, position)
+  }
+}
+
+// Each light has a place of its own.
+pub proof fn light_is_at_its_place(float: Wiring, light: Int) {
+  require 0 <= light < float.light_count
+
+  spec (string, position) = (float.string_of(light), float.position_of(light))
+  claim 0 <= string < string_count and 0 <= position < float.string_lengths[string]
+  claim float.light_at(string, position) == light
+
+  (spans, section) = (float.spans, float.section_of(light))
+  later_spans_are_further_on(spans, section, spans.size)
+  prove spans[section].covers(string, position)
+  prove every other in 0..spans.size {
+    other == section or not spans[other].covers(string, position)
+  } by {
+    if other < section { later_spans_are_further_on(spans, other, section) }
+    if section < other { later_spans_are_further_on(spans, section, other) }
+  }
+
+  unfold float.light_at(string, position)
+}
+
+// Each place along a string has a light.
+pub proof fn place_has_its_light(float: Wiring, string: Int, position: Int) {
+  require 0 <= string < string_count, 0 <= position
+  claim (float.light_at(string, position) is none) == (position >= float.string_lengths[string])
+  claim if float.light_at(string, position) is some(light) {
+    0 <= light < float.light_count
+      and float.string_of(light) == string
+      and float.position_of(light) == position
+  }
+
+  unfold float.light_at(string, position)
+  if position < float.string_lengths[string] {
+    strings_have_no_gaps(float.spans, float.spans.size, string, position)
+  }
+
+  if float.spans.find_where(each => each.covers(string, position)) is some(section) {
+    later_spans_are_further_on(float.spans, section, float.spans.size)
+  }
+}

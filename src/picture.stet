@@ -1,0 +1,112 @@
+// What one pass of a frame sends to each light, and how that's gathered into batches.
+
+part proofs/picture
+
+import ./bridge
+import ./color { Levels }
+import ./layout { Layout }
+import ./waveform { lights_per_batch, rows_per_batch }
+import ./wiring
+
+const darkness = [Levels {}; rows_per_batch]
+
+pub type Pass = bridge | frame
+
+// A bridge's levels are never stored. They're worked out from the frame's and from those that the
+// lights showed before it.
+pub data Picture {
+  pass: Pass = :frame,
+  levels: [Levels],
+  shown: [Levels] = [],
+  is_held: [Bool] = [],
+}
+
+// What the pass gives each light.
+pub spec fn Picture.lights(self, float: Layout) -> [Levels] {
+  opaque
+
+  claim result.size == @levels.size
+  claim every light, levels in result { levels == @light(float, light) }
+
+  range_list(0, @levels.size).map(light => @light(float, light))
+}
+
+pub spec fn Picture.light(self, float: Layout, light: Int) -> Levels {
+  next = @levels.get(light) else Levels {}
+  node = layout.node_of(light, float.wiring, float.section_nodes)
+  if @pass is :frame or @is_held.get(node) != true { return next }
+  bridge.dimmer(@shown.get(light) else Levels {}, next, float.draw)
+}
+
+// The lights of one batch, string by string.
+pub spec fn batch_of(float: Layout, lights: [Levels], number: Int) -> [Levels] {
+  opaque
+
+  claim result.size == 1024
+
+  range_list(0, 1024)
+    .map(place => float.wiring.levels_at(lights, place / 64, 64 * number + place % 64))
+}
+
+// Puts a batch's lights in place of those of the one before. A short string is padded with dark
+// lights, so that all the strings end together, and their lights change at the same moment.
+pub simd fn Picture.gather(self, float: Layout, number: Size, edit batch: [Levels]) {
+  spec wanted = batch_of(float, @lights(float), number)
+  require batch.size == lights_per_batch
+  proved require @levels.size == float.light_count and number < float.batches.size
+  proved require number == 0 or batch == batch_of(float, @lights(float), number - 1)
+  claim never allocates
+  claim batch == wanted
+
+  for string, length in float.string_lengths {
+    invariant every place in 0..1024 {
+      is_cleared =
+        place / 64 < string and (float.string_lengths[place / 64] - 64 * number).abs() < 64
+      batch[place] == if is_cleared { Levels {} } else { (old batch)[place] }
+    }
+
+    if (length - rows_per_batch * number).abs() < rows_per_batch {
+      batch.chunk(string, rows_per_batch).copy_from(darkness)
+    }
+  }
+
+  prove every place in 0..1024 {
+    batch[place] == wanted[place] or is_to_come(float, number, 0, place)
+  } by {
+    place_is_dark_or_to_come(float, @lights(float), number, place)
+  }
+
+  for done, index in float.batches[number] {
+    invariant every place in 0..1024 {
+      batch[place] == wanted[place] or is_to_come(float, number, done, place)
+    }
+
+    stretch = float.stretches[index]
+    (first, place) = (stretch.first, Int(stretch.place))
+    spec before = batch
+
+    // Most stretches are whole, and a copy of a known size needs no call.
+    if stretch.count == rows_per_batch {
+      batch[place..place + rows_per_batch].copy_from(@levels[first..first + rows_per_batch])
+    } else {
+      batch[place..place + stretch.count].copy_from(@levels[first..first + stretch.count])
+    }
+
+    if @pass is :bridge and @is_held[stretch.node] {
+      bridge.hold_back(
+        @shown[first..first + stretch.count],
+        float.draw,
+        edit batch[place..place + stretch.count],
+      )
+    }
+
+    proof stretch_is_in_its_batch(float, @lights(float), index)
+    prove every at in place..place + stretch.count {
+      batch[at] == @light(float, first + at - place)
+    }
+
+    prove every at in 0..1024 {
+      batch[at] == if place <= at < place + stretch.count { wanted[at] } else { before[at] }
+    }
+  }
+}
