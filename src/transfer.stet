@@ -7,6 +7,7 @@ import ./color { Levels }
 import ./layout { Layout }
 import ./picture { Picture }
 import ./waveform { lights_per_batch, rows_per_batch, slots_per_row, words_per_batch }
+import ./wiring { Wiring }
 
 const words_per_buffer = lights_per_buffer * waveform.words_per_row
 
@@ -18,6 +19,25 @@ const reset_time = 300us
 pub simd fn send(float: Layout, source: Picture) -> Size {
   proved require source.levels.size == float.light_count
   claim result <= float.row_count
+
+  // The nth fill has just the picture's nth eight rows, so nothing stale is ever put in a buffer.
+  claim before Dma.fill(_, slots) {
+    is_piece(slots, Dma.fill.calls.size, float.wiring, source.lights(float))
+  }
+
+  // It reports the rows that the engine says it played, all of which were filled.
+  claim float.row_count == 0
+    or (last Dma.wait_for_stop() returned played
+      and played <= Dma.fill.calls.size
+      and result == min(8 * played, float.row_count))
+
+  // Once the engine has stopped, the wires stay low for long enough to reset the strings.
+  claim after Dma.start() returned _ { Dma.wait_for_stop returned _ }
+  claim after Dma.wait_for_stop() returned _ {
+    any Dma.pause(duration) returned _ { duration >= 280us }
+  }
+
+  claim before Dma.fill(_, _) { not Dma.wait_for_stop called }
 
   // The buffers take turns. Each is unlinked before it's filled, and the engine is done with it.
   claim before Dma.fill(buffer, _) { buffer == buffer_for(Dma.fill.calls.size) }
@@ -41,32 +61,86 @@ pub simd fn send(float: Layout, source: Picture) -> Size {
   // These are locals of a `simd fn` so that they start on cache lines.
   var batch = [Levels {}; lights_per_batch]
   var words = [u16(0); words_per_batch], slots = [u16(0); slots_per_buffer]
+  var filled: Size = 0
   for piece in 0..pieces {
+    invariant filled == piece
     invariant Dma.fill.calls.size == piece and Dma.link.calls.size == max(piece - 1, 0)
-    invariant piece == 0 or batch == picture.batch_of(float, source.lights(float), (piece - 1) / 8)
     invariant Dma.start.calls.size == if piece > min(pieces - 1, 1) { 1 } else { 0 }
+    invariant piece == 0
+      or is_transposed(batch, words, (piece - 1) / 8, float, source.lights(float))
 
     buffer = buffer_for(piece)
     if piece >= 2 and Dma.wait_for(buffer) is :stopped { break }
-    first = piece * lights_per_buffer
-    if first % rows_per_batch == 0 {
-      source.gather(float, first / rows_per_batch, edit batch)
-      waveform.transpose(batch, min(rows - first, rows_per_batch), edit words)
-    }
-
-    start = first % rows_per_batch * waveform.words_per_row
-    waveform.make_pulses(words[start..start + words_per_buffer], edit slots)
+    count = encode(float, source, piece, edit batch, edit words, edit slots)
     Dma.unlink(buffer)
-    Dma.fill(buffer, slots[..min(rows - first, lights_per_buffer) * slots_per_row])
+    Dma.fill(buffer, slots[..count])
+    filled += 1
     if piece > 0 { Dma.link(buffer.other()) }
     if piece == min(pieces - 1, 1) { Dma.start() }
   }
 
   // Only the engine knows whether the last link came in time.
   played = Dma.wait_for_stop()
-  if played > pieces { panic("the engine played more buffers than it was given") }
+  if played > filled { panic("the engine played more buffers than it was given") }
   reset()
   if played == pieces { rows } else { played * lights_per_buffer }
+}
+
+// Works out what a buffer should hold, and returns how many slots that is. The batch and its words
+// are kept from one piece to the next.
+inline fn encode(
+  float: Layout,
+  source: Picture,
+  piece: Size,
+  edit batch: [Levels],
+  edit words: [u16],
+  edit slots: [u16],
+) -> Size {
+  spec lights = source.lights(float)
+  require batch.size == lights_per_batch,
+    words.size == words_per_batch,
+    slots.size == slots_per_buffer
+  proved require source.levels.size == float.light_count and 8 * piece < float.row_count
+  proved require piece == 0 or is_transposed(batch, words, (piece - 1) / 8, float, lights)
+  claim is_transposed(batch, words, piece / 8, float, lights)
+  claim result <= slots.size and is_piece(slots[..result], piece, float.wiring, lights)
+
+  first = piece * lights_per_buffer
+  left = float.row_count - first
+  proof unfold is_transposed(batch, words, (piece - 1) / 8, float, lights)
+  if first % rows_per_batch == 0 {
+    source.gather(float, first / rows_per_batch, edit batch)
+    waveform.transpose(batch, min(left, rows_per_batch), edit words)
+  }
+
+  proof unfold is_transposed(batch, words, piece / 8, float, lights)
+  start = first % rows_per_batch * waveform.words_per_row
+  waveform.make_pulses(words[start..start + words_per_buffer], edit slots)
+  count = min(left, lights_per_buffer)
+  prove every row in 0..count {
+    every string in 0..16 {
+      waveform.is_sent(
+        slots[..72 * count],
+        row,
+        string,
+        float.wiring.levels_at(lights, string, first + row),
+      )
+    }
+  } by {
+    in_batch = first % 64 + row
+    picture.batch_has(float, lights, piece / 8, string, in_batch)
+    prove waveform.is_light_at(words, 24 * in_batch, string, batch[64 * string + in_batch])
+    waveform.transposed_light_is_sent(
+      words[start..start + 192],
+      slots,
+      row,
+      string,
+      batch[64 * string + in_batch],
+    )
+  }
+
+  proof unfold is_piece(slots[..72 * count], piece, float.wiring, lights)
+  count * slots_per_row
 }
 
 // Lets a transfer that an earlier program began come to its end.
@@ -80,4 +154,31 @@ fn reset() { Dma.pause(reset_time) }
 
 fn buffer_for(piece: Int) -> Buffer {
   if piece % 2 == 0 { :ping } else { :pong }
+}
+
+// Whether some slots are just what the lights need for one buffer's rows of all sixteen strings.
+pub spec fn is_piece(slots: [u16], piece: Int, float: Wiring, lights: [Levels]) -> Bool {
+  opaque
+  rows = min(float.longest_string() - 8 * piece, 8)
+  slots.size == 72 * rows and every row in 0..rows {
+    every string in 0..16 {
+      waveform.is_sent(slots, row, string, float.levels_at(lights, string, 8 * piece + row))
+    }
+  }
+}
+
+spec fn is_transposed(
+  batch: [Levels],
+  words: [u16],
+  number: Int,
+  float: Layout,
+  lights: [Levels],
+) -> Bool {
+  opaque
+  batch == picture.batch_of(float, lights, number)
+    and every row in 0..min(float.row_count - 64 * number, 64) {
+      every string in 0..16 {
+        waveform.is_light_at(words, 24 * row, string, batch[64 * string + row])
+      }
+    }
 }

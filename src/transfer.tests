@@ -1,3 +1,5 @@
+import sim
+import tasks
 import ../simulator { Simulator }
 import ./wiring { Branch, Section, Wiring }
 
@@ -59,4 +61,14 @@ test "nothing stale is sent under many stalls" (stalls: List<(u8, u8)>, count: u
   var engine = Simulator.new([50; 16])
   for (calls, length) in stalls { engine.stall(calls % 24, 3us * Int(length)) }
   _ = rows_sent(edit engine, 41 - count % 42)
+}
+
+// It stopped after two, so the other two can only have been stale.
+test "an engine that played more buffers than were filled isn't believed" {
+  sim.allow_panics(1)
+  Dma.wait_for.answer_next(:stopped)
+  Dma.wait_for_stop.answer_next(4)
+  (float, levels) = (curtain(32), [Levels {}; 512])
+  expect tasks.isolated(() => send(float, Picture { levels })) fails tasks.StopReport { .. }
+  expect Dma.fill.calls.size == 2 and Dma.pause never called
 }

@@ -271,7 +271,7 @@ inline fn pulse_four_rows(words: [u16], edit slots: [u16]) {
 
 // The claims above are written in terms of these definitions.
 
-spec fn is_light_at(words: [u16], start: Int, string: Int, light: Levels) -> Bool {
+pub spec fn is_light_at(words: [u16], start: Int, string: Int, light: Levels) -> Bool {
   is_byte_at(words, start, string, light.red)
     and is_byte_at(words, start + 8, string, light.green)
     and is_byte_at(words, start + 16, string, light.blue)
@@ -284,10 +284,25 @@ spec fn is_byte_at(words: [u16], start: Int, string: Int, byte: u8) -> Bool {
   }
 }
 
-spec fn are_pulses_at(slots: [u16], start: Int, words: [u16]) -> Bool {
+pub spec fn are_pulses_at(slots: [u16], start: Int, words: [u16]) -> Bool {
   0 <= start <= slots.size - 3 * words.size and every bit, word in words {
     slots[start + 3 * bit] == 0xffff
       and slots[start + 3 * bit + 1] == word
       and slots[start + 3 * bit + 2] == 0
   }
 }
+
+// Whether a string's wire has a light's 24 pulses in one row of some slots. They're for green, red
+// and then blue, highest bit first, and each is long for a 1 and short for a 0.
+pub spec fn is_sent(slots: [u16], row: Int, string: Int, light: Levels) -> Bool {
+  opaque
+  0 <= row < slots.size / 72 and every bit in 0..24 {
+    byte = if bit < 8 { light.green } else if bit < 16 { light.red } else { light.blue }
+    slot = 72 * row + 3 * bit
+    has_bit(slots[slot], string)
+      and has_bit(slots[slot + 1], string) == has_bit(byte, 7 - bit % 8)
+      and not has_bit(slots[slot + 2], string)
+  }
+}
+
+spec fn has_bit(word: u16, bit: Int) -> Bool { 0 <= bit < 16 and (word >> bit) & 1 == 1 }

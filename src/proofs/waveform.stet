@@ -1,7 +1,5 @@
 part of waveform
 
-spec fn has_bit(word: u16, bit: Int) -> Bool { 0 <= bit < 16 and (word >> bit) & 1 == 1 }
-
 // One of the 192 bytes that a string has in a batch.
 spec fn byte_of(batch: [Levels], string: Int, byte: Int) -> u8 {
   light = batch.get(64 * string + byte / 3) else return 0
@@ -272,4 +270,30 @@ proof fn channel_has_pulses(words: [u16], slots: [u16], row: Int, channel: Int) 
   claim are_pulses_at(slots, 72 * row + 24 * channel, words[first..first + 8])
 
   prove every bit in 0..8 { word_for(24 * row + 8 * channel + bit) == first + bit }
+}
+
+// Joins the claims of `transpose` and `make_pulses`.
+pub proof fn transposed_light_is_sent(
+  words: [u16],
+  slots: [u16],
+  row: Int,
+  string: Int,
+  light: Levels,
+) {
+  require 0 <= row < words.size / 24, is_light_at(words, 24 * row, string, light)
+  require are_pulses_at(slots, 72 * row, words[24 * row + 8..24 * row + 16])
+  require are_pulses_at(slots, 72 * row + 24, words[24 * row..24 * row + 8])
+  require are_pulses_at(slots, 72 * row + 48, words[24 * row + 16..24 * row + 24])
+  claim every size in 72 * row + 72..slots.size + 1 {
+    is_sent(slots[..size], row, string, light)
+  } by {
+    unfold is_sent(slots[..size], row, string, light)
+  }
+
+  prove has_bit(0xffff, string) and not has_bit(0, string)
+  prove every bit in 0..24 {
+    slots[72 * row + 3 * bit] == 0xffff
+      and slots[72 * row + 3 * bit + 1] == words[24 * row + word_for(bit)]
+      and slots[72 * row + 3 * bit + 2] == 0
+  }
 }
