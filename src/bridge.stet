@@ -4,6 +4,9 @@
 // brightness has moved toward the start of the strings, that can draw more than either frame does.
 // Then a bridge is sent first, in which the endangered branch's lights only change if that lowers
 // their current. No cut of the bridge, or of the frame that follows it, overloads anything.
+
+part proofs/loads
+
 import ../dma { lights_per_buffer }
 import ./color { Levels }
 import ./layout { Layout, Stretch }
@@ -135,11 +138,14 @@ inline fn brighter_total(before: [Load], after: [Load]) -> Int {
 
 simd fn measure(stretches: [Stretch], levels: [Levels], draw: Draw, edit loads: [Load]) {
   require loads.size == stretches.size
+  claim are_loads(loads, stretches, levels, draw)
 
   for at, stretch in stretches { loads[at] = buffer_currents(stretch, levels, draw) }
 }
 
 inline fn buffer_currents(stretch: Stretch, levels: [Levels], draw: Draw) -> Load {
+  claim is_load(result, stretch, levels, draw)
+
   row = Int(stretch.place % rows_per_batch)
   start = stretch.first - row
   if start < 0 or start + rows_per_batch > levels.size {
@@ -151,6 +157,10 @@ inline fn buffer_currents(stretch: Stretch, levels: [Levels], draw: Draw) -> Loa
   var channels = [[u8(0); 64]; 3], times = [i8(0); 64]
   (from_first, to_end) = (window[64 - row..], window[128 - row - stretch.count..])
   for k in 0..64 { times[k] = from_first[k] & to_end[k] }
+  prove every k in 0..64 {
+    times[k] == if row <= k < row + stretch.count { 1 } else { 0 }
+  }
+
   for k in 0..64 {
     channels[0][k] = lights[k].red
     channels[1][k] = lights[k].green
@@ -165,11 +175,28 @@ inline fn buffer_currents(stretch: Stretch, levels: [Levels], draw: Draw) -> Loa
     halves[k] = red[k] * draw.red_ua + green[k] * draw.green_ua + blue[k] * draw.blue_ua
   }
 
+  spec own = levels[stretch.first..stretch.first + stretch.count]
+  prove every k in 0..64 {
+    row_ua(own, row, k, draw) == times[k] * draw.estimate(lights[k])
+  }
+
+  prove every k in 0..16 { halves[k] == four_rows_ua(own, row, 4 * k, draw) } by {
+    weighing_four(lights, times, red[k], green[k], blue[k], k, draw)
+  }
+
   for k in 0..8 { currents[k] = u32(halves[2 * k] + halves[2 * k + 1]) }
   currents
 }
 
 inline fn sums_of_four(levels: [u8; 64], times: [i8; 64]) -> [i32; 16] {
+  claim every k in 0..16 {
+    result[k]
+      == levels[4 * k] * times[4 * k]
+        + levels[4 * k + 1] * times[4 * k + 1]
+        + levels[4 * k + 2] * times[4 * k + 2]
+        + levels[4 * k + 3] * times[4 * k + 3]
+  }
+
   var sums = [i32(0); 16]
   for k in 0..16 {
     sums[k] = i32(levels[4 * k]) * times[4 * k]
@@ -183,8 +210,21 @@ inline fn sums_of_four(levels: [u8; 64], times: [i8; 64]) -> [i32; 16] {
 
 // For lights so near an end of the frame that a vector would reach past it.
 fn buffer_currents_at_edge(lights: [Levels], first_row: Int, draw: Draw) -> Load {
+  proved require first_row >= 0
+  claim every k in 0..8 { result[k] == buffer_ua(lights, first_row, k, draw) }
+
   var currents = [u32(0); 8]
   for at, light in lights {
+    invariant every k in 0..8 { currents[k] == buffer_ua(lights[..at], first_row, k, draw) }
+
+    prove every k in 0..8 {
+      buffer_ua(lights[..at + 1], first_row, k, draw)
+        == buffer_ua(lights[..at], first_row, k, draw)
+          + if (first_row + at) / 8 == k { draw.estimate(light) } else { 0 }
+    } by {
+      one_more_light(lights, at, first_row, k, draw)
+    }
+
     currents[(first_row + at) / lights_per_buffer] += draw.lit_ua(light)
   }
 

@@ -33,6 +33,10 @@ pub data Node {
 pub data Stretch { first: Size, node: Size, batch: Size, place: u16, count: u8 }
   where 1 <= count and place % 64 + count <= 64 and place < 1024
 
+pub spec fn Stretch.of<T: Exact>(self, items: [T]) -> [T] {
+  if @first + @count <= items.size { items[@first..@first + @count] } else { [] }
+}
+
 pub type Layout {
   // What it was made from.
   pub readonly wiring: ProofOnly<Wiring>,
