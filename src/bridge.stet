@@ -5,7 +5,7 @@
 // Then a bridge is sent first, in which the endangered branch's lights only change if that lowers
 // their current. No cut of the bridge, or of the frame that follows it, overloads anything.
 
-part proofs/loads
+part proofs/loads, proofs/bridge
 
 import ../dma { lights_per_buffer }
 import ./color { Levels }
@@ -29,6 +29,9 @@ pub type Bridge {
   // For each node, whether it's endangered, or is beyond one that is.
   pub readonly is_held: List<Bool>,
 
+  // The levels that were last planned for.
+  pub readonly levels: ProofOnly<List<Levels>>,
+
   // Each stretch's load, before and after the latest frame.
   before: List<Load>,
   after: List<Load>,
@@ -40,7 +43,11 @@ pub type Bridge {
 
 // Returns a bridge that starts from darkness.
 pub fn Bridge.new(float: Layout) -> Bridge {
+  claim result.suits(float) and result.levels == float.wiring.darkness()
+
+  proof darkness_is_no_load(float)
   Bridge {
+    levels: proof_only(float.wiring.darkness()),
     is_held: List.filled(float.nodes.size, false),
     before: List.filled(float.stretches.size, [0; 8]),
     after: List.filled(float.stretches.size, [0; 8]),
@@ -51,22 +58,70 @@ pub fn Bridge.new(float: Layout) -> Bridge {
 
 // Returns true if a bridge has to be sent on the way from the last call's levels to these.
 pub simd fn Bridge.plan(edit self, float: Layout, next: [Levels]) -> Bool {
+  proved require @suits(float) and next.size == float.light_count
   claim never allocates
+  claim @suits(float) and @levels == next and result == @is_held.has(true)
+
+  // No cut overloads a node that isn't held.
+  claim holds_enough(float, @is_held, next, old @levels)
 
   swap(edit @before, edit @after)
   measure(float.stretches, next, float.draw, edit @after)
+  @levels = proof_only(next)
   for number, node in float.nodes {
+    invariant @bounds_ua.size == float.nodes.size
+      and every at in 0..number { @bounds_ua[at] == bound(float, @before, @after, at, at + 1) }
+
     (first, end) = (node.stretches.first, node.stretches.end)
     @bounds_ua[number] = brighter_total(@before[first..end], @after[first..end])
+    proof own_bound_is(float, @before, @after, number)
   }
 
+  proof layout.ends_of_a_pass(float)
+  proof no_nodes_have_no_bound(float, @before, @after)
   for number, node in reverse float.nodes {
+    invariant @bounds_ua.size == float.nodes.size and every at, each in float.nodes {
+      @bounds_ua[at]
+        == bound(float, @before, @after, at, at + 1)
+          + bound(float, @before, @after, float.added_from(at, number), each.end)
+    }
+
+    proof {
+      layout.step_of_a_pass(float, number)
+      bounds_join(float, @before, @after, number, number + 1, node.end)
+      if node.feeder is some(feeder) {
+        bounds_join(float, @before, @after, number, node.end, float.nodes[feeder].end)
+      }
+    }
+
     if node.feeder is some(feeder) { @bounds_ua[feeder] += @bounds_ua[number] }
   }
 
   for number, node in float.nodes {
-    @is_held[number] = (node.feeder is some(feeder) and @is_held[feeder])
-      or (@bounds_ua[number] > node.room_ua and @worst_cut_ua(float, number) > node.room_ua)
+    invariant @is_held.size == float.nodes.size and are_cleared(@rises_ua, float)
+    invariant every at in 0..number {
+      @is_held[at] or survives_any_cut(float, at, next, old @levels)
+    }
+
+    invariant every at in 0..number {
+      not @is_held[at] or every beyond in at..min(float.nodes[at].end, number) { @is_held[beyond] }
+    }
+
+    spec var worst_ua = @bounds_ua[number]
+    proof bounds_join(float, @before, @after, number, number + 1, node.end)
+    proof bound_is_above_cuts(float, @before, @after, number)
+    var is_held = node.feeder is some(feeder) and @is_held[feeder]
+    if not is_held and @bounds_ua[number] > node.room_ua {
+      found_ua = @worst_cut_ua(float, number)
+      is_held = found_ua > node.room_ua
+      spec worst_ua = found_ua
+    }
+
+    proof if not is_held {
+      low_cuts_are_survived(float, @before, @after, number, next, old @levels, worst_ua)
+    }
+
+    @is_held[number] = is_held
   }
 
   @is_held.has(true)
@@ -74,9 +129,24 @@ pub simd fn Bridge.plan(edit self, float: Layout, next: [Levels]) -> Bool {
 
 // Returns the most that a node's lights would draw if the frame stopped at the end of any buffer.
 simd fn Bridge.worst_cut_ua(edit self, float: Layout, node: Size) -> Int {
+  proved require node < float.nodes.size and are_cleared(@rises_ua, float)
+  proved require @before.size == float.stretches.size and @after.size == float.stretches.size
+  claim are_cleared(@rises_ua, float) and is_above_cuts(float, @before, @after, node, result)
+
   through = float.stretches_through(node)
   var first_batch = @rises_ua.size, end_batch = 0
   for index in through.first..through.end {
+    invariant 0 <= first_batch <= @rises_ua.size and 0 <= end_batch <= @rises_ua.size
+    invariant every at in through.first..index {
+      first_batch <= float.stretches[at].batch < end_batch
+    }
+
+    invariant @rises_ua.size == float.batches.size and every number, rises in @rises_ua {
+      every k in 0..8 {
+        rises[k] == rise(float, @before, @after, through.first, index, 8 * number + k)
+      }
+    }
+
     batch = float.stretches[index].batch
     (first_batch, end_batch) = (min(first_batch, batch), max(end_batch, batch + 1))
     (before, after) = (@before[index], @after[index])
@@ -87,9 +157,22 @@ simd fn Bridge.worst_cut_ua(edit self, float: Layout, node: Size) -> Int {
 
   shown = @before[through.first..through.end]
   var current = brighter_total(shown, shown), worst = current
+  spec cuts = cut_currents(float, @before, @after, through.first, through.end)
+  proof cuts_rise(float, @before, @after, through.first, through.end, first_batch, end_batch)
   for batch in first_batch..end_batch {
-    for rise in @rises_ua[batch] {
-      current += rise
+    invariant current == cuts[8 * batch]
+      and every buffers in 0..8 * batch + 1 { cuts[buffers] <= worst }
+    invariant @rises_ua.size == float.batches.size and every number, rises in @rises_ua {
+      every k in 0..8 {
+        rises[k] == if number < batch { 0 } else { cuts[8 * number + k + 1] - cuts[8 * number + k] }
+      }
+    }
+
+    for k, step in @rises_ua[batch] {
+      invariant current == cuts[8 * batch + k]
+        and every buffers in 0..8 * batch + k + 1 { cuts[buffers] <= worst }
+
+      current += step
       worst = max(worst, current)
     }
 
@@ -119,13 +202,17 @@ pub simd fn hold_back(shown: [Levels], draw: Draw, edit next: [Levels]) {
 // Returns what some stretches would draw if each buffer of each showed the brighter of two frames.
 inline fn brighter_total(before: [Load], after: [Load]) -> Int {
   require after.size == before.size
+  claim result == brighter_sum(before, after, 0, before.size)
 
   // Taking a million at a time lets the invariant show that the lanes need no overflow guard.
   var total = 0
   for first in 0..before.size by 1 << 20 {
+    invariant total == brighter_sum(before, after, 0, first)
+
     var sums = [0; 8]
     for at in first..min(first + (1 << 20), before.size) {
       invariant every sum in sums { 0 <= sum <= (at - first) << 32 }
+      invariant total + sum_of_eight(sums) == brighter_sum(before, after, 0, at)
 
       for k in 0..8 { sums[k] += Int(max(before[at][k], after[at][k])) }
     }
@@ -234,4 +321,32 @@ fn buffer_currents_at_edge(lights: [Levels], first_row: Int, draw: Draw) -> Load
 // A light's next levels, unless they draw more than those that it shows.
 pub spec fn dimmer(shown: Levels, next: Levels, draw: Draw) -> Levels {
   if draw.estimate(shown) < draw.estimate(next) { shown } else { next }
+}
+
+// What the lights on a node and beyond it draw, on top of their idle current.
+pub spec fn node_ua(float: Layout, node: Int, levels: [Levels]) -> Int {
+  end = float.nodes.get(node)?.end else return 0
+  float.total(node, end, lights_ua(levels, float.draw))
+}
+
+pub spec fn lights_ua(levels: [Levels], draw: Draw) -> [Int] {
+  levels.map(light => draw.estimate(light))
+}
+
+// Whether a node stays within its limit, whichever buffer the next frame stops at.
+pub spec fn survives_any_cut(float: Layout, node: Int, next: [Levels], shown: [Levels]) -> Bool {
+  opaque
+  0 <= node < float.nodes.size and every buffers in 0..8 * float.batches.size + 1 {
+    node_ua(float, node, float.wiring.cut(next, shown, 8 * buffers)) <= float.nodes[node].room_ua
+  }
+}
+
+pub spec fn holds_enough(float: Layout, is_held: [Bool], next: [Levels], shown: [Levels]) -> Bool {
+  is_held.size == float.nodes.size and every at, node in float.nodes {
+    if is_held[at] {
+      every beyond in at..node.end { is_held[beyond] }
+    } else {
+      survives_any_cut(float, at, next, shown)
+    }
+  }
 }

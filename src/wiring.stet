@@ -317,6 +317,8 @@ pub spec fn Wiring.cut(self, new: [Levels], shown: [Levels], rows: Int) -> [Leve
   })
 }
 
+pub spec fn Wiring.darkness(self) -> [Levels] { range_list(0, @light_count).map(_ => Levels {}) }
+
 // A section's part of a frame.
 pub spec fn Wiring.lights_of<T: Exact>(self, section: Int, frame: [T]) -> [T] {
   span = @spans.get(section) else return []

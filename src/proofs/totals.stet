@@ -107,6 +107,51 @@ pub proof fn runs_add_up(float: Layout, node: Int, amounts: [Int]) {
   some_runs_add_up(float.nodes[node].runs.of(float.runs), amounts)
 }
 
+proof fn some_stretches_add_up(stretches: [Stretch], amounts: [Int]) {
+  require every stretch in stretches { stretch.first + stretch.count <= amounts.size }
+  decreases stretches.size
+  claim sum_at(lights_of_stretches(stretches), amounts)
+    == stretches.sum(stretch => stretch.of(amounts).sum())
+
+  if stretches.last() is some(stretch) {
+    (earlier, end) = (stretches[..stretches.size - 1], stretch.first + stretch.count)
+    some_stretches_add_up(earlier, amounts)
+    range_adds_up(stretch.first, end, amounts)
+    prove lights_of_stretches(stretches)
+      == lights_of_stretches(earlier) + range_list(stretch.first, end)
+  }
+}
+
+pub proof fn stretches_add_up(float: Layout, first: Int, end: Int, amounts: [Int]) {
+  require 0 <= first <= end <= float.nodes.size, amounts.size == float.light_count
+  decreases end
+
+  spec (from, to) = (stretches_before(float.nodes, first), stretches_before(float.nodes, end))
+  claim 0 <= from <= to <= float.stretches.size
+    and float.stretches[from..to].sum(stretch => stretch.of(amounts).sum())
+      == float.total(first, end, amounts)
+
+  if first == end {
+    no_nodes_total_nothing(float, first, amounts)
+  } else {
+    stretches_add_up(float, first, end - 1, amounts)
+    totals_join(float, first, end - 1, end, amounts)
+    unfold have_lights(float.nodes, float.section_nodes, float.runs, float.stretches, float.wiring)
+    own_lights_add_up(float, end - 1, amounts.size, amounts)
+    some_stretches_add_up(float.nodes[end - 1].stretches.of(float.stretches), amounts)
+  }
+}
+
+pub proof fn stretches_are_in_order(float: Layout, first: Int, end: Int) {
+  require 0 <= first <= end <= float.nodes.size
+  claim 0
+    <= stretches_before(float.nodes, first)
+    <= stretches_before(float.nodes, end)
+    <= float.stretches.size
+
+  stretches_add_up(float, first, end, range_list(0, float.light_count))
+}
+
 proof fn span_adds_up(float: Layout, first: Int, end: Int, section: Int, amounts: [Int]) {
   require 0 <= section < float.wiring.spans.size, amounts.size == float.light_count
 

@@ -1,0 +1,422 @@
+part of bridge
+
+// Whether the bridge was made for this layout, and its loads are those of its levels.
+pub spec fn Bridge.suits(self, float: Layout) -> Bool {
+  @is_held.size == float.nodes.size
+    and @bounds_ua.size == float.nodes.size
+    and @before.size == float.stretches.size
+    and @levels.size == float.light_count
+    and are_loads(@after, float.stretches, @levels, float.draw)
+    and are_cleared(@rises_ua, float)
+}
+
+spec fn are_cleared(rises_ua: [[Int; 8]], float: Layout) -> Bool {
+  rises_ua.size == float.batches.size and every rises in rises_ua {
+    every k in 0..8 { rises[k] == 0 }
+  }
+}
+
+proof fn darkness_is_no_load(float: Layout) {
+  claim every stretch in float.stretches {
+    is_load([0; 8], stretch, float.wiring.darkness(), float.draw)
+  } by {
+    lights = stretch.of(float.wiring.darkness())
+    prove every row in 0..64 { row_ua(lights, stretch.place % 64, row, float.draw) == 0 }
+  }
+}
+
+spec fn sum_of_eight(sums: [Int; 8]) -> Int {
+  claim result == sums.sum()
+
+  sums[0] + sums[1] + sums[2] + sums[3] + sums[4] + sums[5] + sums[6] + sums[7]
+}
+
+spec fn brighter(before: Load, after: Load) -> Int {
+  max(before[0], after[0])
+    + max(before[1], after[1])
+    + max(before[2], after[2])
+    + max(before[3], after[3])
+    + max(before[4], after[4])
+    + max(before[5], after[5])
+    + max(before[6], after[6])
+    + max(before[7], after[7])
+}
+
+spec fn brighter_sum(before: [Load], after: [Load], first: Int, end: Int) -> Int {
+  decreases max(end, 0)
+
+  if not (0 <= first < end <= min(before.size, after.size)) { return 0 }
+  brighter_sum(before, after, first, end - 1) + brighter(before[end - 1], after[end - 1])
+}
+
+proof fn brighter_sum_of_a_part(before: [Load], after: [Load], first: Int, end: Int, count: Int) {
+  require 0 <= first <= end <= before.size, after.size == before.size, 0 <= count <= end - first
+  decreases count
+  claim brighter_sum(before[first..end], after[first..end], 0, count)
+    == brighter_sum(before, after, first, first + count)
+
+  if count > 0 { brighter_sum_of_a_part(before, after, first, end, count - 1) }
+}
+
+proof fn brighter_sums_join(before: [Load], after: [Load], first: Int, middle: Int, end: Int) {
+  require 0 <= first <= middle <= end <= before.size, after.size == before.size
+  decreases end
+  claim brighter_sum(before, after, first, end)
+    == brighter_sum(before, after, first, middle) + brighter_sum(before, after, middle, end)
+
+  if middle < end { brighter_sums_join(before, after, first, middle, end - 1) }
+}
+
+// What the nodes `first..end` would draw if each buffer of each stretch showed the brighter frame.
+spec fn bound(float: Layout, before: [Load], after: [Load], first: Int, end: Int) -> Int {
+  opaque
+  brighter_sum(
+    before,
+    after,
+    layout.stretches_before(float.nodes, first),
+    layout.stretches_before(float.nodes, end),
+  )
+}
+
+proof fn own_bound_is(float: Layout, before: [Load], after: [Load], node: Int) {
+  require 0 <= node < float.nodes.size,
+    before.size == float.stretches.size,
+    after.size == before.size
+
+  spec own = float.nodes[node].stretches
+  claim bound(float, before, after, node, node + 1)
+    == brighter_sum(own.of(before), own.of(after), 0, own.end - own.first)
+
+  unfold bound(float, before, after, node, node + 1)
+  brighter_sum_of_a_part(before, after, own.first, own.end, own.end - own.first)
+}
+
+proof fn no_nodes_have_no_bound(float: Layout, before: [Load], after: [Load]) {
+  claim every node in float.nodes { bound(float, before, after, node.end, node.end) == 0 } by {
+    unfold bound(float, before, after, node.end, node.end)
+  }
+}
+
+proof fn bounds_join(
+  float: Layout,
+  before: [Load],
+  after: [Load],
+  first: Int,
+  middle: Int,
+  end: Int,
+) {
+  require 0 <= first <= middle <= end <= float.nodes.size,
+    before.size == float.stretches.size,
+    after.size == before.size
+  claim bound(float, before, after, first, end)
+    == bound(float, before, after, first, middle) + bound(float, before, after, middle, end)
+
+  unfold bound(float, before, after, first, end)
+  unfold bound(float, before, after, first, middle)
+  unfold bound(float, before, after, middle, end)
+  layout.stretches_are_in_order(float, first, middle)
+  layout.stretches_are_in_order(float, middle, end)
+  brighter_sums_join(
+    before,
+    after,
+    layout.stretches_before(float.nodes, first),
+    layout.stretches_before(float.nodes, middle),
+    layout.stretches_before(float.nodes, end),
+  )
+}
+
+// What a stretch draws in its first `count` buffers, if `done` of them have the new frame.
+spec fn mixed(before: Load, after: Load, done: Int, count: Int) -> Int {
+  decreases max(count, 0)
+
+  if not (0 < count <= 8) { return 0 }
+  mixed(before, after, done, count - 1)
+    + if count <= done { after[count - 1] } else { before[count - 1] }
+}
+
+// What the stretches `first..end` draw once some buffers of the new frame have been played.
+spec fn cut_ua(
+  float: Layout,
+  before: [Load],
+  after: [Load],
+  first: Int,
+  end: Int,
+  buffers: Int,
+) -> Int {
+  decreases max(end, 0)
+
+  if not (0 <= first < end <= min(float.stretches.size, min(before.size, after.size))) { return 0 }
+  cut_ua(float, before, after, first, end - 1, buffers)
+    + mixed(before[end - 1], after[end - 1], buffers - 8 * float.stretches[end - 1].batch, 8)
+}
+
+spec fn cut_currents(float: Layout, before: [Load], after: [Load], first: Int, end: Int) -> [Int] {
+  range_list(0, 8 * float.batches.size + 1)
+    .map(buffers => cut_ua(float, before, after, first, end, buffers))
+}
+
+// What one buffer adds to that.
+spec fn rise(
+  float: Layout,
+  before: [Load],
+  after: [Load],
+  first: Int,
+  end: Int,
+  buffer: Int,
+) -> Int {
+  decreases max(end, 0)
+
+  if not (0 <= first < end <= min(float.stretches.size, min(before.size, after.size))) { return 0 }
+  k = buffer - 8 * float.stretches[end - 1].batch
+  rise(float, before, after, first, end - 1, buffer)
+    + if 0 <= k < 8 { after[end - 1][k] - before[end - 1][k] } else { 0 }
+}
+
+spec fn is_above_cuts(float: Layout, before: [Load], after: [Load], node: Int, ua: Int) -> Bool {
+  end = float.nodes.get(node)?.end else return false
+  (from, to) =
+    (layout.stretches_before(float.nodes, node), layout.stretches_before(float.nodes, end))
+  every cut in cut_currents(float, before, after, from, to) { cut <= ua }
+}
+
+proof fn what_a_mixture_draws(before: Load, after: Load, done: Int) {
+  claim mixed(before, after, done, 8) <= brighter(before, after)
+  claim if done <= 0 { mixed(before, after, done, 8) == brighter(before, before) }
+  claim mixed(before, after, done + 1, 8)
+    == mixed(before, after, done, 8) + if 0 <= done < 8 { after[done] - before[done] } else { 0 }
+
+  unfold mixed(before, after, done, 8) 9
+  unfold mixed(before, after, done + 1, 8) 9
+}
+
+proof fn what_a_cut_draws(
+  float: Layout,
+  before: [Load],
+  after: [Load],
+  first: Int,
+  end: Int,
+  buffers: Int,
+) {
+  require 0 <= first <= end <= float.stretches.size,
+    before.size == float.stretches.size,
+    after.size == before.size
+  decreases end
+
+  spec ua = cut_ua(float, before, after, first, end, buffers)
+  claim ua <= brighter_sum(before, after, first, end)
+  claim cut_ua(float, before, after, first, end, buffers + 1)
+    == ua + rise(float, before, after, first, end, buffers)
+  claim if every at in first..end { buffers <= 8 * float.stretches[at].batch } {
+    ua == brighter_sum(before, before, first, end)
+  }
+
+  claim if every at in first..end { float.stretches[at].batch != buffers.floor_div(8) } {
+    rise(float, before, after, first, end, buffers) == 0
+  }
+
+  if first < end {
+    what_a_cut_draws(float, before, after, first, end - 1, buffers)
+    what_a_mixture_draws(
+      before[end - 1],
+      after[end - 1],
+      buffers - 8 * float.stretches[end - 1].batch,
+    )
+  }
+}
+
+// The current only changes in the batches that the stretches are in.
+proof fn cuts_rise(
+  float: Layout,
+  before: [Load],
+  after: [Load],
+  first: Int,
+  end: Int,
+  first_batch: Int,
+  end_batch: Int,
+) {
+  require 0 <= first <= end <= float.stretches.size,
+    before.size == float.stretches.size,
+    after.size == before.size
+  require 0 <= first_batch <= float.batches.size, 0 <= end_batch <= float.batches.size
+  require every at in first..end { first_batch <= float.stretches[at].batch < end_batch }
+
+  spec cuts = cut_currents(float, before, after, first, end)
+  spec shown = before[first..end]
+  claim every buffers in 0..8 * first_batch + 1 {
+    cuts[buffers] == brighter_sum(shown, shown, 0, shown.size)
+  }
+
+  claim every buffer in 0..8 * float.batches.size {
+    rise(float, before, after, first, end, buffer) == cuts[buffer + 1] - cuts[buffer]
+  }
+
+  claim every buffers in 8 * end_batch..cuts.size { cuts[buffers] == cuts[8 * end_batch] }
+
+  brighter_sum_of_a_part(before, before, first, end, end - first)
+  prove every buffers in 0..8 * first_batch + 1 {
+    cuts[buffers] == brighter_sum(before, before, first, end)
+  } by {
+    what_a_cut_draws(float, before, after, first, end, buffers)
+  }
+
+  prove every buffer in 0..8 * float.batches.size {
+    rise(float, before, after, first, end, buffer) == cuts[buffer + 1] - cuts[buffer]
+      and (buffer < 8 * end_batch or cuts[buffer + 1] == cuts[buffer])
+  } by {
+    what_a_cut_draws(float, before, after, first, end, buffer)
+  }
+}
+
+proof fn bound_is_above_cuts(float: Layout, before: [Load], after: [Load], node: Int) {
+  require 0 <= node < float.nodes.size,
+    before.size == float.stretches.size,
+    after.size == before.size
+
+  spec end = float.nodes[node].end
+  claim is_above_cuts(float, before, after, node, bound(float, before, after, node, end))
+
+  (from, to) =
+    (layout.stretches_before(float.nodes, node), layout.stretches_before(float.nodes, end))
+  layout.stretches_are_in_order(float, node, end)
+  unfold bound(float, before, after, node, end)
+  prove every buffers in 0..8 * float.batches.size + 1 {
+    cut_ua(float, before, after, from, to, buffers) <= brighter_sum(before, after, from, to)
+  } by {
+    what_a_cut_draws(float, before, after, from, to, buffers)
+  }
+}
+
+// The sum of a stretch's amounts, for those of its lights that are in a batch's first rows.
+spec fn first_rows_ua(lights: [Levels], first_row: Int, rows: Int, draw: Draw) -> Int {
+  lights[..(rows - first_row).clamp(0, lights.size)].sum(light => draw.estimate(light))
+}
+
+proof fn one_more_buffer(lights: [Levels], first_row: Int, buffer: Int, draw: Draw) {
+  claim first_rows_ua(lights, first_row, 8 * buffer + 8, draw)
+    == first_rows_ua(lights, first_row, 8 * buffer, draw)
+      + buffer_ua(lights, first_row, buffer, draw)
+
+  prove every row in 8 * buffer..8 * buffer + 8 {
+    first_rows_ua(lights, first_row, row + 1, draw)
+      == first_rows_ua(lights, first_row, row, draw) + row_ua(lights, first_row, row, draw)
+  }
+
+  prove every n in 0..9 {
+    first_rows_ua(lights, first_row, 8 * buffer + n, draw)
+      == first_rows_ua(lights, first_row, 8 * buffer, draw)
+        + range_list(0, n).sum(k => row_ua(lights, first_row, 8 * buffer + k, draw))
+  }
+}
+
+proof fn stretch_draws_its_mixture(
+  float: Layout,
+  before: Load,
+  after: Load,
+  index: Int,
+  next: [Levels],
+  shown: [Levels],
+  buffers: Int,
+  count: Int,
+) {
+  require 0 <= index < float.stretches.size, 0 <= count <= 8
+  require next.size == float.light_count, shown.size == float.light_count
+
+  spec stretch = float.stretches[index]
+
+  require is_load(before, stretch, shown, float.draw), is_load(after, stretch, next, float.draw)
+  decreases count
+
+  spec lights = stretch.of(float.wiring.cut(next, shown, 8 * buffers))
+  claim mixed(before, after, buffers - 8 * stretch.batch, count)
+    == first_rows_ua(lights, stretch.place % 64, 8 * count, float.draw)
+
+  if count > 0 {
+    (first_row, k) = (stretch.place % 64, count - 1)
+    whole = stretch.of(if 8 * stretch.batch + k < buffers { next } else { shown })
+    stretch_draws_its_mixture(float, before, after, index, next, shown, buffers, k)
+    one_more_buffer(lights, first_row, k, float.draw)
+    prove every at in 0..stretch.count { (first_row + at) / 8 != k or lights[at] == whole[at] } by {
+      prove float.wiring.position_of(stretch.first + at) == 64 * stretch.batch + first_row + at
+    }
+
+    prove every row in 8 * k..8 * k + 8 {
+      row_ua(lights, first_row, row, float.draw) == row_ua(whole, first_row, row, float.draw)
+    }
+
+    prove buffer_ua(lights, first_row, k, float.draw) == buffer_ua(whole, first_row, k, float.draw)
+  }
+}
+
+proof fn stretches_draw_their_cut(
+  float: Layout,
+  before: [Load],
+  after: [Load],
+  first: Int,
+  end: Int,
+  next: [Levels],
+  shown: [Levels],
+  buffers: Int,
+) {
+  require 0 <= first <= end <= float.stretches.size,
+    next.size == float.light_count,
+    shown.size == float.light_count
+  require are_loads(before, float.stretches, shown, float.draw),
+    are_loads(after, float.stretches, next, float.draw)
+  decreases end
+
+  spec lights = float.wiring.cut(next, shown, 8 * buffers)
+  spec amounts = lights_ua(lights, float.draw)
+  claim cut_ua(float, before, after, first, end, buffers)
+    == float.stretches[first..end].sum(stretch => stretch.of(amounts).sum())
+
+  if first < end {
+    stretch = float.stretches[end - 1]
+    stretches_draw_their_cut(float, before, after, first, end - 1, next, shown, buffers)
+    stretch_draws_its_mixture(
+      float,
+      before[end - 1],
+      after[end - 1],
+      end - 1,
+      next,
+      shown,
+      buffers,
+      8,
+    )
+    prove stretch.of(amounts).sum() == stretch.of(lights).sum(light => float.draw.estimate(light))
+  }
+}
+
+proof fn low_cuts_are_survived(
+  float: Layout,
+  before: [Load],
+  after: [Load],
+  node: Int,
+  next: [Levels],
+  shown: [Levels],
+  ua: Int,
+) {
+  require 0 <= node < float.nodes.size,
+    next.size == float.light_count,
+    shown.size == float.light_count
+  require are_loads(before, float.stretches, shown, float.draw),
+    are_loads(after, float.stretches, next, float.draw)
+  require is_above_cuts(float, before, after, node, ua), ua <= float.nodes[node].room_ua
+  claim survives_any_cut(float, node, next, shown)
+
+  end = float.nodes[node].end
+  (from, to) =
+    (layout.stretches_before(float.nodes, node), layout.stretches_before(float.nodes, end))
+  unfold survives_any_cut(float, node, next, shown)
+  prove every buffers in 0..8 * float.batches.size + 1 {
+    node_ua(float, node, float.wiring.cut(next, shown, 8 * buffers)) <= ua
+  } by {
+    layout.stretches_add_up(
+      float,
+      node,
+      end,
+      lights_ua(float.wiring.cut(next, shown, 8 * buffers), float.draw),
+    )
+    stretches_draw_their_cut(float, before, after, from, to, next, shown, buffers)
+    prove cut_currents(float, before, after, from, to)[buffers] <= ua
+  }
+}
