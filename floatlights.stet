@@ -10,6 +10,7 @@ import ./dma { Dma }
 import ./src/color { Carry }
 import ./src/layout { Layout }
 import ./src/limiter { Limiter }
+import ./src/lights { Lights }
 import ./src/output { Output }
 import ./src/render
 import ./src/transfer
@@ -54,6 +55,14 @@ pub unique type Driver {
   has_blanked: Bool = false,
 }
   claim identical(@layout.wiring, @wiring) and @limiter.suits(@layout)
+  // The lights never overload a branch, even after a frame has been given up on.
+  claim @wiring.is_safe(@output.lights.showing)
+  claim @output.suits(@layout) and (not @output.is_up_to_date or @output.lights.showing == @levels)
+  claim if @has_blanked {
+    @output.lights.is_known
+  } else {
+    @levels == @wiring.darkness() and not @output.is_up_to_date
+  }
 
 // Allocates all the memory that the driver will need. `max_resends` is for each frame.
 pub fn Driver.new(take float: Wiring, max_resends: Size = 8) -> Driver {
@@ -114,17 +123,29 @@ pub fn Driver.show(edit self, frame: [Color]) -> Report fails TooLate uses Dma {
     }
   }
 
+  // The lights end up showing the calculated levels.
+  claim if succeeds { @output.lights.showing == @levels }
+
+  // If it gives up, each shows either those, or what it did before.
+  claim every light, now in @output.lights.showing {
+    now == @levels[light] or now == (old @output.lights.showing)[light] or not old @has_blanked
+  }
+
+  // Nothing goes out but through `Lights.send`, which only takes what's safe wherever it's cut.
+  claim never uses Dma except [Lights.send, transfer.settle]
+
   // An earlier program may have left any lights on, and only darkness is safe beside all of them.
   // Until this is done, nothing has been calculated, so `levels` is still dark.
   var resends: Size = 0
   if not @has_blanked {
     transfer.settle()
+    proof output.darkness_is_safe(@wiring)
     _ = @output.deliver(@layout, @levels, edit resends)
     @has_blanked = true
   }
 
   @limiter.choose_scales(@layout, frame, edit @scales)
-  @output.remember(edit @levels)
+  @output.remember(proof_only(@layout), edit @levels)
   render.dither(@wiring, frame, @scales, edit @carries, edit @levels)
   prove every circuit in @wiring.circuits {
     @wiring.estimate(circuit, @levels) <= circuit.limit_ua
@@ -132,6 +153,7 @@ pub fn Driver.show(edit self, frame: [Color]) -> Report fails TooLate uses Dma {
     limiter.dithered_draws_less(@wiring, circuit, frame, @scales, old @carries, @levels, @carries)
   }
 
+  proof unfold @wiring.is_safe(@levels)
   was_bridged = @output.deliver(@layout, @levels, edit resends)
   Report { dimmed_sections: @scales.count(scale => scale < full_scale), resends, was_bridged }
 }

@@ -2,11 +2,11 @@
 
 part proofs/output
 
-import ./bridge { Bridge }
+import ./bridge { Bridge, node_ua }
 import ./color { Levels }
 import ./layout { Layout }
+import ./lights { Lights }
 import ./picture { Pass, Picture }
-import ./transfer
 import ./waveform { lights_per_batch, rows_per_batch }
 import ./wiring
 
@@ -20,21 +20,39 @@ TooLate is Shown {
 }
 
 pub type Output {
+  pub readonly lights: Lights,
+
   // Whether the lights show the latest levels. If not, they show `shown`.
-  is_up_to_date: Bool = false,
+  pub readonly is_up_to_date: Bool = false,
   shown: List<Levels>,
   bridge: Bridge,
-  max_resends: Size,
+  pub readonly max_resends: Size,
+}
+
+// Whether the lights are safe, and what's kept here agrees with them.
+pub spec fn Output.suits(self, float: Layout) -> Bool {
+  float.wiring.is_safe(@lights.showing)
+    and (@lights.is_known or @lights.showing == float.wiring.darkness())
+    and (@is_up_to_date or @shown == @lights.showing)
+    and @shown.size == float.light_count
+    and @bridge.suits(float)
+    and @bridge.levels == @lights.showing
 }
 
 pub fn Output.new(float: Layout, max_resends: Size) -> Output {
+  claim result.suits(float) and not result.is_up_to_date and result.max_resends == max_resends
+
+  proof darkness_is_safe(float.wiring)
   shown = List.filled(float.light_count, Levels {})
-  Output { shown, bridge: Bridge.new(float), max_resends }
+  Output { lights: Lights.new(float), shown, bridge: Bridge.new(float), max_resends }
 }
 
 // Call this before the latest levels are replaced. To save a copy, it may take their list, and
 // leave one of the same size.
-pub fn Output.remember(edit self, edit levels: List<Levels>) {
+pub fn Output.remember(edit self, float: ProofOnly<Layout>, edit levels: List<Levels>) {
+  proved require @suits(float) and (not @is_up_to_date or levels == @lights.showing)
+  claim @suits(float) and not @is_up_to_date and levels.size == (old levels).size
+
   if @is_up_to_date { swap(edit @shown, edit levels) }
   @is_up_to_date = false
 }
@@ -43,40 +61,54 @@ pub fn Output.remember(edit self, edit levels: List<Levels>) {
 // Returns whether they needed a bridge.
 pub fn Output.deliver(edit self, float: Layout, levels: [Levels], edit resends: Size) -> Bool
     fails TooLate {
-  require levels.size == float.light_count, @shown.size == float.light_count
+  require levels.size == float.light_count
+  proved require @suits(float) and not @is_up_to_date and float.wiring.is_safe(levels)
+  proved require @lights.is_known or levels == float.wiring.darkness()
+  claim @suits(float) and @is_up_to_date == succeeds
+  claim if succeeds or old @lights.is_known { @lights.is_known }
+  claim if succeeds { @lights.showing == levels } else { resends >= @max_resends }
+  claim every light, now in @lights.showing {
+    now == levels[light] or now == (old @lights.showing)[light]
+  }
 
   needs_bridge = @bridge.plan(float, levels)
-  for pass in Pass.all {
+  spec between = if needs_bridge { @picture(levels, :bridge).lights(float) } else { @shown }
+  proof {
+    bridge_is_safe(float, @picture(levels, :bridge))
+    lights.rows_of_a_cut(float, between, @shown)
+    lights.rows_of_a_cut(float, levels, between)
+    prove @picture(levels, :frame).lights(float) == levels
+    prove lights.is_safe_to_send(float.wiring, levels, between)
+    prove every light, now in between { now == levels[light] or now == @shown[light] }
+    prove @lights.is_known or between == float.wiring.darkness()
+  }
+
+  spec (planned, start) = (@bridge, @shown)
+  for done, pass in Pass.all {
+    invariant identical(@bridge, planned) and @shown == start
+    invariant @lights.showing
+      == if done == 0 { start } else if done == 1 { between } else { levels }
+    invariant if done == 2 or old @lights.is_known { @lights.is_known }
+
     if pass is :bridge and not needs_bridge { continue }
-    reached = @send(float, levels, pass, edit resends)
+    source = Picture { pass, levels, shown: @shown, is_held: @bridge.is_held }
+    reached = @lights.send(float, source, @max_resends, edit resends)
     if reached == float.row_count { continue }
 
     // The next frame has to start from the mixture that's left on the lights.
     if pass is :frame and needs_bridge { @record(float, levels, :bridge, float.row_count) }
+    prove pass is :bridge or @picture(levels, :frame).lights(float) == levels
     @record(float, levels, pass, reached)
+    prove @shown == @lights.showing
+      and reached == 8 * (reached / 8)
+      and float.wiring.is_safe(@shown)
+    prove every light, now in @shown { now == levels[light] or now == start[light] }
     _ = @bridge.plan(float, @shown)
     fail TooLate { max_resends: @max_resends }
   }
 
   @is_up_to_date = true
   needs_bridge
-}
-
-// Sends a pass until it's complete, or there are no resends left. Returns the most rows that any
-// try reached.
-fn Output.send(self, float: Layout, levels: [Levels], pass: Pass, edit resends: Size) -> Size {
-  proved require levels.size == float.light_count
-  claim result <= float.row_count
-
-  var reached: Size = 0
-  loop {
-    decreases @max_resends - resends
-
-    sent = transfer.send(float, @picture(levels, pass))
-    reached = max(reached, sent)
-    if reached == float.row_count or resends >= @max_resends { return reached }
-    resends += 1
-  }
 }
 
 // Notes that the lights show a pass's first rows.
@@ -86,7 +118,7 @@ fn Output.record(edit self, float: Layout, levels: [Levels], pass: Pass, rows: S
   proved require rows <= float.row_count
   claim @shown == float.wiring.cut(sent, old @shown, rows)
 
-  proof lights_are_on_rows(float)
+  proof layout.lights_are_on_rows(float)
   var batch = [Levels {}; lights_per_batch]
   for number in 0..rows.ceil_div(rows_per_batch) {
     invariant @shown.size == levels.size and every light in 0..levels.size {

@@ -145,6 +145,8 @@ inline fn encode(
 
 // Lets a transfer that an earlier program began come to its end.
 pub fn settle() {
+  claim never uses Dma except [Dma.wait_for_stop, Dma.pause]
+
   _ = Dma.wait_for_stop()
   reset()
 }

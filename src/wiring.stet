@@ -317,6 +317,12 @@ pub spec fn Wiring.cut(self, new: [Levels], shown: [Levels], rows: Int) -> [Leve
   })
 }
 
+// Whether no branch is over its limit while the lights show these levels.
+pub spec fn Wiring.is_safe(self, lights: [Levels]) -> Bool {
+  opaque
+  every circuit in @circuits { @estimate(circuit, lights) <= circuit.limit_ua }
+}
+
 pub spec fn Wiring.darkness(self) -> [Levels] { range_list(0, @light_count).map(_ => Levels {}) }
 
 // A section's part of a frame.

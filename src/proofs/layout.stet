@@ -150,3 +150,11 @@ proof fn listed_light_has_a_stretch(stretches: [Stretch], light: Int) {
   require lights_of_stretches(stretches).has(light)
   claim any stretch in stretches { stretch.has(light) }
 }
+
+pub proof fn lights_are_on_rows(float: Layout) {
+  claim every light in 0..float.light_count {
+    0 <= float.wiring.position_of(light) < float.row_count
+  } by {
+    wiring.light_is_at_its_place(float.wiring, light)
+  }
+}

@@ -1,0 +1,73 @@
+// The one way to the strings. It follows, for proofs, what the lights show, and has its callers
+// prove that what they send is safe beside that, wherever it's cut short.
+//
+// It assumes that a transfer changes the rows that the engine says it played, and no others.
+import ./color { Levels }
+import ./layout { Layout }
+import ./picture { Picture }
+import ./transfer
+import ./wiring { Wiring }
+
+pub type Lights {
+  // Until one picture has gone out whole, they may show anything, and darkness stands in for that.
+  pub readonly is_known: ProofOnly<Bool>,
+  pub readonly showing: ProofOnly<List<Levels>>,
+}
+
+pub fn Lights.new(float: Layout) -> Lights {
+  claim not result.is_known and result.showing == float.wiring.darkness()
+
+  Lights { is_known: proof_only(false), showing: proof_only(float.wiring.darkness()) }
+}
+
+// Sends a picture until it's complete, or there are no resends left. Returns the most rows that any
+// try reached.
+pub fn Lights.send(
+  edit self,
+  float: Layout,
+  source: Picture,
+  max_resends: Size,
+  edit resends: Size,
+) -> Size {
+  spec next = source.lights(float)
+  proved require source.levels.size == float.light_count and @showing.size == float.light_count
+  proved require is_safe_to_send(float.wiring, next, @showing)
+
+  // Only darkness is safe beside lights that may show anything.
+  proved require @is_known or next == float.wiring.darkness()
+  claim result == float.row_count
+    or (result < float.row_count and result % 8 == 0 and resends >= max_resends)
+  claim @showing == float.wiring.cut(next, old @showing, result)
+  claim @is_known == (old @is_known or result == float.row_count)
+
+  proof rows_of_a_cut(float, next, @showing)
+  var reached: Size = 0
+  loop {
+    invariant reached <= float.row_count and reached % 8 == 0 and @is_known == old @is_known
+    invariant @showing == float.wiring.cut(next, old @showing, reached)
+    decreases max_resends - resends
+
+    sent = transfer.send(float, source)
+    @showing = proof_only(float.wiring.cut(next, @showing, sent))
+    @is_known = proof_only(@is_known or sent == float.row_count)
+    reached = max(reached, sent)
+    prove @showing == float.wiring.cut(next, old @showing, reached)
+    if reached == float.row_count or resends >= max_resends { return reached }
+    resends += 1
+  }
+}
+
+// Whether no branch is overloaded, whichever buffer the next levels stop at.
+pub spec fn is_safe_to_send(float: Wiring, next: [Levels], shown: [Levels]) -> Bool {
+  every buffers in 0..float.longest_string().ceil_div(8) + 1 {
+    float.is_safe(float.cut(next, shown, 8 * buffers))
+  }
+}
+
+pub proof fn rows_of_a_cut(float: Layout, next: [Levels], shown: [Levels]) {
+  require next.size == float.light_count, shown.size == float.light_count
+  claim float.wiring.cut(next, shown, 0) == shown
+  claim float.wiring.cut(next, shown, float.row_count) == next
+
+  layout.lights_are_on_rows(float)
+}
