@@ -123,6 +123,13 @@ pub fn Driver.show(edit self, frame: [Color]) -> Report fails TooLate uses Dma {
     }
   }
 
+  // The last buffers that were filled had just the calculated levels, and the engine played them
+  // all.
+  claim if succeeds { transfer.was_played(@wiring, @levels) }
+
+  // It only gives up once it has used all its resends.
+  claim if fails { transfer.send.calls.size > @output.max_resends }
+
   // The lights end up showing the calculated levels.
   claim if succeeds { @output.lights.showing == @levels }
 

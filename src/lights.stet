@@ -38,6 +38,8 @@ pub fn Lights.send(
   claim result == float.row_count
     or (result < float.row_count and result % 8 == 0 and resends >= max_resends)
   claim @showing == float.wiring.cut(next, old @showing, result)
+  claim if result == float.row_count { transfer.was_played(float.wiring, next) }
+  claim if succeeds { transfer.send.calls.size == resends - old resends + 1 }
   claim @is_known == (old @is_known or result == float.row_count)
 
   proof rows_of_a_cut(float, next, @showing)
@@ -45,6 +47,8 @@ pub fn Lights.send(
   loop {
     invariant reached <= float.row_count and reached % 8 == 0 and @is_known == old @is_known
     invariant @showing == float.wiring.cut(next, old @showing, reached)
+    invariant reached < float.row_count or float.row_count == 0
+    invariant transfer.send.calls.size == resends - old resends
     decreases max_resends - resends
 
     sent = transfer.send(float, source)

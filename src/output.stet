@@ -7,6 +7,7 @@ import ./color { Levels }
 import ./layout { Layout }
 import ./lights { Lights }
 import ./picture { Pass, Picture }
+import ./transfer
 import ./waveform { lights_per_batch, rows_per_batch }
 import ./wiring
 
@@ -67,6 +68,8 @@ pub fn Output.deliver(edit self, float: Layout, levels: [Levels], edit resends: 
   claim @suits(float) and @is_up_to_date == succeeds
   claim if succeeds or old @lights.is_known { @lights.is_known }
   claim if succeeds { @lights.showing == levels } else { resends >= @max_resends }
+  claim if succeeds { transfer.was_played(float.wiring, levels) }
+  claim if succeeds or fails { transfer.send.calls.size > resends - old resends }
   claim every light, now in @lights.showing {
     now == levels[light] or now == (old @lights.showing)[light]
   }
@@ -89,6 +92,8 @@ pub fn Output.deliver(edit self, float: Layout, levels: [Levels], edit resends: 
     invariant @lights.showing
       == if done == 0 { start } else if done == 1 { between } else { levels }
     invariant if done == 2 or old @lights.is_known { @lights.is_known }
+    invariant done < 2 or transfer.was_played(float.wiring, levels)
+    invariant transfer.send.calls.size >= resends - old resends + if done == 2 { 1 } else { 0 }
 
     if pass is :bridge and not needs_bridge { continue }
     source = Picture { pass, levels, shown: @shown, is_held: @bridge.is_held }

@@ -25,6 +25,8 @@ pub simd fn send(float: Layout, source: Picture) -> Size {
     is_piece(slots, Dma.fill.calls.size, float.wiring, source.lights(float))
   }
 
+  claim if result == float.row_count { was_played(float.wiring, source.lights(float)) }
+
   // It reports the rows that the engine says it played, all of which were filled.
   claim float.row_count == 0
     or (last Dma.wait_for_stop() returned played
@@ -64,6 +66,10 @@ pub simd fn send(float: Layout, source: Picture) -> Size {
   var filled: Size = 0
   for piece in 0..pieces {
     invariant filled == piece
+    invariant every done, call in Dma.fill.calls {
+      is_piece(call.args.slots, done, float.wiring, source.lights(float))
+    }
+
     invariant Dma.fill.calls.size == piece and Dma.link.calls.size == max(piece - 1, 0)
     invariant Dma.start.calls.size == if piece > min(pieces - 1, 1) { 1 } else { 0 }
     invariant piece == 0
@@ -156,6 +162,20 @@ fn reset() { Dma.pause(reset_time) }
 
 fn buffer_for(piece: Int) -> Buffer {
   if piece % 2 == 0 { :ping } else { :pong }
+}
+
+// Whether the latest fills were the whole waveform of some levels, in order, and the engine says
+// that it played them all.
+pub spec fn was_played(float: Wiring, lights: [Levels]) -> Bool {
+  pieces = float.longest_string().ceil_div(8)
+  first = Dma.fill.calls.size - pieces
+  pieces == 0
+    or (first >= 0
+      and (every piece in 0..pieces {
+        is_piece(Dma.fill.calls[first + piece].args.slots, piece, float, lights)
+      })
+      and last Dma.wait_for_stop() returned played
+      and played == pieces)
 }
 
 // Whether some slots are just what the lights need for one buffer's rows of all sixteen strings.
