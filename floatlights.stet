@@ -63,9 +63,14 @@ pub unique type Driver {
   } else {
     @levels == @wiring.darkness() and not @output.is_up_to_date
   }
+  claim every pub method {
+    identical(@wiring, old @wiring) and @output.max_resends == old @output.max_resends
+  }
 
 // Allocates all the memory that the driver will need. `max_resends` is for each frame.
 pub fn Driver.new(take float: Wiring, max_resends: Size = 8) -> Driver {
+  claim identical(result.wiring, float) and result.output.max_resends == max_resends
+
   plan = Layout.new(float)
   Driver {
     scales: List.filled(float.spans.size, full_scale),
@@ -81,6 +86,7 @@ pub fn Driver.new(take float: Wiring, max_resends: Size = 8) -> Driver {
 // Takes a color for each light, section by section, and returns once the lights show them.
 pub fn Driver.show(edit self, frame: [Color]) -> Report fails TooLate uses Dma {
   require frame.size == @wiring.light_count
+  claim terminates
 
   // No branch's estimated current is over its limit.
   claim if succeeds {
@@ -108,8 +114,10 @@ pub fn Driver.show(edit self, frame: [Color]) -> Report fails TooLate uses Dma {
     }
   }
 
-  // All of a section is dimmed by one scale, and what rounding leaves over is carried.
-  claim if succeeds {
+  // All of a section is dimmed by one scale, and what rounding leaves over is carried. That goes
+  // for a frame that's given up on too, unless the strings couldn't even be blanked.
+  claim @has_blanked or (fails and @carries == old @carries)
+  claim if @has_blanked {
     every section, span in @wiring.spans {
       every light in span.first..span.end {
         color.is_dithered(
