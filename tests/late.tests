@@ -70,6 +70,24 @@ test "a new driver is safe with the lights that the last one left on" {
   expect_no_overload(float)
 }
 
+test "a driver that gives up on blanking lights nothing until it has blanked" {
+  var float = garland(1000)
+  _ = float.show(white_half(16))
+  before = float.lights()
+  float.driver = Driver.new(float.driver.wiring, 1)
+  float.engine.refill_time = 300us
+  for _ in 0..2 {
+    expect float.show(white_half(0)) fails TooLate { max_resends: 1 }
+    expect float.lights() == before
+  }
+
+  float.engine.refill_time = 20us
+  float.engine.stall(each(0..36), 500us)
+  _ = float.show(white_half(0))
+  expect float.lights() == float.driver.levels and float.lights()[0].red == 255
+  expect_no_overload(float)
+}
+
 test "any float stays within its limits through stalls and abandoned frames" (seed: u32) {
   var rng = random.new(seed)
   plan = rig.random_plan(edit rng)
