@@ -2,6 +2,7 @@
 // prove that what they send is safe beside that, wherever it's cut short.
 //
 // It assumes that a transfer changes the rows that the engine says it played, and no others.
+import ../dma { Dma }
 import ./color { Levels }
 import ./layout { Layout }
 import ./picture { Picture }
@@ -41,6 +42,13 @@ pub fn Lights.send(
   claim if result == float.row_count { transfer.was_played(float.wiring, next) }
   claim if succeeds { transfer.send.calls.size == resends - old resends + 1 }
   claim @is_known == (old @is_known or result == float.row_count)
+
+  // Every try is of this picture, and nothing else is sent.
+  claim before transfer.send(sent_on, sent) {
+    identical(sent_on, float) and sent.lights(float) == next
+  }
+
+  claim never uses Dma except [transfer.send]
 
   proof rows_of_a_cut(float, next, @showing)
   var reached: Size = 0
