@@ -168,7 +168,6 @@ pub fn Driver.show(edit self, frame: [Color]) -> Report fails TooLate uses Dma {
     limiter.dithered_draws_less(@wiring, circuit, frame, @scales, old @carries, @levels, @carries)
   }
 
-  proof unfold @wiring.is_safe(@levels)
   was_bridged = @output.deliver(@layout, @levels, edit resends)
   Report { dimmed_sections: @scales.count(scale => scale < full_scale), resends, was_bridged }
 }

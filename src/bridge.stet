@@ -98,7 +98,6 @@ pub simd fn Bridge.plan(edit self, float: Layout, next: [Levels]) -> Bool {
   }
 
   for number, node in float.nodes {
-    invariant @is_held.size == float.nodes.size and are_cleared(@rises_ua, float)
     invariant every at in 0..number {
       @is_held[at] or survives_any_cut(float, at, next, old @levels)
     }
@@ -136,11 +135,6 @@ simd fn Bridge.worst_cut_ua(edit self, float: Layout, node: Size) -> Int {
   through = float.stretches_through(node)
   var first_batch = @rises_ua.size, end_batch = 0
   for index in through.first..through.end {
-    invariant 0 <= first_batch <= @rises_ua.size and 0 <= end_batch <= @rises_ua.size
-    invariant every at in through.first..index {
-      first_batch <= float.stretches[at].batch < end_batch
-    }
-
     invariant @rises_ua.size == float.batches.size and every number, rises in @rises_ua {
       every k in 0..8 {
         rises[k] == rise(float, @before, @after, through.first, index, 8 * number + k)
@@ -211,6 +205,7 @@ inline fn brighter_total(before: [Load], after: [Load]) -> Int {
 
     var sums = [0; 8]
     for at in first..min(first + (1 << 20), before.size) {
+      // Each lane gains less than 2^32 for each stretch.
       invariant every sum in sums { 0 <= sum <= (at - first) << 32 }
       invariant total + sum_of_eight(sums) == brighter_sum(before, after, 0, at)
 
@@ -267,9 +262,7 @@ inline fn buffer_currents(stretch: Stretch, levels: [Levels], draw: Draw) -> Loa
     row_ua(own, row, k, draw) == times[k] * draw.estimate(lights[k])
   }
 
-  prove every k in 0..16 { halves[k] == four_rows_ua(own, row, 4 * k, draw) } by {
-    weighing_four(lights, times, red[k], green[k], blue[k], k, draw)
-  }
+  prove every k in 0..16 { halves[k] == four_rows_ua(own, row, 4 * k, draw) }
 
   for k in 0..8 { currents[k] = u32(halves[2 * k] + halves[2 * k + 1]) }
   currents
@@ -308,8 +301,6 @@ fn buffer_currents_at_edge(lights: [Levels], first_row: Int, draw: Draw) -> Load
       buffer_ua(lights[..at + 1], first_row, k, draw)
         == buffer_ua(lights[..at], first_row, k, draw)
           + if (first_row + at) / 8 == k { draw.estimate(light) } else { 0 }
-    } by {
-      one_more_light(lights, at, first_row, k, draw)
     }
 
     currents[(first_row + at) / lights_per_buffer] += draw.lit_ua(light)

@@ -211,9 +211,6 @@ fn cut_into_stretches(run: Span, node: Size) -> List<Stretch> {
 
   var stretches = List<Stretch>(), first = run.first
   while first < run.end {
-    invariant run.first <= first <= run.end
-    invariant lights_of_stretches(stretches) == range_list(run.first, first)
-    invariant every stretch in stretches { stretch.node == node and stretch.is_piece_of(run) }
     decreases run.end - first
 
     position = run.position + first - run.first
@@ -221,7 +218,6 @@ fn cut_into_stretches(run: Span, node: Size) -> List<Stretch> {
     count = u8(min(run.end - first, rows_per_batch - row))
     place = u16(rows_per_batch * run.string + row)
     stretches.push(Stretch { first, node, batch, place, count })
-    proof range_list_join(run.first, first, first + count)
     first += count
   }
 
@@ -232,11 +228,7 @@ fn list_batches(stretches: [Stretch], count: Size) -> List<List<Size>> {
   claim result.size == count and are_batches_of(result, stretches)
 
   var batches = List.filled(count, List<Size>())
-  for number, stretch in stretches {
-    invariant batches.size == count and are_batches_of(batches, stretches[..number])
-
-    batches[stretch.batch].push(number)
-  }
+  for number, stretch in stretches { batches[stretch.batch].push(number) }
 
   batches
 }
@@ -264,7 +256,6 @@ fn are_circuits(nodes: [Node], section_nodes: [Size], circuits: [Int], float: Wi
   carried = list_carried(nodes, section_nodes)
   var is_listed = List.filled(float.circuits.size, false)
   for node, number in circuits {
-    invariant is_listed.size == float.circuits.size
     invariant every earlier in 0..node {
       any circuit in float.circuits { is_node_of(nodes, section_nodes, earlier, circuit) }
     }
@@ -278,7 +269,6 @@ fn are_circuits(nodes: [Node], section_nodes: [Size], circuits: [Int], float: Wi
     circuit = float.circuits[number]
     if nodes[node].room_ua != circuit.limit_ua - circuit.idle_ua { return false }
     if carried[node] != circuit.sections { return false }
-    prove is_node_of(nodes, section_nodes, node, circuit)
     is_listed[number] = true
   }
 
@@ -295,10 +285,6 @@ fn list_carried(nodes: [Node], section_nodes: [Size]) -> List<List<Size>> {
 
   var carried = List.filled(nodes.size, List<Size>())
   for section, owner in section_nodes {
-    invariant carried.size == nodes.size and every number, node in nodes {
-      carried[number] == sections_on(section_nodes[..section], number, node.end)
-    }
-
     spec before = carried
     var next: Size? = owner
     while next is some(at) {

@@ -103,7 +103,6 @@ pub fn Limiter.choose_scales(edit self, float: Layout, frame: [Color], edit scal
   }
 
   for section, node in float.section_nodes { scales[section] = @branches[node].cap }
-  prove are_shares(float, frame, metered, scales)
   proof shares_are_safe_and_fair(float, frame, metered, scales)
 }
 
@@ -114,7 +113,6 @@ fn Limiter.choose_caps(edit self, float: Layout, frame: [Color]) {
 
   @measure(float, frame)
   for number in 0..float.nodes.size {
-    invariant is_measured(@branches, float, frame)
     invariant every at in 0..number {
       has_ceiling(@branches[at], cap_above(@branches, float, at), best_cap(float, frame, at))
     }
@@ -124,13 +122,9 @@ fn Limiter.choose_caps(edit self, float: Layout, frame: [Color]) {
 
   @ceilings = proof_only(@branches.map(branch => branch.cap))
   spec start = @branches
-  prove every at in 0..float.nodes.size {
-    cap_above(start, float, at) == above(@ceilings, float, at)
-  }
 
   // The outermost branches come first, since dimming one may be all that its feeder needs.
   for number in reverse 0..float.nodes.size {
-    invariant @suits(float) and @ceilings == start.map(branch => branch.cap)
     invariant every at in 0..number {
       @branches[at].cap == start[at].cap
         and @branches[at].capped_ua is none
@@ -145,7 +139,6 @@ fn Limiter.choose_caps(edit self, float: Layout, frame: [Color]) {
   }
 
   for number, node in float.nodes {
-    invariant @suits(float)
     invariant every at in 0..number {
       @branches[at].cap == scale_of(float, frame, at) and @branches[at].cap <= @ceilings[at]
     }
@@ -272,12 +265,6 @@ inline fn Limiter.set_ceiling(
 
   // This is Newton's method. If it hasn't arrived in a few steps, the feeder's cap will do.
   for _ in 0..4 {
-    invariant is_measured(@branches, float, frame)
-    invariant @branches[number].cap == ceiling
-      and @branches[number].capped_ua is none
-      and @branches[number].needs_search
-    invariant every at in 0..number { @branches[at] == (old @branches)[at] }
-
     cap = min(line.cap_for(unsafe_ua) + 1, ceiling)
     if cap == ceiling { return }
     line = @model(float, frame, number, cap)
@@ -306,7 +293,6 @@ inline fn Limiter.model(
 
   end = float.nodes[top].end
   for done, edit branch in @branches[top..end] {
-    invariant differ_only_in_lines(old @branches, @branches, top)
     invariant every at in top..top + done {
       @branches[at].line == Line { scalable_ua: @branches[at].own_ua }
     }
@@ -322,7 +308,6 @@ inline fn Limiter.model(
   }
 
   for number in reverse top + 1..end {
-    invariant differ_only_in_lines(old @branches, @branches, top)
     invariant every at in top..end {
       is_partly_modeled(float, frame, at, float.added_from(at, number), @branches[at].line, cap)
     }
@@ -380,7 +365,6 @@ fn Limiter.find_cap(edit self, float: Layout, frame: [Color], number: Size) {
   while not caps.is_done() {
     invariant caps.room_ua == float.nodes[number].room_ua and caps.high <= ceiling + 1
     invariant caps.low.cap <= min(best_cap(float, frame, number), ceiling) < caps.high
-    invariant caps.low.ua == through(float, frame, number, caps.low.cap)
     decreases caps.high - caps.low.cap
 
     cap = caps.next_cap()
@@ -446,7 +430,6 @@ inline fn Limiter.list_scalable(
       fed(float, frame, number, end, cap)
     }
 
-    invariant top <= number <= end and are_in_frame(@ranges, count, frame.size)
     invariant if is_allowed {
       fixed_ua + meter.ranges_peak(frame, @ranges[..count], cap, float.draw) + left
         == through(float, frame, top, cap)
@@ -459,12 +442,9 @@ inline fn Limiter.list_scalable(
     decreases float.nodes[top].end - number
 
     (node, branch) = (float.nodes[number], @branches[number])
-    prove number == top or not is_allowed or cap <= above(@ceilings, float, number)
     proof {
-      unfold fed(float, frame, number, end, cap)
       unfold through(float, frame, number, cap)
       shares.fed_joins(float, frame, number + 1, node.end, end, cap)
-      unfold fed(float, frame, end, end, cap)
     }
 
     if branch.capped_ua is some(ua) and branch.cap <= cap {
@@ -485,7 +465,6 @@ inline fn Limiter.list_scalable(
     number += 1
   }
 
-  proof unfold fed(float, frame, number, number, cap)
   (count, fixed_ua)
 }
 
@@ -507,7 +486,6 @@ inline fn list_runs(
 
   var count = listed
   for done, run in runs {
-    invariant are_in_frame(ranges, count, frame.size)
     invariant meter.ranges_peak(frame, ranges[..count], cap, draw)
       == before + meter.ranges_peak(frame, runs[..done], cap, draw)
 

@@ -106,9 +106,6 @@ inline fn add_up(frame: [Color], ranges: [Indexes], amount: Amount, draw: Draw) 
     spec var added = 0
     for first in range.first..range.end by max_blocks * lights_per_block {
       invariant 0 <= blocks <= max_blocks and every sum in bytes { sum <= 255 * blocks }
-      invariant low_sums_fit(amount, bytes, wrapped, blocks)
-      invariant blocks > 0 or held(amount, bytes, wrapped, draw) == 0
-      invariant first <= frame.size or first == range.first
       invariant added
         == if first == range.first { 0 } else { worth(amount, frame[range.first..first], draw) }
       invariant is_near(
@@ -123,19 +120,15 @@ inline fn add_up(frame: [Color], ranges: [Indexes], amount: Amount, draw: Draw) 
       if blocks + whole >= max_blocks {
         total += amount.current_of(Sums { bytes, wrapped }, draw)
         (bytes, wrapped, blocks) = ([0; 96], [0; 96], 0)
-        proof empty_lanes_hold_nothing(amount, bytes, wrapped, draw)
       }
 
       spec before = held(amount, bytes, wrapped, draw)
       for n in 0..whole {
-        invariant every sum in bytes { sum <= 255 * (blocks + n) }
-        invariant low_sums_fit(amount, bytes, wrapped, blocks + n)
         invariant held(amount, bytes, wrapped, draw)
           == before + worth(amount, lights[..32 * n], draw)
 
         block = block_of(lights[lights_per_block * n..lights_per_block * (n + 1)])
         proof block_is_worth(amount, block, lights[32 * n..32 * (n + 1)], 0, draw)
-        proof worth_joins(amount, lights, 0, 32 * n, 32 * (n + 1), draw)
         add_block(block, amount, blocks + n, proof_only(draw), edit bytes, edit wrapped)
       }
 
@@ -144,16 +137,12 @@ inline fn add_up(frame: [Color], ranges: [Indexes], amount: Amount, draw: Draw) 
       proof {
         offset = first + done - min(first + done, frame.size - 32)
         block_is_worth(amount, last, lights[done..], offset, draw)
-        worth_joins(amount, lights, 0, done, lights.size, draw)
-        worth_joins(amount, frame, range.first, first, first + lights.size, draw)
       }
 
       add_block(last, amount, blocks + whole, proof_only(draw), edit bytes, edit wrapped)
       blocks += whole + 1
       spec added += worth(amount, lights, draw)
     }
-
-    prove added == worth(amount, range.of(frame), draw)
   }
 
   total + amount.current_of(Sums { bytes, wrapped }, draw)

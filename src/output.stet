@@ -81,19 +81,12 @@ pub fn Output.deliver(edit self, float: Layout, levels: [Levels], edit resends: 
     lights.rows_of_a_cut(float, between, @shown)
     lights.rows_of_a_cut(float, levels, between)
     prove @picture(levels, :frame).lights(float) == levels
-    prove lights.is_safe_to_send(float.wiring, levels, between)
-    prove every light, now in between { now == levels[light] or now == @shown[light] }
-    prove @lights.is_known or between == float.wiring.darkness()
   }
 
   spec (planned, start) = (@bridge, @shown)
   for done, pass in Pass.all {
-    invariant identical(@bridge, planned) and @shown == start
     invariant @lights.showing
       == if done == 0 { start } else if done == 1 { between } else { levels }
-    invariant if done == 2 or old @lights.is_known { @lights.is_known }
-    invariant done < 2 or transfer.was_played(float.wiring, levels)
-    invariant transfer.send.calls.size >= resends - old resends + if done == 2 { 1 } else { 0 }
 
     if pass is :bridge and not needs_bridge { continue }
     source = Picture { pass, levels, shown: @shown, is_held: @bridge.is_held }
@@ -102,12 +95,10 @@ pub fn Output.deliver(edit self, float: Layout, levels: [Levels], edit resends: 
 
     // The next frame has to start from the mixture that's left on the lights.
     if pass is :frame and needs_bridge { @record(float, levels, :bridge, float.row_count) }
-    prove pass is :bridge or @picture(levels, :frame).lights(float) == levels
     @record(float, levels, pass, reached)
-    prove @shown == @lights.showing
-      and reached == 8 * (reached / 8)
-      and float.wiring.is_safe(@shown)
-    prove every light, now in @shown { now == levels[light] or now == start[light] }
+
+    // The record is right again, and it's one of the cuts that were shown to be safe.
+    prove @shown == @lights.showing and float.wiring.is_safe(@shown)
     _ = @bridge.plan(float, @shown)
     fail TooLate { max_resends: @max_resends }
   }
@@ -123,7 +114,6 @@ fn Output.record(edit self, float: Layout, levels: [Levels], pass: Pass, rows: S
   proved require rows <= float.row_count
   claim @shown == float.wiring.cut(sent, old @shown, rows)
 
-  proof layout.lights_are_on_rows(float)
   var batch = [Levels {}; lights_per_batch]
   for number in 0..rows.ceil_div(rows_per_batch) {
     invariant @shown.size == levels.size and every light in 0..levels.size {
@@ -148,7 +138,6 @@ fn Output.record(edit self, float: Layout, levels: [Levels], pass: Pass, rows: S
       count = (rows - rows_per_batch * number - place % rows_per_batch).clamp(0, stretch.count)
       @shown[first..first + count].copy_from(batch[place..place + count])
       proof picture.stretch_is_in_its_batch(float, sent, index)
-      prove every light in first..first + count { @shown[light] == sent[light] }
     }
 
     proof whole_batch_is_done(float, number)

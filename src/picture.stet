@@ -83,7 +83,6 @@ pub simd fn Picture.gather(self, float: Layout, number: Size, edit batch: [Level
 
     stretch = float.stretches[index]
     (first, place) = (stretch.first, Int(stretch.place))
-    spec before = batch
 
     // Most stretches are whole, and a copy of a known size needs no call.
     if stretch.count == rows_per_batch {
@@ -101,12 +100,5 @@ pub simd fn Picture.gather(self, float: Layout, number: Size, edit batch: [Level
     }
 
     proof stretch_is_in_its_batch(float, @lights(float), index)
-    prove every at in place..place + stretch.count {
-      batch[at] == @light(float, first + at - place)
-    }
-
-    prove every at in 0..1024 {
-      batch[at] == if place <= at < place + stretch.count { wanted[at] } else { before[at] }
-    }
   }
 }

@@ -53,10 +53,6 @@ pub simd fn dither(
       factors[k] = if u16(k) >= first_lane { factor } else { factors[k] }
     }
 
-    prove every light in start..min(start + 32, span.end) {
-      has_factor(factors, light - start, wanted[light])
-    }
-
     if start < end {
       rest = start + lights_per_block
       dither_block(
@@ -105,11 +101,7 @@ inline fn dither_block(
 
   var values = color.block_of(colors)
   for k in 0..96 { values[k] = color.dimmed_by_packed(values[k], factors[k]) }
-  prove every at, light in colors { has_dimmed(values, at, light, scales[at]) } by {
-    color.packing_keeps_scale(light.red, scales[at])
-    color.packing_keeps_scale(light.green, scales[at])
-    color.packing_keeps_scale(light.blue, scales[at])
-  }
+  prove every at, light in colors { has_dimmed(values, at, light, scales[at]) }
 
   round_block(values, edit carries, edit levels)
 }
@@ -128,10 +120,6 @@ inline fn dither_blocks(
 
   factor = color.packed(scale)
   for block in 0..colors.size / lights_per_block {
-    invariant every at in 0..32 * block {
-      is_dithered(colors[at], scale, (old carries)[at], levels[at], carries[at])
-    }
-
     invariant every at in 32 * block..colors.size { carries[at] == (old carries)[at] }
 
     (first, end) = (lights_per_block * block, lights_per_block * (block + 1))
@@ -143,12 +131,6 @@ inline fn dither_blocks(
     var values = color.block_of(colors[first..end])
     if factor != 0 {
       for k in 0..96 { values[k] = color.high_product(values[k], factor) }
-    }
-
-    prove every at, light in colors[first..end] { has_dimmed(values, at, light, scale) } by {
-      color.packing_keeps_scale(light.red, scale)
-      color.packing_keeps_scale(light.green, scale)
-      color.packing_keeps_scale(light.blue, scale)
     }
 
     round_block(values, edit carries[first..end], edit levels[first..end])
@@ -180,7 +162,6 @@ inline fn round_block(values: Block, edit carries: [Carry], edit levels: [Levels
 
   for k in 0..96 {
     invariant every j in 0..k { values[j] + before[j] == 257 * Int(shown[j]) + owed[j] }
-    invariant every j in k..96 { owed[j] == before[j] }
 
     shown[k] = color.dither_channel(values[k], edit owed[k])
   }

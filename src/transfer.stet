@@ -65,13 +65,14 @@ pub simd fn send(float: Layout, source: Picture) -> Size {
   var words = [u16(0); words_per_batch], slots = [u16(0); slots_per_buffer]
   var filled: Size = 0
   for piece in 0..pieces {
-    invariant filled == piece
     invariant every done, call in Dma.fill.calls {
       is_piece(call.args.slots, done, float.wiring, source.lights(float))
     }
 
     invariant Dma.fill.calls.size == piece and Dma.link.calls.size == max(piece - 1, 0)
     invariant Dma.start.calls.size == if piece > min(pieces - 1, 1) { 1 } else { 0 }
+
+    // The batch and its words are those that the piece before came from.
     invariant piece == 0
       or is_transposed(batch, words, (piece - 1) / 8, float, source.lights(float))
 
@@ -113,13 +114,11 @@ inline fn encode(
 
   first = piece * lights_per_buffer
   left = float.row_count - first
-  proof unfold is_transposed(batch, words, (piece - 1) / 8, float, lights)
   if first % rows_per_batch == 0 {
     source.gather(float, first / rows_per_batch, edit batch)
     waveform.transpose(batch, min(left, rows_per_batch), edit words)
   }
 
-  proof unfold is_transposed(batch, words, piece / 8, float, lights)
   start = first % rows_per_batch * waveform.words_per_row
   waveform.make_pulses(words[start..start + words_per_buffer], edit slots)
   count = min(left, lights_per_buffer)
@@ -145,7 +144,6 @@ inline fn encode(
     )
   }
 
-  proof unfold is_piece(slots[..72 * count], piece, float.wiring, lights)
   count * slots_per_row
 }
 

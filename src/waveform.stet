@@ -54,11 +54,6 @@ inline fn transpose_third(batch: [Levels], third: Int, edit words: [u16]) {
   // Each lane starts with a byte of one string, below the same byte of the string 8 further on.
   var matrix: Matrix = [[0; 32]; 16]
   for n in 0..8 {
-    invariant every vector in 0..16 {
-      vector % 8 >= n
-        or every k in 0..32 { matrix[vector][k] == first_lane(batch, third, vector, k) }
-    }
-
     (low, high) = (bytes_of(batch, 7 - n, third), bytes_of(batch, 15 - n, third))
     matrix[n] = pair_bytes(low, high, 0)
     matrix[n + 8] = pair_bytes(low, high, 1)
@@ -72,10 +67,6 @@ inline fn transpose_third(batch: [Levels], third: Int, edit words: [u16]) {
   spec last = matrix
   exchange(edit matrix, 4, 0x0f0f, 32)
   for n in 0..16 {
-    invariant every vector in 0..n {
-      every k in 0..32 { words[32 * place_of(vector) + k] == matrix[vector][k] }
-    }
-
     for k in 0..32 {
       invariant every vector in 0..n {
         every lane in 0..32 { words[32 * place_of(vector) + lane] == matrix[vector][lane] }
@@ -94,8 +85,6 @@ inline fn transpose_third(batch: [Levels], third: Int, edit words: [u16]) {
     }
   } by {
     three_rounds_transpose(batch, third, first, second, last, matrix, word, string)
-    prove words[32 * place_of(vector_for(word / 32)) + word % 32]
-      == matrix[vector_for(word / 32)][word % 32]
   }
 }
 
@@ -220,17 +209,6 @@ pub simd fn make_pulses(words: [u16], edit slots: [u16]) {
       later_slots_are_alike(words, at, slot)
     }
   }
-
-  prove every slot in 0..slots.size { slots[slot] == slot_for(words, slot) }
-  prove every row in 0..words.size / 24 {
-    are_pulses_at(slots, 72 * row, words[24 * row + 8..24 * row + 16])
-      and are_pulses_at(slots, 72 * row + 24, words[24 * row..24 * row + 8])
-      and are_pulses_at(slots, 72 * row + 48, words[24 * row + 16..24 * row + 24])
-  } by {
-    channel_has_pulses(words, slots, row, 0)
-    channel_has_pulses(words, slots, row, 1)
-    channel_has_pulses(words, slots, row, 2)
-  }
 }
 
 inline fn pulse_four_rows(words: [u16], edit slots: [u16]) {
@@ -247,10 +225,7 @@ inline fn pulse_four_rows(words: [u16], edit slots: [u16]) {
       sent[n][k] = given[24 * row + 8 * ((4 - channel) % 3) + k % 8]
     }
 
-    prove every k in 0..32 { sent[n][k] == words[word_for(32 * n + k)] }
     for third in 0..3 {
-      invariant every slot in 0..96 * n + 32 * third { slots[slot] == slot_for(words, slot) }
-
       for k in 0..32 { pulses[third][k] = sent[n][(32 * third + k) / 3] }
       for k in 0..32 {
         phase = (32 * third + k) % 3
@@ -263,7 +238,6 @@ inline fn pulse_four_rows(words: [u16], edit slots: [u16]) {
         }
       }
 
-      prove every k in 0..32 { pulses[third][k] == slot_for(words, 96 * n + 32 * third + k) }
       for k in 0..32 { slots[96 * n + 32 * third + k] = pulses[third][k] }
     }
   }

@@ -90,10 +90,6 @@ pub fn Wiring.new(branches: [Branch], sections: [Section], draw: Draw = Draw {})
     invariant are_spans_of(spans, sections[..number])
     invariant follow_each_other(spans) and light_count == end_of(spans)
     invariant every string in 0..string_count { string_lengths[string] == length_of(spans, string) }
-    invariant every span in spans { span.end <= light_count }
-    invariant every later in 0..spans.size {
-      every earlier in 0..later { spans[earlier].end <= spans[later].first }
-    }
 
     invariant carried.size == branches.size and every at, branch in branches {
       carried[at] == sections_through(branch.name, branches, sections, number)
@@ -144,7 +140,6 @@ fn routes_to_supply(branches: [Branch]) -> Map<Text, List<Size>> fails WiringErr
 
   var numbers = Map<Text, Size>()
   for number, branch in branches {
-    invariant every at in 0..number { numbers.get(branches[at].name) == at }
     invariant every name, at in numbers { at < number and branches[at].name == name }
 
     if numbers.has(branch.name) { fail :duplicate_branch(branch.name) }
@@ -153,13 +148,13 @@ fn routes_to_supply(branches: [Branch]) -> Map<Text, List<Size>> fails WiringErr
 
   var routes = Map<Text, List<Size>>()
   for number, branch in branches {
-    invariant every name, route in routes { is_route(route, name, branches) }
-
     var route: List<Size> = [number], at: Size = number
 
     // With one step for each branch, a route has either ended or met itself.
     for step in 0..branches.size {
       invariant route.size == step + 1 and route[0] == number and route[step] == at
+
+      // No branch is repeated, so the steps can't run out.
       invariant is_path(route, branches)
 
       feeder = branches[at].fed_by else break

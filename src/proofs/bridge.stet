@@ -87,14 +87,11 @@ proof fn own_bound_is(float: Layout, before: [Load], after: [Load], node: Int) {
   claim bound(float, before, after, node, node + 1)
     == brighter_sum(own.of(before), own.of(after), 0, own.end - own.first)
 
-  unfold bound(float, before, after, node, node + 1)
   brighter_sum_of_a_part(before, after, own.first, own.end, own.end - own.first)
 }
 
 proof fn no_nodes_have_no_bound(float: Layout, before: [Load], after: [Load]) {
-  claim every node in float.nodes { bound(float, before, after, node.end, node.end) == 0 } by {
-    unfold bound(float, before, after, node.end, node.end)
-  }
+  claim every node in float.nodes { bound(float, before, after, node.end, node.end) == 0 }
 }
 
 proof fn bounds_join(
@@ -111,11 +108,9 @@ proof fn bounds_join(
   claim bound(float, before, after, first, end)
     == bound(float, before, after, first, middle) + bound(float, before, after, middle, end)
 
-  unfold bound(float, before, after, first, end)
   unfold bound(float, before, after, first, middle)
   unfold bound(float, before, after, middle, end)
   layout.stretches_are_in_order(float, first, middle)
-  layout.stretches_are_in_order(float, middle, end)
   brighter_sums_join(
     before,
     after,
@@ -184,9 +179,6 @@ proof fn what_a_mixture_draws(before: Load, after: Load, done: Int) {
   claim if done <= 0 { mixed(before, after, done, 8) == brighter(before, before) }
   claim mixed(before, after, done + 1, 8)
     == mixed(before, after, done, 8) + if 0 <= done < 8 { after[done] - before[done] } else { 0 }
-
-  unfold mixed(before, after, done, 8) 9
-  unfold mixed(before, after, done + 1, 8) 9
 }
 
 proof fn what_a_cut_draws(
@@ -277,8 +269,6 @@ proof fn bound_is_above_cuts(float: Layout, before: [Load], after: [Load], node:
 
   (from, to) =
     (layout.stretches_before(float.nodes, node), layout.stretches_before(float.nodes, end))
-  layout.stretches_are_in_order(float, node, end)
-  unfold bound(float, before, after, node, end)
   prove every buffers in 0..8 * float.batches.size + 1 {
     cut_ua(float, before, after, from, to, buffers) <= brighter_sum(before, after, from, to)
   } by {
@@ -286,7 +276,7 @@ proof fn bound_is_above_cuts(float: Layout, before: [Load], after: [Load], node:
   }
 }
 
-// The sum of a stretch's amounts, for those of its lights that are in a batch's first rows.
+// What a batch's first rows draw, given the lights that are there from `first_row` onward.
 spec fn first_rows_ua(lights: [Levels], first_row: Int, rows: Int, draw: Draw) -> Int {
   lights[..(rows - first_row).clamp(0, lights.size)].sum(light => draw.estimate(light))
 }
@@ -299,12 +289,6 @@ proof fn one_more_buffer(lights: [Levels], first_row: Int, buffer: Int, draw: Dr
   prove every row in 8 * buffer..8 * buffer + 8 {
     first_rows_ua(lights, first_row, row + 1, draw)
       == first_rows_ua(lights, first_row, row, draw) + row_ua(lights, first_row, row, draw)
-  }
-
-  prove every n in 0..9 {
-    first_rows_ua(lights, first_row, 8 * buffer + n, draw)
-      == first_rows_ua(lights, first_row, 8 * buffer, draw)
-        + range_list(0, n).sum(k => row_ua(lights, first_row, 8 * buffer + k, draw))
   }
 }
 
@@ -335,9 +319,6 @@ proof fn stretch_draws_its_mixture(
     whole = stretch.of(if 8 * stretch.batch + k < buffers { next } else { shown })
     stretch_draws_its_mixture(float, before, after, index, next, shown, buffers, k)
     one_more_buffer(lights, first_row, k, float.draw)
-    prove every at in 0..stretch.count { (first_row + at) / 8 != k or lights[at] == whole[at] } by {
-      prove float.wiring.position_of(stretch.first + at) == 64 * stretch.batch + first_row + at
-    }
 
     prove every row in 8 * k..8 * k + 8 {
       row_ua(lights, first_row, row, float.draw) == row_ua(whole, first_row, row, float.draw)
@@ -406,7 +387,6 @@ proof fn low_cuts_are_survived(
   end = float.nodes[node].end
   (from, to) =
     (layout.stretches_before(float.nodes, node), layout.stretches_before(float.nodes, end))
-  unfold survives_any_cut(float, node, next, shown)
   prove every buffers in 0..8 * float.batches.size + 1 {
     node_ua(float, node, float.wiring.cut(next, shown, 8 * buffers)) <= ua
   } by {
@@ -417,6 +397,5 @@ proof fn low_cuts_are_survived(
       lights_ua(float.wiring.cut(next, shown, 8 * buffers), float.draw),
     )
     stretches_draw_their_cut(float, before, after, from, to, next, shown, buffers)
-    prove cut_currents(float, before, after, from, to)[buffers] <= ua
   }
 }

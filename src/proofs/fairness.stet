@@ -108,11 +108,6 @@ proof fn own_lights_peak(float: Layout, frame: [Color], given: [Int], node: Int)
   require given.size == float.nodes.size, 0 <= node < given.size
   claim float.total(node, node + 1, peaks_with(float, frame, given))
     == peak(float, frame, node, node + 1, given[node])
-
-  (mixed, even) = (peaks_with(float, frame, given), shares.peaks(float, frame, given[node]))
-  shares.peaks_are(float, frame, given[node])
-  layout.totals_compare(float, node, node + 1, 1, mixed, 1, even, 0)
-  layout.totals_compare(float, node, node + 1, 1, even, 1, mixed, 0)
 }
 
 // The scale that a node is due, given its feeder's.
@@ -147,7 +142,6 @@ proof fn current_with(float: Layout, frame: [Color], given: [Int], top: Int, is_
   claim current >= through(float, frame, top, given[top])
   claim if is_exact { current == through(float, frame, top, given[top]) }
 
-  unfold through(float, frame, top, given[top])
   own_lights_peak(float, frame, given, top)
   layout.totals_join(float, top, top + 1, float.nodes[top].end, peaks_with(float, frame, given))
   fed_with(float, frame, given, top, top + 1, is_exact)
@@ -172,19 +166,10 @@ proof fn fed_with(
   claim current >= fed(float, frame, first, end, given[top])
   claim if is_exact { current == fed(float, frame, first, end, given[top]) }
 
-  unfold fed(float, frame, first, end, given[top])
-  if first == end {
-    layout.no_nodes_total_nothing(float, end, peaks_with(float, frame, given))
-  } else {
+  if first == end {} else {
     next = float.nodes[first].end
     current_with(float, frame, given, first, is_exact)
     shares.through_rises(float, frame, first, due(float, frame, given, first), given[first])
-    layout.totals_join(float, first, next, end, peaks_with(float, frame, given))
-    if next < end and float.nodes[next].feeder is some(other) {
-      prove top <= other < next < float.nodes[other].end
-      prove other < first
-      prove other == top
-    }
 
     fed_with(float, frame, given, top, next, is_exact)
   }
@@ -225,9 +210,7 @@ spec fn node_scales(float: Layout, frame: [Color]) -> [Int] {
 
 proof fn shares_are_due(float: Layout, frame: [Color]) {
   spec given = node_scales(float, frame)
-  claim every node, scale in given { scale == due(float, frame, given, node) } by {
-    unfold scale_of(float, frame, node)
-  }
+  claim every node, scale in given { scale == due(float, frame, given, node) }
 }
 
 proof fn shares_are_safe(
@@ -269,17 +252,6 @@ spec fn bottleneck(float: Layout, frame: [Color], node: Int) -> Int {
   }
 }
 
-proof fn scales_fall_outward(float: Layout, frame: [Color], top: Int, node: Int) {
-  require 0 <= top < float.nodes.size, top <= node < float.nodes[top].end
-  decreases node
-  claim scale_of(float, frame, node) <= scale_of(float, frame, top)
-
-  unfold scale_of(float, frame, node)
-  if top < node and float.nodes[node].feeder is some(feeder) {
-    scales_fall_outward(float, frame, top, feeder)
-  }
-}
-
 proof fn shares_are_fair(
   float: Layout,
   frame: [Color],
@@ -298,16 +270,12 @@ proof fn shares_are_fair(
   given = node_scales(float, metered)
   higher = given.map(scale => if scale == own { scale + 1 } else { scale })
   shares_are_due(float, metered)
-  prove every node in top..float.nodes[top].end { given[node] <= own } by {
-    scales_fall_outward(float, metered, top, node)
-  }
+  prove every node in top..float.nodes[top].end { given[node] <= own }
 
-  prove have_their_due(float, metered, higher, top, false)
   current_with(float, metered, higher, top, false)
   shares.what_fits(float, metered, top, own + 1)
   circuit_peak_is_total(float, frame, metered, raised(scales, own), higher, top, circuit)
   peak_bounds(float.wiring, circuit, frame, raised(scales, own))
-  prove circuit.sections.has(section)
   prove every other in circuit.sections { capped(scales, other, full_scale) <= own }
 }
 

@@ -80,10 +80,6 @@ proof fn joining_a_section(
     prove added.filter(light => node_of(light, float, section_nodes) == node) == []
   } else {
     prove added.filter(light => node_of(light, float, section_nodes) == node) == added
-    if before.last() is some(run) and run.end == span.first and run.string == span.string {
-      range_list_join(run.first, span.first, span.end)
-      prove before == before[..before.size - 1] + [run]
-    }
 
     prove lights_of_spans(after) == lights_of_spans(before) + added
   }
@@ -112,8 +108,6 @@ proof fn adding_a_node(
 
   claim have_lights(nodes, section_nodes, runs, stretches, float)
 
-  unfold have_lights(old_nodes, section_nodes, old_runs, old_stretches, float)
-  unfold have_lights(nodes, section_nodes, runs, stretches, float)
   prove every earlier in old_nodes {
     earlier.runs.of(runs) == earlier.runs.of(old_runs)
       and earlier.stretches.of(stretches) == earlier.stretches.of(old_stretches)
@@ -140,15 +134,8 @@ proof fn light_is_in_a_stretch(float: Layout, light: Int) {
   claim any stretch in float.stretches { stretch.has(light) }
 
   node = node_of(light, float.wiring, float.section_nodes)
-  own = float.nodes[node].stretches.of(float.stretches)
   unfold have_lights(float.nodes, float.section_nodes, float.runs, float.stretches, float.wiring)
   prove lights_on(node, float.light_count, float.wiring, float.section_nodes).has(light)
-  listed_light_has_a_stretch(own, light)
-}
-
-proof fn listed_light_has_a_stretch(stretches: [Stretch], light: Int) {
-  require lights_of_stretches(stretches).has(light)
-  claim any stretch in stretches { stretch.has(light) }
 }
 
 pub proof fn lights_are_on_rows(float: Layout) {

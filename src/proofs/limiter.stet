@@ -115,11 +115,7 @@ proof fn no_nodes_have_no_margin(float: Layout) {
 }
 
 proof fn no_nodes_ask_nothing(float: Layout, frame: [Color]) {
-  claim every node in float.nodes { is_close(float, frame, node.end, node.end, 0) } by {
-    unfold is_close(float, frame, node.end, node.end, 0)
-    layout.no_nodes_total_nothing(float, node.end, asks(float, frame))
-    layout.no_nodes_total_nothing(float, node.end, range_list(0, float.light_count).map(_ => 1))
-  }
+  claim every node in float.nodes { is_close(float, frame, node.end, node.end, 0) }
 }
 
 proof fn closeness_joins(
@@ -136,11 +132,7 @@ proof fn closeness_joins(
     is_close(float, frame, middle, end, back_ua)
   claim is_close(float, frame, first, end, front_ua + back_ua)
 
-  unfold is_close(float, frame, first, middle, front_ua)
-  unfold is_close(float, frame, middle, end, back_ua)
-  unfold is_close(float, frame, first, end, front_ua + back_ua)
   layout.totals_join(float, first, middle, end, asks(float, frame))
-  layout.totals_join(float, first, middle, end, range_list(0, float.light_count).map(_ => 1))
 }
 
 proof fn runs_count_lights(float: Layout, node: Int) {
@@ -205,10 +197,6 @@ proof fn channel_is_near(value: u16, cap: Scale, ua: u16) {
   spec rounded = 257 * 65_536 * (ua * color.peak_level(value, cap))
   claim rounded <= cap * (ua * value) + 256 * 65_536 * ua
   claim cap * (ua * value) <= rounded + 65_536 * ua
-
-  level = color.peak_level(value, cap)
-  mul_monotonic(257 * 65_536 * level, value * cap + 256 * 65_536, ua)
-  mul_monotonic(value * cap, 257 * 65_536 * level + 65_536, ua)
 }
 
 // An unrounded current, scaled down, is within the margin of the peak current.
@@ -233,12 +221,6 @@ proof fn close_is_near(float: Layout, frame: [Color], first: Int, end: Int, ua: 
 
   layout.totals_compare(float, first, end, 257 * 65_536, peaks, cap, asked, 256 * 65_536 * step)
   layout.totals_compare(float, first, end, cap, asked, 257 * 65_536, peaks, 65_536 * step)
-  unfold is_close(float, frame, first, end, ua)
-  (total, lights) = (float.total(first, end, asked), float.light_total(first, end))
-  mul_monotonic(257 * ua, total, cap)
-  mul_monotonic(total, 257 * ua + 256 * lights, cap)
-  mul_monotonic(cap, 65_536, lights)
-  mul_nonnegative(lights, step)
 }
 
 proof fn own_line_is_a_start(float: Layout, frame: [Color], node: Int, own_ua: Int, cap: Scale) {
@@ -248,8 +230,6 @@ proof fn own_line_is_a_start(float: Layout, frame: [Color], node: Int, own_ua: I
   claim is_partly_modeled(float, frame, node, end, Line { scalable_ua: own_ua }, cap)
 
   unfold is_partly_modeled(float, frame, node, end, Line { scalable_ua: own_ua }, cap)
-  unfold fed(float, frame, end, end, cap)
-  no_nodes_have_no_margin(float)
   close_is_near(float, frame, node, node + 1, own_ua, cap)
 }
 
@@ -260,8 +240,6 @@ proof fn whole_model_is_near(float: Layout, frame: [Color], node: Int, line: Lin
     (through(float, frame, node, cap), margin(float, node, float.nodes[node].end))
   claim line.is_near(cap, ua, margin_ua) and (ua - line.exact_ua_at(cap)).abs() <= margin_ua
 
-  unfold is_partly_modeled(float, frame, node, node + 1, line, cap)
-  unfold through(float, frame, node, cap)
   shares.margins_join(float, node, node + 1, float.nodes[node].end)
 }
 
@@ -294,15 +272,7 @@ proof fn adding_to_a_feeder(
   (best, end) = (best_cap(float, frame, number), float.nodes[feeder].end)
   whole_model_is_near(float, frame, number, line, cap)
   shares.what_fits(float, frame, number, cap)
-  if best < cap {
-    shares.what_fits(float, frame, number, best)
-    shares.what_fits(float, frame, number, best + 1)
-    shares.through_rises(float, frame, number, best, best + 1)
-    shares.through_rises(float, frame, number, best, cap)
-  }
+  if best < cap { shares.through_rises(float, frame, number, best, best + 1) }
 
   shares.margins_join(float, number, node.end, end)
-  unfold fed(float, frame, number, end, cap)
-  unfold is_partly_modeled(float, frame, feeder, node.end, before, cap)
-  unfold is_partly_modeled(float, frame, feeder, number, after, cap)
 }

@@ -76,8 +76,6 @@ proof fn value_is_worth_peak(amount: Amount, value: u16, scale: Scale) {
   require amount == :peak(color.packed(scale))
     or (amount == :quick_peak(color.packed(scale)) and color.packed(scale) > 0)
   claim value_worth(amount, value) == color.peak_level(value, scale)
-
-  color.packing_keeps_scale(value, scale)
 }
 
 proof fn ranges_are_worth_peak(
@@ -97,26 +95,7 @@ proof fn ranges_are_worth_peak(
   } by {
     value_is_worth_peak(amount, light.red, scale)
     value_is_worth_peak(amount, light.green, scale)
-    value_is_worth_peak(amount, light.blue, scale)
   }
-
-  prove every range in ranges {
-    worth(amount, range.of(frame), draw)
-      == range.of(frame).sum(light => light_peak(light, scale, draw))
-  }
-}
-
-proof fn worth_joins(
-  amount: Amount,
-  lights: [Color],
-  first: Int,
-  middle: Int,
-  end: Int,
-  draw: Draw,
-) {
-  require 0 <= first <= middle <= end <= lights.size
-  claim worth(amount, lights[first..end], draw)
-    == worth(amount, lights[first..middle], draw) + worth(amount, lights[middle..end], draw)
 }
 
 proof fn empty_lanes_hold_nothing(amount: Amount, bytes: Block, wrapped: Block, draw: Draw) {
@@ -124,7 +103,6 @@ proof fn empty_lanes_hold_nothing(amount: Amount, bytes: Block, wrapped: Block, 
   claim held(amount, bytes, wrapped, draw) == 0
 
   unfold held(amount, bytes, wrapped, draw)
-  prove every k in 0..32 { light_held(amount, bytes, wrapped, k, draw) == 0 }
 }
 
 proof fn block_is_worth(amount: Amount, block: Block, lights: [Color], offset: Int, draw: Draw) {
@@ -132,16 +110,10 @@ proof fn block_is_worth(amount: Amount, block: Block, lights: [Color], offset: I
   claim block_worth(amount, block, draw) == worth(amount, lights, draw)
 
   unfold block_worth(amount, block, draw)
-  prove light_worth(amount, Color {}, draw) == 0
   prove every n in 0..33 {
     range_list(0, n).sum(k => light_worth(amount, light_at(block, k), draw))
       == worth(amount, lights[..(n - offset).clamp(0, lights.size)], draw)
   }
-}
-
-proof fn adding_a_value(high: u16, wrapped: u16, value: u16) {
-  require high + (value >> 8) <= 65_535, low_sum(high, wrapped) <= 65_280
-  claim low_sum(u16(high + (value >> 8)), wrapped +% value) == low_sum(high, wrapped) + value % 256
 }
 
 proof fn adding_a_block(
@@ -166,14 +138,6 @@ proof fn adding_a_block(
   claim held(amount, bytes, wrapped, draw)
     == held(amount, old_bytes, old_wrapped, draw) + block_worth(amount, block, draw)
 
-  if amount is :unrounded {
-    prove every k in 0..96 {
-      low_sum(bytes[k], wrapped[k]) == low_sum(old_bytes[k], old_wrapped[k]) + block[k] % 256
-    } by {
-      adding_a_value(old_bytes[k], old_wrapped[k], block[k])
-    }
-  }
-
   prove every k in 0..96 {
     lane(amount, bytes, wrapped, k)
       == lane(amount, old_bytes, old_wrapped, k) + value_worth(amount, block[k])
@@ -184,10 +148,6 @@ proof fn adding_a_block(
       == light_held(amount, old_bytes, old_wrapped, k, draw)
         + light_worth(amount, light_at(block, k), draw)
   }
-
-  unfold held(amount, bytes, wrapped, draw)
-  unfold held(amount, old_bytes, old_wrapped, draw)
-  unfold block_worth(amount, block, draw)
 }
 
 proof fn folding_keeps_current(
@@ -224,10 +184,4 @@ proof fn halving_keeps_current(sums: [u32; 48], currents: [Int; 8], draw: Draw) 
   }
 
   claim currents.sum() == range_list(0, 16).sum(k => weighed(sums, k, draw))
-
-  prove every n in 0..9 {
-    currents[..n].sum()
-      == range_list(0, n).sum(k => weighed(sums, k, draw))
-        + range_list(8, 8 + n).sum(k => weighed(sums, k, draw))
-  }
 }

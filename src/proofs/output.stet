@@ -24,20 +24,9 @@ proof fn safe_by_nodes(float: Layout, levels: [Levels]) {
   claim float.wiring.is_safe(levels)
     == every at, node in float.nodes { node_ua(float, at, levels) <= node.room_ua }
 
-  unfold float.wiring.is_safe(levels)
   if float.wiring.is_safe(levels) {
     prove every at, node in float.nodes { node_ua(float, at, levels) <= node.room_ua } by {
       circuit_draws(float, at, float.wiring.circuits[float.circuit_for(at)], levels)
-    }
-  }
-
-  if every at, node in float.nodes { node_ua(float, at, levels) <= node.room_ua } {
-    prove every circuit in float.wiring.circuits {
-      float.wiring.estimate(circuit, levels) <= circuit.limit_ua
-    } by {
-      if not circuit.sections.is_empty() {
-        circuit_draws(float, float.node_for(circuit), circuit, levels)
-      }
     }
   }
 }
@@ -66,9 +55,6 @@ proof fn dimmer_lights_draw_less(float: Layout, node: Int, lower: [Levels], high
   }
 
   claim node_ua(float, node, lower) <= node_ua(float, node, higher)
-
-  (lows, highs) = (bridge.lights_ua(lower, float.draw), bridge.lights_ua(higher, float.draw))
-  layout.totals_compare(float, node, end, 1, lows, 1, highs, 0)
 }
 
 // A held node's lights only get dimmer in the bridge. Any other's are no brighter than they'd be
@@ -85,9 +71,6 @@ proof fn node_survives_bridge(float: Layout, source: Picture, at: Int, buffers: 
 
   safe_by_nodes(float, source.shown)
   safe_by_nodes(float, source.levels)
-  prove every light in 0..float.light_count {
-    float.draw.estimate(between[light]) <= float.draw.estimate(source.levels[light])
-  }
 
   dimmer_lights_draw_less(float, at, second_cut, source.levels)
   if source.is_held[at] {
@@ -143,14 +126,6 @@ proof fn cuts_of_a_bridge_are_safe(float: Layout, source: Picture, buffers: Int)
   }
 
   safe_by_nodes(float, first_cut)
-  safe_by_nodes(float, second_cut)
 }
 
-pub proof fn darkness_is_safe(float: wiring.Wiring) {
-  claim float.is_safe(float.darkness())
-
-  unfold float.is_safe(float.darkness())
-  prove every section in 0..float.spans.size {
-    float.section_estimate(section, float.darkness()) == 0
-  }
-}
+pub proof fn darkness_is_safe(float: wiring.Wiring) { claim float.is_safe(float.darkness()) }

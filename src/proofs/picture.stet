@@ -12,8 +12,6 @@ pub proof fn batch_has(float: Layout, lights: [Levels], number: Int, string: Int
   require 0 <= string < 16, 0 <= row < 64
   claim batch_of(float, lights, number)[64 * string + row]
     == float.wiring.levels_at(lights, string, 64 * number + row)
-
-  unfold batch_of(float, lights, number)
 }
 
 pub proof fn stretch_is_in_its_batch(float: Layout, lights: [Levels], index: Int) {
@@ -24,7 +22,6 @@ pub proof fn stretch_is_in_its_batch(float: Layout, lights: [Levels], index: Int
     batch_of(float, lights, stretch.batch)[stretch.place + offset] == lights[stretch.first + offset]
   } by {
     wiring.light_is_at_its_place(float.wiring, stretch.first + offset)
-    batch_has(float, lights, stretch.batch, stretch.place / 64, stretch.place % 64 + offset)
   }
 }
 

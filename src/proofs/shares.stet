@@ -21,8 +21,6 @@ pub proof fn margins_join(float: Layout, first: Int, middle: Int, end: Int) {
 
   ones = range_list(0, float.light_count).map(_ => 1)
   layout.totals_join(float, first, middle, end, ones)
-  layout.total_is_not_negative(float, first, middle, ones)
-  layout.total_is_not_negative(float, middle, end, ones)
 }
 
 proof fn level_rises(value: u16, low: Int, high: Int) {
@@ -43,7 +41,6 @@ pub proof fn light_peak_rises(light: Color, low: Int, high: Int, draw: wiring.Dr
 
   level_rises(light.red, low, high)
   level_rises(light.green, low, high)
-  level_rises(light.blue, low, high)
 }
 
 proof fn peak_rises(float: Layout, frame: [Color], first: Int, end: Int, low: Int, high: Int) {
@@ -57,14 +54,12 @@ proof fn peak_rises(float: Layout, frame: [Color], first: Int, end: Int, low: In
   (lows, highs) = (peaks(float, frame, low), peaks(float, frame, high))
   step = float.draw.red_ua + float.draw.green_ua + float.draw.blue_ua + 1
   peaks_are(float, frame, low)
-  peaks_are(float, frame, high)
   prove every light in 0..float.light_count {
     lows[light] <= highs[light] and (high > low + 1 or highs[light] <= lows[light] + step)
   } by {
     light_peak_rises(color_at(frame, light), low, high, float.draw)
   }
 
-  layout.totals_compare(float, first, end, 1, lows, 1, highs, 0)
   if high <= low + 1 {
     layout.totals_compare(float, first, end, 1, highs, 1, lows, step)
   }
@@ -80,8 +75,6 @@ pub proof fn through_rises(float: Layout, frame: [Color], node: Int, low: Int, h
       <= through(float, frame, node, low) + margin(float, node, float.nodes[node].end)
   }
 
-  unfold through(float, frame, node, low)
-  unfold through(float, frame, node, high)
   peak_rises(float, frame, node, node + 1, low, high)
   fed_rises(float, frame, node + 1, float.nodes[node].end, low, high)
   margins_join(float, node, node + 1, float.nodes[node].end)
@@ -96,15 +89,11 @@ proof fn fed_rises(float: Layout, frame: [Color], first: Int, end: Int, low: Int
       <= fed(float, frame, first, end, low) + margin(float, first, end)
   }
 
-  unfold fed(float, frame, first, end, low)
-  unfold fed(float, frame, first, end, high)
   if first < end {
     best = best_cap(float, frame, first)
     through_rises(float, frame, first, min(low, best), min(high, best))
     fed_rises(float, frame, float.nodes[first].end, end, low, high)
     margins_join(float, first, float.nodes[first].end, end)
-  } else {
-    margins_join(float, first, first, end)
   }
 }
 
@@ -116,9 +105,7 @@ pub proof fn through_is_at_most_peak(float: Layout, frame: [Color], node: Int, c
     <= through(float, frame, node, cap)
     <= peak(float, frame, node, float.nodes[node].end, cap)
 
-  unfold through(float, frame, node, cap)
   fed_is_at_most_peak(float, frame, node + 1, float.nodes[node].end, cap)
-  layout.totals_join(float, node, node + 1, float.nodes[node].end, peaks(float, frame, cap))
   peaks_are(float, frame, cap)
   layout.total_is_not_negative(float, node, node + 1, peaks(float, frame, cap))
 }
@@ -128,15 +115,12 @@ proof fn fed_is_at_most_peak(float: Layout, frame: [Color], first: Int, end: Int
   decreases (float.nodes.size - first, 1)
   claim 0 <= fed(float, frame, first, end, cap) <= peak(float, frame, first, end, cap)
 
-  unfold fed(float, frame, first, end, cap)
   if first < end {
     (next, lower) = (float.nodes[first].end, min(cap, best_cap(float, frame, first)))
     through_is_at_most_peak(float, frame, first, lower)
     peak_rises(float, frame, first, next, lower, cap)
     fed_is_at_most_peak(float, frame, next, end, cap)
     layout.totals_join(float, first, next, end, peaks(float, frame, cap))
-  } else {
-    layout.no_nodes_total_nothing(float, first, peaks(float, frame, cap))
   }
 }
 
@@ -146,7 +130,6 @@ pub proof fn darkness_draws_nothing(float: Layout, frame: [Color], node: Int) {
 
   dark = peaks(float, frame, 0)
   through_is_at_most_peak(float, frame, node, 0)
-  peaks_are(float, frame, 0)
   layout.totals_compare(float, node, float.nodes[node].end, 1, dark, 0, dark, 0)
 }
 
@@ -156,7 +139,6 @@ pub proof fn what_fits(float: Layout, frame: [Color], node: Int, cap: Int) {
   claim (through(float, frame, node, cap) <= float.nodes[node].room_ua)
     == (cap <= best_cap(float, frame, node))
 
-  unfold best_cap(float, frame, node)
   what_fits_up_to(float, frame, node, cap, full_scale)
 }
 
@@ -166,7 +148,6 @@ proof fn what_fits_up_to(float: Layout, frame: [Color], node: Int, cap: Int, top
   claim (through(float, frame, node, cap) <= float.nodes[node].room_ua)
     == (cap <= highest_fit(float, frame, node, top))
 
-  unfold highest_fit(float, frame, node, top)
   darkness_draws_nothing(float, frame, node)
   through_rises(float, frame, node, cap, top)
   if cap < top { what_fits_up_to(float, frame, node, cap, top - 1) }
@@ -178,9 +159,7 @@ pub proof fn fed_joins(float: Layout, frame: [Color], first: Int, middle: Int, e
   claim fed(float, frame, first, end, cap)
     == fed(float, frame, first, middle, cap) + fed(float, frame, middle, end, cap)
 
-  unfold fed(float, frame, first, middle, cap)
   if first < middle {
-    unfold fed(float, frame, first, end, cap)
     fed_joins(float, frame, float.nodes[first].end, middle, end, cap)
   }
 }

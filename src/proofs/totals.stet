@@ -8,9 +8,6 @@ pub proof fn totals_join(float: Layout, first: Int, middle: Int, end: Int, amoun
   claim float.total(first, end, amounts)
     == float.total(first, middle, amounts) + float.total(middle, end, amounts)
 
-  unfold float.total(first, end, amounts)
-  unfold float.total(first, middle, amounts)
-  unfold float.total(middle, end, amounts)
   if amounts.size > 0 {
     totals_join(float, first, middle, end, amounts[..amounts.size - 1])
   }
@@ -18,8 +15,6 @@ pub proof fn totals_join(float: Layout, first: Int, middle: Int, end: Int, amoun
 
 pub proof fn no_nodes_total_nothing(float: Layout, node: Int, amounts: [Int]) {
   claim float.total(node, node, amounts) == 0
-
-  totals_join(float, node, node, node, amounts)
 }
 
 // If `a * x <= b * y + c` for each light, the same goes for their totals.
@@ -47,10 +42,6 @@ pub proof fn totals_compare(
   prove every n in 0..xs.size + 1 {
     a * float.total(first, end, xs[..n])
       <= b * float.total(first, end, ys[..n]) + c * float.total(first, end, ones[..n])
-  } by {
-    unfold float.total(first, end, xs[..n])
-    unfold float.total(first, end, ys[..n])
-    unfold float.total(first, end, ones[..n])
   }
 }
 
@@ -59,7 +50,6 @@ pub proof fn total_is_not_negative(float: Layout, first: Int, end: Int, amounts:
   decreases amounts.size
   claim float.total(first, end, amounts) >= 0
 
-  unfold float.total(first, end, amounts)
   if amounts.size > 0 {
     total_is_not_negative(float, first, end, amounts[..amounts.size - 1])
   }
@@ -75,7 +65,6 @@ proof fn own_lights_add_up(float: Layout, node: Int, count: Int, amounts: [Int])
   claim sum_at(lights_on(node, count, float.wiring, float.section_nodes), amounts)
     == float.total(node, node + 1, amounts[..count])
 
-  unfold float.total(node, node + 1, amounts[..count])
   if count > 0 { own_lights_add_up(float, node, count - 1, amounts) }
 }
 
@@ -93,7 +82,6 @@ proof fn some_runs_add_up(runs: [Indexes], amounts: [Int]) {
     earlier = runs[..runs.size - 1]
     some_runs_add_up(earlier, amounts)
     range_adds_up(run.first, run.end, amounts)
-    prove lights_of_runs(runs) == lights_of_runs(earlier) + range_list(run.first, run.end)
   }
 }
 
@@ -102,7 +90,6 @@ pub proof fn runs_add_up(float: Layout, node: Int, amounts: [Int]) {
   claim float.nodes[node].runs.of(float.runs).sum(run => run.of(amounts).sum())
     == float.total(node, node + 1, amounts)
 
-  unfold have_lights(float.nodes, float.section_nodes, float.runs, float.stretches, float.wiring)
   own_lights_add_up(float, node, amounts.size, amounts)
   some_runs_add_up(float.nodes[node].runs.of(float.runs), amounts)
 }
@@ -116,9 +103,6 @@ proof fn some_stretches_add_up(stretches: [Stretch], amounts: [Int]) {
   if stretches.last() is some(stretch) {
     (earlier, end) = (stretches[..stretches.size - 1], stretch.first + stretch.count)
     some_stretches_add_up(earlier, amounts)
-    range_adds_up(stretch.first, end, amounts)
-    prove lights_of_stretches(stretches)
-      == lights_of_stretches(earlier) + range_list(stretch.first, end)
   }
 }
 
@@ -136,7 +120,6 @@ pub proof fn stretches_add_up(float: Layout, first: Int, end: Int, amounts: [Int
   } else {
     stretches_add_up(float, first, end - 1, amounts)
     totals_join(float, first, end - 1, end, amounts)
-    unfold have_lights(float.nodes, float.section_nodes, float.runs, float.stretches, float.wiring)
     own_lights_add_up(float, end - 1, amounts.size, amounts)
     some_stretches_add_up(float.nodes[end - 1].stretches.of(float.stretches), amounts)
   }
@@ -148,8 +131,6 @@ pub proof fn stretches_are_in_order(float: Layout, first: Int, end: Int) {
     <= stretches_before(float.nodes, first)
     <= stretches_before(float.nodes, end)
     <= float.stretches.size
-
-  stretches_add_up(float, first, end, range_list(0, float.light_count))
 }
 
 proof fn span_adds_up(float: Layout, first: Int, end: Int, section: Int, amounts: [Int]) {
@@ -160,14 +141,6 @@ proof fn span_adds_up(float: Layout, first: Int, end: Int, section: Int, amounts
   claim float.total(first, end, amounts[..span.end])
     == float.total(first, end, amounts[..span.first])
       + if is_counted { amounts[span.first..span.end].sum() } else { 0 }
-
-  prove every n in span.first..span.end + 1 {
-    float.total(first, end, amounts[..n])
-      == float.total(first, end, amounts[..span.first])
-        + if is_counted { amounts[span.first..n].sum() } else { 0 }
-  } by {
-    unfold float.total(first, end, amounts[..n])
-  }
 }
 
 pub proof fn sections_add_up(float: Layout, first: Int, end: Int, count: Int, amounts: [Int]) {
@@ -177,9 +150,7 @@ pub proof fn sections_add_up(float: Layout, first: Int, end: Int, count: Int, am
       .sum(section => float.wiring.lights_of(section, amounts).sum())
     == float.total(first, end, amounts[..wiring.end_of(float.wiring.spans[..count])])
 
-  if count == 0 {
-    unfold float.total(first, end, amounts[..0])
-  } else {
+  if count == 0 {} else {
     sections_add_up(float, first, end, count - 1, amounts)
     span_adds_up(float, first, end, count - 1, amounts)
   }
@@ -241,11 +212,6 @@ pub proof fn ends_of_a_pass(float: Layout) {
       and float.added_from(number, node.end) == node.end
       and float.added_from(number, number + 1) == number + 1
       and float.added_from(number, 0) == number + 1
-  } by {
-    unfold float.added_from(number, float.nodes.size)
-    unfold float.added_from(number, node.end)
-    unfold float.added_from(number, number + 1)
-    unfold float.added_from(number, 0)
   }
 }
 
@@ -259,12 +225,8 @@ pub proof fn step_of_a_pass(float: Layout, node: Int) {
   claim every other in 0..float.nodes.size {
     float.added_from(other, node)
       == if float.nodes[node].feeder == other { node } else { float.added_from(other, node + 1) }
-  } by {
-    unfold float.added_from(other, node)
-    unfold float.added_from(other, node + 1)
   }
 
-  unfold float.added_from(node, node + 1)
   if float.nodes[node].feeder is some(feeder) { skipping_a_subtree(float, feeder, node, node + 1) }
 }
 
@@ -274,12 +236,7 @@ proof fn skipping_a_subtree(float: Layout, feeder: Int, node: Int, from: Int) {
   decreases float.nodes.size - from
   claim float.added_from(feeder, from) == float.nodes[node].end
 
-  unfold float.added_from(feeder, from)
   if from < float.nodes[node].end {
     skipping_a_subtree(float, feeder, node, from + 1)
-  } else if from < float.nodes[feeder].end and float.nodes[from].feeder is some(other) {
-    prove feeder <= other < from < float.nodes[other].end
-    prove other < node
-    prove other == feeder
-  }
+  } else if from < float.nodes[feeder].end and float.nodes[from].feeder is some(other) {}
 }

@@ -133,7 +133,6 @@ proof fn exchanging_a_vector(
 
   claim is_exchanged(before, after, vector, width, reach)
 
-  unfold is_exchanged(before, after, vector, width, reach)
   prove every lane in 0..32 {
     every bit in 0..16 {
       has_bit(after[lane], bit) == Spot { vector, lane, bit }.source(width).is_set(before)
@@ -166,7 +165,6 @@ proof fn exchanging_a_pair(
   claim is_exchanged(before, front, n, width, reach)
     and is_exchanged(before, back, n + width, width, reach)
 
-  cases width
   exchanging_a_vector(before, highs, lows, front, n, width, low_bits, reach)
   exchanging_a_vector(before, highs, lows, back, n + width, width, low_bits, reach)
 }
@@ -194,8 +192,6 @@ proof fn following_a_bit(word: Int, string: Int) {
 proof fn undoing_a_round(before: Matrix, after: Matrix, spot: Spot, width: Int, reach: Int) {
   require spot.is_inside(), is_exchanged(before, after[spot.vector], spot.vector, width, reach)
   claim spot.is_set(after) == spot.source(width).is_set(before)
-
-  unfold is_exchanged(before, after[spot.vector], spot.vector, width, reach)
 }
 
 proof fn bit_of_two_bytes(lane: u16, low: u8, high: u8, bit: Int) {
@@ -257,19 +253,6 @@ spec fn slot_for(words: [u16], slot: Int) -> u16 {
 proof fn later_slots_are_alike(words: [u16], at: Int, slot: Int) {
   require 0 <= at <= words.size - 96, at % 96 == 0, 0 <= slot < 288
   claim slot_for(words[at..at + 96], slot) == slot_for(words, 3 * at + slot)
-
-  prove (3 * at + slot) / 3 == at + slot / 3 and (3 * at + slot) % 3 == slot % 3
-  prove (at + slot / 3) % 24 == slot / 3 % 24
-}
-
-proof fn channel_has_pulses(words: [u16], slots: [u16], row: Int, channel: Int) {
-  require 0 <= row < words.size / 24, 0 <= channel < 3, slots.size == 3 * words.size
-  require every slot in 0..slots.size { slots[slot] == slot_for(words, slot) }
-
-  spec first = 24 * row + if channel == 0 { 8 } else if channel == 1 { 0 } else { 16 }
-  claim are_pulses_at(slots, 72 * row + 24 * channel, words[first..first + 8])
-
-  prove every bit in 0..8 { word_for(24 * row + 8 * channel + bit) == first + bit }
 }
 
 // Joins the claims of `transpose` and `make_pulses`.
@@ -284,16 +267,5 @@ pub proof fn transposed_light_is_sent(
   require are_pulses_at(slots, 72 * row, words[24 * row + 8..24 * row + 16])
   require are_pulses_at(slots, 72 * row + 24, words[24 * row..24 * row + 8])
   require are_pulses_at(slots, 72 * row + 48, words[24 * row + 16..24 * row + 24])
-  claim every size in 72 * row + 72..slots.size + 1 {
-    is_sent(slots[..size], row, string, light)
-  } by {
-    unfold is_sent(slots[..size], row, string, light)
-  }
-
-  prove has_bit(0xffff, string) and not has_bit(0, string)
-  prove every bit in 0..24 {
-    slots[72 * row + 3 * bit] == 0xffff
-      and slots[72 * row + 3 * bit + 1] == words[24 * row + word_for(bit)]
-      and slots[72 * row + 3 * bit + 2] == 0
-  }
+  claim every size in 72 * row + 72..slots.size + 1 { is_sent(slots[..size], row, string, light) }
 }

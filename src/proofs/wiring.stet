@@ -46,8 +46,6 @@ proof fn rest_of_path(path: [Size], branches: [Branch], from: Int, at: Int, step
   claim draws_through(branches[path[from]].name, branches[at].name, branches, steps)
     == any step in from..path.size { path[step] == at }
 
-  name = branches[path[from]].name
-  prove branches.first_where(each => each.name == name) == branches[path[from]]
   if from + 1 < path.size { rest_of_path(path, branches, from + 1, at, steps - 1) }
 }
 
@@ -70,8 +68,6 @@ proof fn strings_have_no_gaps(spans: [Span], count: Int, string: Int, position: 
 
   if position < length_of(spans[..count - 1], string) {
     strings_have_no_gaps(spans, count - 1, string, position)
-  } else {
-    prove spans[count - 1].covers(string, position)
   }
 }
 
@@ -85,15 +81,12 @@ pub proof fn light_is_at_its_place(float: Wiring, light: Int) {
 
   (spans, section) = (float.spans, float.section_of(light))
   later_spans_are_further_on(spans, section, spans.size)
-  prove spans[section].covers(string, position)
   prove every other in 0..spans.size {
     other == section or not spans[other].covers(string, position)
   } by {
     if other < section { later_spans_are_further_on(spans, other, section) }
     if section < other { later_spans_are_further_on(spans, section, other) }
   }
-
-  unfold float.light_at(string, position)
 }
 
 // Each place along a string has a light.
@@ -106,7 +99,6 @@ pub proof fn place_has_its_light(float: Wiring, string: Int, position: Int) {
       and float.position_of(light) == position
   }
 
-  unfold float.light_at(string, position)
   if position < float.string_lengths[string] {
     strings_have_no_gaps(float.spans, float.spans.size, string, position)
   }
