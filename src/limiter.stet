@@ -304,7 +304,7 @@ inline fn Limiter.model(
     is_partly_modeled(float, frame, at, float.added_from(at, end), @branches[at].line, cap)
   } by {
     unfold float.added_from(at, end)
-    own_line_is_a_start(float, frame, at, @branches[at].own_ua, cap)
+    own_line_is_a_start(float, frame, at, @branches[at].line, cap)
   }
 
   for number in reverse top + 1..end {

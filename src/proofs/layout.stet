@@ -134,8 +134,44 @@ proof fn light_is_in_a_stretch(float: Layout, light: Int) {
   claim any stretch in float.stretches { stretch.has(light) }
 
   node = node_of(light, float.wiring, float.section_nodes)
+  own = float.nodes[node].stretches
   unfold have_lights(float.nodes, float.section_nodes, float.runs, float.stretches, float.wiring)
-  prove lights_on(node, float.light_count, float.wiring, float.section_nodes).has(light)
+
+  // Without these, the search only just finds the stretch, and an importer's may not.
+  light_is_listed(light, float.light_count, float.wiring, float.section_nodes)
+  listed_light_has_a_stretch(float.stretches, own.first, own.end, light)
+}
+
+proof fn light_is_listed(light: Int, count: Int, float: Wiring, section_nodes: [Size]) {
+  require 0 <= light < count
+  decreases count
+
+  spec node = node_of(light, float, section_nodes)
+  claim lights_on(node, count, float, section_nodes).has(light)
+
+  earlier = lights_on(node, count - 1, float, section_nodes)
+  prove lights_on(node, count, float, section_nodes)
+    == if node_of(count - 1, float, section_nodes) == node {
+      earlier + [count - 1]
+    } else {
+      earlier
+    }
+
+  if light < count - 1 { light_is_listed(light, count - 1, float, section_nodes) }
+}
+
+proof fn listed_light_has_a_stretch(stretches: [Stretch], first: Int, end: Int, light: Int) {
+  require 0 <= first <= end <= stretches.size, lights_of_stretches(stretches[first..end]).has(light)
+  decreases end
+  claim any stretch in stretches { stretch.has(light) }
+
+  if first < end and not stretches[end - 1].has(light) {
+    stretch = stretches[end - 1]
+    prove lights_of_stretches(stretches[first..end])
+      == lights_of_stretches(stretches[first..end - 1])
+        + range_list(stretch.first, stretch.first + stretch.count)
+    listed_light_has_a_stretch(stretches, first, end - 1, light)
+  }
 }
 
 pub proof fn lights_are_on_rows(float: Layout) {

@@ -223,14 +223,17 @@ proof fn close_is_near(float: Layout, frame: [Color], first: Int, end: Int, ua: 
   layout.totals_compare(float, first, end, cap, asked, 257 * 65_536, peaks, 65_536 * step)
 }
 
-proof fn own_line_is_a_start(float: Layout, frame: [Color], node: Int, own_ua: Int, cap: Scale) {
-  require 0 <= node < float.nodes.size, is_close(float, frame, node, node + 1, own_ua)
+proof fn own_line_is_a_start(float: Layout, frame: [Color], node: Int, line: Line, cap: Scale) {
+  require 0 <= node < float.nodes.size, line.fixed_ua == 0
+  require is_close(float, frame, node, node + 1, line.scalable_ua)
 
   spec end = float.nodes[node].end
-  claim is_partly_modeled(float, frame, node, end, Line { scalable_ua: own_ua }, cap)
+  claim is_partly_modeled(float, frame, node, end, line, cap)
 
-  unfold is_partly_modeled(float, frame, node, end, Line { scalable_ua: own_ua }, cap)
-  close_is_near(float, frame, node, node + 1, own_ua, cap)
+  unfold is_partly_modeled(float, frame, node, end, line, cap)
+  unfold fed(float, frame, end, end, cap)
+  no_nodes_have_no_margin(float)
+  close_is_near(float, frame, node, node + 1, line.scalable_ua, cap)
 }
 
 proof fn whole_model_is_near(float: Layout, frame: [Color], node: Int, line: Line, cap: Scale) {
