@@ -6,16 +6,13 @@
 
 pub module
 
-import ./dma { Dma }
-import ./src/color { Carry }
-import ./src/layout { Layout }
-import ./src/limiter { Limiter }
-import ./src/lights { Lights }
-import ./src/output { Output }
-import ./src/render
-import ./src/transfer
+import ./src/color
+import ./src/driver
+import ./src/output
 import ./src/wiring
 
+pub type Driver = driver.Driver
+pub type Report = driver.Report
 pub type Color = color.Color
 pub type Levels = color.Levels
 pub type Scale = color.Scale
@@ -31,143 +28,3 @@ pub type TooLate = output.TooLate
 
 // The scale of a section that isn't dimmed.
 pub const full_scale = color.full_scale
-
-// What it took to show a frame.
-pub data Report {
-  dimmed_sections: Size,
-  resends: Size,
-
-  // Whether the frame went out in two passes, so that a late refill couldn't overload a branch.
-  was_bridged: Bool,
-}
-
-// It can't be copied, since a copy would lose track of what the lights show.
-pub unique type Driver {
-  pub readonly wiring: Wiring,
-
-  // What was calculated for the latest frame: each section's scale, and each light's levels.
-  pub readonly scales: List<Scale>,
-  pub readonly levels: List<Levels>,
-  carries: List<Carry>,
-  layout: Layout,
-  limiter: Limiter,
-  output: Output,
-  has_blanked: Bool = false,
-}
-  claim identical(@layout.wiring, @wiring) and @limiter.suits(@layout)
-  // The lights never overload a branch, even after a frame has been given up on.
-  claim @wiring.is_safe(@output.lights.showing)
-  claim @output.suits(@layout) and (not @output.is_up_to_date or @output.lights.showing == @levels)
-  claim if @has_blanked {
-    @output.lights.is_known
-  } else {
-    @levels == @wiring.darkness() and not @output.is_up_to_date
-  }
-  claim every pub method {
-    identical(@wiring, old @wiring) and @output.max_resends == old @output.max_resends
-  }
-
-// Allocates all the memory that the driver will need. `max_resends` is for each frame.
-pub fn Driver.new(take float: Wiring, max_resends: Size = 8) -> Driver {
-  claim identical(result.wiring, float) and result.output.max_resends == max_resends
-
-  plan = Layout.new(float)
-  Driver {
-    scales: List.filled(float.spans.size, full_scale),
-    levels: List.filled(float.light_count, Levels {}),
-    carries: List.filled(float.light_count, Carry {}),
-    limiter: Limiter.new(plan),
-    output: Output.new(plan, max_resends),
-    layout: plan,
-    wiring: float,
-  }
-}
-
-// Takes a color for each light, section by section, and returns once the lights show them.
-pub fn Driver.show(edit self, frame: [Color]) -> Report fails TooLate uses Dma {
-  require frame.size == @wiring.light_count
-  claim terminates
-
-  // No branch's estimated current is over its limit.
-  claim if succeeds {
-    every circuit in @wiring.circuits { @wiring.estimate(circuit, @levels) <= circuit.limit_ua }
-  }
-
-  // Nor would it be, whatever errors had been carried.
-  claim if succeeds {
-    every circuit in @wiring.circuits {
-      limiter.circuit_peak(@wiring, circuit, frame, @scales, full_scale) <= circuit.limit_ua
-    }
-  }
-
-  // A section that's within all its limits isn't dimmed.
-  claim if succeeds {
-    every section, scale in @scales {
-      if limiter.is_within_limits(@wiring, section, frame) { scale == full_scale }
-    }
-  }
-
-  // One that is dimmed is held back by a branch that has no room for more.
-  claim if succeeds {
-    every section, scale in @scales {
-      scale == full_scale or limiter.has_fair_share(@wiring, section, frame, @scales)
-    }
-  }
-
-  // All of a section is dimmed by one scale, and what rounding leaves over is carried. That goes
-  // for a frame that's given up on too, unless the strings couldn't even be blanked.
-  claim @has_blanked or (fails and @carries == old @carries)
-  claim if @has_blanked {
-    every section, span in @wiring.spans {
-      every light in span.first..span.end {
-        color.is_dithered(
-          frame[light],
-          @scales[section],
-          (old @carries)[light],
-          @levels[light],
-          @carries[light],
-        )
-      }
-    }
-  }
-
-  // The last buffers that were filled had just the calculated levels, and the engine played them
-  // all.
-  claim if succeeds { transfer.was_played(@wiring, @levels) }
-
-  // It only gives up once it has used all its resends.
-  claim if fails { transfer.send.calls.size > @output.max_resends }
-
-  // The lights end up showing the calculated levels.
-  claim if succeeds { @output.lights.showing == @levels }
-
-  // If it gives up, each shows either those, or what it did before.
-  claim every light, now in @output.lights.showing {
-    now == @levels[light] or now == (old @output.lights.showing)[light] or not old @has_blanked
-  }
-
-  // Nothing goes out but through `Lights.send`, which only takes what's safe wherever it's cut.
-  claim never uses Dma except [Lights.send, transfer.settle]
-
-  // An earlier program may have left any lights on, and only darkness is safe beside all of them.
-  // Until this is done, nothing has been calculated, so `levels` is still dark.
-  var resends: Size = 0
-  if not @has_blanked {
-    transfer.settle()
-    proof output.darkness_is_safe(@wiring)
-    _ = @output.deliver(@layout, @levels, edit resends)
-    @has_blanked = true
-  }
-
-  @limiter.choose_scales(@layout, frame, edit @scales)
-  @output.remember(proof_only(@layout), edit @levels)
-  render.dither(@wiring, frame, @scales, edit @carries, edit @levels)
-  prove every circuit in @wiring.circuits {
-    @wiring.estimate(circuit, @levels) <= circuit.limit_ua
-  } by {
-    limiter.dithered_draws_less(@wiring, circuit, frame, @scales, old @carries, @levels, @carries)
-  }
-
-  was_bridged = @output.deliver(@layout, @levels, edit resends)
-  Report { dimmed_sections: @scales.count(scale => scale < full_scale), resends, was_bridged }
-}

@@ -57,7 +57,7 @@ pub fn Bridge.new(float: Layout) -> Bridge {
 }
 
 // Returns true if a bridge has to be sent on the way from the last call's levels to these.
-pub simd fn Bridge.plan(edit self, float: Layout, next: [Levels]) -> Bool {
+internal simd fn Bridge.plan(edit self, float: Layout, next: [Levels]) -> Bool {
   proved require @suits(float) and next.size == float.light_count
   claim never allocates
   claim @suits(float) and @levels == next and result == @is_held.has(true)

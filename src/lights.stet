@@ -23,7 +23,7 @@ pub fn Lights.new(float: Layout) -> Lights {
 
 // Sends a picture until it's complete, or there are no resends left. Returns the most rows that any
 // try reached.
-pub fn Lights.send(
+internal fn Lights.send(
   edit self,
   float: Layout,
   source: Picture,

@@ -73,7 +73,7 @@ pub fn Limiter.new(float: Layout) -> Limiter {
 }
 
 // Sets each section's scale for a frame.
-pub fn Limiter.choose_scales(edit self, float: Layout, frame: [Color], edit scales: [Scale]) {
+internal fn Limiter.choose_scales(edit self, float: Layout, frame: [Color], edit scales: [Scale]) {
   require frame.size == float.light_count, scales.size == float.section_nodes.size
   proved require @suits(float)
   claim never allocates

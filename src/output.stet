@@ -50,7 +50,7 @@ pub fn Output.new(float: Layout, max_resends: Size) -> Output {
 
 // Call this before the latest levels are replaced. To save a copy, it may take their list, and
 // leave one of the same size.
-pub fn Output.remember(edit self, float: ProofOnly<Layout>, edit levels: List<Levels>) {
+internal fn Output.remember(edit self, float: ProofOnly<Layout>, edit levels: List<Levels>) {
   proved require @suits(float) and (not @is_up_to_date or levels == @lights.showing)
   claim @suits(float) and not @is_up_to_date and levels.size == (old levels).size
 
@@ -60,7 +60,7 @@ pub fn Output.remember(edit self, float: ProofOnly<Layout>, edit levels: List<Le
 
 // Sends levels until they all get through in one piece, adding to the frame's count of resends.
 // Returns whether they needed a bridge.
-pub fn Output.deliver(edit self, float: Layout, levels: [Levels], edit resends: Size) -> Bool
+internal fn Output.deliver(edit self, float: Layout, levels: [Levels], edit resends: Size) -> Bool
     fails TooLate {
   require levels.size == float.light_count
   proved require @suits(float) and not @is_up_to_date and float.wiring.is_safe(levels)

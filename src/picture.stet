@@ -50,7 +50,7 @@ pub spec fn batch_of(float: Layout, lights: [Levels], number: Int) -> [Levels] {
 
 // Puts a batch's lights in place of those of the one before. A short string is padded with dark
 // lights, so that all the strings end together, and their lights change at the same moment.
-pub simd fn Picture.gather(self, float: Layout, number: Size, edit batch: [Levels]) {
+internal simd fn Picture.gather(self, float: Layout, number: Size, edit batch: [Levels]) {
   spec wanted = batch_of(float, @lights(float), number)
   require batch.size == lights_per_batch
   proved require @levels.size == float.light_count and number < float.batches.size

@@ -48,7 +48,7 @@ pub inline fn Search.new(room_ua: Size, ceiling: Scale, clues: Clues) -> Search 
 // Once this is true, `low` is the answer.
 pub inline fn Search.is_done(self) -> Bool { @high - @low.cap <= 1 }
 
-pub inline fn Search.next_cap(edit self) -> Scale {
+internal inline fn Search.next_cap(edit self) -> Scale {
   proved require not @is_done()
   claim @low.cap < result < @high
   claim @room_ua == old @room_ua and @low == old @low and @high == old @high
@@ -61,7 +61,7 @@ pub inline fn Search.next_cap(edit self) -> Scale {
   cap
 }
 
-pub inline fn Search.record(edit self, cap: Scale, ua: Int) {
+internal inline fn Search.record(edit self, cap: Scale, ua: Int) {
   proved require @low.cap < cap < @high
   claim @room_ua == old @room_ua
   claim if ua <= @room_ua {

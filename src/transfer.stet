@@ -16,7 +16,7 @@ const reset_time = 300us
 
 // Sends a picture's rows from the first, and waits for the lights to show them. Returns how many
 // went out, which is all of them unless a refill was late.
-pub simd fn send(float: Layout, source: Picture) -> Size {
+internal simd fn send(float: Layout, source: Picture) -> Size {
   proved require source.levels.size == float.light_count
   claim result <= float.row_count
 
