@@ -62,25 +62,41 @@ The demo fades an eagle of 4,800 lights up past its limits, with one late refill
 A frame of the parade is on the wires for 24 ms, or twice that if it's bridged. On a recent Xeon, the driver's own work for it takes about 11 µs, or 16 µs without AVX-512. Rehearsing it on the simulated strings takes about 30 µs. The driver keeps 12 bytes for each light, and about 30 KB of tables for that float.
 
 ## What's proved
-- The buffers take turns, and the engine is only started or linked once the buffer that it would play has been filled. After it starts, a buffer is only refilled once the engine has left it and its link is cleared.
-- Rounding one channel to a level carries exactly what's lost. Doing that to a whole frame is only tested.
-- `current_ua` adds up the currents of a circuit's sections exactly.
-- Choosing a frame's scales, rounding it, planning its bridge and encoding it never allocate.
+These hold for any wiring and any frames, and for any answers that the engine gives. They're claims on `Driver` and `Driver.show`, in src/driver.stet, unless another place is named.
+
+**The limits**
+- A completed frame keeps every branch's estimated current within its limit, whatever errors had been carried.
+- So does a frame that's cut short at the end of any buffer, in either pass, or resent, or given up on. After one is given up on, the next is planned from just what's left on the lights. Nothing but darkness is sent until the strings have been blanked. (src/lights.stet)
+
+**Dimming**
+- A section isn't dimmed if all of its branches could carry the undimmed frame, with its levels rounded up.
+- A dimmed section gets its fair share. It's among the brightest on some branch, and that branch would be overloaded, with its levels rounded up, if those were one 65,536th brighter. Each cap is the highest that fits. (src/shares.stet defines the exact scales.)
+- All of a section's lights and channels are dimmed by one factor, and what's lost in rounding each to a level is carried to the next frame.
+
+**Sending**
+- When `show` succeeds, the last buffers that it filled had just the calculated levels, and the engine has said that it played them all. Each light's bits are on its own string's wire, at its own position, as short and long pulses. Short strings are padded with darkness.
+- Every try starts from the first light, and each fill has just the next eight rows. A resend has the same colors as the first try, and a frame is only given up on when its resends are used up. (src/transfer.stet and src/lights.stet)
+- The buffers take turns, and the engine is only started or linked once the buffer that it would play has been filled. After it starts, a buffer is only refilled once the engine has left it and its link is cleared. Once it has stopped, there's a pause of at least 280 µs. (src/transfer.stet)
+
+**The rest**
+- If `Wiring.new` accepts a float, each section has the right place in a frame and on its string, and each branch has a circuit with the right limit, idle current and sections. `current_ua` adds up their currents exactly. (src/wiring.stet)
+- `show` never allocates or frees memory, unless its engine does. (proved.stet)
+- `show` comes to an end, if the engine's calls do.
+
+## Where the proofs stop
+They end at the `Dma` port. What they say of the lights assumes that a transfer changes just the rows that the engine says it played, on all sixteen strings at once. They're about estimated currents, and say nothing of a call that panics.
+
+These are checked at run time, and a wrong one panics:
+- The order of the tree of branches that the limiter and the bridge work from. `Driver.new` checks it against the wiring, and it's proved that any tree which passes has the right limits and sections. That every tree passes is only tested.
+- The engine hasn't played more buffers than were filled.
+- A frame's size, and some indexes and sums.
 
 ## What's only tested
-These are written as `tested claim`s, which are checked as the tests run. They were proved before the driver was tuned for speed, and haven't been proved again yet.
-- The levels that are calculated for a completed frame keep every branch's estimated current within its limit.
-- A section isn't dimmed if all of its branches could carry the undimmed frame, with its levels rounded up.
-- All of a section's lights and channels are dimmed by one factor, and each one's rounding error is carried.
-- The encoder puts each string's bits on its own wire, highest first, as short and long pulses.
-
 These are tested on simulated strings that hold each pulse to the data sheet, with random floats and a plain model of their wiring.
-- `Wiring.new` works out rightly where each section is, which branches it draws through, and their limits and idle currents.
-- A completed frame decodes to exactly the calculated colors.
-- A late refill sends nothing stale, and leads to a resend. A stall is tried before every call of a transfer.
-- No branch is overloaded by a frame that's cut short, resent or given up on.
-- No section is dimmed by more than its fair share.
+- The pulses' timing suits the lights, so that a completed frame decodes to exactly the calculated colors.
+- That order of calls keeps an engine from playing a stale buffer, however late a refill is. A stall is tried before every call of a transfer.
+- A frame whose refills are on time succeeds, and is only bridged if it has to be. The `Report` is right.
+- A new driver lets an earlier program's transfer end first.
+- `Wiring.new` refuses bad wiring, and accepts the rest.
 
-The driver and the simulator are also compared, call for call, with plain versions of themselves in tests/.
-
-A frame's size and some indexes are checked at run time, and a wrong one panics. Nothing has been run on real lights.
+The simulator itself is only tested. It and the driver are also compared, call for call, with plain versions of themselves in tests/. Nothing has been run on real lights.
