@@ -1,6 +1,6 @@
 // What the strings show when every refill is on time.
 import random
-import ../dma { Dma }
+import ../dma { Buffer, Dma }
 import ../floatlights { Branch, Color, Draw, Levels, Section }
 import ./rig { Plan, Rig, random_plan }
 
@@ -45,11 +45,32 @@ test "the hungriest possible lights are held to the tightest and the loosest lim
   }
 }
 
+// A full buffer.
+fn white_rows() -> List<u16> {
+  List.filled_by(576, slot => if slot % 3 < 2 { u16(0xffff) } else { 0 })
+}
+
 test "a new driver lets a transfer that's under way end first" {
   sections = [Section { string: 0, lights: 2, branch: "all" }]
   var float = Rig.new(Plan { branches: [Branch { name: "all", limit_ma: 500 }], sections })
   with Dma = edit float.engine {
-    Dma.fill(:ping, List.filled_by(576, slot => if slot % 3 < 2 { u16(0xffff) } else { 0 }))
+    Dma.fill(:ping, white_rows())
+    Dma.start()
+  }
+
+  _ = float.show([Color.from_levels(0, 7, 0); 2])
+  expect float.lights() == [Levels { green: 7 }; 2] and float.engine.fault() is none
+}
+
+test "a new driver stops an engine that was left playing its buffers in a ring" {
+  sections = [Section { string: 0, lights: 2, branch: "all" }]
+  var float = Rig.new(Plan { branches: [Branch { name: "all", limit_ma: 500 }], sections })
+  with Dma = edit float.engine {
+    for buffer in Buffer.all {
+      Dma.fill(buffer, white_rows())
+      Dma.link(buffer)
+    }
+
     Dma.start()
   }
 
