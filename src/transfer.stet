@@ -33,6 +33,9 @@ internal simd fn send(float: Layout, source: Picture) -> Size {
       and played <= Dma.fill.calls.size
       and result == min(8 * played, float.row_count))
 
+  // The engine has somewhere to stop.
+  claim before Dma.wait_for_stop() { is_unlinked(buffer_for(Dma.fill.calls.size - 1)) }
+
   // Once the engine has stopped, the wires stay low for long enough to reset the strings.
   claim after Dma.start() returned _ { Dma.wait_for_stop returned _ }
   claim after Dma.wait_for_stop() returned _ {
@@ -151,6 +154,11 @@ inline fn encode(
 pub fn settle() {
   claim never uses Dma except [Dma.wait_for_stop, Dma.pause]
 
+  // Whichever buffer the engine is in, it goes no further.
+  claim before Dma.wait_for_stop() {
+    Dma.unlink(:ping) returned _ and Dma.unlink(:pong) returned _
+  }
+
   _ = Dma.wait_for_stop()
   reset()
 }
@@ -160,6 +168,12 @@ fn reset() { Dma.pause(reset_time) }
 
 fn buffer_for(piece: Int) -> Buffer {
   if piece % 2 == 0 { :ping } else { :pong }
+}
+
+// Whether a buffer's link has been cleared, and not set since.
+spec fn is_unlinked(buffer: Buffer) -> Bool {
+  Dma.unlink(buffer) returned _
+    and after Dma.link(linked) returned _ { linked != buffer or Dma.unlink(buffer) returned _ }
 }
 
 // Whether the latest fills were the whole waveform of some levels, in order, and the engine says

@@ -78,6 +78,27 @@ test "a new driver stops an engine that was left playing its buffers in a ring" 
   expect float.lights() == [Levels { green: 7 }; 2] and float.engine.fault() is none
 }
 
+test "a new driver takes over an engine in any state, and lets it play nothing stale" {
+  sections = [Section { string: 0, lights: 20, branch: "all" }]
+  var float = Rig.new(Plan { branches: [Branch { name: "all", limit_ma: 5000 }], sections })
+  is_linked = [each(false, true), each(false, true)]
+
+  // The engine hasn't been started, or has had time to get into its first buffer or its second.
+  (is_started, head_start) = each((false, 0us), (true, 0us), (true, 239us), (true, 300us))
+  with Dma = edit float.engine {
+    for number, buffer in Buffer.all {
+      Dma.fill(buffer, white_rows())
+      if is_linked[number] { Dma.link(buffer) }
+    }
+
+    if is_started { Dma.start() }
+    Dma.pause(head_start)
+  }
+
+  expect float.show([Color.from_levels(0, 7, 0); 20]).resends == 0
+  expect float.lights() == [Levels { green: 7 }; 20] and float.engine.fault() is none
+}
+
 test "any float shows the calculated colors, within its limits, and loses no light" (seed: u32) {
   var rng = random.new(seed)
   plan = random_plan(edit rng)
