@@ -17,7 +17,7 @@
 ## Other rules
 - A section isn't dimmed for an overload that's cured by dimming a thinner branch. Under an overloaded branch, all sections get the same factor, apart from those that a thinner branch dims further.
 - Wiring is refused if a branch is over its limit with its lights dark, if branches feed each other in a loop, or if a branch's name is repeated or unknown.
-- Before its first frame, a driver blanks the strings, since it can't know what they show.
+- Before its first frame, a driver stops any transfer that an earlier program left playing, at the end of the buffer that it's in. Then it blanks the strings, since it can't know what they show.
 - Short strings are padded with dark lights, so that all sixteen change together. Strings that latch within 0.4 µs of each other count as changing at the same moment.
 - A resend has the same colors as the first try. A frame that's given up on still moves the carried errors on, by less than one level, unless the strings couldn't even be blanked.
 - If the engine says that it played more buffers than were filled, the driver panics, since some must have been stale.

@@ -96,7 +96,7 @@ These are tested on simulated strings that hold each pulse to the data sheet, wi
 - The pulses' timing suits the lights, so that a completed frame decodes to exactly the calculated colors.
 - That order of calls keeps an engine from playing a stale buffer, however late a refill is. A stall is tried before every call of a transfer.
 - A frame whose refills are on time succeeds, and is only bridged if it has to be. The `Report` is right.
-- A new driver lets an earlier program's transfer end first.
+- A new driver takes over an engine in any state, even one that was left looping.
 - `Wiring.new` refuses bad wiring, and accepts the rest.
 
 The simulator itself is only tested. It and the driver are also compared, call for call, with plain versions of themselves in tests/. Nothing has been run on real lights.

@@ -150,15 +150,17 @@ inline fn encode(
   count * slots_per_row
 }
 
-// Lets a transfer that an earlier program began come to its end.
+// Stops whatever an earlier program left playing, at the end of the buffer that it's in.
 pub fn settle() {
-  claim never uses Dma except [Dma.wait_for_stop, Dma.pause]
+  claim never uses Dma except [Dma.unlink, Dma.wait_for_stop, Dma.pause]
 
   // Whichever buffer the engine is in, it goes no further.
   claim before Dma.wait_for_stop() {
     Dma.unlink(:ping) returned _ and Dma.unlink(:pong) returned _
   }
 
+  Dma.unlink(:ping)
+  Dma.unlink(:pong)
   _ = Dma.wait_for_stop()
   reset()
 }

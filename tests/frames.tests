@@ -50,7 +50,7 @@ fn white_rows() -> List<u16> {
   List.filled_by(576, slot => if slot % 3 < 2 { u16(0xffff) } else { 0 })
 }
 
-test "a new driver lets a transfer that's under way end first" {
+test "a new driver lets the buffer that's playing end first" {
   sections = [Section { string: 0, lights: 2, branch: "all" }]
   var float = Rig.new(Plan { branches: [Branch { name: "all", limit_ma: 500 }], sections })
   with Dma = edit float.engine {

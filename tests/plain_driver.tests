@@ -27,6 +27,7 @@ pub fn PlainDriver.new(take float: Wiring, max_resends: Size) -> PlainDriver {
 pub fn PlainDriver.show(edit self, frame: [Color]) -> Report {
   var resends: Size = 0
   if not @has_blanked {
+    for buffer in Buffer.all { Dma.unlink(buffer) }
     _ = Dma.wait_for_stop()
     Dma.pause(300us)
     @deliver(@levels, edit resends)
