@@ -44,3 +44,14 @@ test "a limit that no dimming could meet is refused" {
     Section { string: 0, lights: 51, branch: "fuse" },
   ]) fails :overloaded_when_dark("fuse")
 }
+
+// It has to finish within a test's limit on steps, so don't give it a time limit instead.
+test "a daisy chain of 5,000 branches is accepted without delay" {
+  chain = List.filled_by(5000, number => Branch {
+    name: "{number}",
+    limit_ma: 100,
+    fed_by: if number > 0 { "{number - 1}" } else { none },
+  })
+
+  expect Wiring.new(chain, []).circuits[0].name == "4999"
+}
