@@ -146,9 +146,11 @@ fn routes_to_supply(branches: [Branch]) -> Map<Text, List<Size>> fails WiringErr
     numbers[branch.name] = number
   }
 
-  var routes = Map<Text, List<Size>>()
+  // Each branch is marked with the number of the latest route that passed through it.
+  var routes = Map<Text, List<Size>>(), marks = List.filled(branches.size, -1)
   for number, branch in branches {
     var route: List<Size> = [number], at: Size = number
+    marks[number] = number
 
     // With one step for each branch, a route has either ended or met itself.
     for step in 0..branches.size {
@@ -156,10 +158,12 @@ fn routes_to_supply(branches: [Branch]) -> Map<Text, List<Size>> fails WiringErr
 
       // No branch is repeated, so the steps can't run out.
       invariant is_path(route, branches)
+      invariant every passed in route { marks[passed] == number }
 
       feeder = branches[at].fed_by else break
       at = numbers.get(feeder) else fail :unknown_branch(feeder)
-      if route.has(at) { fail :feeds_itself(feeder) }
+      if marks[at] == number { fail :feeds_itself(feeder) }
+      marks[at] = number
       route.push(at)
     }
 
