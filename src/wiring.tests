@@ -55,3 +55,9 @@ test "a daisy chain of 5,000 branches is accepted without delay" {
 
   expect Wiring.new(chain, []).circuits[0].name == "4999"
 }
+
+test "an idle current that's too large to count is refused like any other" {
+  huge = List.filled(32_769, Section { string: 0, lights: u32.max_value(), branch: "battery" })
+  draw = Draw { idle_ua: 65_535 }
+  expect Wiring.new([branches[1]], huge, draw) fails :overloaded_when_dark("battery")
+}
