@@ -123,7 +123,8 @@ pub fn Wiring.new(branches: [Branch], sections: [Section], draw: Draw = Draw {})
     }
 
     limit_ua = 1000 * Int(branch.limit_ma)
-    idle_ua = carried[number].sum(section => Int(sections[section].lights)) * draw.idle_ua
+    lights = carried[number].sum(section => Int(sections[section].lights))
+    idle_ua = lights.checked_mul(draw.idle_ua) else fail :overloaded_when_dark(branch.name)
     if idle_ua > limit_ua { fail :overloaded_when_dark(branch.name) }
     circuits.push(Circuit { name: branch.name, limit_ua, idle_ua, sections: carried[number] })
   }
