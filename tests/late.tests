@@ -26,6 +26,13 @@ test "a late refill is followed by the same frame again" {
   expect float.engine.fault() is none
 }
 
+test "a refill that's months late is resent like any other" {
+  var float = garland(5000)
+  float.engine.stall(calls_before_refill, 60 * 24h)
+  expect float.show([Color.from_levels(0, 0, 9); 32]).resends == 1
+  expect float.lights() == [Levels { blue: 9 }; 32] and float.engine.fault() is none
+}
+
 test "a processor that's always too slow is reported, and can recover" {
   var float = garland(5000, 2)
   float.engine.refill_time = 300us
