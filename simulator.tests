@@ -118,3 +118,13 @@ test "each misuse of the engine is noted" {
     _ = Dma.wait_for_stop()
   }) is some(:bad_signal(0, :bad_gap(_)))
 }
+
+test "the clock keeps up with waits of any length" (seconds: u32, micros: u32) {
+  var simulator = Simulator.new([3; 16])
+  wait = 1s * Int(seconds) + 1us * Int(micros)
+  simulator.stall(0, wait)
+  with Dma = edit simulator { Dma.pause(wait) }
+
+  // Each is rounded up to a slot, and together that's less than a microsecond.
+  expect simulator.elapsed() == 2 * wait and simulator.fault() is none
+}
