@@ -22,3 +22,4 @@
 - A resend has the same colors as the first try. A frame that's given up on still moves the carried errors on, by less than one level, unless the strings couldn't even be blanked.
 - If the engine says that it played more buffers than were filled, the driver panics, since some must have been stale.
 - The driver applies no gamma curve.
+- The simulator's clock lasts for 292 years. Past that, as in a stall of `forever`, it panics.

@@ -147,9 +147,7 @@ fn Simulator.begin_call(edit self) {
   @call_count += 1
 }
 
-fn Simulator.run_for(edit self, duration: Duration) {
-  @run((duration.micros() * dma.slots_per_second).ceil_div(1_000_000))
-}
+fn Simulator.run_for(edit self, duration: Duration) { @run(slots_in(duration)) }
 
 fn Simulator.finish_buffer(edit self) {
   buffer = @playing else return
@@ -276,4 +274,10 @@ fn Simulator.note(edit self, fault: Fault) {
 fn ns_after(slots: Size) -> Int {
   (seconds, rest) = (slots / dma.slots_per_second, slots % dma.slots_per_second)
   seconds * ns_per_second + rest * ns_per_second / dma.slots_per_second
+}
+
+// Rounds up. Whole seconds are taken out first here too.
+fn slots_in(duration: Duration) -> Int {
+  (seconds, rest) = (duration.micros() / 1_000_000, duration.micros() % 1_000_000)
+  seconds * dma.slots_per_second + (rest * dma.slots_per_second).ceil_div(1_000_000)
 }

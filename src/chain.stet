@@ -33,7 +33,9 @@ pub fn Chain.new(lights: Size) -> Chain {
 }
 
 // Holds the wire high or low for a while. Returns true if that made the lights show a new frame.
-pub fn Chain.hold(edit self, is_high: Bool, ns: Size) -> Bool {
+pub fn Chain.hold(edit self, is_high: Bool, ns: Int) -> Bool {
+  require ns >= 0
+
   if is_high != @is_high {
     if is_high { @end_gap() } else { @end_pulse() }
     @is_high = is_high
