@@ -47,6 +47,7 @@ internal simd fn send(float: Layout, source: Picture) -> Size {
   // The buffers take turns. Each is unlinked before it's filled, and the engine is done with it.
   claim before Dma.fill(buffer, _) { buffer == buffer_for(Dma.fill.calls.size) }
   claim before Dma.fill(buffer, _) { last Dma.unlink(unlinked) returned _ and unlinked == buffer }
+  claim before Dma.fill(buffer, _) { is_unlinked(buffer) }
 
   claim before Dma.fill(buffer, _) {
     Dma.start.calls.size == 0
@@ -57,6 +58,14 @@ internal simd fn send(float: Layout, source: Picture) -> Size {
   claim before Dma.start() { Dma.start.calls.size == 0 and Dma.fill.calls.size >= 1 }
   claim before Dma.link(buffer) {
     Dma.fill.calls.size == Dma.link.calls.size + 2 and buffer == buffer_for(Dma.link.calls.size)
+  }
+
+  // No fill is passed over. The engine is started before the first is replaced, and is linked to
+  // each of the others. So the count that it gives is of this picture's buffers.
+  claim before Dma.start() { Dma.fill.calls.size <= 2 }
+  claim before Dma.wait_for(_) { Dma.link.calls.size == Dma.fill.calls.size - 1 }
+  claim before Dma.wait_for_stop() {
+    Dma.start returned _ and Dma.link.calls.size == Dma.fill.calls.size - 1
   }
 
   rows = float.row_count
