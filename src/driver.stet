@@ -146,6 +146,9 @@ pub fn Driver.show(edit self, frame: [Color]) -> Report fails TooLate uses Dma {
   // Nothing goes out but through `Lights.send`, which only takes what's safe wherever it's cut.
   claim never uses Dma except [Lights.send, transfer.settle]
 
+  // Nor does anything go out until what an earlier program left playing has been stopped.
+  claim before Lights.send(_, _, _, _, _) { old @has_blanked or transfer.settle returned _ }
+
   // An earlier program may have left any lights on, and only darkness is safe beside all of them.
   // Until this is done, nothing has been calculated, so `levels` is still dark.
   var resends: Size = 0

@@ -168,6 +168,12 @@ pub fn settle() {
     Dma.unlink(:ping) returned _ and Dma.unlink(:pong) returned _
   }
 
+  // Then the strings are reset.
+  claim Dma.wait_for_stop returned _
+  claim after Dma.wait_for_stop() returned _ {
+    any Dma.pause(duration) returned _ { duration >= 280us }
+  }
+
   Dma.unlink(:ping)
   Dma.unlink(:pong)
   _ = Dma.wait_for_stop()
