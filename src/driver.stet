@@ -97,15 +97,15 @@ pub fn Driver.show(edit self, frame: [Color]) -> Report fails TooLate uses Dma {
     }
   }
 
-  // A section that's within all its limits isn't dimmed.
-  claim if succeeds {
+  // A section that's within all its limits isn't dimmed, even in a frame that's given up on.
+  claim if @has_blanked {
     every section, scale in @scales {
       if limiter.is_within_limits(@wiring, section, frame) { scale == full_scale }
     }
   }
 
   // One that is dimmed is held back by a branch that has no room for more.
-  claim if succeeds {
+  claim if @has_blanked {
     every section, scale in @scales {
       scale == full_scale or limiter.has_fair_share(@wiring, section, frame, @scales)
     }
@@ -132,8 +132,14 @@ pub fn Driver.show(edit self, frame: [Color]) -> Report fails TooLate uses Dma {
   // all.
   claim if succeeds { transfer.was_played(@wiring, @levels) }
 
-  // It only gives up once it has used all its resends.
+  // It only gives up once it has used all its resends, and never uses more.
   claim if fails { transfer.send.calls.size > @output.max_resends }
+  claim if succeeds {
+    transfer.send.calls.size == Lights.send.calls.size + result.resends
+      and result.resends <= @output.max_resends
+  } else {
+    transfer.send.calls.size == Lights.send.calls.size + @output.max_resends
+  }
 
   // The lights end up showing the calculated levels.
   claim if succeeds { @output.lights.showing == @levels }

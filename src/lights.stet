@@ -41,6 +41,7 @@ internal fn Lights.send(
   claim @showing == float.wiring.cut(next, old @showing, result)
   claim if result == float.row_count { transfer.was_played(float.wiring, next) }
   claim if succeeds { transfer.send.calls.size == resends - old resends + 1 }
+  claim resends <= max(old resends, max_resends)
   claim @is_known == (old @is_known or result == float.row_count)
 
   // Every try is of this picture, and nothing else is sent.

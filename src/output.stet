@@ -70,6 +70,11 @@ internal fn Output.deliver(edit self, float: Layout, levels: [Levels], edit rese
   claim if succeeds { @lights.showing == levels } else { resends >= @max_resends }
   claim if succeeds { transfer.was_played(float.wiring, levels) }
   claim if succeeds or fails { transfer.send.calls.size > resends - old resends }
+  claim if succeeds or fails {
+    transfer.send.calls.size == Lights.send.calls.size + resends - old resends
+  }
+
+  claim resends <= max(old resends, @max_resends)
   claim every light, now in @lights.showing {
     now == levels[light] or now == (old @lights.showing)[light]
   }
