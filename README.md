@@ -44,7 +44,9 @@ fn main() {
 | `strings.stall(after_calls, duration)` | Holds up the simulated processor, to make a refill late. |
 | `strings.fault()` | A stale buffer, a bad pulse or another misuse, if the simulator has seen one. |
 
-For other hardware, provide the `Dma` port in dma.stet.
+For other hardware, provide the `Dma` port in dma.stet. Its operations can't suspend a task, so a provider waits by polling, and not by `tasks.sleep`.
+
+A driver remembers what the lights show. If anything else has sent to them, or you change engines, make a new one.
 
 ## How a frame is shown
 1. **Limit.** Starting from the outermost branches, the sections on an overloaded one are dimmed by one factor, and no further than it needs.
@@ -61,6 +63,8 @@ The demo fades an eagle of 4,800 lights up past its limits, with one late refill
 
 A frame of the parade is on the wires for 24 ms, or twice that if it's bridged. On a recent Xeon, the driver's own work for it takes about 11 µs, or 16 µs without AVX-512. Rehearsing it on the simulated strings takes about 30 µs. The driver keeps 12 bytes for each light, and about 30 KB of tables for that float.
 
+A daisy chain of branches takes time in proportion to the square of its length. With all of them overloaded, a frame takes about 1 ms for a chain of 300, and 120 ms for one of 4,800.
+
 ## What's proved
 These hold for any wiring and any frames, and for any answers that the engine gives. They're claims on `Driver` and `Driver.show`, in src/driver.stet, unless another place is named.
 
@@ -75,8 +79,9 @@ These hold for any wiring and any frames, and for any answers that the engine gi
 
 **Sending**
 - When `show` succeeds, the last buffers that it filled had just the calculated levels, and the engine has said that it played them all. Each light's bits are on its own string's wire, at its own position, as short and long pulses. Short strings are padded with darkness.
-- Every try starts from the first light, and each fill has just the next eight rows. A resend has the same colors as the first try, and a frame is only given up on when its resends are used up. (src/transfer.stet and src/lights.stet)
-- The buffers take turns, and the engine is only started or linked once the buffer that it would play has been filled. After it starts, a buffer is only refilled once the engine has left it and its link is cleared. Once it has stopped, there's a pause of at least 280 µs. (src/transfer.stet)
+- Every try starts from the first light, and each fill has just the next eight rows. A resend has the same colors as the first try, and a frame is only given up on when its resends are used up. It never gets more, and the report counts them exactly. (src/transfer.stet and src/lights.stet too)
+- The buffers take turns, and the engine is only started or linked once the buffer that it would play has been filled. It's started before the first fill is replaced, and linked to each of the others. After it starts, a buffer is only refilled once the engine has left it and its link is cleared. Once it has stopped, there's a pause of at least 280 µs. (src/transfer.stet)
+- Before a new driver sends anything, it clears both links, waits for the engine to stop, and pauses for as long. It never waits for a stop with the buffers linked in a ring. (src/transfer.stet too)
 
 **The rest**
 - If `Wiring.new` accepts a float, each section has the right place in a frame and on its string, and each branch has a circuit with the right limit, idle current and sections. `current_ua` adds up their currents exactly. (src/wiring.stet)
@@ -84,7 +89,7 @@ These hold for any wiring and any frames, and for any answers that the engine gi
 - `show` comes to an end, if the engine's calls do.
 
 ## Where the proofs stop
-They end at the `Dma` port. What they say of the lights assumes that a transfer changes just the rows that the engine says it played, on all sixteen strings at once. They're about estimated currents, and say nothing of a call that panics.
+They end at the `Dma` port. What they say of the lights assumes that a transfer changes just the rows that the engine says it played, on all sixteen strings at once, and that nothing else changes them. They're about estimated currents, and say nothing of a call that panics.
 
 These are checked at run time, and a wrong one panics:
 - The order of the tree of branches that the limiter and the bridge work from. `Driver.new` checks it against the wiring, and it's proved that any tree which passes has the right limits and sections. That every tree passes is only tested.
@@ -94,9 +99,9 @@ These are checked at run time, and a wrong one panics:
 ## What's only tested
 These are tested on simulated strings that hold each pulse to the data sheet, with random floats and a plain model of their wiring.
 - The pulses' timing suits the lights, so that a completed frame decodes to exactly the calculated colors.
-- That order of calls keeps an engine from playing a stale buffer, however late a refill is. A stall is tried before every call of a transfer.
-- A frame whose refills are on time succeeds, and is only bridged if it has to be. The `Report` is right.
+- That order of calls keeps an engine from playing a stale buffer, however late a refill is. A stall is tried before every call of a transfer, and so is every race with the engine for up to five buffers.
+- A frame whose refills are on time succeeds, and is only bridged if it has to be. The rest of the `Report` is right.
 - A new driver takes over an engine in any state, even one that was left looping.
-- `Wiring.new` refuses bad wiring, and accepts the rest.
+- `Wiring.new` refuses bad wiring, and accepts the rest. A large float is set up without delay.
 
 The simulator itself is only tested. It and the driver are also compared, call for call, with plain versions of themselves in tests/. Nothing has been run on real lights.

@@ -36,7 +36,7 @@ pub type Picture = List<List<Levels>>
 type BufferState { slots: List<u16> = [], is_linked: Bool = false, is_fresh: Bool = false }
 
 pub type Simulator {
-  // If `keeps_history` is set, a picture is added each time that any string takes in a frame.
+  // If `keeps_history` is set, a picture is added a slot after any string takes in a frame.
   pub keeps_history: Bool = false,
   pub history: List<Picture> = [],
 

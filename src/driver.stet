@@ -38,7 +38,8 @@ pub data Report {
   was_bridged: Bool,
 }
 
-// It can't be copied, since a copy would lose track of what the lights show.
+// It can't be copied, since a copy would lose track of what the lights show. For the same reason,
+// make a new one if anything else has sent to them.
 pub unique type Driver {
   pub readonly wiring: Wiring,
 
