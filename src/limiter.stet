@@ -292,13 +292,7 @@ inline fn Limiter.model(
     <= @branches[top].margin_ua
 
   end = float.nodes[top].end
-  for done, edit branch in @branches[top..end] {
-    invariant every at in top..top + done {
-      @branches[at].line == Line { scalable_ua: @branches[at].own_ua }
-    }
-
-    branch.line = Line { scalable_ua: branch.own_ua }
-  }
+  for edit branch in @branches[top..end] { branch.line = Line { scalable_ua: branch.own_ua } }
 
   prove every at in top..end {
     is_partly_modeled(float, frame, at, float.added_from(at, end), @branches[at].line, cap)

@@ -100,11 +100,11 @@ inline fn add_up(frame: [Color], ranges: [Indexes], amount: Amount, draw: Draw) 
     // No lane overflows, so none needs a guard.
     invariant 0 <= blocks <= max_blocks and every sum in bytes { sum <= 255 * blocks }
     invariant low_sums_fit(amount, bytes, wrapped, blocks)
-    invariant blocks > 0 or held(amount, bytes, wrapped, draw) == 0
     invariant is_near(amount, total, earlier - held(amount, bytes, wrapped, draw), count - blocks)
 
     spec var added = 0
     for first in range.first..range.end by max_blocks * lights_per_block {
+      // No lane overflows here either.
       invariant 0 <= blocks <= max_blocks and every sum in bytes { sum <= 255 * blocks }
       invariant added
         == if first == range.first { 0 } else { worth(amount, frame[range.first..first], draw) }

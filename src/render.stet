@@ -36,6 +36,8 @@ pub simd fn dither(
 
     invariant first <= reached <= frame.size
     invariant first == reached or section < scales.size
+
+    // The neighbors that are waiting have this section's scale.
     invariant every light in first..reached { wanted[light] == scales[section] }
     invariant every light in pending..first { has_factor(factors, light - pending, wanted[light]) }
     invariant every light in 0..done {

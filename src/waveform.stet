@@ -72,6 +72,7 @@ inline fn transpose_third(batch: [Levels], third: Int, edit words: [u16]) {
         every lane in 0..32 { words[32 * place_of(vector) + lane] == matrix[vector][lane] }
       }
 
+      // This vector is stored as far as lane k.
       invariant every lane in 0..k { words[32 * place_of(n) + lane] == matrix[n][lane] }
 
       words[32 * place_of(n) + k] = matrix[n][k]
@@ -200,6 +201,7 @@ pub simd fn make_pulses(words: [u16], edit slots: [u16]) {
   }
 
   for at in 0..words.size by 96 {
+    // The earlier rows have their pulses.
     invariant every slot in 0..3 * at { slots[slot] == slot_for(words, slot) }
 
     pulse_four_rows(words[at..at + 96], edit slots[3 * at..3 * at + 288])

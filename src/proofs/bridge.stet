@@ -108,8 +108,6 @@ proof fn bounds_join(
   claim bound(float, before, after, first, end)
     == bound(float, before, after, first, middle) + bound(float, before, after, middle, end)
 
-  unfold bound(float, before, after, first, middle)
-  unfold bound(float, before, after, middle, end)
   layout.stretches_are_in_order(float, first, middle)
   brighter_sums_join(
     before,

@@ -73,6 +73,8 @@ proof fn joining_a_section(
   added = range_list(span.first, span.end)
   range_list_join(0, span.first, span.end)
   prove is_run_of(span, section_nodes[section], float, section_nodes)
+
+  // The section adds either all of its lights to the node's, or none.
   prove lights_on(node, span.end, float, section_nodes)
     == lights_on(node, span.first, float, section_nodes)
       + added.filter(light => node_of(light, float, section_nodes) == node)
@@ -149,6 +151,7 @@ proof fn light_is_listed(light: Int, count: Int, float: Wiring, section_nodes: [
   spec node = node_of(light, float, section_nodes)
   claim lights_on(node, count, float, section_nodes).has(light)
 
+  // One more light can only add to the end of the list.
   earlier = lights_on(node, count - 1, float, section_nodes)
   prove lights_on(node, count, float, section_nodes)
     == if node_of(count - 1, float, section_nodes) == node {
@@ -166,6 +169,7 @@ proof fn listed_light_has_a_stretch(stretches: [Stretch], first: Int, end: Int, 
   claim any stretch in stretches { stretch.has(light) }
 
   if first < end and not stretches[end - 1].has(light) {
+    // It isn't among the last stretch's lights, so it's among the earlier ones'.
     stretch = stretches[end - 1]
     prove lights_of_stretches(stretches[first..end])
       == lights_of_stretches(stretches[first..end - 1])

@@ -231,8 +231,6 @@ proof fn own_line_is_a_start(float: Layout, frame: [Color], node: Int, line: Lin
   claim is_partly_modeled(float, frame, node, end, line, cap)
 
   unfold is_partly_modeled(float, frame, node, end, line, cap)
-  unfold fed(float, frame, end, end, cap)
-  no_nodes_have_no_margin(float)
   close_is_near(float, frame, node, node + 1, line.scalable_ua, cap)
 }
 
