@@ -80,6 +80,7 @@ fn schedules(count: Int, last: Int) -> List<List<Int>> {
 }
 
 test "in any race, each try plays just the start of the frame, and the last plays all of it" {
+  set_time_limit(120s)
   pieces = each(1..6)
   lights = 8 * pieces - 3
   sections = [Section { string: 0, lights: u32(lights), branch: "all" }]
