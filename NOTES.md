@@ -1,23 +1,27 @@
 # Notes
 
-## Open questions
-- **Which lights?** SPEC.md names none. The driver speaks the WS2812B's protocol: 800 kbit/s, green, red and then blue, highest bit first.
-- **Do the limits hold in the middle of a resend?** Lights show whatever part of a frame has reached them, and half of one safe frame beside half of another can overload a branch. We take the limits to hold then too. So a frame with that risk is sent in two passes, whether or not a refill turns out to be late. That doubles its time, and on the endangered branch a light that brightens does so a pass later than one that darkens.
-- **Is a color between two levels within a limit that only its average meets?** We say no. It counts as the higher level, which it shows in some frames. Otherwise a still picture's dimming would change from frame to frame. That costs up to a level, which is all of a very faint glow: 1,000 lights at half a level average 1,118 mA, and a limit of 1,200 mA keeps them dark. The alternative is to stagger the lights' carries, and to limit each frame by its actual levels.
-- **Should the driver ever stop resending?** It gives up on a frame after `max_resends`, which is 8 unless the caller says otherwise, so that a slow processor is reported and doesn't hang the show. The blanking and both passes share that number, so a frame can be given up on at its own first late refill. The alternative is that many for each.
-- **Does an overload of 0.4 µs count?** We say no, and the simulator's history leaves it out. A string whose last bit is a 1 latches that much later than one whose last is a 0. So when brightness moves from one to the other, both can be lit for that long, at up to twice the limit, even with no late refill. The alternative is to send those frames in two passes too.
-- **May two drivers take turns on the same strings?** We say no. A driver plans from what it last sent, so if something else has changed the lights, or it's moved from the simulator to real ones, a late refill can overload a branch. Nothing detects that, and the caller has to make a new driver. The alternative is a `Dma` operation that says whether anyone else has used the engine.
-
 ## Rules that always hold
 1. When a frame is complete, every light shows exactly the color that was calculated for it.
-2. No branch's estimated current is ever over its limit, even while a frame is only partly shown.
+2. No branch's estimated current is ever over its limit, even while a frame is only partly shown, as in the middle of a resend.
 3. A section whose branches are all within their limits is never dimmed.
 4. An overloaded section is dimmed evenly: all of its lights and colors by the same factor.
 5. No brightness is lost in rounding to a light's levels. What one frame leaves over is carried to the next.
 6. However late a refill is, nothing stale goes down a string, and the frame is sent again from its first light.
+7. A section isn't dimmed if each of its branches could carry the frame with the sections of lower priority at their floors, and all others undimmed.
+8. A section never goes below its floor if each of its branches could carry the frame with every section at its floor.
+9. Where all floors are 0, a section's scale never depends on the colors of sections of lower priority.
 
 ## Other rules
-- A section isn't dimmed for an overload that's cured by dimming a thinner branch. Under an overloaded branch, all sections get the same factor, apart from those that a thinner branch dims further.
+- A section isn't dimmed for an overload that's cured by dimming a thinner branch. Room that's left over once a feeder has been settled isn't handed back.
+- Under an overloaded branch, priorities give way in turn, from the lowest. Each gets one cap, the highest that fits, which takes no section below its floor. If that isn't enough, all of its sections get one more cap, whatever their floors. No cap raises a section, and a dark section gets its scale like any other.
+- A change of priority or floor counts from the next frame, sends nothing, causes no blanking, and keeps the carried errors. It belongs to that driver, so a new one starts from the settings that the sections were given.
+- A setting that's out of range, or of a section that doesn't exist, is refused, and nothing changes.
+- The lights are WS2812Bs: 800 kbit/s, green, red and then blue, highest bit first.
+- A frame that could overload a branch if it were cut short is sent in two passes, whether or not a refill turns out to be late.
+- An overlap of 0.4 µs doesn't count as an overload, and the simulator's history leaves it out. A string whose last bit is a 1 latches that much later than one whose last is a 0.
+- For the limits, a color between two levels counts as the higher one. So 1,000 lights at half a level, which average 1,118 mA, stay dark under a limit of 1,200 mA.
+- A frame has one allowance of `max_resends`, shared by the blanking and both passes. So it can be given up on at its own first late refill.
+- Drivers may not take turns on the same strings. Nothing detects it, and a late refill could then overload a branch.
 - Wiring is refused if a branch is over its limit with its lights dark, if branches feed each other in a loop, or if a branch's name is repeated or unknown.
 - Before its first frame, a driver stops any transfer that an earlier program left playing, at the end of the buffer that it's in. Then it blanks the strings, since it can't know what they show.
 - Short strings are padded with dark lights, so that all sixteen change together.
