@@ -18,6 +18,8 @@ pub type Levels = color.Levels
 pub type Scale = color.Scale
 pub type Branch = wiring.Branch
 pub type Section = wiring.Section
+pub type Priority = wiring.Priority
+pub type Setting = wiring.Setting
 pub type Draw = wiring.Draw
 pub type Wiring = wiring.Wiring
 pub type WiringError = wiring.WiringError

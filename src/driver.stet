@@ -11,6 +11,7 @@ import ./layout { Layout }
 import ./lights { Lights }
 import ./limiter { Limiter }
 import ./output { Output }
+import ./priorities
 import ./render
 import ./transfer
 import ./wiring
@@ -21,6 +22,8 @@ pub type Levels = color.Levels
 pub type Scale = color.Scale
 pub type Branch = wiring.Branch
 pub type Section = wiring.Section
+pub type Priority = wiring.Priority
+pub type Setting = wiring.Setting
 pub type Draw = wiring.Draw
 pub type Wiring = wiring.Wiring
 pub type WiringError = wiring.WiringError
@@ -47,6 +50,7 @@ pub unique type Driver {
   pub readonly scales: List<Scale>,
   pub readonly levels: List<Levels>,
   carries: List<Carry>,
+  settings: List<Setting>,
   layout: Layout,
   limiter: Limiter,
   output: Output,
@@ -74,6 +78,7 @@ pub fn Driver.new(take float: Wiring, max_resends: Size = 8) -> Driver {
     scales: List.filled(float.spans.size, full_scale),
     levels: List.filled(float.light_count, Levels {}),
     carries: List.filled(float.light_count, Carry {}),
+    settings: float.initial_settings,
     limiter: Limiter.new(plan),
     output: Output.new(plan, max_resends),
     layout: plan,
@@ -166,7 +171,12 @@ pub fn Driver.show(edit self, frame: [Color]) -> Report fails TooLate uses Dma {
     @has_blanked = true
   }
 
-  @limiter.choose_scales(@layout, frame, edit @scales)
+  if @settings.all(setting => setting == Setting {}) {
+    @limiter.choose_scales(@layout, frame, edit @scales)
+  } else {
+    priorities.choose_scales(@wiring, @settings, frame, edit @scales)
+  }
+
   @output.remember(proof_only(@layout), edit @levels)
   render.dither(@wiring, frame, @scales, edit @carries, edit @levels)
   prove every circuit in @wiring.circuits {

@@ -2,17 +2,34 @@
 
 part proofs/wiring
 
-import ./color { Levels }
+import ./color { Levels, Scale }
 import ./waveform { string_count }
 
 pub type StringNumber = Int where 0 <= it < string_count
+
+// On an overloaded branch, sections of a higher priority give way later.
+pub type Priority = Int where min_priority <= it <= max_priority
+
+pub const min_priority = -100
+pub const max_priority = 100
 
 // A supply, a fuse or a cable. It carries the current of its own sections, and of each branch that
 // it feeds.
 pub data Branch { name: Text, limit_ma: u32, fed_by: Text? = none }
 
 // Neighboring lights on one string, which take their power from one branch.
-pub data Section { string: StringNumber, lights: u32, branch: Text }
+pub data Section {
+  string: StringNumber,
+  lights: u32,
+  branch: Text,
+  priority: Priority = 0,
+
+  // It's only dimmed below this once every section on an overloaded branch has given way.
+  floor: Scale = 0,
+}
+
+// When a section gives way, and how far.
+pub data Setting { priority: Priority = 0, floor: Scale = 0 }
 
 // What one light draws, in microamps: `idle_ua` even when it's dark, and the others for each of a
 // channel's 255 levels. The defaults come to just over 20 mA for a channel that's fully on.
@@ -51,12 +68,16 @@ pub type Wiring {
   // One for each section, in the order that they were given.
   pub readonly spans: List<Span>,
 
+  // What each section was given, which a new driver starts from.
+  pub readonly initial_settings: List<Setting>,
+
   // One for each branch. Each comes before the one that feeds it.
   pub readonly circuits: List<Circuit>,
 }
   where (every span in spans { span.end <= light_count }) and every circuit in circuits {
     every section in circuit.sections { section < spans.size }
   }
+  claim @initial_settings.size == @spans.size
   // No light is in two sections.
   claim every later in 0..@spans.size {
     every earlier in 0..later { @spans[earlier].end <= @spans[later].first }
@@ -130,7 +151,9 @@ pub fn Wiring.new(branches: [Branch], sections: [Section], draw: Draw = Draw {})
   }
 
   circuits.sort_by(circuit => -routes[circuit.name].size)
-  Wiring { draw, light_count, string_lengths, spans, circuits }
+  initial_settings =
+    sections.map(section => Setting { priority: section.priority, floor: section.floor })
+  Wiring { draw, light_count, string_lengths, spans, initial_settings, circuits }
 }
 
 // Returns, for each branch's name, the numbers of the branches that its current passes through.

@@ -4,21 +4,6 @@ import ../dma { Buffer, Dma }
 import ../floatlights { Branch, Color, Draw, Levels, Section }
 import ./rig { Plan, Rig, random_plan }
 
-fn rounded_up(color: Color, scale: Int) -> Levels {
-  Levels {
-    red: u8((scale * color.red / 65_536).ceil_div(257)),
-    green: u8((scale * color.green / 65_536).ceil_div(257)),
-    blue: u8((scale * color.blue / 65_536).ceil_div(257)),
-  }
-}
-
-// Whether these scales could overload a branch that this section draws through.
-fn is_at_risk(plan: Plan, section: Section, frame: [Color], scales: [Int]) -> Bool {
-  numbers = plan.section_of_each_light()
-  peaks = List.filled_by(frame.size, light => rounded_up(frame[light], scales[numbers[light]]))
-  plan.overloaded(peaks).any(branch => plan.draws_through(section.branch, branch))
-}
-
 test "sixteen strings of different lengths show just what was asked" {
   sections =
     List.filled_by(16, string => Section { string, lights: u32(2 * string), branch: "all" })
@@ -132,10 +117,10 @@ test "a section is only dimmed if it has to be, and no more than its fair share"
   for number, section in plan.sections {
     own = scales[number]
     if own == 65_536 { continue }
-    expect is_at_risk(plan, section, frame, scales.map(_ => 65_536))
+    expect plan.is_at_risk(section, frame, scales.map(_ => 65_536))
 
     // It couldn't be brighter even if every brighter section came down to meet it.
-    expect is_at_risk(plan, section, frame, scales.map(scale => if scale < own {
+    expect plan.is_at_risk(section, frame, scales.map(scale => if scale < own {
       scale
     } else {
       own + 1

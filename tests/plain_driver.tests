@@ -1,11 +1,12 @@
 // The driver as it would be written with no thought for speed. The real one has to give the same
 // answers, and make the same calls of the engine. They share no code but `Wiring.new`.
 import ../dma { Buffer, Dma }
-import ../floatlights { Circuit, Color, Levels, Report, Scale, TooLate, Wiring }
+import ../floatlights { Circuit, Color, Levels, Report, Scale, Setting, TooLate, Wiring }
 
 pub data PlainDriver {
   wiring: Wiring,
   max_resends: Size,
+  settings: List<Setting>,
   scales: List<Scale>,
   levels: List<Levels>,
   carries: List<[Int; 3]>,
@@ -16,6 +17,7 @@ pub data PlainDriver {
 pub fn PlainDriver.new(take float: Wiring, max_resends: Size) -> PlainDriver {
   PlainDriver {
     max_resends,
+    settings: float.initial_settings,
     scales: List.filled(float.spans.size, 65_536),
     levels: List.filled(float.light_count, Levels {}),
     carries: List.filled(float.light_count, [0; 3]),
@@ -45,22 +47,50 @@ pub fn PlainDriver.show(edit self, frame: [Color]) -> Report {
 
 fn PlainDriver.choose_scales(edit self, frame: [Color]) {
   @scales.fill(65_536)
-  for circuit in @wiring.circuits {
-    if @fits(circuit, frame, 65_536) { continue }
-    var low = 0, high = 65_536
-    while high - low > 1 {
-      middle = (low + high) / 2
-      if @fits(circuit, frame, middle) { low = middle } else { high = middle }
+  floors = @settings.map(setting => setting.floor)
+  for circuit in copy @wiring.circuits {
+    priorities = Set.of(circuit.sections.map(section => @settings[section].priority))
+    for priority in priorities.keys().sorted() {
+      peers = circuit.sections.filter(section => @settings[section].priority == priority)
+      @give_way(circuit, frame, peers, floors)
     }
 
-    for section in circuit.sections { @scales[section] = min(@scales[section], low) }
+    @give_way(circuit, frame, circuit.sections, List.filled(floors.size, 0))
   }
 }
 
-fn PlainDriver.fits(self, circuit: Circuit, frame: [Color], cap: Int) -> Bool {
+// If a circuit is overloaded, gives some of its sections the highest cap that fits, or else 0.
+fn PlainDriver.give_way(
+  edit self,
+  circuit: Circuit,
+  frame: [Color],
+  sections: [Size],
+  floors: [Scale],
+) {
+  if @fits(circuit, frame, @scales) { return }
+  var low = 0, high = 65_536
+  while high - low > 1 {
+    middle = (low + high) / 2
+    scales = capped(@scales, sections, floors, middle)
+    if @fits(circuit, frame, scales) { low = middle } else { high = middle }
+  }
+
+  @scales = capped(@scales, sections, floors, low)
+}
+
+fn capped(scales: [Scale], sections: [Size], floors: [Scale], cap: Scale) -> List<Scale> {
+  var lowered = copy scales
+  for section in sections {
+    lowered[section] = min(scales[section], max(cap, floors[section]))
+  }
+
+  lowered
+}
+
+fn PlainDriver.fits(self, circuit: Circuit, frame: [Color], scales: [Scale]) -> Bool {
   var total: Int = circuit.idle_ua
   for section in circuit.sections {
-    (span, scale) = (@wiring.spans[section], min(@scales[section], cap))
+    (span, scale) = (@wiring.spans[section], scales[section])
     for light in frame[span.first..span.end] {
       total += (scale * light.red / 65_536 + 256) / 257 * @wiring.draw.red_ua
       total += (scale * light.green / 65_536 + 256) / 257 * @wiring.draw.green_ua

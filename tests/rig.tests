@@ -2,7 +2,7 @@
 // from the branches and sections as they were given, and calls none of the package's code.
 import random
 import ../dma { Dma }
-import ../floatlights { Branch, Color, Draw, Driver, Levels, Report, Section, Wiring }
+import ../floatlights { Branch, Color, Draw, Driver, Levels, Report, Section, Setting, Wiring }
 import ../simulator { Picture, Simulator }
 
 pub data Plan { branches: List<Branch>, sections: List<Section>, draw: Draw = Draw {} }
@@ -65,6 +65,21 @@ pub fn Plan.overloaded(self, lights: [Levels]) -> List<Branch> {
   @branches.filter(branch => @current_ua(branch, lights) > 1000 * Int(branch.limit_ma))
 }
 
+fn rounded_up(color: Color, scale: Int) -> Levels {
+  Levels {
+    red: u8((scale * color.red / 65_536).ceil_div(257)),
+    green: u8((scale * color.green / 65_536).ceil_div(257)),
+    blue: u8((scale * color.blue / 65_536).ceil_div(257)),
+  }
+}
+
+// Whether these scales could overload a branch that this section draws through.
+pub fn Plan.is_at_risk(self, section: Section, frame: [Color], scales: [Int]) -> Bool {
+  numbers = @section_of_each_light()
+  peaks = List.filled_by(frame.size, light => rounded_up(frame[light], scales[numbers[light]]))
+  @overloaded(peaks).any(branch => @draws_through(section.branch, branch))
+}
+
 // Returns a forest of branches whose limits run from barely enough for dark lights to ample.
 pub fn random_plan(edit rng: random.Rng) -> Plan {
   draw = Draw {
@@ -103,6 +118,23 @@ pub fn random_plan(edit rng: random.Rng) -> Plan {
 
   rng.shuffle(edit plan.branches)
   plan
+}
+
+// Priorities often tie, and both settings are often at an end of their ranges.
+pub fn random_setting(edit rng: random.Rng) -> Setting {
+  priorities = [-100, -1, 0, 0, 1, 100, rng.below(201) - 100]
+  floors = [0, 0, 0, 16_384, 65_536, rng.below(8000), rng.below(65_537)]
+  Setting {
+    priority: priorities[rng.below(priorities.size)],
+    floor: floors[rng.below(floors.size)],
+  }
+}
+
+pub fn give_random_settings(edit rng: random.Rng, edit sections: [Section]) {
+  for edit section in sections {
+    Setting { priority, floor } = random_setting(edit rng)
+    (section.priority, section.floor) = (priority, floor)
+  }
 }
 
 // Returns a frame in which each section is dark, faint, or full of bright colors.

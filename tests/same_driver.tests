@@ -4,6 +4,7 @@ import ../bench/parade/show
 import ../dma { Buffer, Dma }
 import ../floatlights { Branch, Color, Draw, Driver, Report, Section, TooLate, Wiring }
 import ./plain_driver { PlainDriver }
+import ./rig { give_random_settings }
 
 type Call =
   | fill(Buffer, List<u16>)
@@ -70,7 +71,7 @@ fn one_of(edit rng: random.Rng, choices: [Int]) -> Int { choices[rng.below(choic
 
 // Sections are empty, tiny or several vectors long, and often share a string or a branch with the
 // one before. Limits run from barely enough for dark lights to ample.
-fn random_float(edit rng: random.Rng) -> Wiring {
+fn random_float(edit rng: random.Rng, has_settings: Bool) -> Wiring {
   most_ua = one_of(edit rng, [2, 100, 100, 65_536])
   weights = List.filled_by(3, _ => u16(rng.below(most_ua)))
   draw = Draw { red_ua: weights[0], green_ua: weights[1], blue_ua: weights[2] }
@@ -96,6 +97,7 @@ fn random_float(edit rng: random.Rng) -> Wiring {
   }
 
   rng.shuffle(edit branches)
+  if has_settings { give_random_settings(edit rng, edit sections) }
   Wiring.new(branches, sections, draw)
 }
 
@@ -126,7 +128,7 @@ fn repaint(edit rng: random.Rng, edit frame: [Color]) {
 
 test "the drivers agree on any float, through resends and abandoned frames" (seed: u32) {
   var rng = random.new(seed)
-  float = random_float(edit rng)
+  float = random_float(edit rng, has_settings: each(false, true))
   var pair = Pair.new(float, rng.below(3)), frame = List.filled(float.light_count, Color {})
   pieces = float.longest_string() / 8 + 1
   for _ in 0..6 {
@@ -145,6 +147,7 @@ test "the drivers agree on limits of a few levels, with colors on the edge of on
     sections.push(Section { string: number, lights: u32(rng.below(4)), branch: "{number}" })
   }
 
+  if each(false, true) { give_random_settings(edit rng, edit sections) }
   draw = Draw { idle_ua: 0, red_ua: 1000, green_ua: 1000, blue_ua: 1000 }
   float = Wiring.new(branches, sections, draw)
   var pair = Pair.new(float), frame = List.filled(float.light_count, Color {})

@@ -1,0 +1,125 @@
+// Which sections give way on an overloaded branch, and how far.
+import random
+import ../floatlights { Branch, Color, Priority, Scale, Section }
+import ./rig { Plan, Rig, give_random_settings, random_plan }
+
+const white = Color.from_levels(255, 255, 255)
+
+fn section(priority: Priority = 0, floor: Scale = 0, branch: Str = "battery") -> Section {
+  Section { string: 0, lights: 100, branch, priority, floor }
+}
+
+fn on_battery(limit_ma: u32, sections: [Section]) -> Rig {
+  Rig.new(Plan { branches: [Branch { name: "battery", limit_ma }], sections })
+}
+
+// Takes a color for each section.
+fn frame_of(colors: [Color]) -> List<Color> { colors.flat_map(color => List.filled(100, color)) }
+
+fn red_levels(float: Rig) -> List<u8> {
+  lights = float.lights()
+  float.driver.wiring.spans.map(span => lights[span.first].red)
+}
+
+test "an emblem stays steady beside a strobe of lower priority" {
+  var float = on_battery(10_000, [section(priority: 1), section()])
+  _ = float.show([white; 200])
+  expect float.driver.scales == [65_536, 40_607] and red_levels(float) == [255, 158]
+  _ = float.show(frame_of([white, Color {}]))
+  expect float.driver.scales == [65_536, 65_536]
+}
+
+test "sections of one priority are dimmed alike, as they are with none" {
+  priority = each(-100, 0, 5, 100)
+  var float = on_battery(10_000, [section(priority), section(priority)])
+  _ = float.show([white; 200])
+  expect float.driver.scales == [52_943, 52_943]
+}
+
+test "the next priority gives way once the lowest is at 0, even if that's dark" {
+  var float = on_battery(5000, [section(), section(priority: -1)])
+  report = float.show(frame_of([white, each(white, Color {})]))
+  expect float.driver.scales == [51_915, 0]
+  expect report.dimmed_sections == 2
+}
+
+test "a higher priority gives way before a lower one's floor does" {
+  var float = on_battery(5000, [section(priority: 1), section(floor: 16_384)])
+  _ = float.show([white; 200])
+  expect float.driver.scales == [35_467, 16_384]
+}
+
+test "floors that don't fit give way to one cap, whatever their priorities" {
+  (limit_ma, emblem, skirt) = each((u32(4000), 24_673, 16_384), (u32(2000), 9510, 9510))
+  var float = on_battery(limit_ma, [section(priority: 1, floor: 32_768), section(floor: 16_384)])
+  _ = float.show([white; 200])
+  expect float.driver.scales == [emblem, skirt]
+}
+
+test "a cap goes on down past the floor of one section of its priority" {
+  var float = on_battery(12_000, [section(priority: 1), section(floor: 49_152), section()])
+  _ = float.show([white; 300])
+  expect float.driver.scales == [65_536, 49_152, 11_823]
+}
+
+test "a section only gives way for the branches that it draws through" {
+  (limit_ma, skirt) = each((u32(8000), 52_943), (u32(10_000), 65_536))
+  var float = Rig.new(Plan {
+    branches: [
+      Branch { name: "battery", limit_ma },
+      Branch { name: "crown", limit_ma: 3000, fed_by: "battery" },
+    ],
+    sections: [
+      section(priority: 2, branch: "crown"),
+      section(priority: 1, branch: "crown"),
+      section(),
+    ],
+  })
+
+  _ = float.show([white; 300])
+  expect float.driver.scales == [30_327, 0, skirt]
+}
+
+// The scales of a new driver's first frame.
+fn scales_for(plan: Plan, frame: [Color]) -> List<Int> {
+  var float = Rig.new(plan)
+  _ = float.show(frame)
+  float.driver.scales.map(scale => Int(scale))
+}
+
+test "no section is dimmed before its turn, or goes below a floor that fits" (seed: u32) {
+  var rng = random.new(seed)
+  var plan = random_plan(edit rng)
+  give_random_settings(edit rng, edit plan.sections)
+  frame = plan.random_frame(edit rng)
+  scales = scales_for(plan, frame)
+  for number, own in plan.sections {
+    expect not plan.is_at_risk(own, frame, scales)
+    lower_at_floors = plan.sections.map(other => if other.priority < own.priority {
+      Int(other.floor)
+    } else {
+      65_536
+    })
+
+    expect scales[number] == 65_536 or plan.is_at_risk(own, frame, lower_at_floors)
+    floors = plan.sections.map(other => Int(other.floor))
+    expect scales[number] >= own.floor or plan.is_at_risk(own, frame, floors)
+  }
+}
+
+test "with no floors, the colors of lower priorities don't change a section's scale" (seed: u32) {
+  var rng = random.new(seed)
+  var plan = random_plan(edit rng)
+  give_random_settings(edit rng, edit plan.sections)
+  for edit each in plan.sections { each.floor = 0 }
+  priority = plan.sections[0].priority
+  var frame = plan.random_frame(edit rng)
+  (before, repainted) = (scales_for(plan, frame), plan.random_frame(edit rng))
+  for light, number in plan.section_of_each_light() {
+    if plan.sections[number].priority < priority { frame[light] = repainted[light] }
+  }
+
+  for number, scale in scales_for(plan, frame) {
+    expect scale == before[number] or plan.sections[number].priority < priority
+  }
+}
