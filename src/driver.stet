@@ -39,6 +39,9 @@ pub data Report {
 
   // Whether the frame went out in two passes, so that a late refill couldn't overload a branch.
   was_bridged: Bool,
+
+  // The default is for programs that make their own reports, and know nothing of floors.
+  sections_below_floor: Size = 0,
 }
 
 // It can't be copied, since a copy would lose track of what the lights show. For the same reason,
@@ -171,10 +174,12 @@ pub fn Driver.show(edit self, frame: [Color]) -> Report fails TooLate uses Dma {
     @has_blanked = true
   }
 
+  var sections_below_floor: Size = 0
   if @settings.all(setting => setting == Setting {}) {
     @limiter.choose_scales(@layout, frame, edit @scales)
   } else {
     priorities.choose_scales(@wiring, @settings, frame, edit @scales)
+    sections_below_floor = priorities.count_below_floor(@settings, @scales)
   }
 
   @output.remember(proof_only(@layout), edit @levels)
@@ -186,5 +191,6 @@ pub fn Driver.show(edit self, frame: [Color]) -> Report fails TooLate uses Dma {
   }
 
   was_bridged = @output.deliver(@layout, @levels, edit resends)
-  Report { dimmed_sections: @scales.count(scale => scale < full_scale), resends, was_bridged }
+  dimmed_sections = @scales.count(scale => scale < full_scale)
+  Report { dimmed_sections, resends, was_bridged, sections_below_floor }
 }

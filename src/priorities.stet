@@ -34,6 +34,14 @@ internal fn choose_scales(
   }
 }
 
+internal fn count_below_floor(settings: [Setting], scales: [Scale]) -> Size {
+  require settings.size == scales.size
+
+  var count: Size = 0
+  for section, setting in settings { count += Int(scales[section] < setting.floor) }
+  count
+}
+
 // Returns the highest rung at which a circuit is within its limit.
 fn highest_rung(
   float: Wiring,

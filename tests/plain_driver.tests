@@ -42,7 +42,12 @@ pub fn PlainDriver.show(edit self, frame: [Color]) -> Report {
   if bridge is some(levels) { @deliver(levels, edit resends) }
   @deliver(@levels, edit resends)
   dimmed_sections = @scales.count(scale => scale < 65_536)
-  Report { dimmed_sections, resends, was_bridged: bridge is not none }
+  var sections_below_floor: Size = 0
+  for section, scale in @scales {
+    if scale < @settings[section].floor { sections_below_floor += 1 }
+  }
+
+  Report { dimmed_sections, resends, was_bridged: bridge is not none, sections_below_floor }
 }
 
 fn PlainDriver.choose_scales(edit self, frame: [Color]) {

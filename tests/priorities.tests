@@ -40,19 +40,20 @@ test "the next priority gives way once the lowest is at 0, even if that's dark" 
   var float = on_battery(5000, [section(), section(priority: -1)])
   report = float.show(frame_of([white, each(white, Color {})]))
   expect float.driver.scales == [51_915, 0]
-  expect report.dimmed_sections == 2
+  expect report.dimmed_sections == 2 and report.sections_below_floor == 0
 }
 
 test "a higher priority gives way before a lower one's floor does" {
   var float = on_battery(5000, [section(priority: 1), section(floor: 16_384)])
-  _ = float.show([white; 200])
+  expect float.show([white; 200]).sections_below_floor == 0
   expect float.driver.scales == [35_467, 16_384]
 }
 
 test "floors that don't fit give way to one cap, whatever their priorities" {
-  (limit_ma, emblem, skirt) = each((u32(4000), 24_673, 16_384), (u32(2000), 9510, 9510))
+  (limit_ma, emblem, skirt, below) =
+    each((u32(4000), 24_673, 16_384, 1), (u32(2000), 9510, 9510, 2))
   var float = on_battery(limit_ma, [section(priority: 1, floor: 32_768), section(floor: 16_384)])
-  _ = float.show([white; 200])
+  expect float.show([white; 200]).sections_below_floor == below
   expect float.driver.scales == [emblem, skirt]
 }
 
