@@ -13,6 +13,7 @@ import ./src/wiring
 
 pub type Driver = driver.Driver
 pub type Report = driver.Report
+pub type SettingError = driver.SettingError
 pub type Color = color.Color
 pub type Levels = color.Levels
 pub type Scale = color.Scale

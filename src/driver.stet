@@ -44,6 +44,21 @@ pub data Report {
   sections_below_floor: Size = 0,
 }
 
+// Each case has the number that was refused.
+pub type SettingError = unknown_section(Int) | priority_out_of_range(Int) | floor_out_of_range(Int)
+
+SettingError is Shown {
+  fn text(self) -> Text {
+    match self {
+      :unknown_section(number) => "there's no section {number}"
+      :priority_out_of_range(priority) => {
+        "the priority {priority} isn't from {wiring.min_priority} to {wiring.max_priority}"
+      }
+      :floor_out_of_range(floor) => "the floor {floor} isn't from 0 to {full_scale}"
+    }
+  }
+}
+
 // It can't be copied, since a copy would lose track of what the lights show. For the same reason,
 // make a new one if anything else has sent to them.
 pub unique type Driver {
@@ -87,6 +102,25 @@ pub fn Driver.new(take float: Wiring, max_resends: Size = 8) -> Driver {
     layout: plan,
     wiring: float,
   }
+}
+
+// Returns a section's priority and floor. Sections are numbered from 0, as in `wiring.spans`.
+pub fn Driver.setting(self, section: Int) -> Setting fails SettingError {
+  @settings.get(section) else fail :unknown_section(section)
+}
+
+// The change counts from the next frame.
+pub fn Driver.set_priority(edit self, section: Int, priority: Int) fails SettingError uses nothing {
+  var setting = @setting(section)
+  setting.priority = Priority.of(priority) else fail :priority_out_of_range(priority)
+  @settings[section] = setting
+}
+
+// The change counts from the next frame.
+pub fn Driver.set_floor(edit self, section: Int, floor: Int) fails SettingError uses nothing {
+  var setting = @setting(section)
+  setting.floor = Scale.of(floor) else fail :floor_out_of_range(floor)
+  @settings[section] = setting
 }
 
 // Takes a color for each light, section by section, and returns once the lights show them.

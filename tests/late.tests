@@ -1,7 +1,7 @@
 // What the strings show when refills are late.
 import random
 import ../floatlights { Branch, Color, Driver, Levels, Section, TooLate }
-import ./rig { Plan, Rig }
+import ./rig { Plan, Rig, expect_no_overload }
 
 // One string of 32 lights, which takes four buffers.
 fn garland(limit_ma: u32, max_resends: Size = 8) -> Rig {
@@ -47,14 +47,6 @@ test "a processor that's always too slow is reported, and can recover" {
 fn white_half(first: Int) -> List<Color> {
   white = Color.from_levels(255, 255, 255)
   List.filled_by(32, light => if first <= light < first + 16 { white } else { Color {} })
-}
-
-// Checks every picture that the lights have shown, and not only the finished frames.
-fn expect_no_overload(float: Rig) {
-  expect float.engine.fault() is none
-  for picture in float.engine.history {
-    expect float.plan.overloaded(float.plan.in_frame_order(picture)).is_empty()
-  }
 }
 
 test "half of one frame beside half of the next doesn't overload a fuse" {

@@ -1,7 +1,7 @@
 // Which sections give way on an overloaded branch, and how far.
 import random
-import ../floatlights { Branch, Color, Priority, Scale, Section }
-import ./rig { Plan, Rig, give_random_settings, random_plan }
+import ../floatlights { Branch, Color, Driver, Priority, Scale, Section, Setting }
+import ./rig { Plan, Rig, expect_no_overload, give_random_settings, random_plan }
 
 const white = Color.from_levels(255, 255, 255)
 
@@ -79,6 +79,69 @@ test "a section only gives way for the branches that it draws through" {
 
   _ = float.show([white; 300])
   expect float.driver.scales == [30_327, 0, skirt]
+}
+
+test "a change of priority is bridged and keeps the carried errors, wherever a refill is late" {
+  var float = Rig.new(Plan {
+    branches: [
+      Branch { name: "battery", limit_ma: 10_000 },
+      Branch { name: "cell", limit_ma: 1000 },
+    ],
+    sections: [section(), section(priority: 1), Section { ..section(branch: "cell"), string: 1 }],
+  })
+
+  frame = frame_of([white, white, Color { red: 129 }])
+  _ = float.show(frame)
+  expect red_levels(float) == [158, 255, 0]
+  float.engine.history.clear()
+  float.driver.set_priority(1, -1)
+  expect float.driver.scales == [40_607, 65_536, 65_536]
+
+  // Each pass has 25 buffers, which take four calls each. A stall before the first two of them, or
+  // after the last, makes no refill late.
+  stalled_call = each(0..200)
+  float.engine.stall(stalled_call, 500us)
+  report = float.show(frame)
+  expect report.was_bridged and report.resends == Int(6 <= stalled_call % 100 < 98)
+  expect red_levels(float) == [255, 158, 1]
+  expect float.engine.history.all(picture => picture[0].all(light => light.red >= 158))
+  expect_no_overload(float)
+}
+
+test "a running driver can be given its first setting, and lose its last" {
+  var float = on_battery(10_000, [section(), section()])
+  _ = float.show([white; 200])
+  float.driver.set_floor(0, 65_536)
+  _ = float.show([white; 200])
+  expect float.driver.scales == [65_536, 40_607]
+  float.driver.set_floor(0, 0)
+  _ = float.show([white; 200])
+  expect float.driver.scales == [52_943, 52_943]
+}
+
+test "a change is to one setting, of one section, on one driver" {
+  var float = on_battery(10_000, [section(priority: 7, floor: 9), section()])
+  (priority, floor) = (each(-100, 100), each(0, 65_536))
+  float.driver.set_priority(0, priority)
+  expect float.driver.setting(0) == Setting { priority, floor: 9 }
+  float.driver.set_floor(0, floor)
+  expect float.driver.setting(0) == Setting { priority, floor }
+  expect float.driver.setting(1) == Setting { priority: 0, floor: 0 }
+  expect Driver.new(float.driver.wiring).setting(0) == Setting { priority: 7, floor: 9 }
+}
+
+test "a value out of range, or a section that doesn't exist, is refused" {
+  var float = on_battery(10_000, [section(priority: 7, floor: 9), section()])
+  (priority, floor, missing) = each((101, 65_537, 2), (-101, -1, -1))
+  expect float.driver.set_priority(0, priority) fails :priority_out_of_range(_)
+  expect float.driver.set_floor(0, floor) fails :floor_out_of_range(_)
+  expect float.driver.set_priority(missing, 0) fails :unknown_section(_)
+  expect float.driver.set_floor(missing, 0) fails :unknown_section(_)
+  expect float.driver.setting(missing) fails :unknown_section(_)
+  expect float.driver.setting(0) == Setting { priority: 7, floor: 9 }
+
+  // Nor can a Section hold them.
+  expect Priority.of(priority) is none and Scale.of(floor) is none
 }
 
 // The scales of a new driver's first frame.

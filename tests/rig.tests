@@ -24,6 +24,14 @@ pub fn Rig.show(edit self, frame: [Color]) -> Report {
 // What the strings show, in a frame's order.
 pub fn Rig.lights(self) -> List<Levels> { @plan.in_frame_order(@engine.picture()) }
 
+// Checks every picture that the lights have shown, and not only the finished frames.
+pub fn expect_no_overload(float: Rig) {
+  expect float.engine.fault() is none
+  for picture in float.engine.history {
+    expect float.plan.overloaded(float.plan.in_frame_order(picture)).is_empty()
+  }
+}
+
 pub fn Plan.in_frame_order(self, picture: Picture) -> List<Levels> {
   var lights = List<Levels>(), next = [0; 16]
   for number in @section_of_each_light() {

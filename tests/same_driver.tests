@@ -2,9 +2,9 @@
 import random
 import ../bench/parade/show
 import ../dma { Buffer, Dma }
-import ../floatlights { Branch, Color, Draw, Driver, Report, Section, TooLate, Wiring }
+import ../floatlights { Branch, Color, Draw, Driver, Report, Section, Setting, TooLate, Wiring }
 import ./plain_driver { PlainDriver }
-import ./rig { give_random_settings }
+import ./rig { give_random_settings, random_setting }
 
 type Call =
   | fill(Buffer, List<u16>)
@@ -65,6 +65,12 @@ fn Pair.show(edit self, frame: [Color], cuts: List<Int> = []) -> Report? {
   expect report == plain_report
   expect engine.calls == plain_engine.calls
   report
+}
+
+fn Pair.set(edit self, section: Int, setting: Setting) {
+  @fast.set_priority(section, setting.priority)
+  @fast.set_floor(section, setting.floor)
+  @plain.settings[section] = setting
 }
 
 fn one_of(edit rng: random.Rng, choices: [Int]) -> Int { choices[rng.below(choices.size)] }
@@ -135,6 +141,21 @@ test "the drivers agree on any float, through resends and abandoned frames" (see
     repaint(edit rng, edit frame)
     count = one_of(edit rng, [0, 1, 4])
     _ = pair.show(frame, List.filled_by(count, _ => rng.below(pieces + pieces / 2)))
+  }
+}
+
+test "the drivers agree as settings come and go between frames" (seed: u32) {
+  var rng = random.new(seed)
+  float = random_float(edit rng, has_settings: false)
+  var pair = Pair.new(float, rng.below(2)), frame = List.filled(float.light_count, Color {})
+  for _ in 0..6 {
+    has_settings = rng.below(3) > 0
+    for section in 0..float.spans.size {
+      pair.set(section, if has_settings { random_setting(edit rng) } else { Setting {} })
+    }
+
+    if rng.below(3) > 0 { repaint(edit rng, edit frame) }
+    _ = pair.show(frame, List.filled_by(rng.below(3), _ => rng.below(20)))
   }
 }
 
