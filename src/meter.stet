@@ -156,7 +156,8 @@ inline fn add_block(
   edit bytes: Block,
   edit wrapped: Block,
 ) {
-  require 0 <= earlier < max_blocks, every sum in bytes { sum <= 255 * earlier }
+  require 0 <= earlier < max_blocks
+  proved require every sum in bytes { sum <= 255 * earlier }
   proved require low_sums_fit(amount, bytes, wrapped, earlier)
   claim every sum in bytes { sum <= 255 * (earlier + 1) }
   claim low_sums_fit(amount, bytes, wrapped, earlier + 1)
