@@ -1,6 +1,6 @@
 #!/bin/sh
 # Plays the whole parade through real vector instructions, which the other tests don't use. The
-# checksums are those that the package gave before it was tuned.
+# checksums are those of the plain driver in tests/.
 set -eu
 folder=$(mktemp -d)
 trap 'rm -r "$folder"' EXIT
@@ -10,4 +10,5 @@ for option in "" --no-avx512; do
   "$folder/parade" | tee "$folder/printed"
   grep -q '14504 dimmed, 684 bridged, 303 resent, checksum 058e4c2889124324' "$folder/printed"
   grep -q '139 dimmed, 18 bridged, 3 resent, checksum 1f6ebc68a652c77a' "$folder/printed"
+  grep -q '14504 dimmed, 9293 bridged, 303 resent, checksum d5d8fd065854f98f' "$folder/printed"
 done

@@ -184,7 +184,7 @@ test "the drivers agree on limits of a few levels, with colors on the edge of on
 
 test "the drivers agree on each scene of the parade" {
   set_time_limit(120s)
-  float = show.wiring()
+  float = show.wiring(has_settings: each(false, true))
   var pair = Pair.new(float), frame = List.filled(float.light_count, Color {})
   var reports = List<Report>()
   for scene in 12..20 {

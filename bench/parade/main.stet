@@ -92,4 +92,5 @@ fn main() {
   )
   perform(float, frames).print("show")
   rehearse(float).print("rehearsal")
+  perform(show.wiring(has_settings: true), frames).print("show with priorities and floors")
 }

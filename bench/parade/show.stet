@@ -12,7 +12,7 @@ pub const frames_per_scene = 250
 type Scene = fade | rainbow | chase | flashes
 
 // A generator feeds four supplies, and each of those feeds two cables on each of four strings.
-pub fn wiring() -> Wiring {
+pub fn wiring(has_settings: Bool = false) -> Wiring {
   var branches: List<Branch> = [Branch { name: "generator", limit_ma: 215_000 }]
   for number, limit_ma in [u32(52_000), 56_000, 60_000, 64_000] {
     branches.push(Branch { name: "supply {number}", limit_ma, fed_by: "generator" })
@@ -33,6 +33,14 @@ pub fn wiring() -> Wiring {
       cable = 2 * string + 2 * number / shares.size
       sections.push(Section { string, lights: u32(end - placed), branch: "cable {cable}" })
       placed = end
+    }
+  }
+
+  // There are four priorities, and every third section has a floor.
+  if has_settings {
+    for number, edit section in sections {
+      section.priority = number % 4 - 1
+      if number % 3 == 0 { section.floor = 8192 * (1 + number % 7) }
     }
   }
 
