@@ -69,6 +69,9 @@ pub unique type Driver {
   pub readonly levels: List<Levels>,
   carries: List<Carry>,
   settings: List<Setting>,
+
+  // This saves a float that has none from looking through its settings in every frame.
+  sections_with_settings: Size,
   layout: Layout,
   limiter: Limiter,
   output: Output,
@@ -97,6 +100,7 @@ pub fn Driver.new(take float: Wiring, max_resends: Size = 8) -> Driver {
     levels: List.filled(float.light_count, Levels {}),
     carries: List.filled(float.light_count, Carry {}),
     settings: float.initial_settings,
+    sections_with_settings: float.initial_settings.count(setting => setting != Setting {}),
     limiter: Limiter.new(plan),
     output: Output.new(plan, max_resends),
     layout: plan,
@@ -113,14 +117,19 @@ pub fn Driver.setting(self, section: Int) -> Setting fails SettingError {
 pub fn Driver.set_priority(edit self, section: Int, priority: Int) fails SettingError uses nothing {
   var setting = @setting(section)
   setting.priority = Priority.of(priority) else fail :priority_out_of_range(priority)
-  @settings[section] = setting
+  @set(section, setting)
 }
 
 // The change counts from the next frame.
 pub fn Driver.set_floor(edit self, section: Int, floor: Int) fails SettingError uses nothing {
   var setting = @setting(section)
   setting.floor = Scale.of(floor) else fail :floor_out_of_range(floor)
-  @settings[section] = setting
+  @set(section, setting)
+}
+
+fn Driver.set(edit self, section: Size, setting: Setting) {
+  before = replace(edit @settings[section], setting)
+  @sections_with_settings += Int(setting != Setting {}) - Int(before != Setting {})
 }
 
 // Takes a color for each light, section by section, and returns once the lights show them.
@@ -209,7 +218,7 @@ pub fn Driver.show(edit self, frame: [Color]) -> Report fails TooLate uses Dma {
   }
 
   var sections_below_floor: Size = 0
-  if @settings.all(setting => setting == Setting {}) {
+  if @sections_with_settings == 0 {
     @limiter.choose_scales(@layout, frame, edit @scales)
   } else {
     priorities.choose_scales(@wiring, @settings, frame, edit @scales)
