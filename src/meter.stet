@@ -46,6 +46,14 @@ pub simd fn peak_ua(frame: [Color], ranges: [Indexes], scale: Scale, draw: Draw)
     return add_up(frame, ranges, :quick_peak(factor), draw)
   }
 
+  bright_peak_ua(frame, ranges, scale, draw)
+}
+
+// As part of `peak_ua`, this keeps a guard that tests each block's lanes one by one.
+simd fn bright_peak_ua(frame: [Color], ranges: [Indexes], scale: Scale, draw: Draw) -> Int {
+  claim result == ranges_peak(frame, ranges, scale, draw)
+
+  factor = color.packed(scale)
   proof ranges_are_worth_peak(frame, ranges, :peak(factor), scale, draw)
   add_up(frame, ranges, :peak(factor), draw)
 }
@@ -156,8 +164,7 @@ inline fn add_block(
   edit bytes: Block,
   edit wrapped: Block,
 ) {
-  require 0 <= earlier < max_blocks
-  proved require every sum in bytes { sum <= 255 * earlier }
+  require 0 <= earlier < max_blocks, every sum in bytes { sum <= 255 * earlier }
   proved require low_sums_fit(amount, bytes, wrapped, earlier)
   claim every sum in bytes { sum <= 255 * (earlier + 1) }
   claim low_sums_fit(amount, bytes, wrapped, earlier + 1)
