@@ -4,6 +4,11 @@ import floatlights { Branch, Color, Section, Wiring }
 const feather_lights = 300
 const tip_lights = 100
 
+// These sections are the bases of the left wing's first three feathers.
+pub const emblem = 0
+pub const crest = 2
+pub const plume = 4
+
 // A generator feeds two wings, and each wing feeds a thinner cable to its feathers' tips.
 pub fn wiring() -> Wiring {
   var branches: List<Branch> = [Branch { name: "generator", limit_ma: 100_000 }]
@@ -28,4 +33,12 @@ pub fn frame(time: Size, brightness: u16) -> List<Color> {
     white = u16((phase - 60).abs() * brightness / 60)
     Color { red: white, green: white, blue: brightness }
   })
+}
+
+// The emblem is a steady gold, and all the rest is a strobe.
+pub fn strobe_frame(is_lit: Bool) -> List<Color> {
+  strobe = if is_lit { Color.from_levels(255, 255, 255) } else { Color {} }
+  var lights = List.filled(16 * feather_lights, strobe)
+  lights[..feather_lights - tip_lights].fill(Color.from_levels(255, 180, 0))
+  lights
 }

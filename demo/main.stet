@@ -1,4 +1,5 @@
-// Fades an eagle of 4,800 lights up to more than its wiring can carry, on simulated strings.
+// Fades an eagle of 4,800 lights up to more than its wiring can carry, on simulated strings. Then
+// it flashes a strobe, and uses a priority and a floor to say what gives way.
 import floatlights { Driver }
 import ../dma { Dma }
 import ../simulator { Simulator }
@@ -12,6 +13,23 @@ fn print_row(cells: [Text]) {
 }
 
 fn amps(microamps: Int) -> Text { "{(F64(microamps) / 1e6).to_fixed(2)} A" }
+
+// Flashes the strobe twice, and prints the red levels of three sections in each frame.
+fn flash(title: Str, edit driver: Driver) {
+  var emblem = List<Int>(), crest = List<Int>(), plume = List<Int>()
+  for is_lit in [false, true, false, true] {
+    _ = driver.show(eagle.strobe_frame(is_lit))
+    emblem.push(red_level(driver, eagle.emblem))
+    crest.push(red_level(driver, eagle.crest))
+    plume.push(red_level(driver, eagle.plume))
+  }
+
+  Console.print("\n{title}\n  emblem {emblem}, crest {crest}, plume {plume}")
+}
+
+fn red_level(driver: Driver, section: Size) -> u8 {
+  driver.levels[driver.wiring.spans[section].first].red
+}
 
 fn main() {
   float = eagle.wiring()
@@ -35,4 +53,11 @@ fn main() {
   }
 
   Console.print("All {float.light_count} lights decoded their calculated colors in every frame.")
+  with Dma = edit strings {
+    flash("A strobe makes a steady emblem flicker:", edit driver)
+    driver.set_priority(eagle.emblem, 1)
+    flash("With a higher priority, the emblem gives way last:", edit driver)
+    driver.set_floor(eagle.crest, 49_152)
+    flash("With a floor, the crest keeps three quarters of its brightness:", edit driver)
+  }
 }
