@@ -40,6 +40,8 @@ fn main() {
 | `Color { red, green, blue }` | 16 linear bits for each channel, so that fades can be finer than a light's 256 levels. |
 | `driver.show(frame)` | Returns once the lights show the frame. It fails with `TooLate` if 8 resends weren't enough, or the `max_resends` that you gave `Driver.new`. |
 | `driver.levels`, `driver.scales` | What was calculated for each light, and how far each section was dimmed. |
+| `driver.setting(n)` | Section n's `priority` and `floor`. |
+| `driver.set_priority(n, priority)`, `driver.set_floor(n, floor)` | Change them, from the next frame. |
 | `float.current_ua(circuit, driver.levels)` | The estimated current of one of `float.circuits`, which are its branches. |
 | `strings.stall(after_calls, duration)` | Holds up the simulated processor, to make a refill late. |
 | `strings.fault()` | A stale buffer, a bad pulse or another misuse, if the simulator has seen one. |
@@ -48,22 +50,68 @@ For other hardware, provide the `Dma` port in dma.stet. Its operations can't sus
 
 A driver remembers what the lights show. If anything else has sent to them, or you change engines, make a new one.
 
+## Priorities and floors
+An overloaded branch dims all of its sections alike, unless you say what gives way first, and how far. A section's `priority` is from -100 to 100, and a higher one gives way later. Its `floor` is a scale, from 0 to 65,536. Both are 0 unless given.
+
+```stet
+import samba/floatlights { Branch, Color, Driver, Section, Wiring }
+import samba/floatlights/dma { Dma }
+import samba/floatlights/simulator { Simulator }
+
+fn main() {
+  emblem = Section { string: 0, lights: 100, branch: "battery", priority: 1 }
+  strobe = Section { string: 1, lights: 100, branch: "battery", floor: 16_384 }
+  float = Wiring.new([Branch { name: "battery", limit_ma: 10_000 }], [emblem, strobe])
+  var driver = Driver.new(float)
+  var strings = Simulator.new(float.string_lengths)
+  white = List.filled(float.light_count, Color.from_levels(255, 255, 255))
+  with Dma = edit strings {
+    _ = driver.show(white)
+    Console.print("{driver.scales}")  // [65536, 40607]
+
+    // Now the strobe stops at three quarters, so the emblem has to give way too.
+    driver.set_floor(1, 49_152)
+    report = driver.show(white)
+    Console.print("{driver.scales}")  // [56798, 49152]
+    Console.print("{report.sections_below_floor} below")  // 0 below
+  }
+}
+```
+
+On a branch that's overloaded:
+1. The sections of the lowest priority get one cap, the highest at which the branch fits. It takes none below its floor, and raises none that a thinner branch has dimmed further.
+2. If even a cap of 0 doesn't fit, they keep that cap, and the next priority up gives way likewise.
+3. If every priority has given way and the branch still doesn't fit, floors give way. All of its sections get one more cap, whatever their priorities and floors. `report.sections_below_floor` tells you of this.
+
+Room that's left over afterwards isn't handed back, and a dark section gets its scale like any other.
+
+A change sends nothing, causes no blanking, and keeps the carried errors. A value out of range, or a section that doesn't exist, fails with a `SettingError`. A `Section` can't hold such a value at all, so test a number from outside with `Priority.of` or `Scale.of`, or it will panic there.
+
+## Check your lights
+The driver is for WS2812Bs, at 800 kbit/s. It sends green, red and then blue, highest bit first. Compare these times with your own lights' data sheet, since revisions differ.
+
+| | The driver sends | The simulated lights accept |
+|-|-|-|
+| A 0 | 417 ns high, then 833 ns low | 250 to 550 ns high, then 700 to 1,000 ns low |
+| A 1 | 833 ns high, then 417 ns low | 650 to 950 ns high, then 300 to 600 ns low |
+| A reset | At least 300 µs low | At least 280 µs low |
+
 ## How a frame is shown
-1. **Limit.** Starting from the outermost branches, the sections on an overloaded one are dimmed by one factor, and no further than it needs.
+1. **Limit.** Starting from the outermost branches, the sections on an overloaded one give way by their priorities and floors, and no further than it needs.
 2. **Round.** Each color is rounded to a light's levels, and what's left over is carried to the next frame.
 3. **Bridge.** A late refill would leave half of the old frame beside half of the new. If that could overload a branch, the frame takes two passes, and that branch's lights don't brighten until the second.
 4. **Send.** Bits are transposed for 64 lights of each string at a time, and go out through two buffers of 1,152 bytes. Each is refilled in the 240 µs that the other plays. The engine isn't linked to a buffer until its refill is done. So after a late one it stops by itself, and the driver resets the strings and starts again.
 
 ## Demo and speed
-The demo fades an eagle of 4,800 lights up past its limits, with one late refill, and prints each branch's current. One benchmark plays a parade's show on 9,600 lights, with half of its frames overloaded, and the other times floats from 1 light to a million.
+The demo fades an eagle of 4,800 lights up past its limits, with one late refill, and prints each branch's current. Then it steadies an emblem beside a strobe with a priority, and holds up a crest with a floor. One benchmark plays a parade's show on 9,600 lights, with half of its frames overloaded, and the other times floats from 1 light to a million.
 
     stet build demo/main.stet -o tmp/demo && tmp/demo
     stet build bench/parade/main.stet -o tmp/parade && tmp/parade
     stet build bench/main.stet -o tmp/bench && tmp/bench
 
-A frame of the parade is on the wires for 24 ms, or twice that if it's bridged. On a recent Xeon, the driver's own work for it takes about 11 µs, or 16 µs without AVX-512. Rehearsing it on the simulated strings takes about 30 µs. The driver keeps 12 bytes for each light, and about 30 KB of tables for that float.
+A frame of the parade is on the wires for 24 ms, or twice that if it's bridged. On a recent Xeon, the driver's own work for it takes about 11 µs, or 16 µs without AVX-512. Rehearsing it on the simulated strings takes about 30 µs. While any section has a priority or a floor, a plainer search is used. With four priorities and some floors, the driver's work averages about 0.1 ms. The driver keeps 12 bytes for each light, and about 30 KB of tables for that float.
 
-A daisy chain of branches takes time in proportion to the square of its length. With all of them overloaded, a frame takes about 1 ms for a chain of 300, and 120 ms for one of 4,800.
+A daisy chain of branches takes time in proportion to the square of its length. With all of them overloaded, a frame takes about 1 ms for a chain of 300, and 120 ms for one of 4,800. With priorities or floors, those take about 40 ms and 9 s.
 
 ## What's proved
 These hold for any wiring and any frames, and for any answers that the engine gives. They're claims on `Driver` and `Driver.show`, in src/driver.stet, unless another place is named.
