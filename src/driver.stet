@@ -7,6 +7,7 @@ pub module
 
 import ../dma { Dma }
 import ./color { Carry, full_scale }
+import ./ladder
 import ./layout { Layout }
 import ./lights { Lights }
 import ./limiter { Limiter }
@@ -78,6 +79,8 @@ pub unique type Driver {
   has_blanked: Bool = false,
 }
   claim identical(@layout.wiring, @wiring) and @limiter.suits(@layout)
+  claim @settings.size == @wiring.spans.size
+  claim @sections_with_settings == @settings.count(setting => setting != Setting {})
   // The lights never overload a branch, even after a frame has been given up on.
   claim @wiring.is_safe(@output.lights.showing)
   claim @output.suits(@layout) and (not @output.is_up_to_date or @output.lights.showing == @levels)
@@ -93,6 +96,7 @@ pub unique type Driver {
 // Allocates all the memory that the driver will need. `max_resends` is for each frame.
 pub fn Driver.new(take float: Wiring, max_resends: Size = 8) -> Driver {
   claim identical(result.wiring, float) and result.output.max_resends == max_resends
+  claim result.settings == float.initial_settings
 
   plan = Layout.new(float)
   Driver {
@@ -110,11 +114,21 @@ pub fn Driver.new(take float: Wiring, max_resends: Size = 8) -> Driver {
 
 // Returns a section's priority and floor. Sections are numbered from 0, as in `wiring.spans`.
 pub fn Driver.setting(self, section: Int) -> Setting fails SettingError {
+  claim succeeds == (0 <= section < @wiring.spans.size)
+  claim if succeeds { result == @settings[section] }
+
   @settings.get(section) else fail :unknown_section(section)
 }
 
 // The change counts from the next frame.
 pub fn Driver.set_priority(edit self, section: Int, priority: Int) fails SettingError uses nothing {
+  claim succeeds == (0 <= section < @wiring.spans.size and -100 <= priority <= 100)
+  claim if succeeds {
+    @is_changed_from(old self, section, Setting { ..(old @settings)[section], priority })
+  } else {
+    identical(self, old self)
+  }
+
   var setting = @setting(section)
   setting.priority = Priority.of(priority) else fail :priority_out_of_range(priority)
   @set(section, setting)
@@ -122,6 +136,13 @@ pub fn Driver.set_priority(edit self, section: Int, priority: Int) fails Setting
 
 // The change counts from the next frame.
 pub fn Driver.set_floor(edit self, section: Int, floor: Int) fails SettingError uses nothing {
+  claim succeeds == (0 <= section < @wiring.spans.size and 0 <= floor <= 65_536)
+  claim if succeeds {
+    @is_changed_from(old self, section, Setting { ..(old @settings)[section], floor })
+  } else {
+    identical(self, old self)
+  }
+
   var setting = @setting(section)
   setting.floor = Scale.of(floor) else fail :floor_out_of_range(floor)
   @set(section, setting)
@@ -130,6 +151,18 @@ pub fn Driver.set_floor(edit self, section: Int, floor: Int) fails SettingError 
 fn Driver.set(edit self, section: Size, setting: Setting) {
   before = replace(edit @settings[section], setting)
   @sections_with_settings += Int(setting != Setting {}) - Int(before != Setting {})
+}
+
+// Whether one section has a new setting, and all else is as it was, such as the carried errors and
+// what the lights are known to show.
+spec fn Driver.is_changed_from(self, before: Driver, section: Int, setting: Setting) -> Bool {
+  0 <= section < before.settings.size
+    and @settings == before.settings.with_item_at(section, setting)
+    and identical(self, Driver {
+      ..before,
+      settings: @settings,
+      sections_with_settings: @sections_with_settings,
+    })
 }
 
 // Takes a color for each light, section by section, and returns once the lights show them.
@@ -156,8 +189,42 @@ pub fn Driver.show(edit self, frame: [Color]) -> Report fails TooLate uses Dma {
     }
   }
 
-  // One that is dimmed is held back by a branch that has no room for more.
+  // Nor is one whose branches have room once the lower priorities are at their floors.
   claim if @has_blanked {
+    every section, setting in @settings {
+      if ladder.has_room(
+        @wiring,
+        section,
+        frame,
+        ladder.floors_below(@settings, setting.priority),
+      ) {
+        @scales[section] == full_scale
+      }
+    }
+  }
+
+  // None goes below its floor if its branches have room for every section's.
+  claim if @has_blanked {
+    every section, setting in @settings {
+      if ladder.has_room(@wiring, section, frame, ladder.floors(@settings)) {
+        @scales[section] >= setting.floor
+      }
+    }
+  }
+
+  claim if succeeds {
+    result.sections_below_floor == range_list(0, @scales.size)
+      .count(section => ladder.is_below_floor(@settings, @scales, section))
+  }
+
+  // With any settings, each branch in turn gets the highest cap that fits.
+  claim @settings == old @settings
+  claim if @has_blanked and @sections_with_settings > 0 {
+    @scales == ladder.settled(@wiring, @settings, frame, @wiring.circuits.size)
+  }
+
+  // One that is dimmed is held back by a branch that has no room for more.
+  claim if @has_blanked and @sections_with_settings == 0 {
     every section, scale in @scales {
       scale == full_scale or limiter.has_fair_share(@wiring, section, frame, @scales)
     }
@@ -220,8 +287,10 @@ pub fn Driver.show(edit self, frame: [Color]) -> Report fails TooLate uses Dma {
   var sections_below_floor: Size = 0
   if @sections_with_settings == 0 {
     @limiter.choose_scales(@layout, frame, edit @scales)
+    proof ladder.no_settings_give_no_room(@wiring, @settings, frame)
   } else {
     priorities.choose_scales(@wiring, @settings, frame, edit @scales)
+    proof ladder.settled_keeps_the_rules(@wiring, @settings, frame)
     sections_below_floor = priorities.count_below_floor(@settings, @scales)
   }
 

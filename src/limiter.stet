@@ -518,7 +518,7 @@ pub spec fn capped(scales: [Scale], section: Int, cap: Int) -> Int {
   min(scales.get(section) else 0, cap)
 }
 
-spec fn undimmed_peak(float: Wiring, circuit: Circuit, frame: [Color]) -> Int {
+pub spec fn undimmed_peak(float: Wiring, circuit: Circuit, frame: [Color]) -> Int {
   circuit.idle_ua + circuit.sections.sum(section => section_peak(float, section, frame, full_scale))
 }
 

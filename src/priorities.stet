@@ -7,9 +7,11 @@
 //
 // limiter.stet is far quicker, but its model needs all of a branch's lights to dim together.
 import ./color { Color, Scale, full_scale, lights_per_block }
+import ./ladder { best_rung, can_carry, lowered, settled }
 import ./layout { Indexes }
+import ./limiter { capped, section_peak }
 import ./meter
-import ./wiring { Circuit, Draw, Setting, Span, Wiring, max_priority, min_priority }
+import ./wiring { Circuit, Setting, Wiring, max_priority, min_priority }
 
 const top_rung = (max_priority - min_priority + 2) * full_scale
 
@@ -24,11 +26,21 @@ internal fn choose_scales(
 ) {
   require frame.size == float.light_count
   require settings.size == float.spans.size, scales.size == float.spans.size
+  claim never allocates
+  claim scales == settled(float, settings, frame, float.circuits.size)
 
   scales.fill(full_scale)
-  for circuit in float.circuits {
+  for number, circuit in float.circuits {
+    invariant scales == settled(float, settings, frame, number)
+
     rung = highest_rung(float, circuit, settings, frame, scales)
-    for section in circuit.sections {
+    spec before = scales
+    spec after = lowered(circuit, settings, scales, rung)
+    for done, section in circuit.sections {
+      invariant every at, scale in scales {
+        scale == if circuit.sections[..done].has(at) { after[at] } else { before[at] }
+      }
+
       scales[section] = min(scales[section], cap_at(settings[section], rung))
     }
   }
@@ -36,6 +48,8 @@ internal fn choose_scales(
 
 internal fn count_below_floor(settings: [Setting], scales: [Scale]) -> Size {
   require settings.size == scales.size
+  claim result
+    == range_list(0, scales.size).count(section => ladder.is_below_floor(settings, scales, section))
 
   var count: Size = 0
   for section, setting in settings { count += Int(scales[section] < setting.floor) }
@@ -50,14 +64,21 @@ fn highest_rung(
   frame: [Color],
   scales: [Scale],
 ) -> Rung {
+  spec best = best_rung(float, circuit, settings, frame, scales, top_rung)
+  require frame.size == float.light_count
+  claim result == best
+
+  proof ladder.what_fits(float, circuit, settings, frame, scales, top_rung, top_rung)
   if fits(float, circuit, settings, frame, scales, top_rung) { return top_rung }
 
   // The low rung always fits, as darkness does, and the high one doesn't.
   var low: Rung = 0, high: Rung = top_rung
   while high - low > 1 {
+    invariant low <= best < high
     decreases high - low
 
     middle = (low + high) / 2
+    proof ladder.what_fits(float, circuit, settings, frame, scales, middle, top_rung)
     if fits(float, circuit, settings, frame, scales, middle) { low = middle } else { high = middle }
   }
 
@@ -72,12 +93,23 @@ fn fits(
   scales: [Scale],
   rung: Rung,
 ) -> Bool {
-  lit_ua = circuit.sections.sum(section => {
-    scale = min(scales[section], cap_at(settings[section], rung))
-    peak_ua(frame, float.spans[section], scale, float.draw)
-  })
+  spec tried = lowered(circuit, settings, scales, rung)
+  require frame.size == float.light_count
+  claim result == can_carry(float, circuit, frame, tried)
 
-  circuit.idle_ua + lit_ua <= circuit.limit_ua
+  var total_ua = circuit.idle_ua
+  for done, section in circuit.sections {
+    invariant total_ua
+      == circuit.idle_ua + circuit.sections[..done].sum(
+        each => section_peak(float, each, frame, capped(tried, each, full_scale))
+      )
+
+    scale = min(scales[section], cap_at(settings[section], rung))
+    prove scale == capped(tried, section, full_scale)
+    total_ua += peak_ua(float, section, frame, scale)
+  }
+
+  total_ua <= circuit.limit_ua
 }
 
 // Returns the highest scale that a rung lets a section have.
@@ -86,12 +118,15 @@ fn cap_at(setting: Setting, rung: Rung) -> Scale {
   min((rung - end_of_turn).clamp(setting.floor, full_scale), rung)
 }
 
-fn peak_ua(frame: [Color], span: Span, scale: Scale, draw: Draw) -> Int {
-  lights = [Indexes { first: span.first, end: span.end }]
-  if frame.size >= lights_per_block { return meter.peak_ua(frame, lights, scale, draw) }
+fn peak_ua(float: Wiring, section: Size, frame: [Color], scale: Scale) -> Int {
+  require frame.size == float.light_count
+  claim result == section_peak(float, section, frame, scale)
+
+  lights = [Indexes { first: float.spans[section].first, end: float.spans[section].end }]
+  if frame.size >= lights_per_block { return meter.peak_ua(frame, lights, scale, float.draw) }
 
   // The meter reads whole blocks.
   var padded = [Color {}; lights_per_block]
   padded[..frame.size].copy_from(frame)
-  meter.peak_ua(padded, lights, scale, draw)
+  meter.peak_ua(padded, lights, scale, float.draw)
 }

@@ -91,6 +91,11 @@ pub type Wiring {
 pub fn Wiring.new(branches: [Branch], sections: [Section], draw: Draw = Draw {}) -> Wiring
     fails WiringError {
   claim if succeeds { result.draw == draw and are_spans_of(result.spans, sections) }
+  claim if succeeds {
+    every number, setting in result.initial_settings {
+      setting.priority == sections[number].priority and setting.floor == sections[number].floor
+    }
+  }
 
   // Each branch gets a circuit, and there are no others.
   claim if succeeds {
