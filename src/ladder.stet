@@ -2,7 +2,7 @@
 // speed. Nothing here is built. priorities.stet describes the ladder, and is proved to give these
 // scales. They're proved to be safe and fair.
 
-part proofs/ladder
+part proofs/ladder, proofs/independence
 
 import ./color { Color, Scale, full_scale }
 import ./limiter { capped, circuit_peak }
@@ -100,4 +100,26 @@ pub spec fn is_below_floor(settings: [Setting], scales: [Scale], section: Int) -
 // The sections of lower priority are at their floors, and all others are undimmed.
 pub spec fn floors_below(settings: [Setting], priority: Int) -> [Scale] {
   settings.map(setting => if setting.priority < priority { setting.floor } else { full_scale })
+}
+
+// Where all floors are 0, a section's scale doesn't depend on the colors of lower priorities.
+pub proof fn lower_colors_are_ignored(
+  float: Wiring,
+  settings: [Setting],
+  frame: [Color],
+  repainted: [Color],
+  section: Int,
+) {
+  require 0 <= section < settings.size, settings.size == float.spans.size
+  require every setting in settings { setting.floor == 0 }
+  require every other, setting in settings {
+    setting.priority < settings[section].priority
+      or float.lights_of(other, frame) == float.lights_of(other, repainted)
+  }
+
+  spec count = float.circuits.size
+  claim settled(float, settings, frame, count)[section]
+    == settled(float, settings, repainted, count)[section]
+
+  settled_scales_agree(float, settings, frame, repainted, settings[section].priority, count)
 }
