@@ -224,9 +224,14 @@ pub fn Driver.show(edit self, frame: [Color]) -> Report fails TooLate uses Dma {
   }
 
   // One that is dimmed is held back by a branch that has no room for more.
-  claim if @has_blanked and @sections_with_settings == 0 {
+  claim if @has_blanked {
     every section, scale in @scales {
-      scale == full_scale or limiter.has_fair_share(@wiring, section, frame, @scales)
+      scale == full_scale
+        or if @sections_with_settings == 0 {
+          limiter.has_fair_share(@wiring, section, frame, @scales)
+        } else {
+          ladder.has_fair_share(@wiring, section, @settings, frame, @scales)
+        }
     }
   }
 
@@ -291,6 +296,7 @@ pub fn Driver.show(edit self, frame: [Color]) -> Report fails TooLate uses Dma {
   } else {
     priorities.choose_scales(@wiring, @settings, frame, edit @scales)
     proof ladder.settled_keeps_the_rules(@wiring, @settings, frame)
+    proof ladder.settled_is_fair(@wiring, @settings, frame)
     sections_below_floor = priorities.count_below_floor(@settings, @scales)
   }
 

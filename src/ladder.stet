@@ -2,7 +2,7 @@
 // speed. Nothing here is built. priorities.stet describes the ladder, and is proved to give these
 // scales. They're proved to be safe and fair.
 
-part proofs/ladder, proofs/independence
+part proofs/ladder, proofs/turns, proofs/independence
 
 import ./color { Color, Scale, full_scale }
 import ./limiter { capped, circuit_peak }
@@ -100,6 +100,50 @@ pub spec fn is_below_floor(settings: [Setting], scales: [Scale], section: Int) -
 // The sections of lower priority are at their floors, and all others are undimmed.
 pub spec fn floors_below(settings: [Setting], priority: Int) -> [Scale] {
   settings.map(setting => if setting.priority < priority { setting.floor } else { full_scale })
+}
+
+// Whether a section is on the highest rung that some branch of its own has room for, and all of
+// that branch's other sections have given way at least as far.
+pub spec fn has_fair_share(
+  float: Wiring,
+  section: Size,
+  settings: [Setting],
+  frame: [Color],
+  scales: [Scale],
+) -> Bool {
+  any circuit in float.circuits {
+    circuit.sections.has(section) and any rung in 0..top {
+      scales.get(section) == allowed(settings, section, rung)
+        and is_full_at(float, circuit, settings, frame, scales, rung)
+    }
+  }
+}
+
+// Whether none of a circuit's sections is above a rung, and it would be overloaded if those that
+// are on that rung went up to the next.
+spec fn is_full_at(
+  float: Wiring,
+  circuit: Circuit,
+  settings: [Setting],
+  frame: [Color],
+  scales: [Scale],
+  rung: Int,
+) -> Bool {
+  opaque
+  (every section in circuit.sections {
+    capped(scales, section, full_scale) <= allowed(settings, section, rung)
+  }) and not can_carry(float, circuit, frame, raised(settings, scales, rung))
+}
+
+spec fn raised(settings: [Setting], scales: [Scale], rung: Int) -> [Scale] {
+  range_list(0, settings.size).map(section => {
+    scale = capped(scales, section, full_scale)
+    if scale == allowed(settings, section, rung) {
+      allowed(settings, section, rung + 1)
+    } else {
+      scale
+    }
+  })
 }
 
 // Where all floors are 0, a section's scale doesn't depend on the colors of lower priorities.

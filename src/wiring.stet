@@ -78,6 +78,7 @@ pub type Wiring {
     every section in circuit.sections { section < spans.size }
   }
   claim @initial_settings.size == @spans.size
+  claim are_outermost_first(@circuits)
   // No light is in two sections.
   claim every later in 0..@spans.size {
     every earlier in 0..later { @spans[earlier].end <= @spans[later].first }
@@ -156,6 +157,7 @@ pub fn Wiring.new(branches: [Branch], sections: [Section], draw: Draw = Draw {})
   }
 
   circuits.sort_by(circuit => -routes[circuit.name].size)
+  proof longer_routes_are_further_out(circuits, routes, branches, sections, draw)
   initial_settings =
     sections.map(section => Setting { priority: section.priority, floor: section.floor })
   Wiring { draw, light_count, string_lengths, spans, initial_settings, circuits }
@@ -163,9 +165,7 @@ pub fn Wiring.new(branches: [Branch], sections: [Section], draw: Draw = Draw {})
 
 // Returns, for each branch's name, the numbers of the branches that its current passes through.
 fn routes_to_supply(branches: [Branch]) -> Map<Text, List<Size>> fails WiringError {
-  claim if succeeds {
-    every name, route in result { is_route(route, name, branches) }
-  }
+  claim if succeeds { are_routes(result, branches) }
 
   var numbers = Map<Text, Size>()
   for number, branch in branches {
@@ -251,6 +251,21 @@ pub spec fn length_of(spans: [Span], string: Int) -> Int {
   spans.sum(span => if span.string == string { span.end - span.first } else { 0 })
 }
 
+// Whether each circuit carries either all of an earlier one's sections, or none of them.
+pub spec fn are_outermost_first(circuits: [Circuit]) -> Bool {
+  opaque
+  every later in 0..circuits.size {
+    every earlier in 0..later {
+      has_all_or_none(circuits[later].sections, circuits[earlier].sections)
+    }
+  }
+}
+
+pub spec fn has_all_or_none(carried: [Size], sections: [Size]) -> Bool {
+  (every section in sections { carried.has(section) })
+    or every section in sections { not carried.has(section) }
+}
+
 pub spec fn is_circuit_of(
   circuit: Circuit,
   branch: Branch,
@@ -271,6 +286,18 @@ spec fn lights_in(sections: [Section], number: Int) -> Int {
 
 // The numbers of those of the first `count` sections whose current passes through a branch.
 spec fn sections_through(name: Text, branches: [Branch], sections: [Section], count: Int) -> [Int] {
+  claim every number in result {
+    0 <= number < count <= sections.size
+      and draws_through(sections[number].branch, name, branches, branches.size)
+  }
+
+  claim every number, section in sections {
+    if number < count <= sections.size
+        and draws_through(section.branch, name, branches, branches.size) {
+      result.has(number)
+    }
+  }
+
   if not (0 < count <= sections.size) { return [] }
   earlier = sections_through(name, branches, sections, count - 1)
   is_through = draws_through(sections[count - 1].branch, name, branches, branches.size)

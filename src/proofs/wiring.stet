@@ -49,6 +49,135 @@ proof fn rest_of_path(path: [Size], branches: [Branch], from: Int, at: Int, step
   if from + 1 < path.size { rest_of_path(path, branches, from + 1, at, steps - 1) }
 }
 
+// Whether a path leads all the way from a branch to its supply.
+spec fn is_whole_path(path: [Size], name: Text, branches: [Branch]) -> Bool {
+  is_path(path, branches)
+    and path.size > 0
+    and branches[path[0]].name == name
+    and branches[path[path.size - 1]].fed_by is none
+}
+
+// Two paths that meet go on together.
+proof fn paths_merge(one: [Size], other: [Size], branches: [Branch], step: Int, other_step: Int) {
+  require has_unique_names(branches), is_path(one, branches), is_path(other, branches)
+  require 0 <= step < one.size, 0 <= other_step < other.size, one[step] == other[other_step]
+  require branches[one[one.size - 1]].fed_by is none, branches[other[other.size - 1]].fed_by is none
+  decreases one.size - step
+  claim one.size - step == other.size - other_step
+    and every at in step..one.size { one[at] == other[at - step + other_step] }
+
+  if step + 1 < one.size and other_step + 1 < other.size {
+    prove branches[one[step + 1]].name == branches[other[other_step + 1]].name
+    paths_merge(one, other, branches, step + 1, other_step + 1)
+  }
+}
+
+spec fn are_routes(routes: Map<Text, List<Size>>, branches: [Branch]) -> Bool {
+  has_unique_names(branches)
+    and (every branch in branches { routes.has(branch.name) })
+    and every name, route in routes {
+      is_route(route, name, branches) and is_whole_path(route, name, branches)
+    }
+}
+
+// A route that passes through a branch ends with that branch's own route.
+proof fn route_ends_with(routes: Map<Text, List<Size>>, branches: [Branch], name: Text, at: Size) {
+  require are_routes(routes, branches), routes.has(name), at < branches.size, routes[name].has(at)
+
+  spec (route, own) = (routes[name], routes[branches[at].name])
+  claim 0 < own.size <= route.size
+    and own[0] == at
+    and every step in 0..own.size { own[step] == route[route.size - own.size + step] }
+
+  prove own[0] == at
+  if route.find(at) is some(step) { paths_merge(own, route, branches, 0, step) }
+}
+
+// If some current passes through two branches, all that passes through the outer passes through
+// both.
+proof fn outer_leads_to_inner(
+  routes: Map<Text, List<Size>>,
+  branches: [Branch],
+  outer: Size,
+  inner: Size,
+  through_both: Text,
+  name: Text,
+) {
+  require are_routes(routes, branches), outer < branches.size, inner < branches.size
+  require routes.has(through_both), routes.has(name)
+
+  spec (long, short) = (routes[branches[outer].name], routes[branches[inner].name])
+
+  require long.size >= short.size
+  require routes[through_both].has(outer), routes[through_both].has(inner), routes[name].has(outer)
+
+  claim routes[name].has(inner)
+
+  route_ends_with(routes, branches, through_both, outer)
+  route_ends_with(routes, branches, through_both, inner)
+  route_ends_with(routes, branches, name, outer)
+  prove long[long.size - short.size] == inner
+  prove routes[name][routes[name].size - short.size] == inner
+}
+
+proof fn circuits_nest(
+  outer: Circuit,
+  inner: Circuit,
+  routes: Map<Text, List<Size>>,
+  branches: [Branch],
+  sections: [Section],
+  draw: Draw,
+) {
+  require are_routes(routes, branches), every section in sections { routes.has(section.branch) }
+  require any branch in branches { is_circuit_of(outer, branch, branches, sections, draw) }
+  require any branch in branches { is_circuit_of(inner, branch, branches, sections, draw) }
+  require routes[outer.name].size >= routes[inner.name].size
+  claim has_all_or_none(inner.sections, outer.sections)
+
+  (from, to) = (routes[outer.name][0], routes[inner.name][0])
+  if outer.sections.first_where(section => inner.sections.has(section)) is some(both) {
+    prove every section in outer.sections { inner.sections.has(section) } by {
+      outer_leads_to_inner(
+        routes,
+        branches,
+        from,
+        to,
+        sections[both].branch,
+        sections[section].branch,
+      )
+    }
+  }
+}
+
+proof fn longer_routes_are_further_out(
+  circuits: [Circuit],
+  routes: Map<Text, List<Size>>,
+  branches: [Branch],
+  sections: [Section],
+  draw: Draw,
+) {
+  require are_routes(routes, branches), every section in sections { routes.has(section.branch) }
+  require every circuit in circuits {
+    any branch in branches { is_circuit_of(circuit, branch, branches, sections, draw) }
+  }
+
+  require every later in 0..circuits.size {
+    every earlier in 0..later {
+      routes[circuits[earlier].name].size >= routes[circuits[later].name].size
+    }
+  }
+
+  claim are_outermost_first(circuits)
+
+  prove every later in 0..circuits.size {
+    every earlier in 0..later {
+      has_all_or_none(circuits[later].sections, circuits[earlier].sections)
+    }
+  } by {
+    circuits_nest(circuits[earlier], circuits[later], routes, branches, sections, draw)
+  }
+}
+
 proof fn later_spans_are_further_on(spans: [Span], number: Int, count: Int) {
   require follow_each_other(spans), 0 <= number < count <= spans.size
   decreases count
