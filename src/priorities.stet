@@ -30,9 +30,7 @@ internal fn choose_scales(
   claim scales == settled(float, settings, frame, float.circuits.size)
 
   scales.fill(full_scale)
-  for number, circuit in float.circuits {
-    invariant scales == settled(float, settings, frame, number)
-
+  for circuit in float.circuits {
     rung = highest_rung(float, circuit, settings, frame, scales)
     spec before = scales
     spec after = lowered(circuit, settings, scales, rung)
@@ -68,7 +66,6 @@ fn highest_rung(
   require frame.size == float.light_count
   claim result == best
 
-  proof ladder.what_fits(float, circuit, settings, frame, scales, top_rung, top_rung)
   if fits(float, circuit, settings, frame, scales, top_rung) { return top_rung }
 
   // The low rung always fits, as darkness does, and the high one doesn't.
@@ -105,7 +102,6 @@ fn fits(
       )
 
     scale = min(scales[section], cap_at(settings[section], rung))
-    prove scale == capped(tried, section, full_scale)
     total_ua += peak_ua(float, section, frame, scale)
   }
 

@@ -54,11 +54,8 @@ proof fn the_same_rungs_fit(
       == limiter.section_peak(float, section, repainted, capped(other, section, full_scale))
   } by {
     if settings[section].priority < priority {
-      prove one[section] == 0 and other[section] == 0
       prove limiter.section_peak(float, section, frame, 0) == 0
       prove limiter.section_peak(float, section, repainted, 0) == 0
-    } else {
-      prove one[section] == other[section]
     }
   }
 
@@ -95,6 +92,8 @@ proof fn settled_scales_agree(
     settled_scales_agree(float, settings, frame, repainted, priority, number)
     the_same_rungs_fit(float, settings, frame, repainted, priority, number, min(one, start))
     the_same_rungs_fit(float, settings, frame, repainted, priority, number, min(other, start))
+
+    // So the rungs only differ above this priority's turn, where neither dims it.
     prove min(one, start) == min(other, start)
   }
 }

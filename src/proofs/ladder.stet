@@ -64,7 +64,6 @@ proof fn settled_is_safe(
   spec (circuit, scales) = (float.circuits[number], settled(float, settings, frame, count))
   claim can_carry(float, circuit, frame, scales)
 
-  unfold settled(float, settings, frame, count)
   before = settled(float, settings, frame, count - 1)
   if number == count - 1 {
     what_fits(float, circuit, settings, frame, before, rung_of(float, settings, frame, number), top)
@@ -90,7 +89,6 @@ proof fn room_is_used(
   decreases count
   claim settled(float, settings, frame, count)[section] >= given[section]
 
-  unfold settled(float, settings, frame, count)
   if count > 0 {
     (circuit, before) = (float.circuits[count - 1], settled(float, settings, frame, count - 1))
     room_is_used(float, settings, frame, section, given, rung, count - 1)
@@ -145,13 +143,6 @@ proof fn room_and_limits(float: Wiring, section: Int, frame: [Color], scales: [S
   } by {
     limiter.peak_bounds(float, circuit, frame, scales)
   }
-
-  if every scale in scales { scale == full_scale } {
-    prove every circuit in float.circuits {
-      circuit_peak(float, circuit, frame, scales, full_scale)
-        == limiter.undimmed_peak(float, circuit, frame)
-    }
-  }
 }
 
 pub proof fn settled_keeps_the_rules(float: Wiring, settings: [Setting], frame: [Color]) {
@@ -183,7 +174,6 @@ pub proof fn no_settings_give_no_room(float: Wiring, settings: [Setting], frame:
       and (limiter.is_within_limits(float, section, frame)
         or not has_room(float, section, frame, floors_below(settings, own.priority)))
   } by {
-    prove every setting in settings { setting == Setting {} }
     room_and_limits(float, section, frame, floors_below(settings, own.priority))
   }
 }

@@ -35,8 +35,6 @@ proof fn overloaded_circuit_ends_full(
 
   claim is_full_at(float, circuit, settings, frame, after, rung)
 
-  unfold settled(float, settings, frame, number + 1)
-  unfold is_full_at(float, circuit, settings, frame, after, rung)
   before = settled(float, settings, frame, number)
   what_fits(float, circuit, settings, frame, before, rung + 1, top)
   lower_scales_fit(
@@ -69,11 +67,7 @@ proof fn full_circuit_stays_full(
 
   claim is_full_at(float, circuit, settings, frame, after, rung)
 
-  unfold settled(float, settings, frame, later + 1)
-  unfold is_full_at(float, circuit, settings, frame, before, rung)
-  unfold is_full_at(float, circuit, settings, frame, after, rung)
   unfold wiring.are_outermost_first(float.circuits)
-  prove wiring.has_all_or_none(float.circuits[later].sections, circuit.sections)
   prove every other in circuit.sections { after[other] == before[other] }
   lower_scales_fit(
     float,
@@ -106,8 +100,6 @@ proof fn bottleneck_is_full(
         and float.circuits[number].sections.has(section)
         and is_full_at(float, float.circuits[number], settings, frame, scales, rung)))
 
-  unfold settled(float, settings, frame, count)
-  unfold bottleneck(float, settings, frame, section, count)
   if count > 0 {
     bottleneck_is_full(float, settings, frame, section, count - 1)
     if number != bottleneck(float, settings, frame, section, count - 1) {

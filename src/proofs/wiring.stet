@@ -67,7 +67,6 @@ proof fn paths_merge(one: [Size], other: [Size], branches: [Branch], step: Int, 
     and every at in step..one.size { one[at] == other[at - step + other_step] }
 
   if step + 1 < one.size and other_step + 1 < other.size {
-    prove branches[one[step + 1]].name == branches[other[other_step + 1]].name
     paths_merge(one, other, branches, step + 1, other_step + 1)
   }
 }
@@ -89,7 +88,6 @@ proof fn route_ends_with(routes: Map<Text, List<Size>>, branches: [Branch], name
     and own[0] == at
     and every step in 0..own.size { own[step] == route[route.size - own.size + step] }
 
-  prove own[0] == at
   if route.find(at) is some(step) { paths_merge(own, route, branches, 0, step) }
 }
 
@@ -115,9 +113,9 @@ proof fn outer_leads_to_inner(
 
   route_ends_with(routes, branches, through_both, outer)
   route_ends_with(routes, branches, through_both, inner)
-  route_ends_with(routes, branches, name, outer)
+
+  // The shorter route is the end of the longer, and that's the end of any route through the outer.
   prove long[long.size - short.size] == inner
-  prove routes[name][routes[name].size - short.size] == inner
 }
 
 proof fn circuits_nest(
