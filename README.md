@@ -114,7 +114,7 @@ A frame of the parade is on the wires for 24 ms, or twice that if it's bridged. 
 A daisy chain of branches takes time in proportion to the square of its length. With all of them overloaded, a frame takes about 1 ms for a chain of 300, and 120 ms for one of 4,800. With priorities or floors, those take about 40 ms and 9 s.
 
 ## What's proved
-These hold for any wiring and any frames, and for any answers that the engine gives. They're claims on `Driver` and `Driver.show`, in src/driver.stet, unless another place is named.
+These hold for any wiring, settings and frames, and for any answers that the engine gives. They're claims on `Driver` and `Driver.show`, in src/driver.stet, unless another place is named.
 
 **The limits**
 - A completed frame keeps every branch's estimated current within its limit, whatever errors had been carried.
@@ -122,7 +122,11 @@ These hold for any wiring and any frames, and for any answers that the engine gi
 
 **Dimming**
 - A section isn't dimmed if all of its branches could carry the undimmed frame, with its levels rounded up.
-- A dimmed section gets its fair share. It's among the brightest on some branch, and that branch would be overloaded, with its levels rounded up, if those were one 65,536th brighter. Each cap is the highest that fits. (src/shares.stet defines the exact scales.)
+- Nor is it if they could carry the frame with the sections of lower priority at their floors, and all others undimmed.
+- A section never goes below its floor if its branches could carry the frame with every section at its floor. The report counts just the sections that are below theirs.
+- Where all floors are 0, a section's scale never depends on the colors of sections of lower priority. (src/ladder.stet)
+- With no priorities or floors, a dimmed section gets its fair share. It's among the brightest on some branch, and that branch would be overloaded, with its levels rounded up, if those were one 65,536th brighter. Each cap is the highest that fits. (src/shares.stet defines the exact scales.)
+- With them, each branch gives way by the three steps above, and stops at the first cap that fits. A dimmed section has just the scale that some branch's cap gives it, all of that branch's other sections have given way at least as far, and the next cap up would overload it. (src/ladder.stet defines the exact scales.)
 - All of a section's lights and channels are dimmed by one factor, and what's lost in rounding each to a level is carried to the next frame.
 
 **Sending**
@@ -133,6 +137,7 @@ These hold for any wiring and any frames, and for any answers that the engine gi
 
 **The rest**
 - If `Wiring.new` accepts a float, each section has the right place in a frame and on its string, and each branch has a circuit with the right limit, idle current and sections. `current_ua` adds up their currents exactly. (src/wiring.stet)
+- A new driver has the priorities and floors that its sections were given. A change is refused just when its value is out of range or its section doesn't exist, and then nothing changes. Otherwise only that setting does, and nothing is sent.
 - `show` never allocates or frees memory, unless its engine does. (proved.stet)
 - `show` comes to an end, if the engine's calls do.
 
