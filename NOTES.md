@@ -1,5 +1,8 @@
 # Notes
 
+## Open questions
+- **Should a section still climb slowly once its overload is over?** The rise says so, but SPEC.md and rules 3 and 7 say that a section with room is never dimmed. We keep those rules, so wherever they apply, it goes to full scale at once, whatever the rise. Trim therefore still follows a beat that overloads its branch only on the bright half. The alternative is to make a climb an exception to both rules.
+
 ## Rules that always hold
 1. When a frame is complete, every light shows exactly the color that was calculated for it.
 2. No branch's estimated current is ever over its limit, even while a frame is only partly shown, as in the middle of a resend.
@@ -10,12 +13,17 @@
 7. A section isn't dimmed if each of its branches could carry the frame with the sections of lower priority at their floors, and all others undimmed.
 8. A section never goes below its floor if each of its branches could carry the frame with every section at its floor.
 9. Where all floors are 0, a section's scale never depends on the colors of sections of lower priority.
+10. A rise never gives a section a higher scale than it would have without one.
 
 ## Other rules
-- A section isn't dimmed for an overload that's cured by dimming a thinner branch. Room that's left over once a feeder has been settled isn't handed back.
+- A section isn't dimmed for an overload that's cured by dimming a thinner branch, though one that was dimmed already climbs back by the rise. Room that's left over once a feeder has been settled, or by a slow climb, isn't handed back.
 - Under an overloaded branch, priorities give way in turn, from the lowest. Each gets one cap, the highest that fits, which takes no section below its floor. If that isn't enough, all of its sections get one more cap, whatever their floors. No cap raises a section, and a dark section gets its scale like any other.
 - A change of priority or floor counts from the next frame, sends nothing, causes no blanking, and keeps the carried errors. It belongs to that driver, so a new one starts from the settings that the sections were given.
 - A setting that's out of range, or of a section that doesn't exist, is refused, and nothing changes.
+- A frame's scales are first worked out without the rise. A section then climbs toward its new scale by no more than the rise, from its scale in the frame before, or from its floor if that's higher. Rules 3 and 7 are the only exceptions. A scale that has to fall does so at once.
+- Before a driver's first frame, every section counts as being at full scale. A frame is one step of a climb if it moves the carried errors on, even if it's given up on. Resends and a bridge's second pass aren't steps.
+- The scales that a caller reads, and the report's counts, are those that the lights were given, after the climb.
+- The rise is from 1 to 65,536, and a new driver's is 65,536. A change counts from the next frame, sends nothing, and keeps the carried errors. A value out of range is refused, and nothing changes.
 - The lights are WS2812Bs: 800 kbit/s, green, red and then blue, highest bit first.
 - A frame that could overload a branch if it were cut short is sent in two passes, whether or not a refill turns out to be late.
 - An overlap of 0.4 µs doesn't count as an overload, and the simulator's history leaves it out. A string whose last bit is a 1 latches that much later than one whose last is a 0.
