@@ -6,6 +6,7 @@
 
 pub module
 
+import ./src/climb
 import ./src/color
 import ./src/driver
 import ./src/output
@@ -14,9 +15,11 @@ import ./src/wiring
 pub type Driver = driver.Driver
 pub type Report = driver.Report
 pub type SettingError = driver.SettingError
+pub type RiseOutOfRange = driver.RiseOutOfRange
 pub type Color = color.Color
 pub type Levels = color.Levels
 pub type Scale = color.Scale
+pub type Rise = climb.Rise
 pub type Branch = wiring.Branch
 pub type Section = wiring.Section
 pub type Priority = wiring.Priority

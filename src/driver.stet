@@ -6,6 +6,7 @@
 pub module
 
 import ../dma { Dma }
+import ./climb
 import ./color { Carry, full_scale }
 import ./ladder
 import ./layout { Layout }
@@ -21,6 +22,7 @@ import ./wiring
 pub type Color = color.Color
 pub type Levels = color.Levels
 pub type Scale = color.Scale
+pub type Rise = climb.Rise
 pub type Branch = wiring.Branch
 pub type Section = wiring.Section
 pub type Priority = wiring.Priority
@@ -60,14 +62,25 @@ SettingError is Shown {
   }
 }
 
+// This isn't a case of SettingError, since a new one would break the programs that match on that.
+pub data RiseOutOfRange { rise: Int }
+
+RiseOutOfRange is Shown {
+  fn text(self) -> Text { "the rise {@rise} isn't from 1 to {full_scale}" }
+}
+
 // It can't be copied, since a copy would lose track of what the lights show. For the same reason,
 // make a new one if anything else has sent to them.
 pub unique type Driver {
   pub readonly wiring: Wiring,
 
+  // How far a dimmed section's scale may climb in one frame.
+  pub readonly rise: Rise = full_scale,
+
   // What was calculated for the latest frame: each section's scale, and each light's levels.
   pub readonly scales: List<Scale>,
   pub readonly levels: List<Levels>,
+  previous_scales: List<Scale>,
   carries: List<Carry>,
   settings: List<Setting>,
 
@@ -102,6 +115,7 @@ pub fn Driver.new(take float: Wiring, max_resends: Size = 8) -> Driver {
   Driver {
     scales: List.filled(float.spans.size, full_scale),
     levels: List.filled(float.light_count, Levels {}),
+    previous_scales: List.filled(float.spans.size, full_scale),
     carries: List.filled(float.light_count, Carry {}),
     settings: float.initial_settings,
     sections_with_settings: float.initial_settings.count(setting => setting != Setting {}),
@@ -163,6 +177,11 @@ spec fn Driver.is_changed_from(self, before: Driver, section: Int, setting: Sett
       settings: @settings,
       sections_with_settings: @sections_with_settings,
     })
+}
+
+// The change counts from the next frame.
+pub fn Driver.set_rise(edit self, rise: Int) fails RiseOutOfRange uses nothing {
+  @rise = Rise.of(rise) else fail RiseOutOfRange { rise }
 }
 
 // Takes a color for each light, section by section, and returns once the lights show them.
@@ -289,7 +308,7 @@ pub fn Driver.show(edit self, frame: [Color]) -> Report fails TooLate uses Dma {
     @has_blanked = true
   }
 
-  var sections_below_floor: Size = 0
+  swap(edit @previous_scales, edit @scales)
   if @sections_with_settings == 0 {
     @limiter.choose_scales(@layout, frame, edit @scales)
     proof ladder.no_settings_give_no_room(@wiring, @settings, frame)
@@ -297,7 +316,10 @@ pub fn Driver.show(edit self, frame: [Color]) -> Report fails TooLate uses Dma {
     priorities.choose_scales(@wiring, @settings, frame, edit @scales)
     proof ladder.settled_keeps_the_rules(@wiring, @settings, frame)
     proof ladder.settled_is_fair(@wiring, @settings, frame)
-    sections_below_floor = priorities.count_below_floor(@settings, @scales)
+  }
+
+  if @rise < full_scale {
+    climb.slow_down(@settings, @rise, @previous_scales, edit @scales)
   }
 
   @output.remember(proof_only(@layout), edit @levels)
@@ -310,5 +332,11 @@ pub fn Driver.show(edit self, frame: [Color]) -> Report fails TooLate uses Dma {
 
   was_bridged = @output.deliver(@layout, @levels, edit resends)
   dimmed_sections = @scales.count(scale => scale < full_scale)
+  sections_below_floor: Size = if @sections_with_settings == 0 {
+    0
+  } else {
+    priorities.count_below_floor(@settings, @scales)
+  }
+
   Report { dimmed_sections, resends, was_bridged, sections_below_floor }
 }

@@ -2,24 +2,7 @@
 import random
 import ../floatlights { Branch, Color, Driver, Priority, Scale, Section, Setting }
 import ./rig { Plan, Rig, expect_no_overload, give_random_settings, random_plan }
-
-const white = Color.from_levels(255, 255, 255)
-
-fn section(priority: Priority = 0, floor: Scale = 0, branch: Str = "battery") -> Section {
-  Section { string: 0, lights: 100, branch, priority, floor }
-}
-
-fn on_battery(limit_ma: u32, sections: [Section]) -> Rig {
-  Rig.new(Plan { branches: [Branch { name: "battery", limit_ma }], sections })
-}
-
-// Takes a color for each section.
-fn frame_of(colors: [Color]) -> List<Color> { colors.flat_map(color => List.filled(100, color)) }
-
-fn red_levels(float: Rig) -> List<u8> {
-  lights = float.lights()
-  float.driver.wiring.spans.map(span => lights[span.first].red)
-}
+import ./small_floats { frame_of, on_battery, red_levels, section, white }
 
 test "an emblem stays steady beside a strobe of lower priority" {
   var float = on_battery(10_000, [section(priority: 1), section()])
