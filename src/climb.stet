@@ -1,18 +1,47 @@
 // Slows the climb of dimmed sections, so that they don't follow every beat of a show.
-import ./color { Scale, full_scale }
-import ./wiring { Setting }
+//
+// A section that has room is never dimmed (NOTES.md, rules 3 and 7), so it isn't slowed either.
+import ./color { Color, Scale, full_scale }
+import ./priorities
+import ./wiring { Setting, Wiring }
 
 // How far a dimmed section's scale may climb in one frame. The highest holds nothing back.
 pub type Rise = Int where 1 <= it <= full_scale
 
 // Takes the scales that were chosen for a frame, and lowers those that would climb too far.
-internal fn slow_down(settings: [Setting], rise: Rise, previous: [Scale], edit scales: [Scale]) {
+internal fn slow_down(
+  float: Wiring,
+  settings: [Setting],
+  frame: [Color],
+  rise: Rise,
+  previous: [Scale],
+  edit scales: [Scale],
+) {
+  require frame.size == float.light_count, settings.size == float.spans.size
   require previous.size == settings.size, scales.size == settings.size
   claim never allocates
 
+  var has_jump_to_full = false
   for section, setting in settings {
-    if scales[section] < full_scale {
-      scales[section] = min(scales[section], reach(previous[section], setting, rise))
+    highest = reach(previous[section], setting, rise)
+    if scales[section] <= highest { continue }
+    if scales[section] < full_scale { scales[section] = highest } else { has_jump_to_full = true }
+  }
+
+  if not has_jump_to_full { return }
+
+  // A full scale doesn't show that a section has room, since its branch's overload may have been
+  // cured by dimming a thinner one.
+  for circuit in float.circuits {
+    if circuit.sections.all(at => scales[at] <= reach(previous[at], settings[at], rise)) {
+      continue
+    }
+
+    lowest = priorities.lowest_with_room(float, circuit, settings, frame)
+    for section in circuit.sections {
+      if settings[section].priority < lowest {
+        scales[section] = min(scales[section], reach(previous[section], settings[section], rise))
+      }
     }
   }
 }

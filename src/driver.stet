@@ -319,7 +319,7 @@ pub fn Driver.show(edit self, frame: [Color]) -> Report fails TooLate uses Dma {
   }
 
   if @rise < full_scale {
-    climb.slow_down(@settings, @rise, @previous_scales, edit @scales)
+    climb.slow_down(@wiring, @settings, frame, @rise, @previous_scales, edit @scales)
   }
 
   @output.remember(proof_only(@layout), edit @levels)

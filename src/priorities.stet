@@ -11,7 +11,7 @@ import ./ladder { best_rung, can_carry, lowered, settled }
 import ./layout { Indexes }
 import ./limiter { capped, section_peak }
 import ./meter
-import ./wiring { Circuit, Setting, Wiring, max_priority, min_priority }
+import ./wiring { Circuit, Priority, Setting, Wiring, max_priority, min_priority }
 
 const top_rung = (max_priority - min_priority + 2) * full_scale
 
@@ -52,6 +52,47 @@ internal fn count_below_floor(settings: [Setting], scales: [Scale]) -> Size {
   var count: Size = 0
   for section, setting in settings { count += Int(scales[section] < setting.floor) }
   count
+}
+
+// Returns the lowest priority that a circuit could carry undimmed, along with all higher ones, if
+// the lower ones were at their floors. If there's none, the result is above every priority.
+internal fn lowest_with_room(
+  float: Wiring,
+  circuit: Circuit,
+  settings: [Setting],
+  frame: [Color],
+) -> Int {
+  require frame.size == float.light_count
+
+  if has_room_for(float, circuit, settings, frame, min_priority) { return min_priority }
+  var low = min_priority, high = max_priority + 1
+  while high - low > 1 {
+    decreases high - low
+
+    middle = low + (high - low) / 2
+    if has_room_for(float, circuit, settings, frame, middle) { high = middle } else { low = middle }
+  }
+
+  high
+}
+
+fn has_room_for(
+  float: Wiring,
+  circuit: Circuit,
+  settings: [Setting],
+  frame: [Color],
+  priority: Priority,
+) -> Bool {
+  require frame.size == float.light_count
+
+  var total_ua = circuit.idle_ua
+  for section in circuit.sections {
+    setting = settings[section]
+    scale = if setting.priority < priority { setting.floor } else { full_scale }
+    total_ua += peak_ua(float, section, frame, scale)
+  }
+
+  total_ua <= circuit.limit_ua
 }
 
 // Returns the highest rung at which a circuit is within its limit.

@@ -12,6 +12,7 @@ pub data PlainDriver {
   carries: List<[Int; 3]>,
   shown: List<Levels>,
   has_blanked: Bool = false,
+  rise: Int = 65_536,
 }
 
 pub fn PlainDriver.new(take float: Wiring, max_resends: Size) -> PlainDriver {
@@ -36,7 +37,9 @@ pub fn PlainDriver.show(edit self, frame: [Color]) -> Report {
     @has_blanked = true
   }
 
+  previous = @scales
   @choose_scales(frame)
+  @climb(frame, previous)
   @dither(frame)
   bridge = @bridge()
   if bridge is some(levels) { @deliver(levels, edit resends) }
@@ -104,6 +107,25 @@ fn PlainDriver.fits(self, circuit: Circuit, frame: [Color], scales: [Scale]) -> 
   }
 
   total <= circuit.limit_ua
+}
+
+fn PlainDriver.climb(edit self, frame: [Color], previous: [Scale]) {
+  for section, before in previous {
+    start = max(before, @settings[section].floor)
+    if @scales[section] - start > @rise and not @must_be_undimmed(section, frame) {
+      @scales[section] = start + @rise
+    }
+  }
+}
+
+// This is rule 7 in NOTES.md, which covers rule 3.
+fn PlainDriver.must_be_undimmed(self, section: Size, frame: [Color]) -> Bool {
+  priority = @settings[section].priority
+  scales: List<Scale> =
+    @settings.map(other => if other.priority < priority { other.floor } else { 65_536 })
+  @wiring.circuits.all(
+    circuit => not circuit.sections.has(section) or @fits(circuit, frame, scales)
+  )
 }
 
 fn PlainDriver.dither(edit self, frame: [Color]) {

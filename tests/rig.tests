@@ -138,6 +138,11 @@ pub fn random_setting(edit rng: random.Rng) -> Setting {
   }
 }
 
+pub fn random_rise(edit rng: random.Rng) -> Int {
+  rises = [1, 256, 65_535, 65_536, 1 + rng.below(8000), 1 + rng.below(65_536)]
+  rises[rng.below(rises.size)]
+}
+
 pub fn give_random_settings(edit rng: random.Rng, edit sections: [Section]) {
   for edit section in sections {
     Setting { priority, floor } = random_setting(edit rng)

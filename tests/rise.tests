@@ -1,4 +1,5 @@
 // How quickly dimmed sections climb back.
+import random
 import ../floatlights { Branch, Color, Driver, RiseOutOfRange, TooLate }
 import ./rig { Plan, Rig, expect_no_overload }
 import ./small_floats { frame_of, on_battery, red_levels, section, white }
@@ -162,9 +163,44 @@ test "so is one that has room with the lower priorities at their floors" {
   expect scales_after(edit float, [Color.from_levels(128, 128, 128), white]) == [65_536, 1]
 }
 
+test "a section climbs all the way to full scale if only a thinner branch's dimming makes room" {
+  var float = Rig.new(Plan {
+    branches: [
+      Branch { name: "battery", limit_ma: 10_000 },
+      Branch { name: "crown", limit_ma: 3000, fed_by: "battery" },
+    ],
+    sections: [section(priority: each(0, 1), branch: "crown"), section(), section()],
+  })
+
+  float.driver.set_rise(10_000)
+  expect scales_after(edit float, [white, white, white]) == [31_355, 36_752, 36_752]
+  for scale in [46_752, 56_752, 65_536] {
+    report = float.show(frame_of([white, white, dark]))
+    expect float.driver.scales == [31_355, scale, scale]
+    expect report.dimmed_sections == if scale < 65_536 { 3 } else { 1 }
+  }
+}
+
 test "a rise that's out of range is refused" {
   var float = after_a_flash(rise: 256)
   refused = each(0, -1, 65_537, Int.min_value(), Int.max_value())
   expect float.driver.set_rise(refused) fails RiseOutOfRange { .. }
   expect float.driver.rise == 256 and Driver.new(float.driver.wiring).rise == 65_536
+}
+
+test "no rise raises a scale, or overloads a branch in a frame that's cut short" (seed: u32) {
+  var rng = random.new(seed)
+  var plan = rig.random_plan(edit rng)
+  if each(false, true) { rig.give_random_settings(edit rng, edit plan.sections) }
+  var slowed = Rig.new(plan), unslowed = Rig.new(plan)
+  for _ in 0..6 {
+    slowed.driver.set_rise(rig.random_rise(edit rng))
+    slowed.engine.stall(rng.below(40), 500us)
+    frame = plan.random_frame(edit rng)
+    expect slowed.show(frame).sections_below_floor == unslowed.show(frame).sections_below_floor
+    for number, scale in slowed.driver.scales { expect scale <= unslowed.driver.scales[number] }
+    expect slowed.lights() == slowed.driver.levels
+  }
+
+  expect_no_overload(slowed)
 }

@@ -4,7 +4,7 @@ import ../bench/parade/show
 import ../dma { Buffer, Dma }
 import ../floatlights { Branch, Color, Draw, Driver, Report, Section, Setting, TooLate, Wiring }
 import ./plain_driver { PlainDriver }
-import ./rig { give_random_settings, random_setting }
+import ./rig { give_random_settings, random_rise, random_setting }
 
 type Call =
   | fill(Buffer, List<u16>)
@@ -71,6 +71,11 @@ fn Pair.set(edit self, section: Int, setting: Setting) {
   @fast.set_priority(section, setting.priority)
   @fast.set_floor(section, setting.floor)
   @plain.settings[section] = setting
+}
+
+fn Pair.set_rise(edit self, rise: Int) {
+  @fast.set_rise(rise)
+  @plain.rise = rise
 }
 
 fn one_of(edit rng: random.Rng, choices: [Int]) -> Int { choices[rng.below(choices.size)] }
@@ -155,6 +160,22 @@ test "the drivers agree as settings come and go between frames" (seed: u32) {
     }
 
     if rng.below(3) > 0 { repaint(edit rng, edit frame) }
+    _ = pair.show(frame, List.filled_by(rng.below(3), _ => rng.below(20)))
+  }
+}
+
+test "the drivers agree as the rise and the settings change between frames" (seed: u32) {
+  var rng = random.new(seed)
+  has_settings = each(false, true)
+  float = random_float(edit rng, has_settings)
+  var pair = Pair.new(float, rng.below(2)), frame = List.filled(float.light_count, Color {})
+  for _ in 0..8 {
+    if rng.below(2) == 0 { pair.set_rise(random_rise(edit rng)) }
+    if has_settings {
+      pair.set(rng.below(float.spans.size), random_setting(edit rng))
+    }
+
+    if rng.below(4) > 0 { repaint(edit rng, edit frame) }
     _ = pair.show(frame, List.filled_by(rng.below(3), _ => rng.below(20)))
   }
 }
