@@ -1,7 +1,7 @@
 // Times a parade's show: all of it on an engine that never waits, and some on simulated strings.
 // Only the calls of `show` are timed. The checksums tell whether two builds agree.
 // For a longer show, pass a number of frames.
-import floatlights { Color, Driver, Report, Wiring }
+import floatlights { Color, Driver, Report, Rise, Wiring, full_scale }
 import random
 import ../../dma { Dma }
 import ../../simulator { Simulator }
@@ -46,9 +46,10 @@ fn Tally.print(self, name: Str) {
   )
 }
 
-fn perform(float: Wiring, frames: Int) -> Tally {
+fn perform(float: Wiring, frames: Int, rise: Rise = full_scale) -> Tally {
   var driver = Driver.new(float), instant = InstantEngine.new()
   var frame = List.filled(float.light_count, Color {}), rng = random.new(2), tally = Tally {}
+  driver.set_rise(rise)
   for time in 0..frames {
     show.paint(float, time, edit frame)
     if rng.below(100) == 0 { instant.run_dry(2 + rng.below(97)) }
@@ -93,4 +94,6 @@ fn main() {
   perform(float, frames).print("show")
   rehearse(float).print("rehearsal")
   perform(show.wiring(has_settings: true), frames).print("show with priorities and floors")
+  perform(float, frames, rise: 256).print("show with a rise")
+  perform(show.wiring(has_settings: true), frames, rise: 256).print("show with all three")
 }
