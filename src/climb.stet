@@ -2,6 +2,7 @@
 //
 // A section that has room is never dimmed (NOTES.md, rules 3 and 7), so it isn't slowed either.
 import ./color { Color, Scale, full_scale }
+import ./ladder { can_carry, floors_below, has_room }
 import ./priorities
 import ./wiring { Setting, Wiring }
 
@@ -17,12 +18,29 @@ internal fn slow_down(
   previous: [Scale],
   edit scales: [Scale],
 ) {
+  spec chosen = old scales
   require frame.size == float.light_count, settings.size == float.spans.size
   require previous.size == settings.size, scales.size == settings.size
   claim never allocates
+  claim every section, setting in settings {
+    is_exempt = chosen[section] == full_scale
+      and has_room(float, section, frame, floors_below(settings, setting.priority))
+    scales[section]
+      == if is_exempt {
+        full_scale
+      } else {
+        min(chosen[section], reach(previous[section], setting, rise))
+      }
+  }
 
   var has_jump_to_full = false
   for section, setting in settings {
+    invariant every at, scale in scales {
+      slowed = min(chosen[at], reach(previous[at], settings[at], rise))
+      scale == (if at < section and chosen[at] < full_scale { slowed } else { chosen[at] })
+        and (at >= section or has_jump_to_full or scale == slowed)
+    }
+
     highest = reach(previous[section], setting, rise)
     if scales[section] <= highest { continue }
     if scales[section] < full_scale { scales[section] = highest } else { has_jump_to_full = true }
@@ -32,13 +50,34 @@ internal fn slow_down(
 
   // A full scale doesn't show that a section has room, since its branch's overload may have been
   // cured by dimming a thinner one.
-  for circuit in float.circuits {
+  for number, circuit in float.circuits {
+    invariant every at, setting in settings {
+      is_exempt = chosen[at] == full_scale and every earlier in float.circuits[..number] {
+        not earlier.sections.has(at)
+          or can_carry(float, earlier, frame, floors_below(settings, setting.priority))
+      }
+
+      scales[at]
+        == if is_exempt { full_scale } else { min(chosen[at], reach(previous[at], setting, rise)) }
+    }
+
     if circuit.sections.all(at => scales[at] <= reach(previous[at], settings[at], rise)) {
       continue
     }
 
     lowest = priorities.lowest_with_room(float, circuit, settings, frame)
-    for section in circuit.sections {
+    spec before = scales
+    for done, section in circuit.sections {
+      invariant every at, setting in settings {
+        is_slowed = circuit.sections[..done].has(at) and setting.priority < lowest
+        scales[at]
+          == if is_slowed {
+            min(before[at], reach(previous[at], setting, rise))
+          } else {
+            before[at]
+          }
+      }
+
       if settings[section].priority < lowest {
         scales[section] = min(scales[section], reach(previous[section], settings[section], rise))
       }

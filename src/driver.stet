@@ -15,6 +15,7 @@ import ./limiter { Limiter }
 import ./output { Output }
 import ./priorities
 import ./render
+import ./shares
 import ./transfer
 import ./wiring
 
@@ -93,6 +94,7 @@ pub unique type Driver {
 }
   claim identical(@layout.wiring, @wiring) and @limiter.suits(@layout)
   claim @settings.size == @wiring.spans.size
+  claim @scales.size == @settings.size and @previous_scales.size == @settings.size
   claim @sections_with_settings == @settings.count(setting => setting != Setting {})
   // The lights never overload a branch, even after a frame has been given up on.
   claim @wiring.is_safe(@output.lights.showing)
@@ -110,6 +112,7 @@ pub unique type Driver {
 pub fn Driver.new(take float: Wiring, max_resends: Size = 8) -> Driver {
   claim identical(result.wiring, float) and result.output.max_resends == max_resends
   claim result.settings == float.initial_settings
+  claim result.rise == 65_536 and every scale in result.scales { scale == full_scale }
 
   plan = Layout.new(float)
   Driver {
@@ -181,11 +184,28 @@ spec fn Driver.is_changed_from(self, before: Driver, section: Int, setting: Sett
 
 // The change counts from the next frame.
 pub fn Driver.set_rise(edit self, rise: Int) fails RiseOutOfRange uses nothing {
+  claim succeeds == (1 <= rise <= 65_536)
+  claim if succeeds {
+    identical(self, Driver { ..old self, rise })
+  } else {
+    identical(self, old self)
+  }
+
   @rise = Rise.of(rise) else fail RiseOutOfRange { rise }
+}
+
+// The scales that a frame has without a rise. Each branch in turn gets the highest cap that fits.
+spec fn unslowed_scales(float: Layout, settings: [Setting], frame: [Color]) -> [Scale] {
+  if settings.count(setting => setting != Setting {}) == 0 {
+    shares.section_scales(float, frame)
+  } else {
+    ladder.settled(float.wiring, settings, frame, float.wiring.circuits.size)
+  }
 }
 
 // Takes a color for each light, section by section, and returns once the lights show them.
 pub fn Driver.show(edit self, frame: [Color]) -> Report fails TooLate uses Dma {
+  spec unslowed = unslowed_scales(old @layout, old @settings, frame)
   require frame.size == @wiring.light_count
   claim terminates
 
@@ -236,20 +256,38 @@ pub fn Driver.show(edit self, frame: [Color]) -> Report fails TooLate uses Dma {
       .count(section => ladder.is_below_floor(@settings, @scales, section))
   }
 
-  // With any settings, each branch in turn gets the highest cap that fits.
-  claim @settings == old @settings
-  claim if @has_blanked and @sections_with_settings > 0 {
-    @scales == ladder.settled(@wiring, @settings, frame, @wiring.circuits.size)
+  // A rise never raises a scale, and one that's left alone changes none.
+  claim @settings == old @settings and @rise == old @rise
+  claim if @has_blanked {
+    every section, scale in @scales { scale <= unslowed[section] }
   }
 
-  // One that is dimmed is held back by a branch that has no room for more.
+  claim if @has_blanked and @rise == 65_536 { @scales == unslowed }
+
+  // A section without room falls at once, or takes one step, from its floor if it was below that.
   claim if @has_blanked {
-    every section, scale in @scales {
+    every section, setting in @settings {
+      start = max((old @scales)[section], setting.floor)
+      @scales[section] == min(unslowed[section], start + @rise)
+        or ladder.has_room(
+          @wiring,
+          section,
+          frame,
+          ladder.floors_below(@settings, setting.priority),
+        )
+    }
+  } else {
+    @scales == old @scales
+  }
+
+  // Apart from its climb, one that is dimmed is held back by a branch that has no room for more.
+  claim if @has_blanked {
+    every section, scale in unslowed {
       scale == full_scale
         or if @sections_with_settings == 0 {
-          limiter.has_fair_share(@wiring, section, frame, @scales)
+          limiter.has_fair_share(@wiring, section, frame, unslowed)
         } else {
-          ladder.has_fair_share(@wiring, section, @settings, frame, @scales)
+          ladder.has_fair_share(@wiring, section, @settings, frame, unslowed)
         }
     }
   }
@@ -318,8 +356,21 @@ pub fn Driver.show(edit self, frame: [Color]) -> Report fails TooLate uses Dma {
     proof ladder.settled_is_fair(@wiring, @settings, frame)
   }
 
+  prove @scales == unslowed
   if @rise < full_scale {
     climb.slow_down(@wiring, @settings, frame, @rise, @previous_scales, edit @scales)
+    prove every circuit in @wiring.circuits {
+      limiter.circuit_peak(@wiring, circuit, frame, @scales, full_scale) <= circuit.limit_ua
+    } by {
+      limiter.lower_scales_draw_less(@wiring, circuit, frame, @scales, unslowed, full_scale)
+    }
+
+    prove every section, setting in @settings {
+      if limiter.is_within_limits(@wiring, section, frame) { @scales[section] == full_scale }
+    } by {
+      given = ladder.floors_below(@settings, setting.priority)
+      ladder.room_and_limits(@wiring, section, frame, given)
+    }
   }
 
   @output.remember(proof_only(@layout), edit @levels)

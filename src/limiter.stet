@@ -78,6 +78,7 @@ internal fn Limiter.choose_scales(edit self, float: Layout, frame: [Color], edit
   proved require @suits(float)
   claim never allocates
   claim @suits(float)
+  claim scales == shares.section_scales(float, frame)
 
   // No branch is overloaded.
   claim every circuit in float.wiring.circuits {
@@ -102,6 +103,7 @@ internal fn Limiter.choose_scales(edit self, float: Layout, frame: [Color], edit
     spec metered = padded
   }
 
+  prove metered == shares.padded(frame)
   for section, node in float.section_nodes { scales[section] = @branches[node].cap }
   proof shares_are_safe_and_fair(float, frame, metered, scales)
 }

@@ -7,7 +7,7 @@
 //
 // limiter.stet is far quicker, but its model needs all of a branch's lights to dim together.
 import ./color { Color, Scale, full_scale, lights_per_block }
-import ./ladder { best_rung, can_carry, lowered, settled }
+import ./ladder { best_rung, can_carry, floors_below, lowered, settled }
 import ./layout { Indexes }
 import ./limiter { capped, section_peak }
 import ./meter
@@ -63,10 +63,24 @@ internal fn lowest_with_room(
   frame: [Color],
 ) -> Int {
   require frame.size == float.light_count
+  claim every setting in settings {
+    (setting.priority >= result)
+      == can_carry(float, circuit, frame, floors_below(settings, setting.priority))
+  }
+
+  prove every lower: Priority, higher: Priority {
+    if lower <= higher and can_carry(float, circuit, frame, floors_below(settings, lower)) {
+      can_carry(float, circuit, frame, floors_below(settings, higher))
+    }
+  } by {
+    ladder.room_grows_with_priority(float, circuit, settings, frame, lower, higher)
+  }
 
   if has_room_for(float, circuit, settings, frame, min_priority) { return min_priority }
   var low = min_priority, high = max_priority + 1
   while high - low > 1 {
+    invariant not can_carry(float, circuit, frame, floors_below(settings, low))
+    invariant high > max_priority or can_carry(float, circuit, frame, floors_below(settings, high))
     decreases high - low
 
     middle = low + (high - low) / 2
@@ -83,10 +97,17 @@ fn has_room_for(
   frame: [Color],
   priority: Priority,
 ) -> Bool {
+  spec tried = floors_below(settings, priority)
   require frame.size == float.light_count
+  claim result == can_carry(float, circuit, frame, tried)
 
   var total_ua = circuit.idle_ua
-  for section in circuit.sections {
+  for done, section in circuit.sections {
+    invariant total_ua
+      == circuit.idle_ua + circuit.sections[..done].sum(
+        each => section_peak(float, each, frame, capped(tried, each, full_scale))
+      )
+
     setting = settings[section]
     scale = if setting.priority < priority { setting.floor } else { full_scale }
     total_ua += peak_ua(float, section, frame, scale)

@@ -3,10 +3,20 @@
 
 part proofs/shares
 
-import ./color { Color, Scale, full_scale }
+import ./color { Color, Scale, full_scale, lights_per_block }
 import ./layout { Layout }
 import ./meter { light_peak }
 import ./wiring
+
+// Each section has its node's scale. The limiter pads a frame that's shorter than a block.
+pub spec fn section_scales(float: Layout, frame: [Color]) -> [Scale] {
+  float.section_nodes.map(node => scale_of(float, padded(frame), node))
+}
+
+pub spec fn padded(frame: [Color]) -> [Color] {
+  if frame.size >= lights_per_block { return frame }
+  range_list(0, lights_per_block).map(light => color_at(frame, light))
+}
 
 // A node gets the highest cap that fits, unless its feeder's scale is lower.
 pub spec fn scale_of(float: Layout, frame: [Color], node: Int) -> Int {

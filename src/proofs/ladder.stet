@@ -16,6 +16,23 @@ proof fn lower_scales_fit(
   limiter.lower_scales_draw_less(float, circuit, frame, lower, higher, full_scale)
 }
 
+// A circuit that has room for one priority has room for the higher ones.
+pub proof fn room_grows_with_priority(
+  float: Wiring,
+  circuit: Circuit,
+  settings: [Setting],
+  frame: [Color],
+  low: Int,
+  high: Int,
+) {
+  spec (for_low, for_high) = (floors_below(settings, low), floors_below(settings, high))
+  claim if low <= high and can_carry(float, circuit, frame, for_low) {
+    can_carry(float, circuit, frame, for_high)
+  }
+
+  if low <= high { lower_scales_fit(float, circuit, frame, for_high, for_low) }
+}
+
 // A circuit fits at its best rung, and at all the lower ones, and at no higher one.
 pub proof fn what_fits(
   float: Wiring,
@@ -125,7 +142,7 @@ proof fn settled_keeps_turns_and_floors(
 
 // Branches that could carry the undimmed frame could carry it at any scales, and the reverse holds
 // if those are all full.
-proof fn room_and_limits(float: Wiring, section: Int, frame: [Color], scales: [Scale]) {
+pub proof fn room_and_limits(float: Wiring, section: Int, frame: [Color], scales: [Scale]) {
   require scales.size == float.spans.size
   claim if limiter.is_within_limits(float, section, frame) {
     has_room(float, section, frame, scales)
