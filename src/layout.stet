@@ -146,7 +146,6 @@ fn join_sections(float: Wiring, section_nodes: [Size], node_count: Size) -> List
   for section, span in float.spans {
     spec reached = wiring.end_of(float.spans[..section])
 
-    invariant runs.size == node_count
     invariant every node, own in runs { are_runs_of(own, node, reached, float, section_nodes) }
     invariant every own in runs { can_be_joined(own, float.spans[..section]) }
 

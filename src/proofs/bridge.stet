@@ -108,7 +108,6 @@ proof fn bounds_join(
   claim bound(float, before, after, first, end)
     == bound(float, before, after, first, middle) + bound(float, before, after, middle, end)
 
-  layout.stretches_are_in_order(float, first, middle)
   brighter_sums_join(
     before,
     after,

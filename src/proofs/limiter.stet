@@ -230,7 +230,6 @@ proof fn own_line_is_a_start(float: Layout, frame: [Color], node: Int, line: Lin
   spec end = float.nodes[node].end
   claim is_partly_modeled(float, frame, node, end, line, cap)
 
-  unfold is_partly_modeled(float, frame, node, end, line, cap)
   close_is_near(float, frame, node, node + 1, line.scalable_ua, cap)
 }
 

@@ -10,8 +10,6 @@ pub proof fn peaks_are(float: Layout, frame: [Color], scale: Int) {
   claim every light, amount in peaks(float, frame, scale) {
     amount == light_peak(color_at(frame, light), scale, float.draw)
   }
-
-  unfold peaks(float, frame, scale)
 }
 
 pub proof fn margins_join(float: Layout, first: Int, middle: Int, end: Int) {

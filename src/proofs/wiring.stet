@@ -112,7 +112,6 @@ proof fn outer_leads_to_inner(
   claim routes[name].has(inner)
 
   route_ends_with(routes, branches, through_both, outer)
-  route_ends_with(routes, branches, through_both, inner)
 
   // The shorter route is the end of the longer, and that's the end of any route through the outer.
   prove long[long.size - short.size] == inner
