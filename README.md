@@ -42,6 +42,7 @@ fn main() {
 | `driver.levels`, `driver.scales` | What was calculated for each light, and how far each section was dimmed. |
 | `driver.setting(n)` | Section n's `priority` and `floor`. |
 | `driver.set_priority(n, priority)`, `driver.set_floor(n, floor)` | Change them, from the next frame. |
+| `driver.rise`, `driver.set_rise(rise)` | How far a dimmed section's scale may climb in one frame. |
 | `float.current_ua(circuit, driver.levels)` | The estimated current of one of `float.circuits`, which are its branches. |
 | `strings.stall(after_calls, duration)` | Holds up the simulated processor, to make a refill late. |
 | `strings.fault()` | A stale buffer, a bad pulse or another misuse, if the simulator has seen one. |
@@ -87,6 +88,38 @@ Room that's left over afterwards isn't handed back, and a dark section gets its 
 
 A change sends nothing, causes no blanking, and keeps the carried errors. A value out of range, or a section that doesn't exist, fails with a `SettingError`. A `Section` can't hold such a value at all, so test a number from outside with `Priority.of` or `Scale.of`, or it will panic there.
 
+## Climbing back slowly
+Dimming follows every beat of a show, so steady trim flickers beside a strobe. A driver's `rise` is how far a dimmed section's scale may climb in one frame, from 1 to 65,536. It's 65,536 unless changed, which holds nothing back.
+
+```stet
+import samba/floatlights { Branch, Color, Driver, Section, Wiring }
+import samba/floatlights/dma { Dma }
+import samba/floatlights/simulator { Simulator }
+
+fn main() {
+  trim = Section { string: 0, lights: 100, branch: "battery" }
+  strobe = Section { string: 1, lights: 100, branch: "battery" }
+  float = Wiring.new([Branch { name: "battery", limit_ma: 5000 }], [trim, strobe])
+  var driver = Driver.new(float)
+  var strings = Simulator.new(float.string_lengths)
+  driver.set_rise(10_000)
+
+  // This prints 25958, 35958, 45958, 51915 and 25958.
+  (white, dark) = (Color.from_levels(255, 255, 255), Color {})
+  for beat in [white, dark, dark, dark, white] {
+    frame = List.filled(100, white) + List.filled(100, beat)
+    _ = with Dma = edit strings { driver.show(frame) }
+    Console.print("{driver.scales[0]}")
+  }
+}
+```
+
+Each frame's scales are first worked out without the rise. A scale that has to fall does so at once. One that can climb does so by no more than the rise, from where it was in the frame before, or from the section's floor if that's higher. Room that this leaves isn't handed to other sections. `driver.scales` and the report tell you what the lights were given.
+
+**A section that has room is never dimmed, so it goes to full scale at once, whatever the rise.** It has room if each of its branches could carry the frame with the sections of lower priority at their floors, and all others undimmed. So a rise steadies trim whose branch is overloaded all through a beat, but not trim whose branch is only overloaded on the bright half.
+
+A frame that's given up on counts as a step, unless the strings couldn't even be blanked. Resends and a bridge's second pass don't. A change of rise counts from the next frame, sends nothing, and keeps the carried errors. A value out of range fails with `RiseOutOfRange`.
+
 ## Check your lights
 The driver is for WS2812Bs, at 800 kbit/s. It sends green, red and then blue, highest bit first. Compare these times with your own lights' data sheet, since revisions differ.
 
@@ -97,7 +130,7 @@ The driver is for WS2812Bs, at 800 kbit/s. It sends green, red and then blue, hi
 | A reset | At least 300 µs low | At least 280 µs low |
 
 ## How a frame is shown
-1. **Limit.** Starting from the outermost branches, the sections on an overloaded one give way by their priorities and floors, and no further than it needs.
+1. **Limit.** Starting from the outermost branches, the sections on an overloaded one give way by their priorities and floors, and no further than it needs. Then any that would climb too far are held to the rise.
 2. **Round.** Each color is rounded to a light's levels, and what's left over is carried to the next frame.
 3. **Bridge.** A late refill would leave half of the old frame beside half of the new. If that could overload a branch, the frame takes two passes, and that branch's lights don't brighten until the second.
 4. **Send.** Bits are transposed for 64 lights of each string at a time, and go out through two buffers of 1,152 bytes. Each is refilled in the 240 µs that the other plays. The engine isn't linked to a buffer until its refill is done. So after a late one it stops by itself, and the driver resets the strings and starts again.
@@ -113,8 +146,10 @@ A frame of the parade is on the wires for 24 ms, or twice that if it's bridged. 
 
 A daisy chain of branches takes time in proportion to the square of its length. With all of them overloaded, a frame takes about 1 ms for a chain of 300, and 120 ms for one of 4,800. With priorities or floors, those take about 40 ms and 9 s.
 
+A rise adds less than 1 µs to the parade's average frame. When a section would jump to full scale, its branches are added up again to see whether it has room. For the chain of 4,800, that frame takes about 160 ms more if they all have it.
+
 ## What's proved
-These hold for any wiring, settings and frames, and for any answers that the engine gives. They're claims on `Driver` and `Driver.show`, in src/driver.stet, unless another place is named.
+These hold for any wiring, settings, rise and frames, and for any answers that the engine gives. They're claims on `Driver` and `Driver.show`, in src/driver.stet, unless another place is named.
 
 **The limits**
 - A completed frame keeps every branch's estimated current within its limit, whatever errors had been carried.
@@ -124,10 +159,17 @@ These hold for any wiring, settings and frames, and for any answers that the eng
 - A section isn't dimmed if all of its branches could carry the undimmed frame, with its levels rounded up.
 - Nor is it if they could carry the frame with the sections of lower priority at their floors, and all others undimmed.
 - A section never goes below its floor if its branches could carry the frame with every section at its floor. The report counts just the sections that are below theirs.
+- All of a section's lights and channels are dimmed by one factor, and what's lost in rounding each to a level is carried to the next frame.
+
+**A frame's new scales, before any climb**
 - Where all floors are 0, a section's scale never depends on the colors of sections of lower priority. (src/ladder.stet)
 - With no priorities or floors, a dimmed section gets its fair share. It's among the brightest on some branch, and that branch would be overloaded, with its levels rounded up, if those were one 65,536th brighter. Each cap is the highest that fits. (src/shares.stet defines the exact scales.)
 - With them, each branch gives way by the three steps above, and stops at the first cap that fits. A dimmed section has just the scale that some branch's cap gives it, all of that branch's other sections have given way at least as far, and the next cap up would overload it. (src/ladder.stet defines the exact scales.)
-- All of a section's lights and channels are dimmed by one factor, and what's lost in rounding each to a level is carried to the next frame.
+
+**The rise**
+- A rise never gives a section a higher scale than it would have without one, and a rise of 65,536 changes no scale.
+- A section without room gets just the lower of its new scale and one step up, from its last scale or its floor. A call of `show` is one step, or none if the strings couldn't be blanked.
+- A new driver has a rise of 65,536, with every section at full scale. A change is refused just when it's out of range, and then nothing changes. Otherwise only the rise does, and nothing is sent.
 
 **Sending**
 - When `show` succeeds, the last buffers that it filled had just the calculated levels, and the engine has said that it played them all. Each light's bits are on its own string's wire, at its own position, as short and long pulses. Short strings are padded with darkness.
@@ -154,6 +196,7 @@ These are tested on simulated strings that hold each pulse to the data sheet, wi
 - The pulses' timing suits the lights, so that a completed frame decodes to exactly the calculated colors.
 - That order of calls keeps an engine from playing a stale buffer, however late a refill is. A stall is tried before every call of a transfer, and so is every race with the engine for up to five buffers.
 - A frame whose refills are on time succeeds, and is only bridged if it has to be. The rest of the `Report` is right.
+- Where all floors are 0, a climbing section ignores the colors of lower priorities too.
 - A new driver takes over an engine in any state, even one that was left looping.
 - `Wiring.new` refuses bad wiring, and accepts the rest. A large float is set up without delay.
 

@@ -23,3 +23,4 @@ try_example() {
 
 try_example 1 "1 dimmed,255,140,"
 try_example 2 "[65536, 40607],[56798, 49152],0 below,"
+try_example 3 "25958,35958,45958,51915,25958,"
