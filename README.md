@@ -169,6 +169,7 @@ These hold for any wiring, settings, rise and frames, and for any answers that t
 **The rise**
 - A rise never gives a section a higher scale than it would have without one, and a rise of 65,536 changes no scale.
 - A section without room gets just the lower of its new scale and one step up, from its last scale or its floor. A call of `show` is one step, or none if the strings couldn't be blanked.
+- Where all floors are 0, the colors of lower priorities don't decide whether a section has room, so they never change that step. (src/ladder.stet)
 - A new driver has a rise of 65,536, with every section at full scale. A change is refused just when it's out of range, and then nothing changes. Otherwise only the rise does, and nothing is sent.
 
 **Sending**
@@ -196,7 +197,6 @@ These are tested on simulated strings that hold each pulse to the data sheet, wi
 - The pulses' timing suits the lights, so that a completed frame decodes to exactly the calculated colors.
 - That order of calls keeps an engine from playing a stale buffer, however late a refill is. A stall is tried before every call of a transfer, and so is every race with the engine for up to five buffers.
 - A frame whose refills are on time succeeds, and is only bridged if it has to be. The rest of the `Report` is right.
-- Where all floors are 0, a climbing section ignores the colors of lower priorities too.
 - A new driver takes over an engine in any state, even one that was left looping.
 - `Wiring.new` refuses bad wiring, and accepts the rest. A large float is set up without delay.
 

@@ -165,5 +165,15 @@ pub proof fn lower_colors_are_ignored(
   claim settled(float, settings, frame, count)[section]
     == settled(float, settings, repainted, count)[section]
 
+  // Nor does whether it has room, which is all else that its climb takes from a frame.
+  spec given = floors_below(settings, settings[section].priority)
+  claim has_room(float, section, frame, given) == has_room(float, section, repainted, given)
+
+  prove every circuit in float.circuits {
+    can_carry(float, circuit, frame, given) == can_carry(float, circuit, repainted, given)
+  } by {
+    room_agrees(float, circuit, settings, frame, repainted, settings[section].priority)
+  }
+
   settled_scales_agree(float, settings, frame, repainted, settings[section].priority, count)
 }

@@ -97,3 +97,27 @@ proof fn settled_scales_agree(
     prove min(one, start) == min(other, start)
   }
 }
+
+// At floors of 0, the lower priorities draw nothing in either frame.
+proof fn room_agrees(
+  float: Wiring,
+  circuit: Circuit,
+  settings: [Setting],
+  frame: [Color],
+  repainted: [Color],
+  priority: Int,
+) {
+  require differ_only_below(float, settings, frame, repainted, priority)
+  require every section in circuit.sections { section < settings.size }
+
+  spec given = floors_below(settings, priority)
+  claim can_carry(float, circuit, frame, given) == can_carry(float, circuit, repainted, given)
+
+  prove every section in circuit.sections {
+    limiter.section_peak(float, section, frame, capped(given, section, full_scale))
+      == limiter.section_peak(float, section, repainted, capped(given, section, full_scale))
+  } by {
+    prove limiter.section_peak(float, section, frame, 0) == 0
+    prove limiter.section_peak(float, section, repainted, 0) == 0
+  }
+}
