@@ -118,6 +118,5 @@ proof fn room_agrees(
       == limiter.section_peak(float, section, repainted, capped(given, section, full_scale))
   } by {
     prove limiter.section_peak(float, section, frame, 0) == 0
-    prove limiter.section_peak(float, section, repainted, 0) == 0
   }
 }
