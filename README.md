@@ -153,34 +153,38 @@ These hold for any wiring, settings, rise and frames, and for any answers that t
 
 **The limits**
 - A completed frame keeps every branch's estimated current within its limit, whatever errors had been carried.
-- So does a frame that's cut short at the end of any buffer, in either pass, or resent, or given up on. After one is given up on, the next is planned from just what's left on the lights. Nothing but darkness is sent until the strings have been blanked. (src/lights.stet)
+- So does a frame that's cut short at the end of any buffer, in either pass, or resent, or given up on. After one is given up on, the next is planned from just what's left on the lights. (src/lights.stet)
+- A new driver sends nothing but darkness until it has blanked the strings. The limits are only proved from then on, since lights that an earlier program left on stay lit until the blanking reaches them. (src/lights.stet)
 
 **Dimming**
-- A section isn't dimmed if all of its branches could carry the undimmed frame, with its levels rounded up.
-- Nor is it if they could carry the frame with the sections of lower priority at their floors, and all others undimmed.
-- A section never goes below its floor if its branches could carry the frame with every section at its floor. The report counts just the sections that are below theirs.
+
+From here on, whether a branch can carry a frame is judged with every color rounded up to a whole level. So a faint picture can be dimmed, even to darkness, though its average current is within the limit.
+- A section isn't dimmed if all of its branches could carry the undimmed frame.
+- Nor is it dimmed if it *has room*: its branches could carry the frame with the sections of lower priority at their floors, and all others undimmed.
+- A section never goes below its floor if its branches could carry the frame with every section at its floor. The report's count of sections below their floors is exact.
 - All of a section's lights and channels are dimmed by one factor, and what's lost in rounding each to a level is carried to the next frame.
 
 **A frame's new scales, before any climb**
-- Where all floors are 0, a section's scale never depends on the colors of sections of lower priority. (src/ladder.stet)
-- With no priorities or floors, a dimmed section gets its fair share. It's among the brightest on some branch, and that branch would be overloaded, with its levels rounded up, if those were one 65,536th brighter. Each cap is the highest that fits. (src/shares.stet defines the exact scales.)
-- With them, each branch gives way by the three steps above, and stops at the first cap that fits. A dimmed section has just the scale that some branch's cap gives it, all of that branch's other sections have given way at least as far, and the next cap up would overload it. (src/ladder.stet defines the exact scales.)
+- Where all floors are 0, the colors of lower priorities never affect a section's new scale, or whether it has room. (src/ladder.stet)
+- With no priorities or floors, a dimmed section gets its fair share. It's among the least dimmed sections on one of its branches, and that branch would be overloaded if their scale were 1 higher. (src/shares.stet defines the exact scales.)
+- With priorities or floors, an overloaded branch follows the three steps under "Priorities and floors", and stops at the highest cap that fits. Every dimmed section is held down by a branch that a higher cap would overload. (src/ladder.stet defines the exact scales.)
 
 **The rise**
 - A rise never gives a section a higher scale than it would have without one, and a rise of 65,536 changes no scale.
-- A section without room gets just the lower of its new scale and one step up, from its last scale or its floor. A call of `show` is one step, or none if the strings couldn't be blanked.
-- Where all floors are 0, the colors of lower priorities don't decide whether a section has room, so they never change that step. (src/ladder.stet)
-- A new driver has a rise of 65,536, with every section at full scale. A change is refused just when it's out of range, and then nothing changes. Otherwise only the rise does, and nothing is sent.
+- A section without room falls to its new scale at once, or climbs toward it by exactly the rise, stopping when it gets there. It climbs from its last scale, or from its floor if that's higher.
+- Each call of `show` is one step of a climb, unless the strings couldn't be blanked.
+- A new driver has a rise of 65,536, with every section at full scale. `set_rise` refuses a value out of range, and then changes nothing. It accepts any other, changes only the rise, and sends nothing.
 
 **Sending**
 - When `show` succeeds, the last buffers that it filled had just the calculated levels, and the engine has said that it played them all. Each light's bits are on its own string's wire, at its own position, as short and long pulses. Short strings are padded with darkness.
-- Every try starts from the first light, and each fill has just the next eight rows. A resend has the same colors as the first try, and a frame is only given up on when its resends are used up. It never gets more, and the report counts them exactly. (src/transfer.stet and src/lights.stet too)
+- Every try starts from the first light, and each fill has just the next eight rows. A resend has the same colors as the first try. (src/transfer.stet and src/lights.stet)
+- A frame is only given up on after `max_resends` resends, and never gets more. That one allowance covers both passes and any blanking. The report counts them exactly.
 - The buffers take turns, and the engine is only started or linked once the buffer that it would play has been filled. It's started before the first fill is replaced, and linked to each of the others. After it starts, a buffer is only refilled once the engine has left it and its link is cleared. Once it has stopped, there's a pause of at least 280 µs. (src/transfer.stet)
-- Before a new driver sends anything, it clears both links, waits for the engine to stop, and pauses for as long. It never waits for a stop with the buffers linked in a ring. (src/transfer.stet too)
+- Before a new driver sends anything, it clears both links, waits for the engine to stop, and pauses for at least 280 µs. It never waits for a stop with the buffers linked in a ring. (src/transfer.stet too)
 
 **The rest**
 - If `Wiring.new` accepts a float, each section has the right place in a frame and on its string, and each branch has a circuit with the right limit, idle current and sections. `current_ua` adds up their currents exactly. (src/wiring.stet)
-- A new driver has the priorities and floors that its sections were given. A change is refused just when its value is out of range or its section doesn't exist, and then nothing changes. Otherwise only that setting does, and nothing is sent.
+- A new driver has the priorities and floors that its sections were given. `set_priority` and `set_floor` refuse a value out of range or a section that doesn't exist, and then change nothing. They accept any other, change only that setting, and send nothing.
 - `show` never allocates or frees memory, unless its engine does. (proved.stet)
 - `show` comes to an end, if the engine's calls do.
 
@@ -195,7 +199,7 @@ These are checked at run time, and a wrong one panics:
 ## What's only tested
 These are tested on simulated strings that hold each pulse to the data sheet, with random floats and a plain model of their wiring.
 - The pulses' timing suits the lights, so that a completed frame decodes to exactly the calculated colors.
-- That order of calls keeps an engine from playing a stale buffer, however late a refill is. A stall is tried before every call of a transfer, and so is every race with the engine for up to five buffers.
+- The order of calls under "Sending" keeps an engine from playing a stale buffer, however late a refill is. A stall is tried before every call of a transfer, and so is every race with the engine for up to five buffers.
 - A frame whose refills are on time succeeds, and is only bridged if it has to be. The rest of the `Report` is right.
 - A new driver takes over an engine in any state, even one that was left looping.
 - `Wiring.new` refuses bad wiring, and accepts the rest. A large float is set up without delay.
