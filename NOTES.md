@@ -1,8 +1,5 @@
 # Notes
 
-## Open questions
-- **Should a section still climb slowly once its overload is over?** The rise says so, but SPEC.md and rules 3 and 7 say that a section with room is never dimmed. We keep those rules, so wherever they apply, it goes to full scale at once, whatever the rise. Trim therefore still follows a beat that overloads its branch only on the bright half. The alternative is to make a climb an exception to both rules.
-
 ## Rules that always hold
 1. When a frame is complete, every light shows exactly the color that was calculated for it.
 2. No branch's estimated current is ever over its limit, even while a frame is only partly shown, as in the middle of a resend.
@@ -20,7 +17,7 @@
 - Under an overloaded branch, priorities give way in turn, from the lowest. Each gets one cap, the highest that fits, which takes no section below its floor. If that isn't enough, all of its sections get one more cap, whatever their floors. No cap raises a section, and a dark section gets its scale like any other.
 - A change of priority or floor counts from the next frame, sends nothing, causes no blanking, and keeps the carried errors. It belongs to that driver, so a new one starts from the settings that the sections were given.
 - A setting that's out of range, or of a section that doesn't exist, is refused, and nothing changes.
-- A frame's scales are first worked out without the rise. A section then climbs toward its new scale by no more than the rise, from its scale in the frame before, or from its floor if that's higher. Rules 3 and 7 are the only exceptions. A scale that has to fall does so at once.
+- A frame's scales are first worked out without the rise. A section then climbs toward its new scale by no more than the rise, from its scale in the frame before, or from its floor if that's higher. Rules 3 and 7 are the only exceptions: a section with room goes to full scale at once, whatever the rise. A scale that has to fall does so at once.
 - Before a driver's first frame, every section counts as being at full scale. A frame is one step of a climb if it moves the carried errors on, even if it's given up on. Resends and a bridge's second pass aren't steps.
 - The scales that a caller reads, and the report's counts, are those that the lights were given, after the climb.
 - The rise is from 1 to 65,536, and a new driver's is 65,536. A change counts from the next frame, sends nothing, and keeps the carried errors. A value out of range is refused, and nothing changes.
