@@ -8,6 +8,7 @@ pub module
 import ../dma { Dma }
 import ./climb
 import ./color { Carry, full_scale }
+import ./first_pass
 import ./ladder
 import ./layout { Layout }
 import ./lights { Lights }
@@ -335,6 +336,18 @@ pub fn Driver.show(edit self, frame: [Color]) -> Report fails TooLate uses Dma {
 
   // Nor does anything go out until what an earlier program left playing has been stopped.
   claim before Lights.send(_, _, _, _, _) { old @has_blanked or transfer.settle returned _ }
+
+  // Apart from a new driver's blanking, each picture that's sent is the frame, or holds back no
+  // more of it than a first pass may.
+  claim every Lights.send(_, _, source, _, _) returned _ {
+    sent = source.lights(@layout)
+    if old @has_blanked {
+      first_pass.is_close(@wiring, @settings, sent, @levels, old @output.lights.showing)
+    } else {
+      sent == @wiring.darkness()
+        or first_pass.is_close(@wiring, @settings, sent, @levels, @wiring.darkness())
+    }
+  }
 
   // An earlier program may have left any lights on, and only darkness is safe beside all of them.
   // Until this is done, nothing has been calculated, so `levels` is still dark.
