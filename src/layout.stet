@@ -47,6 +47,9 @@ pub type Layout {
   pub readonly nodes: List<Node>,
   pub readonly section_nodes: List<Size>,
 
+  // A circuit with no sections has no node.
+  pub readonly circuit_nodes: List<Size?>,
+
   // A run is made of sections on one branch that follow each other, both in a frame and along a
   // string. Nothing tells their lights apart. Runs and stretches are listed node by node.
   pub readonly runs: List<Indexes>,
@@ -62,6 +65,7 @@ pub type Layout {
   claim every node in @section_nodes { node < @nodes.size }
   // The nodes are just the circuits that have any sections, and have the same limits.
   claim have_circuits(@nodes, @section_nodes, @wiring)
+  claim are_nodes_of_circuits(@circuit_nodes, @nodes, @section_nodes, @wiring)
   // A node's runs have just the lights of its own sections, once each, and so do its stretches.
   claim have_lights(@nodes, @section_nodes, @runs, @stretches, @wiring)
   claim are_listed_in_turn(@nodes, @runs.size, @stretches.size)
@@ -76,6 +80,8 @@ pub fn Layout.new(float: Wiring) -> Layout {
   (owners, feeders) = find_parents(float)
   places = place_depth_first(float, feeders)
   section_nodes = owners.map(owner => places[owner].first)
+  circuit_nodes: List<Size?> =
+    places.map(place => if place.size() > 0 { place.first } else { none })
   in_use = List.filled_by(places.size, number => number).filter(number => places[number].size() > 0)
   circuits = in_use.sorted_by(circuit => places[circuit].first)
   joined = join_sections(float, section_nodes, circuits.size)
@@ -109,7 +115,8 @@ pub fn Layout.new(float: Wiring) -> Layout {
   }
 
   // How the tree was put in order isn't proved, so it's checked.
-  if not (is_depth_first(nodes) and are_circuits(nodes, section_nodes, circuits, float)) {
+  if not (is_depth_first(nodes)
+      and are_circuits(nodes, section_nodes, circuits, circuit_nodes, float)) {
     panic("the layout doesn't match the wiring")
   }
 
@@ -121,6 +128,7 @@ pub fn Layout.new(float: Wiring) -> Layout {
     row_count: float.longest_string(),
     nodes,
     section_nodes,
+    circuit_nodes,
     batches: list_batches(stretches, float.longest_string().ceil_div(rows_per_batch)),
     runs,
     stretches,
@@ -245,33 +253,42 @@ fn is_depth_first(nodes: [Node]) -> Bool {
   }
 }
 
-// Whether each node has the limit and the sections of the circuit that's listed for it, and no
-// circuit with a section is left out.
-fn are_circuits(nodes: [Node], section_nodes: [Size], circuits: [Int], float: Wiring) -> Bool {
+// Whether each node has the limit and the sections of the circuit that's listed for it, and each
+// circuit with a section has that node listed for it in turn.
+fn are_circuits(
+  nodes: [Node],
+  section_nodes: [Size],
+  circuits: [Int],
+  circuit_nodes: [Size?],
+  float: Wiring,
+) -> Bool {
   require circuits.size == nodes.size, every node in section_nodes { node < nodes.size }
+  require circuit_nodes.size == float.circuits.size
   proved require is_tree(nodes)
   claim if result { have_circuits(nodes, section_nodes, float) }
+  claim if result {
+    are_nodes_of_circuits(circuit_nodes, nodes, section_nodes, float)
+  }
 
   carried = list_carried(nodes, section_nodes)
-  var is_listed = List.filled(float.circuits.size, false)
   for node, number in circuits {
-    invariant every earlier in 0..node {
-      any circuit in float.circuits { is_node_of(nodes, section_nodes, earlier, circuit) }
-    }
-
-    invariant every at, circuit in float.circuits {
-      if is_listed[at] {
-        any earlier in 0..node { is_node_of(nodes, section_nodes, earlier, circuit) }
-      }
+    invariant every earlier, at in circuits[..node] {
+      0 <= at < float.circuits.size
+        and is_node_of(nodes, section_nodes, earlier, float.circuits[at])
     }
 
     circuit = float.circuits[number]
     if nodes[node].room_ua != circuit.limit_ua - circuit.idle_ua { return false }
     if carried[node] != circuit.sections { return false }
-    is_listed[number] = true
   }
 
-  every number, circuit in float.circuits { is_listed[number] or circuit.sections.is_empty() }
+  every number, circuit in float.circuits {
+    if circuit_nodes[number] is some(node) {
+      circuits.get(node) == number
+    } else {
+      circuit.sections.is_empty()
+    }
+  }
 }
 
 // Returns the sections that are on each node or beyond it.
@@ -366,6 +383,22 @@ pub spec fn have_circuits(nodes: [Node], section_nodes: [Size], float: Wiring) -
       circuit.sections.is_empty()
         or any node in 0..nodes.size { is_node_of(nodes, section_nodes, node, circuit) }
     }
+}
+
+pub spec fn are_nodes_of_circuits(
+  circuit_nodes: [Size?],
+  nodes: [Node],
+  section_nodes: [Size],
+  float: Wiring,
+) -> Bool {
+  opaque
+  circuit_nodes.size == float.circuits.size and every number, circuit in float.circuits {
+    if circuit_nodes[number] is some(node) {
+      is_node_of(nodes, section_nodes, node, circuit)
+    } else {
+      circuit.sections.is_empty()
+    }
+  }
 }
 
 pub spec fn is_node_of(nodes: [Node], section_nodes: [Size], node: Int, circuit: Circuit) -> Bool {

@@ -29,6 +29,9 @@ test "each branch in use comes just before those that it feeds" {
   expect nodes.map(node => node.end) == [4, 3, 3, 4, 5]
 }
 
+// The circuits are the plume, the tail, the spare, the wing, the battery and the torch.
+test "each circuit in use knows its node" { expect bird().circuit_nodes == [2, 1, none, 3, 0, 4] }
+
 test "sections are joined into runs, and cut where a batch ends" {
   layout = bird()
   expect layout.runs.map(run => (run.first, run.end)) == [(75, 85), (0, 70), (70, 75)]
