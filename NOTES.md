@@ -11,6 +11,10 @@
 8. A section never goes below its floor if each of its branches could carry the frame with every section at its floor.
 9. Where all floors are 0, a section's scale never depends on the colors of sections of lower priority.
 10. A rise never gives a section a higher scale than it would have without one.
+11. A bridged frame's first pass holds back no more light than this allows:
+    - A light *waits* if it keeps its old color until the second pass. Only one that's about to draw more may wait. All others get their new colors in the first.
+    - A branch is *at risk* if sending the frame in one pass, cut short at the end of some buffer, would overload it. What the waiting lights hold back is less than the worst such overload plus one light at full white, added up over the branches at risk.
+    - None of a section's lights wait if its branches would be safe with just the lower priorities' brightening lights waiting. Floors play no part.
 
 ## Other rules
 - A section isn't dimmed for an overload that's cured by dimming a thinner branch, though one that was dimmed already climbs back by the rise. Room that's left over once a feeder has been settled, or by a slow climb, isn't handed back.
@@ -23,6 +27,7 @@
 - The rise is from 1 to 65,536, and a new driver's is 65,536. A change counts from the next frame, sends nothing, and keeps the carried errors. A value out of range is refused, and nothing changes.
 - The lights are WS2812Bs: 800 kbit/s, green, red and then blue, highest bit first.
 - A frame that could overload a branch if it were cut short is sent in two passes, whether or not a refill turns out to be late.
+- Thinner branches choose their waiting lights first, and those count for their feeders too. On each branch, a priority only makes up what the lower ones couldn't. Its lights wait buffer by buffer from the start of the strings, and within a buffer, in the frame's order.
 - An overlap of 0.4 µs doesn't count as an overload, and the simulator's history leaves it out. A string whose last bit is a 1 latches that much later than one whose last is a 0.
 - For the limits, a color between two levels counts as the higher one. So 1,000 lights at half a level, which average 1,118 mA, stay dark under a limit of 1,200 mA.
 - A frame has one allowance of `max_resends`, shared by the blanking and both passes. So it can be given up on at its own first late refill.

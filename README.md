@@ -120,6 +120,16 @@ Each frame's scales are first worked out without the rise. A scale that has to f
 
 A frame that's given up on counts as a step, unless the strings couldn't even be blanked. Resends and a bridge's second pass don't. A change of rise counts from the next frame, sends nothing, and keeps the carried errors. A value out of range fails with `RiseOutOfRange`.
 
+## Frames in two passes
+A late refill leaves the start of each string with the new frame, and the rest with the old one. A branch is *at risk* if such a cut, at the end of some buffer, would overload it. The frame is then *bridged*: it goes out in two passes, and some lights *wait*, keeping their old colors until the second. The picture in between stays close to the new frame:
+- Only a light that's about to draw more may wait. All others get their new colors in the first pass.
+- What the waiting lights hold back is less than the worst such overload plus one light at full white, added up over the branches at risk.
+- Lower priorities wait first. None of a section's lights wait if its branches would be safe with just the lower priorities' brightening lights waiting. Floors play no part.
+
+So a chase of 200 white lights in 600, on a branch that can only just carry it, has 199 of them lit in between.
+
+**A big jump at a branch's limit may still need darkness in between.** Say that white moves from the last 48 of 96 lights to the first 48. A cut in the middle would leave the old half lit, so on 3,000 mA, none of the new half can light until the second pass. On 4,000 mA, 16 can.
+
 ## Check your lights
 The driver is for WS2812Bs, at 800 kbit/s. It sends green, red and then blue, highest bit first. Compare these times with your own lights' data sheet, since revisions differ.
 
@@ -132,7 +142,7 @@ The driver is for WS2812Bs, at 800 kbit/s. It sends green, red and then blue, hi
 ## How a frame is shown
 1. **Limit.** Starting from the outermost branches, the sections on an overloaded one give way by their priorities and floors, and no further than it needs. Then any that would climb too far are held to the rise.
 2. **Round.** Each color is rounded to a light's levels, and what's left over is carried to the next frame.
-3. **Bridge.** A late refill would leave half of the old frame beside half of the new. If that could overload a branch, the frame takes two passes, and that branch's lights don't brighten until the second.
+3. **Bridge.** A late refill would leave half of the old frame beside half of the new. If that could overload a branch, the frame takes two passes, and a few of that branch's lights wait until the second to brighten.
 4. **Send.** Bits are transposed for 64 lights of each string at a time, and go out through two buffers of 1,152 bytes. Each is refilled in the 240 µs that the other plays. The engine isn't linked to a buffer until its refill is done. So after a late one it stops by itself, and the driver resets the strings and starts again.
 
 ## Demo and speed

@@ -1,9 +1,9 @@
-// Keeps a frame that's cut short from overloading a branch.
+// Finds out whether a frame that's cut short could overload a branch.
 //
 // After a late refill, the lights before the cut show the new frame, and the rest the old one. If
 // brightness has moved toward the start of the strings, that can draw more than either frame does.
-// Then a bridge is sent first, in which the endangered branch's lights only change if that lowers
-// their current. No cut of the bridge, or of the frame that follows it, overloads anything.
+// Then a bridge is sent first, in which some of the lights that would brighten keep their colors.
+// This finds the branches at risk, and waiting.stet chooses those lights.
 
 part proofs/loads, proofs/bridge
 
@@ -26,8 +26,8 @@ fn ones_between_zeros() -> [i8; 192] {
 type Load = [u32; 8]
 
 pub type Bridge {
-  // For each node, whether it's endangered, or is beyond one that is.
-  pub readonly is_held: List<Bool>,
+  // For each node, whether some cut of the latest frame would overload it.
+  pub readonly is_at_risk: List<Bool>,
 
   // The levels that were last planned for.
   pub readonly levels: ProofOnly<List<Levels>>,
@@ -48,7 +48,7 @@ pub fn Bridge.new(float: Layout) -> Bridge {
   proof darkness_is_no_load(float)
   Bridge {
     levels: proof_only(float.wiring.darkness()),
-    is_held: List.filled(float.nodes.size, false),
+    is_at_risk: List.filled(float.nodes.size, false),
     before: List.filled(float.stretches.size, [0; 8]),
     after: List.filled(float.stretches.size, [0; 8]),
     bounds_ua: List.filled(float.nodes.size, 0),
@@ -60,10 +60,10 @@ pub fn Bridge.new(float: Layout) -> Bridge {
 internal simd fn Bridge.plan(edit self, float: Layout, next: [Levels]) -> Bool {
   proved require @suits(float) and next.size == float.light_count
   claim never allocates
-  claim @suits(float) and @levels == next and result == @is_held.has(true)
+  claim @suits(float) and @levels == next and result == @is_at_risk.has(true)
 
-  // No cut overloads a node that isn't held.
-  claim holds_enough(float, @is_held, next, old @levels)
+  // No cut overloads a node that isn't at risk.
+  claim has_every_risk(float, @is_at_risk, next, old @levels)
 
   swap(edit @before, edit @after)
   measure(float.stretches, next, float.draw, edit @after)
@@ -99,31 +99,21 @@ internal simd fn Bridge.plan(edit self, float: Layout, next: [Levels]) -> Bool {
 
   for number, node in float.nodes {
     invariant every at in 0..number {
-      @is_held[at] or survives_any_cut(float, at, next, old @levels)
+      @is_at_risk[at] or survives_any_cut(float, at, next, old @levels)
     }
 
-    invariant every at in 0..number {
-      not @is_held[at] or every beyond in at..min(float.nodes[at].end, number) { @is_held[beyond] }
-    }
-
-    spec var worst_ua = @bounds_ua[number]
     proof bounds_join(float, @before, @after, number, number + 1, node.end)
     proof bound_is_above_cuts(float, @before, @after, number)
-    var is_held = node.feeder is some(feeder) and @is_held[feeder]
-    if not is_held and @bounds_ua[number] > node.room_ua {
-      found_ua = @worst_cut_ua(float, number)
-      is_held = found_ua > node.room_ua
-      spec worst_ua = found_ua
-    }
-
-    proof if not is_held {
+    var worst_ua = @bounds_ua[number]
+    if worst_ua > node.room_ua { worst_ua = @worst_cut_ua(float, number) }
+    proof if worst_ua <= node.room_ua {
       low_cuts_are_survived(float, @before, @after, number, next, old @levels, worst_ua)
     }
 
-    @is_held[number] = is_held
+    @is_at_risk[number] = worst_ua > node.room_ua
   }
 
-  @is_held.has(true)
+  @is_at_risk.has(true)
 }
 
 // Returns the most that a node's lights would draw if the frame stopped at the end of any buffer.
@@ -174,23 +164,6 @@ simd fn Bridge.worst_cut_ua(edit self, float: Layout, node: Size) -> Int {
   }
 
   worst
-}
-
-// Turns some lights of the next frame into those of the bridge.
-pub simd fn hold_back(shown: [Levels], draw: Draw, edit next: [Levels]) {
-  require shown.size == next.size
-  claim never allocates
-  claim every at, before in shown { next[at] == dimmer(before, (old next)[at], draw) }
-
-  for at, before in shown {
-    after = next[at]
-    waits = draw.lit_ua(before) < draw.lit_ua(after)
-    next[at] = Levels {
-      red: if waits { before.red } else { after.red },
-      green: if waits { before.green } else { after.green },
-      blue: if waits { before.blue } else { after.blue },
-    }
-  }
 }
 
 // Returns what some stretches would draw if each buffer of each showed the brighter of two frames.
@@ -309,11 +282,6 @@ fn buffer_currents_at_edge(lights: [Levels], first_row: Int, draw: Draw) -> Load
   currents
 }
 
-// A light's next levels, unless they draw more than those that it shows.
-pub spec fn dimmer(shown: Levels, next: Levels, draw: Draw) -> Levels {
-  if draw.estimate(shown) < draw.estimate(next) { shown } else { next }
-}
-
 // What the lights on a node and beyond it draw, on top of their idle current.
 pub spec fn node_ua(float: Layout, node: Int, levels: [Levels]) -> Int {
   end = float.nodes.get(node)?.end else return 0
@@ -332,12 +300,13 @@ pub spec fn survives_any_cut(float: Layout, node: Int, next: [Levels], shown: [L
   }
 }
 
-pub spec fn holds_enough(float: Layout, is_held: [Bool], next: [Levels], shown: [Levels]) -> Bool {
-  is_held.size == float.nodes.size and every at, node in float.nodes {
-    if is_held[at] {
-      every beyond in at..node.end { is_held[beyond] }
-    } else {
-      survives_any_cut(float, at, next, shown)
-    }
+pub spec fn has_every_risk(
+  float: Layout,
+  is_at_risk: [Bool],
+  next: [Levels],
+  shown: [Levels],
+) -> Bool {
+  is_at_risk.size == float.nodes.size and every node in 0..float.nodes.size {
+    is_at_risk[node] or survives_any_cut(float, node, next, shown)
   }
 }

@@ -35,13 +35,10 @@ test needs_bridge {
   100, 8, 8 => false
 }
 
-test "only the endangered branch waits to brighten" {
+test "only the branch that a cut would overload is at risk" {
   float = two_fuses(100)
   var bridge = Bridge.new(float)
   _ = bridge.plan(float, spark_at(8))
   expect bridge.plan(float, spark_at(7))
-  expect bridge.is_held == [true, false]
-  var levels = spark_at(7)
-  hold_back(spark_at(8), float.draw, edit levels)
-  expect levels == [Levels {}; 32]
+  expect bridge.is_at_risk == [true, false]
 }

@@ -340,7 +340,7 @@ pub fn Driver.show(edit self, frame: [Color]) -> Report fails TooLate uses Dma {
   // Apart from a new driver's blanking, each picture that's sent is the frame, or holds back no
   // more of it than a first pass may.
   claim every Lights.send(_, _, source, _, _) returned _ {
-    sent = source.lights(@layout)
+    sent = source.lights()
     if old @has_blanked {
       first_pass.is_close(@wiring, @settings, sent, @levels, old @output.lights.showing)
     } else {
@@ -355,7 +355,7 @@ pub fn Driver.show(edit self, frame: [Color]) -> Report fails TooLate uses Dma {
   if not @has_blanked {
     transfer.settle()
     proof output.darkness_is_safe(@wiring)
-    _ = @output.deliver(@layout, @levels, edit resends)
+    _ = @output.deliver(@layout, @wiring, @settings, @levels, edit resends)
     @has_blanked = true
   }
 
@@ -394,7 +394,7 @@ pub fn Driver.show(edit self, frame: [Color]) -> Report fails TooLate uses Dma {
     limiter.dithered_draws_less(@wiring, circuit, frame, @scales, old @carries, @levels, @carries)
   }
 
-  was_bridged = @output.deliver(@layout, @levels, edit resends)
+  was_bridged = @output.deliver(@layout, @wiring, @settings, @levels, edit resends)
   dimmed_sections = @scales.count(scale => scale < full_scale)
   sections_below_floor: Size = if @sections_with_settings == 0 {
     0

@@ -30,7 +30,7 @@ internal fn Lights.send(
   max_resends: Size,
   edit resends: Size,
 ) -> Size {
-  spec next = source.lights(float)
+  spec next = source.lights()
   proved require source.levels.size == float.light_count and @showing.size == float.light_count
   proved require is_safe_to_send(float.wiring, next, @showing)
 
@@ -45,9 +45,7 @@ internal fn Lights.send(
   claim @is_known == (old @is_known or result == float.row_count)
 
   // Every try is of this picture, and nothing else is sent.
-  claim before transfer.send(sent_on, sent) {
-    identical(sent_on, float) and sent.lights(float) == next
-  }
+  claim before transfer.send(sent_on, sent) { identical(sent_on, float) and sent.lights() == next }
 
   claim never uses Dma except [transfer.send]
 

@@ -8,8 +8,9 @@ import ./layout { Layout }
 import ./lights { Lights }
 import ./picture { Pass, Picture }
 import ./transfer
+import ./waiting { Change, Waiting }
 import ./waveform { lights_per_batch, rows_per_batch }
-import ./wiring
+import ./wiring { Setting, Wiring }
 
 // Refills kept coming late, so some lights may still have their earlier colors.
 pub data TooLate { max_resends: Size }
@@ -27,6 +28,7 @@ pub type Output {
   pub readonly is_up_to_date: Bool = false,
   shown: List<Levels>,
   bridge: Bridge,
+  waiting: Waiting,
   pub readonly max_resends: Size,
 }
 
@@ -45,7 +47,8 @@ pub fn Output.new(float: Layout, max_resends: Size) -> Output {
 
   proof darkness_is_safe(float.wiring)
   shown = List.filled(float.light_count, Levels {})
-  Output { lights: Lights.new(float), shown, bridge: Bridge.new(float), max_resends }
+  (bridge, waiting) = (Bridge.new(float), Waiting.new(float))
+  Output { lights: Lights.new(float), shown, bridge, waiting, max_resends }
 }
 
 // Call this before the latest levels are replaced. To save a copy, it may take their list, and
@@ -60,8 +63,14 @@ internal fn Output.remember(edit self, float: ProofOnly<Layout>, edit levels: Li
 
 // Sends levels until they all get through in one piece, adding to the frame's count of resends.
 // Returns whether they needed a bridge.
-internal fn Output.deliver(edit self, float: Layout, levels: [Levels], edit resends: Size) -> Bool
-    fails TooLate {
+internal fn Output.deliver(
+  edit self,
+  float: Layout,
+  wired: Wiring,
+  settings: [Setting],
+  levels: [Levels],
+  edit resends: Size,
+) -> Bool fails TooLate {
   require levels.size == float.light_count
   proved require @suits(float) and not @is_up_to_date and float.wiring.is_safe(levels)
   proved require @lights.is_known or levels == float.wiring.darkness()
@@ -80,12 +89,16 @@ internal fn Output.deliver(edit self, float: Layout, levels: [Levels], edit rese
   }
 
   needs_bridge = @bridge.plan(float, levels)
-  spec between = if needs_bridge { @picture(levels, :bridge).lights(float) } else { @shown }
+  if needs_bridge {
+    change = Change { float: wired, settings, next: levels, shown: @shown }
+    @waiting.choose(change, float, @bridge.is_at_risk)
+  }
+
+  spec between = if needs_bridge { @picture(levels, :bridge).lights() } else { @shown }
   proof {
-    bridge_is_safe(float, @picture(levels, :bridge))
     lights.rows_of_a_cut(float, between, @shown)
     lights.rows_of_a_cut(float, levels, between)
-    prove @picture(levels, :frame).lights(float) == levels
+    prove @picture(levels, :frame).lights() == levels
   }
 
   spec (planned, start) = (@bridge, @shown)
@@ -94,7 +107,7 @@ internal fn Output.deliver(edit self, float: Layout, levels: [Levels], edit rese
       == if done == 0 { start } else if done == 1 { between } else { levels }
 
     if pass is :bridge and not needs_bridge { continue }
-    source = Picture { pass, levels, shown: @shown, is_held: @bridge.is_held }
+    source = Picture { pass, levels, shown: @shown, waits: @waiting.waits }
     reached = @lights.send(float, source, @max_resends, edit resends)
     if reached == float.row_count { continue }
 
@@ -114,7 +127,7 @@ internal fn Output.deliver(edit self, float: Layout, levels: [Levels], edit rese
 
 // Notes that the lights show a pass's first rows.
 fn Output.record(edit self, float: Layout, levels: [Levels], pass: Pass, rows: Size) {
-  spec sent = (old self).picture(levels, pass).lights(float)
+  spec sent = (old self).picture(levels, pass).lights()
   proved require levels.size == float.light_count and @shown.size == levels.size
   proved require rows <= float.row_count
   claim @shown == float.wiring.cut(sent, old @shown, rows)
@@ -129,7 +142,7 @@ fn Output.record(edit self, float: Layout, levels: [Levels], pass: Pass, rows: S
     invariant number == 0 or batch == picture.batch_of(float, sent, number - 1)
 
     // Holding a light back a second time changes nothing.
-    prove @picture(levels, pass).lights(float) == sent
+    prove @picture(levels, pass).lights() == sent
     @picture(levels, pass).gather(float, number, edit batch)
     spec before = @shown
     for done, index in float.batches[number] {
@@ -150,5 +163,5 @@ fn Output.record(edit self, float: Layout, levels: [Levels], pass: Pass, rows: S
 }
 
 fn Output.picture(self, levels: [Levels], pass: Pass) -> Picture {
-  Picture { pass, levels, shown: @shown, is_held: @bridge.is_held }
+  Picture { pass, levels, shown: @shown, waits: @waiting.waits }
 }

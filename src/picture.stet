@@ -2,7 +2,6 @@
 
 part proofs/picture
 
-import ./bridge
 import ./color { Levels }
 import ./layout { Layout }
 import ./waveform { lights_per_batch, rows_per_batch }
@@ -14,28 +13,21 @@ pub type Pass = bridge | frame
 
 // A bridge's levels are never stored. They're worked out from the frame's and from those that the
 // lights showed before it.
-pub data Picture {
-  pass: Pass = :frame,
-  levels: [Levels],
-  shown: [Levels] = [],
-  is_held: [Bool] = [],
-}
+pub data Picture { pass: Pass = :frame, levels: [Levels], shown: [Levels] = [], waits: [Bool] = [] }
 
 // What the pass gives each light.
-pub spec fn Picture.lights(self, float: Layout) -> [Levels] {
+pub spec fn Picture.lights(self) -> [Levels] {
   opaque
 
   claim result.size == @levels.size
-  claim every light, levels in result { levels == @light(float, light) }
+  claim every light, levels in result { levels == @light(light) }
 
-  range_list(0, @levels.size).map(light => @light(float, light))
+  range_list(0, @levels.size).map(light => @light(light))
 }
 
-pub spec fn Picture.light(self, float: Layout, light: Int) -> Levels {
-  next = @levels.get(light) else Levels {}
-  node = layout.node_of(light, float.wiring, float.section_nodes)
-  if @pass is :frame or @is_held.get(node) != true { return next }
-  bridge.dimmer(@shown.get(light) else Levels {}, next, float.draw)
+pub spec fn Picture.light(self, light: Int) -> Levels {
+  is_waiting = @pass is :bridge and @waits.get(light) == true
+  (if is_waiting { @shown } else { @levels }).get(light) else Levels {}
 }
 
 // The lights of one batch, string by string.
@@ -51,10 +43,10 @@ pub spec fn batch_of(float: Layout, lights: [Levels], number: Int) -> [Levels] {
 // Puts a batch's lights in place of those of the one before. A short string is padded with dark
 // lights, so that all the strings end together, and their lights change at the same moment.
 internal simd fn Picture.gather(self, float: Layout, number: Size, edit batch: [Levels]) {
-  spec wanted = batch_of(float, @lights(float), number)
+  spec wanted = batch_of(float, @lights(), number)
   require batch.size == lights_per_batch
   proved require @levels.size == float.light_count and number < float.batches.size
-  proved require number == 0 or batch == batch_of(float, @lights(float), number - 1)
+  proved require number == 0 or batch == batch_of(float, @lights(), number - 1)
   claim never allocates
   claim batch == wanted
 
@@ -73,7 +65,7 @@ internal simd fn Picture.gather(self, float: Layout, number: Size, edit batch: [
   prove every place in 0..1024 {
     batch[place] == wanted[place] or is_to_come(float, number, 0, place)
   } by {
-    place_is_dark_or_to_come(float, @lights(float), number, place)
+    place_is_dark_or_to_come(float, @lights(), number, place)
   }
 
   for done, index in float.batches[number] {
@@ -91,14 +83,28 @@ internal simd fn Picture.gather(self, float: Layout, number: Size, edit batch: [
       batch[place..place + stretch.count].copy_from(@levels[first..first + stretch.count])
     }
 
-    if @pass is :bridge and @is_held[stretch.node] {
-      bridge.hold_back(
-        @shown[first..first + stretch.count],
-        float.draw,
-        edit batch[place..place + stretch.count],
-      )
+    if @pass is :bridge {
+      end = first + stretch.count
+      hold_back(@shown[first..end], @waits[first..end], edit batch[place..place + stretch.count])
     }
 
-    proof stretch_is_in_its_batch(float, @lights(float), index)
+    proof stretch_is_in_its_batch(float, @lights(), index)
+  }
+}
+
+// Turns some lights of the next frame into those of the bridge.
+simd fn hold_back(shown: [Levels], waits: [Bool], edit next: [Levels]) {
+  require shown.size == next.size, waits.size == next.size
+  claim every at, before in shown {
+    next[at] == if waits[at] { before } else { (old next)[at] }
+  }
+
+  for at, before in shown {
+    after = next[at]
+    next[at] = Levels {
+      red: if waits[at] { before.red } else { after.red },
+      green: if waits[at] { before.green } else { after.green },
+      blue: if waits[at] { before.blue } else { after.blue },
+    }
   }
 }

@@ -22,10 +22,10 @@ internal simd fn send(float: Layout, source: Picture) -> Size {
 
   // The nth fill has just the picture's nth eight rows, so nothing stale is ever put in a buffer.
   claim before Dma.fill(_, slots) {
-    is_piece(slots, Dma.fill.calls.size, float.wiring, source.lights(float))
+    is_piece(slots, Dma.fill.calls.size, float.wiring, source.lights())
   }
 
-  claim if result == float.row_count { was_played(float.wiring, source.lights(float)) }
+  claim if result == float.row_count { was_played(float.wiring, source.lights()) }
 
   // It reports the rows that the engine says it played, all of which were filled.
   claim float.row_count == 0
@@ -78,15 +78,14 @@ internal simd fn send(float: Layout, source: Picture) -> Size {
   var filled: Size = 0
   for piece in 0..pieces {
     invariant every done, call in Dma.fill.calls {
-      is_piece(call.args.slots, done, float.wiring, source.lights(float))
+      is_piece(call.args.slots, done, float.wiring, source.lights())
     }
 
     invariant Dma.fill.calls.size == piece and Dma.link.calls.size == max(piece - 1, 0)
     invariant Dma.start.calls.size == if piece > min(pieces - 1, 1) { 1 } else { 0 }
 
     // The batch and its words are those that the piece before came from.
-    invariant piece == 0
-      or is_transposed(batch, words, (piece - 1) / 8, float, source.lights(float))
+    invariant piece == 0 or is_transposed(batch, words, (piece - 1) / 8, float, source.lights())
 
     buffer = buffer_for(piece)
     if piece >= 2 and Dma.wait_for(buffer) is :stopped { break }
@@ -115,7 +114,7 @@ inline fn encode(
   edit words: [u16],
   edit slots: [u16],
 ) -> Size {
-  spec lights = source.lights(float)
+  spec lights = source.lights()
   require batch.size == lights_per_batch,
     words.size == words_per_batch,
     slots.size == slots_per_buffer

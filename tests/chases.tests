@@ -142,6 +142,25 @@ test "a big jump is as bright in between as its branch allows" {
     == [lit, 48]
 }
 
+// A cut in the middle would have 192 lights lit, and the battery can carry 129.
+test "a higher priority only makes up what the lower one can't" {
+  sections = [Section { ..string_of(96), priority: 1 }, string_of(96, 1)]
+  var scene = Scene { float: on_battery(8000, sections), acts: [:halves, :halves] }
+  expect scene.play() == [Counts { first: [33, 0], new_in_first: [33, 0], second: [48, 48] }; 15]
+}
+
+// The fuse needs 32 lights to wait, and the battery needs 29.
+test "lights that wait for a fuse count for its feeder too" {
+  branches = [
+    Branch { name: "battery", limit_ma: 10_100 },
+    Branch { name: "fuse", limit_ma: 4000, fed_by: "battery" },
+  ]
+
+  sections = [string_of(96), string_of(96, 1, "fuse")]
+  var scene = Scene { float: Rig.new(Plan { branches, sections }), acts: [:halves, :halves] }
+  expect scene.play() == [Counts { first: [48, 16], new_in_first: [48, 16], second: [48, 48] }; 15]
+}
+
 // Returns a scene whose frame 2 will be bridged, and will have this refill late. The two buffers
 // that a pass starts with aren't refills, and each buffer takes four calls.
 fn late_in_frame_two(max_resends: Size) -> Scene {

@@ -143,28 +143,58 @@ fn PlainDriver.dither(edit self, frame: [Color]) {
 
 // Returns the levels to send first, if a cut at the end of some buffer would overload a branch.
 fn PlainDriver.bridge(self) -> List<Levels>? {
-  var bridge = @levels, is_needed = false
-  for circuit in @wiring.circuits {
-    if @worst_cut_ua(circuit) <= circuit.limit_ua { continue }
-    is_needed = true
-    for section in circuit.sections {
-      for light in @wiring.spans[section].first..@wiring.spans[section].end {
-        if @lit_ua(@shown[light]) < @lit_ua(@levels[light]) { bridge[light] = @shown[light] }
+  at_risk = @wiring.circuits.filter(circuit => @worst_cut_ua(circuit, @levels) > circuit.limit_ua)
+  if at_risk.is_empty() { return none }
+  var bridge = @levels
+  for circuit in at_risk {
+    priorities = Set.of(circuit.sections.map(section => @settings[section].priority))
+    for priority in priorities.keys().sorted().reversed() {
+      // This priority only makes up what the lower ones couldn't.
+      var trial = copy bridge
+      for (_, light) in @brightening(circuit, bridge, other => other < priority) {
+        trial[light] = @shown[light]
+      }
+
+      var owed = @worst_cut_ua(circuit, trial) - circuit.limit_ua
+      for (_, light) in @brightening(circuit, bridge, other => other == priority).sorted() {
+        if owed <= 0 { break }
+        owed -= @lit_ua(bridge[light]) - @lit_ua(@shown[light])
+        bridge[light] = @shown[light]
       }
     }
   }
 
-  if is_needed { bridge } else { none }
+  bridge
 }
 
-fn PlainDriver.worst_cut_ua(self, circuit: Circuit) -> Int {
+// Returns the buffer and the number of each light of some priorities that would draw more.
+fn PlainDriver.brightening(
+  self,
+  circuit: Circuit,
+  sent: [Levels],
+  is_wanted: fn(Int) -> Bool,
+) -> List<(Int, Int)> {
+  var lights = List<(Int, Int)>()
+  for section in circuit.sections {
+    if not is_wanted(@settings[section].priority) { continue }
+    span = @wiring.spans[section]
+    for light in span.first..span.end {
+      buffer = (span.position + light - span.first) / 8
+      if @lit_ua(@shown[light]) < @lit_ua(sent[light]) { lights.push((buffer, light)) }
+    }
+  }
+
+  lights
+}
+
+fn PlainDriver.worst_cut_ua(self, circuit: Circuit, sent: [Levels]) -> Int {
   var current: Int = circuit.idle_ua, rises = List.filled(@buffer_count(), 0)
   for section in circuit.sections {
     span = @wiring.spans[section]
     for light in span.first..span.end {
       before = @lit_ua(@shown[light])
       current += before
-      rises[(span.position + light - span.first) / 8] += @lit_ua(@levels[light]) - before
+      rises[(span.position + light - span.first) / 8] += @lit_ua(sent[light]) - before
     }
   }
 

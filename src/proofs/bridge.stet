@@ -2,7 +2,7 @@ part of bridge
 
 // Whether the bridge was made for this layout, and its loads are those of its levels.
 pub spec fn Bridge.suits(self, float: Layout) -> Bool {
-  @is_held.size == float.nodes.size
+  @is_at_risk.size == float.nodes.size
     and @bounds_ua.size == float.nodes.size
     and @before.size == float.stretches.size
     and @levels.size == float.light_count
