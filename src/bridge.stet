@@ -9,6 +9,7 @@ part proofs/loads, proofs/bridge
 
 import ../dma { lights_per_buffer }
 import ./color { Levels }
+import ./first_pass
 import ./layout { Layout, Stretch }
 import ./waveform { rows_per_batch }
 import ./wiring { Draw }

@@ -1,6 +1,9 @@
 // Says how close a bridged frame's first pass has to be to the frame. Nothing here is built.
 //
 // In these definitions, the lights go from `shown` to `next`, by way of `between`.
+
+part proofs/first_pass
+
 import ./color { Levels }
 import ./wiring { Circuit, Draw, Setting, Wiring }
 
@@ -31,6 +34,9 @@ pub spec fn may_wait(
   shown: [Levels],
 ) -> Bool {
   opaque
+
+  claim not result or brightens(light, next, shown, float.draw)
+
   lower = lower_waiting(float, settings, priority_of(float, settings, light), next, shown)
   brightens(light, next, shown, float.draw) and any circuit in float.circuits {
     circuit.sections.has(float.section_of(light)) and overload_ua(float, circuit, lower, shown) > 0
@@ -82,16 +88,15 @@ pub spec fn overload_ua(float: Wiring, circuit: Circuit, sent: [Levels], shown: 
     cut_ua(float, circuit, sent, shown, buffers) <= circuit.limit_ua + result
   }
 
-  claim any buffers in 0..most + 1 {
-    cut_ua(float, circuit, sent, shown, buffers) == circuit.limit_ua + result
-  }
+  claim cut_ua(float, circuit, sent, shown, worst_cut(float, circuit, sent, shown, most))
+    == circuit.limit_ua + result
 
   worst = worst_cut(float, circuit, sent, shown, float.longest_string().ceil_div(8))
   cut_ua(float, circuit, sent, shown, worst) - circuit.limit_ua
 }
 
 // The number of buffers, up to some most, after which a branch draws the most.
-spec fn worst_cut(
+pub spec fn worst_cut(
   float: Wiring,
   circuit: Circuit,
   sent: [Levels],

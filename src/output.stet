@@ -2,8 +2,9 @@
 
 part proofs/output
 
-import ./bridge { Bridge, node_ua }
+import ./bridge { Bridge }
 import ./color { Levels }
+import ./first_pass
 import ./layout { Layout }
 import ./lights { Lights }
 import ./picture { Pass, Picture }
@@ -39,6 +40,7 @@ pub spec fn Output.suits(self, float: Layout) -> Bool {
     and (@is_up_to_date or @shown == @lights.showing)
     and @shown.size == float.light_count
     and @bridge.suits(float)
+    and @waiting.suits(float)
     and @bridge.levels == @lights.showing
 }
 
@@ -73,6 +75,7 @@ internal fn Output.deliver(
 ) -> Bool fails TooLate {
   require levels.size == float.light_count
   proved require @suits(float) and not @is_up_to_date and float.wiring.is_safe(levels)
+  proved require identical(float.wiring, wired) and settings.size == wired.spans.size
   proved require @lights.is_known or levels == float.wiring.darkness()
   claim @suits(float) and @is_up_to_date == succeeds
   claim if succeeds or old @lights.is_known { @lights.is_known }
@@ -88,14 +91,23 @@ internal fn Output.deliver(
     now == levels[light] or now == (old @lights.showing)[light]
   }
 
+  claim every Lights.send(_, _, source, _, _) returned _ {
+    first_pass.is_close(wired, settings, source.lights(), levels, old @lights.showing)
+  }
+
   needs_bridge = @bridge.plan(float, levels)
   if needs_bridge {
     change = Change { float: wired, settings, next: levels, shown: @shown }
     @waiting.choose(change, float, @bridge.is_at_risk)
+    prove @picture(levels, :bridge).lights() == change.between(@waiting.waits)
+    proof no_overload_is_safe(wired, change.between(@waiting.waits), @shown)
+    proof second_pass_is_safe(wired, change.between(@waiting.waits), levels)
   }
 
   spec between = if needs_bridge { @picture(levels, :bridge).lights() } else { @shown }
   proof {
+    if not needs_bridge { frame_is_safe(float, @bridge.is_at_risk, levels, @shown) }
+    prove first_pass.is_close(wired, settings, levels, levels, @shown)
     lights.rows_of_a_cut(float, between, @shown)
     lights.rows_of_a_cut(float, levels, between)
     prove @picture(levels, :frame).lights() == levels

@@ -261,6 +261,12 @@ pub spec fn are_outermost_first(circuits: [Circuit]) -> Bool {
   }
 }
 
+// Whether no section is counted twice in a circuit's current.
+pub spec fn lists_each_once(circuit: Circuit) -> Bool {
+  opaque
+  every section in circuit.sections { circuit.sections.count_of(section) == 1 }
+}
+
 pub spec fn has_all_or_none(carried: [Size], sections: [Size]) -> Bool {
   (every section in sections { carried.has(section) })
     or every section in sections { not carried.has(section) }

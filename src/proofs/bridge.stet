@@ -396,3 +396,38 @@ proof fn low_cuts_are_survived(
     stretches_draw_their_cut(float, before, after, from, to, next, shown, buffers)
   }
 }
+
+proof fn circuit_draws(float: Layout, node: Int, circuit: wiring.Circuit, levels: [Levels]) {
+  require levels.size == float.light_count,
+    layout.is_node_of(float.nodes, float.section_nodes, node, circuit)
+  claim float.wiring.estimate(circuit, levels) == circuit.idle_ua + node_ua(float, node, levels)
+
+  amounts = lights_ua(levels, float.draw)
+  layout.circuit_adds_up(float, node, circuit, amounts)
+  prove every section in circuit.sections {
+    float.wiring.lights_of(section, amounts).sum() == float.wiring.section_estimate(section, levels)
+  }
+}
+
+pub proof fn circuit_is_at_risk_or_safe(
+  float: Layout,
+  is_at_risk: [Bool],
+  next: [Levels],
+  shown: [Levels],
+  number: Int,
+) {
+  require has_every_risk(float, is_at_risk, next, shown), 0 <= number < float.wiring.circuits.size
+  claim (float.circuit_nodes.get(number) is some(some(node)) and is_at_risk.get(node) == true)
+    or first_pass.overload_ua(float.wiring, float.wiring.circuits[number], next, shown) <= 0
+
+  circuit = float.wiring.circuits[number]
+  worst = first_pass.worst_cut(float.wiring, circuit, next, shown, float.row_count.ceil_div(8))
+  unfold layout.are_nodes_of_circuits(
+    float.circuit_nodes, float.nodes, float.section_nodes, float.wiring,
+  )
+  unfold first_pass.cut_ua(float.wiring, circuit, next, shown, worst)
+  if float.circuit_nodes[number] is some(node) {
+    unfold survives_any_cut(float, node, next, shown)
+    circuit_draws(float, node, circuit, float.wiring.cut(next, shown, 8 * worst))
+  }
+}

@@ -185,3 +185,23 @@ pub proof fn lights_are_on_rows(float: Layout) {
     wiring.light_is_at_its_place(float.wiring, light)
   }
 }
+
+proof fn section_is_listed_once(section_nodes: [Size], first: Int, end: Int, section: Int) {
+  decreases section_nodes.size
+  claim sections_on(section_nodes, first, end).count_of(section) <= 1
+
+  if section_nodes.size > 0 {
+    section_is_listed_once(section_nodes[..section_nodes.size - 1], first, end, section)
+  }
+}
+
+pub proof fn sections_are_listed_once(float: Layout, number: Int) {
+  require 0 <= number < float.wiring.circuits.size
+  claim wiring.lists_each_once(float.wiring.circuits[number])
+
+  circuit = float.wiring.circuits[number]
+  prove every section in circuit.sections { circuit.sections.count_of(section) == 1 } by {
+    node = float.node_for(circuit)
+    section_is_listed_once(float.section_nodes, node, float.nodes[node].end, section)
+  }
+}

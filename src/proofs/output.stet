@@ -18,28 +18,52 @@ proof fn whole_batch_is_done(float: Layout, number: Int) {
   }
 }
 
-// A picture is safe just if it keeps each node within its limit.
-proof fn safe_by_nodes(float: Layout, levels: [Levels]) {
-  require levels.size == float.light_count
-  claim float.wiring.is_safe(levels)
-    == every at, node in float.nodes { node_ua(float, at, levels) <= node.room_ua }
+// With no branch at risk, a frame needs no bridge.
+proof fn frame_is_safe(float: Layout, is_at_risk: [Bool], next: [Levels], shown: [Levels]) {
+  require bridge.has_every_risk(float, is_at_risk, next, shown), not is_at_risk.has(true)
+  claim lights.is_safe_to_send(float.wiring, next, shown)
 
-  if float.wiring.is_safe(levels) {
-    prove every at, node in float.nodes { node_ua(float, at, levels) <= node.room_ua } by {
-      circuit_draws(float, at, float.wiring.circuits[float.circuit_for(at)], levels)
+  prove every number, circuit in float.wiring.circuits {
+    first_pass.overload_ua(float.wiring, circuit, next, shown) <= 0
+  } by {
+    bridge.circuit_is_at_risk_or_safe(float, is_at_risk, next, shown, number)
+  }
+
+  no_overload_is_safe(float.wiring, next, shown)
+}
+
+proof fn no_overload_is_safe(float: Wiring, sent: [Levels], shown: [Levels]) {
+  require every circuit in float.circuits {
+    first_pass.overload_ua(float, circuit, sent, shown) <= 0
+  }
+
+  claim lights.is_safe_to_send(float, sent, shown)
+
+  prove every buffers in 0..float.longest_string().ceil_div(8) + 1 {
+    every circuit in float.circuits {
+      float.estimate(circuit, float.cut(sent, shown, 8 * buffers)) <= circuit.limit_ua
     }
+  } by {
+    unfold first_pass.cut_ua(float, circuit, sent, shown, buffers)
   }
 }
 
-proof fn circuit_draws(float: Layout, node: Int, circuit: wiring.Circuit, levels: [Levels]) {
-  require levels.size == float.light_count,
-    layout.is_node_of(float.nodes, float.section_nodes, node, circuit)
-  claim float.wiring.estimate(circuit, levels) == circuit.idle_ua + node_ua(float, node, levels)
+// In the frame that follows a bridge, no light is brighter than it will end up.
+proof fn second_pass_is_safe(float: Wiring, between: [Levels], next: [Levels]) {
+  require next.size == float.light_count, between.size == next.size, float.is_safe(next)
+  require every light, levels in between {
+    float.draw.estimate(levels) <= float.draw.estimate(next[light])
+  }
 
-  amounts = bridge.lights_ua(levels, float.draw)
-  layout.circuit_adds_up(float, node, circuit, amounts)
-  prove every section in circuit.sections {
-    float.wiring.lights_of(section, amounts).sum() == float.wiring.section_estimate(section, levels)
+  claim lights.is_safe_to_send(float, next, between)
+
+  prove every buffers in 0..float.longest_string().ceil_div(8) + 1 {
+    float.is_safe(float.cut(next, between, 8 * buffers))
+  } by {
+    cut = float.cut(next, between, 8 * buffers)
+    prove every circuit in float.circuits { float.estimate(circuit, cut) <= circuit.limit_ua } by {
+      first_pass.dimmer_lights_draw_less(float, circuit, cut, next)
+    }
   }
 }
 
