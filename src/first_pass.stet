@@ -16,6 +16,9 @@ pub spec fn is_close(
   shown: [Levels],
 ) -> Bool {
   opaque
+
+  claim if result and next == float.darkness() { between == next }
+
   between == next
     or (between.size == next.size
       and held_ua(between, next, float.draw) < allowance_ua(float, next, shown)

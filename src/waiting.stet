@@ -63,15 +63,14 @@ internal fn Waiting.choose(edit self, change: Change, float: Layout, is_at_risk:
   @waits.fill(false)
   proof nothing_waits(change, @waits)
   for number, circuit in change.float.circuits {
-    invariant @suits(float) and change.is_protected(number, @waits)
+    // More waiting lights never harm the circuits that are done, and each adds only its own share.
+    invariant change.is_protected(number, @waits)
 
     spec before = @waits
     proof circuit_is_ready(change, float, is_at_risk, number, @waits)
     if float.circuit_nodes[number] is some(node) and is_at_risk[node] { @protect(change, circuit) }
     proof one_more_is_protected(change, number, before, @waits)
   }
-
-  proof all_are_protected(change, @waits)
 }
 
 // Has enough more lights wait that no cut overloads a circuit.
@@ -86,14 +85,13 @@ fn Waiting.protect(edit self, change: Change, circuit: Circuit) {
   spare_ua = circuit.limit_ua - change.float.current_ua(circuit, change.shown)
   add_up(change, circuit, buffers, :falls, @waits, edit @rises_ua)
   proof first_trial_is_safe(change, circuit, @waits)
-  proof cuts_outside(change, circuit, buffers, change.next)
   var above = max_priority + 1
   spec var tight = 0
   while highest_below(above, circuit, change.settings) is some(priority) {
-    invariant -100 <= above and @waits.size == change.float.light_count
-    invariant 0 <= tight <= change.buffer_count()
     invariant change.are_rises(@rises_ua, circuit, buffers, change.trial(circuit, @waits, above))
     invariant change.overload_ua(circuit, change.trial(circuit, @waits, above)) <= 0
+
+    // All that waits for this circuit comes before the cut `tight`, which has no room to spare.
     invariant change.are_needed(circuit, above, tight, old @waits, @waits)
     decreases above + 100
 
@@ -107,7 +105,6 @@ fn Waiting.protect(edit self, change: Change, circuit: Circuit) {
 
   proof no_turn_is_skipped(change, circuit, -100, above, tight, old @waits, @waits)
   proof needed_lights_are_few(change, circuit, tight, old @waits, @waits)
-  prove change.trial(circuit, @waits, -100) == change.between(@waits)
 }
 
 // Lets one priority's lights brighten, apart from those that the circuit has no room for.
@@ -160,7 +157,6 @@ fn Waiting.take_turn(
 
   // Whole buffers make up the overload, until some of the last one's lights can.
   var owed_ua = worst_ua - spare_ua, last = buffers.first
-  prove owed_ua == overload
   if owed_ua <= 0 { return }
   spec worst = change.worst_cut(circuit, @waits, priority)
   while owed_ua > @gains_ua[last] {
@@ -203,21 +199,12 @@ fn Waiting.hold(
 
   var owed_ua = amount_ua
   for done, section in circuit.sections {
-    invariant change.adds_only(circuit, priority, last + 1, old @waits, @waits)
-    invariant change.follows(circuit, priority, last, old @waits, @waits, old @rises_ua, @rises_ua)
     invariant owed_ua == amount_ua - change.held_in(circuit, priority, last, old @waits, @waits)
     invariant owed_ua > -first_pass.white_ua(change.float.draw)
-    invariant every each, waits in @waits {
-      if circuit.sections[..done].has(change.float.section_of(each))
-          and change.is_due(circuit, priority, last, owed_ua, each) {
-        waits
-      }
-    }
 
     if change.settings[section].priority != priority { continue }
     span = change.float.spans[section]
     for light in span.first..span.end {
-      invariant change.adds_only(circuit, priority, last + 1, old @waits, @waits)
       invariant change.follows(
         circuit,
         priority,
@@ -228,7 +215,6 @@ fn Waiting.hold(
         @rises_ua,
       )
       invariant owed_ua == amount_ua - change.held_in(circuit, priority, last, old @waits, @waits)
-      invariant owed_ua > -first_pass.white_ua(change.float.draw)
       invariant every each, waits in @waits {
         if (circuit.sections[..done].has(change.float.section_of(each))
               or span.first <= each < light)
@@ -262,9 +248,7 @@ inline fn add_up(
   claim change.are_totals(totals_ua, buffers, part, waits, circuit.sections)
 
   totals_ua[buffers.first..buffers.end].fill(0)
-  for done, section in circuit.sections {
-    invariant change.are_totals(totals_ua, buffers, part, waits, circuit.sections[..done])
-
+  for section in circuit.sections {
     span = change.float.spans[section]
     if part is :gains(priority) and change.settings[section].priority != priority {
       prove every buffer in buffers.first..buffers.end {
@@ -302,10 +286,7 @@ fn highest_below(above: Int, circuit: Circuit, settings: [Setting]) -> Priority?
   claim has_none_between((result else -101) + 1, above, circuit.sections, settings)
 
   var highest: Priority? = none
-  for done, section in circuit.sections {
-    invariant highest is none or (highest else 0) < above
-    invariant has_none_between((highest else -101) + 1, above, circuit.sections[..done], settings)
-
+  for section in circuit.sections {
     priority = settings[section].priority
     if priority < above { highest = max(priority, highest else priority) }
   }
@@ -318,13 +299,7 @@ fn buffers_of(float: Wiring, circuit: Circuit) -> Indexes {
   claim are_buffers_of(result, float, circuit)
 
   var first = Int.max_value(), end = 0
-  for done, section in circuit.sections {
-    invariant 0 <= first and 0 <= end <= float.longest_string().ceil_div(8)
-    invariant every light in 0..float.light_count {
-      not circuit.sections[..done].has(float.section_of(light))
-        or 8 * first <= float.position_of(light) < 8 * end
-    }
-
+  for section in circuit.sections {
     span = float.spans[section]
     if span.first == span.end { continue }
     proof wiring.light_is_at_its_place(float, span.end - 1)

@@ -422,12 +422,7 @@ pub proof fn circuit_is_at_risk_or_safe(
 
   circuit = float.wiring.circuits[number]
   worst = first_pass.worst_cut(float.wiring, circuit, next, shown, float.row_count.ceil_div(8))
-  unfold layout.are_nodes_of_circuits(
-    float.circuit_nodes, float.nodes, float.section_nodes, float.wiring,
-  )
-  unfold first_pass.cut_ua(float.wiring, circuit, next, shown, worst)
   if float.circuit_nodes[number] is some(node) {
-    unfold survives_any_cut(float, node, next, shown)
     circuit_draws(float, node, circuit, float.wiring.cut(next, shown, 8 * worst))
   }
 }

@@ -90,16 +90,6 @@ pub proof fn one_light_changes(
 
   (after, own) = (before.with_item_at(light, levels), float.section_of(light))
   step = float.draw.estimate(levels) - float.draw.estimate(before[light])
-  prove float.lights_of(own, after)
-    == float.lights_of(own, before).with_item_at(light - float.spans[own].first, levels)
-  prove every section in circuit.sections {
-    section == own or float.lights_of(section, after) == float.lights_of(section, before)
-  }
-
-  prove every section in circuit.sections {
-    float.section_estimate(section, after)
-      == float.section_estimate(section, before) + if section == own { step } else { 0 }
-  }
 
   prove every count in 0..circuit.sections.size + 1 {
     sections = circuit.sections[..count]
@@ -128,15 +118,13 @@ pub proof fn circuit_saves_what_is_held(
   claim float.estimate(circuit, higher) - float.estimate(circuit, lower)
     == held_ua(lower, higher, float.draw)
 
-  if end == 0 {
-    prove lower == higher
-  } else if lower[end - 1] == higher[end - 1] {
+  if end == 0 { return }
+  if lower[end - 1] == higher[end - 1] {
     circuit_saves_what_is_held(float, circuit, lower, higher, end - 1)
   } else {
     nearer = lower.with_item_at(end - 1, higher[end - 1])
     circuit_saves_what_is_held(float, circuit, nearer, higher, end - 1)
     one_light_changes(float, circuit, lower, end - 1, higher[end - 1])
-    held_is_a_difference(lower, higher, float.draw)
     held_is_a_difference(nearer, higher, float.draw)
   }
 }

@@ -43,8 +43,6 @@ proof fn no_overload_is_safe(float: Wiring, sent: [Levels], shown: [Levels]) {
     every circuit in float.circuits {
       float.estimate(circuit, float.cut(sent, shown, 8 * buffers)) <= circuit.limit_ua
     }
-  } by {
-    unfold first_pass.cut_ua(float, circuit, sent, shown, buffers)
   }
 }
 

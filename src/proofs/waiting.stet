@@ -209,10 +209,7 @@ proof fn lights_add_up(
 
   if first < end {
     lights_add_up(change, circuit, part, waits, higher, lower, buffer, first, end - 1)
-    span_grows(change, higher, buffer + 1, first, end)
     span_grows(change, higher, buffer, first, end)
-    span_grows(change, lower, buffer + 1, first, end)
-    span_grows(change, lower, buffer, first, end)
   }
 }
 
@@ -279,10 +276,6 @@ proof fn part_is_a_difference(
       == change.rise_ua(circuit, higher, buffer) - change.rise_ua(circuit, lower, buffer)
   } by {
     sections_add_up(change, circuit, part, waits, higher, lower, buffer, circuit.sections.size)
-    unfold first_pass.cut_ua(change.float, circuit, higher, change.shown, buffer)
-    unfold first_pass.cut_ua(change.float, circuit, higher, change.shown, buffer + 1)
-    unfold first_pass.cut_ua(change.float, circuit, lower, change.shown, buffer)
-    unfold first_pass.cut_ua(change.float, circuit, lower, change.shown, buffer + 1)
   }
 }
 
@@ -301,8 +294,6 @@ proof fn first_trial_is_safe(change: Change, circuit: Circuit, waits: [Bool]) {
   (float, shown) = (change.float, change.shown)
   prove every buffers in 0..change.buffer_count() + 1 {
     change.cut_ua(circuit, shown, buffers) == float.estimate(circuit, shown)
-  } by {
-    prove float.cut(shown, shown, 8 * buffers) == shown
   }
 
   first_pass.dimmer_lights_overload_less(
@@ -322,16 +313,13 @@ proof fn cuts_outside(change: Change, circuit: Circuit, buffers: Indexes, sent: 
   claim every count in 0..buffers.first + 1 {
     change.cut_ua(circuit, sent, count) == change.float.estimate(circuit, change.shown)
   } by {
-    unfold are_buffers_of(buffers, change.float, circuit)
     first_pass.cuts_compare(change.float, circuit, change.shown, sent, count, change.shown, 0)
     first_pass.cuts_compare(change.float, circuit, change.shown, change.shown, 0, sent, count)
-    prove change.float.cut(change.shown, change.shown, 0) == change.shown
   }
 
   claim every count in buffers.end..change.buffer_count() + 1 {
     change.cut_ua(circuit, sent, count) == change.cut_ua(circuit, sent, buffers.end)
   } by {
-    unfold are_buffers_of(buffers, change.float, circuit)
     first_pass.cuts_compare(change.float, circuit, change.shown, sent, count, sent, buffers.end)
     first_pass.cuts_compare(change.float, circuit, change.shown, sent, buffers.end, sent, count)
   }
@@ -358,8 +346,6 @@ proof fn one_more_waits(
     cut = float.cut(before, shown, 8 * buffers)
     prove float.cut(after, shown, 8 * buffers) == cut.with_item_at(light, shown[light])
     first_pass.one_light_changes(float, circuit, cut, light, shown[light])
-    unfold first_pass.cut_ua(float, circuit, before, shown, buffers)
-    unfold first_pass.cut_ua(float, circuit, after, shown, buffers)
   }
 }
 
@@ -450,7 +436,7 @@ proof fn turn_may_wait(change: Change, circuit: Circuit, priority: Int, waits: [
   first_pass.dimmer_lights_overload_less(float, circuit, shown, trial, lower)
 }
 
-// A turn only raises the currents, so a cut that had no room still has none. Returns the later cut.
+// A turn only raises the currents, so a cut that had no room still has none.
 proof fn turn_adds_needed_lights(
   change: Change,
   circuit: Circuit,
@@ -468,7 +454,6 @@ proof fn turn_adds_needed_lights(
   claim 0 <= later <= change.buffer_count()
   claim change.are_needed(circuit, priority, later, start, after)
 
-  unfold change.are_needed(circuit, priority + 1, tight, start, before)
   if after != before { turn_may_wait(change, circuit, priority, before) }
   first_pass.cuts_compare(
     change.float,
@@ -506,7 +491,6 @@ proof fn needed_lights_are_few(
   require change.are_needed(circuit, -100, tight, before, after)
   claim change.is_small_step(circuit, before, after)
 
-  unfold change.are_needed(circuit, -100, tight, before, after)
   if after != before {
     (float, shown, next) = (change.float, change.shown, change.next)
     (lower, higher) = (change.between(after), change.between(before))
@@ -572,10 +556,6 @@ proof fn no_turn_is_skipped(
   require change.are_needed(circuit, end, tight, before, after)
   claim change.trial(circuit, after, first) == change.trial(circuit, after, end)
   claim change.are_needed(circuit, first, tight, before, after)
-
-  prove change.trial(circuit, after, first) == change.trial(circuit, after, end)
-
-  unfold change.are_needed(circuit, end, tight, before, after)
 }
 
 // Whether `hold` would have a light wait, while it still owes some amount.
@@ -660,8 +640,6 @@ spec fn Change.shares_ua(self, count: Int) -> Int {
 proof fn nothing_waits(change: Change, waits: [Bool]) {
   require change.is_whole(), waits.size == change.float.light_count, not waits.has(true)
   claim change.is_protected(0, waits)
-
-  prove change.between(waits) == change.next
 }
 
 // A circuit that isn't at risk is safe whichever lights wait.
@@ -705,7 +683,6 @@ proof fn one_more_is_protected(change: Change, number: Int, before: [Bool], afte
 
   claim change.is_protected(number + 1, after)
 
-  unfold change.is_protected(number, before)
   (lower, higher) = (change.between(after), change.between(before))
   prove every earlier in change.float.circuits[..number] {
     change.overload_ua(earlier, lower) <= 0
@@ -714,18 +691,4 @@ proof fn one_more_is_protected(change: Change, number: Int, before: [Bool], afte
   }
 
   prove first_pass.held_ua(change.next, change.next, change.float.draw) == 0
-  prove change.shares_ua(number + 1)
-    == change.shares_ua(number)
-      + first_pass.share_ua(change.float, change.float.circuits[number], change.next, change.shown)
-}
-
-proof fn all_are_protected(change: Change, waits: [Bool]) {
-  require change.is_whole(), change.is_protected(change.float.circuits.size, waits)
-
-  spec between = change.between(waits)
-  claim every circuit in change.float.circuits { change.overload_ua(circuit, between) <= 0 }
-  claim every light, is_waiting in waits { not is_waiting or change.step_ua(light) > 0 }
-  claim first_pass.is_close(change.float, change.settings, between, change.next, change.shown)
-
-  unfold change.is_protected(change.float.circuits.size, waits)
 }
