@@ -1,5 +1,7 @@
 // These have to finish within a test's limit on steps, so don't give them a time limit instead.
-import ../floatlights { Branch, Driver, Section, Wiring }
+import ../bench/engine { InstantEngine }
+import ../dma { Dma }
+import ../floatlights { Branch, Color, Driver, Section, Wiring }
 
 type Shape = separate | star | tree | chain
 
@@ -23,4 +25,20 @@ test "a large float of any shape is set up without delay" {
 
   sections = [Section { string: 0, lights: 1, branch: "{count - 1}" }]
   expect Driver.new(Wiring.new(branches.reversed(), sections)).wiring.circuits.size == count
+}
+
+// The work for each branch at risk may grow with its own lights, but not with the whole string.
+test "a long string of fuses that are all at risk is bridged without delay" {
+  count = 10_000
+  branches = List.filled_by(count, number => Branch { name: "{number}", limit_ma: 500 })
+  sections = List.filled_by(count, number => Section { string: 0, lights: 16, branch: "{number}" })
+  var driver = Driver.new(Wiring.new(branches, sections)), instant = InstantEngine.new()
+  for lit_half in [1, 0] {
+    frame = List.filled_by(16 * count, light => {
+      if light / 8 % 2 == lit_half { Color.from_levels(255, 255, 255) } else { Color {} }
+    })
+
+    report = with Dma = edit instant { driver.show(frame) }
+    expect report.was_bridged == (lit_half == 0)
+  }
 }
