@@ -142,7 +142,7 @@ The driver is for WS2812Bs, at 800 kbit/s. It sends green, red and then blue, hi
 ## How a frame is shown
 1. **Limit.** Starting from the outermost branches, the sections on an overloaded one give way by their priorities and floors, and no further than it needs. Then any that would climb too far are held to the rise.
 2. **Round.** Each color is rounded to a light's levels, and what's left over is carried to the next frame.
-3. **Bridge.** A late refill would leave half of the old frame beside half of the new. If that could overload a branch, the frame takes two passes, and a few of that branch's lights wait until the second to brighten.
+3. **Bridge.** A late refill would leave half of the old frame beside half of the new. If that could overload a branch, the frame takes two passes, and some of that branch's lights wait until the second to brighten.
 4. **Send.** Bits are transposed for 64 lights of each string at a time, and go out through two buffers of 1,152 bytes. Each is refilled in the 240 µs that the other plays. The engine isn't linked to a buffer until its refill is done. So after a late one it stops by itself, and the driver resets the strings and starts again.
 
 ## Demo and speed
@@ -152,9 +152,9 @@ The demo fades an eagle of 4,800 lights up past its limits, with one late refill
     stet build bench/parade/main.stet -o tmp/parade && tmp/parade
     stet build bench/main.stet -o tmp/bench && tmp/bench
 
-A frame of the parade is on the wires for 24 ms, or twice that if it's bridged. On a recent Xeon, the driver's own work for it takes about 11 µs, or 16 µs without AVX-512. Rehearsing it on the simulated strings takes about 30 µs. While any section has a priority or a floor, a plainer search is used. With four priorities and some floors, the driver's work averages about 0.1 ms. The driver keeps 12 bytes for each light, and about 30 KB of tables for that float.
+A frame of the parade is on the wires for 24 ms, or twice that if it's bridged. On a recent Xeon, the driver's own work for it takes about 11 µs, or 16 µs without AVX-512. Rehearsing it on the simulated strings takes about 30 µs. While any section has a priority or a floor, a plainer search is used. With four priorities and some floors, the driver's work averages about 0.1 ms. Choosing the lights that wait adds about 30 µs to the parade's average bridged frame, and about 0.3 ms if a big jump puts all of 9,600 lights at risk. The driver keeps 13 bytes for each light, and about 30 KB of tables for that float.
 
-A daisy chain of branches takes time in proportion to the square of its length. With all of them overloaded, a frame takes about 1 ms for a chain of 300, and 120 ms for one of 4,800. With priorities or floors, those take about 40 ms and 9 s.
+A daisy chain of branches takes time in proportion to the square of its length. With all of them overloaded, a frame takes about 1 ms for a chain of 300, and 120 ms for one of 4,800. With priorities or floors, those take about 40 ms and 9 s. A bridged frame also goes through each light once for every branch at risk that it draws through. If all of them are, and have 16 lights each, that adds about 6 ms and 1.5 s, or 25 ms and 7 s with 201 priorities.
 
 A rise adds less than 1 µs to the parade's average frame. When a section would jump to full scale, its branches are added up again to see whether it has room. For the chain of 4,800, that frame takes about 160 ms more if they all have it.
 
@@ -165,6 +165,9 @@ These hold for any wiring, settings, rise and frames, and for any answers that t
 - A completed frame keeps every branch's estimated current within its limit, whatever errors had been carried.
 - So does a frame that's cut short at the end of any buffer, in either pass, or resent, or given up on. After one is given up on, the next is planned from just what's left on the lights. (src/lights.stet)
 - A new driver sends nothing but darkness until it has blanked the strings. The limits are only proved from then on, since lights that an earlier program left on stay lit until the blanking reaches them. (src/lights.stet)
+
+**A first pass**
+- Every picture that `show` sends is the frame itself, or keeps to the three rules under "Frames in two passes". The only exception is the darkness that a new driver sends. (src/first_pass.stet defines the rules.)
 
 **Dimming**
 
@@ -211,6 +214,7 @@ These are tested on simulated strings that hold each pulse to the data sheet, wi
 - The pulses' timing suits the lights, so that a completed frame decodes to exactly the calculated colors.
 - The order of calls under "Sending" keeps an engine from playing a stale buffer, however late a refill is. A stall is tried before every call of a transfer, and so is every race with the engine for up to five buffers.
 - A frame whose refills are on time succeeds, and is only bridged if it has to be. The rest of the `Report` is right.
+- Within the three rules for a first pass, a higher priority only makes up what the lower ones can't, and lights that wait for a thinner branch count for its feeders too.
 - A new driver takes over an engine in any state, even one that was left looping.
 - `Wiring.new` refuses bad wiring, and accepts the rest. A large float is set up without delay.
 
