@@ -95,6 +95,7 @@ internal simd fn Picture.gather(self, float: Layout, number: Size, edit batch: [
 // Turns some lights of the next frame into those of the bridge.
 simd fn hold_back(shown: [Levels], waits: [Bool], edit next: [Levels]) {
   require shown.size == next.size, waits.size == next.size
+  claim never allocates
   claim every at, before in shown {
     next[at] == if waits[at] { before } else { (old next)[at] }
   }
