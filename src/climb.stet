@@ -1,6 +1,6 @@
 // Slows the climb of dimmed sections, so that they don't follow every beat of a show.
 //
-// A section that has room is never dimmed (NOTES.md, rules 3 and 7), so it isn't slowed either.
+// A section that has room is never dimmed (NOTES.md, rule 3), so it isn't slowed either.
 import ./color { Color, Scale, full_scale }
 import ./ladder { can_carry, floors_below, has_room }
 import ./priorities

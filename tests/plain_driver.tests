@@ -118,7 +118,7 @@ fn PlainDriver.climb(edit self, frame: [Color], previous: [Scale]) {
   }
 }
 
-// This is rule 7 in NOTES.md, which covers rule 3.
+// This is rule 3 in NOTES.md.
 fn PlainDriver.must_be_undimmed(self, section: Size, frame: [Color]) -> Bool {
   priority = @settings[section].priority
   scales: List<Scale> =
