@@ -1,7 +1,7 @@
 // What the strings show between the two passes of a bridged frame.
-import ../floatlights { Branch, Color, Levels, Section, TooLate }
-import ./rig { Plan, Rig, expect_no_overload }
-import ./small_floats { on_battery, white }
+import ../floatlights { Branch, Color, Levels, TooLate }
+import ./rig { Plan, Rig, expect_no_overload, white }
+import ./small_floats { on_battery, section }
 
 // Some lights of a frame. A chase has every nth one white, and halves take turns to be.
 type Act = chase(Int) | halves
@@ -59,22 +59,18 @@ fn Scene.count(self, is_counted: fn(Int) -> Bool) -> List<Int> {
   counts
 }
 
-fn string_of(lights: u32, string: Int = 0, branch: Str = "battery") -> Section {
-  Section { string, lights, branch }
-}
-
 fn chase(limit_ma: u32) -> Scene {
-  Scene { float: on_battery(limit_ma, [string_of(600)]), acts: [:chase(3)] }
+  Scene { float: on_battery(limit_ma, [section(lights: 600)]), acts: [:chase(3)] }
 }
 
 fn skirt_and_emblem() -> Scene {
-  sections = [string_of(600), Section { ..string_of(96, 1), priority: 1 }]
+  sections = [section(lights: 600), section(lights: 96, string: 1, priority: 1)]
   Scene { float: on_battery(10_000, sections), acts: [:halves, :chase(4)] }
 }
 
 // Its frame 1 has just the last half white, and its frame 2 just the first.
 fn jump(limit_ma: u32) -> Scene {
-  Scene { float: on_battery(limit_ma, [string_of(96)]), acts: [:halves] }
+  Scene { float: on_battery(limit_ma, [section(lights: 96)]), acts: [:halves] }
 }
 
 test "a chase at its limit holds back one light, and isn't dimmed" {
@@ -101,13 +97,13 @@ test "a dimmed chase holds back a light or two" {
 
 test "sixteen strings on one branch hold back no more than it needs" {
   set_time_limit(120s)
-  sections = List.filled_by(16, string => string_of(300, string))
+  sections = List.filled_by(16, string => section(lights: 300, string: string))
   var scene = Scene { float: on_battery(80_000, sections), acts: List.filled(16, :chase(3)) }
   expect scene.play().map(counts => (counts.first.sum(), counts.second.sum())) == [(1586, 1600); 20]
 }
 
 test "an emblem with the top priority doesn't wait for a chase" {
-  sections = [Section { ..string_of(100), priority: 100, floor: 65_536 }, string_of(600, 1)]
+  sections = [section(priority: 100, floor: 65_536), section(lights: 600, string: 1)]
   var scene = Scene { float: on_battery(10_000, sections), acts: [:chase(4), :chase(3)] }
   bridged = scene.play()
   expect bridged.size == 20
@@ -126,7 +122,10 @@ test "only the fuse that's at risk holds anything back" {
     Branch { name: "thick", limit_ma: 12_800, fed_by: "battery" },
   ]
 
-  sections = [string_of(600, 0, "thin"), string_of(600, 1, "thick")]
+  sections = [
+    section(lights: 600, string: 0, branch: "thin"),
+    section(lights: 600, string: 1, branch: "thick"),
+  ]
   var scene = Scene { float: Rig.new(Plan { branches, sections }), acts: [:chase(3), :chase(3)] }
   expect scene.play()
     == [Counts { first: [199, 200], new_in_first: [199, 200], second: [200, 200] }; 20]
@@ -144,7 +143,7 @@ test "a big jump is as bright in between as its branch allows" {
 
 // A cut in the middle would have 192 lights lit, and the battery can carry 129.
 test "a higher priority only makes up what the lower one can't" {
-  sections = [Section { ..string_of(96), priority: 1 }, string_of(96, 1)]
+  sections = [section(lights: 96, priority: 1), section(lights: 96, string: 1)]
   var scene = Scene { float: on_battery(8000, sections), acts: [:halves, :halves] }
   expect scene.play() == [Counts { first: [33, 0], new_in_first: [33, 0], second: [48, 48] }; 15]
 }
@@ -156,7 +155,7 @@ test "lights that wait for a fuse count for its feeder too" {
     Branch { name: "fuse", limit_ma: 4000, fed_by: "battery" },
   ]
 
-  sections = [string_of(96), string_of(96, 1, "fuse")]
+  sections = [section(lights: 96), section(lights: 96, string: 1, branch: "fuse")]
   var scene = Scene { float: Rig.new(Plan { branches, sections }), acts: [:halves, :halves] }
   expect scene.play() == [Counts { first: [48, 16], new_in_first: [48, 16], second: [48, 48] }; 15]
 }

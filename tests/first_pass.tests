@@ -1,22 +1,8 @@
 // Judges the first pass of any bridged frame by the rules in NOTES.md, with the rig's plain model.
 import random
 import ../floatlights { Branch, Color, Levels, TooLate }
-import ./rig { Plan, Rig, expect_no_overload, give_random_settings, random_plan }
-
-fn Plan.lit_ua(self, light: Levels) -> Int {
-  draw = @draw
-  Int(light.red) * draw.red_ua + Int(light.green) * draw.green_ua + Int(light.blue) * draw.blue_ua
-}
-
-// How far each light is along its string.
-fn Plan.positions(self) -> List<Int> {
-  var positions = List<Int>(), lengths = [0; 16]
-  for number in @section_of_each_light() {
-    positions.push(lengths[@sections[number].string])
-    lengths[@sections[number].string] += 1
-  }
-
-  positions
+import ./rig {
+  Plan, Rig, expect_no_overload, give_random_settings, random_plan, white, white_levels,
 }
 
 // The furthest that a branch goes over its limit if a picture stops at the end of some buffer.
@@ -42,7 +28,7 @@ fn expect_close(plan: Plan, shown: [Levels], between: [Levels], next: [Levels]) 
     waiting.add(sections[light])
   }
 
-  white_ua = plan.lit_ua(Levels { red: 255, green: 255, blue: 255 })
+  white_ua = plan.lit_ua(white_levels)
   overloads = plan.branches.map(branch => plan.overload_ua(branch, next, shown))
   expect held_ua < overloads.filter(ua => ua > 0).sum(ua => ua + white_ua)
 
@@ -69,7 +55,7 @@ fn Plan.moving_frame(self, edit rng: random.Rng) -> List<Color> {
     if (position + shift) % period >= width {
       frame[light] = Color {}
     } else if is_white {
-      frame[light] = Color.from_levels(255, 255, 255)
+      frame[light] = white
     }
   }
 

@@ -1,13 +1,13 @@
 // What the strings show when every refill is on time.
 import random
 import ../dma { Buffer, Dma }
-import ../floatlights { Branch, Color, Draw, Levels, Section }
-import ./rig { Plan, Rig, random_plan }
+import ../floatlights { Color, Draw, Levels }
+import ./rig { Plan, Rig, random_plan, white }
+import ./small_floats { on_battery, section }
 
 test "sixteen strings of different lengths show just what was asked" {
-  sections =
-    List.filled_by(16, string => Section { string, lights: u32(2 * string), branch: "all" })
-  var float = Rig.new(Plan { branches: [Branch { name: "all", limit_ma: 20_000 }], sections })
+  sections = List.filled_by(16, string => section(lights: u32(2 * string), string: string))
+  var float = on_battery(20_000, sections)
   asked = List.filled_by(240, n => Levels { red: u8(n), green: u8(255 - n), blue: u8(n % 7) })
   report = float.show(asked.map(light => Color.from_levels(light.red, light.green, light.blue)))
   expect float.lights() == asked and float.engine.fault() is none
@@ -22,10 +22,9 @@ test "a float with no lights shows an empty frame" {
 test "the hungriest possible lights are held to the tightest and the loosest limits" {
   draw = Draw { idle_ua: 65_000, red_ua: 65_535, green_ua: 65_535, blue_ua: 65_535 }
   (limit_ma, level) = each((u32(6500), u8(0)), (u32.max_value(), u8(255)))
-  sections = [Section { string: 15, lights: 100, branch: "all" }]
-  var float = Rig.new(Plan { branches: [Branch { name: "all", limit_ma }], sections, draw })
+  var float = on_battery(limit_ma, [section(string: 15)], draw: draw)
   for _ in 0..3 {
-    _ = float.show([Color.from_levels(255, 255, 255); 100])
+    _ = float.show([white; 100])
     expect float.lights() == [Levels { red: level, green: level, blue: level }; 100]
   }
 }
@@ -36,8 +35,7 @@ fn white_rows() -> List<u16> {
 }
 
 test "a new driver lets the buffer that's playing end first" {
-  sections = [Section { string: 0, lights: 2, branch: "all" }]
-  var float = Rig.new(Plan { branches: [Branch { name: "all", limit_ma: 500 }], sections })
+  var float = on_battery(500, [section(lights: 2)])
   with Dma = edit float.engine {
     Dma.fill(:ping, white_rows())
     Dma.start()
@@ -48,8 +46,7 @@ test "a new driver lets the buffer that's playing end first" {
 }
 
 test "a new driver stops an engine that was left playing its buffers in a ring" {
-  sections = [Section { string: 0, lights: 2, branch: "all" }]
-  var float = Rig.new(Plan { branches: [Branch { name: "all", limit_ma: 500 }], sections })
+  var float = on_battery(500, [section(lights: 2)])
   with Dma = edit float.engine {
     for buffer in Buffer.all {
       Dma.fill(buffer, white_rows())
@@ -64,8 +61,7 @@ test "a new driver stops an engine that was left playing its buffers in a ring" 
 }
 
 test "a new driver takes over an engine in any state, and lets it play nothing stale" {
-  sections = [Section { string: 0, lights: 20, branch: "all" }]
-  var float = Rig.new(Plan { branches: [Branch { name: "all", limit_ma: 5000 }], sections })
+  var float = on_battery(5000, [section(lights: 20)])
   is_linked = [each(false, true), each(false, true)]
 
   // The engine hasn't been started, or has had time to get into its first buffer or its second.

@@ -2,6 +2,7 @@
 import ../bench/engine { InstantEngine }
 import ../dma { Dma }
 import ../floatlights { Branch, Color, Driver, Section, Wiring }
+import ./rig { white }
 
 type Shape = separate | star | tree | chain
 
@@ -35,7 +36,7 @@ test "a long string of fuses that are all at risk is bridged without delay" {
   var driver = Driver.new(Wiring.new(branches, sections)), instant = InstantEngine.new()
   for lit_half in [1, 0] {
     frame = List.filled_by(16 * count, light => {
-      if light / 8 % 2 == lit_half { Color.from_levels(255, 255, 255) } else { Color {} }
+      if light / 8 % 2 == lit_half { white } else { Color {} }
     })
 
     report = with Dma = edit instant { driver.show(frame) }

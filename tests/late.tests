@@ -1,13 +1,12 @@
 // What the strings show when refills are late.
 import random
-import ../floatlights { Branch, Color, Driver, Levels, Section, TooLate }
-import ./rig { Plan, Rig, expect_no_overload }
+import ../floatlights { Color, Driver, Levels, TooLate }
+import ./rig { Rig, expect_no_overload, white }
+import ./small_floats { on_battery, section }
 
-// One string of 32 lights, which takes four buffers.
+// One string of 32 lights, which takes four buffers, and has been blanked.
 fn garland(limit_ma: u32, max_resends: Size = 8) -> Rig {
-  branches = [Branch { name: "fuse", limit_ma }]
-  sections = [Section { string: 3, lights: 32, branch: "fuse" }]
-  var float = Rig.new(Plan { branches, sections }, max_resends)
+  var float = on_battery(limit_ma, [section(lights: 32, string: 3)], max_resends)
   _ = float.show([Color {}; 32])
   float.engine.history.clear()
   float
@@ -45,7 +44,6 @@ test "a processor that's always too slow is reported, and can recover" {
 }
 
 fn white_half(first: Int) -> List<Color> {
-  white = Color.from_levels(255, 255, 255)
   List.filled_by(32, light => if first <= light < first + 16 { white } else { Color {} })
 }
 

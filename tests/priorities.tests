@@ -1,8 +1,8 @@
 // Which sections give way on an overloaded branch, and how far.
 import random
-import ../floatlights { Branch, Color, Driver, Priority, Scale, Section, Setting }
-import ./rig { Plan, Rig, expect_no_overload, give_random_settings, random_plan }
-import ./small_floats { frame_of, on_battery, red_levels, section, white }
+import ../floatlights { Branch, Color, Driver, Priority, Scale, Setting }
+import ./rig { Plan, Rig, expect_no_overload, give_random_settings, random_plan, white }
+import ./small_floats { frame_of, on_battery, red_levels, section }
 
 test "an emblem stays steady beside a strobe of lower priority" {
   var float = on_battery(10_000, [section(priority: 1), section()])
@@ -14,7 +14,7 @@ test "an emblem stays steady beside a strobe of lower priority" {
 
 test "sections of one priority are dimmed alike, as they are with none" {
   priority = each(-100, 0, 5, 100)
-  var float = on_battery(10_000, [section(priority), section(priority)])
+  var float = on_battery(10_000, [section(priority: priority), section(priority: priority)])
   _ = float.show([white; 200])
   expect float.driver.scales == [52_943, 52_943]
 }
@@ -54,8 +54,8 @@ test "a section only gives way for the branches that it draws through" {
       Branch { name: "crown", limit_ma: 3000, fed_by: "battery" },
     ],
     sections: [
-      section(priority: 2, branch: "crown"),
-      section(priority: 1, branch: "crown"),
+      section(branch: "crown", priority: 2),
+      section(branch: "crown", priority: 1),
       section(),
     ],
   })
@@ -70,7 +70,7 @@ test "a change of priority is bridged and keeps the carried errors, wherever a r
       Branch { name: "battery", limit_ma: 10_000 },
       Branch { name: "cell", limit_ma: 1000 },
     ],
-    sections: [section(), section(priority: 1), Section { ..section(branch: "cell"), string: 1 }],
+    sections: [section(), section(priority: 1), section(string: 1, branch: "cell")],
   })
 
   frame = frame_of([white, white, Color { red: 129 }])

@@ -5,6 +5,9 @@ import ../dma { Dma }
 import ../floatlights { Branch, Color, Draw, Driver, Levels, Report, Section, Setting, Wiring }
 import ../simulator { Picture, Simulator }
 
+pub const white = Color.from_levels(255, 255, 255)
+pub const white_levels = Levels { red: 255, green: 255, blue: 255 }
+
 pub data Plan { branches: List<Branch>, sections: List<Section>, draw: Draw = Draw {} }
 pub data Rig { plan: Plan, driver: Driver, engine: Simulator }
 
@@ -33,20 +36,25 @@ pub fn expect_no_overload(float: Rig) {
 }
 
 pub fn Plan.in_frame_order(self, picture: Picture) -> List<Levels> {
-  var lights = List<Levels>(), next = [0; 16]
-  for number in @section_of_each_light() {
-    string = @sections[number].string
-    lights.push(picture[string][next[string]])
-    next[string] += 1
-  }
-
-  lights
+  (numbers, positions) = (@section_of_each_light(), @positions())
+  List.filled_by(numbers.size, light => picture[@sections[numbers[light]].string][positions[light]])
 }
 
 pub fn Plan.section_of_each_light(self) -> List<Int> {
   var numbers = List<Int>()
   for number, section in @sections { numbers.grow_by(section.lights, number) }
   numbers
+}
+
+// How far each light is along its string.
+pub fn Plan.positions(self) -> List<Int> {
+  var positions = List<Int>(), lengths = [0; 16]
+  for number in @section_of_each_light() {
+    positions.push(lengths[@sections[number].string])
+    lengths[@sections[number].string] += 1
+  }
+
+  positions
 }
 
 // Whether the current of the branch with this name passes through `upstream`.
@@ -56,14 +64,17 @@ pub fn Plan.draws_through(self, name: Str, upstream: Branch) -> Bool {
   })
 }
 
+// What a light draws on top of its idle current.
+pub fn Plan.lit_ua(self, light: Levels) -> Int {
+  draw = @draw
+  Int(light.red) * draw.red_ua + Int(light.green) * draw.green_ua + Int(light.blue) * draw.blue_ua
+}
+
 pub fn Plan.current_ua(self, branch: Branch, lights: [Levels]) -> Int {
   var total = 0
   for light, number in @section_of_each_light() {
     if not @draws_through(@sections[number].branch, branch) { continue }
-    total += @draw.idle_ua
-    total += Int(@draw.red_ua) * lights[light].red
-    total += Int(@draw.green_ua) * lights[light].green
-    total += Int(@draw.blue_ua) * lights[light].blue
+    total += @draw.idle_ua + @lit_ua(lights[light])
   }
 
   total
@@ -116,10 +127,9 @@ pub fn random_plan(edit rng: random.Rng) -> Plan {
   }
 
   count = plan.section_of_each_light().size
-  white = Levels { red: 255, green: 255, blue: 255 }
   for number in 0..plan.branches.size {
     least = plan.current_ua(plan.branches[number], List.filled(count, Levels {}))
-    most = plan.current_ua(plan.branches[number], List.filled(count, white))
+    most = plan.current_ua(plan.branches[number], List.filled(count, white_levels))
     limit_ua = least + (most - least) * [0, 5, 15, 25, 50, 100][rng.below(6)] / 100
     plan.branches[number].limit_ma = u32(limit_ua.ceil_div(1000))
   }

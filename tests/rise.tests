@@ -1,8 +1,8 @@
 // How quickly dimmed sections climb back.
 import random
 import ../floatlights { Branch, Color, Driver, RiseOutOfRange, TooLate }
-import ./rig { Plan, Rig, expect_no_overload }
-import ./small_floats { frame_of, on_battery, red_levels, section, white }
+import ./rig { Plan, Rig, expect_no_overload, white }
+import ./small_floats { frame_of, on_battery, red_levels, section }
 
 const dark = Color {}
 
@@ -142,7 +142,7 @@ test "room that a slow climb leaves isn't handed to other sections" {
       Branch { name: "battery", limit_ma: 8000 },
       Branch { name: "crown", limit_ma: 3000, fed_by: "battery" },
     ],
-    sections: [section(priority: 1, branch: "crown"), section()],
+    sections: [section(branch: "crown", priority: 1), section()],
   })
 
   float.driver.set_rise(1000)
@@ -169,7 +169,7 @@ test "a section climbs all the way to full scale if only a thinner branch's dimm
       Branch { name: "battery", limit_ma: 10_000 },
       Branch { name: "crown", limit_ma: 3000, fed_by: "battery" },
     ],
-    sections: [section(priority: each(0, 1), branch: "crown"), section(), section()],
+    sections: [section(branch: "crown", priority: each(0, 1)), section(), section()],
   })
 
   float.driver.set_rise(10_000)

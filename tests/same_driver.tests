@@ -4,7 +4,7 @@ import ../bench/parade/show
 import ../dma { Buffer, Dma }
 import ../floatlights { Branch, Color, Draw, Driver, Report, Section, Setting, TooLate, Wiring }
 import ./plain_driver { PlainDriver }
-import ./rig { give_random_settings, random_rise, random_setting }
+import ./rig { give_random_settings, random_rise, random_setting, white }
 
 type Call =
   | fill(Buffer, List<u16>)
@@ -127,7 +127,7 @@ fn repaint(edit rng: random.Rng, edit frame: [Color]) {
 
     frame[light] = match style {
       0 => Color {}
-      1 => Color.from_levels(255, 255, 255)
+      1 => white
       2 => solid
       3 => Color { ..random_color(edit rng), green: solid.green }
       4 => random_color(edit rng, 600)
@@ -231,9 +231,9 @@ test "the drivers agree on one very long, very hungry section" {
     Draw { red_ua: 65_535, green_ua: 65_535, blue_ua: 65_534 },
   )
 
-  var pair = Pair.new(float), frame = List.filled(lights, Color.from_levels(255, 255, 255))
+  var pair = Pair.new(float), frame = List.filled(lights, white)
   for dark in [0, lights - 1] {
-    frame.fill(Color.from_levels(255, 255, 255))
+    frame.fill(white)
     frame[dark] = Color {}
     expect pair.show(frame) is some(report) and report.dimmed_sections == 1
   }
