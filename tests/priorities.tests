@@ -1,7 +1,9 @@
 // Which sections give way on an overloaded branch, and how far.
 import random
 import ../floatlights { Branch, Color, Driver, Priority, Scale, Setting }
-import ./rig { Plan, Rig, expect_no_overload, give_random_settings, random_plan, white }
+import ./rig {
+  Plan, Rig, expect_no_overload, give_random_settings, random_plan, random_rise, white,
+}
 import ./small_floats { frame_of, on_battery, red_levels, section }
 
 test "an emblem stays steady beside a strobe of lower priority" {
@@ -127,19 +129,14 @@ test "a value out of range, or a section that doesn't exist, is refused" {
   expect Priority.of(priority) is none and Scale.of(floor) is none
 }
 
-// The scales of a new driver's first frame.
-fn scales_for(plan: Plan, frame: [Color]) -> List<Int> {
-  var float = Rig.new(plan)
-  _ = float.show(frame)
-  float.driver.scales.map(scale => Int(scale))
-}
-
 test "no section is dimmed before its turn, or goes below a floor that fits" (seed: u32) {
   var rng = random.new(seed)
   var plan = random_plan(edit rng)
   give_random_settings(edit rng, edit plan.sections)
   frame = plan.random_frame(edit rng)
-  scales = scales_for(plan, frame)
+  var float = Rig.new(plan)
+  _ = float.show(frame)
+  scales = float.driver.scales.map(scale => Int(scale))
   for number, own in plan.sections {
     expect not plan.is_at_risk(own, frame, scales)
     lower_at_floors = plan.sections.map(other => if other.priority < own.priority {
@@ -160,13 +157,21 @@ test "with no floors, the colors of lower priorities don't change a section's sc
   give_random_settings(edit rng, edit plan.sections)
   for edit each in plan.sections { each.floor = 0 }
   priority = plan.sections[0].priority
-  var frame = plan.random_frame(edit rng)
-  (before, repainted) = (scales_for(plan, frame), plan.random_frame(edit rng))
-  for light, number in plan.section_of_each_light() {
-    if plan.sections[number].priority < priority { frame[light] = repainted[light] }
-  }
+  var float = Rig.new(plan), repainted = Rig.new(plan)
+  rise = each(65_536, random_rise(edit rng))
+  float.driver.set_rise(rise)
+  repainted.driver.set_rise(rise)
+  for _ in 0..4 {
+    var frame = plan.random_frame(edit rng)
+    _ = float.show(frame)
+    other = plan.random_frame(edit rng)
+    for light, number in plan.section_of_each_light() {
+      if plan.sections[number].priority < priority { frame[light] = other[light] }
+    }
 
-  for number, scale in scales_for(plan, frame) {
-    expect scale == before[number] or plan.sections[number].priority < priority
+    _ = repainted.show(frame)
+    for number, scale in repainted.driver.scales {
+      expect scale == float.driver.scales[number] or plan.sections[number].priority < priority
+    }
   }
 }

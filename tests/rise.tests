@@ -204,28 +204,3 @@ test "no rise raises a scale, or overloads a branch in a frame that's cut short"
 
   expect_no_overload(slowed)
 }
-
-test "with no floors, the colors of lower priorities don't change a section's climb" (seed: u32) {
-  var rng = random.new(seed)
-  var plan = rig.random_plan(edit rng)
-  rig.give_random_settings(edit rng, edit plan.sections)
-  for edit each in plan.sections { each.floor = 0 }
-  priority = plan.sections[0].priority
-  var float = Rig.new(plan), repainted = Rig.new(plan)
-  rise = rig.random_rise(edit rng)
-  float.driver.set_rise(rise)
-  repainted.driver.set_rise(rise)
-  for _ in 0..4 {
-    var frame = plan.random_frame(edit rng)
-    _ = float.show(frame)
-    other = plan.random_frame(edit rng)
-    for light, number in plan.section_of_each_light() {
-      if plan.sections[number].priority < priority { frame[light] = other[light] }
-    }
-
-    _ = repainted.show(frame)
-    for number, scale in repainted.driver.scales {
-      expect scale == float.driver.scales[number] or plan.sections[number].priority < priority
-    }
-  }
-}

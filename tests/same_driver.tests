@@ -3,17 +3,9 @@ import random
 import ../bench/parade/show
 import ../dma { Buffer, Dma }
 import ../floatlights { Branch, Color, Draw, Driver, Report, Section, Setting, TooLate, Wiring }
+import ./calls { Call }
 import ./plain_driver { PlainDriver }
 import ./rig { give_random_settings, random_rise, random_setting, white }
-
-type Call =
-  | fill(Buffer, List<u16>)
-  | link(Buffer)
-  | unlink(Buffer)
-  | start
-  | wait_for(Buffer)
-  | wait_for_stop
-  | pause(Duration)
 
 // Each transfer takes the last of `cuts`, if there is one, and stops after that many buffers.
 type Recorder { cuts: List<Int>, calls: List<Call> = [], filled: Size = 0 }
@@ -137,47 +129,42 @@ fn repaint(edit rng: random.Rng, edit frame: [Color]) {
   }
 }
 
-test "the drivers agree on any float, through resends and abandoned frames" (seed: u32) {
+// Shows frames on a random float, some of which are resent or given up on. Before each, `change`
+// may alter both drivers.
+fn expect_agreement(seed: u32, has_settings: Bool, change: fn(edit random.Rng, edit Pair)) {
   var rng = random.new(seed)
-  float = random_float(edit rng, has_settings: each(false, true))
+  float = random_float(edit rng, has_settings)
   var pair = Pair.new(float, rng.below(3)), frame = List.filled(float.light_count, Color {})
   pieces = float.longest_string() / 8 + 1
-  for _ in 0..6 {
-    repaint(edit rng, edit frame)
-    count = one_of(edit rng, [0, 1, 4])
-    _ = pair.show(frame, List.filled_by(count, _ => rng.below(pieces + pieces / 2)))
+  for _ in 0..8 {
+    change(edit rng, edit pair)
+    if rng.below(4) > 0 { repaint(edit rng, edit frame) }
+    (count, latest) = (one_of(edit rng, [0, 0, 1, 2, 4]), one_of(edit rng, [20, pieces * 3 / 2]))
+    _ = pair.show(frame, List.filled_by(count, _ => rng.below(latest)))
   }
+}
+
+test "the drivers agree on any float, through resends and abandoned frames" (seed: u32) {
+  expect_agreement(seed, each(false, true), (_, _) => {})
 }
 
 test "the drivers agree as settings come and go between frames" (seed: u32) {
-  var rng = random.new(seed)
-  float = random_float(edit rng, has_settings: false)
-  var pair = Pair.new(float, rng.below(2)), frame = List.filled(float.light_count, Color {})
-  for _ in 0..6 {
+  expect_agreement(seed, false, (edit rng, edit pair) => {
     has_settings = rng.below(3) > 0
-    for section in 0..float.spans.size {
+    for section in 0..pair.plain.settings.size {
       pair.set(section, if has_settings { random_setting(edit rng) } else { Setting {} })
     }
-
-    if rng.below(3) > 0 { repaint(edit rng, edit frame) }
-    _ = pair.show(frame, List.filled_by(rng.below(3), _ => rng.below(20)))
-  }
+  })
 }
 
 test "the drivers agree as the rise and the settings change between frames" (seed: u32) {
-  var rng = random.new(seed)
   has_settings = each(false, true)
-  float = random_float(edit rng, has_settings)
-  var pair = Pair.new(float, rng.below(2)), frame = List.filled(float.light_count, Color {})
-  for _ in 0..8 {
+  expect_agreement(seed, has_settings, (edit rng, edit pair) => {
     if rng.below(2) == 0 { pair.set_rise(random_rise(edit rng)) }
     if has_settings {
-      pair.set(rng.below(float.spans.size), random_setting(edit rng))
+      pair.set(rng.below(pair.plain.settings.size), random_setting(edit rng))
     }
-
-    if rng.below(4) > 0 { repaint(edit rng, edit frame) }
-    _ = pair.show(frame, List.filled_by(rng.below(3), _ => rng.below(20)))
-  }
+  })
 }
 
 // Here rounding is a large part of the current, so the limiter's model is as wrong as it can be.
