@@ -45,6 +45,20 @@ test "a limit that no dimming could meet is refused" {
   ]) fails :overloaded_when_dark("fuse")
 }
 
+fn refusal(given: [Branch]) -> Text {
+  _ = Wiring.new(given, sections[..1]) catch e { return "{e}" }
+  panic("it was accepted")
+}
+
+test "a refusal names its branch" {
+  wing = Branch { name: "wing", limit_ma: 500 }
+  expect refusal([wing, wing]) == "two branches are named wing"
+  expect refusal([]) == "no branch is named wing"
+  expect refusal([Branch { ..wing, fed_by: "wing" }]) == "the branch wing feeds itself"
+  expect refusal([Branch { ..wing, limit_ma: 1 }])
+    == "the branch wing is over its limit with all its lights dark"
+}
+
 // It has to finish within a test's limit on steps, so don't give it a time limit instead.
 test "a daisy chain of 5,000 branches is accepted without delay" {
   chain = List.filled_by(5000, number => Branch {

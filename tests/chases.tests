@@ -1,5 +1,5 @@
 // What the strings show between the two passes of a bridged frame.
-import ../floatlights { Branch, Color, Levels, TooLate }
+import ../floatlights { Branch, Color, Levels, Scale, TooLate }
 import ./rig { Plan, Rig, expect_no_overload, white }
 import ./small_floats { on_battery, section }
 
@@ -158,6 +158,50 @@ test "lights that wait for a fuse count for its feeder too" {
   sections = [section(lights: 96), section(lights: 96, string: 1, branch: "fuse")]
   var scene = Scene { float: Rig.new(Plan { branches, sections }), acts: [:halves, :halves] }
   expect scene.play() == [Counts { first: [48, 16], new_in_first: [48, 16], second: [48, 48] }; 15]
+}
+
+// Shows a frame that has to be bridged, and returns the lights that waited with their old colors.
+fn waiting_in(edit float: Rig, frame: [Color]) -> List<Int> {
+  shown = float.lights()
+  float.engine.history.clear()
+  expect float.show(frame).was_bridged
+  first = float.plan.in_frame_order(float.engine.history[0])
+  waiting = numbers(0, frame.size).filter(light => first[light] != float.driver.levels[light])
+  expect waiting.all(light => first[light] == shown[light])
+  waiting
+}
+
+fn numbers(first: Int, end: Int) -> List<Int> { List.filled_by(end - first, at => first + at) }
+
+// Two sections that are about to jump. The first in the frame is on the later string.
+fn crossed_halves(floor: Scale = 0) -> Scene {
+  sections = [section(lights: 96, string: 1, floor: floor), section(lights: 96)]
+  var scene = Scene { float: on_battery(10_000, sections), acts: [:halves, :halves] }
+  _ = scene.float.show(scene.frame(1))
+  scene
+}
+
+test "lights wait buffer by buffer, and then in the frame's order, whatever their floors" {
+  var scene = crossed_halves(floor: each(0, 65_536))
+  frame = scene.frame(2)
+  expect waiting_in(edit scene.float, frame) == numbers(0, 16) + numbers(96, 110)
+}
+
+test "a change of priority counts for the next frame's waiting lights" {
+  var scene = crossed_halves()
+  scene.float.driver.set_priority(0, 1)
+  frame = scene.frame(2)
+  expect waiting_in(edit scene.float, frame) == numbers(96, 126)
+}
+
+test "a light that waits keeps its color, and one that draws no more doesn't wait" {
+  (red, green, blue) = (Color { red: 65_535 }, Color { green: 65_535 }, Color { blue: 65_535 })
+  var float = on_battery(5000, [section(lights: 104)])
+  _ = float.show(List.filled(8, red) + List.filled(48, blue) + List.filled(48, white))
+  next = List.filled(8, green) + List.filled(48, white) + List.filled(48, blue)
+  expect waiting_in(edit float, next) == numbers(8, 35)
+  expect float.engine.history[0][0][..35]
+    == List.filled(8, Levels { green: 255 }) + List.filled(27, Levels { blue: 255 })
 }
 
 // Returns a scene whose frame 2 will be bridged, and will have this refill late. The two buffers

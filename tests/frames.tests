@@ -29,6 +29,16 @@ test "the hungriest possible lights are held to the tightest and the loosest lim
   }
 }
 
+test "a color between two levels counts as the higher one" {
+  (limit_ma, scale, third) = each((u32(1200), 511, u8(0)), (u32(1237), 65_536, u8(1)))
+  var float = on_battery(limit_ma, [section(lights: 1000)])
+  for level in [0, 0, third] {
+    _ = float.show([Color { red: 128, green: 128, blue: 128 }; 1000])
+    expect float.driver.scales == [scale]
+    expect float.lights() == [Levels { red: level, green: level, blue: level }; 1000]
+  }
+}
+
 // A full buffer.
 fn white_rows() -> List<u16> {
   List.filled_by(576, slot => if slot % 3 < 2 { u16(0xffff) } else { 0 })

@@ -1,7 +1,7 @@
 // What the strings show when refills are late.
 import random
 import ../floatlights { Color, Driver, Levels, TooLate }
-import ./rig { Rig, expect_no_overload, white }
+import ./rig { Rig, expect_no_overload, refusal, white }
 import ./small_floats { on_battery, section }
 
 // One string of 32 lights, which takes four buffers, and has been blanked.
@@ -83,6 +83,25 @@ test "a driver that gives up on blanking lights nothing until it has blanked" {
   _ = float.show(white_half(0))
   expect float.lights() == float.driver.levels and float.lights()[0].red == 255
   expect_no_overload(float)
+}
+
+// Returns a new float whose blanking will have one late refill, and whose first frame another.
+fn late_twice(max_resends: Size) -> Rig {
+  var float = on_battery(10_000, [section()], max_resends)
+
+  // Taking over the engine is 4 calls, a try that's cut short here is 11, and a whole one is 52.
+  float.engine.stall(4 + calls_before_refill, 500us)
+  float.engine.stall(4 + 11 + 52 + calls_before_refill, 500us)
+  float
+}
+
+test "the blanking and the first frame share one allowance of resends" {
+  var patient = late_twice(max_resends: 2), hasty = late_twice(max_resends: 1)
+  expect patient.show([white; 100]).resends == 2
+  expect patient.engine.history.map(picture => picture[0].count(light => light.red == 255))
+    == [0, 0, 16, 100]
+  expect refusal(() => { _ = hasty.show([white; 100]) })
+    == "gave up on a frame after late refills (max_resends is 1)"
 }
 
 test "any float stays within its limits through stalls and abandoned frames" (seed: u32) {

@@ -2,7 +2,7 @@
 import random
 import ../floatlights { Branch, Color, Driver, Priority, Scale, Setting }
 import ./rig {
-  Plan, Rig, expect_no_overload, give_random_settings, random_plan, random_rise, white,
+  Plan, Rig, expect_no_overload, give_random_settings, random_plan, random_rise, refusal, white,
 }
 import ./small_floats { frame_of, on_battery, red_levels, section }
 
@@ -19,6 +19,18 @@ test "sections of one priority are dimmed alike, as they are with none" {
   var float = on_battery(10_000, [section(priority: priority), section(priority: priority)])
   _ = float.show([white; 200])
   expect float.driver.scales == [52_943, 52_943]
+}
+
+// The meter reads 32 lights at a time, so a smaller float is padded.
+test "both limiters give exact scales to a float of about one block" {
+  (lights, shared) = each((u32(15), 26_729), (u32(16), 25_958), (u32(17), 25_187))
+  var float = on_battery(800, [section(lights: 16), section(lights: lights, string: 1)])
+  frame = List.filled(16 + lights, white)
+  _ = float.show(frame)
+  expect float.driver.scales == [shared, shared]
+  float.driver.set_priority(0, 1)
+  _ = float.show(frame)
+  expect float.driver.scales == [51_915, 0]
 }
 
 test "the next priority gives way once the lowest is at 0, even if that's dark" {
@@ -127,6 +139,15 @@ test "a value out of range, or a section that doesn't exist, is refused" {
 
   // Nor can a Section hold them.
   expect Priority.of(priority) is none and Scale.of(floor) is none
+}
+
+test "a refused setting says what was wrong" {
+  var float = on_battery(10_000, [section()])
+  expect refusal(() => float.driver.set_priority(1, 0)) == "there's no section 1"
+  expect refusal(() => float.driver.set_priority(0, 101))
+    == "the priority 101 isn't from -100 to 100"
+  expect refusal(() => float.driver.set_floor(0, 65_537)) == "the floor 65537 isn't from 0 to 65536"
+  expect refusal(() => float.driver.set_rise(0)) == "the rise 0 isn't from 1 to 65536"
 }
 
 test "no section is dimmed before its turn, or goes below a floor that fits" (seed: u32) {

@@ -35,6 +35,12 @@ pub fn expect_no_overload(float: Rig) {
   }
 }
 
+// Returns the words of a call's failure.
+pub fn refusal<E: Shown>(call: fn() fails E) -> Text {
+  call() catch e { return "{e}" }
+  panic("it didn't fail")
+}
+
 pub fn Plan.in_frame_order(self, picture: Picture) -> List<Levels> {
   (numbers, positions) = (@section_of_each_light(), @positions())
   List.filled_by(numbers.size, light => picture[@sections[numbers[light]].string][positions[light]])

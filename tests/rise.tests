@@ -163,6 +163,17 @@ test "so is one that has room with the lower priorities at their floors" {
   expect scales_after(edit float, [Color.from_levels(128, 128, 128), white]) == [65_536, 1]
 }
 
+test "a float of less than a block has its room judged like any other" {
+  var float = on_battery(800, [section(lights: 16, priority: 1), section(lights: 15, string: 1)])
+  float.driver.set_rise(1000)
+  _ = float.show([white; 31])
+  frame = List.filled(16, Color.from_levels(128, 128, 128)) + List.filled(15, white)
+  for scale in [1000, 2000] {
+    _ = float.show(frame)
+    expect float.driver.scales == [65_536, scale]
+  }
+}
+
 test "a section climbs all the way to full scale if only a thinner branch's dimming makes room" {
   var float = Rig.new(Plan {
     branches: [
