@@ -53,7 +53,7 @@ pub fn Bridge.new(float: Layout) -> Bridge {
     before: List.filled(float.stretches.size, [0; 8]),
     after: List.filled(float.stretches.size, [0; 8]),
     bounds_ua: List.filled(float.nodes.size, 0),
-    rises_ua: List.filled(float.batch_count(), [0; 8]),
+    rises_ua: List.filled(float.batches.size, [0; 8]),
   }
 }
 

@@ -86,10 +86,6 @@ internal inline fn high_product(a: u16, b: u16) -> u16 { u16((u32(a) * b) >> 16)
 
 pub spec fn scaled(value: Int, scale: Int) -> Int { value * scale / 65_536 }
 
-pub proof fn packing_keeps_scale(value: u16, scale: Scale) {
-  claim dimmed_by_packed(value, packed(scale)) == scaled(value, scale)
-}
-
 pub spec fn peak_level(value: Int, scale: Int) -> Int { (value * scale / 65_536).ceil_div(257) }
 
 // Whether the dimmed color and the old carry add up to just what's shown and the new carry.

@@ -20,7 +20,9 @@ import ./shares
 import ./transfer
 import ./wiring
 
-// These are all the types that callers can reach from a Driver.
+// These repeat floatlights.stet, and have to. An exported method can only use a port if its type is
+// declared in a `pub module`, and such a module has to export every private type that callers can
+// reach from its own.
 pub type Color = color.Color
 pub type Levels = color.Levels
 pub type Scale = color.Scale

@@ -135,8 +135,6 @@ pub fn Layout.new(float: Wiring) -> Layout {
   }
 }
 
-pub fn Layout.batch_count(self) -> Size { @row_count.ceil_div(rows_per_batch) }
-
 // Returns the stretches of a node and of all the nodes beyond it.
 pub fn Layout.stretches_through(self, node: Size) -> Indexes {
   Indexes { first: @nodes[node].stretches.first, end: @nodes[@nodes[node].end - 1].stretches.end }

@@ -125,14 +125,6 @@ pub proof fn stretches_add_up(float: Layout, first: Int, end: Int, amounts: [Int
   }
 }
 
-pub proof fn stretches_are_in_order(float: Layout, first: Int, end: Int) {
-  require 0 <= first <= end <= float.nodes.size
-  claim 0
-    <= stretches_before(float.nodes, first)
-    <= stretches_before(float.nodes, end)
-    <= float.stretches.size
-}
-
 proof fn span_adds_up(float: Layout, first: Int, end: Int, section: Int, amounts: [Int]) {
   require 0 <= section < float.wiring.spans.size, amounts.size == float.light_count
 
