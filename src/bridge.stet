@@ -10,7 +10,10 @@ part proofs/loads, proofs/bridge
 import ../dma { lights_per_buffer }
 import ./color { Levels }
 import ./first_pass
-import ./layout { Layout, Stretch }
+import ./layout {
+  Layout, Stretch, circuit_adds_up, ends_of_a_pass, is_node_of, step_of_a_pass, stretches_add_up,
+  stretches_before,
+}
 import ./waveform { rows_per_batch }
 import ./wiring { Draw }
 
@@ -43,72 +46,72 @@ pub type Bridge {
 }
 
 // Returns a bridge that starts from darkness.
-pub fn Bridge.new(float: Layout) -> Bridge {
-  claim result.suits(float) and result.levels == float.wiring.darkness()
+pub fn Bridge.new(layout: Layout) -> Bridge {
+  claim result.suits(layout) and result.levels == layout.wiring.darkness()
 
-  proof darkness_is_no_load(float)
+  proof darkness_is_no_load(layout)
   Bridge {
-    levels: proof_only(float.wiring.darkness()),
-    is_at_risk: List.filled(float.nodes.size, false),
-    before: List.filled(float.stretches.size, [0; 8]),
-    after: List.filled(float.stretches.size, [0; 8]),
-    bounds_ua: List.filled(float.nodes.size, 0),
-    rises_ua: List.filled(float.batches.size, [0; 8]),
+    levels: proof_only(layout.wiring.darkness()),
+    is_at_risk: List.filled(layout.nodes.size, false),
+    before: List.filled(layout.stretches.size, [0; 8]),
+    after: List.filled(layout.stretches.size, [0; 8]),
+    bounds_ua: List.filled(layout.nodes.size, 0),
+    rises_ua: List.filled(layout.batches.size, [0; 8]),
   }
 }
 
 // Returns true if a bridge has to be sent on the way from the last call's levels to these.
-internal simd fn Bridge.plan(edit self, float: Layout, next: [Levels]) -> Bool {
-  proved require @suits(float) and next.size == float.light_count
+internal simd fn Bridge.plan(edit self, layout: Layout, next: [Levels]) -> Bool {
+  proved require @suits(layout) and next.size == layout.light_count
   claim never allocates
-  claim @suits(float) and @levels == next and result == @is_at_risk.has(true)
+  claim @suits(layout) and @levels == next and result == @is_at_risk.has(true)
 
   // No cut overloads a node that isn't at risk.
-  claim has_every_risk(float, @is_at_risk, next, old @levels)
+  claim has_every_risk(layout, @is_at_risk, next, old @levels)
 
   swap(edit @before, edit @after)
-  measure(float.stretches, next, float.draw, edit @after)
+  measure(layout.stretches, next, layout.draw, edit @after)
   @levels = proof_only(next)
-  for number, node in float.nodes {
-    invariant @bounds_ua.size == float.nodes.size
-      and every at in 0..number { @bounds_ua[at] == bound(float, @before, @after, at, at + 1) }
+  for number, node in layout.nodes {
+    invariant @bounds_ua.size == layout.nodes.size
+      and every at in 0..number { @bounds_ua[at] == bound(layout, @before, @after, at, at + 1) }
 
     (first, end) = (node.stretches.first, node.stretches.end)
     @bounds_ua[number] = brighter_total(@before[first..end], @after[first..end])
-    proof own_bound_is(float, @before, @after, number)
+    proof own_bound_is(layout, @before, @after, number)
   }
 
-  proof layout.ends_of_a_pass(float)
-  proof no_nodes_have_no_bound(float, @before, @after)
-  for number, node in reverse float.nodes {
-    invariant @bounds_ua.size == float.nodes.size and every at, each in float.nodes {
+  proof ends_of_a_pass(layout)
+  proof no_nodes_have_no_bound(layout, @before, @after)
+  for number, node in reverse layout.nodes {
+    invariant @bounds_ua.size == layout.nodes.size and every at, each in layout.nodes {
       @bounds_ua[at]
-        == bound(float, @before, @after, at, at + 1)
-          + bound(float, @before, @after, float.added_from(at, number), each.end)
+        == bound(layout, @before, @after, at, at + 1)
+          + bound(layout, @before, @after, layout.added_from(at, number), each.end)
     }
 
     proof {
-      layout.step_of_a_pass(float, number)
-      bounds_join(float, @before, @after, number, number + 1, node.end)
+      step_of_a_pass(layout, number)
+      bounds_join(layout, @before, @after, number, number + 1, node.end)
       if node.feeder is some(feeder) {
-        bounds_join(float, @before, @after, number, node.end, float.nodes[feeder].end)
+        bounds_join(layout, @before, @after, number, node.end, layout.nodes[feeder].end)
       }
     }
 
     if node.feeder is some(feeder) { @bounds_ua[feeder] += @bounds_ua[number] }
   }
 
-  for number, node in float.nodes {
+  for number, node in layout.nodes {
     invariant every at in 0..number {
-      @is_at_risk[at] or survives_any_cut(float, at, next, old @levels)
+      @is_at_risk[at] or survives_any_cut(layout, at, next, old @levels)
     }
 
-    proof bounds_join(float, @before, @after, number, number + 1, node.end)
-    proof bound_is_above_cuts(float, @before, @after, number)
+    proof bounds_join(layout, @before, @after, number, number + 1, node.end)
+    proof bound_is_above_cuts(layout, @before, @after, number)
     var worst_ua = @bounds_ua[number]
-    if worst_ua > node.room_ua { worst_ua = @worst_cut_ua(float, number) }
+    if worst_ua > node.room_ua { worst_ua = @worst_cut_ua(layout, number) }
     proof if worst_ua <= node.room_ua {
-      low_cuts_are_survived(float, @before, @after, number, next, old @levels, worst_ua)
+      low_cuts_are_survived(layout, @before, @after, number, next, old @levels, worst_ua)
     }
 
     @is_at_risk[number] = worst_ua > node.room_ua
@@ -118,21 +121,21 @@ internal simd fn Bridge.plan(edit self, float: Layout, next: [Levels]) -> Bool {
 }
 
 // Returns the most that a node's lights would draw if the frame stopped at the end of any buffer.
-simd fn Bridge.worst_cut_ua(edit self, float: Layout, node: Size) -> Int {
-  proved require node < float.nodes.size and are_cleared(@rises_ua, float)
-  proved require @before.size == float.stretches.size and @after.size == float.stretches.size
-  claim are_cleared(@rises_ua, float) and is_above_cuts(float, @before, @after, node, result)
+simd fn Bridge.worst_cut_ua(edit self, layout: Layout, node: Size) -> Int {
+  proved require node < layout.nodes.size and are_cleared(@rises_ua, layout)
+  proved require @before.size == layout.stretches.size and @after.size == layout.stretches.size
+  claim are_cleared(@rises_ua, layout) and is_above_cuts(layout, @before, @after, node, result)
 
-  through = float.stretches_through(node)
+  through = layout.stretches_through(node)
   var first_batch = @rises_ua.size, end_batch = 0
   for index in through.first..through.end {
-    invariant @rises_ua.size == float.batches.size and every number, rises in @rises_ua {
+    invariant @rises_ua.size == layout.batches.size and every number, rises in @rises_ua {
       every k in 0..8 {
-        rises[k] == rise(float, @before, @after, through.first, index, 8 * number + k)
+        rises[k] == rise(layout, @before, @after, through.first, index, 8 * number + k)
       }
     }
 
-    batch = float.stretches[index].batch
+    batch = layout.stretches[index].batch
     (first_batch, end_batch) = (min(first_batch, batch), max(end_batch, batch + 1))
     (before, after) = (@before[index], @after[index])
     var rises = @rises_ua[batch]
@@ -142,12 +145,12 @@ simd fn Bridge.worst_cut_ua(edit self, float: Layout, node: Size) -> Int {
 
   shown = @before[through.first..through.end]
   var current = brighter_total(shown, shown), worst = current
-  spec cuts = cut_currents(float, @before, @after, through.first, through.end)
-  proof cuts_rise(float, @before, @after, through.first, through.end, first_batch, end_batch)
+  spec cuts = cut_currents(layout, @before, @after, through.first, through.end)
+  proof cuts_rise(layout, @before, @after, through.first, through.end, first_batch, end_batch)
   for batch in first_batch..end_batch {
     invariant current == cuts[8 * batch]
       and every buffers in 0..8 * batch + 1 { cuts[buffers] <= worst }
-    invariant @rises_ua.size == float.batches.size and every number, rises in @rises_ua {
+    invariant @rises_ua.size == layout.batches.size and every number, rises in @rises_ua {
       every k in 0..8 {
         rises[k] == if number < batch { 0 } else { cuts[8 * number + k + 1] - cuts[8 * number + k] }
       }
@@ -284,9 +287,9 @@ fn buffer_currents_at_edge(lights: [Levels], first_row: Int, draw: Draw) -> Load
 }
 
 // What the lights on a node and beyond it draw, on top of their idle current.
-pub spec fn node_ua(float: Layout, node: Int, levels: [Levels]) -> Int {
-  end = float.nodes.get(node)?.end else return 0
-  float.total(node, end, lights_ua(levels, float.draw))
+pub spec fn node_ua(layout: Layout, node: Int, levels: [Levels]) -> Int {
+  end = layout.nodes.get(node)?.end else return 0
+  layout.total(node, end, lights_ua(levels, layout.draw))
 }
 
 pub spec fn lights_ua(levels: [Levels], draw: Draw) -> [Int] {
@@ -294,20 +297,20 @@ pub spec fn lights_ua(levels: [Levels], draw: Draw) -> [Int] {
 }
 
 // Whether a node stays within its limit, whichever buffer the next frame stops at.
-pub spec fn survives_any_cut(float: Layout, node: Int, next: [Levels], shown: [Levels]) -> Bool {
+pub spec fn survives_any_cut(layout: Layout, node: Int, next: [Levels], shown: [Levels]) -> Bool {
   opaque
-  0 <= node < float.nodes.size and every buffers in 0..8 * float.batches.size + 1 {
-    node_ua(float, node, float.wiring.cut(next, shown, 8 * buffers)) <= float.nodes[node].room_ua
+  0 <= node < layout.nodes.size and every buffers in 0..8 * layout.batches.size + 1 {
+    node_ua(layout, node, layout.wiring.cut(next, shown, 8 * buffers)) <= layout.nodes[node].room_ua
   }
 }
 
 pub spec fn has_every_risk(
-  float: Layout,
+  layout: Layout,
   is_at_risk: [Bool],
   next: [Levels],
   shown: [Levels],
 ) -> Bool {
-  is_at_risk.size == float.nodes.size and every node in 0..float.nodes.size {
-    is_at_risk[node] or survives_any_cut(float, node, next, shown)
+  is_at_risk.size == layout.nodes.size and every node in 0..layout.nodes.size {
+    is_at_risk[node] or survives_any_cut(layout, node, next, shown)
   }
 }

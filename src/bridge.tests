@@ -20,10 +20,10 @@ fn spark_at(position: Int) -> List<Levels> {
 }
 
 fn needs_bridge(limit_ma: u32, from: Int, to: Int) -> Bool {
-  float = two_fuses(limit_ma)
-  var bridge = Bridge.new(float)
-  _ = bridge.plan(float, spark_at(from))
-  bridge.plan(float, spark_at(to))
+  layout = two_fuses(limit_ma)
+  var bridge = Bridge.new(layout)
+  _ = bridge.plan(layout, spark_at(from))
+  bridge.plan(layout, spark_at(to))
 }
 
 // Only a spark that moves back into an earlier buffer can be lit twice.
@@ -36,9 +36,9 @@ test needs_bridge {
 }
 
 test "only the branch that a cut would overload is at risk" {
-  float = two_fuses(100)
-  var bridge = Bridge.new(float)
-  _ = bridge.plan(float, spark_at(8))
-  expect bridge.plan(float, spark_at(7))
+  layout = two_fuses(100)
+  var bridge = Bridge.new(layout)
+  _ = bridge.plan(layout, spark_at(8))
+  expect bridge.plan(layout, spark_at(7))
   expect bridge.is_at_risk == [true, false]
 }

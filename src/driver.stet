@@ -117,7 +117,7 @@ pub fn Driver.new(take float: Wiring, max_resends: Size = 8) -> Driver {
   claim result.settings == float.initial_settings
   claim result.rise == 65_536 and every scale in result.scales { scale == full_scale }
 
-  plan = Layout.new(float)
+  layout = Layout.new(float)
   Driver {
     scales: List.filled(float.spans.size, full_scale),
     levels: List.filled(float.light_count, Levels {}),
@@ -125,9 +125,9 @@ pub fn Driver.new(take float: Wiring, max_resends: Size = 8) -> Driver {
     carries: List.filled(float.light_count, Carry {}),
     settings: float.initial_settings,
     sections_with_settings: float.initial_settings.count(setting => setting != Setting {}),
-    limiter: Limiter.new(plan),
-    output: Output.new(plan, max_resends),
-    layout: plan,
+    limiter: Limiter.new(layout),
+    output: Output.new(layout, max_resends),
+    layout,
     wiring: float,
   }
 }
@@ -198,11 +198,11 @@ pub fn Driver.set_rise(edit self, rise: Int) fails RiseOutOfRange uses nothing {
 }
 
 // The scales that a frame has without a rise. Each branch in turn gets the highest cap that fits.
-spec fn unslowed_scales(float: Layout, settings: [Setting], frame: [Color]) -> [Scale] {
+spec fn unslowed_scales(layout: Layout, settings: [Setting], frame: [Color]) -> [Scale] {
   if settings.count(setting => setting != Setting {}) == 0 {
-    shares.section_scales(float, frame)
+    shares.section_scales(layout, frame)
   } else {
-    ladder.settled(float.wiring, settings, frame, float.wiring.circuits.size)
+    ladder.settled(layout.wiring, settings, frame, layout.wiring.circuits.size)
   }
 }
 

@@ -4,7 +4,7 @@
 // It assumes that a transfer changes the rows that the engine says it played, and no others.
 import ../dma { Dma }
 import ./color { Levels }
-import ./layout { Layout }
+import ./layout { Layout, lights_are_on_rows }
 import ./picture { Picture }
 import ./transfer
 import ./wiring { Wiring }
@@ -15,52 +15,52 @@ pub type Lights {
   pub readonly showing: ProofOnly<List<Levels>>,
 }
 
-pub fn Lights.new(float: Layout) -> Lights {
-  claim not result.is_known and result.showing == float.wiring.darkness()
+pub fn Lights.new(layout: Layout) -> Lights {
+  claim not result.is_known and result.showing == layout.wiring.darkness()
 
-  Lights { is_known: proof_only(false), showing: proof_only(float.wiring.darkness()) }
+  Lights { is_known: proof_only(false), showing: proof_only(layout.wiring.darkness()) }
 }
 
 // Sends a picture until it's complete, or there are no resends left. Returns the most rows that any
 // try reached.
 internal fn Lights.send(
   edit self,
-  float: Layout,
+  layout: Layout,
   source: Picture,
   max_resends: Size,
   edit resends: Size,
 ) -> Size {
   spec next = source.lights()
-  proved require source.levels.size == float.light_count and @showing.size == float.light_count
-  proved require is_safe_to_send(float.wiring, next, @showing)
+  proved require source.levels.size == layout.light_count and @showing.size == layout.light_count
+  proved require is_safe_to_send(layout.wiring, next, @showing)
 
   // Only darkness is safe beside lights that may show anything.
-  proved require @is_known or next == float.wiring.darkness()
-  claim result == float.row_count
-    or (result < float.row_count and result % 8 == 0 and resends >= max_resends)
-  claim @showing == float.wiring.cut(next, old @showing, result)
-  claim if result == float.row_count { transfer.was_played(float.wiring, next) }
+  proved require @is_known or next == layout.wiring.darkness()
+  claim result == layout.row_count
+    or (result < layout.row_count and result % 8 == 0 and resends >= max_resends)
+  claim @showing == layout.wiring.cut(next, old @showing, result)
+  claim if result == layout.row_count { transfer.was_played(layout.wiring, next) }
   claim if succeeds { transfer.send.calls.size == resends - old resends + 1 }
   claim resends <= max(old resends, max_resends)
-  claim @is_known == (old @is_known or result == float.row_count)
+  claim @is_known == (old @is_known or result == layout.row_count)
 
   // Every try is of this picture, and nothing else is sent.
-  claim before transfer.send(sent_on, sent) { identical(sent_on, float) and sent.lights() == next }
+  claim before transfer.send(sent_on, sent) { identical(sent_on, layout) and sent.lights() == next }
 
   claim never uses Dma except [transfer.send]
 
   var reached: Size = 0
   loop {
     // Each try sends the same levels, so only the one that got furthest matters.
-    invariant @showing == float.wiring.cut(next, old @showing, reached)
-    invariant reached < float.row_count or float.row_count == 0
+    invariant @showing == layout.wiring.cut(next, old @showing, reached)
+    invariant reached < layout.row_count or layout.row_count == 0
     decreases max_resends - resends
 
-    sent = transfer.send(float, source)
-    @showing = proof_only(float.wiring.cut(next, @showing, sent))
-    @is_known = proof_only(@is_known or sent == float.row_count)
+    sent = transfer.send(layout, source)
+    @showing = proof_only(layout.wiring.cut(next, @showing, sent))
+    @is_known = proof_only(@is_known or sent == layout.row_count)
     reached = max(reached, sent)
-    if reached == float.row_count or resends >= max_resends { return reached }
+    if reached == layout.row_count or resends >= max_resends { return reached }
     resends += 1
   }
 }
@@ -72,10 +72,10 @@ pub spec fn is_safe_to_send(float: Wiring, next: [Levels], shown: [Levels]) -> B
   }
 }
 
-pub proof fn rows_of_a_cut(float: Layout, next: [Levels], shown: [Levels]) {
-  require next.size == float.light_count, shown.size == float.light_count
-  claim float.wiring.cut(next, shown, 0) == shown
-  claim float.wiring.cut(next, shown, float.row_count) == next
+pub proof fn rows_of_a_cut(layout: Layout, next: [Levels], shown: [Levels]) {
+  require next.size == layout.light_count, shown.size == layout.light_count
+  claim layout.wiring.cut(next, shown, 0) == shown
+  claim layout.wiring.cut(next, shown, layout.row_count) == next
 
-  layout.lights_are_on_rows(float)
+  lights_are_on_rows(layout)
 }

@@ -9,7 +9,10 @@
 part proofs/limiter, proofs/fairness
 
 import ./color { Carry, Color, Levels, Scale, full_scale, is_dithered, lights_per_block }
-import ./layout { Indexes, Layout }
+import ./layout {
+  Indexes, Layout, circuit_adds_up, ends_of_a_pass, is_node_of, node_of, runs_add_up,
+  step_of_a_pass, totals_compare, totals_join,
+}
 import ./meter { light_peak }
 import ./search { Clues, Search }
 import ./shares { best_cap, fed, margin, peak, scale_of, through }
@@ -42,26 +45,26 @@ pub type Limiter {
   ceilings: ProofOnly<List<Scale>> = proof_only([]),
 }
 
-pub fn Limiter.new(float: Layout) -> Limiter {
-  claim result.suits(float)
+pub fn Limiter.new(layout: Layout) -> Limiter {
+  claim result.suits(layout)
 
-  margin_per_light = Int(float.draw.red_ua) + float.draw.green_ua + float.draw.blue_ua + 1
-  var branches = List.filled(float.nodes.size, Estimate {})
-  proof layout.ends_of_a_pass(float)
-  proof no_nodes_have_no_margin(float)
-  for number, node in reverse float.nodes {
-    invariant branches.size == float.nodes.size and every at, each in float.nodes {
+  margin_per_light = Int(layout.draw.red_ua) + layout.draw.green_ua + layout.draw.blue_ua + 1
+  var branches = List.filled(layout.nodes.size, Estimate {})
+  proof ends_of_a_pass(layout)
+  proof no_nodes_have_no_margin(layout)
+  for number, node in reverse layout.nodes {
+    invariant branches.size == layout.nodes.size and every at, each in layout.nodes {
       branches[at].margin_ua
-        == margin(float, if at >= number { at } else { float.added_from(at, number) }, each.end)
+        == margin(layout, if at >= number { at } else { layout.added_from(at, number) }, each.end)
     }
 
-    lights = float.runs[node.runs.first..node.runs.end].sum(run => Int(run.size()))
+    lights = layout.runs[node.runs.first..node.runs.end].sum(run => Int(run.size()))
     proof {
-      layout.step_of_a_pass(float, number)
-      runs_count_lights(float, number)
-      shares.margins_join(float, number, number + 1, node.end)
+      step_of_a_pass(layout, number)
+      runs_count_lights(layout, number)
+      shares.margins_join(layout, number, number + 1, node.end)
       if node.feeder is some(feeder) {
-        shares.margins_join(float, number, node.end, float.nodes[feeder].end)
+        shares.margins_join(layout, number, node.end, layout.nodes[feeder].end)
       }
     }
 
@@ -69,130 +72,130 @@ pub fn Limiter.new(float: Layout) -> Limiter {
     if node.feeder is some(feeder) { branches[feeder].margin_ua += branches[number].margin_ua }
   }
 
-  Limiter { branches, ranges: float.runs }
+  Limiter { branches, ranges: layout.runs }
 }
 
 // Sets each section's scale for a frame.
-internal fn Limiter.choose_scales(edit self, float: Layout, frame: [Color], edit scales: [Scale]) {
-  require frame.size == float.light_count, scales.size == float.section_nodes.size
-  proved require @suits(float)
+internal fn Limiter.choose_scales(edit self, layout: Layout, frame: [Color], edit scales: [Scale]) {
+  require frame.size == layout.light_count, scales.size == layout.section_nodes.size
+  proved require @suits(layout)
   claim never allocates
-  claim @suits(float)
-  claim scales == shares.section_scales(float, frame)
+  claim @suits(layout)
+  claim scales == shares.section_scales(layout, frame)
 
   // No branch is overloaded.
-  claim every circuit in float.wiring.circuits {
-    circuit_peak(float.wiring, circuit, frame, scales, full_scale) <= circuit.limit_ua
+  claim every circuit in layout.wiring.circuits {
+    circuit_peak(layout.wiring, circuit, frame, scales, full_scale) <= circuit.limit_ua
   }
 
   // A section that's within all its limits isn't dimmed, and any other gets its fair share.
   claim every section, scale in scales {
     scale == full_scale
-      or (has_fair_share(float.wiring, section, frame, scales)
-        and not is_within_limits(float.wiring, section, frame))
+      or (has_fair_share(layout.wiring, section, frame, scales)
+        and not is_within_limits(layout.wiring, section, frame))
   }
 
   spec var metered: [Color] = frame
   if frame.size >= lights_per_block {
-    @choose_caps(float, frame)
+    @choose_caps(layout, frame)
   } else {
     // The meter reads whole blocks.
     var padded = [Color {}; lights_per_block]
     padded[..frame.size].copy_from(frame)
-    @choose_caps(float, padded)
+    @choose_caps(layout, padded)
     spec metered = padded
   }
 
   prove metered == shares.padded(frame)
-  for section, node in float.section_nodes { scales[section] = @branches[node].cap }
-  proof shares_are_safe_and_fair(float, frame, metered, scales)
+  for section, node in layout.section_nodes { scales[section] = @branches[node].cap }
+  proof shares_are_safe_and_fair(layout, frame, metered, scales)
 }
 
-fn Limiter.choose_caps(edit self, float: Layout, frame: [Color]) {
-  proved require @suits(float) and frame.size >= float.light_count
-  claim @suits(float)
-  claim every number, branch in @branches { branch.cap == scale_of(float, frame, number) }
+fn Limiter.choose_caps(edit self, layout: Layout, frame: [Color]) {
+  proved require @suits(layout) and frame.size >= layout.light_count
+  claim @suits(layout)
+  claim every number, branch in @branches { branch.cap == scale_of(layout, frame, number) }
 
-  @measure(float, frame)
-  for number in 0..float.nodes.size {
+  @measure(layout, frame)
+  for number in 0..layout.nodes.size {
     invariant every at in 0..number {
-      has_ceiling(@branches[at], cap_above(@branches, float, at), best_cap(float, frame, at))
+      has_ceiling(@branches[at], cap_above(@branches, layout, at), best_cap(layout, frame, at))
     }
 
-    @set_ceiling(float, proof_only(frame), number)
+    @set_ceiling(layout, proof_only(frame), number)
   }
 
   @ceilings = proof_only(@branches.map(branch => branch.cap))
   spec start = @branches
 
   // The outermost branches come first, since dimming one may be all that its feeder needs.
-  for number in reverse 0..float.nodes.size {
+  for number in reverse 0..layout.nodes.size {
     invariant every at in 0..number {
       @branches[at].cap == start[at].cap
         and @branches[at].capped_ua is none
         and @branches[at].needs_search == start[at].needs_search
     }
 
-    invariant every at in number..float.nodes.size {
-      is_settled(@branches[at], @ceilings, float, frame, at)
+    invariant every at in number..layout.nodes.size {
+      is_settled(@branches[at], @ceilings, layout, frame, at)
     }
 
-    if @branches[number].needs_search { @find_cap(float, frame, number) }
+    if @branches[number].needs_search { @find_cap(layout, frame, number) }
   }
 
-  for number, node in float.nodes {
+  for number, node in layout.nodes {
     invariant every at in 0..number {
-      @branches[at].cap == scale_of(float, frame, at) and @branches[at].cap <= @ceilings[at]
+      @branches[at].cap == scale_of(layout, frame, at) and @branches[at].cap <= @ceilings[at]
     }
 
-    invariant every at in number..float.nodes.size {
-      @branches[at].cap == min(best_cap(float, frame, at), above(@ceilings, float, at))
+    invariant every at in number..layout.nodes.size {
+      @branches[at].cap == min(best_cap(layout, frame, at), above(@ceilings, layout, at))
     }
 
-    proof unfold scale_of(float, frame, number)
+    proof unfold scale_of(layout, frame, number)
     if node.feeder is some(feeder) {
       @branches[number].cap = min(@branches[number].cap, @branches[feeder].cap)
     }
   }
 }
 
-simd fn Limiter.measure(edit self, float: Layout, frame: [Color]) {
-  proved require @suits(float) and frame.size >= float.light_count
-  claim is_measured(@branches, float, frame)
+simd fn Limiter.measure(edit self, layout: Layout, frame: [Color]) {
+  proved require @suits(layout) and frame.size >= layout.light_count
+  claim is_measured(@branches, layout, frame)
 
   // The end of a frame was probably painted last, and is the likeliest to be in the cache.
-  for number, node in reverse float.nodes {
-    invariant @suits(float) and every at in number..float.nodes.size {
-      is_close(float, frame, at, at + 1, @branches[at].own_ua)
+  for number, node in reverse layout.nodes {
+    invariant @suits(layout) and every at in number..layout.nodes.size {
+      is_close(layout, frame, at, at + 1, @branches[at].own_ua)
         and @branches[at].total_ua == @branches[at].own_ua
     }
 
     edit branch = @branches[number]
     branch.own_ua =
-      meter.unrounded_ua(frame, float.runs[node.runs.first..node.runs.end], float.draw)
+      meter.unrounded_ua(frame, layout.runs[node.runs.first..node.runs.end], layout.draw)
     branch.total_ua = branch.own_ua
-    proof runs_are_close(float, frame, number, branch.own_ua)
+    proof runs_are_close(layout, frame, number, branch.own_ua)
   }
 
-  proof layout.ends_of_a_pass(float)
-  proof no_nodes_ask_nothing(float, frame)
-  for number, node in reverse float.nodes {
-    invariant @suits(float) and every at, each in float.nodes {
-      is_close(float, frame, at, at + 1, @branches[at].own_ua)
+  proof ends_of_a_pass(layout)
+  proof no_nodes_ask_nothing(layout, frame)
+  for number, node in reverse layout.nodes {
+    invariant @suits(layout) and every at, each in layout.nodes {
+      is_close(layout, frame, at, at + 1, @branches[at].own_ua)
         and is_close(
-          float,
+          layout,
           frame,
-          float.added_from(at, number),
+          layout.added_from(at, number),
           each.end,
           @branches[at].total_ua - @branches[at].own_ua,
         )
     }
 
     proof {
-      layout.step_of_a_pass(float, number)
+      step_of_a_pass(layout, number)
       branch = @branches[number]
       closeness_joins(
-        float,
+        layout,
         frame,
         number,
         number + 1,
@@ -203,11 +206,11 @@ simd fn Limiter.measure(edit self, float: Layout, frame: [Color]) {
       if node.feeder is some(feeder) {
         so_far = @branches[feeder].total_ua - @branches[feeder].own_ua
         closeness_joins(
-          float,
+          layout,
           frame,
           number,
           node.end,
-          float.nodes[feeder].end,
+          layout.nodes[feeder].end,
           branch.total_ua,
           so_far,
         )
@@ -218,14 +221,14 @@ simd fn Limiter.measure(edit self, float: Layout, frame: [Color]) {
   }
 
   prove every at, branch in @branches {
-    is_close(float, frame, at, float.nodes[at].end, branch.total_ua)
+    is_close(layout, frame, at, layout.nodes[at].end, branch.total_ua)
   } by {
     closeness_joins(
-      float,
+      layout,
       frame,
       at,
       at + 1,
-      float.nodes[at].end,
+      layout.nodes[at].end,
       branch.own_ua,
       branch.total_ua - branch.own_ua,
     )
@@ -236,32 +239,32 @@ simd fn Limiter.measure(edit self, float: Layout, frame: [Color]) {
 // whether it needs a search.
 inline fn Limiter.set_ceiling(
   edit self,
-  float: Layout,
+  layout: Layout,
   frame: ProofOnly<List<Color>>,
   number: Size,
 ) {
-  proved require number < float.nodes.size and is_measured(@branches, float, frame)
-  claim is_measured(@branches, float, frame)
+  proved require number < layout.nodes.size and is_measured(@branches, layout, frame)
+  claim is_measured(@branches, layout, frame)
   claim has_ceiling(
     @branches[number],
-    cap_above(old @branches, float, number),
-    best_cap(float, frame, number),
+    cap_above(old @branches, layout, number),
+    best_cap(layout, frame, number),
   )
   claim every at in 0..number { @branches[at] == (old @branches)[at] }
 
-  node = float.nodes[number]
+  node = layout.nodes[number]
   ceiling: Scale = if node.feeder is some(feeder) { @branches[feeder].cap } else { full_scale }
   edit branch = @branches[number]
   (branch.cap, branch.capped_ua, branch.needs_search) = (ceiling, none, false)
   (safe_ua, unsafe_ua) = (node.room_ua - branch.margin_ua, node.room_ua + branch.margin_ua + 1)
   proof {
-    shares.what_fits(float, frame, number, ceiling)
-    shares.through_is_at_most_peak(float, frame, number, ceiling)
-    close_is_near(float, frame, number, node.end, branch.total_ua, ceiling)
+    shares.what_fits(layout, frame, number, ceiling)
+    shares.through_is_at_most_peak(layout, frame, number, ceiling)
+    close_is_near(layout, frame, number, node.end, branch.total_ua, ceiling)
   }
 
   if Line { scalable_ua: branch.total_ua }.ua_at(ceiling) <= safe_ua { return }
-  var line = @model(float, frame, number, ceiling)
+  var line = @model(layout, frame, number, ceiling)
   if line.ua_at(ceiling) <= safe_ua { return }
   @branches[number].needs_search = true
 
@@ -269,8 +272,8 @@ inline fn Limiter.set_ceiling(
   for _ in 0..4 {
     cap = min(line.cap_for(unsafe_ua) + 1, ceiling)
     if cap == ceiling { return }
-    line = @model(float, frame, number, cap)
-    proof shares.what_fits(float, frame, number, cap)
+    line = @model(layout, frame, number, cap)
+    proof shares.what_fits(layout, frame, number, cap)
     if line.ua_at(cap) >= unsafe_ua {
       @branches[number].cap = cap
       return
@@ -281,35 +284,35 @@ inline fn Limiter.set_ceiling(
 // Works out the lines of a node and those beyond it, and returns the node's.
 inline fn Limiter.model(
   edit self,
-  float: Layout,
+  layout: Layout,
   frame: ProofOnly<List<Color>>,
   top: Size,
   cap: Scale,
 ) -> Line {
-  proved require top < float.nodes.size and is_measured(@branches, float, frame)
+  proved require top < layout.nodes.size and is_measured(@branches, layout, frame)
   claim differ_only_in_lines(old @branches, @branches, top)
 
   // The model is never wrong by more than the margin.
-  claim (through(float, frame, top, cap) - result.exact_ua_at(cap)).abs()
+  claim (through(layout, frame, top, cap) - result.exact_ua_at(cap)).abs()
     <= @branches[top].margin_ua
 
-  end = float.nodes[top].end
+  end = layout.nodes[top].end
   for edit branch in @branches[top..end] { branch.line = Line { scalable_ua: branch.own_ua } }
 
   prove every at in top..end {
-    is_partly_modeled(float, frame, at, float.added_from(at, end), @branches[at].line, cap)
+    is_partly_modeled(layout, frame, at, layout.added_from(at, end), @branches[at].line, cap)
   } by {
-    unfold float.added_from(at, end)
-    own_line_is_a_start(float, frame, at, @branches[at].line, cap)
+    unfold layout.added_from(at, end)
+    own_line_is_a_start(layout, frame, at, @branches[at].line, cap)
   }
 
   for number in reverse top + 1..end {
     invariant every at in top..end {
-      is_partly_modeled(float, frame, at, float.added_from(at, number), @branches[at].line, cap)
+      is_partly_modeled(layout, frame, at, layout.added_from(at, number), @branches[at].line, cap)
     }
 
-    (node, line) = (float.nodes[number], @branches[number].line)
-    proof layout.step_of_a_pass(float, number)
+    (node, line) = (layout.nodes[number], @branches[number].line)
+    proof step_of_a_pass(layout, number)
     edit sum = @branches[node.feeder else panic("it's beyond the top one")].line
     spec before = sum
     if line.ua_at(cap) > node.room_ua {
@@ -319,11 +322,11 @@ inline fn Limiter.model(
       sum.scalable_ua += line.scalable_ua
     }
 
-    proof adding_to_a_feeder(float, frame, number, line, before, sum, cap)
+    proof adding_to_a_feeder(layout, frame, number, line, before, sum, cap)
   }
 
-  proof layout.step_of_a_pass(float, top)
-  proof whole_model_is_near(float, frame, top, @branches[top].line, cap)
+  proof step_of_a_pass(layout, top)
+  proof whole_model_is_near(layout, frame, top, @branches[top].line, cap)
   @branches[top].line
 }
 
@@ -340,9 +343,9 @@ inline fn Line.cap_for(self, ua: Int) -> Scale {
 }
 
 // Lowers a node's cap until it's within its limit. Those beyond it have had theirs found.
-fn Limiter.find_cap(edit self, float: Layout, frame: [Color], number: Size) {
+fn Limiter.find_cap(edit self, layout: Layout, frame: [Color], number: Size) {
   spec ceiling = (old @branches)[number].cap
-  proved require @is_ready_to_search(float, frame, number)
+  proved require @is_ready_to_search(layout, frame, number)
   claim @branches.size == (old @branches).size and every at, branch in @branches {
     if at == number {
       branch.margin_ua == (old @branches)[at].margin_ua
@@ -352,31 +355,31 @@ fn Limiter.find_cap(edit self, float: Layout, frame: [Color], number: Size) {
   }
 
   // It's the highest cap that fits, up to the ceiling.
-  claim @branches[number].cap == min(best_cap(float, frame, number), ceiling)
-  claim @branches[number].capped_ua == through(float, frame, number, @branches[number].cap)
+  claim @branches[number].cap == min(best_cap(layout, frame, number), ceiling)
+  claim @branches[number].capped_ua == through(layout, frame, number, @branches[number].cap)
 
-  clues = @clues(float, frame, number)
-  proof shares.darkness_draws_nothing(float, frame, number)
-  var caps = Search.new(float.nodes[number].room_ua, @branches[number].cap, clues)
+  clues = @clues(layout, frame, number)
+  proof shares.darkness_draws_nothing(layout, frame, number)
+  var caps = Search.new(layout.nodes[number].room_ua, @branches[number].cap, clues)
   while not caps.is_done() {
-    invariant caps.room_ua == float.nodes[number].room_ua and caps.high <= ceiling + 1
-    invariant caps.low.cap <= min(best_cap(float, frame, number), ceiling) < caps.high
+    invariant caps.room_ua == layout.nodes[number].room_ua and caps.high <= ceiling + 1
+    invariant caps.low.cap <= min(best_cap(layout, frame, number), ceiling) < caps.high
     decreases caps.high - caps.low.cap
 
     cap = caps.next_cap()
-    (count, fixed_ua) = @list_scalable(float, proof_only(frame), number, cap)
-    proof shares.what_fits(float, frame, number, cap)
-    caps.record(cap, fixed_ua + meter.peak_ua(frame, @ranges[..count], cap, float.draw))
+    (count, fixed_ua) = @list_scalable(layout, proof_only(frame), number, cap)
+    proof shares.what_fits(layout, frame, number, cap)
+    caps.record(cap, fixed_ua + meter.peak_ua(frame, @ranges[..count], cap, layout.draw))
   }
 
   (@branches[number].cap, @branches[number].capped_ua) = (caps.low.cap, caps.low.ua)
 }
 
-inline fn Limiter.clues(edit self, float: Layout, frame: [Color], number: Size) -> Clues {
-  proved require @is_ready_to_search(float, frame, number)
+inline fn Limiter.clues(edit self, layout: Layout, frame: [Color], number: Size) -> Clues {
+  proved require @is_ready_to_search(layout, frame, number)
 
-  (room_ua, line) = (float.nodes[number].room_ua, @branches[number].line)
-  (count, _) = @list_scalable(float, proof_only(frame), number, line.cap_for(room_ua))
+  (room_ua, line) = (layout.nodes[number].room_ua, @branches[number].line)
+  (count, _) = @list_scalable(layout, proof_only(frame), number, line.cap_for(room_ua))
   var common_values = [u16(0); 3], rounding_ua = 0
   if count > 0 {
     (front, back) = (@ranges[0], @ranges[count - 1])
@@ -394,7 +397,7 @@ inline fn Limiter.clues(edit self, float: Layout, frame: [Color], number: Size) 
       blue: u8(min(one.blue, 1)),
     }
 
-    rounding_ua = @ranges[..count].sum(range => Int(range.size())) * float.draw.lit_ua(lit) / 2
+    rounding_ua = @ranges[..count].sum(range => Int(range.size())) * layout.draw.lit_ua(lit) / 2
   }
 
   Clues { guess: line.cap_for(room_ua - rounding_ua), cap_per_ua: line.cap_per_ua(), common_values }
@@ -404,43 +407,43 @@ inline fn Limiter.clues(edit self, float: Layout, frame: [Color], number: Size) 
 // ranges, and the current of its other lights, which have lower caps already.
 inline fn Limiter.list_scalable(
   edit self,
-  float: Layout,
+  layout: Layout,
   frame: ProofOnly<List<Color>>,
   top: Size,
   cap: Scale,
 ) -> (Size, Int) {
   spec is_allowed = cap <= (old @branches)[top].cap
-  proved require @is_ready_to_search(float, frame, top)
+  proved require @is_ready_to_search(layout, frame, top)
   claim result.0 <= @ranges.size
   claim if is_allowed {
-    result.1 + meter.ranges_peak(frame, @ranges[..result.0], cap, float.draw)
-      == through(float, frame, top, cap)
+    result.1 + meter.ranges_peak(frame, @ranges[..result.0], cap, layout.draw)
+      == through(layout, frame, top, cap)
   }
 
   var count: Size = 0, fixed_ua = 0, number = top
-  while number < float.nodes[top].end {
-    spec end = float.nodes[top].end
+  while number < layout.nodes[top].end {
+    spec end = layout.nodes[top].end
     spec left = if number == top {
-      through(float, frame, top, cap)
+      through(layout, frame, top, cap)
     } else {
-      fed(float, frame, number, end, cap)
+      fed(layout, frame, number, end, cap)
     }
 
     invariant if is_allowed {
-      fixed_ua + meter.ranges_peak(frame, @ranges[..count], cap, float.draw) + left
-        == through(float, frame, top, cap)
+      fixed_ua + meter.ranges_peak(frame, @ranges[..count], cap, layout.draw) + left
+        == through(layout, frame, top, cap)
     }
 
     invariant every at in top..number {
-      not is_allowed or float.nodes[at].end <= number or cap <= @ceilings[at]
+      not is_allowed or layout.nodes[at].end <= number or cap <= @ceilings[at]
     }
 
-    decreases float.nodes[top].end - number
+    decreases layout.nodes[top].end - number
 
-    (node, branch) = (float.nodes[number], @branches[number])
+    (node, branch) = (layout.nodes[number], @branches[number])
     proof {
-      unfold through(float, frame, number, cap)
-      shares.fed_joins(float, frame, number + 1, node.end, end, cap)
+      unfold through(layout, frame, number, cap)
+      shares.fed_joins(layout, frame, number + 1, node.end, end, cap)
     }
 
     if branch.capped_ua is some(ua) and branch.cap <= cap {
@@ -450,14 +453,14 @@ inline fn Limiter.list_scalable(
     }
 
     count = list_runs(
-      float.runs[node.runs.first..node.runs.end],
+      layout.runs[node.runs.first..node.runs.end],
       frame,
       proof_only(cap),
-      proof_only(float.draw),
+      proof_only(layout.draw),
       count,
       edit @ranges,
     )
-    proof runs_have_peak(float, frame, number, cap)
+    proof runs_have_peak(layout, frame, number, cap)
     number += 1
   }
 

@@ -18,9 +18,9 @@ fn scales_for(battery_ma: u32, wing_ma: u32, body: u16, wing: u16) -> [Scale; 2]
   )
 
   var scales: [Scale; 2] = [0, 0]
-  plan = Layout.new(float)
-  var limiter = Limiter.new(plan)
-  limiter.choose_scales(plan, [Color { red: body }, Color { red: wing }], edit scales)
+  layout = Layout.new(float)
+  var limiter = Limiter.new(layout)
+  limiter.choose_scales(layout, [Color { red: body }, Color { red: wing }], edit scales)
   scales
 }
 

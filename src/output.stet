@@ -34,30 +34,30 @@ pub type Output {
 }
 
 // Whether the lights are safe, and what's kept here agrees with them.
-pub spec fn Output.suits(self, float: Layout) -> Bool {
-  float.wiring.is_safe(@lights.showing)
-    and (@lights.is_known or @lights.showing == float.wiring.darkness())
+pub spec fn Output.suits(self, layout: Layout) -> Bool {
+  layout.wiring.is_safe(@lights.showing)
+    and (@lights.is_known or @lights.showing == layout.wiring.darkness())
     and (@is_up_to_date or @shown == @lights.showing)
-    and @shown.size == float.light_count
-    and @bridge.suits(float)
-    and @waiting.suits(float)
+    and @shown.size == layout.light_count
+    and @bridge.suits(layout)
+    and @waiting.suits(layout)
     and @bridge.levels == @lights.showing
 }
 
-pub fn Output.new(float: Layout, max_resends: Size) -> Output {
-  claim result.suits(float) and not result.is_up_to_date and result.max_resends == max_resends
+pub fn Output.new(layout: Layout, max_resends: Size) -> Output {
+  claim result.suits(layout) and not result.is_up_to_date and result.max_resends == max_resends
 
-  proof darkness_is_safe(float.wiring)
-  shown = List.filled(float.light_count, Levels {})
-  (bridge, waiting) = (Bridge.new(float), Waiting.new(float))
-  Output { lights: Lights.new(float), shown, bridge, waiting, max_resends }
+  proof darkness_is_safe(layout.wiring)
+  shown = List.filled(layout.light_count, Levels {})
+  (bridge, waiting) = (Bridge.new(layout), Waiting.new(layout))
+  Output { lights: Lights.new(layout), shown, bridge, waiting, max_resends }
 }
 
 // Call this before the latest levels are replaced. To save a copy, it may take their list, and
 // leave one of the same size.
-internal fn Output.remember(edit self, float: ProofOnly<Layout>, edit levels: List<Levels>) {
-  proved require @suits(float) and (not @is_up_to_date or levels == @lights.showing)
-  claim @suits(float) and not @is_up_to_date and levels.size == (old levels).size
+internal fn Output.remember(edit self, layout: ProofOnly<Layout>, edit levels: List<Levels>) {
+  proved require @suits(layout) and (not @is_up_to_date or levels == @lights.showing)
+  claim @suits(layout) and not @is_up_to_date and levels.size == (old levels).size
 
   if @is_up_to_date { swap(edit @shown, edit levels) }
   @is_up_to_date = false
@@ -67,20 +67,20 @@ internal fn Output.remember(edit self, float: ProofOnly<Layout>, edit levels: Li
 // Returns whether they needed a bridge.
 internal fn Output.deliver(
   edit self,
-  float: Layout,
-  wired: Wiring,
+  layout: Layout,
+  float: Wiring,
   settings: [Setting],
   levels: [Levels],
   edit resends: Size,
 ) -> Bool fails TooLate {
-  require levels.size == float.light_count
-  proved require @suits(float) and not @is_up_to_date and float.wiring.is_safe(levels)
-  proved require identical(float.wiring, wired) and settings.size == wired.spans.size
-  proved require @lights.is_known or levels == float.wiring.darkness()
-  claim @suits(float) and @is_up_to_date == succeeds
+  require levels.size == layout.light_count
+  proved require @suits(layout) and not @is_up_to_date and layout.wiring.is_safe(levels)
+  proved require identical(layout.wiring, float) and settings.size == float.spans.size
+  proved require @lights.is_known or levels == layout.wiring.darkness()
+  claim @suits(layout) and @is_up_to_date == succeeds
   claim if succeeds or old @lights.is_known { @lights.is_known }
   claim if succeeds { @lights.showing == levels } else { resends >= @max_resends }
-  claim if succeeds { transfer.was_played(float.wiring, levels) }
+  claim if succeeds { transfer.was_played(layout.wiring, levels) }
   claim if succeeds or fails { transfer.send.calls.size > resends - old resends }
   claim if succeeds or fails {
     transfer.send.calls.size == Lights.send.calls.size + resends - old resends
@@ -92,24 +92,24 @@ internal fn Output.deliver(
   }
 
   claim every Lights.send(_, _, source, _, _) returned _ {
-    first_pass.is_close(wired, settings, source.lights(), levels, old @lights.showing)
+    first_pass.is_close(float, settings, source.lights(), levels, old @lights.showing)
   }
 
-  needs_bridge = @bridge.plan(float, levels)
+  needs_bridge = @bridge.plan(layout, levels)
   if needs_bridge {
-    change = Change { float: wired, settings, next: levels, shown: @shown }
-    @waiting.choose(change, float, @bridge.is_at_risk)
+    change = Change { float, settings, next: levels, shown: @shown }
+    @waiting.choose(change, layout, @bridge.is_at_risk)
     prove @picture(levels, :bridge).lights() == change.between(@waiting.waits)
-    proof no_overload_is_safe(wired, change.between(@waiting.waits), @shown)
-    proof second_pass_is_safe(wired, change.between(@waiting.waits), levels)
+    proof no_overload_is_safe(float, change.between(@waiting.waits), @shown)
+    proof second_pass_is_safe(float, change.between(@waiting.waits), levels)
   }
 
   spec between = if needs_bridge { @picture(levels, :bridge).lights() } else { @shown }
   proof {
-    if not needs_bridge { frame_is_safe(float, @bridge.is_at_risk, levels, @shown) }
-    prove first_pass.is_close(wired, settings, levels, levels, @shown)
-    lights.rows_of_a_cut(float, between, @shown)
-    lights.rows_of_a_cut(float, levels, between)
+    if not needs_bridge { frame_is_safe(layout, @bridge.is_at_risk, levels, @shown) }
+    prove first_pass.is_close(float, settings, levels, levels, @shown)
+    lights.rows_of_a_cut(layout, between, @shown)
+    lights.rows_of_a_cut(layout, levels, between)
     prove @picture(levels, :frame).lights() == levels
   }
 
@@ -120,16 +120,16 @@ internal fn Output.deliver(
 
     if pass is :bridge and not needs_bridge { continue }
     source = Picture { pass, levels, shown: @shown, waits: @waiting.waits }
-    reached = @lights.send(float, source, @max_resends, edit resends)
-    if reached == float.row_count { continue }
+    reached = @lights.send(layout, source, @max_resends, edit resends)
+    if reached == layout.row_count { continue }
 
     // The next frame has to start from the mixture that's left on the lights.
-    if pass is :frame and needs_bridge { @record(float, levels, :bridge, float.row_count) }
-    @record(float, levels, pass, reached)
+    if pass is :frame and needs_bridge { @record(layout, levels, :bridge, layout.row_count) }
+    @record(layout, levels, pass, reached)
 
     // The record is right again, and it's one of the cuts that were shown to be safe.
-    prove @shown == @lights.showing and float.wiring.is_safe(@shown)
-    _ = @bridge.plan(float, @shown)
+    prove @shown == @lights.showing and layout.wiring.is_safe(@shown)
+    _ = @bridge.plan(layout, @shown)
     fail TooLate { max_resends: @max_resends }
   }
 
@@ -138,39 +138,39 @@ internal fn Output.deliver(
 }
 
 // Notes that the lights show a pass's first rows.
-fn Output.record(edit self, float: Layout, levels: [Levels], pass: Pass, rows: Size) {
+fn Output.record(edit self, layout: Layout, levels: [Levels], pass: Pass, rows: Size) {
   spec sent = (old self).picture(levels, pass).lights()
-  proved require levels.size == float.light_count and @shown.size == levels.size
-  proved require rows <= float.row_count
-  claim @shown == float.wiring.cut(sent, old @shown, rows)
+  proved require levels.size == layout.light_count and @shown.size == levels.size
+  proved require rows <= layout.row_count
+  claim @shown == layout.wiring.cut(sent, old @shown, rows)
 
   var batch = [Levels {}; lights_per_batch]
   for number in 0..rows.ceil_div(rows_per_batch) {
     invariant @shown.size == levels.size and every light in 0..levels.size {
-      is_sent = float.wiring.position_of(light) < min(rows, 64 * number)
+      is_sent = layout.wiring.position_of(light) < min(rows, 64 * number)
       @shown[light] == if is_sent { sent[light] } else { (old @shown)[light] }
     }
 
-    invariant number == 0 or batch == picture.batch_of(float, sent, number - 1)
+    invariant number == 0 or batch == picture.batch_of(layout, sent, number - 1)
 
     // Holding a light back a second time changes nothing.
     prove @picture(levels, pass).lights() == sent
-    @picture(levels, pass).gather(float, number, edit batch)
+    @picture(levels, pass).gather(layout, number, edit batch)
     spec before = @shown
-    for done, index in float.batches[number] {
+    for done, index in layout.batches[number] {
       invariant @shown.size == levels.size and every light in 0..levels.size {
-        is_sent = float.wiring.position_of(light) < rows and is_done(float, number, done, light)
+        is_sent = layout.wiring.position_of(light) < rows and is_done(layout, number, done, light)
         @shown[light] == if is_sent { sent[light] } else { before[light] }
       }
 
-      stretch = float.stretches[index]
+      stretch = layout.stretches[index]
       (first, place) = (stretch.first, Int(stretch.place))
       count = (rows - rows_per_batch * number - place % rows_per_batch).clamp(0, stretch.count)
       @shown[first..first + count].copy_from(batch[place..place + count])
-      proof picture.stretch_is_in_its_batch(float, sent, index)
+      proof picture.stretch_is_in_its_batch(layout, sent, index)
     }
 
-    proof whole_batch_is_done(float, number)
+    proof whole_batch_is_done(layout, number)
   }
 }
 

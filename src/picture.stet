@@ -31,29 +31,29 @@ pub spec fn Picture.light(self, light: Int) -> Levels {
 }
 
 // The lights of one batch, string by string.
-pub spec fn batch_of(float: Layout, lights: [Levels], number: Int) -> [Levels] {
+pub spec fn batch_of(layout: Layout, lights: [Levels], number: Int) -> [Levels] {
   opaque
 
   claim result.size == 1024
 
   range_list(0, 1024)
-    .map(place => float.wiring.levels_at(lights, place / 64, 64 * number + place % 64))
+    .map(place => layout.wiring.levels_at(lights, place / 64, 64 * number + place % 64))
 }
 
 // Puts a batch's lights in place of those of the one before. A short string is padded with dark
 // lights, so that all the strings end together, and their lights change at the same moment.
-internal simd fn Picture.gather(self, float: Layout, number: Size, edit batch: [Levels]) {
-  spec wanted = batch_of(float, @lights(), number)
+internal simd fn Picture.gather(self, layout: Layout, number: Size, edit batch: [Levels]) {
+  spec wanted = batch_of(layout, @lights(), number)
   require batch.size == lights_per_batch
-  proved require @levels.size == float.light_count and number < float.batches.size
-  proved require number == 0 or batch == batch_of(float, @lights(), number - 1)
+  proved require @levels.size == layout.light_count and number < layout.batches.size
+  proved require number == 0 or batch == batch_of(layout, @lights(), number - 1)
   claim never allocates
   claim batch == wanted
 
-  for string, length in float.string_lengths {
+  for string, length in layout.string_lengths {
     invariant every place in 0..1024 {
       is_cleared =
-        place / 64 < string and (float.string_lengths[place / 64] - 64 * number).abs() < 64
+        place / 64 < string and (layout.string_lengths[place / 64] - 64 * number).abs() < 64
       batch[place] == if is_cleared { Levels {} } else { (old batch)[place] }
     }
 
@@ -63,17 +63,17 @@ internal simd fn Picture.gather(self, float: Layout, number: Size, edit batch: [
   }
 
   prove every place in 0..1024 {
-    batch[place] == wanted[place] or is_to_come(float, number, 0, place)
+    batch[place] == wanted[place] or is_to_come(layout, number, 0, place)
   } by {
-    place_is_dark_or_to_come(float, @lights(), number, place)
+    place_is_dark_or_to_come(layout, @lights(), number, place)
   }
 
-  for done, index in float.batches[number] {
+  for done, index in layout.batches[number] {
     invariant every place in 0..1024 {
-      batch[place] == wanted[place] or is_to_come(float, number, done, place)
+      batch[place] == wanted[place] or is_to_come(layout, number, done, place)
     }
 
-    stretch = float.stretches[index]
+    stretch = layout.stretches[index]
     (first, place) = (stretch.first, Int(stretch.place))
 
     // Most stretches are whole, and a copy of a known size needs no call.
@@ -88,7 +88,7 @@ internal simd fn Picture.gather(self, float: Layout, number: Size, edit batch: [
       hold_back(@shown[first..end], @waits[first..end], edit batch[place..place + stretch.count])
     }
 
-    proof stretch_is_in_its_batch(float, @lights(), index)
+    proof stretch_is_in_its_batch(layout, @lights(), index)
   }
 }
 

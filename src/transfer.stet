@@ -16,22 +16,22 @@ const reset_time = 300us
 
 // Sends a picture's rows from the first, and waits for the lights to show them. Returns how many
 // went out, which is all of them unless a refill was late.
-internal simd fn send(float: Layout, source: Picture) -> Size {
-  proved require source.levels.size == float.light_count
-  claim result <= float.row_count
+internal simd fn send(layout: Layout, source: Picture) -> Size {
+  proved require source.levels.size == layout.light_count
+  claim result <= layout.row_count
 
   // The nth fill has just the picture's nth eight rows, so nothing stale is ever put in a buffer.
   claim before Dma.fill(_, slots) {
-    is_piece(slots, Dma.fill.calls.size, float.wiring, source.lights())
+    is_piece(slots, Dma.fill.calls.size, layout.wiring, source.lights())
   }
 
-  claim if result == float.row_count { was_played(float.wiring, source.lights()) }
+  claim if result == layout.row_count { was_played(layout.wiring, source.lights()) }
 
   // It reports the rows that the engine says it played, all of which were filled.
-  claim float.row_count == 0
+  claim layout.row_count == 0
     or (last Dma.wait_for_stop() returned played
       and played <= Dma.fill.calls.size
-      and result == min(8 * played, float.row_count))
+      and result == min(8 * played, layout.row_count))
 
   // The engine has somewhere to stop.
   claim before Dma.wait_for_stop() { is_unlinked(buffer_for(Dma.fill.calls.size - 1)) }
@@ -68,7 +68,7 @@ internal simd fn send(float: Layout, source: Picture) -> Size {
     Dma.start returned _ and Dma.link.calls.size == Dma.fill.calls.size - 1
   }
 
-  rows = float.row_count
+  rows = layout.row_count
   pieces = rows.ceil_div(lights_per_buffer)
   if pieces == 0 { return 0 }
 
@@ -78,18 +78,18 @@ internal simd fn send(float: Layout, source: Picture) -> Size {
   var filled: Size = 0
   for piece in 0..pieces {
     invariant every done, call in Dma.fill.calls {
-      is_piece(call.args.slots, done, float.wiring, source.lights())
+      is_piece(call.args.slots, done, layout.wiring, source.lights())
     }
 
     invariant Dma.fill.calls.size == piece and Dma.link.calls.size == max(piece - 1, 0)
     invariant Dma.start.calls.size == if piece > min(pieces - 1, 1) { 1 } else { 0 }
 
     // The batch and its words are those that the piece before came from.
-    invariant piece == 0 or is_transposed(batch, words, (piece - 1) / 8, float, source.lights())
+    invariant piece == 0 or is_transposed(batch, words, (piece - 1) / 8, layout, source.lights())
 
     buffer = buffer_for(piece)
     if piece >= 2 and Dma.wait_for(buffer) is :stopped { break }
-    count = encode(float, source, piece, edit batch, edit words, edit slots)
+    count = encode(layout, source, piece, edit batch, edit words, edit slots)
     Dma.unlink(buffer)
     Dma.fill(buffer, slots[..count])
     filled += 1
@@ -107,7 +107,7 @@ internal simd fn send(float: Layout, source: Picture) -> Size {
 // Works out what a buffer should hold, and returns how many slots that is. The batch and its words
 // are kept from one piece to the next.
 inline fn encode(
-  float: Layout,
+  layout: Layout,
   source: Picture,
   piece: Size,
   edit batch: [Levels],
@@ -118,15 +118,15 @@ inline fn encode(
   require batch.size == lights_per_batch,
     words.size == words_per_batch,
     slots.size == slots_per_buffer
-  proved require source.levels.size == float.light_count and 8 * piece < float.row_count
-  proved require piece == 0 or is_transposed(batch, words, (piece - 1) / 8, float, lights)
-  claim is_transposed(batch, words, piece / 8, float, lights)
-  claim result <= slots.size and is_piece(slots[..result], piece, float.wiring, lights)
+  proved require source.levels.size == layout.light_count and 8 * piece < layout.row_count
+  proved require piece == 0 or is_transposed(batch, words, (piece - 1) / 8, layout, lights)
+  claim is_transposed(batch, words, piece / 8, layout, lights)
+  claim result <= slots.size and is_piece(slots[..result], piece, layout.wiring, lights)
 
   first = piece * lights_per_buffer
-  left = float.row_count - first
+  left = layout.row_count - first
   if first % rows_per_batch == 0 {
-    source.gather(float, first / rows_per_batch, edit batch)
+    source.gather(layout, first / rows_per_batch, edit batch)
     waveform.transpose(batch, min(left, rows_per_batch), edit words)
   }
 
@@ -139,12 +139,12 @@ inline fn encode(
         slots[..72 * count],
         row,
         string,
-        float.wiring.levels_at(lights, string, first + row),
+        layout.wiring.levels_at(lights, string, first + row),
       )
     }
   } by {
     in_batch = first % 64 + row
-    picture.batch_has(float, lights, piece / 8, string, in_batch)
+    picture.batch_has(layout, lights, piece / 8, string, in_batch)
     prove waveform.is_light_at(words, 24 * in_batch, string, batch[64 * string + in_batch])
     waveform.transposed_light_is_sent(
       words[start..start + 192],
@@ -221,12 +221,12 @@ spec fn is_transposed(
   batch: [Levels],
   words: [u16],
   number: Int,
-  float: Layout,
+  layout: Layout,
   lights: [Levels],
 ) -> Bool {
   opaque
-  batch == picture.batch_of(float, lights, number)
-    and every row in 0..min(float.row_count - 64 * number, 64) {
+  batch == picture.batch_of(layout, lights, number)
+    and every row in 0..min(layout.row_count - 64 * number, 64) {
       every string in 0..16 {
         waveform.is_light_at(words, 24 * row, string, batch[64 * string + row])
       }

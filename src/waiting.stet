@@ -10,7 +10,7 @@ import ../dma { lights_per_buffer }
 import ./bridge
 import ./color { Levels }
 import ./first_pass { at }
-import ./layout { Indexes, Layout }
+import ./layout { Indexes, Layout, sections_are_listed_once }
 import ./wiring { Circuit, Priority, Setting, Span, Wiring, max_priority }
 
 // A frame that's about to replace what the lights show.
@@ -28,12 +28,12 @@ pub type Waiting {
   gains_ua: List<Int>,
 }
 
-pub fn Waiting.new(float: Layout) -> Waiting {
-  claim result.suits(float)
+pub fn Waiting.new(layout: Layout) -> Waiting {
+  claim result.suits(layout)
 
-  buffers = float.row_count.ceil_div(lights_per_buffer)
+  buffers = layout.row_count.ceil_div(lights_per_buffer)
   Waiting {
-    waits: List.filled(float.light_count, false),
+    waits: List.filled(layout.light_count, false),
     rises_ua: List.filled(buffers, 0),
     gains_ua: List.filled(buffers, 0),
   }
@@ -41,12 +41,12 @@ pub fn Waiting.new(float: Layout) -> Waiting {
 
 // Takes whether each node is at risk. Thinner branches go first, since their lights relieve their
 // feeders too.
-internal fn Waiting.choose(edit self, change: Change, float: Layout, is_at_risk: [Bool]) {
-  proved require change.is_whole() and identical(float.wiring, change.float) and @suits(float)
+internal fn Waiting.choose(edit self, change: Change, layout: Layout, is_at_risk: [Bool]) {
+  proved require change.is_whole() and identical(layout.wiring, change.float) and @suits(layout)
   proved require change.float.is_safe(change.shown)
-  proved require bridge.has_every_risk(float, is_at_risk, change.next, change.shown)
+  proved require bridge.has_every_risk(layout, is_at_risk, change.next, change.shown)
   claim never allocates
-  claim @suits(float)
+  claim @suits(layout)
   claim every circuit in change.float.circuits {
     change.overload_ua(circuit, change.between(@waits)) <= 0
   }
@@ -67,8 +67,8 @@ internal fn Waiting.choose(edit self, change: Change, float: Layout, is_at_risk:
     invariant change.is_protected(number, @waits)
 
     spec before = @waits
-    proof circuit_is_ready(change, float, is_at_risk, number, @waits)
-    if float.circuit_nodes[number] is some(node) and is_at_risk[node] { @protect(change, circuit) }
+    proof circuit_is_ready(change, layout, is_at_risk, number, @waits)
+    if layout.circuit_nodes[number] is some(node) and is_at_risk[node] { @protect(change, circuit) }
     proof one_more_is_protected(change, number, before, @waits)
   }
 }

@@ -1,27 +1,27 @@
 part of bridge
 
 // Whether the bridge was made for this layout, and its loads are those of its levels.
-pub spec fn Bridge.suits(self, float: Layout) -> Bool {
-  @is_at_risk.size == float.nodes.size
-    and @bounds_ua.size == float.nodes.size
-    and @before.size == float.stretches.size
-    and @levels.size == float.light_count
-    and are_loads(@after, float.stretches, @levels, float.draw)
-    and are_cleared(@rises_ua, float)
+pub spec fn Bridge.suits(self, layout: Layout) -> Bool {
+  @is_at_risk.size == layout.nodes.size
+    and @bounds_ua.size == layout.nodes.size
+    and @before.size == layout.stretches.size
+    and @levels.size == layout.light_count
+    and are_loads(@after, layout.stretches, @levels, layout.draw)
+    and are_cleared(@rises_ua, layout)
 }
 
-spec fn are_cleared(rises_ua: [[Int; 8]], float: Layout) -> Bool {
-  rises_ua.size == float.batches.size and every rises in rises_ua {
+spec fn are_cleared(rises_ua: [[Int; 8]], layout: Layout) -> Bool {
+  rises_ua.size == layout.batches.size and every rises in rises_ua {
     every k in 0..8 { rises[k] == 0 }
   }
 }
 
-proof fn darkness_is_no_load(float: Layout) {
-  claim every stretch in float.stretches {
-    is_load([0; 8], stretch, float.wiring.darkness(), float.draw)
+proof fn darkness_is_no_load(layout: Layout) {
+  claim every stretch in layout.stretches {
+    is_load([0; 8], stretch, layout.wiring.darkness(), layout.draw)
   } by {
-    lights = stretch.of(float.wiring.darkness())
-    prove every row in 0..64 { row_ua(lights, stretch.place % 64, row, float.draw) == 0 }
+    lights = stretch.of(layout.wiring.darkness())
+    prove every row in 0..64 { row_ua(lights, stretch.place % 64, row, layout.draw) == 0 }
   }
 }
 
@@ -68,52 +68,52 @@ proof fn brighter_sums_join(before: [Load], after: [Load], first: Int, middle: I
 }
 
 // What the nodes `first..end` would draw if each buffer of each stretch showed the brighter frame.
-spec fn bound(float: Layout, before: [Load], after: [Load], first: Int, end: Int) -> Int {
+spec fn bound(layout: Layout, before: [Load], after: [Load], first: Int, end: Int) -> Int {
   opaque
   brighter_sum(
     before,
     after,
-    layout.stretches_before(float.nodes, first),
-    layout.stretches_before(float.nodes, end),
+    stretches_before(layout.nodes, first),
+    stretches_before(layout.nodes, end),
   )
 }
 
-proof fn own_bound_is(float: Layout, before: [Load], after: [Load], node: Int) {
-  require 0 <= node < float.nodes.size,
-    before.size == float.stretches.size,
+proof fn own_bound_is(layout: Layout, before: [Load], after: [Load], node: Int) {
+  require 0 <= node < layout.nodes.size,
+    before.size == layout.stretches.size,
     after.size == before.size
 
-  spec own = float.nodes[node].stretches
-  claim bound(float, before, after, node, node + 1)
+  spec own = layout.nodes[node].stretches
+  claim bound(layout, before, after, node, node + 1)
     == brighter_sum(own.of(before), own.of(after), 0, own.end - own.first)
 
   brighter_sum_of_a_part(before, after, own.first, own.end, own.end - own.first)
 }
 
-proof fn no_nodes_have_no_bound(float: Layout, before: [Load], after: [Load]) {
-  claim every node in float.nodes { bound(float, before, after, node.end, node.end) == 0 }
+proof fn no_nodes_have_no_bound(layout: Layout, before: [Load], after: [Load]) {
+  claim every node in layout.nodes { bound(layout, before, after, node.end, node.end) == 0 }
 }
 
 proof fn bounds_join(
-  float: Layout,
+  layout: Layout,
   before: [Load],
   after: [Load],
   first: Int,
   middle: Int,
   end: Int,
 ) {
-  require 0 <= first <= middle <= end <= float.nodes.size,
-    before.size == float.stretches.size,
+  require 0 <= first <= middle <= end <= layout.nodes.size,
+    before.size == layout.stretches.size,
     after.size == before.size
-  claim bound(float, before, after, first, end)
-    == bound(float, before, after, first, middle) + bound(float, before, after, middle, end)
+  claim bound(layout, before, after, first, end)
+    == bound(layout, before, after, first, middle) + bound(layout, before, after, middle, end)
 
   brighter_sums_join(
     before,
     after,
-    layout.stretches_before(float.nodes, first),
-    layout.stretches_before(float.nodes, middle),
-    layout.stretches_before(float.nodes, end),
+    stretches_before(layout.nodes, first),
+    stretches_before(layout.nodes, middle),
+    stretches_before(layout.nodes, end),
   )
 }
 
@@ -128,7 +128,7 @@ spec fn mixed(before: Load, after: Load, done: Int, count: Int) -> Int {
 
 // What the stretches `first..end` draw once some buffers of the new frame have been played.
 spec fn cut_ua(
-  float: Layout,
+  layout: Layout,
   before: [Load],
   after: [Load],
   first: Int,
@@ -137,19 +137,19 @@ spec fn cut_ua(
 ) -> Int {
   decreases max(end, 0)
 
-  if not (0 <= first < end <= min(float.stretches.size, min(before.size, after.size))) { return 0 }
-  cut_ua(float, before, after, first, end - 1, buffers)
-    + mixed(before[end - 1], after[end - 1], buffers - 8 * float.stretches[end - 1].batch, 8)
+  if not (0 <= first < end <= min(layout.stretches.size, min(before.size, after.size))) { return 0 }
+  cut_ua(layout, before, after, first, end - 1, buffers)
+    + mixed(before[end - 1], after[end - 1], buffers - 8 * layout.stretches[end - 1].batch, 8)
 }
 
-spec fn cut_currents(float: Layout, before: [Load], after: [Load], first: Int, end: Int) -> [Int] {
-  range_list(0, 8 * float.batches.size + 1)
-    .map(buffers => cut_ua(float, before, after, first, end, buffers))
+spec fn cut_currents(layout: Layout, before: [Load], after: [Load], first: Int, end: Int) -> [Int] {
+  range_list(0, 8 * layout.batches.size + 1)
+    .map(buffers => cut_ua(layout, before, after, first, end, buffers))
 }
 
 // What one buffer adds to that.
 spec fn rise(
-  float: Layout,
+  layout: Layout,
   before: [Load],
   after: [Load],
   first: Int,
@@ -158,17 +158,16 @@ spec fn rise(
 ) -> Int {
   decreases max(end, 0)
 
-  if not (0 <= first < end <= min(float.stretches.size, min(before.size, after.size))) { return 0 }
-  k = buffer - 8 * float.stretches[end - 1].batch
-  rise(float, before, after, first, end - 1, buffer)
+  if not (0 <= first < end <= min(layout.stretches.size, min(before.size, after.size))) { return 0 }
+  k = buffer - 8 * layout.stretches[end - 1].batch
+  rise(layout, before, after, first, end - 1, buffer)
     + if 0 <= k < 8 { after[end - 1][k] - before[end - 1][k] } else { 0 }
 }
 
-spec fn is_above_cuts(float: Layout, before: [Load], after: [Load], node: Int, ua: Int) -> Bool {
-  end = float.nodes.get(node)?.end else return false
-  (from, to) =
-    (layout.stretches_before(float.nodes, node), layout.stretches_before(float.nodes, end))
-  every cut in cut_currents(float, before, after, from, to) { cut <= ua }
+spec fn is_above_cuts(layout: Layout, before: [Load], after: [Load], node: Int, ua: Int) -> Bool {
+  end = layout.nodes.get(node)?.end else return false
+  (from, to) = (stretches_before(layout.nodes, node), stretches_before(layout.nodes, end))
+  every cut in cut_currents(layout, before, after, from, to) { cut <= ua }
 }
 
 proof fn what_a_mixture_draws(before: Load, after: Load, done: Int) {
@@ -179,43 +178,43 @@ proof fn what_a_mixture_draws(before: Load, after: Load, done: Int) {
 }
 
 proof fn what_a_cut_draws(
-  float: Layout,
+  layout: Layout,
   before: [Load],
   after: [Load],
   first: Int,
   end: Int,
   buffers: Int,
 ) {
-  require 0 <= first <= end <= float.stretches.size,
-    before.size == float.stretches.size,
+  require 0 <= first <= end <= layout.stretches.size,
+    before.size == layout.stretches.size,
     after.size == before.size
   decreases end
 
-  spec ua = cut_ua(float, before, after, first, end, buffers)
+  spec ua = cut_ua(layout, before, after, first, end, buffers)
   claim ua <= brighter_sum(before, after, first, end)
-  claim cut_ua(float, before, after, first, end, buffers + 1)
-    == ua + rise(float, before, after, first, end, buffers)
-  claim if every at in first..end { buffers <= 8 * float.stretches[at].batch } {
+  claim cut_ua(layout, before, after, first, end, buffers + 1)
+    == ua + rise(layout, before, after, first, end, buffers)
+  claim if every at in first..end { buffers <= 8 * layout.stretches[at].batch } {
     ua == brighter_sum(before, before, first, end)
   }
 
-  claim if every at in first..end { float.stretches[at].batch != buffers.floor_div(8) } {
-    rise(float, before, after, first, end, buffers) == 0
+  claim if every at in first..end { layout.stretches[at].batch != buffers.floor_div(8) } {
+    rise(layout, before, after, first, end, buffers) == 0
   }
 
   if first < end {
-    what_a_cut_draws(float, before, after, first, end - 1, buffers)
+    what_a_cut_draws(layout, before, after, first, end - 1, buffers)
     what_a_mixture_draws(
       before[end - 1],
       after[end - 1],
-      buffers - 8 * float.stretches[end - 1].batch,
+      buffers - 8 * layout.stretches[end - 1].batch,
     )
   }
 }
 
 // The current only changes in the batches that the stretches are in.
 proof fn cuts_rise(
-  float: Layout,
+  layout: Layout,
   before: [Load],
   after: [Load],
   first: Int,
@@ -223,20 +222,20 @@ proof fn cuts_rise(
   first_batch: Int,
   end_batch: Int,
 ) {
-  require 0 <= first <= end <= float.stretches.size,
-    before.size == float.stretches.size,
+  require 0 <= first <= end <= layout.stretches.size,
+    before.size == layout.stretches.size,
     after.size == before.size
-  require 0 <= first_batch <= float.batches.size, 0 <= end_batch <= float.batches.size
-  require every at in first..end { first_batch <= float.stretches[at].batch < end_batch }
+  require 0 <= first_batch <= layout.batches.size, 0 <= end_batch <= layout.batches.size
+  require every at in first..end { first_batch <= layout.stretches[at].batch < end_batch }
 
-  spec cuts = cut_currents(float, before, after, first, end)
+  spec cuts = cut_currents(layout, before, after, first, end)
   spec shown = before[first..end]
   claim every buffers in 0..8 * first_batch + 1 {
     cuts[buffers] == brighter_sum(shown, shown, 0, shown.size)
   }
 
-  claim every buffer in 0..8 * float.batches.size {
-    rise(float, before, after, first, end, buffer) == cuts[buffer + 1] - cuts[buffer]
+  claim every buffer in 0..8 * layout.batches.size {
+    rise(layout, before, after, first, end, buffer) == cuts[buffer + 1] - cuts[buffer]
   }
 
   claim every buffers in 8 * end_batch..cuts.size { cuts[buffers] == cuts[8 * end_batch] }
@@ -245,31 +244,30 @@ proof fn cuts_rise(
   prove every buffers in 0..8 * first_batch + 1 {
     cuts[buffers] == brighter_sum(before, before, first, end)
   } by {
-    what_a_cut_draws(float, before, after, first, end, buffers)
+    what_a_cut_draws(layout, before, after, first, end, buffers)
   }
 
-  prove every buffer in 0..8 * float.batches.size {
-    rise(float, before, after, first, end, buffer) == cuts[buffer + 1] - cuts[buffer]
+  prove every buffer in 0..8 * layout.batches.size {
+    rise(layout, before, after, first, end, buffer) == cuts[buffer + 1] - cuts[buffer]
       and (buffer < 8 * end_batch or cuts[buffer + 1] == cuts[buffer])
   } by {
-    what_a_cut_draws(float, before, after, first, end, buffer)
+    what_a_cut_draws(layout, before, after, first, end, buffer)
   }
 }
 
-proof fn bound_is_above_cuts(float: Layout, before: [Load], after: [Load], node: Int) {
-  require 0 <= node < float.nodes.size,
-    before.size == float.stretches.size,
+proof fn bound_is_above_cuts(layout: Layout, before: [Load], after: [Load], node: Int) {
+  require 0 <= node < layout.nodes.size,
+    before.size == layout.stretches.size,
     after.size == before.size
 
-  spec end = float.nodes[node].end
-  claim is_above_cuts(float, before, after, node, bound(float, before, after, node, end))
+  spec end = layout.nodes[node].end
+  claim is_above_cuts(layout, before, after, node, bound(layout, before, after, node, end))
 
-  (from, to) =
-    (layout.stretches_before(float.nodes, node), layout.stretches_before(float.nodes, end))
-  prove every buffers in 0..8 * float.batches.size + 1 {
-    cut_ua(float, before, after, from, to, buffers) <= brighter_sum(before, after, from, to)
+  (from, to) = (stretches_before(layout.nodes, node), stretches_before(layout.nodes, end))
+  prove every buffers in 0..8 * layout.batches.size + 1 {
+    cut_ua(layout, before, after, from, to, buffers) <= brighter_sum(before, after, from, to)
   } by {
-    what_a_cut_draws(float, before, after, from, to, buffers)
+    what_a_cut_draws(layout, before, after, from, to, buffers)
   }
 }
 
@@ -290,7 +288,7 @@ proof fn one_more_buffer(lights: [Levels], first_row: Int, buffer: Int, draw: Dr
 }
 
 proof fn stretch_draws_its_mixture(
-  float: Layout,
+  layout: Layout,
   before: Load,
   after: Load,
   index: Int,
@@ -299,34 +297,35 @@ proof fn stretch_draws_its_mixture(
   buffers: Int,
   count: Int,
 ) {
-  require 0 <= index < float.stretches.size, 0 <= count <= 8
-  require next.size == float.light_count, shown.size == float.light_count
+  require 0 <= index < layout.stretches.size, 0 <= count <= 8
+  require next.size == layout.light_count, shown.size == layout.light_count
 
-  spec stretch = float.stretches[index]
+  spec stretch = layout.stretches[index]
 
-  require is_load(before, stretch, shown, float.draw), is_load(after, stretch, next, float.draw)
+  require is_load(before, stretch, shown, layout.draw), is_load(after, stretch, next, layout.draw)
   decreases count
 
-  spec lights = stretch.of(float.wiring.cut(next, shown, 8 * buffers))
+  spec lights = stretch.of(layout.wiring.cut(next, shown, 8 * buffers))
   claim mixed(before, after, buffers - 8 * stretch.batch, count)
-    == first_rows_ua(lights, stretch.place % 64, 8 * count, float.draw)
+    == first_rows_ua(lights, stretch.place % 64, 8 * count, layout.draw)
 
   if count > 0 {
     (first_row, k) = (stretch.place % 64, count - 1)
     whole = stretch.of(if 8 * stretch.batch + k < buffers { next } else { shown })
-    stretch_draws_its_mixture(float, before, after, index, next, shown, buffers, k)
-    one_more_buffer(lights, first_row, k, float.draw)
+    stretch_draws_its_mixture(layout, before, after, index, next, shown, buffers, k)
+    one_more_buffer(lights, first_row, k, layout.draw)
 
     prove every row in 8 * k..8 * k + 8 {
-      row_ua(lights, first_row, row, float.draw) == row_ua(whole, first_row, row, float.draw)
+      row_ua(lights, first_row, row, layout.draw) == row_ua(whole, first_row, row, layout.draw)
     }
 
-    prove buffer_ua(lights, first_row, k, float.draw) == buffer_ua(whole, first_row, k, float.draw)
+    prove buffer_ua(lights, first_row, k, layout.draw)
+      == buffer_ua(whole, first_row, k, layout.draw)
   }
 }
 
 proof fn stretches_draw_their_cut(
-  float: Layout,
+  layout: Layout,
   before: [Load],
   after: [Load],
   first: Int,
@@ -335,23 +334,23 @@ proof fn stretches_draw_their_cut(
   shown: [Levels],
   buffers: Int,
 ) {
-  require 0 <= first <= end <= float.stretches.size,
-    next.size == float.light_count,
-    shown.size == float.light_count
-  require are_loads(before, float.stretches, shown, float.draw),
-    are_loads(after, float.stretches, next, float.draw)
+  require 0 <= first <= end <= layout.stretches.size,
+    next.size == layout.light_count,
+    shown.size == layout.light_count
+  require are_loads(before, layout.stretches, shown, layout.draw),
+    are_loads(after, layout.stretches, next, layout.draw)
   decreases end
 
-  spec lights = float.wiring.cut(next, shown, 8 * buffers)
-  spec amounts = lights_ua(lights, float.draw)
-  claim cut_ua(float, before, after, first, end, buffers)
-    == float.stretches[first..end].sum(stretch => stretch.of(amounts).sum())
+  spec lights = layout.wiring.cut(next, shown, 8 * buffers)
+  spec amounts = lights_ua(lights, layout.draw)
+  claim cut_ua(layout, before, after, first, end, buffers)
+    == layout.stretches[first..end].sum(stretch => stretch.of(amounts).sum())
 
   if first < end {
-    stretch = float.stretches[end - 1]
-    stretches_draw_their_cut(float, before, after, first, end - 1, next, shown, buffers)
+    stretch = layout.stretches[end - 1]
+    stretches_draw_their_cut(layout, before, after, first, end - 1, next, shown, buffers)
     stretch_draws_its_mixture(
-      float,
+      layout,
       before[end - 1],
       after[end - 1],
       end - 1,
@@ -360,12 +359,12 @@ proof fn stretches_draw_their_cut(
       buffers,
       8,
     )
-    prove stretch.of(amounts).sum() == stretch.of(lights).sum(light => float.draw.estimate(light))
+    prove stretch.of(amounts).sum() == stretch.of(lights).sum(light => layout.draw.estimate(light))
   }
 }
 
 proof fn low_cuts_are_survived(
-  float: Layout,
+  layout: Layout,
   before: [Load],
   after: [Load],
   node: Int,
@@ -373,56 +372,56 @@ proof fn low_cuts_are_survived(
   shown: [Levels],
   ua: Int,
 ) {
-  require 0 <= node < float.nodes.size,
-    next.size == float.light_count,
-    shown.size == float.light_count
-  require are_loads(before, float.stretches, shown, float.draw),
-    are_loads(after, float.stretches, next, float.draw)
-  require is_above_cuts(float, before, after, node, ua), ua <= float.nodes[node].room_ua
-  claim survives_any_cut(float, node, next, shown)
+  require 0 <= node < layout.nodes.size,
+    next.size == layout.light_count,
+    shown.size == layout.light_count
+  require are_loads(before, layout.stretches, shown, layout.draw),
+    are_loads(after, layout.stretches, next, layout.draw)
+  require is_above_cuts(layout, before, after, node, ua), ua <= layout.nodes[node].room_ua
+  claim survives_any_cut(layout, node, next, shown)
 
-  end = float.nodes[node].end
-  (from, to) =
-    (layout.stretches_before(float.nodes, node), layout.stretches_before(float.nodes, end))
-  prove every buffers in 0..8 * float.batches.size + 1 {
-    node_ua(float, node, float.wiring.cut(next, shown, 8 * buffers)) <= ua
+  end = layout.nodes[node].end
+  (from, to) = (stretches_before(layout.nodes, node), stretches_before(layout.nodes, end))
+  prove every buffers in 0..8 * layout.batches.size + 1 {
+    node_ua(layout, node, layout.wiring.cut(next, shown, 8 * buffers)) <= ua
   } by {
-    layout.stretches_add_up(
-      float,
+    stretches_add_up(
+      layout,
       node,
       end,
-      lights_ua(float.wiring.cut(next, shown, 8 * buffers), float.draw),
+      lights_ua(layout.wiring.cut(next, shown, 8 * buffers), layout.draw),
     )
-    stretches_draw_their_cut(float, before, after, from, to, next, shown, buffers)
+    stretches_draw_their_cut(layout, before, after, from, to, next, shown, buffers)
   }
 }
 
-proof fn circuit_draws(float: Layout, node: Int, circuit: wiring.Circuit, levels: [Levels]) {
-  require levels.size == float.light_count,
-    layout.is_node_of(float.nodes, float.section_nodes, node, circuit)
-  claim float.wiring.estimate(circuit, levels) == circuit.idle_ua + node_ua(float, node, levels)
+proof fn circuit_draws(layout: Layout, node: Int, circuit: wiring.Circuit, levels: [Levels]) {
+  require levels.size == layout.light_count,
+    is_node_of(layout.nodes, layout.section_nodes, node, circuit)
+  claim layout.wiring.estimate(circuit, levels) == circuit.idle_ua + node_ua(layout, node, levels)
 
-  amounts = lights_ua(levels, float.draw)
-  layout.circuit_adds_up(float, node, circuit, amounts)
+  amounts = lights_ua(levels, layout.draw)
+  circuit_adds_up(layout, node, circuit, amounts)
   prove every section in circuit.sections {
-    float.wiring.lights_of(section, amounts).sum() == float.wiring.section_estimate(section, levels)
+    layout.wiring.lights_of(section, amounts).sum()
+      == layout.wiring.section_estimate(section, levels)
   }
 }
 
 pub proof fn circuit_is_at_risk_or_safe(
-  float: Layout,
+  layout: Layout,
   is_at_risk: [Bool],
   next: [Levels],
   shown: [Levels],
   number: Int,
 ) {
-  require has_every_risk(float, is_at_risk, next, shown), 0 <= number < float.wiring.circuits.size
-  claim (float.circuit_nodes.get(number) is some(some(node)) and is_at_risk.get(node) == true)
-    or first_pass.overload_ua(float.wiring, float.wiring.circuits[number], next, shown) <= 0
+  require has_every_risk(layout, is_at_risk, next, shown), 0 <= number < layout.wiring.circuits.size
+  claim (layout.circuit_nodes.get(number) is some(some(node)) and is_at_risk.get(node) == true)
+    or first_pass.overload_ua(layout.wiring, layout.wiring.circuits[number], next, shown) <= 0
 
-  circuit = float.wiring.circuits[number]
-  worst = first_pass.worst_cut(float.wiring, circuit, next, shown, float.row_count.ceil_div(8))
-  if float.circuit_nodes[number] is some(node) {
-    circuit_draws(float, node, circuit, float.wiring.cut(next, shown, 8 * worst))
+  circuit = layout.wiring.circuits[number]
+  worst = first_pass.worst_cut(layout.wiring, circuit, next, shown, layout.row_count.ceil_div(8))
+  if layout.circuit_nodes[number] is some(node) {
+    circuit_draws(layout, node, circuit, layout.wiring.cut(next, shown, 8 * worst))
   }
 }

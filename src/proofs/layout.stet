@@ -131,17 +131,19 @@ pub spec fn Layout.stretch_of(self, light: Int) -> Int {
 
 pub spec fn Stretch.has(self, light: Int) -> Bool { @first <= light < @first + @count }
 
-proof fn light_is_in_a_stretch(float: Layout, light: Int) {
-  require 0 <= light < float.light_count
-  claim any stretch in float.stretches { stretch.has(light) }
+proof fn light_is_in_a_stretch(layout: Layout, light: Int) {
+  require 0 <= light < layout.light_count
+  claim any stretch in layout.stretches { stretch.has(light) }
 
-  node = node_of(light, float.wiring, float.section_nodes)
-  own = float.nodes[node].stretches
-  unfold have_lights(float.nodes, float.section_nodes, float.runs, float.stretches, float.wiring)
+  node = node_of(light, layout.wiring, layout.section_nodes)
+  own = layout.nodes[node].stretches
+  unfold have_lights(
+    layout.nodes, layout.section_nodes, layout.runs, layout.stretches, layout.wiring,
+  )
 
   // Without these, the search only just finds the stretch, and an importer's may not.
-  light_is_listed(light, float.light_count, float.wiring, float.section_nodes)
-  listed_light_has_a_stretch(float.stretches, own.first, own.end, light)
+  light_is_listed(light, layout.light_count, layout.wiring, layout.section_nodes)
+  listed_light_has_a_stretch(layout.stretches, own.first, own.end, light)
 }
 
 proof fn light_is_listed(light: Int, count: Int, float: Wiring, section_nodes: [Size]) {
@@ -178,11 +180,11 @@ proof fn listed_light_has_a_stretch(stretches: [Stretch], first: Int, end: Int, 
   }
 }
 
-pub proof fn lights_are_on_rows(float: Layout) {
-  claim every light in 0..float.light_count {
-    0 <= float.wiring.position_of(light) < float.row_count
+pub proof fn lights_are_on_rows(layout: Layout) {
+  claim every light in 0..layout.light_count {
+    0 <= layout.wiring.position_of(light) < layout.row_count
   } by {
-    wiring.light_is_at_its_place(float.wiring, light)
+    wiring.light_is_at_its_place(layout.wiring, light)
   }
 }
 
@@ -195,13 +197,13 @@ proof fn section_is_listed_once(section_nodes: [Size], first: Int, end: Int, sec
   }
 }
 
-pub proof fn sections_are_listed_once(float: Layout, number: Int) {
-  require 0 <= number < float.wiring.circuits.size
-  claim wiring.lists_each_once(float.wiring.circuits[number])
+pub proof fn sections_are_listed_once(layout: Layout, number: Int) {
+  require 0 <= number < layout.wiring.circuits.size
+  claim wiring.lists_each_once(layout.wiring.circuits[number])
 
-  circuit = float.wiring.circuits[number]
+  circuit = layout.wiring.circuits[number]
   prove every section in circuit.sections { circuit.sections.count_of(section) == 1 } by {
-    node = float.node_for(circuit)
-    section_is_listed_once(float.section_nodes, node, float.nodes[node].end, section)
+    node = layout.node_for(circuit)
+    section_is_listed_once(layout.section_nodes, node, layout.nodes[node].end, section)
   }
 }

@@ -1,38 +1,41 @@
 part of limiter
 
 // Whether the limiter was made for this layout.
-pub spec fn Limiter.suits(self, float: Layout) -> Bool { have_margins(@branches, float) }
+pub spec fn Limiter.suits(self, layout: Layout) -> Bool { have_margins(@branches, layout) }
 
-spec fn have_margins(branches: [Estimate], float: Layout) -> Bool {
-  branches.size == float.nodes.size
-    and every at, branch in branches { branch.margin_ua == margin(float, at, float.nodes[at].end) }
-}
-
-spec fn asks(float: Layout, frame: [Color]) -> [Int] {
-  range_list(0, float.light_count)
-    .map(light => meter.light_asks(shares.color_at(frame, light), float.draw))
-}
-
-// Whether this is what the meter may give for the unrounded current of the nodes `first..end`.
-spec fn is_close(float: Layout, frame: [Color], first: Int, end: Int, ua: Int) -> Bool {
-  opaque
-  0 <= float.total(first, end, asks(float, frame)) - 257 * ua <= 256 * float.light_total(first, end)
-}
-
-spec fn is_measured(branches: [Estimate], float: Layout, frame: [Color]) -> Bool {
-  have_margins(branches, float) and every at, branch in branches {
-    is_close(float, frame, at, at + 1, branch.own_ua)
-      and is_close(float, frame, at, float.nodes[at].end, branch.total_ua)
+spec fn have_margins(branches: [Estimate], layout: Layout) -> Bool {
+  branches.size == layout.nodes.size and every at, branch in branches {
+    branch.margin_ua == margin(layout, at, layout.nodes[at].end)
   }
 }
 
-spec fn cap_above(branches: [Estimate], float: Layout, node: Int) -> Int {
-  feeder = float.nodes.get(node)?.feeder else return full_scale
+spec fn asks(layout: Layout, frame: [Color]) -> [Int] {
+  range_list(0, layout.light_count)
+    .map(light => meter.light_asks(shares.color_at(frame, light), layout.draw))
+}
+
+// Whether this is what the meter may give for the unrounded current of the nodes `first..end`.
+spec fn is_close(layout: Layout, frame: [Color], first: Int, end: Int, ua: Int) -> Bool {
+  opaque
+  0
+    <= layout.total(first, end, asks(layout, frame)) - 257 * ua
+    <= 256 * layout.light_total(first, end)
+}
+
+spec fn is_measured(branches: [Estimate], layout: Layout, frame: [Color]) -> Bool {
+  have_margins(branches, layout) and every at, branch in branches {
+    is_close(layout, frame, at, at + 1, branch.own_ua)
+      and is_close(layout, frame, at, layout.nodes[at].end, branch.total_ua)
+  }
+}
+
+spec fn cap_above(branches: [Estimate], layout: Layout, node: Int) -> Int {
+  feeder = layout.nodes.get(node)?.feeder else return full_scale
   branches.get(feeder)?.cap else full_scale
 }
 
-spec fn above(ceilings: [Scale], float: Layout, node: Int) -> Int {
-  feeder = float.nodes.get(node)?.feeder else return full_scale
+spec fn above(ceilings: [Scale], layout: Layout, node: Int) -> Int {
+  feeder = layout.nodes.get(node)?.feeder else return full_scale
   ceilings.get(feeder) else full_scale
 }
 
@@ -47,28 +50,28 @@ spec fn has_ceiling(branch: Estimate, feeder_cap: Int, best: Int) -> Bool {
 spec fn is_settled(
   branch: Estimate,
   ceilings: [Scale],
-  float: Layout,
+  layout: Layout,
   frame: [Color],
   node: Int,
 ) -> Bool {
-  branch.cap == min(best_cap(float, frame, node), above(ceilings, float, node))
+  branch.cap == min(best_cap(layout, frame, node), above(ceilings, layout, node))
     and branch.cap <= (ceilings.get(node) else 0)
     and if branch.capped_ua is some(ua) {
-      ua == through(float, frame, node, branch.cap)
+      ua == through(layout, frame, node, branch.cap)
     } else {
-      branch.cap == above(ceilings, float, node)
+      branch.cap == above(ceilings, layout, node)
     }
 }
 
-spec fn Limiter.is_ready_to_search(self, float: Layout, frame: [Color], node: Int) -> Bool {
-  frame.size >= float.light_count
-    and @branches.size == float.nodes.size
-    and @ceilings.size == float.nodes.size
-    and 0 <= node < float.nodes.size
+spec fn Limiter.is_ready_to_search(self, layout: Layout, frame: [Color], node: Int) -> Bool {
+  frame.size >= layout.light_count
+    and @branches.size == layout.nodes.size
+    and @ceilings.size == layout.nodes.size
+    and 0 <= node < layout.nodes.size
     and @branches[node].cap == @ceilings[node]
     and @branches[node].capped_ua is none
-    and every at in node + 1..float.nodes.size {
-      is_settled(@branches[at], @ceilings, float, frame, at)
+    and every at in node + 1..layout.nodes.size {
+      is_settled(@branches[at], @ceilings, layout, frame, at)
     }
 }
 
@@ -92,7 +95,7 @@ spec fn Line.is_near(self, cap: Int, ua: Int, margin_ua: Int) -> Bool {
 
 // Whether a line models a node's own lights, and the nodes beyond it from some one onward.
 spec fn is_partly_modeled(
-  float: Layout,
+  layout: Layout,
   frame: [Color],
   node: Int,
   from: Int,
@@ -100,26 +103,26 @@ spec fn is_partly_modeled(
   cap: Int,
 ) -> Bool {
   opaque
-  end = float.nodes.get(node)?.end else return false
+  end = layout.nodes.get(node)?.end else return false
   line.is_near(
     cap,
-    peak(float, frame, node, node + 1, cap) + fed(float, frame, from, end, cap),
-    margin(float, node, node + 1) + margin(float, from, end),
+    peak(layout, frame, node, node + 1, cap) + fed(layout, frame, from, end, cap),
+    margin(layout, node, node + 1) + margin(layout, from, end),
   )
 }
 
-proof fn no_nodes_have_no_margin(float: Layout) {
-  claim every node in float.nodes { margin(float, node.end, node.end) == 0 } by {
-    shares.margins_join(float, node.end, node.end, node.end)
+proof fn no_nodes_have_no_margin(layout: Layout) {
+  claim every node in layout.nodes { margin(layout, node.end, node.end) == 0 } by {
+    shares.margins_join(layout, node.end, node.end, node.end)
   }
 }
 
-proof fn no_nodes_ask_nothing(float: Layout, frame: [Color]) {
-  claim every node in float.nodes { is_close(float, frame, node.end, node.end, 0) }
+proof fn no_nodes_ask_nothing(layout: Layout, frame: [Color]) {
+  claim every node in layout.nodes { is_close(layout, frame, node.end, node.end, 0) }
 }
 
 proof fn closeness_joins(
-  float: Layout,
+  layout: Layout,
   frame: [Color],
   first: Int,
   middle: Int,
@@ -128,54 +131,54 @@ proof fn closeness_joins(
   back_ua: Int,
 ) {
   require first <= middle <= end
-  require is_close(float, frame, first, middle, front_ua),
-    is_close(float, frame, middle, end, back_ua)
-  claim is_close(float, frame, first, end, front_ua + back_ua)
+  require is_close(layout, frame, first, middle, front_ua),
+    is_close(layout, frame, middle, end, back_ua)
+  claim is_close(layout, frame, first, end, front_ua + back_ua)
 
-  layout.totals_join(float, first, middle, end, asks(float, frame))
+  totals_join(layout, first, middle, end, asks(layout, frame))
 }
 
-proof fn runs_count_lights(float: Layout, node: Int) {
-  require 0 <= node < float.nodes.size
+proof fn runs_count_lights(layout: Layout, node: Int) {
+  require 0 <= node < layout.nodes.size
 
-  spec runs = float.nodes[node].runs.of(float.runs)
-  claim runs.sum(run => run.end - run.first) == float.light_total(node, node + 1)
+  spec runs = layout.nodes[node].runs.of(layout.runs)
+  claim runs.sum(run => run.end - run.first) == layout.light_total(node, node + 1)
 
-  ones = range_list(0, float.light_count).map(_ => 1)
-  layout.runs_add_up(float, node, ones)
+  ones = range_list(0, layout.light_count).map(_ => 1)
+  runs_add_up(layout, node, ones)
   prove every run in runs { run.of(ones).sum() == run.end - run.first }
 }
 
-proof fn runs_are_close(float: Layout, frame: [Color], node: Int, ua: Int) {
-  require 0 <= node < float.nodes.size, frame.size >= float.light_count
+proof fn runs_are_close(layout: Layout, frame: [Color], node: Int, ua: Int) {
+  require 0 <= node < layout.nodes.size, frame.size >= layout.light_count
 
-  spec runs = float.nodes[node].runs.of(float.runs)
-  spec asked = runs.sum(run => run.of(frame).sum(light => meter.light_asks(light, float.draw)))
+  spec runs = layout.nodes[node].runs.of(layout.runs)
+  spec asked = runs.sum(run => run.of(frame).sum(light => meter.light_asks(light, layout.draw)))
 
   require 0 <= asked - 257 * ua <= 256 * runs.sum(run => run.end - run.first)
 
-  claim is_close(float, frame, node, node + 1, ua)
+  claim is_close(layout, frame, node, node + 1, ua)
 
-  unfold is_close(float, frame, node, node + 1, ua)
-  runs_count_lights(float, node)
-  layout.runs_add_up(float, node, asks(float, frame))
+  unfold is_close(layout, frame, node, node + 1, ua)
+  runs_count_lights(layout, node)
+  runs_add_up(layout, node, asks(layout, frame))
   prove every run in runs {
-    run.of(asks(float, frame)).sum()
-      == run.of(frame).sum(light => meter.light_asks(light, float.draw))
+    run.of(asks(layout, frame)).sum()
+      == run.of(frame).sum(light => meter.light_asks(light, layout.draw))
   }
 }
 
-proof fn runs_have_peak(float: Layout, frame: [Color], node: Int, cap: Int) {
-  require 0 <= node < float.nodes.size, frame.size >= float.light_count
+proof fn runs_have_peak(layout: Layout, frame: [Color], node: Int, cap: Int) {
+  require 0 <= node < layout.nodes.size, frame.size >= layout.light_count
 
-  spec runs = float.nodes[node].runs.of(float.runs)
-  claim meter.ranges_peak(frame, runs, cap, float.draw) == peak(float, frame, node, node + 1, cap)
+  spec runs = layout.nodes[node].runs.of(layout.runs)
+  claim meter.ranges_peak(frame, runs, cap, layout.draw) == peak(layout, frame, node, node + 1, cap)
 
-  amounts = shares.peaks(float, frame, cap)
-  shares.peaks_are(float, frame, cap)
-  layout.runs_add_up(float, node, amounts)
+  amounts = shares.peaks(layout, frame, cap)
+  shares.peaks_are(layout, frame, cap)
+  runs_add_up(layout, node, amounts)
   prove every run in runs {
-    run.of(amounts).sum() == run.of(frame).sum(light => light_peak(light, cap, float.draw))
+    run.of(amounts).sum() == run.of(frame).sum(light => light_peak(light, cap, layout.draw))
   }
 }
 
@@ -200,16 +203,16 @@ proof fn channel_is_near(value: u16, cap: Scale, ua: u16) {
 }
 
 // An unrounded current, scaled down, is within the margin of the peak current.
-proof fn close_is_near(float: Layout, frame: [Color], first: Int, end: Int, ua: Int, cap: Scale) {
-  require first <= end, is_close(float, frame, first, end, ua)
-  claim -65_536 * margin(float, first, end)
-    <= 65_536 * peak(float, frame, first, end, cap) - ua * cap
-    <= 65_536 * margin(float, first, end)
+proof fn close_is_near(layout: Layout, frame: [Color], first: Int, end: Int, ua: Int, cap: Scale) {
+  require first <= end, is_close(layout, frame, first, end, ua)
+  claim -65_536 * margin(layout, first, end)
+    <= 65_536 * peak(layout, frame, first, end, cap) - ua * cap
+    <= 65_536 * margin(layout, first, end)
 
-  (draw, asked, peaks) = (float.draw, asks(float, frame), shares.peaks(float, frame, cap))
+  (draw, asked, peaks) = (layout.draw, asks(layout, frame), shares.peaks(layout, frame, cap))
   step = draw.red_ua + draw.green_ua + draw.blue_ua
-  shares.peaks_are(float, frame, cap)
-  prove every light in 0..float.light_count {
+  shares.peaks_are(layout, frame, cap)
+  prove every light in 0..layout.light_count {
     257 * 65_536 * peaks[light] <= cap * asked[light] + 256 * 65_536 * step
       and cap * asked[light] <= 257 * 65_536 * peaks[light] + 65_536 * step
   } by {
@@ -219,33 +222,33 @@ proof fn close_is_near(float: Layout, frame: [Color], first: Int, end: Int, ua: 
     channel_is_near(wanted.blue, cap, draw.blue_ua)
   }
 
-  layout.totals_compare(float, first, end, 257 * 65_536, peaks, cap, asked, 256 * 65_536 * step)
-  layout.totals_compare(float, first, end, cap, asked, 257 * 65_536, peaks, 65_536 * step)
+  totals_compare(layout, first, end, 257 * 65_536, peaks, cap, asked, 256 * 65_536 * step)
+  totals_compare(layout, first, end, cap, asked, 257 * 65_536, peaks, 65_536 * step)
 }
 
-proof fn own_line_is_a_start(float: Layout, frame: [Color], node: Int, line: Line, cap: Scale) {
-  require 0 <= node < float.nodes.size, line.fixed_ua == 0
-  require is_close(float, frame, node, node + 1, line.scalable_ua)
+proof fn own_line_is_a_start(layout: Layout, frame: [Color], node: Int, line: Line, cap: Scale) {
+  require 0 <= node < layout.nodes.size, line.fixed_ua == 0
+  require is_close(layout, frame, node, node + 1, line.scalable_ua)
 
-  spec end = float.nodes[node].end
-  claim is_partly_modeled(float, frame, node, end, line, cap)
+  spec end = layout.nodes[node].end
+  claim is_partly_modeled(layout, frame, node, end, line, cap)
 
-  close_is_near(float, frame, node, node + 1, line.scalable_ua, cap)
+  close_is_near(layout, frame, node, node + 1, line.scalable_ua, cap)
 }
 
-proof fn whole_model_is_near(float: Layout, frame: [Color], node: Int, line: Line, cap: Scale) {
-  require 0 <= node < float.nodes.size, is_partly_modeled(float, frame, node, node + 1, line, cap)
+proof fn whole_model_is_near(layout: Layout, frame: [Color], node: Int, line: Line, cap: Scale) {
+  require 0 <= node < layout.nodes.size, is_partly_modeled(layout, frame, node, node + 1, line, cap)
 
   spec (ua, margin_ua) =
-    (through(float, frame, node, cap), margin(float, node, float.nodes[node].end))
+    (through(layout, frame, node, cap), margin(layout, node, layout.nodes[node].end))
   claim line.is_near(cap, ua, margin_ua) and (ua - line.exact_ua_at(cap)).abs() <= margin_ua
 
-  shares.margins_join(float, node, node + 1, float.nodes[node].end)
+  shares.margins_join(layout, node, node + 1, layout.nodes[node].end)
 }
 
 // A node that's held to its limit draws within a step of that limit.
 proof fn adding_to_a_feeder(
-  float: Layout,
+  layout: Layout,
   frame: [Color],
   number: Int,
   line: Line,
@@ -253,13 +256,13 @@ proof fn adding_to_a_feeder(
   after: Line,
   cap: Scale,
 ) {
-  require 0 <= number < float.nodes.size, float.nodes[number].feeder is not none
+  require 0 <= number < layout.nodes.size, layout.nodes[number].feeder is not none
 
-  spec node = float.nodes[number]
+  spec node = layout.nodes[number]
   spec feeder = node.feeder else 0
 
-  require is_partly_modeled(float, frame, number, number + 1, line, cap)
-  require is_partly_modeled(float, frame, feeder, node.end, before, cap)
+  require is_partly_modeled(layout, frame, number, number + 1, line, cap)
+  require is_partly_modeled(layout, frame, feeder, node.end, before, cap)
   require if line.exact_ua_at(cap) > node.room_ua {
     after.fixed_ua == before.fixed_ua + node.room_ua and after.scalable_ua == before.scalable_ua
   } else {
@@ -267,12 +270,12 @@ proof fn adding_to_a_feeder(
       and after.scalable_ua == before.scalable_ua + line.scalable_ua
   }
 
-  claim is_partly_modeled(float, frame, feeder, number, after, cap)
+  claim is_partly_modeled(layout, frame, feeder, number, after, cap)
 
-  (best, end) = (best_cap(float, frame, number), float.nodes[feeder].end)
-  whole_model_is_near(float, frame, number, line, cap)
-  shares.what_fits(float, frame, number, cap)
-  if best < cap { shares.through_rises(float, frame, number, best, best + 1) }
+  (best, end) = (best_cap(layout, frame, number), layout.nodes[feeder].end)
+  whole_model_is_near(layout, frame, number, line, cap)
+  shares.what_fits(layout, frame, number, cap)
+  if best < cap { shares.through_rises(layout, frame, number, best, best + 1) }
 
-  shares.margins_join(float, number, node.end, end)
+  shares.margins_join(layout, number, node.end, end)
 }

@@ -1,35 +1,35 @@
 part of output
 
 // Whether a light is in one of the first few stretches of a batch.
-spec fn is_done(float: Layout, number: Int, done: Int, light: Int) -> Bool {
-  0 <= number < float.batches.size
-    and done <= float.batches[number].size
-    and any at in 0..done { float.stretches[float.batches[number][at]].has(light) }
+spec fn is_done(layout: Layout, number: Int, done: Int, light: Int) -> Bool {
+  0 <= number < layout.batches.size
+    and done <= layout.batches[number].size
+    and any at in 0..done { layout.stretches[layout.batches[number][at]].has(light) }
 }
 
-proof fn whole_batch_is_done(float: Layout, number: Int) {
-  require 0 <= number < float.batches.size
-  claim every light in 0..float.light_count {
-    is_done(float, number, float.batches[number].size, light)
-      == (64 * number <= float.wiring.position_of(light) < 64 * number + 64)
+proof fn whole_batch_is_done(layout: Layout, number: Int) {
+  require 0 <= number < layout.batches.size
+  claim every light in 0..layout.light_count {
+    is_done(layout, number, layout.batches[number].size, light)
+      == (64 * number <= layout.wiring.position_of(light) < 64 * number + 64)
   } by {
-    index = float.stretch_of(light)
-    prove float.batches[float.stretches[index].batch].has(index)
+    index = layout.stretch_of(light)
+    prove layout.batches[layout.stretches[index].batch].has(index)
   }
 }
 
 // With no branch at risk, a frame needs no bridge.
-proof fn frame_is_safe(float: Layout, is_at_risk: [Bool], next: [Levels], shown: [Levels]) {
-  require bridge.has_every_risk(float, is_at_risk, next, shown), not is_at_risk.has(true)
-  claim lights.is_safe_to_send(float.wiring, next, shown)
+proof fn frame_is_safe(layout: Layout, is_at_risk: [Bool], next: [Levels], shown: [Levels]) {
+  require bridge.has_every_risk(layout, is_at_risk, next, shown), not is_at_risk.has(true)
+  claim lights.is_safe_to_send(layout.wiring, next, shown)
 
-  prove every number, circuit in float.wiring.circuits {
-    first_pass.overload_ua(float.wiring, circuit, next, shown) <= 0
+  prove every number, circuit in layout.wiring.circuits {
+    first_pass.overload_ua(layout.wiring, circuit, next, shown) <= 0
   } by {
-    bridge.circuit_is_at_risk_or_safe(float, is_at_risk, next, shown, number)
+    bridge.circuit_is_at_risk_or_safe(layout, is_at_risk, next, shown, number)
   }
 
-  no_overload_is_safe(float.wiring, next, shown)
+  no_overload_is_safe(layout.wiring, next, shown)
 }
 
 proof fn no_overload_is_safe(float: Wiring, sent: [Levels], shown: [Levels]) {

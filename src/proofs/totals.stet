@@ -2,24 +2,24 @@
 // to the same `Layout.total`.
 part of layout
 
-pub proof fn totals_join(float: Layout, first: Int, middle: Int, end: Int, amounts: [Int]) {
+pub proof fn totals_join(layout: Layout, first: Int, middle: Int, end: Int, amounts: [Int]) {
   require first <= middle <= end
   decreases amounts.size
-  claim float.total(first, end, amounts)
-    == float.total(first, middle, amounts) + float.total(middle, end, amounts)
+  claim layout.total(first, end, amounts)
+    == layout.total(first, middle, amounts) + layout.total(middle, end, amounts)
 
   if amounts.size > 0 {
-    totals_join(float, first, middle, end, amounts[..amounts.size - 1])
+    totals_join(layout, first, middle, end, amounts[..amounts.size - 1])
   }
 }
 
-pub proof fn no_nodes_total_nothing(float: Layout, node: Int, amounts: [Int]) {
-  claim float.total(node, node, amounts) == 0
+pub proof fn no_nodes_total_nothing(layout: Layout, node: Int, amounts: [Int]) {
+  claim layout.total(node, node, amounts) == 0
 }
 
 // If `a * x <= b * y + c` for each light, the same goes for their totals.
 pub proof fn totals_compare(
-  float: Layout,
+  layout: Layout,
   first: Int,
   end: Int,
   a: Int,
@@ -28,30 +28,30 @@ pub proof fn totals_compare(
   ys: [Int],
   c: Int,
 ) {
-  require xs.size == float.light_count, ys.size == xs.size
+  require xs.size == layout.light_count, ys.size == xs.size
   require every light in 0..xs.size {
-    if first <= node_of(light, float.wiring, float.section_nodes) < end {
+    if first <= node_of(light, layout.wiring, layout.section_nodes) < end {
       a * xs[light] <= b * ys[light] + c
     }
   }
 
-  claim a * float.total(first, end, xs)
-    <= b * float.total(first, end, ys) + c * float.light_total(first, end)
+  claim a * layout.total(first, end, xs)
+    <= b * layout.total(first, end, ys) + c * layout.light_total(first, end)
 
-  ones = range_list(0, float.light_count).map(_ => 1)
+  ones = range_list(0, layout.light_count).map(_ => 1)
   prove every n in 0..xs.size + 1 {
-    a * float.total(first, end, xs[..n])
-      <= b * float.total(first, end, ys[..n]) + c * float.total(first, end, ones[..n])
+    a * layout.total(first, end, xs[..n])
+      <= b * layout.total(first, end, ys[..n]) + c * layout.total(first, end, ones[..n])
   }
 }
 
-pub proof fn total_is_not_negative(float: Layout, first: Int, end: Int, amounts: [Int]) {
+pub proof fn total_is_not_negative(layout: Layout, first: Int, end: Int, amounts: [Int]) {
   require every amount in amounts { amount >= 0 }
   decreases amounts.size
-  claim float.total(first, end, amounts) >= 0
+  claim layout.total(first, end, amounts) >= 0
 
   if amounts.size > 0 {
-    total_is_not_negative(float, first, end, amounts[..amounts.size - 1])
+    total_is_not_negative(layout, first, end, amounts[..amounts.size - 1])
   }
 }
 
@@ -59,13 +59,13 @@ spec fn sum_at(lights: [Int], amounts: [Int]) -> Int {
   lights.sum(light => amounts.get(light) else 0)
 }
 
-proof fn own_lights_add_up(float: Layout, node: Int, count: Int, amounts: [Int]) {
+proof fn own_lights_add_up(layout: Layout, node: Int, count: Int, amounts: [Int]) {
   require 0 <= count <= amounts.size
   decreases count
-  claim sum_at(lights_on(node, count, float.wiring, float.section_nodes), amounts)
-    == float.total(node, node + 1, amounts[..count])
+  claim sum_at(lights_on(node, count, layout.wiring, layout.section_nodes), amounts)
+    == layout.total(node, node + 1, amounts[..count])
 
-  if count > 0 { own_lights_add_up(float, node, count - 1, amounts) }
+  if count > 0 { own_lights_add_up(layout, node, count - 1, amounts) }
 }
 
 proof fn range_adds_up(first: Int, end: Int, amounts: [Int]) {
@@ -85,13 +85,13 @@ proof fn some_runs_add_up(runs: [Indexes], amounts: [Int]) {
   }
 }
 
-pub proof fn runs_add_up(float: Layout, node: Int, amounts: [Int]) {
-  require 0 <= node < float.nodes.size, amounts.size == float.light_count
-  claim float.nodes[node].runs.of(float.runs).sum(run => run.of(amounts).sum())
-    == float.total(node, node + 1, amounts)
+pub proof fn runs_add_up(layout: Layout, node: Int, amounts: [Int]) {
+  require 0 <= node < layout.nodes.size, amounts.size == layout.light_count
+  claim layout.nodes[node].runs.of(layout.runs).sum(run => run.of(amounts).sum())
+    == layout.total(node, node + 1, amounts)
 
-  own_lights_add_up(float, node, amounts.size, amounts)
-  some_runs_add_up(float.nodes[node].runs.of(float.runs), amounts)
+  own_lights_add_up(layout, node, amounts.size, amounts)
+  some_runs_add_up(layout.nodes[node].runs.of(layout.runs), amounts)
 }
 
 proof fn some_stretches_add_up(stretches: [Stretch], amounts: [Int]) {
@@ -106,55 +106,55 @@ proof fn some_stretches_add_up(stretches: [Stretch], amounts: [Int]) {
   }
 }
 
-pub proof fn stretches_add_up(float: Layout, first: Int, end: Int, amounts: [Int]) {
-  require 0 <= first <= end <= float.nodes.size, amounts.size == float.light_count
+pub proof fn stretches_add_up(layout: Layout, first: Int, end: Int, amounts: [Int]) {
+  require 0 <= first <= end <= layout.nodes.size, amounts.size == layout.light_count
   decreases end
 
-  spec (from, to) = (stretches_before(float.nodes, first), stretches_before(float.nodes, end))
-  claim 0 <= from <= to <= float.stretches.size
-    and float.stretches[from..to].sum(stretch => stretch.of(amounts).sum())
-      == float.total(first, end, amounts)
+  spec (from, to) = (stretches_before(layout.nodes, first), stretches_before(layout.nodes, end))
+  claim 0 <= from <= to <= layout.stretches.size
+    and layout.stretches[from..to].sum(stretch => stretch.of(amounts).sum())
+      == layout.total(first, end, amounts)
 
   if first == end {
-    no_nodes_total_nothing(float, first, amounts)
+    no_nodes_total_nothing(layout, first, amounts)
   } else {
-    stretches_add_up(float, first, end - 1, amounts)
-    totals_join(float, first, end - 1, end, amounts)
-    own_lights_add_up(float, end - 1, amounts.size, amounts)
-    some_stretches_add_up(float.nodes[end - 1].stretches.of(float.stretches), amounts)
+    stretches_add_up(layout, first, end - 1, amounts)
+    totals_join(layout, first, end - 1, end, amounts)
+    own_lights_add_up(layout, end - 1, amounts.size, amounts)
+    some_stretches_add_up(layout.nodes[end - 1].stretches.of(layout.stretches), amounts)
   }
 }
 
-proof fn span_adds_up(float: Layout, first: Int, end: Int, section: Int, amounts: [Int]) {
-  require 0 <= section < float.wiring.spans.size, amounts.size == float.light_count
+proof fn span_adds_up(layout: Layout, first: Int, end: Int, section: Int, amounts: [Int]) {
+  require 0 <= section < layout.wiring.spans.size, amounts.size == layout.light_count
 
-  spec span = float.wiring.spans[section]
-  spec is_counted = first <= float.section_nodes[section] < end
-  claim float.total(first, end, amounts[..span.end])
-    == float.total(first, end, amounts[..span.first])
+  spec span = layout.wiring.spans[section]
+  spec is_counted = first <= layout.section_nodes[section] < end
+  claim layout.total(first, end, amounts[..span.end])
+    == layout.total(first, end, amounts[..span.first])
       + if is_counted { amounts[span.first..span.end].sum() } else { 0 }
 }
 
-pub proof fn sections_add_up(float: Layout, first: Int, end: Int, count: Int, amounts: [Int]) {
-  require 0 <= count <= float.section_nodes.size, amounts.size == float.light_count
+pub proof fn sections_add_up(layout: Layout, first: Int, end: Int, count: Int, amounts: [Int]) {
+  require 0 <= count <= layout.section_nodes.size, amounts.size == layout.light_count
   decreases count
-  claim sections_on(float.section_nodes[..count], first, end)
-      .sum(section => float.wiring.lights_of(section, amounts).sum())
-    == float.total(first, end, amounts[..wiring.end_of(float.wiring.spans[..count])])
+  claim sections_on(layout.section_nodes[..count], first, end)
+      .sum(section => layout.wiring.lights_of(section, amounts).sum())
+    == layout.total(first, end, amounts[..wiring.end_of(layout.wiring.spans[..count])])
 
   if count == 0 {} else {
-    sections_add_up(float, first, end, count - 1, amounts)
-    span_adds_up(float, first, end, count - 1, amounts)
+    sections_add_up(layout, first, end, count - 1, amounts)
+    span_adds_up(layout, first, end, count - 1, amounts)
   }
 }
 
-pub proof fn circuit_adds_up(float: Layout, node: Int, circuit: Circuit, amounts: [Int]) {
-  require is_node_of(float.nodes, float.section_nodes, node, circuit)
-  require amounts.size == float.light_count
-  claim circuit.sections.sum(section => float.wiring.lights_of(section, amounts).sum())
-    == float.total(node, float.nodes[node].end, amounts)
+pub proof fn circuit_adds_up(layout: Layout, node: Int, circuit: Circuit, amounts: [Int]) {
+  require is_node_of(layout.nodes, layout.section_nodes, node, circuit)
+  require amounts.size == layout.light_count
+  claim circuit.sections.sum(section => layout.wiring.lights_of(section, amounts).sum())
+    == layout.total(node, layout.nodes[node].end, amounts)
 
-  sections_add_up(float, node, float.nodes[node].end, float.section_nodes.size, amounts)
+  sections_add_up(layout, node, layout.nodes[node].end, layout.section_nodes.size, amounts)
 }
 
 pub spec fn Layout.node_for(self, circuit: Circuit) -> Int {
@@ -198,37 +198,39 @@ pub spec fn Layout.added_from(self, node: Int, from: Int) -> Int {
   if @nodes[from].feeder == node { from } else { @added_from(node, from + 1) }
 }
 
-pub proof fn ends_of_a_pass(float: Layout) {
-  claim every number, node in float.nodes {
-    float.added_from(number, float.nodes.size) == node.end
-      and float.added_from(number, node.end) == node.end
-      and float.added_from(number, number + 1) == number + 1
-      and float.added_from(number, 0) == number + 1
+pub proof fn ends_of_a_pass(layout: Layout) {
+  claim every number, node in layout.nodes {
+    layout.added_from(number, layout.nodes.size) == node.end
+      and layout.added_from(number, node.end) == node.end
+      and layout.added_from(number, number + 1) == number + 1
+      and layout.added_from(number, 0) == number + 1
   }
 }
 
-pub proof fn step_of_a_pass(float: Layout, node: Int) {
-  require 0 <= node < float.nodes.size
-  claim float.added_from(node, node + 1) == node + 1
-  claim if float.nodes[node].feeder is some(feeder) {
-    float.added_from(feeder, node + 1) == float.nodes[node].end
+pub proof fn step_of_a_pass(layout: Layout, node: Int) {
+  require 0 <= node < layout.nodes.size
+  claim layout.added_from(node, node + 1) == node + 1
+  claim if layout.nodes[node].feeder is some(feeder) {
+    layout.added_from(feeder, node + 1) == layout.nodes[node].end
   }
 
-  claim every other in 0..float.nodes.size {
-    float.added_from(other, node)
-      == if float.nodes[node].feeder == other { node } else { float.added_from(other, node + 1) }
+  claim every other in 0..layout.nodes.size {
+    layout.added_from(other, node)
+      == if layout.nodes[node].feeder == other { node } else { layout.added_from(other, node + 1) }
   }
 
-  if float.nodes[node].feeder is some(feeder) { skipping_a_subtree(float, feeder, node, node + 1) }
+  if layout.nodes[node].feeder is some(feeder) {
+    skipping_a_subtree(layout, feeder, node, node + 1)
+  }
 }
 
-proof fn skipping_a_subtree(float: Layout, feeder: Int, node: Int, from: Int) {
-  require 0 <= node < float.nodes.size, float.nodes[node].feeder == feeder
-  require node < from <= float.nodes[node].end
-  decreases float.nodes.size - from
-  claim float.added_from(feeder, from) == float.nodes[node].end
+proof fn skipping_a_subtree(layout: Layout, feeder: Int, node: Int, from: Int) {
+  require 0 <= node < layout.nodes.size, layout.nodes[node].feeder == feeder
+  require node < from <= layout.nodes[node].end
+  decreases layout.nodes.size - from
+  claim layout.added_from(feeder, from) == layout.nodes[node].end
 
-  if from < float.nodes[node].end {
-    skipping_a_subtree(float, feeder, node, from + 1)
-  } else if from < float.nodes[feeder].end and float.nodes[from].feeder is some(other) {}
+  if from < layout.nodes[node].end {
+    skipping_a_subtree(layout, feeder, node, from + 1)
+  } else if from < layout.nodes[feeder].end and layout.nodes[from].feeder is some(other) {}
 }

@@ -1,6 +1,6 @@
 part of waiting
 
-pub spec fn Waiting.suits(self, float: Layout) -> Bool { @waits.size == float.light_count }
+pub spec fn Waiting.suits(self, layout: Layout) -> Bool { @waits.size == layout.light_count }
 
 pub spec fn Change.is_whole(self) -> Bool {
   @settings.size == @float.spans.size
@@ -645,25 +645,25 @@ proof fn nothing_waits(change: Change, waits: [Bool]) {
 // A circuit that isn't at risk is safe whichever lights wait.
 proof fn circuit_is_ready(
   change: Change,
-  float: Layout,
+  layout: Layout,
   is_at_risk: [Bool],
   number: Int,
   waits: [Bool],
 ) {
   require change.is_whole(),
-    identical(float.wiring, change.float),
+    identical(layout.wiring, change.float),
     change.float.is_safe(change.shown)
-  require bridge.has_every_risk(float, is_at_risk, change.next, change.shown)
+  require bridge.has_every_risk(layout, is_at_risk, change.next, change.shown)
   require 0 <= number < change.float.circuits.size
 
   spec circuit = change.float.circuits[number]
   claim wiring.lists_each_once(circuit)
   claim change.float.estimate(circuit, change.shown) <= circuit.limit_ua
-  claim (float.circuit_nodes.get(number) is some(some(node)) and is_at_risk.get(node) == true)
+  claim (layout.circuit_nodes.get(number) is some(some(node)) and is_at_risk.get(node) == true)
     or change.overload_ua(circuit, change.between(waits)) <= 0
 
-  layout.sections_are_listed_once(float, number)
-  bridge.circuit_is_at_risk_or_safe(float, is_at_risk, change.next, change.shown, number)
+  sections_are_listed_once(layout, number)
+  bridge.circuit_is_at_risk_or_safe(layout, is_at_risk, change.next, change.shown, number)
   first_pass.dimmer_lights_overload_less(
     change.float,
     change.float.circuits[number],
