@@ -42,7 +42,7 @@ pub type Bridge {
 
   // Working space: a bound on each node's current, and how much each buffer adds to one node's.
   bounds_ua: List<Int>,
-  rises_ua: List<[Int; 8]>,
+  deltas_ua: List<[Int; 8]>,
 }
 
 // Returns a bridge that starts from darkness.
@@ -56,7 +56,7 @@ pub fn Bridge.new(layout: Layout) -> Bridge {
     before: List.filled(layout.stretches.size, [0; 8]),
     after: List.filled(layout.stretches.size, [0; 8]),
     bounds_ua: List.filled(layout.nodes.size, 0),
-    rises_ua: List.filled(layout.batches.size, [0; 8]),
+    deltas_ua: List.filled(layout.batches.size, [0; 8]),
   }
 }
 
@@ -122,41 +122,44 @@ internal simd fn Bridge.plan(edit self, layout: Layout, next: [Levels]) -> Bool 
 
 // Returns the most that a node's lights would draw if the frame stopped at the end of any buffer.
 simd fn Bridge.worst_cut_ua(edit self, layout: Layout, node: Size) -> Int {
-  proved require node < layout.nodes.size and are_cleared(@rises_ua, layout)
+  proved require node < layout.nodes.size and are_cleared(@deltas_ua, layout)
   proved require @before.size == layout.stretches.size and @after.size == layout.stretches.size
-  claim are_cleared(@rises_ua, layout) and is_above_cuts(layout, @before, @after, node, result)
+  claim are_cleared(@deltas_ua, layout) and is_above_cuts(layout, @before, @after, node, result)
 
   through = layout.stretches_through(node)
-  var first_batch = @rises_ua.size, end_batch = 0
+  var first_batch = @deltas_ua.size, end_batch = 0
   for index in through.first..through.end {
-    invariant @rises_ua.size == layout.batches.size and every number, rises in @rises_ua {
+    invariant @deltas_ua.size == layout.batches.size and every number, deltas in @deltas_ua {
       every k in 0..8 {
-        rises[k] == rise(layout, @before, @after, through.first, index, 8 * number + k)
+        deltas[k] == delta(layout, @before, @after, through.first, index, 8 * number + k)
       }
     }
 
     batch = layout.stretches[index].batch
     (first_batch, end_batch) = (min(first_batch, batch), max(end_batch, batch + 1))
     (before, after) = (@before[index], @after[index])
-    var rises = @rises_ua[batch]
-    for k in 0..8 { rises[k] += Int(after[k]) - before[k] }
-    @rises_ua[batch] = rises
+    var deltas = @deltas_ua[batch]
+    for k in 0..8 { deltas[k] += Int(after[k]) - before[k] }
+    @deltas_ua[batch] = deltas
   }
 
   shown = @before[through.first..through.end]
   var current = brighter_total(shown, shown), worst = current
   spec cuts = cut_currents(layout, @before, @after, through.first, through.end)
-  proof cuts_rise(layout, @before, @after, through.first, through.end, first_batch, end_batch)
+  proof cuts_follow_deltas(
+    layout, @before, @after, through.first, through.end, first_batch, end_batch,
+  )
   for batch in first_batch..end_batch {
     invariant current == cuts[8 * batch]
       and every buffers in 0..8 * batch + 1 { cuts[buffers] <= worst }
-    invariant @rises_ua.size == layout.batches.size and every number, rises in @rises_ua {
+    invariant @deltas_ua.size == layout.batches.size and every number, deltas in @deltas_ua {
       every k in 0..8 {
-        rises[k] == if number < batch { 0 } else { cuts[8 * number + k + 1] - cuts[8 * number + k] }
+        deltas[k]
+          == if number < batch { 0 } else { cuts[8 * number + k + 1] - cuts[8 * number + k] }
       }
     }
 
-    for k, step in @rises_ua[batch] {
+    for k, step in @deltas_ua[batch] {
       invariant current == cuts[8 * batch + k]
         and every buffers in 0..8 * batch + k + 1 { cuts[buffers] <= worst }
 
@@ -164,7 +167,7 @@ simd fn Bridge.worst_cut_ua(edit self, layout: Layout, node: Size) -> Int {
       worst = max(worst, current)
     }
 
-    @rises_ua[batch] = [0; 8]
+    @deltas_ua[batch] = [0; 8]
   }
 
   worst

@@ -166,7 +166,7 @@ simd fn Limiter.measure(edit self, layout: Layout, frame: [Color]) {
   // The end of a frame was probably painted last, and is the likeliest to be in the cache.
   for number, node in reverse layout.nodes {
     invariant @suits(layout) and every at in number..layout.nodes.size {
-      is_close(layout, frame, at, at + 1, @branches[at].own_ua)
+      is_reading(layout, frame, at, at + 1, @branches[at].own_ua)
         and @branches[at].total_ua == @branches[at].own_ua
     }
 
@@ -174,15 +174,15 @@ simd fn Limiter.measure(edit self, layout: Layout, frame: [Color]) {
     branch.own_ua =
       meter.unrounded_ua(frame, layout.runs[node.runs.first..node.runs.end], layout.draw)
     branch.total_ua = branch.own_ua
-    proof runs_are_close(layout, frame, number, branch.own_ua)
+    proof runs_give_a_reading(layout, frame, number, branch.own_ua)
   }
 
   proof ends_of_a_pass(layout)
   proof no_nodes_ask_nothing(layout, frame)
   for number, node in reverse layout.nodes {
     invariant @suits(layout) and every at, each in layout.nodes {
-      is_close(layout, frame, at, at + 1, @branches[at].own_ua)
-        and is_close(
+      is_reading(layout, frame, at, at + 1, @branches[at].own_ua)
+        and is_reading(
           layout,
           frame,
           layout.added_from(at, number),
@@ -194,7 +194,7 @@ simd fn Limiter.measure(edit self, layout: Layout, frame: [Color]) {
     proof {
       step_of_a_pass(layout, number)
       branch = @branches[number]
-      closeness_joins(
+      readings_join(
         layout,
         frame,
         number,
@@ -205,7 +205,7 @@ simd fn Limiter.measure(edit self, layout: Layout, frame: [Color]) {
       )
       if node.feeder is some(feeder) {
         so_far = @branches[feeder].total_ua - @branches[feeder].own_ua
-        closeness_joins(
+        readings_join(
           layout,
           frame,
           number,
@@ -221,9 +221,9 @@ simd fn Limiter.measure(edit self, layout: Layout, frame: [Color]) {
   }
 
   prove every at, branch in @branches {
-    is_close(layout, frame, at, layout.nodes[at].end, branch.total_ua)
+    is_reading(layout, frame, at, layout.nodes[at].end, branch.total_ua)
   } by {
-    closeness_joins(
+    readings_join(
       layout,
       frame,
       at,
@@ -260,7 +260,7 @@ inline fn Limiter.set_ceiling(
   proof {
     shares.what_fits(layout, frame, number, ceiling)
     shares.through_is_at_most_peak(layout, frame, number, ceiling)
-    close_is_near(layout, frame, number, node.end, branch.total_ua, ceiling)
+    reading_is_near(layout, frame, number, node.end, branch.total_ua, ceiling)
   }
 
   if Line { scalable_ua: branch.total_ua }.ua_at(ceiling) <= safe_ua { return }

@@ -24,7 +24,7 @@ pub type Waiting {
   pub readonly waits: List<Bool>,
 
   // Working space: what each buffer adds to one branch's current, and one priority's part of that.
-  rises_ua: List<Int>,
+  deltas_ua: List<Int>,
   gains_ua: List<Int>,
 }
 
@@ -34,7 +34,7 @@ pub fn Waiting.new(layout: Layout) -> Waiting {
   buffers = layout.row_count.ceil_div(lights_per_buffer)
   Waiting {
     waits: List.filled(layout.light_count, false),
-    rises_ua: List.filled(buffers, 0),
+    deltas_ua: List.filled(buffers, 0),
     gains_ua: List.filled(buffers, 0),
   }
 }
@@ -83,12 +83,12 @@ fn Waiting.protect(edit self, change: Change, circuit: Circuit) {
 
   buffers = buffers_of(change.float, circuit)
   spare_ua = circuit.limit_ua - change.float.current_ua(circuit, change.shown)
-  add_up(change, circuit, buffers, :falls, @waits, edit @rises_ua)
+  add_up(change, circuit, buffers, :falls, @waits, edit @deltas_ua)
   proof first_trial_is_safe(change, circuit, @waits)
   var above = max_priority + 1
   spec var tight = 0
   while highest_below(above, circuit, change.settings) is some(priority) {
-    invariant change.are_rises(@rises_ua, circuit, buffers, change.trial(circuit, @waits, above))
+    invariant change.are_deltas(@deltas_ua, circuit, buffers, change.trial(circuit, @waits, above))
     invariant change.overload_ua(circuit, change.trial(circuit, @waits, above)) <= 0
 
     // All that waits for this circuit comes before the cut `tight`, which has no room to spare.
@@ -120,14 +120,14 @@ fn Waiting.take_turn(
   proved require wiring.lists_each_once(circuit)
   proved require are_buffers_of(buffers, change.float, circuit)
   proved require spare_ua == circuit.limit_ua - change.float.estimate(circuit, change.shown)
-  proved require change.are_rises(
-    @rises_ua,
+  proved require change.are_deltas(
+    @deltas_ua,
     circuit,
     buffers,
     change.trial(circuit, @waits, priority + 1),
   )
   proved require change.overload_ua(circuit, change.trial(circuit, @waits, priority + 1)) <= 0
-  claim change.are_rises(@rises_ua, circuit, buffers, change.trial(circuit, @waits, priority))
+  claim change.are_deltas(@deltas_ua, circuit, buffers, change.trial(circuit, @waits, priority))
   claim change.overload_ua(circuit, change.trial(circuit, @waits, priority)) <= 0
   claim change.is_a_turn(circuit, priority, old @waits, @waits)
 
@@ -141,17 +141,18 @@ fn Waiting.take_turn(
   add_up(change, circuit, buffers, :gains(priority), @waits, edit @gains_ua)
   var added_ua = 0, worst_ua = 0
   for buffer in buffers.first..buffers.end {
-    invariant @rises_ua.size == (old @rises_ua).size and every each in buffers.first..buffers.end {
-      @rises_ua[each] == change.rise_ua(circuit, if each < buffer { free } else { safe }, each)
-    }
+    invariant @deltas_ua.size == (old @deltas_ua).size
+      and every each in buffers.first..buffers.end {
+        @deltas_ua[each] == change.delta_ua(circuit, if each < buffer { free } else { safe }, each)
+      }
 
     invariant shown_ua + added_ua == change.cut_ua(circuit, free, buffer)
     invariant worst_ua - spare_ua <= overload and every count in 0..buffer + 1 {
       change.cut_ua(circuit, free, count) <= shown_ua + worst_ua
     }
 
-    @rises_ua[buffer] += @gains_ua[buffer]
-    added_ua += @rises_ua[buffer]
+    @deltas_ua[buffer] += @gains_ua[buffer]
+    added_ua += @deltas_ua[buffer]
     worst_ua = max(worst_ua, added_ua)
   }
 
@@ -191,7 +192,7 @@ fn Waiting.hold(
   proved require last < change.buffer_count() and amount_ua > 0
   claim change.adds_only(circuit, priority, last + 1, old @waits, @waits)
   claim change.all_wait(circuit, priority, last, @waits)
-  claim change.follows(circuit, priority, last, old @waits, @waits, old @rises_ua, @rises_ua)
+  claim change.follows(circuit, priority, last, old @waits, @waits, old @deltas_ua, @deltas_ua)
   claim change.held_in(circuit, priority, last, old @waits, @waits)
     < amount_ua + first_pass.white_ua(change.float.draw)
   claim change.held_in(circuit, priority, last, old @waits, @waits) >= amount_ua
@@ -211,8 +212,8 @@ fn Waiting.hold(
         last,
         old @waits,
         @waits,
-        old @rises_ua,
-        @rises_ua,
+        old @deltas_ua,
+        @deltas_ua,
       )
       invariant owed_ua == amount_ua - change.held_in(circuit, priority, last, old @waits, @waits)
       invariant every each, waits in @waits {
@@ -229,7 +230,7 @@ fn Waiting.hold(
       if gain_ua == 0 { continue }
       proof one_more_waits(change, circuit, priority, @waits, light)
       @waits[light] = true
-      @rises_ua[buffer] -= gain_ua
+      @deltas_ua[buffer] -= gain_ua
       if buffer == last { owed_ua -= gain_ua }
     }
   }

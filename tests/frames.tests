@@ -123,10 +123,10 @@ test "a section is only dimmed if it has to be, and no more than its fair share"
   for number, section in plan.sections {
     own = scales[number]
     if own == 65_536 { continue }
-    expect plan.is_at_risk(section, frame, scales.map(_ => 65_536))
+    expect plan.could_overload(section, frame, scales.map(_ => 65_536))
 
     // It couldn't be brighter even if every brighter section came down to meet it.
-    expect plan.is_at_risk(section, frame, scales.map(scale => if scale < own {
+    expect plan.could_overload(section, frame, scales.map(scale => if scale < own {
       scale
     } else {
       own + 1

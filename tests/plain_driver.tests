@@ -188,19 +188,19 @@ fn PlainDriver.brightening(
 }
 
 fn PlainDriver.worst_cut_ua(self, circuit: Circuit, sent: [Levels]) -> Int {
-  var current: Int = circuit.idle_ua, rises = List.filled(@buffer_count(), 0)
+  var current: Int = circuit.idle_ua, deltas = List.filled(@buffer_count(), 0)
   for section in circuit.sections {
     span = @wiring.spans[section]
     for light in span.first..span.end {
       before = @lit_ua(@shown[light])
       current += before
-      rises[(span.position + light - span.first) / 8] += @lit_ua(sent[light]) - before
+      deltas[(span.position + light - span.first) / 8] += @lit_ua(sent[light]) - before
     }
   }
 
   var worst = current
-  for rise in rises {
-    current += rise
+  for delta in deltas {
+    current += delta
     worst = max(worst, current)
   }
 

@@ -159,16 +159,16 @@ test "no section is dimmed before its turn, or goes below a floor that fits" (se
   _ = float.show(frame)
   scales = float.driver.scales.map(scale => Int(scale))
   for number, own in plan.sections {
-    expect not plan.is_at_risk(own, frame, scales)
+    expect not plan.could_overload(own, frame, scales)
     lower_at_floors = plan.sections.map(other => if other.priority < own.priority {
       Int(other.floor)
     } else {
       65_536
     })
 
-    expect scales[number] == 65_536 or plan.is_at_risk(own, frame, lower_at_floors)
+    expect scales[number] == 65_536 or plan.could_overload(own, frame, lower_at_floors)
     floors = plan.sections.map(other => Int(other.floor))
-    expect scales[number] >= own.floor or plan.is_at_risk(own, frame, floors)
+    expect scales[number] >= own.floor or plan.could_overload(own, frame, floors)
   }
 }
 

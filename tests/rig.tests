@@ -99,7 +99,7 @@ fn rounded_up(color: Color, scale: Int) -> Levels {
 }
 
 // Whether these scales could overload a branch that this section draws through.
-pub fn Plan.is_at_risk(self, section: Section, frame: [Color], scales: [Int]) -> Bool {
+pub fn Plan.could_overload(self, section: Section, frame: [Color], scales: [Int]) -> Bool {
   numbers = @section_of_each_light()
   peaks = List.filled_by(frame.size, light => rounded_up(frame[light], scales[numbers[light]]))
   @overloaded(peaks).any(branch => @draws_through(section.branch, branch))

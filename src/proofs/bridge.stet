@@ -7,12 +7,12 @@ pub spec fn Bridge.suits(self, layout: Layout) -> Bool {
     and @before.size == layout.stretches.size
     and @levels.size == layout.light_count
     and are_loads(@after, layout.stretches, @levels, layout.draw)
-    and are_cleared(@rises_ua, layout)
+    and are_cleared(@deltas_ua, layout)
 }
 
-spec fn are_cleared(rises_ua: [[Int; 8]], layout: Layout) -> Bool {
-  rises_ua.size == layout.batches.size and every rises in rises_ua {
-    every k in 0..8 { rises[k] == 0 }
+spec fn are_cleared(deltas_ua: [[Int; 8]], layout: Layout) -> Bool {
+  deltas_ua.size == layout.batches.size and every deltas in deltas_ua {
+    every k in 0..8 { deltas[k] == 0 }
   }
 }
 
@@ -148,7 +148,7 @@ spec fn cut_currents(layout: Layout, before: [Load], after: [Load], first: Int, 
 }
 
 // What one buffer adds to that.
-spec fn rise(
+spec fn delta(
   layout: Layout,
   before: [Load],
   after: [Load],
@@ -160,7 +160,7 @@ spec fn rise(
 
   if not (0 <= first < end <= min(layout.stretches.size, min(before.size, after.size))) { return 0 }
   k = buffer - 8 * layout.stretches[end - 1].batch
-  rise(layout, before, after, first, end - 1, buffer)
+  delta(layout, before, after, first, end - 1, buffer)
     + if 0 <= k < 8 { after[end - 1][k] - before[end - 1][k] } else { 0 }
 }
 
@@ -193,13 +193,13 @@ proof fn what_a_cut_draws(
   spec ua = cut_ua(layout, before, after, first, end, buffers)
   claim ua <= brighter_sum(before, after, first, end)
   claim cut_ua(layout, before, after, first, end, buffers + 1)
-    == ua + rise(layout, before, after, first, end, buffers)
+    == ua + delta(layout, before, after, first, end, buffers)
   claim if every at in first..end { buffers <= 8 * layout.stretches[at].batch } {
     ua == brighter_sum(before, before, first, end)
   }
 
   claim if every at in first..end { layout.stretches[at].batch != buffers.floor_div(8) } {
-    rise(layout, before, after, first, end, buffers) == 0
+    delta(layout, before, after, first, end, buffers) == 0
   }
 
   if first < end {
@@ -213,7 +213,7 @@ proof fn what_a_cut_draws(
 }
 
 // The current only changes in the batches that the stretches are in.
-proof fn cuts_rise(
+proof fn cuts_follow_deltas(
   layout: Layout,
   before: [Load],
   after: [Load],
@@ -235,7 +235,7 @@ proof fn cuts_rise(
   }
 
   claim every buffer in 0..8 * layout.batches.size {
-    rise(layout, before, after, first, end, buffer) == cuts[buffer + 1] - cuts[buffer]
+    delta(layout, before, after, first, end, buffer) == cuts[buffer + 1] - cuts[buffer]
   }
 
   claim every buffers in 8 * end_batch..cuts.size { cuts[buffers] == cuts[8 * end_batch] }
@@ -248,7 +248,7 @@ proof fn cuts_rise(
   }
 
   prove every buffer in 0..8 * layout.batches.size {
-    rise(layout, before, after, first, end, buffer) == cuts[buffer + 1] - cuts[buffer]
+    delta(layout, before, after, first, end, buffer) == cuts[buffer + 1] - cuts[buffer]
       and (buffer < 8 * end_batch or cuts[buffer + 1] == cuts[buffer])
   } by {
     what_a_cut_draws(layout, before, after, first, end, buffer)

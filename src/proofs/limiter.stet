@@ -15,7 +15,7 @@ spec fn asks(layout: Layout, frame: [Color]) -> [Int] {
 }
 
 // Whether this is what the meter may give for the unrounded current of the nodes `first..end`.
-spec fn is_close(layout: Layout, frame: [Color], first: Int, end: Int, ua: Int) -> Bool {
+spec fn is_reading(layout: Layout, frame: [Color], first: Int, end: Int, ua: Int) -> Bool {
   opaque
   0
     <= layout.total(first, end, asks(layout, frame)) - 257 * ua
@@ -24,8 +24,8 @@ spec fn is_close(layout: Layout, frame: [Color], first: Int, end: Int, ua: Int) 
 
 spec fn is_measured(branches: [Estimate], layout: Layout, frame: [Color]) -> Bool {
   have_margins(branches, layout) and every at, branch in branches {
-    is_close(layout, frame, at, at + 1, branch.own_ua)
-      and is_close(layout, frame, at, layout.nodes[at].end, branch.total_ua)
+    is_reading(layout, frame, at, at + 1, branch.own_ua)
+      and is_reading(layout, frame, at, layout.nodes[at].end, branch.total_ua)
   }
 }
 
@@ -118,10 +118,10 @@ proof fn no_nodes_have_no_margin(layout: Layout) {
 }
 
 proof fn no_nodes_ask_nothing(layout: Layout, frame: [Color]) {
-  claim every node in layout.nodes { is_close(layout, frame, node.end, node.end, 0) }
+  claim every node in layout.nodes { is_reading(layout, frame, node.end, node.end, 0) }
 }
 
-proof fn closeness_joins(
+proof fn readings_join(
   layout: Layout,
   frame: [Color],
   first: Int,
@@ -131,9 +131,9 @@ proof fn closeness_joins(
   back_ua: Int,
 ) {
   require first <= middle <= end
-  require is_close(layout, frame, first, middle, front_ua),
-    is_close(layout, frame, middle, end, back_ua)
-  claim is_close(layout, frame, first, end, front_ua + back_ua)
+  require is_reading(layout, frame, first, middle, front_ua),
+    is_reading(layout, frame, middle, end, back_ua)
+  claim is_reading(layout, frame, first, end, front_ua + back_ua)
 
   totals_join(layout, first, middle, end, asks(layout, frame))
 }
@@ -149,7 +149,7 @@ proof fn runs_count_lights(layout: Layout, node: Int) {
   prove every run in runs { run.of(ones).sum() == run.end - run.first }
 }
 
-proof fn runs_are_close(layout: Layout, frame: [Color], node: Int, ua: Int) {
+proof fn runs_give_a_reading(layout: Layout, frame: [Color], node: Int, ua: Int) {
   require 0 <= node < layout.nodes.size, frame.size >= layout.light_count
 
   spec runs = layout.nodes[node].runs.of(layout.runs)
@@ -157,9 +157,9 @@ proof fn runs_are_close(layout: Layout, frame: [Color], node: Int, ua: Int) {
 
   require 0 <= asked - 257 * ua <= 256 * runs.sum(run => run.end - run.first)
 
-  claim is_close(layout, frame, node, node + 1, ua)
+  claim is_reading(layout, frame, node, node + 1, ua)
 
-  unfold is_close(layout, frame, node, node + 1, ua)
+  unfold is_reading(layout, frame, node, node + 1, ua)
   runs_count_lights(layout, node)
   runs_add_up(layout, node, asks(layout, frame))
   prove every run in runs {
@@ -203,8 +203,15 @@ proof fn channel_is_near(value: u16, cap: Scale, ua: u16) {
 }
 
 // An unrounded current, scaled down, is within the margin of the peak current.
-proof fn close_is_near(layout: Layout, frame: [Color], first: Int, end: Int, ua: Int, cap: Scale) {
-  require first <= end, is_close(layout, frame, first, end, ua)
+proof fn reading_is_near(
+  layout: Layout,
+  frame: [Color],
+  first: Int,
+  end: Int,
+  ua: Int,
+  cap: Scale,
+) {
+  require first <= end, is_reading(layout, frame, first, end, ua)
   claim -65_536 * margin(layout, first, end)
     <= 65_536 * peak(layout, frame, first, end, cap) - ua * cap
     <= 65_536 * margin(layout, first, end)
@@ -228,12 +235,12 @@ proof fn close_is_near(layout: Layout, frame: [Color], first: Int, end: Int, ua:
 
 proof fn own_line_is_a_start(layout: Layout, frame: [Color], node: Int, line: Line, cap: Scale) {
   require 0 <= node < layout.nodes.size, line.fixed_ua == 0
-  require is_close(layout, frame, node, node + 1, line.scalable_ua)
+  require is_reading(layout, frame, node, node + 1, line.scalable_ua)
 
   spec end = layout.nodes[node].end
   claim is_partly_modeled(layout, frame, node, end, line, cap)
 
-  close_is_near(layout, frame, node, node + 1, line.scalable_ua, cap)
+  reading_is_near(layout, frame, node, node + 1, line.scalable_ua, cap)
 }
 
 proof fn whole_model_is_near(layout: Layout, frame: [Color], node: Int, line: Line, cap: Scale) {

@@ -54,19 +54,19 @@ pub spec fn Change.overload_ua(self, circuit: Circuit, sent: [Levels]) -> Int {
 }
 
 // What one buffer of a picture adds to a circuit's current.
-spec fn Change.rise_ua(self, circuit: Circuit, sent: [Levels], buffer: Int) -> Int {
+spec fn Change.delta_ua(self, circuit: Circuit, sent: [Levels], buffer: Int) -> Int {
   @cut_ua(circuit, sent, buffer + 1) - @cut_ua(circuit, sent, buffer)
 }
 
-spec fn Change.are_rises(
+spec fn Change.are_deltas(
   self,
-  rises_ua: [Int],
+  deltas_ua: [Int],
   circuit: Circuit,
   buffers: Indexes,
   sent: [Levels],
 ) -> Bool {
-  buffers.end <= rises_ua.size and every buffer in buffers.first..buffers.end {
-    rises_ua[buffer] == @rise_ua(circuit, sent, buffer)
+  buffers.end <= deltas_ua.size and every buffer in buffers.first..buffers.end {
+    deltas_ua[buffer] == @delta_ua(circuit, sent, buffer)
   }
 }
 
@@ -273,7 +273,7 @@ proof fn part_is_a_difference(
   require change.is_difference(circuit, part, waits, higher, lower)
   claim every buffer in 0..change.buffer_count() {
     change.sections_ua(part, waits, buffer, circuit.sections)
-      == change.rise_ua(circuit, higher, buffer) - change.rise_ua(circuit, lower, buffer)
+      == change.delta_ua(circuit, higher, buffer) - change.delta_ua(circuit, lower, buffer)
   } by {
     sections_add_up(change, circuit, part, waits, higher, lower, buffer, circuit.sections.size)
   }
@@ -288,7 +288,7 @@ proof fn first_trial_is_safe(change: Change, circuit: Circuit, waits: [Bool]) {
   claim change.overload_ua(circuit, trial) <= 0
   claim every buffer in 0..change.buffer_count() {
     change.sections_ua(:falls, waits, buffer, circuit.sections)
-      == change.rise_ua(circuit, trial, buffer)
+      == change.delta_ua(circuit, trial, buffer)
   }
 
   (float, shown) = (change.float, change.shown)
@@ -597,7 +597,7 @@ spec fn Change.held_in(
     - @saved_ua(circuit, priority, buffer, before, after)
 }
 
-// Whether the rises have fallen by what's held back, of which there's none after the last buffer.
+// Whether the deltas have fallen by what's held back, of which there's none after the last buffer.
 spec fn Change.follows(
   self,
   circuit: Circuit,
@@ -605,12 +605,13 @@ spec fn Change.follows(
   last: Int,
   before: [Bool],
   after: [Bool],
-  old_rises_ua: [Int],
-  rises_ua: [Int],
+  old_deltas_ua: [Int],
+  deltas_ua: [Int],
 ) -> Bool {
-  rises_ua.size == old_rises_ua.size
-    and (every buffer in 0..min(rises_ua.size, @buffer_count()) {
-      rises_ua[buffer] == old_rises_ua[buffer] - @held_in(circuit, priority, buffer, before, after)
+  deltas_ua.size == old_deltas_ua.size
+    and (every buffer in 0..min(deltas_ua.size, @buffer_count()) {
+      deltas_ua[buffer]
+        == old_deltas_ua[buffer] - @held_in(circuit, priority, buffer, before, after)
     })
     and every buffers in last + 1..@buffer_count() + 1 {
       @saved_ua(circuit, priority, buffers, before, after)
