@@ -5,12 +5,12 @@
 import ../dma { Dma }
 import ./color { Levels }
 import ./layout { Layout, lights_are_on_rows }
-import ./picture { Picture }
+import ./pass { Pass }
 import ./transfer
 import ./wiring { Wiring }
 
 pub type Lights {
-  // Until one picture has gone out whole, they may show anything, and darkness stands in for that.
+  // Until one pass has gone out whole, they may show anything, and darkness stands in for that.
   pub readonly is_known: ProofOnly<Bool>,
   pub readonly showing: ProofOnly<List<Levels>>,
 }
@@ -21,12 +21,12 @@ pub fn Lights.new(layout: Layout) -> Lights {
   Lights { is_known: proof_only(false), showing: proof_only(layout.wiring.darkness()) }
 }
 
-// Sends a picture until it's complete, or there are no resends left. Returns the most rows that any
+// Sends a pass until it's complete, or there are no resends left. Returns the most rows that any
 // try reached.
 internal fn Lights.send(
   edit self,
   layout: Layout,
-  source: Picture,
+  source: Pass,
   max_resends: Size,
   edit resends: Size,
 ) -> Size {
@@ -44,7 +44,7 @@ internal fn Lights.send(
   claim resends <= max(old resends, max_resends)
   claim @is_known == (old @is_known or result == layout.row_count)
 
-  // Every try is of this picture, and nothing else is sent.
+  // Every try is of this pass, and nothing else is sent.
   claim before transfer.send(sent_on, sent) { identical(sent_on, layout) and sent.lights() == next }
 
   claim never uses Dma except [transfer.send]

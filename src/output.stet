@@ -7,7 +7,7 @@ import ./color { Levels }
 import ./first_pass
 import ./layout { Layout }
 import ./lights { Lights }
-import ./picture { Pass, Picture }
+import ./pass { Pass, Stage }
 import ./transfer
 import ./waiting { Change, Waiting }
 import ./waveform { lights_per_batch, rows_per_batch }
@@ -99,33 +99,33 @@ internal fn Output.deliver(
   if needs_bridge {
     change = Change { float, settings, next: levels, shown: @shown }
     @waiting.choose(change, layout, @bridge.is_at_risk)
-    prove @picture(levels, :bridge).lights() == change.between(@waiting.waits)
+    prove @pass(levels, :bridge).lights() == change.between(@waiting.waits)
     proof no_overload_is_safe(float, change.between(@waiting.waits), @shown)
     proof second_pass_is_safe(float, change.between(@waiting.waits), levels)
   }
 
-  spec between = if needs_bridge { @picture(levels, :bridge).lights() } else { @shown }
+  spec between = if needs_bridge { @pass(levels, :bridge).lights() } else { @shown }
   proof {
     if not needs_bridge { frame_is_safe(layout, @bridge.is_at_risk, levels, @shown) }
     prove first_pass.is_close(float, settings, levels, levels, @shown)
     lights.rows_of_a_cut(layout, between, @shown)
     lights.rows_of_a_cut(layout, levels, between)
-    prove @picture(levels, :frame).lights() == levels
+    prove @pass(levels, :frame).lights() == levels
   }
 
   spec (planned, start) = (@bridge, @shown)
-  for done, pass in Pass.all {
+  for done, stage in Stage.all {
     invariant @lights.showing
       == if done == 0 { start } else if done == 1 { between } else { levels }
 
-    if pass is :bridge and not needs_bridge { continue }
-    source = Picture { pass, levels, shown: @shown, waits: @waiting.waits }
+    if stage is :bridge and not needs_bridge { continue }
+    source = Pass { stage, levels, shown: @shown, waits: @waiting.waits }
     reached = @lights.send(layout, source, @max_resends, edit resends)
     if reached == layout.row_count { continue }
 
     // The next frame has to start from the mixture that's left on the lights.
-    if pass is :frame and needs_bridge { @record(layout, levels, :bridge, layout.row_count) }
-    @record(layout, levels, pass, reached)
+    if stage is :frame and needs_bridge { @record(layout, levels, :bridge, layout.row_count) }
+    @record(layout, levels, stage, reached)
 
     // The record is right again, and it's one of the cuts that were shown to be safe.
     prove @shown == @lights.showing and layout.wiring.is_safe(@shown)
@@ -138,8 +138,8 @@ internal fn Output.deliver(
 }
 
 // Notes that the lights show a pass's first rows.
-fn Output.record(edit self, layout: Layout, levels: [Levels], pass: Pass, rows: Size) {
-  spec sent = (old self).picture(levels, pass).lights()
+fn Output.record(edit self, layout: Layout, levels: [Levels], stage: Stage, rows: Size) {
+  spec sent = (old self).pass(levels, stage).lights()
   proved require levels.size == layout.light_count and @shown.size == levels.size
   proved require rows <= layout.row_count
   claim @shown == layout.wiring.cut(sent, old @shown, rows)
@@ -151,11 +151,11 @@ fn Output.record(edit self, layout: Layout, levels: [Levels], pass: Pass, rows: 
       @shown[light] == if is_sent { sent[light] } else { (old @shown)[light] }
     }
 
-    invariant number == 0 or batch == picture.batch_of(layout, sent, number - 1)
+    invariant number == 0 or batch == pass.batch_of(layout, sent, number - 1)
 
     // Holding a light back a second time changes nothing.
-    prove @picture(levels, pass).lights() == sent
-    @picture(levels, pass).gather(layout, number, edit batch)
+    prove @pass(levels, stage).lights() == sent
+    @pass(levels, stage).gather(layout, number, edit batch)
     spec before = @shown
     for done, index in layout.batches[number] {
       invariant @shown.size == levels.size and every light in 0..levels.size {
@@ -167,13 +167,13 @@ fn Output.record(edit self, layout: Layout, levels: [Levels], pass: Pass, rows: 
       (first, place) = (stretch.first, Int(stretch.place))
       count = (rows - rows_per_batch * number - place % rows_per_batch).clamp(0, stretch.count)
       @shown[first..first + count].copy_from(batch[place..place + count])
-      proof picture.stretch_is_in_its_batch(layout, sent, index)
+      proof pass.stretch_is_in_its_batch(layout, sent, index)
     }
 
     proof whole_batch_is_done(layout, number)
   }
 }
 
-fn Output.picture(self, levels: [Levels], pass: Pass) -> Picture {
-  Picture { pass, levels, shown: @shown, waits: @waiting.waits }
+fn Output.pass(self, levels: [Levels], stage: Stage) -> Pass {
+  Pass { stage, levels, shown: @shown, waits: @waiting.waits }
 }

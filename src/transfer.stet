@@ -5,7 +5,7 @@
 import ../dma { Buffer, Dma, lights_per_buffer, slots_per_buffer }
 import ./color { Levels }
 import ./layout { Layout }
-import ./picture { Picture }
+import ./pass { Pass }
 import ./waveform { lights_per_batch, rows_per_batch, slots_per_row, words_per_batch }
 import ./wiring { Wiring }
 
@@ -14,13 +14,13 @@ const words_per_buffer = lights_per_buffer * waveform.words_per_row
 // Lights show what they've received after 280 us of silence. The rest is a margin.
 const reset_time = 300us
 
-// Sends a picture's rows from the first, and waits for the lights to show them. Returns how many
+// Sends a pass's rows from the first, and waits for the lights to show them. Returns how many
 // went out, which is all of them unless a refill was late.
-internal simd fn send(layout: Layout, source: Picture) -> Size {
+internal simd fn send(layout: Layout, source: Pass) -> Size {
   proved require source.levels.size == layout.light_count
   claim result <= layout.row_count
 
-  // The nth fill has just the picture's nth eight rows, so nothing stale is ever put in a buffer.
+  // The nth fill has just the pass's nth eight rows, so nothing stale is ever put in a buffer.
   claim before Dma.fill(_, slots) {
     is_piece(slots, Dma.fill.calls.size, layout.wiring, source.lights())
   }
@@ -61,7 +61,7 @@ internal simd fn send(layout: Layout, source: Picture) -> Size {
   }
 
   // No fill is passed over. The engine is started before the first is replaced, and is linked to
-  // each of the others. So the count that it gives is of this picture's buffers.
+  // each of the others. So the count that it gives is of this pass's buffers.
   claim before Dma.start() { Dma.fill.calls.size <= 2 }
   claim before Dma.wait_for(_) { Dma.link.calls.size == Dma.fill.calls.size - 1 }
   claim before Dma.wait_for_stop() {
@@ -108,7 +108,7 @@ internal simd fn send(layout: Layout, source: Picture) -> Size {
 // are kept from one piece to the next.
 inline fn encode(
   layout: Layout,
-  source: Picture,
+  source: Pass,
   piece: Size,
   edit batch: [Levels],
   edit words: [u16],
@@ -144,7 +144,7 @@ inline fn encode(
     }
   } by {
     in_batch = first % 64 + row
-    picture.batch_has(layout, lights, piece / 8, string, in_batch)
+    pass.batch_has(layout, lights, piece / 8, string, in_batch)
     prove waveform.is_light_at(words, 24 * in_batch, string, batch[64 * string + in_batch])
     waveform.transposed_light_is_sent(
       words[start..start + 192],
@@ -225,7 +225,7 @@ spec fn is_transposed(
   lights: [Levels],
 ) -> Bool {
   opaque
-  batch == picture.batch_of(layout, lights, number)
+  batch == pass.batch_of(layout, lights, number)
     and every row in 0..min(layout.row_count - 64 * number, 64) {
       every string in 0..16 {
         waveform.is_light_at(words, 24 * row, string, batch[64 * string + row])

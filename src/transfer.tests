@@ -17,7 +17,7 @@ fn curtain(length: Size) -> Layout {
 // Sends rows, checks that the lights show just those that were reported, and returns that number.
 fn rows_sent(edit engine: Simulator, count: Size) -> Size {
   levels = List.filled_by(16 * count, light => numbered(light / count, light % count))
-  sent = with Dma = edit engine { send(curtain(count), Picture { levels }) }
+  sent = with Dma = edit engine { send(curtain(count), Pass { levels }) }
   expect engine.fault() is none
   for string, lights in engine.picture() {
     for position, light in lights {
@@ -68,7 +68,7 @@ test "an engine that played more buffers than were filled isn't believed" {
   sim.allow_panics(1)
   Dma.wait_for.answer_next(:stopped)
   Dma.wait_for_stop.answer_next(4)
-  (float, levels) = (curtain(32), [Levels {}; 512])
-  expect tasks.isolated(() => send(float, Picture { levels })) fails tasks.StopReport { .. }
+  (layout, levels) = (curtain(32), [Levels {}; 512])
+  expect tasks.isolated(() => send(layout, Pass { levels })) fails tasks.StopReport { .. }
   expect Dma.fill.calls.size == 2 and Dma.pause never called
 }

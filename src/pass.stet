@@ -1,6 +1,6 @@
 // What one pass of a frame sends to each light, and how that's gathered into batches.
 
-part proofs/picture
+part proofs/pass
 
 import ./color { Levels }
 import ./layout { Layout }
@@ -9,14 +9,14 @@ import ./wiring
 
 const darkness = [Levels {}; rows_per_batch]
 
-pub type Pass = bridge | frame
+pub type Stage = bridge | frame
 
 // A bridge's levels are never stored. They're worked out from the frame's and from those that the
 // lights showed before it.
-pub data Picture { pass: Pass = :frame, levels: [Levels], shown: [Levels] = [], waits: [Bool] = [] }
+pub data Pass { stage: Stage = :frame, levels: [Levels], shown: [Levels] = [], waits: [Bool] = [] }
 
 // What the pass gives each light.
-pub spec fn Picture.lights(self) -> [Levels] {
+pub spec fn Pass.lights(self) -> [Levels] {
   opaque
 
   claim result.size == @levels.size
@@ -25,8 +25,8 @@ pub spec fn Picture.lights(self) -> [Levels] {
   range_list(0, @levels.size).map(light => @light(light))
 }
 
-pub spec fn Picture.light(self, light: Int) -> Levels {
-  is_waiting = @pass is :bridge and @waits.get(light) == true
+pub spec fn Pass.light(self, light: Int) -> Levels {
+  is_waiting = @stage is :bridge and @waits.get(light) == true
   (if is_waiting { @shown } else { @levels }).get(light) else Levels {}
 }
 
@@ -42,7 +42,7 @@ pub spec fn batch_of(layout: Layout, lights: [Levels], number: Int) -> [Levels] 
 
 // Puts a batch's lights in place of those of the one before. A short string is padded with dark
 // lights, so that all the strings end together, and their lights change at the same moment.
-internal simd fn Picture.gather(self, layout: Layout, number: Size, edit batch: [Levels]) {
+internal simd fn Pass.gather(self, layout: Layout, number: Size, edit batch: [Levels]) {
   spec wanted = batch_of(layout, @lights(), number)
   require batch.size == lights_per_batch
   proved require @levels.size == layout.light_count and number < layout.batches.size
@@ -83,7 +83,7 @@ internal simd fn Picture.gather(self, layout: Layout, number: Size, edit batch: 
       batch[place..place + stretch.count].copy_from(@levels[first..first + stretch.count])
     }
 
-    if @pass is :bridge {
+    if @stage is :bridge {
       end = first + stretch.count
       hold_back(@shown[first..end], @waits[first..end], edit batch[place..place + stretch.count])
     }

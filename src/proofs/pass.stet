@@ -1,4 +1,4 @@
-part of picture
+part of pass
 
 // Whether a place will be filled by one of a batch's stretches, after the first few.
 spec fn is_to_come(layout: Layout, number: Int, done: Int, place: Int) -> Bool {
