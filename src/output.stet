@@ -2,12 +2,12 @@
 
 part proofs/output
 
-import ./bridge { Bridge }
 import ./color { Levels }
 import ./first_pass
 import ./layout { Layout }
 import ./lights { Lights }
 import ./pass { Pass, Stage }
+import ./risks { Risks }
 import ./transfer
 import ./waiting { Change, Waiting }
 import ./waveform { lights_per_batch, rows_per_batch }
@@ -28,7 +28,7 @@ pub type Output {
   // Whether the lights show the latest levels. If not, they show `shown`.
   pub readonly is_up_to_date: Bool = false,
   shown: List<Levels>,
-  bridge: Bridge,
+  risks: Risks,
   waiting: Waiting,
   pub readonly max_resends: Size,
 }
@@ -39,9 +39,9 @@ pub spec fn Output.suits(self, layout: Layout) -> Bool {
     and (@lights.is_known or @lights.showing == layout.wiring.darkness())
     and (@is_up_to_date or @shown == @lights.showing)
     and @shown.size == layout.light_count
-    and @bridge.suits(layout)
+    and @risks.suits(layout)
     and @waiting.suits(layout)
-    and @bridge.levels == @lights.showing
+    and @risks.levels == @lights.showing
 }
 
 pub fn Output.new(layout: Layout, max_resends: Size) -> Output {
@@ -49,8 +49,8 @@ pub fn Output.new(layout: Layout, max_resends: Size) -> Output {
 
   proof darkness_is_safe(layout.wiring)
   shown = List.filled(layout.light_count, Levels {})
-  (bridge, waiting) = (Bridge.new(layout), Waiting.new(layout))
-  Output { lights: Lights.new(layout), shown, bridge, waiting, max_resends }
+  (risks, waiting) = (Risks.new(layout), Waiting.new(layout))
+  Output { lights: Lights.new(layout), shown, risks, waiting, max_resends }
 }
 
 // Call this before the latest levels are replaced. To save a copy, it may take their list, and
@@ -95,10 +95,10 @@ internal fn Output.deliver(
     first_pass.is_close(float, settings, source.lights(), levels, old @lights.showing)
   }
 
-  needs_bridge = @bridge.plan(layout, levels)
+  needs_bridge = @risks.find(layout, levels)
   if needs_bridge {
     change = Change { float, settings, next: levels, shown: @shown }
-    @waiting.choose(change, layout, @bridge.is_at_risk)
+    @waiting.choose(change, layout, @risks.is_at_risk)
     prove @pass(levels, :bridge).lights() == change.between(@waiting.waits)
     proof no_overload_is_safe(float, change.between(@waiting.waits), @shown)
     proof second_pass_is_safe(float, change.between(@waiting.waits), levels)
@@ -106,14 +106,14 @@ internal fn Output.deliver(
 
   spec between = if needs_bridge { @pass(levels, :bridge).lights() } else { @shown }
   proof {
-    if not needs_bridge { frame_is_safe(layout, @bridge.is_at_risk, levels, @shown) }
+    if not needs_bridge { frame_is_safe(layout, @risks.is_at_risk, levels, @shown) }
     prove first_pass.is_close(float, settings, levels, levels, @shown)
     lights.rows_of_a_cut(layout, between, @shown)
     lights.rows_of_a_cut(layout, levels, between)
     prove @pass(levels, :frame).lights() == levels
   }
 
-  spec (planned, start) = (@bridge, @shown)
+  spec (planned, start) = (@risks, @shown)
   for done, stage in Stage.all {
     invariant @lights.showing
       == if done == 0 { start } else if done == 1 { between } else { levels }
@@ -129,7 +129,7 @@ internal fn Output.deliver(
 
     // The record is right again, and it's one of the cuts that were shown to be safe.
     prove @shown == @lights.showing and layout.wiring.is_safe(@shown)
-    _ = @bridge.plan(layout, @shown)
+    @risks.start_from(layout, @shown)
     fail TooLate { max_resends: @max_resends }
   }
 

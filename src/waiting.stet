@@ -7,10 +7,10 @@
 part proofs/waiting
 
 import ../dma { lights_per_buffer }
-import ./bridge
 import ./color { Levels }
 import ./first_pass { at }
 import ./layout { Indexes, Layout, sections_are_listed_once }
+import ./risks
 import ./wiring { Circuit, Priority, Setting, Span, Wiring, max_priority }
 
 // A frame that's about to replace what the lights show.
@@ -44,7 +44,7 @@ pub fn Waiting.new(layout: Layout) -> Waiting {
 internal fn Waiting.choose(edit self, change: Change, layout: Layout, is_at_risk: [Bool]) {
   proved require change.is_whole() and identical(layout.wiring, change.float) and @suits(layout)
   proved require change.float.is_safe(change.shown)
-  proved require bridge.has_every_risk(layout, is_at_risk, change.next, change.shown)
+  proved require risks.has_every_risk(layout, is_at_risk, change.next, change.shown)
   claim never allocates
   claim @suits(layout)
   claim every circuit in change.float.circuits {

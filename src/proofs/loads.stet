@@ -1,4 +1,4 @@
-part of bridge
+part of risks
 
 // What one row of a batch draws, given the lights that are there from `first_row` onward.
 spec fn row_ua(lights: [Levels], first_row: Int, row: Int, draw: Draw) -> Int {

@@ -20,13 +20,13 @@ proof fn whole_batch_is_done(layout: Layout, number: Int) {
 
 // With no branch at risk, a frame needs no bridge.
 proof fn frame_is_safe(layout: Layout, is_at_risk: [Bool], next: [Levels], shown: [Levels]) {
-  require bridge.has_every_risk(layout, is_at_risk, next, shown), not is_at_risk.has(true)
+  require risks.has_every_risk(layout, is_at_risk, next, shown), not is_at_risk.has(true)
   claim lights.is_safe_to_send(layout.wiring, next, shown)
 
   prove every number, circuit in layout.wiring.circuits {
     first_pass.overload_ua(layout.wiring, circuit, next, shown) <= 0
   } by {
-    bridge.circuit_is_at_risk_or_safe(layout, is_at_risk, next, shown, number)
+    risks.circuit_is_at_risk_or_safe(layout, is_at_risk, next, shown, number)
   }
 
   no_overload_is_safe(layout.wiring, next, shown)

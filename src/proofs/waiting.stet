@@ -654,7 +654,7 @@ proof fn circuit_is_ready(
   require change.is_whole(),
     identical(layout.wiring, change.float),
     change.float.is_safe(change.shown)
-  require bridge.has_every_risk(layout, is_at_risk, change.next, change.shown)
+  require risks.has_every_risk(layout, is_at_risk, change.next, change.shown)
   require 0 <= number < change.float.circuits.size
 
   spec circuit = change.float.circuits[number]
@@ -664,7 +664,7 @@ proof fn circuit_is_ready(
     or change.overload_ua(circuit, change.between(waits)) <= 0
 
   sections_are_listed_once(layout, number)
-  bridge.circuit_is_at_risk_or_safe(layout, is_at_risk, change.next, change.shown, number)
+  risks.circuit_is_at_risk_or_safe(layout, is_at_risk, change.next, change.shown, number)
   first_pass.dimmer_lights_overload_less(
     change.float,
     change.float.circuits[number],

@@ -1,11 +1,11 @@
-// Finds out whether a frame that's cut short could overload a branch.
+// Finds the branches at risk, which a frame would overload if it were cut short.
 //
 // After a late refill, the lights before the cut show the new frame, and the rest the old one. If
 // brightness has moved toward the start of the strings, that can draw more than either frame does.
-// Then a bridge is sent first, in which some of the lights that would brighten keep their colors.
-// This finds the branches at risk, and waiting.stet chooses those lights.
+// The frame then goes out in two passes, and waiting.stet chooses the lights that wait for the
+// second.
 
-part proofs/loads, proofs/bridge
+part proofs/loads, proofs/risks
 
 import ../dma { lights_per_buffer }
 import ./color { Levels }
@@ -29,11 +29,11 @@ fn ones_between_zeros() -> [i8; 192] {
 // What a stretch's lights draw in each of its batch's eight buffers, on top of their idle current.
 type Load = [u32; 8]
 
-pub type Bridge {
+pub type Risks {
   // For each node, whether some cut of the latest frame would overload it.
   pub readonly is_at_risk: List<Bool>,
 
-  // The levels that were last planned for.
+  // What the next frame will be compared with.
   pub readonly levels: ProofOnly<List<Levels>>,
 
   // Each stretch's load, before and after the latest frame.
@@ -45,12 +45,12 @@ pub type Bridge {
   deltas_ua: List<[Int; 8]>,
 }
 
-// Returns a bridge that starts from darkness.
-pub fn Bridge.new(layout: Layout) -> Bridge {
+// The first frame will be compared with darkness.
+pub fn Risks.new(layout: Layout) -> Risks {
   claim result.suits(layout) and result.levels == layout.wiring.darkness()
 
   proof darkness_is_no_load(layout)
-  Bridge {
+  Risks {
     levels: proof_only(layout.wiring.darkness()),
     is_at_risk: List.filled(layout.nodes.size, false),
     before: List.filled(layout.stretches.size, [0; 8]),
@@ -60,8 +60,18 @@ pub fn Bridge.new(layout: Layout) -> Bridge {
   }
 }
 
-// Returns true if a bridge has to be sent on the way from the last call's levels to these.
-internal simd fn Bridge.plan(edit self, layout: Layout, next: [Levels]) -> Bool {
+// Has the next frame compared with these levels.
+internal fn Risks.start_from(edit self, layout: Layout, levels: [Levels]) {
+  proved require @suits(layout) and levels.size == layout.light_count
+  claim @suits(layout) and @levels == levels
+
+  measure(layout.stretches, levels, layout.draw, edit @after)
+  @levels = proof_only(levels)
+}
+
+// Finds the nodes that are at risk on the way to a frame, and returns whether there are any. The
+// frame after it will be compared with this one.
+internal simd fn Risks.find(edit self, layout: Layout, next: [Levels]) -> Bool {
   proved require @suits(layout) and next.size == layout.light_count
   claim never allocates
   claim @suits(layout) and @levels == next and result == @is_at_risk.has(true)
@@ -121,7 +131,7 @@ internal simd fn Bridge.plan(edit self, layout: Layout, next: [Levels]) -> Bool 
 }
 
 // Returns the most that a node's lights would draw if the frame stopped at the end of any buffer.
-simd fn Bridge.worst_cut_ua(edit self, layout: Layout, node: Size) -> Int {
+simd fn Risks.worst_cut_ua(edit self, layout: Layout, node: Size) -> Int {
   proved require node < layout.nodes.size and are_cleared(@deltas_ua, layout)
   proved require @before.size == layout.stretches.size and @after.size == layout.stretches.size
   claim are_cleared(@deltas_ua, layout) and is_above_cuts(layout, @before, @after, node, result)

@@ -19,15 +19,15 @@ fn spark_at(position: Int) -> List<Levels> {
   List.filled_by(32, light => Levels { red: if light % 16 == position { 100 } else { 0 } })
 }
 
-fn needs_bridge(limit_ma: u32, from: Int, to: Int) -> Bool {
+fn has_risk(limit_ma: u32, from: Int, to: Int) -> Bool {
   layout = two_fuses(limit_ma)
-  var bridge = Bridge.new(layout)
-  _ = bridge.plan(layout, spark_at(from))
-  bridge.plan(layout, spark_at(to))
+  var risks = Risks.new(layout)
+  _ = risks.find(layout, spark_at(from))
+  risks.find(layout, spark_at(to))
 }
 
 // Only a spark that moves back into an earlier buffer can be lit twice.
-test needs_bridge {
+test has_risk {
   199, 8, 7 => true
   200, 8, 7 => false
   100, 7, 8 => false
@@ -37,8 +37,16 @@ test needs_bridge {
 
 test "only the branch that a cut would overload is at risk" {
   layout = two_fuses(100)
-  var bridge = Bridge.new(layout)
-  _ = bridge.plan(layout, spark_at(8))
-  expect bridge.plan(layout, spark_at(7))
-  expect bridge.is_at_risk == [true, false]
+  var risks = Risks.new(layout)
+  _ = risks.find(layout, spark_at(8))
+  expect risks.find(layout, spark_at(7))
+  expect risks.is_at_risk == [true, false]
+}
+
+test "a frame is compared with what a frame that was given up on left" {
+  layout = two_fuses(100)
+  var risks = Risks.new(layout)
+  _ = risks.find(layout, spark_at(7))
+  risks.start_from(layout, spark_at(8))
+  expect risks.find(layout, spark_at(7))
 }

@@ -1,7 +1,7 @@
-part of bridge
+part of risks
 
-// Whether the bridge was made for this layout, and its loads are those of its levels.
-pub spec fn Bridge.suits(self, layout: Layout) -> Bool {
+// Whether it was made for this layout, and its loads are those of its levels.
+pub spec fn Risks.suits(self, layout: Layout) -> Bool {
   @is_at_risk.size == layout.nodes.size
     and @bounds_ua.size == layout.nodes.size
     and @before.size == layout.stretches.size
