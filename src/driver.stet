@@ -90,18 +90,17 @@ pub unique type Driver {
 
   // This saves a float that has none from looking through its settings in every frame.
   sections_with_settings: Size,
-  layout: Layout,
   limiter: Limiter,
   output: Output,
   has_blanked: Bool = false,
 }
-  claim identical(@layout.wiring, @wiring) and @limiter.suits(@layout)
+  claim identical(@output.layout.wiring, @wiring) and @limiter.suits(@output.layout)
   claim @settings.size == @wiring.spans.size
   claim @scales.size == @settings.size and @previous_scales.size == @settings.size
   claim @sections_with_settings == @settings.count(setting => setting != Setting {})
   // The lights never overload a branch, even after a frame has been given up on.
   claim @wiring.is_safe(@output.lights.showing)
-  claim @output.suits(@layout) and (not @output.is_up_to_date or @output.lights.showing == @levels)
+  claim @output.is_consistent() and (not @output.is_up_to_date or @output.lights.showing == @levels)
   claim if @has_blanked {
     @output.lights.is_known
   } else {
@@ -127,7 +126,6 @@ pub fn Driver.new(take float: Wiring, max_resends: Size = 8) -> Driver {
     sections_with_settings: float.initial_settings.count(setting => setting != Setting {}),
     limiter: Limiter.new(layout),
     output: Output.new(layout, max_resends),
-    layout,
     wiring: float,
   }
 }
@@ -208,7 +206,7 @@ spec fn unslowed_scales(layout: Layout, settings: [Setting], frame: [Color]) -> 
 
 // Takes a color for each light, section by section, and returns once the lights show them.
 pub fn Driver.show(edit self, frame: [Color]) -> Report fails TooLate uses Dma {
-  spec unslowed = unslowed_scales(old @layout, old @settings, frame)
+  spec unslowed = unslowed_scales(old @output.layout, old @settings, frame)
   require frame.size == @wiring.light_count
   claim terminates
 
@@ -357,13 +355,13 @@ pub fn Driver.show(edit self, frame: [Color]) -> Report fails TooLate uses Dma {
   if not @has_blanked {
     transfer.settle()
     proof output.darkness_is_safe(@wiring)
-    _ = @output.deliver(@layout, @wiring, @settings, @levels, edit resends)
+    _ = @output.deliver(@wiring, @settings, @levels, edit resends)
     @has_blanked = true
   }
 
   swap(edit @previous_scales, edit @scales)
   if @sections_with_settings == 0 {
-    @limiter.choose_scales(@layout, frame, edit @scales)
+    @limiter.choose_scales(@output.layout, frame, edit @scales)
     proof ladder.no_settings_give_no_room(@wiring, @settings, frame)
   } else {
     priorities.choose_scales(@wiring, @settings, frame, edit @scales)
@@ -388,7 +386,7 @@ pub fn Driver.show(edit self, frame: [Color]) -> Report fails TooLate uses Dma {
     }
   }
 
-  @output.remember(proof_only(@layout), edit @levels)
+  @output.remember(edit @levels)
   render.dither(@wiring, frame, @scales, edit @carries, edit @levels)
   prove every circuit in @wiring.circuits {
     @wiring.estimate(circuit, @levels) <= circuit.limit_ua
@@ -396,7 +394,7 @@ pub fn Driver.show(edit self, frame: [Color]) -> Report fails TooLate uses Dma {
     limiter.dithered_draws_less(@wiring, circuit, frame, @scales, old @carries, @levels, @carries)
   }
 
-  was_bridged = @output.deliver(@layout, @wiring, @settings, @levels, edit resends)
+  was_bridged = @output.deliver(@wiring, @settings, @levels, edit resends)
   dimmed_sections = @scales.count(scale => scale < full_scale)
   sections_below_floor: Size = if @sections_with_settings == 0 {
     0

@@ -9,11 +9,12 @@ import ./wiring
 
 const darkness = [Levels {}; rows_per_batch]
 
-pub type Stage = bridge | frame
+// A frame has only one pass, or if it's bridged, a first and a second.
+pub type Stage = only | first | second
 
-// A bridge's levels are never stored. They're worked out from the frame's and from those that the
-// lights showed before it.
-pub data Pass { stage: Stage = :frame, levels: [Levels], shown: [Levels] = [], waits: [Bool] = [] }
+// A first pass's levels are never stored. They're worked out from the frame's and from those that
+// the lights showed before it.
+pub data Pass { stage: Stage = :only, levels: [Levels], shown: [Levels] = [], waits: [Bool] = [] }
 
 // What the pass gives each light.
 pub spec fn Pass.lights(self) -> [Levels] {
@@ -26,7 +27,7 @@ pub spec fn Pass.lights(self) -> [Levels] {
 }
 
 pub spec fn Pass.light(self, light: Int) -> Levels {
-  is_waiting = @stage is :bridge and @waits.get(light) == true
+  is_waiting = @stage is :first and @waits.get(light) == true
   (if is_waiting { @shown } else { @levels }).get(light) else Levels {}
 }
 
@@ -83,7 +84,7 @@ internal simd fn Pass.gather(self, layout: Layout, number: Size, edit batch: [Le
       batch[place..place + stretch.count].copy_from(@levels[first..first + stretch.count])
     }
 
-    if @stage is :bridge {
+    if @stage is :first {
       end = first + stretch.count
       hold_back(@shown[first..end], @waits[first..end], edit batch[place..place + stretch.count])
     }
@@ -92,7 +93,7 @@ internal simd fn Pass.gather(self, layout: Layout, number: Size, edit batch: [Le
   }
 }
 
-// Turns some lights of the next frame into those of the bridge.
+// Turns some lights of the next frame into those of its first pass.
 simd fn hold_back(shown: [Levels], waits: [Bool], edit next: [Levels]) {
   require shown.size == next.size, waits.size == next.size
   claim never allocates

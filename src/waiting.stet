@@ -315,7 +315,7 @@ inline fn buffer_of(span: Span, light: Int) -> Int {
   (span.position + light - span.first) / lights_per_buffer
 }
 
-// The bridge, in which these lights wait.
+// The first pass, in which these lights wait.
 pub spec fn Change.between(self, waits: [Bool]) -> [Levels] {
   opaque
 

@@ -1,5 +1,10 @@
 part of output
 
+// What the lights show as a pass begins.
+spec fn Output.showing_before(self, levels: [Levels], stage: Stage) -> [Levels] {
+  if stage is :second { @pass(levels, :first).lights() } else { @shown }
+}
+
 // Whether a light is in one of the first few stretches of a batch.
 spec fn is_done(layout: Layout, number: Int, done: Int, light: Int) -> Bool {
   0 <= number < layout.batches.size
@@ -18,7 +23,7 @@ proof fn whole_batch_is_done(layout: Layout, number: Int) {
   }
 }
 
-// With no branch at risk, a frame needs no bridge.
+// With no branch at risk, a frame needs only one pass.
 proof fn frame_is_safe(layout: Layout, is_at_risk: [Bool], next: [Levels], shown: [Levels]) {
   require risks.has_every_risk(layout, is_at_risk, next, shown), not is_at_risk.has(true)
   claim lights.is_safe_to_send(layout.wiring, next, shown)
@@ -46,7 +51,7 @@ proof fn no_overload_is_safe(float: Wiring, sent: [Levels], shown: [Levels]) {
   }
 }
 
-// In the frame that follows a bridge, no light is brighter than it will end up.
+// In a second pass, no light is brighter than it will end up.
 proof fn second_pass_is_safe(float: Wiring, between: [Levels], next: [Levels]) {
   require next.size == float.light_count, between.size == next.size, float.is_safe(next)
   require every light, levels in between {

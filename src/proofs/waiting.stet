@@ -28,7 +28,7 @@ spec fn Change.has_turn(self, circuit: Circuit, priority: Int, light: Int) -> Bo
   @is_on(circuit, light) and @priority_of(light) == priority and @step_ua(light) > 0
 }
 
-// The bridge, if a circuit's brightening lights below some priority waited too.
+// The first pass, if a circuit's brightening lights below some priority waited too.
 spec fn Change.trial(self, circuit: Circuit, waits: [Bool], priority: Int) -> [Levels] {
   opaque
 
