@@ -14,6 +14,7 @@ import ./layout { Layout }
 import ./lights { Lights }
 import ./limiter { Limiter }
 import ./output { Output }
+import ./peak_current { circuit_peak, is_within_limits }
 import ./priorities
 import ./render
 import ./shares
@@ -218,14 +219,14 @@ pub fn Driver.show(edit self, frame: [Color]) -> Report fails TooLate uses Dma {
   // Nor would it be, whatever errors had been carried.
   claim if succeeds {
     every circuit in @wiring.circuits {
-      limiter.circuit_peak(@wiring, circuit, frame, @scales, full_scale) <= circuit.limit_ua
+      circuit_peak(@wiring, circuit, frame, @scales, full_scale) <= circuit.limit_ua
     }
   }
 
   // A section that's within all its limits isn't dimmed, even in a frame that's given up on.
   claim if @has_blanked {
     every section, scale in @scales {
-      if limiter.is_within_limits(@wiring, section, frame) { scale == full_scale }
+      if is_within_limits(@wiring, section, frame) { scale == full_scale }
     }
   }
 
@@ -286,7 +287,7 @@ pub fn Driver.show(edit self, frame: [Color]) -> Report fails TooLate uses Dma {
     every section, scale in unslowed {
       scale == full_scale
         or if @sections_with_settings == 0 {
-          limiter.has_fair_share(@wiring, section, frame, unslowed)
+          shares.has_fair_share(@wiring, section, frame, unslowed)
         } else {
           ladder.has_fair_share(@wiring, section, @settings, frame, unslowed)
         }
@@ -373,13 +374,13 @@ pub fn Driver.show(edit self, frame: [Color]) -> Report fails TooLate uses Dma {
   if @rise < full_scale {
     climb.slow_down(@wiring, @settings, frame, @rise, @previous_scales, edit @scales)
     prove every circuit in @wiring.circuits {
-      limiter.circuit_peak(@wiring, circuit, frame, @scales, full_scale) <= circuit.limit_ua
+      circuit_peak(@wiring, circuit, frame, @scales, full_scale) <= circuit.limit_ua
     } by {
-      limiter.lower_scales_draw_less(@wiring, circuit, frame, @scales, unslowed, full_scale)
+      peak_current.lower_scales_draw_less(@wiring, circuit, frame, @scales, unslowed, full_scale)
     }
 
     prove every section, setting in @settings {
-      if limiter.is_within_limits(@wiring, section, frame) { @scales[section] == full_scale }
+      if is_within_limits(@wiring, section, frame) { @scales[section] == full_scale }
     } by {
       given = ladder.floors_below(@settings, setting.priority)
       ladder.room_and_limits(@wiring, section, frame, given)
@@ -391,7 +392,15 @@ pub fn Driver.show(edit self, frame: [Color]) -> Report fails TooLate uses Dma {
   prove every circuit in @wiring.circuits {
     @wiring.estimate(circuit, @levels) <= circuit.limit_ua
   } by {
-    limiter.dithered_draws_less(@wiring, circuit, frame, @scales, old @carries, @levels, @carries)
+    peak_current.dithered_draws_less(
+      @wiring,
+      circuit,
+      frame,
+      @scales,
+      old @carries,
+      @levels,
+      @carries,
+    )
   }
 
   was_bridged = @output.deliver(@wiring, @settings, @levels, edit resends)

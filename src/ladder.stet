@@ -5,7 +5,7 @@
 part proofs/ladder, proofs/turns, proofs/independence
 
 import ./color { Color, Scale, full_scale }
-import ./limiter { capped, circuit_peak }
+import ./peak_current { capped, circuit_peak }
 import ./wiring { Circuit, Setting, Wiring }
 
 // Each of the 201 priorities has a turn, and so do the floors.

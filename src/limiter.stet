@@ -1,22 +1,20 @@
-// Chooses how far to dim each section, so that no branch is overloaded.
-//
-// Each light counts at its peak, with its levels rounded up. So no carried error can push a branch
-// over its limit, and a still picture gets the same scales in every frame, and doesn't flicker.
+// Chooses how far to dim each section, when none has a priority or a floor.
 //
 // Adding up peaks is the slow part. So a model that ignores rounding goes first, and shows that
 // most branches are within their limits, or will be once a feeder has been dimmed.
 
 part proofs/limiter, proofs/fairness
 
-import ./color { Carry, Color, Levels, Scale, full_scale, is_dithered, lights_per_block }
+import ./color { Color, Levels, Scale, full_scale, lights_per_block }
 import ./layout {
   Indexes, Layout, circuit_adds_up, ends_of_a_pass, is_node_of, node_of, runs_add_up,
   step_of_a_pass, totals_compare, totals_join,
 }
 import ./meter { light_peak }
+import ./peak_current { capped, circuit_peak, is_within_limits, section_peak }
 import ./search { Clues, Search }
-import ./shares { best_cap, fed, margin, peak, scale_of, through }
-import ./wiring { Circuit, Draw, Wiring }
+import ./shares { best_cap, fed, has_fair_share, margin, peak, scale_of, through }
+import ./wiring { Circuit, Draw }
 
 // The model of a node's current near some cap. Nodes beyond it that are at their own limits draw
 // `fixed_ua`, and the other lights would draw `scalable_ua` if they weren't dimmed.
@@ -498,55 +496,4 @@ inline fn list_runs(
   }
 
   count
-}
-
-// Driver.show's claims are written in terms of these definitions. Each peak is in microamps.
-
-pub spec fn section_peak(float: Wiring, section: Int, frame: [Color], scale: Int) -> Int {
-  float.lights_of(section, frame).sum(light => light_peak(light, scale, float.draw))
-}
-
-// With each section at its own scale, or at the cap if that's lower.
-pub spec fn circuit_peak(
-  float: Wiring,
-  circuit: Circuit,
-  frame: [Color],
-  scales: [Scale],
-  cap: Int,
-) -> Int {
-  circuit.idle_ua + circuit.sections.sum(
-    section => section_peak(float, section, frame, capped(scales, section, cap))
-  )
-}
-
-pub spec fn capped(scales: [Scale], section: Int, cap: Int) -> Int {
-  min(scales.get(section) else 0, cap)
-}
-
-pub spec fn undimmed_peak(float: Wiring, circuit: Circuit, frame: [Color]) -> Int {
-  circuit.idle_ua + circuit.sections.sum(section => section_peak(float, section, frame, full_scale))
-}
-
-// Whether all the branches that a section draws through could carry the undimmed frame.
-pub spec fn is_within_limits(float: Wiring, section: Int, frame: [Color]) -> Bool {
-  every circuit in float.circuits {
-    if any carried in circuit.sections { carried == section } {
-      undimmed_peak(float, circuit, frame) <= circuit.limit_ua
-    }
-  }
-}
-
-// Whether a section is among the brightest on some branch, which would be overloaded if those were
-// the least bit brighter. So it could only gain at the expense of one that's no brighter than it.
-pub spec fn has_fair_share(float: Wiring, section: Int, frame: [Color], scales: [Scale]) -> Bool {
-  own = scales.get(section) else return false
-  any circuit in float.circuits {
-    circuit.sections.has(section)
-      and (every other in circuit.sections { capped(scales, other, full_scale) <= own })
-      and circuit_peak(float, circuit, frame, raised(scales, own), full_scale) > circuit.limit_ua
-  }
-}
-
-spec fn raised(scales: [Scale], from: Scale) -> [Scale] {
-  scales.map(scale => if scale == from { min(scale + 1, full_scale) } else { scale })
 }

@@ -1,4 +1,4 @@
-import ./wiring { Branch, Section }
+import ./wiring { Branch, Section, Wiring }
 
 // Each level draws 1 mA, so the numbers below can be checked by eye.
 const draw = Draw { idle_ua: 0, red_ua: 1000, green_ua: 1000, blue_ua: 1000 }

@@ -9,8 +9,8 @@
 import ./color { Color, Scale, full_scale, lights_per_block }
 import ./ladder { best_rung, can_carry, floors_below, lowered, settled }
 import ./layout { Indexes }
-import ./limiter { capped, section_peak }
 import ./meter
+import ./peak_current { capped, section_peak }
 import ./wiring { Circuit, Priority, Setting, Wiring, max_priority, min_priority }
 
 const top_rung = (max_priority - min_priority + 2) * full_scale

@@ -6,7 +6,8 @@ part proofs/shares
 import ./color { Color, Scale, full_scale, lights_per_block }
 import ./layout { Layout, total_is_not_negative, totals_compare, totals_join }
 import ./meter { light_peak }
-import ./wiring
+import ./peak_current { capped, circuit_peak, light_peak_rises }
+import ./wiring { Wiring }
 
 // Each section has its node's scale. The limiter pads a frame that's shorter than a block.
 pub spec fn section_scales(layout: Layout, frame: [Color]) -> [Scale] {
@@ -92,4 +93,19 @@ pub spec fn color_at(frame: [Color], light: Int) -> Color { frame.get(light) els
 pub spec fn margin(layout: Layout, first: Int, end: Int) -> Int {
   layout.light_total(first, end)
     * (layout.draw.red_ua + layout.draw.green_ua + layout.draw.blue_ua + 1)
+}
+
+// Whether a section is among the brightest on some branch, which would be overloaded if those were
+// the least bit brighter. So it could only gain at the expense of one that's no brighter than it.
+pub spec fn has_fair_share(float: Wiring, section: Int, frame: [Color], scales: [Scale]) -> Bool {
+  own = scales.get(section) else return false
+  any circuit in float.circuits {
+    circuit.sections.has(section)
+      and (every other in circuit.sections { capped(scales, other, full_scale) <= own })
+      and circuit_peak(float, circuit, frame, raised(scales, own), full_scale) > circuit.limit_ua
+  }
+}
+
+pub spec fn raised(scales: [Scale], from: Scale) -> [Scale] {
+  scales.map(scale => if scale == from { min(scale + 1, full_scale) } else { scale })
 }

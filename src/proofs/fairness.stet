@@ -1,88 +1,6 @@
 // Restates the nodes' shares in terms of the wiring's own circuits and sections.
 part of limiter
 
-proof fn section_peak_rises(float: Wiring, section: Int, frame: [Color], low: Int, high: Int) {
-  require 0 <= low <= high
-  claim section_peak(float, section, frame, low) <= section_peak(float, section, frame, high)
-
-  prove every light in float.lights_of(section, frame) {
-    light_peak(light, low, float.draw) <= light_peak(light, high, float.draw)
-  } by {
-    shares.light_peak_rises(light, low, high, float.draw)
-  }
-}
-
-// A branch's peak never falls as its scales rise.
-pub proof fn lower_scales_draw_less(
-  float: Wiring,
-  circuit: Circuit,
-  frame: [Color],
-  lower: [Scale],
-  higher: [Scale],
-  cap: Scale,
-) {
-  require every section in circuit.sections {
-    capped(lower, section, full_scale) <= capped(higher, section, cap)
-  }
-
-  claim circuit_peak(float, circuit, frame, lower, full_scale)
-    <= circuit_peak(float, circuit, frame, higher, cap)
-
-  prove every section in circuit.sections {
-    section_peak(float, section, frame, capped(lower, section, full_scale))
-      <= section_peak(float, section, frame, capped(higher, section, cap))
-  } by {
-    section_peak_rises(
-      float,
-      section,
-      frame,
-      capped(lower, section, full_scale),
-      capped(higher, section, cap),
-    )
-  }
-}
-
-// Darkness always fits, and dimming never adds to a branch's peak.
-pub proof fn peak_bounds(float: Wiring, circuit: Circuit, frame: [Color], scales: [Scale]) {
-  claim circuit_peak(float, circuit, frame, scales, 0) == circuit.idle_ua
-  claim circuit_peak(float, circuit, frame, scales, full_scale)
-    <= undimmed_peak(float, circuit, frame)
-
-  prove every section in circuit.sections {
-    section_peak(float, section, frame, capped(scales, section, full_scale))
-      <= section_peak(float, section, frame, full_scale)
-  } by {
-    section_peak_rises(float, section, frame, capped(scales, section, full_scale), full_scale)
-  }
-}
-
-// Whatever was carried, a dithered frame draws no more than its peak.
-pub proof fn dithered_draws_less(
-  float: Wiring,
-  circuit: Circuit,
-  frame: [Color],
-  scales: [Scale],
-  before: [Carry],
-  levels: [Levels],
-  after: [Carry],
-) {
-  require frame.size == float.light_count, scales.size == float.spans.size
-  require before.size == frame.size, levels.size == frame.size, after.size == frame.size
-  require every section in circuit.sections { section < float.spans.size }
-  require every section, span in float.spans {
-    every light in span.first..span.end {
-      is_dithered(frame[light], scales[section], before[light], levels[light], after[light])
-    }
-  }
-
-  claim float.estimate(circuit, levels) <= circuit_peak(float, circuit, frame, scales, full_scale)
-
-  prove every section in circuit.sections {
-    float.section_estimate(section, levels)
-      <= section_peak(float, section, frame, capped(scales, section, full_scale))
-  }
-}
-
 // Whether each section has its node's share. A frame may be padded for the meter.
 spec fn are_shares(layout: Layout, frame: [Color], metered: [Color], scales: [Scale]) -> Bool {
   frame.size == layout.light_count
@@ -275,8 +193,8 @@ proof fn shares_are_fair(
 
   current_with(layout, metered, higher, top, false)
   shares.what_fits(layout, metered, top, own + 1)
-  circuit_peak_is_total(layout, frame, metered, raised(scales, own), higher, top, circuit)
-  peak_bounds(layout.wiring, circuit, frame, raised(scales, own))
+  circuit_peak_is_total(layout, frame, metered, shares.raised(scales, own), higher, top, circuit)
+  peak_current.peak_bounds(layout.wiring, circuit, frame, shares.raised(scales, own))
   prove every other in circuit.sections { capped(scales, other, full_scale) <= own }
 }
 

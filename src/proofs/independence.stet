@@ -50,12 +50,12 @@ proof fn the_same_rungs_fit(
   (one, other) =
     (lowered(circuit, settings, scales, rung), lowered(circuit, settings, others, rung))
   prove every section in circuit.sections {
-    limiter.section_peak(float, section, frame, capped(one, section, full_scale))
-      == limiter.section_peak(float, section, repainted, capped(other, section, full_scale))
+    peak_current.section_peak(float, section, frame, capped(one, section, full_scale))
+      == peak_current.section_peak(float, section, repainted, capped(other, section, full_scale))
   } by {
     if settings[section].priority < priority {
-      prove limiter.section_peak(float, section, frame, 0) == 0
-      prove limiter.section_peak(float, section, repainted, 0) == 0
+      prove peak_current.section_peak(float, section, frame, 0) == 0
+      prove peak_current.section_peak(float, section, repainted, 0) == 0
     }
   }
 
@@ -114,9 +114,9 @@ proof fn room_agrees(
   claim can_carry(float, circuit, frame, given) == can_carry(float, circuit, repainted, given)
 
   prove every section in circuit.sections {
-    limiter.section_peak(float, section, frame, capped(given, section, full_scale))
-      == limiter.section_peak(float, section, repainted, capped(given, section, full_scale))
+    peak_current.section_peak(float, section, frame, capped(given, section, full_scale))
+      == peak_current.section_peak(float, section, repainted, capped(given, section, full_scale))
   } by {
-    prove limiter.section_peak(float, section, frame, 0) == 0
+    prove peak_current.section_peak(float, section, frame, 0) == 0
   }
 }

@@ -13,7 +13,7 @@ proof fn lower_scales_fit(
 
   claim if can_carry(float, circuit, frame, higher) { can_carry(float, circuit, frame, lower) }
 
-  limiter.lower_scales_draw_less(float, circuit, frame, lower, higher, full_scale)
+  peak_current.lower_scales_draw_less(float, circuit, frame, lower, higher, full_scale)
 }
 
 // A circuit that has room for one priority has room for the higher ones.
@@ -51,8 +51,8 @@ pub proof fn what_fits(
     == (rung <= best_rung(float, circuit, settings, frame, scales, highest))
 
   if rung == 0 {
-    limiter.lower_scales_draw_less(float, circuit, frame, tried, tried, 0)
-    limiter.peak_bounds(float, circuit, frame, tried)
+    peak_current.lower_scales_draw_less(float, circuit, frame, tried, tried, 0)
+    peak_current.peak_bounds(float, circuit, frame, tried)
   }
 
   lower_scales_fit(float, circuit, frame, tried, lowered(circuit, settings, scales, highest))
@@ -144,21 +144,21 @@ proof fn settled_keeps_turns_and_floors(
 // if those are all full.
 pub proof fn room_and_limits(float: Wiring, section: Int, frame: [Color], scales: [Scale]) {
   require scales.size == float.spans.size
-  claim if limiter.is_within_limits(float, section, frame) {
+  claim if peak_current.is_within_limits(float, section, frame) {
     has_room(float, section, frame, scales)
   }
 
   claim if has_room(float, section, frame, scales)
       and every scale in scales { scale == full_scale } {
-    limiter.is_within_limits(float, section, frame)
+    peak_current.is_within_limits(float, section, frame)
   }
 
   prove every circuit in float.circuits {
     peak = circuit_peak(float, circuit, frame, scales, full_scale)
-    peak <= limiter.undimmed_peak(float, circuit, frame)
+    peak <= peak_current.undimmed_peak(float, circuit, frame)
       and can_carry(float, circuit, frame, scales) == (peak <= circuit.limit_ua)
   } by {
-    limiter.peak_bounds(float, circuit, frame, scales)
+    peak_current.peak_bounds(float, circuit, frame, scales)
   }
 }
 
@@ -176,7 +176,8 @@ pub proof fn settled_keeps_the_rules(float: Wiring, settings: [Setting], frame: 
     (scales[section] == full_scale
         or not has_room(float, section, frame, floors_below(settings, own.priority)))
       and (scales[section] >= own.floor or not has_room(float, section, frame, floors(settings)))
-      and (scales[section] == full_scale or not limiter.is_within_limits(float, section, frame))
+      and (scales[section] == full_scale
+        or not peak_current.is_within_limits(float, section, frame))
   } by {
     settled_keeps_turns_and_floors(float, settings, frame, section)
     room_and_limits(float, section, frame, floors_below(settings, own.priority))
@@ -188,7 +189,7 @@ pub proof fn no_settings_give_no_room(float: Wiring, settings: [Setting], frame:
   require settings.size == float.spans.size, settings.count(setting => setting != Setting {}) == 0
   claim every section, own in settings {
     own.floor == 0
-      and (limiter.is_within_limits(float, section, frame)
+      and (peak_current.is_within_limits(float, section, frame)
         or not has_room(float, section, frame, floors_below(settings, own.priority)))
   } by {
     room_and_limits(float, section, frame, floors_below(settings, own.priority))

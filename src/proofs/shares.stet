@@ -21,26 +21,6 @@ pub proof fn margins_join(layout: Layout, first: Int, middle: Int, end: Int) {
   totals_join(layout, first, middle, end, ones)
 }
 
-proof fn level_rises(value: u16, low: Int, high: Int) {
-  require 0 <= low <= high
-  claim color.peak_level(value, low) <= color.peak_level(value, high)
-  claim if high <= low + 1 {
-    color.peak_level(value, high) <= color.peak_level(value, low) + 1
-  }
-}
-
-pub proof fn light_peak_rises(light: Color, low: Int, high: Int, draw: wiring.Draw) {
-  require 0 <= low <= high
-  claim light_peak(light, low, draw) <= light_peak(light, high, draw)
-  claim if high <= low + 1 {
-    light_peak(light, high, draw)
-      <= light_peak(light, low, draw) + draw.red_ua + draw.green_ua + draw.blue_ua
-  }
-
-  level_rises(light.red, low, high)
-  level_rises(light.green, low, high)
-}
-
 proof fn peak_rises(layout: Layout, frame: [Color], first: Int, end: Int, low: Int, high: Int) {
   require 0 <= low <= high
   claim peak(layout, frame, first, end, low) <= peak(layout, frame, first, end, high)
