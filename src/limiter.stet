@@ -5,7 +5,7 @@
 
 part proofs/limiter, proofs/fairness
 
-import ./color { Color, Levels, Scale, full_scale, lights_per_block }
+import ./color { Color, Levels, Scale, full_scale }
 import ./layout {
   Indexes, Layout, circuit_adds_up, ends_of_a_pass, is_node_of, node_of, runs_add_up,
   step_of_a_pass, totals_compare, totals_join,
@@ -93,20 +93,13 @@ internal fn Limiter.choose_scales(edit self, layout: Layout, frame: [Color], edi
         and not is_within_limits(layout.wiring, section, frame))
   }
 
-  spec var metered: [Color] = frame
-  if frame.size >= lights_per_block {
-    @choose_caps(layout, frame)
-  } else {
-    // The meter reads whole blocks.
-    var padded = [Color {}; lights_per_block]
-    padded[..frame.size].copy_from(frame)
+  meter.with_padding(frame, padded => {
+    prove padded == shares.padded(frame)
     @choose_caps(layout, padded)
-    spec metered = padded
-  }
+  })
 
-  prove metered == shares.padded(frame)
   for section, node in layout.section_nodes { scales[section] = @branches[node].cap }
-  proof shares_are_safe_and_fair(layout, frame, metered, scales)
+  proof shares_are_safe_and_fair(layout, frame, shares.padded(frame), scales)
 }
 
 fn Limiter.choose_caps(edit self, layout: Layout, frame: [Color]) {

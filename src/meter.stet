@@ -1,5 +1,5 @@
 // Adds up the current that some of a frame's lights ask for, on top of their idle current.
-// The frame has to have at least a block of lights.
+// It reads whole blocks, so a frame that may be shorter than one has to come from `with_padding`.
 
 part proofs/meter
 
@@ -21,6 +21,14 @@ type Sums { bytes: Block, wrapped: Block }
 
 // What's added up for each channel: its value, or its level at a packed scale, rounded up.
 type Amount = unrounded | quick_peak(u16) | peak(u16)
+
+// Gives `measure` the frame, with dark lights added if it's shorter than a block.
+pub inline fn with_padding<T: Owned>(frame: [Color], measure: fn([Color]) -> T) -> T {
+  if frame.size >= lights_per_block { return measure(frame) }
+  var padded = [Color {}; lights_per_block]
+  padded[..frame.size].copy_from(frame)
+  measure(padded)
+}
 
 // Returns what some lights would draw if they were neither dimmed nor rounded to levels. The answer
 // may be low, by less than 1 uA for each light.

@@ -6,11 +6,11 @@
 // down, so a branch is settled by one search for the highest rung that fits.
 //
 // limiter.stet is far quicker, but its model needs all of a branch's lights to dim together.
-import ./color { Color, Scale, full_scale, lights_per_block }
+import ./color { Color, Scale, full_scale }
 import ./ladder { best_rung, can_carry, floors_below, lowered, settled }
 import ./layout { Indexes }
 import ./meter
-import ./peak_current { capped, section_peak }
+import ./peak_current { section_peak }
 import ./wiring { Circuit, Priority, Setting, Wiring, max_priority, min_priority }
 
 const top_rung = (max_priority - min_priority + 2) * full_scale
@@ -90,6 +90,8 @@ internal fn lowest_with_room(
   high
 }
 
+// Whether a circuit could carry a priority and all higher ones undimmed, if the lower ones were at
+// their floors.
 fn has_room_for(
   float: Wiring,
   circuit: Circuit,
@@ -97,23 +99,12 @@ fn has_room_for(
   frame: [Color],
   priority: Priority,
 ) -> Bool {
-  spec tried = floors_below(settings, priority)
   require frame.size == float.light_count
-  claim result == can_carry(float, circuit, frame, tried)
+  claim result == can_carry(float, circuit, frame, floors_below(settings, priority))
 
-  var total_ua = circuit.idle_ua
-  for done, section in circuit.sections {
-    invariant total_ua
-      == circuit.idle_ua + circuit.sections[..done].sum(
-        each => section_peak(float, each, frame, capped(tried, each, full_scale))
-      )
-
-    setting = settings[section]
-    scale = if setting.priority < priority { setting.floor } else { full_scale }
-    total_ua += peak_ua(float, section, frame, scale)
-  }
-
-  total_ua <= circuit.limit_ua
+  fits(float, circuit, frame, section => {
+    if settings[section].priority < priority { settings[section].floor } else { full_scale }
+  })
 }
 
 // Returns the highest rung at which a circuit is within its limit.
@@ -128,7 +119,7 @@ fn highest_rung(
   require frame.size == float.light_count
   claim result == best
 
-  if fits(float, circuit, settings, frame, scales, top_rung) { return top_rung }
+  if fits_at(float, circuit, settings, frame, scales, top_rung) { return top_rung }
 
   // The low rung always fits, as darkness does, and the high one doesn't.
   var low: Rung = 0, high: Rung = top_rung
@@ -138,13 +129,17 @@ fn highest_rung(
 
     middle = (low + high) / 2
     proof ladder.what_fits(float, circuit, settings, frame, scales, middle, top_rung)
-    if fits(float, circuit, settings, frame, scales, middle) { low = middle } else { high = middle }
+    if fits_at(float, circuit, settings, frame, scales, middle) {
+      low = middle
+    } else {
+      high = middle
+    }
   }
 
   low
 }
 
-fn fits(
+fn fits_at(
   float: Wiring,
   circuit: Circuit,
   settings: [Setting],
@@ -152,22 +147,21 @@ fn fits(
   scales: [Scale],
   rung: Rung,
 ) -> Bool {
-  spec tried = lowered(circuit, settings, scales, rung)
   require frame.size == float.light_count
-  claim result == can_carry(float, circuit, frame, tried)
+  claim result == can_carry(float, circuit, frame, lowered(circuit, settings, scales, rung))
 
-  var total_ua = circuit.idle_ua
-  for done, section in circuit.sections {
-    invariant total_ua
-      == circuit.idle_ua + circuit.sections[..done].sum(
-        each => section_peak(float, each, frame, capped(tried, each, full_scale))
-      )
+  fits(float, circuit, frame, section => min(scales[section], cap_at(settings[section], rung)))
+}
 
-    scale = min(scales[section], cap_at(settings[section], rung))
-    total_ua += peak_ua(float, section, frame, scale)
-  }
-
-  total_ua <= circuit.limit_ua
+// Whether a circuit is within its limit, given a scale for each of its sections.
+inline fn fits(
+  float: Wiring,
+  circuit: Circuit,
+  frame: [Color],
+  scale_of: fn(Size) -> Scale,
+) -> Bool {
+  lit_ua = circuit.sections.sum(section => peak_ua(float, section, frame, scale_of(section)))
+  circuit.idle_ua + lit_ua <= circuit.limit_ua
 }
 
 // Returns the highest scale that a rung lets a section have.
@@ -181,10 +175,5 @@ fn peak_ua(float: Wiring, section: Size, frame: [Color], scale: Scale) -> Int {
   claim result == section_peak(float, section, frame, scale)
 
   lights = [Indexes { first: float.spans[section].first, end: float.spans[section].end }]
-  if frame.size >= lights_per_block { return meter.peak_ua(frame, lights, scale, float.draw) }
-
-  // The meter reads whole blocks.
-  var padded = [Color {}; lights_per_block]
-  padded[..frame.size].copy_from(frame)
-  meter.peak_ua(padded, lights, scale, float.draw)
+  meter.with_padding(frame, padded => meter.peak_ua(padded, lights, scale, float.draw))
 }
