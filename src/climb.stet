@@ -23,8 +23,7 @@ internal fn slow_down(
   require previous.size == settings.size, scales.size == settings.size
   claim never allocates
   claim every section, setting in settings {
-    is_exempt = chosen[section] == full_scale
-      and has_room(float, section, frame, floors_below(settings, setting.priority))
+    is_exempt = chosen[section] == full_scale and has_room(float, section, settings, frame)
     scales[section]
       == if is_exempt {
         full_scale

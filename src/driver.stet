@@ -232,22 +232,15 @@ pub fn Driver.show(edit self, frame: [Color]) -> Report fails TooLate uses Dma {
 
   // Nor is one whose branches have room once the lower priorities are at their floors.
   claim if @has_blanked {
-    every section, setting in @settings {
-      if ladder.has_room(
-        @wiring,
-        section,
-        frame,
-        ladder.floors_below(@settings, setting.priority),
-      ) {
-        @scales[section] == full_scale
-      }
+    every section, scale in @scales {
+      if ladder.has_room(@wiring, section, @settings, frame) { scale == full_scale }
     }
   }
 
   // None goes below its floor if its branches have room for every section's.
   claim if @has_blanked {
     every section, setting in @settings {
-      if ladder.has_room(@wiring, section, frame, ladder.floors(@settings)) {
+      if ladder.branches_can_carry(@wiring, section, frame, ladder.floors(@settings)) {
         @scales[section] >= setting.floor
       }
     }
@@ -271,12 +264,7 @@ pub fn Driver.show(edit self, frame: [Color]) -> Report fails TooLate uses Dma {
     every section, setting in @settings {
       start = max((old @scales)[section], setting.floor)
       @scales[section] == min(unslowed[section], start + @rise)
-        or ladder.has_room(
-          @wiring,
-          section,
-          frame,
-          ladder.floors_below(@settings, setting.priority),
-        )
+        or ladder.has_room(@wiring, section, @settings, frame)
     }
   } else {
     @scales == old @scales

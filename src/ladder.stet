@@ -83,12 +83,23 @@ pub spec fn can_carry(float: Wiring, circuit: Circuit, frame: [Color], scales: [
 // Driver.show's claims are also written in terms of these definitions.
 
 // Whether each branch that a section draws through could carry the frame at these scales.
-pub spec fn has_room(float: Wiring, section: Int, frame: [Color], scales: [Scale]) -> Bool {
+pub spec fn branches_can_carry(
+  float: Wiring,
+  section: Int,
+  frame: [Color],
+  scales: [Scale],
+) -> Bool {
   every circuit in float.circuits {
     if any carried in circuit.sections { carried == section } {
       can_carry(float, circuit, frame, scales)
     }
   }
+}
+
+// Whether they could with the sections of lower priority at their floors, and all others undimmed.
+pub spec fn has_room(float: Wiring, section: Int, settings: [Setting], frame: [Color]) -> Bool {
+  priority = settings.get(section)?.priority else 0
+  branches_can_carry(float, section, frame, floors_below(settings, priority))
 }
 
 pub spec fn floors(settings: [Setting]) -> [Scale] { settings.map(setting => setting.floor) }
@@ -166,9 +177,9 @@ pub proof fn lower_colors_are_ignored(
     == settled(float, settings, repainted, count)[section]
 
   // Nor does whether it has room, which is all else that its climb takes from a frame.
-  spec given = floors_below(settings, settings[section].priority)
-  claim has_room(float, section, frame, given) == has_room(float, section, repainted, given)
+  claim has_room(float, section, settings, frame) == has_room(float, section, settings, repainted)
 
+  given = floors_below(settings, settings[section].priority)
   prove every circuit in float.circuits {
     can_carry(float, circuit, frame, given) == can_carry(float, circuit, repainted, given)
   } by {

@@ -101,7 +101,7 @@ proof fn room_is_used(
   count: Int,
 ) {
   require 0 <= section < settings.size, 0 <= rung <= top, 0 <= count <= float.circuits.size
-  require given.size == settings.size, has_room(float, section, frame, given)
+  require given.size == settings.size, branches_can_carry(float, section, frame, given)
   require every other, scale in given { scale == allowed(settings, other, rung) }
   decreases count
   claim settled(float, settings, frame, count)[section] >= given[section]
@@ -124,18 +124,16 @@ proof fn settled_keeps_turns_and_floors(
 
   spec (own, count) = (settings[section], float.circuits.size)
   spec scale = settled(float, settings, frame, count)[section]
-  claim if has_room(float, section, frame, floors_below(settings, own.priority)) {
-    scale == full_scale
-  }
+  claim if has_room(float, section, settings, frame) { scale == full_scale }
 
-  claim if has_room(float, section, frame, floors(settings)) { scale >= own.floor }
+  claim if branches_can_carry(float, section, frame, floors(settings)) { scale >= own.floor }
 
   given = floors_below(settings, own.priority)
-  if has_room(float, section, frame, given) {
+  if branches_can_carry(float, section, frame, given) {
     room_is_used(float, settings, frame, section, given, start_of_turn(own.priority), count)
   }
 
-  if has_room(float, section, frame, floors(settings)) {
+  if branches_can_carry(float, section, frame, floors(settings)) {
     room_is_used(float, settings, frame, section, floors(settings), 65_536, count)
   }
 }
@@ -145,10 +143,10 @@ proof fn settled_keeps_turns_and_floors(
 pub proof fn room_and_limits(float: Wiring, section: Int, frame: [Color], scales: [Scale]) {
   require scales.size == float.spans.size
   claim if peak_current.is_within_limits(float, section, frame) {
-    has_room(float, section, frame, scales)
+    branches_can_carry(float, section, frame, scales)
   }
 
-  claim if has_room(float, section, frame, scales)
+  claim if branches_can_carry(float, section, frame, scales)
       and every scale in scales { scale == full_scale } {
     peak_current.is_within_limits(float, section, frame)
   }
@@ -173,9 +171,9 @@ pub proof fn settled_keeps_the_rules(float: Wiring, settings: [Setting], frame: 
   }
 
   claim every section, own in settings {
-    (scales[section] == full_scale
-        or not has_room(float, section, frame, floors_below(settings, own.priority)))
-      and (scales[section] >= own.floor or not has_room(float, section, frame, floors(settings)))
+    (scales[section] == full_scale or not has_room(float, section, settings, frame))
+      and (scales[section] >= own.floor
+        or not branches_can_carry(float, section, frame, floors(settings)))
       and (scales[section] == full_scale
         or not peak_current.is_within_limits(float, section, frame))
   } by {
@@ -190,7 +188,7 @@ pub proof fn no_settings_give_no_room(float: Wiring, settings: [Setting], frame:
   claim every section, own in settings {
     own.floor == 0
       and (peak_current.is_within_limits(float, section, frame)
-        or not has_room(float, section, frame, floors_below(settings, own.priority)))
+        or not has_room(float, section, settings, frame))
   } by {
     room_and_limits(float, section, frame, floors_below(settings, own.priority))
   }
