@@ -7,14 +7,14 @@ pub module
 
 import ../dma { Dma }
 import ./climb
-import ./color { Carry, full_scale }
+import ./color { Carry, full_scale, is_dithered }
 import ./first_pass
 import ./ladder
 import ./layout { Layout }
 import ./lights { Lights }
 import ./limiter { Limiter }
 import ./output { Output }
-import ./peak_current { circuit_peak, is_within_limits }
+import ./peak_current { circuit_peak, dithered_draws_less, is_within_limits }
 import ./priorities
 import ./render
 import ./shares
@@ -196,15 +196,6 @@ pub fn Driver.set_rise(edit self, rise: Int) fails RiseOutOfRange uses nothing {
   @rise = Rise.of(rise) else fail RiseOutOfRange { rise }
 }
 
-// The scales that a frame has without a rise. Each branch in turn gets the highest cap that fits.
-spec fn unslowed_scales(layout: Layout, settings: [Setting], frame: [Color]) -> [Scale] {
-  if settings.count(setting => setting != Setting {}) == 0 {
-    shares.section_scales(layout, frame)
-  } else {
-    ladder.settled(layout.wiring, settings, frame, layout.wiring.circuits.size)
-  }
-}
-
 // Takes a color for each light, section by section, and returns once the lights show them.
 pub fn Driver.show(edit self, frame: [Color]) -> Report fails TooLate uses Dma {
   spec unslowed = unslowed_scales(old @output.layout, old @settings, frame)
@@ -217,39 +208,12 @@ pub fn Driver.show(edit self, frame: [Color]) -> Report fails TooLate uses Dma {
   }
 
   // Nor would it be, whatever errors had been carried.
-  claim if succeeds {
-    every circuit in @wiring.circuits {
-      circuit_peak(@wiring, circuit, frame, @scales, full_scale) <= circuit.limit_ua
-    }
-  }
+  claim if succeeds { @has_safe_peaks(frame) }
 
-  // A section that's within all its limits isn't dimmed, even in a frame that's given up on.
-  claim if @has_blanked {
-    every section, scale in @scales {
-      if is_within_limits(@wiring, section, frame) { scale == full_scale }
-    }
-  }
-
-  // Nor is one whose branches have room once the lower priorities are at their floors.
-  claim if @has_blanked {
-    every section, scale in @scales {
-      if ladder.has_room(@wiring, section, @settings, frame) { scale == full_scale }
-    }
-  }
-
-  // None goes below its floor if its branches have room for every section's.
-  claim if @has_blanked {
-    every section, setting in @settings {
-      if ladder.branches_can_carry(@wiring, section, frame, ladder.floors(@settings)) {
-        @scales[section] >= setting.floor
-      }
-    }
-  }
-
-  claim if succeeds {
-    result.sections_below_floor == range_list(0, @scales.size)
-      .count(section => ladder.is_below_floor(@settings, @scales, section))
-  }
+  // No section is dimmed if it has room, or goes below a floor that fits, even in a frame that's
+  // given up on.
+  claim if @has_blanked { @spares_sections(frame) }
+  claim if succeeds { result.sections_below_floor == @below_floor_count() }
 
   // A rise never raises a scale, and one that's left alone changes none.
   claim @settings == old @settings and @rise == old @rise
@@ -259,45 +223,20 @@ pub fn Driver.show(edit self, frame: [Color]) -> Report fails TooLate uses Dma {
 
   claim if @has_blanked and @rise == 65_536 { @scales == unslowed }
 
-  // A section without room falls at once, or takes one step, from its floor if it was below that.
+  // Each call is one step of a climb, unless the strings couldn't even be blanked.
   claim if @has_blanked {
-    every section, setting in @settings {
-      start = max((old @scales)[section], setting.floor)
-      @scales[section] == min(unslowed[section], start + @rise)
-        or ladder.has_room(@wiring, section, @settings, frame)
-    }
+    @has_climbed(frame, old @scales, unslowed)
   } else {
     @scales == old @scales
   }
 
-  // Apart from its climb, one that is dimmed is held back by a branch that has no room for more.
-  claim if @has_blanked {
-    every section, scale in unslowed {
-      scale == full_scale
-        or if @sections_with_settings == 0 {
-          shares.has_fair_share(@wiring, section, frame, unslowed)
-        } else {
-          ladder.has_fair_share(@wiring, section, @settings, frame, unslowed)
-        }
-    }
-  }
+  // Apart from its climb, a section that's dimmed is held back by a branch that can't carry more.
+  claim if @has_blanked { are_fair(@wiring, @settings, frame, unslowed) }
 
   // All of a section is dimmed by one scale, and what rounding leaves over is carried. That goes
   // for a frame that's given up on too, unless the strings couldn't even be blanked.
   claim @has_blanked or (fails and @carries == old @carries)
-  claim if @has_blanked {
-    every section, span in @wiring.spans {
-      every light in span.first..span.end {
-        color.is_dithered(
-          frame[light],
-          @scales[section],
-          (old @carries)[light],
-          @levels[light],
-          @carries[light],
-        )
-      }
-    }
-  }
+  claim if @has_blanked { @is_rounded(frame, old @carries) }
 
   // The last buffers that were filled had just the calculated levels, and the engine played them
   // all.
@@ -338,66 +277,155 @@ pub fn Driver.show(edit self, frame: [Color]) -> Report fails TooLate uses Dma {
     }
   }
 
-  // An earlier program may have left any lights on, and only darkness is safe beside all of them.
-  // Until this is done, nothing has been calculated, so `levels` is still dark.
   var resends: Size = 0
-  if not @has_blanked {
-    transfer.settle()
-    proof output.darkness_is_safe(@wiring)
-    _ = @output.deliver(@wiring, @settings, @levels, edit resends)
-    @has_blanked = true
-  }
+  if not @has_blanked { @blank(edit resends) }
+  sections_below_floor = @limit(frame)
+  if @rise < full_scale { @climb(frame) }
+  @round(frame)
+  was_bridged = @output.deliver(@wiring, @settings, @levels, edit resends)
+  dimmed_sections = @scales.count(scale => scale < full_scale)
+  Report { dimmed_sections, resends, was_bridged, sections_below_floor }
+}
+
+// An earlier program may have left any lights on, and only darkness is safe beside all of them.
+// Until this is done, nothing has been calculated, so `levels` is still dark.
+fn Driver.blank(edit self, edit resends: Size) fails TooLate {
+  proved require not @has_blanked
+
+  transfer.settle()
+  proof output.darkness_is_safe(@wiring)
+  _ = @output.deliver(@wiring, @settings, @levels, edit resends)
+  @has_blanked = true
+}
+
+// Chooses a frame's scales as if there were no rise, and returns how many are below their floors.
+// A climb doesn't change that count, since it never starts below a floor.
+fn Driver.limit(edit self, frame: [Color]) -> Size {
+  proved require frame.size == @wiring.light_count
+  claim @previous_scales == old @scales
+  claim @scales == unslowed_scales(@output.layout, @settings, frame)
+  claim @has_safe_peaks(frame) and @spares_sections(frame)
+  claim are_fair(@wiring, @settings, frame, @scales) and result == @below_floor_count()
 
   swap(edit @previous_scales, edit @scales)
   if @sections_with_settings == 0 {
     @limiter.choose_scales(@output.layout, frame, edit @scales)
     proof ladder.no_settings_give_no_room(@wiring, @settings, frame)
-  } else {
-    priorities.choose_scales(@wiring, @settings, frame, edit @scales)
-    proof ladder.settled_keeps_the_rules(@wiring, @settings, frame)
-    proof ladder.settled_is_fair(@wiring, @settings, frame)
+    return 0
   }
 
-  prove @scales == unslowed
-  if @rise < full_scale {
-    climb.slow_down(@wiring, @settings, frame, @rise, @previous_scales, edit @scales)
-    prove every circuit in @wiring.circuits {
-      circuit_peak(@wiring, circuit, frame, @scales, full_scale) <= circuit.limit_ua
-    } by {
-      peak_current.lower_scales_draw_less(@wiring, circuit, frame, @scales, unslowed, full_scale)
-    }
+  priorities.choose_scales(@wiring, @settings, frame, edit @scales)
+  proof ladder.settled_keeps_the_rules(@wiring, @settings, frame)
+  proof ladder.settled_is_fair(@wiring, @settings, frame)
+  priorities.count_below_floor(@settings, @scales)
+}
 
-    prove every section, setting in @settings {
-      if is_within_limits(@wiring, section, frame) { @scales[section] == full_scale }
-    } by {
-      given = ladder.floors_below(@settings, setting.priority)
-      ladder.room_and_limits(@wiring, section, frame, given)
-    }
+// Holds the scales that were just chosen to the rise.
+fn Driver.climb(edit self, frame: [Color]) {
+  proved require frame.size == @wiring.light_count
+  proved require @has_safe_peaks(frame) and @spares_sections(frame)
+  claim @has_safe_peaks(frame) and @spares_sections(frame)
+  claim @has_climbed(frame, @previous_scales, old @scales)
+  claim every section, scale in @scales { scale <= (old @scales)[section] }
+  claim @below_floor_count() == (old self).below_floor_count()
+
+  climb.slow_down(@wiring, @settings, frame, @rise, @previous_scales, edit @scales)
+  prove every circuit in @wiring.circuits {
+    circuit_peak(@wiring, circuit, frame, @scales, full_scale) <= circuit.limit_ua
+  } by {
+    peak_current.lower_scales_draw_less(@wiring, circuit, frame, @scales, old @scales, full_scale)
   }
+
+  prove every section, setting in @settings {
+    if is_within_limits(@wiring, section, frame) { @scales[section] == full_scale }
+  } by {
+    given = ladder.floors_below(@settings, setting.priority)
+    ladder.room_and_limits(@wiring, section, frame, given)
+  }
+}
+
+// Dims a frame by its scales, and rounds it to the levels that will be sent.
+fn Driver.round(edit self, frame: [Color]) {
+  proved require frame.size == @wiring.light_count and @has_blanked and @has_safe_peaks(frame)
+  claim @is_rounded(frame, old @carries) and @wiring.is_safe(@levels) and not @output.is_up_to_date
 
   @output.remember(edit @levels)
   render.dither(@wiring, frame, @scales, edit @carries, edit @levels)
   prove every circuit in @wiring.circuits {
     @wiring.estimate(circuit, @levels) <= circuit.limit_ua
   } by {
-    peak_current.dithered_draws_less(
-      @wiring,
-      circuit,
-      frame,
-      @scales,
-      old @carries,
-      @levels,
-      @carries,
-    )
+    dithered_draws_less(@wiring, circuit, frame, @scales, old @carries, @levels, @carries)
   }
+}
 
-  was_bridged = @output.deliver(@wiring, @settings, @levels, edit resends)
-  dimmed_sections = @scales.count(scale => scale < full_scale)
-  sections_below_floor: Size = if @sections_with_settings == 0 {
-    0
+// Driver.show's claims are written in terms of these definitions.
+
+// Whether any section has a priority or a floor.
+spec fn has_settings(settings: [Setting]) -> Bool {
+  settings.count(setting => setting != Setting {}) > 0
+}
+
+// The scales that a frame has without a rise. Each branch in turn gets the highest cap that fits.
+spec fn unslowed_scales(layout: Layout, settings: [Setting], frame: [Color]) -> [Scale] {
+  if has_settings(settings) {
+    ladder.settled(layout.wiring, settings, frame, layout.wiring.circuits.size)
   } else {
-    priorities.count_below_floor(@settings, @scales)
+    shares.section_scales(layout, frame)
   }
+}
 
-  Report { dimmed_sections, resends, was_bridged, sections_below_floor }
+// Whether each section that's dimmed has its fair share.
+spec fn are_fair(float: Wiring, settings: [Setting], frame: [Color], scales: [Scale]) -> Bool {
+  every section, scale in scales {
+    scale == full_scale
+      or if has_settings(settings) {
+        ladder.has_fair_share(float, section, settings, frame, scales)
+      } else {
+        shares.has_fair_share(float, section, frame, scales)
+      }
+  }
+}
+
+// Whether every branch is within its limit at these scales, with all levels rounded up.
+spec fn Driver.has_safe_peaks(self, frame: [Color]) -> Bool {
+  every circuit in @wiring.circuits {
+    circuit_peak(@wiring, circuit, frame, @scales, full_scale) <= circuit.limit_ua
+  }
+}
+
+// Whether no section is dimmed if it's within all its limits or has room, and none is below its
+// floor if its branches could carry every section's.
+spec fn Driver.spares_sections(self, frame: [Color]) -> Bool {
+  every section, scale in @scales {
+    floors_fit = ladder.branches_can_carry(@wiring, section, frame, ladder.floors(@settings))
+    (scale == full_scale or not is_within_limits(@wiring, section, frame))
+      and (scale == full_scale or not ladder.has_room(@wiring, section, @settings, frame))
+      and (scale >= @settings[section].floor or not floors_fit)
+  }
+}
+
+spec fn Driver.below_floor_count(self) -> Int {
+  range_list(0, @scales.size).count(section => ladder.is_below_floor(@settings, @scales, section))
+}
+
+// Whether each section without room has fallen at once, or taken one step from its previous scale,
+// or from its floor if it was below that.
+spec fn Driver.has_climbed(self, frame: [Color], previous: [Scale], unslowed: [Scale]) -> Bool {
+  previous.size == @scales.size
+    and unslowed.size == @scales.size
+    and every section, scale in @scales {
+      start = max(previous[section], @settings[section].floor)
+      scale == min(unslowed[section], start + @rise)
+        or ladder.has_room(@wiring, section, @settings, frame)
+    }
+}
+
+// Whether each light's levels and carry add up to its dimmed color and what was carried before.
+spec fn Driver.is_rounded(self, frame: [Color], carried: [Carry]) -> Bool {
+  [frame.size, carried.size, @levels.size, @carries.size].all(size => size == @wiring.light_count)
+    and every section, span in @wiring.spans {
+      every light in span.first..span.end {
+        is_dithered(frame[light], @scales[section], carried[light], @levels[light], @carries[light])
+      }
+    }
 }
