@@ -61,7 +61,7 @@ pub fn Risks.new(layout: Layout) -> Risks {
 }
 
 // Has the next frame compared with these levels.
-internal fn Risks.start_from(edit self, layout: Layout, levels: [Levels]) {
+internal simd fn Risks.start_from(edit self, layout: Layout, levels: [Levels]) {
   proved require @suits(layout) and levels.size == layout.light_count
   claim @suits(layout) and @levels == levels
 
@@ -208,7 +208,8 @@ inline fn brighter_total(before: [Load], after: [Load]) -> Int {
   total
 }
 
-simd fn measure(stretches: [Stretch], levels: [Levels], draw: Draw, edit loads: [Load]) {
+// As a `simd fn` of its own, this would get narrower vectors than its callers do.
+inline fn measure(stretches: [Stretch], levels: [Levels], draw: Draw, edit loads: [Load]) {
   require loads.size == stretches.size
   claim are_loads(loads, stretches, levels, draw)
 
