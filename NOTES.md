@@ -16,14 +16,10 @@
     - None of a section's lights wait if its branches would be safe with just the lower priorities' brightening lights waiting. Floors play no part.
 
 ## Other rules
-- Wiring is refused if a branch is over its limit with its lights dark, if branches feed each other in a loop, or if a branch's name is repeated or unknown.
-- The driver applies no gamma curve.
 - A section isn't dimmed for an overload that's cured by dimming a thinner branch, though one that was dimmed already climbs back by the rise.
 - A dimmed color is rounded down to 16 bits, and that loss, of less than a 257th of a level, isn't carried.
 - A frame that's given up on still moves the carried errors on, by less than one level, unless the strings couldn't even be blanked.
-- A frame that puts a branch at risk is sent in two passes, whether or not a refill turns out to be late.
 - Thinner branches choose their waiting lights first. A priority's lights wait buffer by buffer from the start of the strings, and within a buffer, in the frame's order.
 - An overlap of 0.4 µs doesn't count as an overload, and the simulator's history leaves it out. A string whose last bit is a 1 latches that much later than one whose last is a 0.
-- Drivers may not take turns on the same strings. Nothing detects it, and a late refill could then overload a branch.
 - A transfer that an earlier program left playing is stopped at the end of the buffer that it's in.
 - The simulator's clock lasts for 292 years. Past that, as in a stall of `forever`, it panics.
