@@ -265,8 +265,8 @@ pub fn Driver.show(edit self, frame: [Color]) -> Report fails TooLate uses Dma {
   // Nor does anything go out until what an earlier program left playing has been stopped.
   claim before Lights.send(_, _, _, _, _) { old @has_blanked or transfer.settle returned _ }
 
-  // Apart from a new driver's blanking, each picture that's sent is the frame, or holds back no
-  // more of it than a first pass may.
+  // Apart from a new driver's blanking, each pass that's sent is the frame, or holds back no more
+  // of it than a first pass may.
   claim every Lights.send(_, _, source, _, _) returned _ {
     sent = source.lights()
     if old @has_blanked {

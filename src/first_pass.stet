@@ -18,6 +18,7 @@ pub spec fn is_close(
   opaque
 
   claim if result and next == float.darkness() { between == next }
+  claim if between == next { result }
 
   between == next
     or (between.size == next.size

@@ -97,12 +97,9 @@ internal fn Output.deliver(
   }
 
   is_bridged = @risks.find(@layout, levels)
-  prove first_pass.is_close(float, settings, levels, levels, @shown)
-  prove @pass(levels, :only).lights() == levels
   if is_bridged {
     @choose_waiting(float, settings, levels)
     @send(levels, :first, edit resends)
-    prove @pass(levels, :second).lights() == levels
     @send(levels, :second, edit resends)
   } else {
     proof frame_is_safe(@layout, @risks.is_at_risk, levels, @shown)

@@ -22,6 +22,7 @@ pub spec fn Pass.lights(self) -> [Levels] {
 
   claim result.size == @levels.size
   claim every light, levels in result { levels == @light(light) }
+  claim @stage is :first or result == @levels
 
   range_list(0, @levels.size).map(light => @light(light))
 }
